@@ -1,0 +1,2 @@
+// Every plate is worked out again after each change, so these keep that quick.
+pub const max_courses = 8

@@ -1,0 +1,59 @@
+// Planning a potluck, and finding it again.
+import calls
+import time
+import unicode
+import server/backend { Tx, User }
+import ../share/limits { max_courses }
+import ./access
+import ./account
+import ./entries { Course, CourseName, Occasion }
+import ./state { Potluck, State }
+
+pub data Summary { key id: Text, occasion: Occasion, host_name: Text }
+
+// The user's potlucks, earliest first.
+export query mine(user: User, db: State) -> List<Summary> {
+  summaries = access.potlucks_of(db, user).map(((id, potluck)) => Summary {
+    id,
+    occasion: potluck.occasion,
+    host_name: account.name_of(db, potluck.host_id),
+  })
+
+  summaries.sorted_by(summary => summary.occasion.date)
+}
+
+// Returns the new potluck's id.
+export mutation create(
+  user: User,
+  edit db: State,
+  edit tx: Tx,
+  occasion: Occasion,
+  course_names: List<CourseName>,
+) -> Text {
+  check_date(occasion.date, tx.now)
+  check_course_names(course_names)
+  courses = course_names.map(name => Course { id: tx.new_id(), name })
+  id = tx.new_id()
+  db.potlucks.insert(id, Potluck { host_id: user.id, occasion, courses })
+  id
+}
+
+// The server doesn't know where a potluck is, so a day is only over once it has ended everywhere.
+pub fn is_over(date: time.Date, now: Moment) -> Bool { date < time.date(now - 12h) }
+
+fn check_date(date: time.Date, now: Moment) {
+  if is_over(date, now) {
+    fail calls.invalid("That date has already passed.", field: "date")
+  }
+}
+
+fn check_course_names(names: [CourseName]) {
+  if names.is_empty() { fail calls.invalid("A potluck needs at least one course.") }
+  if names.size > max_courses {
+    fail calls.invalid("A potluck can have up to {max_courses} courses.")
+  }
+
+  if Set.of(names.map(name => unicode.name_key(name))).size < names.size {
+    fail calls.invalid("Two courses can't have the same name.")
+  }
+}

@@ -1,0 +1,76 @@
+import test_tabs { css, open_tab }
+import server/scenarios { TestClient, wait }
+import ./account { join_by_form, joined }
+import ./entries { Title }
+import ./main { play }
+
+with scenarios
+
+// A scene starts on 2027-03-01, just after 09:00 UTC.
+pub fn occasion(title: Title = "Spring supper", date: Str = "2027-03-13") -> Occasion {
+  Occasion { title, date: time.Date.parse(date) else panic("not a date"), place: "12 Orchard Lane" }
+}
+
+// Returns the id of a new potluck that has two courses.
+pub fn planned_by(host: TestClient) -> Text {
+  host.send(Server.potlucks.create(occasion(), ["Main", "Dessert"]))
+}
+
+test "a newcomer plans a potluck, and a sign-out clears every tab" with test_tabs {
+  play(() => {
+    tab = open_tab("/")
+    join_by_form(tab, "Ann")
+    expect tab.is_visible("No potlucks coming up")
+    tab.click("Host a potluck")
+    tab.type("Name", "Spring supper")
+    tab.type("Date", "2027-02-13")
+    tab.click("Create potluck")
+    expect tab.is_visible("That date has already passed.")
+
+    tab.type("Date", "2027-03-13")
+    tab.click("Create potluck")
+    expect tab.is_visible("Spring supper") and tab.is_visible("Saturday, March 13, 2027")
+
+    other_tab = open_tab("/")
+    other_tab.click("Account")
+    other_tab.click("Sign out")
+    expect tab.is_visible("Sign in") and not tab.is_visible("Spring supper")
+  })
+}
+
+test "potlucks are listed by date, and move to the past when they're over" with test_tabs {
+  play(() => {
+    ann = joined("Ann")
+    _ = ann.send(Server.potlucks.create(occasion("Picnic", "2027-06-01"), ["Main"]))
+    _ = ann.send(Server.potlucks.create(occasion("Brunch", "2027-03-01"), ["Main"]))
+    _ = planned_by(joined("Bo"))
+    tab = ann.open_tab("/")
+    expect tab.texts(css(".upcoming h3")) == ["Brunch", "Picnic"]
+
+    wait(24h)
+    tab.reload()
+    expect tab.texts(css(".upcoming h3")) == ["Picnic"] and tab.texts(css(".past h3")) == ["Brunch"]
+  })
+}
+
+test "a potluck has from one to eight courses, with different names" {
+  play(() => {
+    ann = joined("Ann")
+    expect ann.send(Server.potlucks.create(occasion(), [])) fails e
+      and e.message == "A potluck needs at least one course."
+    expect ann.send(Server.potlucks.create(occasion(), ["Main", " main"])) fails e
+      and e.message == "Two courses can't have the same name."
+
+    var names: List<CourseName> = ["1", "2", "3", "4", "5", "6", "7", "8"]
+    _ = ann.send(Server.potlucks.create(occasion(), names))
+    names.push("9")
+    expect ann.send(Server.potlucks.create(occasion(), names)) fails e
+      and e.message == "A potluck can have up to 8 courses."
+  })
+}
+
+test "a day isn't over until it has ended in the last time zone" {
+  day = occasion(date: "2027-03-13").date
+  noon_next_day = time.parse("2027-03-14T12:00:00Z") else panic("not a time")
+  expect not is_over(day, noon_next_day - 1s) and is_over(day, noon_next_day)
+}
