@@ -1,10 +1,8 @@
 // Joining, signing in, and a user's own account.
 import calls
 import server/backend { Password, Session, User }
-import ../share/joining { anyone_may_join }
 import ./account_mail
 import ./entries
-import ./roles { Role }
 import ./state { database, State }
 
 pub type UserName = entries.UserName
@@ -13,13 +11,9 @@ pub fn name_of(db: State, user_id: Str) -> Text { db.names.get(user_id) else "" 
 
 export query my_name(user: User, db: State) -> Text { name_of(db, user.id) }
 
-export query is_staff(user: User) -> Bool { user.role >= Role.staff.rank() }
-export query is_admin(user: User) -> Bool { user.role >= Role.admin.rank() }
-
 // The page calls this twice: the first call mails a code, and the second brings it. Without that, a
-// stranger could take someone's address, and be given their records by staff who go by it. The
-// function that's passed last runs in the transaction that adds the user. It can refuse them or
-// save rows.
+// stranger could take someone's address. The function that's passed last runs in the transaction
+// that adds the user.
 export mutation join(
   edit session: Session,
   name: UserName,
@@ -29,7 +23,6 @@ export mutation join(
 ) by anyone {
   safe to repeat
 
-  if not anyone_may_join { fail calls.forbidden("You need an invitation to join.") }
   account_mail.check_can_send()
   backend.sign_up_with_code(edit session, email, password, code, database, (draft, user) => {
     draft.state.names.insert(user.id, name)

@@ -4,7 +4,6 @@ import server/http
 import ./account
 import ./account_mail
 import ./potlucks
-import ./people
 import ./reset
 import ./state { database }
 
@@ -19,7 +18,6 @@ pub fn config() -> http.Config {
 pub fn add(edit router: backend.Router) {
   account.add_routes(edit router)
   potlucks.add_routes(edit router)
-  people.add_routes(edit router)
   reset.add_routes(edit router)
   backend.add_sign_out(edit router, database)
   router.background(() => account_mail.send_codes(database))

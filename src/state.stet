@@ -5,7 +5,6 @@ import server/saved_state
 import server/store
 import ../share/limits { max_courses }
 import ./entries { Course, Occasion, UserName }
-import ./roles { Role }
 
 pub data Potluck { host_id: Text, occasion: Occasion, courses: List<Course> }
   where 1 <= courses.size <= max_courses
@@ -22,19 +21,12 @@ pub const database = saved_state.Database<State>.new()
 
 // Users sign in with an email address that they've shown is theirs. Their session is in a cookie.
 pub const store_options: saved_state.Options = saved_state.Options {
-  members: members.Options {
-    token_transport: :cookie,
-    names: :confirmed_emails,
-    // So that an admin who leaves can be removed by another. Any admin can then demote or disable
-    // the rest, so say that in your README.
-    top_role: Role.admin.rank(),
-  },
+  members: members.Options { token_transport: :cookie, names: :confirmed_emails },
 }
 
 pub State is saved_state.Stored {
   keeps_members = true
   keeps_jobs = true
-  staff_role = Role.staff.rank()  // The lowest rank for an export that takes `Staff`.
 
   // This runs after every change, whichever mutation, job or sign-up made it. If a rule is broken,
   // nothing is saved. To add a rule, copy one of these, and test it in state.tests.
@@ -43,10 +35,8 @@ pub State is saved_state.Stored {
     State { names, potlucks } = after
 
     only_own_name = names.all_changes(before.names, (member_id, _, _) => member_id == tx.user_id)
-    tx.guard_rule(
-      "only staff can set someone else's name",
-      only_own_name or tx.role >= Role.staff.rank(),
-    )
+    kept_only_own_name = tx.keeps_rule("nobody can set someone else's name", only_own_name)
+    proved require kept_only_own_name
 
     only_hosts = potlucks.all_old_rows(before.potlucks, potluck => potluck.host_id == tx.user_id)
       and potlucks.all_new_values(before.potlucks, it => it.host_id, id => id == tx.user_id)

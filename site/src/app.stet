@@ -5,7 +5,6 @@ import ./layout { Layout }
 import ./account_screen
 import ./home_screen
 import ./new_potluck_screen
-import ./people_screen
 import ./reset_screens
 import ./sign_in { SignInForm }
 

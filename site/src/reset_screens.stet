@@ -1,4 +1,4 @@
-// A form that asks for a link by email, and the form that a reset link or an invitation opens.
+// A form that asks for a link by email, and the form that the link opens.
 import router
 import ../../src/reset
 import ./layout { Field, VisitorLayout }
@@ -20,7 +20,7 @@ view ForgotPassword() at "/forgot-password" in VisitorLayout {
     <button class="primary">"Send a link"</button>
     <p role="status">
       if @is_sent {
-        "If that address has an account, a link is on its way. We send at most one every ten minutes. If your invitation has expired, ask to be invited again."
+        "If that address has an account, a link is on its way. We send at most one every ten minutes."
       }
     </p>
     <a href="/">"Back"</a>
