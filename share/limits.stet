@@ -1,2 +1,3 @@
 // Every plate is worked out again after each change, so these keep that quick.
 pub const max_courses = 8
+pub const max_guests = 100

@@ -20,7 +20,13 @@ h3 { font-size: 1.2rem }
 .tiles { display: grid; grid-template-columns: repeat(auto-fill, minmax(min(var(--tile-width, 19rem), 100%), 1fr)); gap: 1rem }
 .pair { display: grid; grid-template-columns: repeat(auto-fit, minmax(9rem, 1fr)); gap: 1rem }
 .tight { --gap: .4rem }
+.roomy { --gap: 1.75rem }
+.grow { flex: 1 1 14rem; min-width: 0 }
 .single { max-width: 38rem }
+
+.welcome { display: grid; grid-template-columns: repeat(auto-fit, minmax(min(20rem, 100%), 1fr)); place-content: center; align-items: center; gap: 2.5rem; max-width: 62rem; min-height: 100dvh; margin-inline: auto; padding: 2rem 1.25rem }
+.welcome h1 { font-size: clamp(2.3rem, 6vw, 3.3rem); line-height: 1.05 }
+.lead { color: var(--muted-foreground); font-size: 1.15rem }
 
 .sign-in { width: 100%; max-width: 24rem; margin-inline: auto }
 .signed-out { visibility: hidden }
@@ -29,3 +35,5 @@ h3 { font-size: 1.2rem }
 .sign-in-again > .row { order: -1 }
 .sign-in-again::backdrop { background: var(--background) }
 fieldset[name=code] { display: contents }
+
+@media print { .screen-only { display: none !important } }

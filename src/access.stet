@@ -1,8 +1,71 @@
 // Who may see and do what. Queries and mutations get their rows from these functions, and don't
 // test the user themselves.
+import calls
+import time
 import server/backend { User }
+import ./entries { Course, Occasion }
 import ./state { Potluck, State }
 
-pub fn potlucks_of(db: State, user: User) -> List<(Text, Potluck)> {
-  db.potlucks.all().to_list().filter(((_, potluck)) => potluck.host_id == user.id)
+// ## Potlucks
+
+// A user who is on a potluck's guest list, and the parts of that potluck that any guest may see.
+// Only `viewer` makes one, so a function that takes it can't be used for a stranger.
+pub check Viewer {
+  pub readonly user_id: Text,
+  pub readonly potluck_id: Text,
+  pub readonly host_id: Text,
+  pub readonly occasion: Occasion,
+  pub readonly courses: List<Course>,
+}
+
+// A stranger gets the same answer whether or not the potluck exists.
+const not_a_guest = "You aren't on this potluck's guest list, or it has been deleted."
+
+pub fn viewer(db: State, user: User, potluck_id: Str) -> Viewer {
+  claim succeeds == (db.potlucks.has(potluck_id) and db.seats.has((potluck_id, user.id)))
+  claim if succeeds {
+    result.user_id == user.id and result.potluck_id == potluck_id
+  }
+
+  if not db.seats.has((potluck_id, user.id)) { fail calls.not_found(not_a_guest) }
+  potluck = db.potlucks.get(potluck_id) else fail calls.not_found(not_a_guest)
+  Potluck { host_id, occasion, courses, .. } = potluck
+  Viewer { user_id: user.id, potluck_id, host_id, occasion, courses }
+}
+
+// One for each potluck that the user is a guest at.
+pub fn viewers(db: State, user: User) -> List<Viewer> {
+  keys = db.seats.all_with_key(it => it.guest, user.id).keys()
+  keys.map(((potluck_id, _)) => viewer(db, user, potluck_id))
+}
+
+pub fn Viewer.is_host(self) -> Bool { @user_id == @host_id }
+
+// Only its host gets the whole potluck, which has the invitation's code.
+pub fn hosted(db: State, user: User, potluck_id: Str) -> Potluck {
+  claim if succeeds { result.host_id == user.id }
+
+  if not viewer(db, user, potluck_id).is_host() {
+    fail calls.forbidden("Only the host can do that.")
+  }
+
+  db.potlucks.get(potluck_id) else fail calls.not_found(not_a_guest)
+}
+
+// All that an invitation's link shows to whoever has it.
+pub data Invited { potluck_id: Text, host_id: Text, title: Text, date: time.Date }
+
+pub fn invited(db: State, code: Str) -> Invited {
+  (potluck_id, potluck) = db.potlucks.find(it => it.invitation, code)
+    else fail calls.not_found("This invitation doesn't work any more. Ask the host for a new link.")
+  Occasion { title, date, .. } = potluck.occasion
+  Invited { potluck_id, host_id: potluck.host_id, title, date }
+}
+
+// ## Guests
+
+// In the order that they joined.
+pub fn Viewer.guest_ids(self, db: State) -> List<Text> {
+  seats = db.seats.all().under(@potluck_id).to_list()
+  seats.sorted_by(((_, seat)) => seat.joined).map(((key, _)) => key.1)
 }

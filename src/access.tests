@@ -6,7 +6,11 @@ import ./main { play }
 // This finds each export by itself, and fails if a user can see or change what's another's.
 test "each route keeps users apart" with scenarios {
   set_time_limit(5m)
-  access_test.run(play, set_up_users, [:shared("/_calls/account/join"), :shared("/_calls/reset/*")])
+  access_test.run(play, set_up_users, [
+    :shared("/_calls/account/join"),
+    :shared("/_calls/reset/*"),
+    :shared_input("/_calls/invitations/*", "invitation_code"),
+  ])
 }
 
 // This is called for each of two users, on one server.

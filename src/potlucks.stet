@@ -4,22 +4,39 @@ import time
 import unicode
 import server/backend { Tx, User }
 import ../share/limits { max_courses }
-import ./access
+import ./access { Viewer }
 import ./account
 import ./entries { Course, CourseName, Occasion }
-import ./state { Potluck, State }
+import ./state { Potluck, Seat, State }
 
-pub data Summary { key id: Text, occasion: Occasion, host_name: Text }
+pub data Summary {
+  key id: Text,
+  occasion: Occasion,
+  courses: List<Course>,
+  host_name: Text,
+  is_host: Bool,
+  guest_count: Int,
+}
+
+fn Summary.new(db: State, viewer: Viewer) -> Summary {
+  Summary {
+    id: viewer.potluck_id,
+    occasion: viewer.occasion,
+    courses: viewer.courses,
+    host_name: account.name_of(db, viewer.host_id),
+    is_host: viewer.is_host(),
+    guest_count: viewer.guest_ids(db).size,
+  }
+}
 
 // The user's potlucks, earliest first.
 export query mine(user: User, db: State) -> List<Summary> {
-  summaries = access.potlucks_of(db, user).map(((id, potluck)) => Summary {
-    id,
-    occasion: potluck.occasion,
-    host_name: account.name_of(db, potluck.host_id),
-  })
-
+  summaries = access.viewers(db, user).map(viewer => Summary(db, viewer))
   summaries.sorted_by(summary => summary.occasion.date)
+}
+
+export query one(user: User, db: State, potluck_id: Text) -> Summary {
+  Summary(db, access.viewer(db, user, potluck_id))
 }
 
 // Returns the new potluck's id.
@@ -34,7 +51,14 @@ export mutation create(
   check_course_names(course_names)
   courses = course_names.map(name => Course { id: tx.new_id(), name })
   id = tx.new_id()
-  db.potlucks.insert(id, Potluck { host_id: user.id, occasion, courses })
+  db.potlucks.insert(id, Potluck {
+    host_id: user.id,
+    occasion,
+    courses,
+    invitation_code: tx.new_id(),
+  })
+
+  db.seats.insert((id, user.id), Seat { joined: tx.now })
   id
 }
 

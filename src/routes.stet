@@ -3,6 +3,7 @@ import server/backend
 import server/http
 import ./account
 import ./account_mail
+import ./invitations
 import ./potlucks
 import ./reset
 import ./state { database }
@@ -10,13 +11,14 @@ import ./state { database }
 // To keep one user from filling the server, add `calls_per_tenant` (`stet doc OVERLOAD`).
 pub fn config() -> http.Config {
   http.Config {
-    logged_params: ["id"],  // The log shows each mutation's id, so it mustn't be a secret.
+    logged_params: ["potluck_id"],  // The log shows these, so they mustn't be secrets.
   }
 }
 
 // A file's add_routes serves its queries and mutations.
 pub fn add(edit router: backend.Router) {
   account.add_routes(edit router)
+  invitations.add_routes(edit router)
   potlucks.add_routes(edit router)
   reset.add_routes(edit router)
   backend.add_sign_out(edit router, database)

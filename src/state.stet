@@ -6,13 +6,33 @@ import server/store
 import ../share/limits { max_courses }
 import ./entries { Course, Occasion, UserName }
 
-pub data Potluck { host_id: Text, occasion: Occasion, courses: List<Course> }
+pub data Potluck { host_id: Text, occasion: Occasion, courses: List<Course>, invitation_code: Text }
   where 1 <= courses.size <= max_courses
+
+pub data PotluckIndexes { invitation: store.Index<Text> }
+
+pub PotluckIndexes is store.Indexes<Text, Potluck> {
+  fn add_keys(edit self, _id: Text, potluck: Potluck) {
+    @invitation.add_unique(potluck.invitation_code)
+  }
+}
+
+// One person's place on a guest list.
+pub data Seat { joined: Moment }
+
+pub data SeatIndexes { guest: store.Index<Text> }
+
+pub SeatIndexes is store.Indexes<(Text, Text), Seat> {
+  fn add_keys(edit self, key: (Text, Text), _seat: Seat) { @guest.add(key.1) }
+}
 
 pub type State {
   // By user id. Show these to others, and not email addresses.
   pub names: store.Table<Text, UserName> = store.Table(),
-  pub potlucks: store.Table<Text, Potluck> = store.Table(),  // by id
+  pub potlucks: store.Table<Text, Potluck, store.InMemory, PotluckIndexes> = store.Table(),
+
+  // By potluck id and user id.
+  pub seats: store.Table<(Text, Text), Seat, store.InMemory, SeatIndexes> = store.Table(),
 }
 
 pub State is store.Tables
@@ -29,10 +49,9 @@ pub State is saved_state.Stored {
   keeps_jobs = true
 
   // This runs after every change, whichever mutation, job or sign-up made it. If a rule is broken,
-  // nothing is saved. To add a rule, copy one of these, and test it in state.tests.
+  // nothing is saved. Each `proved require` has the prover show that no mutation can break it.
   fn rules(before: State, after: State, edit tx: saved_state.Tx) {
-    // A new table won't compile until it's listed here. Give it a rule, or write `name: _`.
-    State { names, potlucks } = after
+    State { names, potlucks, seats } = after
 
     only_own_name = names.all_changes(before.names, (member_id, _, _) => member_id == tx.user_id)
     kept_only_own_name = tx.keeps_rule("nobody can set someone else's name", only_own_name)
@@ -42,5 +61,31 @@ pub State is saved_state.Stored {
       and potlucks.all_new_values(before.potlucks, it => it.host_id, id => id == tx.user_id)
     kept_only_hosts = tx.keeps_rule("only its host can change a potluck", only_hosts)
     proved require kept_only_hosts
+
+    only_own_seat = seats.all_changes(before.seats, (key, _, new_seat) => {
+      key.1 == tx.user_id
+        or (new_seat is none and before.potlucks.get(key.0)?.host_id == tx.user_id)
+    })
+
+    kept_only_own_seat = tx.keeps_rule(
+      "guests join by themselves, and only they or the host can undo that",
+      only_own_seat,
+    )
+    proved require kept_only_own_seat
   }
+
+  // How the tables agree with each other. These are tested after every change, and on all the rows
+  // when a new release starts.
+  fn invariants(before: State, after: State, edit checks: saved_state.Checks) {
+    State { potlucks, seats, .. } = after
+    is_whole = potlucks.all_changes(before.potlucks, (id, _, _) => after.is_whole(id))
+      and seats.all_changes(before.seats, (key, _, _) => after.is_whole(key.0))
+    checks.guard_rule("a potluck's rows agree with each other", is_whole)
+  }
+}
+
+// The host is a guest, and nothing is left of a potluck that has been deleted.
+fn State.is_whole(self, potluck_id: Str) -> Bool {
+  potluck = @potlucks.get(potluck_id) else return @seats.count_under(potluck_id) == 0
+  @seats.has((potluck_id, potluck.host_id))
 }

@@ -2,11 +2,12 @@
 // would notice if a rule were weakened or removed.
 import time
 
-// Returns whether the rules let `user_id` make this edit, starting from a State in which Ann has
-// one potluck.
+// Returns whether the rules let `user_id` make this edit, starting from a State in which Ann is
+// hosting Bo and Cy.
 fn is_allowed(user_id: Str, make_edit: fn(edit State)) -> Bool {
   var before = State {}
   before.potlucks.insert("supper", hosted_by("ann"))
+  for id in ["ann", "bo", "cy"] { before.seats.insert(("supper", id), seat) }
   var after = copy before, tx = saved_state.fake_tx(user_id, Moment.epoch())
   make_edit(edit after)
   saved_state.run_rules(before, after, edit tx)
@@ -22,11 +23,37 @@ test "only its host can change a potluck" {
   expect is_allowed("ann", db => db.potlucks.put("supper", hosted_by("ann", title: "Feast")))
   expect not is_allowed("bo", db => db.potlucks.put("supper", hosted_by("ann", title: "Feast")))
   expect not is_allowed("bo", db => db.potlucks.put("supper", hosted_by("bo")))
-  expect not is_allowed("bo", db => db.potlucks.put("picnic", hosted_by("ann")))
+  expect not is_allowed("bo", db => plan_picnic(edit db, "ann"))
+  expect is_allowed("bo", db => plan_picnic(edit db, "bo"))
   expect not is_allowed("bo", db => db.potlucks.remove("supper"))
+}
+
+test "guests join by themselves, and only they or the host can undo that" {
+  expect is_allowed("di", db => db.seats.put(("supper", "di"), seat))
+  expect not is_allowed(each("ann", "bo"), db => db.seats.put(("supper", "di"), seat))
+  expect is_allowed(each("ann", "cy"), db => db.seats.remove(("supper", "cy")))
+  expect not is_allowed("bo", db => db.seats.remove(("supper", "cy")))
+}
+
+test "the host is a guest, and a guest's potluck exists" {
+  expect not is_allowed("ann", db => db.seats.remove(("supper", "ann")))
+  expect not is_allowed("ann", db => db.potlucks.remove("supper"))
+  expect not is_allowed("di", db => db.seats.put(("picnic", "di"), seat))
+}
+
+const seat = Seat { joined: Moment.epoch() }
+
+fn plan_picnic(edit db: State, host_id: Str) {
+  db.potlucks.put("picnic", hosted_by(host_id, title: "Picnic"))
+  db.seats.put(("picnic", host_id), seat)
 }
 
 fn hosted_by(host_id: Str, title: entries.Title = "Supper") -> Potluck {
   occasion = Occasion { title, date: time.date(Moment.epoch()) }
-  Potluck { host_id, occasion, courses: [Course { id: "main", name: "Main" }] }
+  Potluck {
+    host_id,
+    occasion,
+    courses: [Course { id: "main", name: "Main" }],
+    invitation_code: title,
+  }
 }

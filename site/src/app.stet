@@ -4,7 +4,10 @@ import site
 import ./layout { Layout }
 import ./account_screen
 import ./home_screen
+import ./hosting_screen
+import ./invitation_screen
 import ./new_potluck_screen
+import ./plates_screen
 import ./reset_screens
 import ./sign_in { SignInForm }
 
@@ -15,11 +18,23 @@ const config = site.Config {}
 view ErrorPage(error: CallError) at else in Layout {
   // If a session has just ended, the layout is already offering a sign-in.
   if error.kind is :signed_out and not Server.session_ended {
-    <SignInForm/>
+    <Welcome/>
   } else {
     <div class="empty">
       <h1>{error.message}</h1>
       <a href="/">"Go to your potlucks"</a>
     </div>
   }
+}
+
+view Welcome() {
+  <main class="welcome">
+    <div class="stack">
+      <h1>"A Plate for Everyone"</h1>
+      <p class="lead">
+        "Plan a potluck where every guest gets a whole meal. See who has nothing to eat, and which small change would feed them."
+      </p>
+    </div>
+    <SignInForm/>
+  </main>
 }

@@ -14,8 +14,8 @@ view NewPotluckScreen() at "/new" in Shell {
   <form
     class="card single"
     on.submit={
-      _ = await Server.potlucks.create(form)
-      router.push("/")
+      id = await Server.potlucks.create(form)
+      router.push("/potlucks/{id}/hosting")
     }
   >
     <Field label="Name" name="title" placeholder="Sunday supper" required autofocus/>

@@ -1,0 +1,73 @@
+import test_tabs { css, open_tab }
+import server/scenarios { TestClient, anonymous, wait }
+import ./account { join_by_form, joined }
+import ./main { play }
+import ./potlucks { planned_by }
+
+with scenarios
+
+// Has someone make an account, and accept the host's invitation.
+pub fn invited(name: Str, host: TestClient, potluck_id: Str) -> TestClient {
+  guest = joined(name)
+  _ = guest.send(Server.invitations.accept(host.send(Server.invitations.code(potluck_id))))
+  guest
+}
+
+test "a visitor follows the host's link, makes an account and joins" with test_tabs {
+  play(() => {
+    ann = joined("Ann")
+    id = planned_by(ann)
+    host_tab = ann.open_tab("/potlucks/{id}/hosting")
+    host_tab.click("Copy link")
+    path = "/join/{ann.send(Server.invitations.code(id))}"
+    expect host_tab.copied() is some(link) and link.starts_with("http") and link.ends_with(path)
+
+    tab = open_tab(path, browser: "phone")
+    expect tab.is_visible("Ann has invited you to") and tab.is_visible("Spring supper")
+    expect not tab.has_text(css("body"), "Orchard Lane")
+    join_by_form(tab, "Bo")
+    tab.click("Join the potluck")
+    expect tab.address() == "/potlucks/{id}" and tab.is_visible("12 Orchard Lane")
+    expect not tab.is_visible("Hosting")
+  })
+}
+
+test "only the host can see or replace the link, and the old one then stops working" {
+  play(() => {
+    ann = joined("Ann")
+    id = planned_by(ann)
+    (bo, old_code) = (invited("Bo", ann, id), ann.send(Server.invitations.code(id)))
+    expect bo.send(Server.invitations.code(id)) fails e and e.kind is :forbidden
+    expect bo.send(Server.invitations.replace_code(id)) fails e and e.kind is :forbidden
+
+    ann.send(Server.invitations.replace_code(id))
+    expect anonymous().send(Server.invitations.open(old_code)) fails e and e.kind is :not_found
+    expect joined("Cy").send(Server.invitations.accept(old_code)) fails e
+      and e.message.contains("Ask the host for a new link")
+    expect bo.send(Server.potlucks.one(id)).guest_count == 2
+  })
+}
+
+test "accepting twice takes one seat" {
+  play(() => {
+    ann = joined("Ann")
+    id = planned_by(ann)
+    accepting = Server.invitations.accept(ann.send(Server.invitations.code(id)))
+    expect invited("Bo", ann, id).send(accepting) == id
+    expect ann.send(Server.potlucks.one(id)).guest_count == 2
+  })
+}
+
+test "nobody joins a potluck that's over" with test_tabs {
+  play(() => {
+    ann = joined("Ann")
+    old_code = ann.send(Server.invitations.code(planned_by(ann)))
+    wait(24h * 14)
+    bo = joined("Bo")
+    tab = bo.open_tab("/join/{old_code}")
+    expect tab.is_visible("This potluck has already happened.")
+    expect not tab.is_visible("Join the potluck")
+    expect bo.send(Server.invitations.accept(old_code)) fails e
+      and e.message == "This potluck has already happened."
+  })
+}
