@@ -1,0 +1,82 @@
+// Looks foods up in the pantry. A food is known by the `words.key` of its usual name.
+import ../share/pantry
+import ./words
+
+// For each food, the foods that it leads to.
+type Links = Map<Text, List<Text>>
+
+const kinds = links(pantry.kinds)
+const families = reversed(kinds)
+const parts = reversed(links(pantry.found_in))
+const diets = links(pantry.diets)
+const usual_names = reversed(links(pantry.other_names))
+
+const by_name = Map.of(pantry.names, name => (words.key(name), usual_name(words.key(name))))
+const all_contents = Map.of(by_name.values(), food => (food, find_contents(food)))
+
+// The most words in any food's name.
+pub const longest_name = 3
+
+pub fn named(key: Str) -> Text? { by_name.get(key) }
+
+// The foods that an unknown word begins or ends with, as "cheesecake" and "buttery" do. Shorter
+// names would turn up in too many words that have nothing to do with them.
+pub fn within(word: Str) -> List<Text> {
+  var found = List<Text>()
+  for size in 4..word.size {
+    for piece in [word.bytes[..size], word.bytes[word.size - size..]] {
+      if piece.utf8() is some(text) and named(text) is some(food) { found.push(food) }
+    }
+  }
+
+  found
+}
+
+// Everything that someone who eats this food may be eating, including the food itself.
+pub fn contents(food: Str) -> List<Text> { all_contents.get(food) else [] }
+
+// The food, its kinds, their kinds and so on.
+pub fn with_kinds(food: Str) -> List<Text> { reached(kinds, food) }
+
+// What a word such as "vegan" rules out.
+pub fn ruled_out_by(diet: Str) -> List<Text>? { diets.get(diet) }
+
+// A food may be any of its kinds, and belongs to their families, but isn't those families' other
+// kinds. So pesto has parmesan, cheese and dairy, and no feta.
+fn find_contents(food: Str) -> List<Text> {
+  var found = List<Text>(), visited = Set<Text>(), waiting: List<Text> = [Text(food)]
+  while waiting.pop() is some(next) {
+    if not visited.add(next) { continue }
+    for related in with_kinds(next).flat_map(kind => reached(families, kind)) {
+      if found.has(related) { continue }
+      found.push(related)
+      waiting.append(parts.get(related) else [])
+    }
+  }
+
+  found
+}
+
+fn reached(by: Links, food: Str) -> List<Text> {
+  var found: List<Text> = [Text(food)]
+  for next in by.get(food) else [] { found.append(reached(by, next)) }
+  found
+}
+
+fn usual_name(key: Str) -> Text { usual_names.get(key)?.first() else key }
+
+fn links(list: Str) -> Links {
+  Map.of(
+    pantry.entries(list),
+    entry => (words.key(entry.food), entry.others.map(name => words.key(name))),
+  )
+}
+
+fn reversed(forward: Links) -> Links {
+  var backward = Links()
+  for food, others in forward {
+    for other in others { backward.get_or_insert(other, []).push(food) }
+  }
+
+  backward
+}

@@ -1,0 +1,37 @@
+// Reduces what people type to words that can be compared, whatever their case, accents or number.
+import text_search
+import unicode
+
+// Returns each run of words that has no punctuation in it. Keeping those apart stops "peanuts,
+// butter" from being read as peanut butter.
+pub fn phrases(text: Str) -> List<List<Text>> {
+  var plain = ""
+  for letter in text_search.fold(text).chars {
+    if unicode.is_letter(letter) or letter.is_digit() {
+      plain.push_char(letter)
+    } else {
+      plain.push(if letter.is_space() or letter is '-' | '\'' | '’' { ' ' } else { ',' })
+    }
+  }
+
+  plain.split(',').list().map(phrase => phrase.words().list().map(stem))
+}
+
+// The same for "Pine nuts" and "pine-nut".
+pub fn key(text: Str) -> Text { phrases(text).map(phrase => phrase.join(" ")).join(",") }
+
+// A word and its plural have the same stem, such as "berri" or "tomato".
+fn stem(word: Str) -> Text {
+  var rest = Text(word)
+  if rest.size > 3 and rest.ends_with("s") and not rest.ends_with("ss") {
+    rest.truncate(rest.size - 1)
+  }
+
+  if rest.size > 3 and rest.ends_with("e") { rest.truncate(rest.size - 1) }
+  if rest.size > 3 and rest.strip_suffix("y") is some(start) { return "{start}i" }
+  rest
+}
+
+expect key("Anchovies") == key("anchovy") and key("tomatoes") == key("tomato")
+expect key(" Pine-Nuts ") == key("pine nut") and key("JALAPEÑOS") == key("jalapeno")
+expect key("peanuts, butter") != key("peanut butter")
