@@ -29,3 +29,11 @@ Who may see what:
 - Only people who share a potluck with me can see what I avoid.
 - Only the host is shown the invitation link. Whoever has it can see the potluck's name, date and host, and can join.
 - Nobody is shown my email address.
+
+## Other rules
+
+Matching names (share/pantry.stet has the foods):
+- Case, accents and plurals make no difference, and an entry may name several foods.
+- Avoiding a food rules out its kinds and whatever often has it, so dairy rules out pesto. A vague ingredient may be any of its kinds, so "mixed nuts" has peanuts.
+- A word that the pantry doesn't know matches the same word, and any food that it begins or ends with. Whoever typed it is told that it's unknown.
+- "Gluten-free", "vegan" and the like are believed only at the start of an ingredient's name, and only of the next food.

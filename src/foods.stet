@@ -19,11 +19,10 @@ pub const longest_name = 3
 
 pub fn named(key: Str) -> Text? { by_name.get(key) }
 
-// The foods that an unknown word begins or ends with, as "cheesecake" and "buttery" do. Shorter
-// names would turn up in too many words that have nothing to do with them.
+// The foods that an unknown word begins or ends with, as "cheesecake" and "buttery" do.
 pub fn within(word: Str) -> List<Text> {
   var found = List<Text>()
-  for size in 4..word.size {
+  for size in 3..word.size {
     for piece in [word.bytes[..size], word.bytes[word.size - size..]] {
       if piece.utf8() is some(text) and named(text) is some(food) { found.push(food) }
     }

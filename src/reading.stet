@@ -1,0 +1,117 @@
+// Reads what cooks and guests have typed as *terms*, which are foods from the pantry and words that
+// aren't in it. A guest avoids an ingredient if the two have a term in common. When in doubt this
+// adds a term, since that can only make a dish count for fewer people.
+import unicode
+import ./foods
+import ./words
+
+// A food, whose name may have several words, or else one word.
+data Term { key: Text, is_food: Bool }
+
+// Someone who avoids "raw red onion" needn't miss the red lentils.
+const filler = Set.of(
+  words.phrases("""
+    a an and or of in with no not any all anything i m am s can t eat avoid please free allergy
+    allergic to intolerant intolerance products raw cooked fresh dried ground chopped sliced grated
+    roasted toasted smoked fried boiled canned frozen whole plain unsalted extra virgin large small
+    red green yellow white black brown dark sweet sour hot sauce oil paste powder juice zest extract
+    syrup seeds leaves leaf flakes
+    """)
+    .flat_map(phrase => phrase)
+)
+
+pub fn ingredient(text: Str) -> List<Text> {
+  claim result.has(spelling(text))
+
+  var terms = List<Text>()
+  for at, phrase in words.phrases(text) {
+    terms.append(contents(terms_in(phrase), may_be_qualified: at == 0))
+    terms.append(phrase.filter(word => foods.named(word) is none))
+  }
+
+  with_spelling(terms, text)
+}
+
+pub fn restriction(text: Str) -> List<Text> {
+  claim result.has(spelling(text))
+
+  with_spelling(telling_terms(text).flat_map(avoided_by), text)
+}
+
+// However odd a name is, it matches itself. The quotes keep this term from matching a word.
+fn spelling(text: Str) -> Text { "“{unicode.name_key(text)}”" }
+
+fn with_spelling(terms: [Text], text: Str) -> List<Text> {
+  var distinct: List<Text> = [spelling(text)]
+  for term in terms {
+    if not distinct.has(term) { distinct.push(term) }
+  }
+
+  distinct
+}
+
+// Whether the pantry knows all that this names. If not, people are told to check it themselves.
+pub fn is_known(text: Str) -> Bool {
+  terms = telling_terms(text)
+  not terms.is_empty()
+    and terms.all(term => term.is_food or foods.ruled_out_by(term.key) is not none)
+}
+
+// Leaves out the filler, unless there's nothing else, as for someone who avoids "oil".
+fn telling_terms(text: Str) -> List<Term> {
+  terms = words.phrases(text).flat_map(phrase => terms_in(phrase))
+  telling = terms.filter(term => term.is_food or not filler.has(term.key))
+  if telling.is_empty() { terms } else { telling }
+}
+
+fn avoided_by(term: Term) -> List<Text> { foods.ruled_out_by(term.key) else [term.key] }
+
+// Takes the longest name that fits each time, so that coconut milk isn't milk.
+fn terms_in(phrase: [Text]) -> List<Term> {
+  var terms = List<Term>(), at = 0
+  while at < phrase.size {
+    (term, size) = first_term(phrase[at..])
+    terms.push(term)
+    at += size
+  }
+
+  terms
+}
+
+// Also returns how many words the term has.
+fn first_term(phrase: [Text]) -> (Term, Int) {
+  for size in reverse 1..=min(phrase.size, foods.longest_name) {
+    if foods.named(phrase[..size].join(" ")) is some(key) {
+      return (Term { key, is_food: true }, size)
+    }
+  }
+
+  (Term { key: phrase[0], is_food: false }, 1)
+}
+
+// "Gluten-free" and "vegan" are only believed at the start of a name, and of the food that comes
+// straight after. That keeps the eggs in "eggs free range", and the cheese in "non-vegan cheese".
+fn contents(terms: [Term], may_be_qualified: Bool) -> List<Text> {
+  if may_be_qualified
+      and qualifier(terms) is some((absent, size))
+      and terms.get(size) is some(food)
+      and food.is_food {
+    left = foods.contents(food.key).filter(part => part == food.key or not absent.has(part))
+    return left + terms[size + 1..].flat_map(contents_of)
+  }
+
+  terms.flat_map(contents_of)
+}
+
+// The foods that the first terms say are absent, and how many terms say so.
+fn qualifier(terms: [Term]) -> (List<Text>, Int)? {
+  [first, second, ..] = terms else return none
+  if first.is_food and second.key == words.key("free") { return (foods.with_kinds(first.key), 2) }
+  ruled_out = try foods.ruled_out_by(first.key)
+  (ruled_out.flat_map(food => foods.with_kinds(food)), 1)
+}
+
+fn contents_of(term: Term) -> List<Text> {
+  if term.is_food { return foods.contents(term.key) }
+  foods.within(term.key).flat_map(food => foods.contents(food))
+}

@@ -1,0 +1,81 @@
+import ../share/pantry
+
+fn rules_out(avoided: Str, listed: Str) -> Bool {
+  restriction(avoided).any(term => ingredient(listed).has(term))
+}
+
+test "spelling doesn't hide an ingredient" {
+  expect rules_out(
+    "Peanuts",
+    each("peanut", " PEANUTS ", "roasted peanuts", "🥜peanuts", "groundnut oil", "200g peanuts"),
+  )
+  expect rules_out("jalapeno", "Jalapeños") and rules_out("prawns", "shrimp")
+}
+
+test "a family rules out its kinds, and what's made from them" {
+  expect rules_out(
+    each("dairy", "milk", "lactose"),
+    each("butter", "grated Parmesan", "pesto", "sour cream"),
+  )
+  expect rules_out("gluten", each("plain flour", "soy sauce", "panko", "beer", "pearl barley"))
+  expect rules_out("fish", each("fish sauce", "Worcestershire sauce", "Caesar dressing"))
+  expect rules_out("nuts", each("peanut butter", "marzipan", "pine nuts"))
+}
+
+test "a vague ingredient may be any of its kinds" {
+  expect rules_out(each("peanuts", "walnuts"), "mixed nuts") and rules_out("pork", "sausages")
+  expect not rules_out("walnuts", "almonds") and not rules_out("pork", "chicken")
+}
+
+test "a look-alike isn't mistaken for the real thing" {
+  expect not rules_out(
+    "dairy",
+    each("coconut milk", "peanut butter", "butternut squash", "cream of tartar"),
+  )
+  expect not rules_out("gluten", each("buckwheat", "rice flour", "corn tortillas"))
+  expect not rules_out("nuts", each("nutmeg", "coconut", "water chestnuts"))
+  expect not rules_out("eggs", "eggplant")
+}
+
+test "several foods in one entry all count" {
+  expect rules_out("dairy", each("peanuts, butter", "coconut/milk", "oil or butter", "rice & milk"))
+  expect rules_out("no pork or durian please", each("bacon", "durian"))
+  expect rules_out("shellfish", "XO sauce (scallops)")
+}
+
+test "a food is found inside a longer word" {
+  expect rules_out("dairy", each("cheesecake", "buttercream", "creamy dressing"))
+  expect rules_out("fish", "swordfish") and rules_out("gluten", "wholewheat")
+  expect rules_out("eggs", each("eggwash", "eggwhites")) and rules_out("soy", "soymilk")
+}
+
+test "\"free\" and \"vegan\" take away just what they say" {
+  expect not rules_out("gluten", "gluten-free pasta") and not rules_out("dairy", "Vegan butter")
+  expect not rules_out("dairy", "dairy-free pesto") and rules_out("nuts", "dairy-free pesto")
+  expect rules_out("dairy", each("lactose-free milk", "non-vegan cheese", "vegan butter or ghee"))
+  expect rules_out("eggs", each("eggs free range", "free-range eggs"))
+  expect rules_out("gluten", "wheat-free bread") and rules_out("wheat", "gluten-free wheat starch")
+}
+
+test "a restriction can be a diet, or be worded as people say it" {
+  expect rules_out("vegetarian", each("chicken stock", "gelatin", "anchovies"))
+  expect rules_out("vegan", "honey") and not rules_out("vegetarian", "honey")
+  expect not rules_out("vegan", "vegan mayo")
+  expect rules_out(each("gluten-free", "celiac", "allergic to wheat"), "bread")
+  expect rules_out("raw red onion", "shallots") and not rules_out("raw red onion", "red lentils")
+  expect rules_out("oil", "olive oil")
+}
+
+test "what the pantry doesn't know is matched by its words" {
+  expect rules_out("Durian", "fresh durians") and not rules_out("durian", "mango")
+  expect not is_known(each("durian", "penuts", "Grandma's sauce", "sauce", "?"))
+  expect is_known(each("toasted sesame oil", "gluten-free pasta", "vegan"))
+}
+
+test "any name rules out itself" (name: Text) { expect rules_out(name, name) }
+
+test "a food is never hidden by the one that's listed beside it" (first: u16, second: u16) {
+  (food, other) =
+    (pantry.names[Int(first) % pantry.names.size], pantry.names[Int(second) % pantry.names.size])
+  expect rules_out(food, each("{food}, {other}", "{other} and {food}", "{other} ({food})"))
+}
