@@ -37,3 +37,7 @@ Matching names (share/pantry.stet has the foods):
 - Avoiding a food rules out its kinds and whatever often has it, so dairy rules out pesto. A vague ingredient may be any of its kinds, so "mixed nuts" has peanuts.
 - A word that the pantry doesn't know matches the same word, and any food that it begins or ends with. Whoever typed it is told that it's unknown.
 - "Gluten-free", "vegan" and the like are believed only at the start of an ingredient's name, and only of the next food.
+
+Guests:
+- Each person keeps one list of what they avoid, which applies at all their potlucks, including past ones that they haven't left.
+- An invitation's link stops admitting people when the host replaces it, or when the date is over in every time zone.

@@ -1,3 +1,4 @@
 // Every plate is worked out again after each change, so these keep that quick.
 pub const max_courses = 8
 pub const max_guests = 100
+pub const max_restrictions = 40

@@ -3,6 +3,7 @@
 import calls
 import time
 import server/backend { User }
+import server/private_rows
 import ./entries { Course, Occasion }
 import ./state { Potluck, State }
 
@@ -68,4 +69,11 @@ pub fn invited(db: State, code: Str) -> Invited {
 pub fn Viewer.guest_ids(self, db: State) -> List<Text> {
   seats = db.seats.all().under(@potluck_id).to_list()
   seats.sorted_by(((_, seat)) => seat.joined).map(((key, _)) => key.1)
+}
+
+// ## Restrictions
+
+pub fn own_restrictions(db: State, user: User) -> List<Text>? {
+  stored = try db.diets.get(user.id)
+  (try stored.read(private_rows.read_as(user.id))).avoids.map(name => Text(name))
 }

@@ -1,6 +1,7 @@
 import server/access_test { Customer }
 import server/scenarios
 import ./account { joined }
+import ./diets { avoid }
 import ./main { play }
 
 // This finds each export by itself, and fails if a user can see or change what's another's.
@@ -17,5 +18,6 @@ test "each route keeps users apart" with scenarios {
 fn set_up_users(name: Str) -> Customer {
   (user, signed_out) = (joined(name), joined("old-{name}"))
   expect signed_out.post("/_calls/sign_out", "").status() == 204
+  avoid(user, ["{name} berries"])
   Customer { people: [user], refused: [(signed_out, "/_calls/account/my_name")] }
 }

@@ -1,6 +1,7 @@
 // What people enter in forms. These are both saved and sent to the page, so they have no owners
 // and no secrets. A form shows the message that follows each `where`.
 import time
+import unicode
 
 pub type UserName = Text
   where not it.is_blank() and it.char_count() <= 100, "Enter a name of up to 100 characters."
@@ -23,3 +24,7 @@ pub type CourseName = Text
   where not it.is_blank() and it.char_count() <= 30, "A course needs a name of up to 30 characters."
 
 pub data Course { key id: Text, name: CourseName }
+
+pub type FoodName = Text
+  where not unicode.trim(it).is_empty() and it.char_count() <= 60,
+    "Enter an ingredient of up to 60 characters."

@@ -1,10 +1,13 @@
 // What the server saves, and the rules that it follows. Rows are held in memory, and each change is
 // synced to a log on disk before the reply is sent.
 import server/members
+import server/private_rows { Private }
 import server/saved_state
 import server/store
-import ../share/limits { max_courses }
-import ./entries { Course, Occasion, UserName }
+import ../share/limits { max_courses, max_restrictions }
+import ./entries { Course, FoodName, Occasion, UserName }
+
+pub data Diet { avoids: List<FoodName> } where avoids.size <= max_restrictions
 
 pub data Potluck { host_id: Text, occasion: Occasion, courses: List<Course>, invitation_code: Text }
   where 1 <= courses.size <= max_courses
@@ -29,6 +32,10 @@ pub SeatIndexes is store.Indexes<(Text, Text), Seat> {
 pub type State {
   // By user id. Show these to others, and not email addresses.
   pub names: store.Table<Text, UserName> = store.Table(),
+
+  // By user id. These can give away someone's health or faith, so they're private.
+  pub diets: store.Table<Text, Private<Diet>> = store.Table(),
+
   pub potlucks: store.Table<Text, Potluck, store.InMemory, PotluckIndexes> = store.Table(),
 
   // By potluck id and user id.
@@ -51,11 +58,16 @@ pub State is saved_state.Stored {
   // This runs after every change, whichever mutation, job or sign-up made it. If a rule is broken,
   // nothing is saved. Each `proved require` has the prover show that no mutation can break it.
   fn rules(before: State, after: State, edit tx: saved_state.Tx) {
-    State { names, potlucks, seats } = after
+    State { names, diets, potlucks, seats } = after
 
     only_own_name = names.all_changes(before.names, (member_id, _, _) => member_id == tx.user_id)
     kept_only_own_name = tx.keeps_rule("nobody can set someone else's name", only_own_name)
     proved require kept_only_own_name
+
+    only_own_diet = diets.all_changes(before.diets, (guest_id, _, _) => guest_id == tx.user_id)
+      and diets.all_new_values(before.diets, diet => diet.owner, id => id == tx.user_id)
+    kept_only_own_diet = tx.keeps_rule("only a guest can change what they avoid", only_own_diet)
+    proved require kept_only_own_diet
 
     only_hosts = potlucks.all_old_rows(before.potlucks, potluck => potluck.host_id == tx.user_id)
       and potlucks.all_new_values(before.potlucks, it => it.host_id, id => id == tx.user_id)

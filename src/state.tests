@@ -8,6 +8,7 @@ fn is_allowed(user_id: Str, make_edit: fn(edit State)) -> Bool {
   var before = State {}
   before.potlucks.insert("supper", hosted_by("ann"))
   for id in ["ann", "bo", "cy"] { before.seats.insert(("supper", id), seat) }
+  before.diets.insert("bo", diet_of("bo", "eggs"))
   var after = copy before, tx = saved_state.fake_tx(user_id, Moment.epoch())
   make_edit(edit after)
   saved_state.run_rules(before, after, edit tx)
@@ -17,6 +18,13 @@ fn is_allowed(user_id: Str, make_edit: fn(edit State)) -> Bool {
 test "nobody can set someone else's name" {
   expect is_allowed("ann", current => current.names.put("ann", "Ann"))
   expect not is_allowed("bo", current => current.names.put("ann", "Ann"))
+}
+
+test "only a guest can change what they avoid" {
+  expect is_allowed("bo", db => db.diets.put("bo", diet_of("bo", "soy")))
+  expect not is_allowed("ann", db => db.diets.put("bo", diet_of(each("ann", "bo"), "soy")))
+  expect not is_allowed("ann", db => db.diets.put("cy", diet_of("cy", "soy")))
+  expect not is_allowed("ann", db => db.diets.remove("bo"))
 }
 
 test "only its host can change a potluck" {
@@ -57,3 +65,5 @@ fn hosted_by(host_id: Str, title: entries.Title = "Supper") -> Potluck {
     invitation_code: title,
   }
 }
+
+fn diet_of(id: Str, food: FoodName) -> Private<Diet> { Private(id, Diet { avoids: [food] }) }

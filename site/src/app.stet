@@ -3,6 +3,7 @@ import calls { CallError }
 import site
 import ./layout { Layout }
 import ./account_screen
+import ./diet_screen
 import ./home_screen
 import ./hosting_screen
 import ./invitation_screen

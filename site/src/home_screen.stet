@@ -2,12 +2,15 @@
 import icons { Icon }
 import locale
 import time
+import ../../src/diets
 import ../../src/potlucks { Summary }
+import ./diet_screen { DietPrompt }
 import ./layout { Shell }
 import ./occasion { DateTile, OccasionFacts }
 
 view HomeScreen() at "/" in Shell {
   live mine = await Server.potlucks.mine()
+  live avoided = await Server.diets.mine()
   var today = locale.local_date(Clock.now()) else time.date(Clock.now())
   live upcoming = @mine.filter(potluck => potluck.occasion.date >= @today)
   live past = @mine.filter(potluck => potluck.occasion.date < @today).reversed()
@@ -16,6 +19,7 @@ view HomeScreen() at "/" in Shell {
     <h1>"Your potlucks"</h1>
     <a class="button primary" href="/new"><Icon name={icons.plus}/>"Host a potluck"</a>
   </header>
+  if @avoided is none { <DietPrompt href="/avoid"/> }
   if @upcoming.is_empty() {
     <div class="empty">
       <Icon name={icons.cooking_pot}/>

@@ -40,6 +40,10 @@ pub view Shell(children: view()) in Layout {
           <Icon name={icons.calendar_days}/>
           "Potlucks"
         </a>
+        <a href="/avoid" aria-current={if @section == "avoid" { "page" }}>
+          <Icon name={icons.wheat_off}/>
+          "What I avoid"
+        </a>
       </nav>
       <div class="row"><AccountMenu name={@name}/></div>
     </header>

@@ -1,0 +1,115 @@
+// Where someone says what they avoid.
+import editing { Draft }
+import icons { Icon }
+import locale
+import router
+import widgets/toasts
+import ../../share/pantry { commonly_avoided }
+import ../../src/diets { Explanation }
+import ./food_picker { FoodPicker }
+import ./layout { Shell }
+
+// `potluck` is the one to go back to afterward.
+view DietScreen(potluck: Text? = none) at "/avoid" in Shell {
+  live saved = await Server.diets.mine()
+  var draft = Draft.of(@saved else List<Text>())
+  live names = @draft.value() else []
+
+  <title>"What I avoid"</title>
+  <hgroup>
+    <h1>"What I avoid"</h1>
+    <p>
+      "This list goes with you to every potluck. The people there can see it, and only you can change it."
+    </p>
+  </hgroup>
+  <div class="columns top">
+    <form
+      class="card"
+      edits={edit @draft}
+      key={1}
+      on.submit={
+        await Server.diets.save(form)
+        toasts.show("Your list is saved.", kind: :success)
+        if potluck is some(id) { router.push("/potlucks/{id}") } else { router.push("/") }
+      }
+    >
+      <fieldset>
+        <legend>"Tick any that you avoid"</legend>
+        <div class="choices">
+          for name in commonly_avoided {
+            <label><input type="checkbox" value={name} checked={edit @draft}/>{name}</label>
+          }
+        </div>
+      </fieldset>
+      <OtherFoods names={@names} on.change={@draft.set(value)}/>
+      <footer>
+        <span class="muted grow">"If you eat everything, save it empty."</span>
+        <button class="primary">"Save"</button>
+      </footer>
+    </form>
+    <Explanations names={@names}/>
+  </div>
+}
+
+// Shows the names that have no box to tick. `on.change` gets the whole list.
+view OtherFoods(names: List<Text>, on.change: List<Text>) {
+  live ticked = names.filter(name => commonly_avoided.has(name))
+  live others = names.filter(name => not commonly_avoided.has(name))
+
+  <FoodPicker
+    label="Anything else"
+    hint="Such as mushrooms, cilantro or vegan. Press Enter after each."
+    names={@others}
+    on.change={on.change(@ticked + value.filter(name => not @ticked.has(name)))}
+  />
+}
+
+view Explanations(names: List<Text>) {
+  var shown = List<Explanation>()
+
+  // A live query would hold up Save while it loads.
+  task explain {
+    restart on names
+
+    @shown = await Server.diets.explain(names)
+  }
+
+  <div class="stack">
+    <h2>"What we'll look for"</h2>
+    <p class="muted">
+      "We check the ingredients that cooks list. We can't see traces or shared pans, so tell the cooks about a serious allergy too."
+    </p>
+    <ul class="list explanations">
+      for i, explanation in @shown key i {
+        <ExplanationRow explanation={explanation}/>
+      }
+    </ul>
+  </div>
+}
+
+view ExplanationRow(explanation: Explanation) {
+  <li>
+    <div>
+      <b>{explanation.name}</b>
+      if not explanation.also_rules_out.is_empty() {
+        <small>"Also rules out {locale.list(explanation.also_rules_out)}."</small>
+      }
+      if not explanation.is_known {
+        <small class="warning">
+          "We don't know all of this. It will only match an ingredient that has the same word, so check the spelling."
+        </small>
+      }
+    </div>
+  </li>
+}
+
+// For someone who hasn't answered yet.
+pub view DietPrompt(...a) {
+  <div class="prompt">
+    <Icon name={icons.hand_platter}/>
+    <p class="grow">
+      "The cooks can't plan for you until they know what you avoid, even if that's nothing."
+    </p>
+    <a class="button" ...>"Say what you avoid"</a>
+  </div>
+}

@@ -1,0 +1,51 @@
+// What each person avoids. They keep one list, which applies at every potluck.
+import calls { Edit }
+import server/backend { User }
+import server/private_rows { Private }
+import ../share/limits { max_restrictions }
+import ../share/pantry
+import ./access
+import ./entries { FoodName }
+import ./reading
+import ./state { Diet, State }
+import ./words
+
+// This is none until they've answered, which isn't the same as avoiding nothing.
+export query mine(user: User, db: State) -> List<Text>? { access.own_restrictions(db, user) }
+
+// An Edit can't wipe out what they've added on another device.
+export mutation save(user: User, edit db: State, change: Edit<List<Text>>) -> List<Text> {
+  names = change.over(access.own_restrictions(db, user) else [])
+  db.diets.put(user.id, Private(user.id, Diet { avoids: checked(names) }))
+  names
+}
+
+fn checked(names: [Text]) -> List<FoodName> {
+  if names.size > max_restrictions {
+    fail calls.invalid("You can list up to {max_restrictions} ingredients.")
+  }
+
+  names.map(
+    name => FoodName.of(name)
+      else fail calls.invalid("Keep each ingredient to between 1 and 60 characters.")
+  )
+}
+
+// How a restriction is understood, so that its owner can see whether that's what they meant.
+pub data Explanation { name: Text, is_known: Bool, also_rules_out: List<Text> }
+
+const pantry_terms = pantry.names.map(name => (name, reading.ingredient(name)))
+
+export query explain(_user: User, names: List<Text>) -> List<Explanation> {
+  checked(names).map(name => Explanation(name))
+}
+
+fn Explanation.new(name: Str) -> Explanation {
+  (avoided, key) = (Set.of(reading.restriction(name)), words.key(name))
+  var also_rules_out = List<Text>()
+  for (food, terms) in pantry_terms {
+    if terms.any(term => avoided.has(term)) and words.key(food) != key { also_rules_out.push(food) }
+  }
+
+  Explanation { name, is_known: reading.is_known(name), also_rules_out }
+}

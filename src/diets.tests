@@ -1,0 +1,87 @@
+import test_tabs { css }
+import server/scenarios { TestClient }
+import ./account { joined }
+import ./main { play }
+
+with scenarios
+
+pub fn avoid(guest: TestClient, names: List<Text>) {
+  saved = guest.send(Server.diets.mine()) else []
+  _ = guest.send(Server.diets.save(Edit.of(saved, names)))
+}
+
+test "a guest ticks and types what they avoid, and sees how that's understood" with test_tabs {
+  play(() => {
+    (ann, bo) = (joined("Ann"), joined("Bo"))
+    tab = ann.open_tab("/avoid")
+    tab.click("peanuts")
+    tab.type("Anything else", "durian")
+    tab.press("enter")
+    expect tab.texts(css(".explanations li small")) == [
+      "Also rules out granola, groundnuts, legumes, nougat, nut butter, nuts, peanut butter, praline, and satay.",
+      "We don't know all of this. It will only match an ingredient that has the same word, so check the spelling.",
+    ]
+    tab.click("Save")
+    expect ann.send(Server.diets.mine()) == some(["peanuts", "durian"])
+    expect bo.send(Server.diets.mine()) is none
+
+    tab.visit("/avoid")
+    tab.click("peanuts")
+    tab.click("Save")
+    expect ann.send(Server.diets.mine()) == some(["durian"])
+  })
+}
+
+test "a restriction is saved even if Enter wasn't pressed after it" with test_tabs {
+  play(() => {
+    ann = joined("Ann")
+    tab = ann.open_tab("/avoid")
+    tab.type("Anything else", "kiwi")
+    tab.click("Save")
+    expect ann.send(Server.diets.mine()) == some(["kiwi"])
+  })
+}
+
+test "Enter keeps what was typed, and doesn't swap it for a suggestion" with test_tabs {
+  play(() => {
+    ann = joined("Ann")
+    tab = ann.open_tab("/avoid")
+    tab.type("Anything else", "egg")
+    expect tab.is_visible("eggnog")
+    tab.press("enter")
+    tab.click("Save")
+    expect ann.send(Server.diets.mine()) == some(["egg"])
+  })
+}
+
+test "a guest is asked what they avoid until they answer, even with nothing" with test_tabs {
+  play(() => {
+    ann = joined("Ann")
+    tab = ann.open_tab("/")
+    tab.click("Say what you avoid")
+    tab.click("Save")
+    expect tab.address() == "/" and not tab.is_visible("Say what you avoid")
+    expect ann.send(Server.diets.mine()) == some([])
+  })
+}
+
+test "a screen that's out of date can't wipe out an allergy" {
+  play(() => {
+    ann = joined("Ann")
+    avoid(ann, ["peanuts"])
+    expect ann.send(Server.diets.save(Edit.of([], ["eggs"]))) fails e
+      and e.code == "changed_elsewhere"
+    expect ann.send(Server.diets.mine()) == some(["peanuts"])
+  })
+}
+
+test "a list that doesn't fit is refused, and not cut short" {
+  play(() => {
+    ann = joined("Ann")
+    expect avoid(ann, ["eggs", each(" ", "x".repeat(61))]) fails e
+      and e.message.contains("60 characters")
+    expect avoid(ann, List.filled_by(41, n => "food {n}")) fails e
+      and e.message == "You can list up to 40 ingredients."
+    expect ann.send(Server.diets.mine()) is none
+  })
+}
