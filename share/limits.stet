@@ -2,3 +2,5 @@
 pub const max_courses = 8
 pub const max_guests = 100
 pub const max_restrictions = 40
+pub const max_dishes = 100
+pub const max_ingredients = 40

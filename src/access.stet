@@ -5,7 +5,7 @@ import time
 import server/backend { User }
 import server/private_rows
 import ./entries { Course, Occasion }
-import ./state { Potluck, State }
+import ./state { Dish, Potluck, State }
 
 // ## Potlucks
 
@@ -69,6 +69,18 @@ pub fn invited(db: State, code: Str) -> Invited {
 pub fn Viewer.guest_ids(self, db: State) -> List<Text> {
   seats = db.seats.all().under(@potluck_id).to_list()
   seats.sorted_by(((_, seat)) => seat.joined).map(((key, _)) => key.1)
+}
+
+// ## Dishes
+
+pub fn Viewer.own_dish(self, db: State, dish_id: Str) -> Dish {
+  // The rules would hold if every change were refused, so this says that a cook's never is.
+  claim succeeds == (db.dishes.get((@potluck_id, dish_id))?.cook_id == @user_id)
+
+  dish = db.dishes.get((@potluck_id, dish_id))
+    else fail calls.not_found("That dish has been taken off the menu.")
+  if dish.cook_id != @user_id { fail calls.forbidden("Only its cook can change a dish.") }
+  dish
 }
 
 // ## Restrictions

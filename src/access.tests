@@ -2,7 +2,9 @@ import server/access_test { Customer }
 import server/scenarios
 import ./account { joined }
 import ./diets { avoid }
+import ./dishes { bring }
 import ./main { play }
+import ./potlucks { planned_by }
 
 // This finds each export by itself, and fails if a user can see or change what's another's.
 test "each route keeps users apart" with scenarios {
@@ -19,5 +21,7 @@ fn set_up_users(name: Str) -> Customer {
   (user, signed_out) = (joined(name), joined("old-{name}"))
   expect signed_out.post("/_calls/sign_out", "").status() == 204
   avoid(user, ["{name} berries"])
+  id = planned_by(user)
+  _ = bring(user, id, "Main", "Stew", "{name} beans, rice")
   Customer { people: [user], refused: [(signed_out, "/_calls/account/my_name")] }
 }

@@ -2,6 +2,7 @@
 // and no secrets. A form shows the message that follows each `where`.
 import time
 import unicode
+import ../share/limits { max_ingredients }
 
 pub type UserName = Text
   where not it.is_blank() and it.char_count() <= 100, "Enter a name of up to 100 characters."
@@ -28,3 +29,16 @@ pub data Course { key id: Text, name: CourseName }
 pub type FoodName = Text
   where not unicode.trim(it).is_empty() and it.char_count() <= 60,
     "Enter an ingredient of up to 60 characters."
+
+pub data Ingredient { name: FoodName, is_on_side: Bool = false }
+
+pub type Ingredients = List<Ingredient>
+  where it.size <= max_ingredients, "A dish can have up to 40 ingredients."
+
+// `is_finished` is the cook's word that the list has every ingredient.
+pub data Recipe {
+  name: Title,
+  course_id: Text,
+  ingredients: Ingredients = [],
+  is_finished: Bool = false,
+}

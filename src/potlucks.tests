@@ -8,7 +8,12 @@ with scenarios
 
 // A scene starts on 2027-03-01, just after 09:00 UTC.
 pub fn occasion(title: Title = "Spring supper", date: Str = "2027-03-13") -> Occasion {
-  Occasion { title, date: time.Date.parse(date) else panic("not a date"), place: "12 Orchard Lane" }
+  Occasion {
+    title,
+    date: time.Date.parse(date) else panic("not a date"),
+    starts: time.TimeOfDay.of(18, 30, 0),
+    place: "12 Orchard Lane",
+  }
 }
 
 // Returns the id of a new potluck that has two courses.

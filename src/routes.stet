@@ -4,6 +4,7 @@ import server/http
 import ./account
 import ./account_mail
 import ./diets
+import ./dishes
 import ./invitations
 import ./potlucks
 import ./reset
@@ -20,6 +21,7 @@ pub fn config() -> http.Config {
 pub fn add(edit router: backend.Router) {
   account.add_routes(edit router)
   diets.add_routes(edit router)
+  dishes.add_routes(edit router)
   invitations.add_routes(edit router)
   potlucks.add_routes(edit router)
   reset.add_routes(edit router)

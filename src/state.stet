@@ -5,7 +5,7 @@ import server/private_rows { Private }
 import server/saved_state
 import server/store
 import ../share/limits { max_courses, max_restrictions }
-import ./entries { Course, FoodName, Occasion, UserName }
+import ./entries { Course, FoodName, Occasion, Recipe, UserName }
 
 pub data Diet { avoids: List<FoodName> } where avoids.size <= max_restrictions
 
@@ -29,6 +29,8 @@ pub SeatIndexes is store.Indexes<(Text, Text), Seat> {
   fn add_keys(edit self, key: (Text, Text), _seat: Seat) { @guest.add(key.1) }
 }
 
+pub data Dish { cook_id: Text, recipe: Recipe }
+
 pub type State {
   // By user id. Show these to others, and not email addresses.
   pub names: store.Table<Text, UserName> = store.Table(),
@@ -40,6 +42,9 @@ pub type State {
 
   // By potluck id and user id.
   pub seats: store.Table<(Text, Text), Seat, store.InMemory, SeatIndexes> = store.Table(),
+
+  // By potluck id and dish id.
+  pub dishes: store.Table<(Text, Text), Dish> = store.Table(),
 }
 
 pub State is store.Tables
@@ -58,7 +63,7 @@ pub State is saved_state.Stored {
   // This runs after every change, whichever mutation, job or sign-up made it. If a rule is broken,
   // nothing is saved. Each `proved require` has the prover show that no mutation can break it.
   fn rules(before: State, after: State, edit tx: saved_state.Tx) {
-    State { names, diets, potlucks, seats } = after
+    State { names, diets, potlucks, seats, dishes } = after
 
     only_own_name = names.all_changes(before.names, (member_id, _, _) => member_id == tx.user_id)
     kept_only_own_name = tx.keeps_rule("nobody can set someone else's name", only_own_name)
@@ -84,20 +89,41 @@ pub State is saved_state.Stored {
       only_own_seat,
     )
     proved require kept_only_own_seat
+
+    only_cooks = dishes.all_changes(before.dishes, (key, old_dish, new_dish) => {
+      match (old_dish, new_dish) {
+        (some(was), some(now)) => was.cook_id == tx.user_id and now.cook_id == tx.user_id
+        (none, some(added)) => added.cook_id == tx.user_id
+        (some(removed), none) =>
+          removed.cook_id == tx.user_id or not seats.has((key.0, removed.cook_id))
+        (none, none) => true
+      }
+    })
+
+    kept_only_cooks =
+      tx.keeps_rule("only its cook can change a dish, which leaves when they do", only_cooks)
+    proved require kept_only_cooks
   }
 
   // How the tables agree with each other. These are tested after every change, and on all the rows
   // when a new release starts.
   fn invariants(before: State, after: State, edit checks: saved_state.Checks) {
-    State { potlucks, seats, .. } = after
+    State { potlucks, seats, dishes, .. } = after
     is_whole = potlucks.all_changes(before.potlucks, (id, _, _) => after.is_whole(id))
       and seats.all_changes(before.seats, (key, _, _) => after.is_whole(key.0))
+      and dishes.all_changes(before.dishes, (key, _, _) => after.is_whole(key.0))
     checks.guard_rule("a potluck's rows agree with each other", is_whole)
   }
 }
 
-// The host is a guest, and nothing is left of a potluck that has been deleted.
+// The host and every cook are guests, each dish is in one of the courses, and nothing is left of a
+// potluck that has been deleted.
 fn State.is_whole(self, potluck_id: Str) -> Bool {
-  potluck = @potlucks.get(potluck_id) else return @seats.count_under(potluck_id) == 0
+  dishes = @dishes.all().under(potluck_id).values()
+  potluck =
+    @potlucks.get(potluck_id) else return dishes.is_empty() and @seats.count_under(potluck_id) == 0
+
   @seats.has((potluck_id, potluck.host_id))
+    and dishes.all(dish => @seats.has((potluck_id, dish.cook_id)))
+    and dishes.all(dish => potluck.courses.any(course => course.id == dish.recipe.course_id))
 }

@@ -3,12 +3,13 @@
 import time
 
 // Returns whether the rules let `user_id` make this edit, starting from a State in which Ann is
-// hosting Bo and Cy.
+// hosting Bo and Cy, and Bo is bringing a stew.
 fn is_allowed(user_id: Str, make_edit: fn(edit State)) -> Bool {
   var before = State {}
   before.potlucks.insert("supper", hosted_by("ann"))
   for id in ["ann", "bo", "cy"] { before.seats.insert(("supper", id), seat) }
   before.diets.insert("bo", diet_of("bo", "eggs"))
+  before.dishes.insert(("supper", "stew"), cooked_by("bo"))
   var after = copy before, tx = saved_state.fake_tx(user_id, Moment.epoch())
   make_edit(edit after)
   saved_state.run_rules(before, after, edit tx)
@@ -49,6 +50,31 @@ test "the host is a guest, and a guest's potluck exists" {
   expect not is_allowed("di", db => db.seats.put(("picnic", "di"), seat))
 }
 
+test "only its cook can change a dish, which leaves when they do" {
+  stew: (Text, Text) = ("supper", "stew")
+  expect is_allowed("bo", db => db.dishes.put(stew, cooked_by("bo", name: "Hotpot")))
+  expect is_allowed("bo", db => db.dishes.remove(stew))
+  expect not is_allowed(
+    "ann",
+    db => db.dishes.put(stew, cooked_by(each("ann", "bo"), name: "Hotpot")),
+  )
+  expect not is_allowed("bo", db => db.dishes.put(stew, cooked_by("cy")))
+  expect not is_allowed("ann", db => db.dishes.put(("supper", "pie"), cooked_by("bo")))
+  expect not is_allowed("ann", db => db.dishes.remove(stew))
+  expect is_allowed("ann", db => {
+    db.dishes.remove(stew)
+    db.seats.remove(("supper", "bo"))
+  })
+}
+
+test "every cook is a guest, and every dish is in a course" {
+  expect not is_allowed("di", db => db.dishes.put(("supper", "pie"), cooked_by("di")))
+  expect not is_allowed("bo", db => db.seats.remove(("supper", "bo")))
+
+  soup_only = Potluck { ..hosted_by("ann"), courses: [Course { id: "soup", name: "Soup" }] }
+  expect not is_allowed("ann", db => db.potlucks.put("supper", soup_only))
+}
+
 const seat = Seat { joined: Moment.epoch() }
 
 fn plan_picnic(edit db: State, host_id: Str) {
@@ -67,3 +93,7 @@ fn hosted_by(host_id: Str, title: entries.Title = "Supper") -> Potluck {
 }
 
 fn diet_of(id: Str, food: FoodName) -> Private<Diet> { Private(id, Diet { avoids: [food] }) }
+
+fn cooked_by(cook_id: Str, name: entries.Title = "Stew") -> Dish {
+  Dish { cook_id, recipe: Recipe { name, course_id: "main" } }
+}

@@ -1,0 +1,73 @@
+// What cooks do to their dishes.
+import calls { Edit, Seen }
+import unicode
+import server/backend { Tx, User }
+import ../share/limits { max_dishes }
+import ./access { Viewer }
+import ./entries { Recipe }
+import ./state { Dish, State }
+
+export query recipe(user: User, db: State, potluck_id: Text, dish_id: Text) -> Recipe {
+  access.viewer(db, user, potluck_id).own_dish(db, dish_id).recipe
+}
+
+// Returns the new dish's id.
+export mutation add(
+  user: User,
+  edit db: State,
+  edit tx: Tx,
+  potluck_id: Text,
+  new_recipe: Recipe,
+) -> Text {
+  check_recipe(access.viewer(db, user, potluck_id), new_recipe)
+  if db.dishes.count_under(potluck_id) >= max_dishes {
+    fail calls.invalid("This menu is full, with {max_dishes} dishes.")
+  }
+
+  id = tx.new_id()
+  db.dishes.insert((potluck_id, id), Dish { cook_id: user.id, recipe: new_recipe })
+  id
+}
+
+export mutation update(
+  user: User,
+  edit db: State,
+  potluck_id: Text,
+  dish_id: Text,
+  change: Edit<Recipe>,
+) -> Recipe {
+  viewer = access.viewer(db, user, potluck_id)
+  var dish = viewer.own_dish(db, dish_id)
+  dish.recipe = change.over(dish.recipe)
+  check_recipe(viewer, dish.recipe)
+  db.dishes.put((potluck_id, dish_id), dish)
+  dish.recipe
+}
+
+export mutation remove(
+  user: User,
+  edit db: State,
+  potluck_id: Text,
+  dish_id: Text,
+  seen: Seen<Recipe>,
+) {
+  seen.check_unchanged(access.viewer(db, user, potluck_id).own_dish(db, dish_id).recipe)
+  db.dishes.remove((potluck_id, dish_id))
+}
+
+fn check_recipe(viewer: Viewer, entered: Recipe) {
+  if not viewer.courses.any(course => course.id == entered.course_id) {
+    fail calls.invalid("That course isn't on the menu any more. Choose another.")
+  }
+
+  if entered.is_finished and entered.ingredients.is_empty() {
+    fail calls.invalid("List at least one ingredient before you say that the list is finished.")
+  }
+
+  var listed = Set<Text>()
+  for ingredient in entered.ingredients {
+    if not listed.add(unicode.name_key(ingredient.name)) {
+      fail calls.invalid("“{ingredient.name}” is listed twice.")
+    }
+  }
+}

@@ -1,0 +1,92 @@
+import server/scenarios { TestClient }
+import ./account { joined }
+import ./entries { FoodName, Ingredient, Title }
+import ./invitations { invited }
+import ./main { play }
+import ./potlucks { planned_by }
+
+with scenarios
+
+// Reads a list such as "rice, *peanuts", in which a star means "on the side".
+pub fn ingredients(list: Str) -> List<Ingredient> {
+  list.split_text(", ").list().map(entry => Ingredient {
+    name: FoodName.of(entry.strip_prefix("*") else entry) else panic("not a food's name"),
+    is_on_side: entry.starts_with("*"),
+  })
+}
+
+// Adds a dish to the course that has this name, and returns its id.
+pub fn bring(
+  cook: TestClient,
+  potluck_id: Str,
+  course: Str,
+  name: Title,
+  list: Str,
+  is_finished: Bool = true,
+) -> Text {
+  courses = cook.send(Server.potlucks.one(potluck_id)).courses
+  course_id = courses.first_where(it => it.name == course)?.id else "no such course"
+  cook.send(Server.dishes.add(potluck_id, Recipe {
+    name,
+    course_id,
+    ingredients: ingredients(list),
+    is_finished,
+  }))
+}
+
+test "only its cook can change or remove a dish, and not even the host" {
+  play(() => {
+    ann = joined("Ann")
+    id = planned_by(ann)
+    (bo, cy) = (invited("Bo", ann, id), invited("Cy", ann, id))
+    stew = bring(bo, id, "Main", "Stew", "beef, onions")
+    saved = bo.send(Server.dishes.recipe(id, stew))
+    changed = Recipe { ..saved, ingredients: ingredients("onions") }
+    for other in [ann, cy] {
+      expect other.send(Server.dishes.update(id, stew, Edit.of(saved, changed))) fails e
+        and e.message == "Only its cook can change a dish."
+      expect other.send(Server.dishes.remove(id, stew, Seen.of(saved))) fails e
+        and e.kind is :forbidden
+    }
+
+    expect bo.send(Server.dishes.update(id, stew, Edit.of(saved, changed))) == changed
+    bo.send(Server.dishes.remove(id, stew, Seen.of(changed)))
+    expect bo.send(Server.dishes.recipe(id, stew)) fails e and e.kind is :not_found
+    expect joined("Mal").send(Server.dishes.add(id, saved)) fails e and e.kind is :not_found
+  })
+}
+
+test "a screen that's out of date can't drop an ingredient, or remove the dish" {
+  play(() => {
+    ann = joined("Ann")
+    id = planned_by(ann)
+    stew = bring(ann, id, "Main", "Stew", "beef")
+    seen = ann.send(Server.dishes.recipe(id, stew))
+    _ = ann.send(Server.dishes.update(id, stew, Edit.of(seen, Recipe {
+      ..seen,
+      ingredients: ingredients("beef, peanuts"),
+    })))
+
+    renaming = Edit.of(seen, Recipe { ..seen, name: "Hotpot" })
+    expect ann.send(Server.dishes.update(id, stew, renaming)) fails e
+      and e.code == "changed_elsewhere"
+    expect ann.send(Server.dishes.remove(id, stew, Seen.of(seen))) fails e
+      and e.code == "changed_elsewhere"
+  })
+}
+
+test "a cook's mistakes are explained" {
+  play(() => {
+    ann = joined("Ann")
+    id = planned_by(ann)
+    expect bring(ann, id, "Soup", "Broth", "water") fails e and e.message.contains("Choose another")
+    expect bring(ann, id, "Main", "Pie", "butter, *Butter") fails e
+      and e.message == "“Butter” is listed twice."
+
+    pie = bring(ann, id, "Main", "Pie", "butter")
+    saved = ann.send(Server.dishes.recipe(id, pie))
+    emptying = Edit.of(saved, Recipe { ..saved, ingredients: [] })
+    expect ann.send(Server.dishes.update(id, pie, emptying)) fails e
+      and e.message.contains("List at least one ingredient")
+  })
+}
