@@ -1,0 +1,103 @@
+// Which gaps would close if a cook left one ingredient out.
+import ./meal { Dish, Guest }
+
+// `dish` and `ingredient` are positions, and `fed` has the ids of the guests whose gap would close.
+pub data Change { dish: Size, ingredient: Size, fed: List<Text> }
+
+// Returns each change to this course that feeds someone, and takes a dish away from nobody.
+pub fn for_course(course: [Dish], guests: [Guest]) -> List<Change> {
+  claim every change in result {
+    change.dish < course.size
+      and change.ingredient < course[change.dish].ingredients.size
+      and is_worthwhile(course, change.dish, change.ingredient, guests)
+      and change.fed == newly_fed(course, change.dish, change.ingredient, guests)
+  }
+
+  claim every position in 0..course.size {
+    every at in 0..course[position].ingredients.size {
+      if is_worthwhile(course, position, at, guests) {
+        any change in result { change.dish == position and change.ingredient == at }
+      }
+    }
+  }
+
+  hungry = guests.filter(guest => meal.has_gap(course, guest))
+  var found = List<Change>()
+  for position, dish in course {
+    for at in 0..dish.ingredients.size {
+      changed = without(dish, at)
+      fed = hungry.filter(guest => changed.counts_for(guest)).map(guest => guest.id)
+      if not fed.is_empty() and loses_nobody(dish, changed, guests) {
+        found.push(Change { dish: position, ingredient: at, fed })
+      }
+    }
+  }
+
+  found
+}
+
+fn without(dish: Dish, at: Size) -> Dish {
+  require at < dish.ingredients.size
+  claim result.ingredients == dish.ingredients[..at] + dish.ingredients[at + 1..]
+  claim result.is_finished == dish.is_finished
+
+  var changed = copy dish
+  _ = changed.ingredients.remove(at)
+  changed
+}
+
+// Leaving the bread out of bread and cheese leaves nothing for a guest who was skipping the cheese.
+fn loses_nobody(dish: Dish, changed: Dish, guests: [Guest]) -> Bool {
+  claim result == every guest in guests {
+    if dish.counts_for(guest) { changed.counts_for(guest) }
+  }
+
+  guests.all(guest => changed.counts_for(guest) or not dish.counts_for(guest))
+}
+
+// ## For the claims
+
+spec fn newly_fed(course: [Dish], position: Size, at: Size, guests: [Guest]) -> [Text] {
+  require position < course.size and at < course[position].ingredients.size
+
+  guests
+    .filter(guest => meal.has_gap(course, guest))
+    .filter(guest => without(course[position], at).counts_for(guest))
+    .map(guest => guest.id)
+}
+
+spec fn is_worthwhile(course: [Dish], position: Size, at: Size, guests: [Guest]) -> Bool {
+  require position < course.size and at < course[position].ingredients.size
+
+  not newly_fed(course, position, at, guests).is_empty()
+    and loses_nobody(course[position], without(course[position], at), guests)
+}
+
+// The harm: a cook who makes a change that was offered is never let down. In the course as it is
+// `after` that, the guests who have lost a gap are just those who were named, and nobody has a new
+// one.
+pub proof fn change_keeps_its_word(course: [Dish], guests: [Guest], change: Change, after: [Dish]) {
+  require for_course(course, guests).has(change)
+  require change.dish < course.size and change.ingredient < course[change.dish].ingredients.size
+  require after.size == course.size
+  require every i in 0..course.size {
+    identical(
+      after[i],
+      if i == change.dish { without(course[i], change.ingredient) } else { course[i] },
+    )
+  }
+
+  claim change.fed
+    == guests
+      .filter(it => meal.has_gap(course, it))
+      .filter(it => not meal.has_gap(after, it))
+      .map(it => it.id)
+  claim every guest in guests {
+    if meal.has_gap(after, guest) { meal.has_gap(course, guest) }
+  }
+
+  changed = without(course[change.dish], change.ingredient)
+  prove every guest in guests.filter(it => meal.has_gap(course, it)) {
+    changed.counts_for(guest) == (not meal.has_gap(after, guest))
+  }
+}
