@@ -28,6 +28,17 @@ h3 { font-size: 1.2rem }
 .prompt { display: flex; flex-wrap: wrap; align-items: center; gap: .75rem; padding: .8rem 1rem; border: 1px solid var(--warning-mark); border-radius: var(--radius); background: var(--warning-soft) }
 .single { max-width: 38rem }
 
+/* Each course has a color, which is its food on a plate. */
+.course-0 { --food: #6fa04c }
+.course-1 { --food: #d4613e }
+.course-2 { --food: #e5ac35 }
+.course-3 { --food: #a1528a }
+.course-4 { --food: #4a9a94 }
+.course-5 { --food: #9a6a45 }
+.course-6 { --food: #e58b95 }
+.course-7 { --food: #6473b8 }
+.course-name::before { content: ""; display: inline-block; width: .6em; height: .6em; margin-inline-end: .4em; border-radius: 100% 0 0 0; background: var(--food) }
+
 .welcome { display: grid; grid-template-columns: repeat(auto-fit, minmax(min(20rem, 100%), 1fr)); place-content: center; align-items: center; gap: 2.5rem; max-width: 62rem; min-height: 100dvh; margin-inline: auto; padding: 2rem 1.25rem }
 .welcome h1 { font-size: clamp(2.3rem, 6vw, 3.3rem); line-height: 1.05 }
 .lead { color: var(--muted-foreground); font-size: 1.15rem }

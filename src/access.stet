@@ -73,6 +73,11 @@ pub fn Viewer.guest_ids(self, db: State) -> List<Text> {
 
 // ## Dishes
 
+// With their ids, oldest first.
+pub fn Viewer.dishes(self, db: State) -> List<(Text, Dish)> {
+  db.dishes.all().under(@potluck_id).to_list().map(((key, dish)) => (key.1, dish))
+}
+
 pub fn Viewer.own_dish(self, db: State, dish_id: Str) -> Dish {
   // The rules would hold if every change were refused, so this says that a cook's never is.
   claim succeeds == (db.dishes.get((@potluck_id, dish_id))?.cook_id == @user_id)
@@ -88,4 +93,12 @@ pub fn Viewer.own_dish(self, db: State, dish_id: Str) -> Dish {
 pub fn own_restrictions(db: State, user: User) -> List<Text>? {
   stored = try db.diets.get(user.id)
   (try stored.read(private_rows.read_as(user.id))).avoids.map(name => Text(name))
+}
+
+pub fn Viewer.restrictions_of(self, db: State, guest_id: Str) -> List<Text>? {
+  claim if result is not none { db.seats.has((@potluck_id, guest_id)) }
+
+  if not db.seats.has((@potluck_id, guest_id)) { return none }
+  stored = try db.diets.get(guest_id)
+  (try stored.read(private_rows.read_as(guest_id))).avoids.map(name => Text(name))
 }

@@ -17,7 +17,10 @@ import ./routes
 import ./state { database }
 
 // Nothing else can look inside a saved list of restrictions.
-claim never uses private_rows.read_as except [access.own_restrictions]
+claim never uses private_rows.read_as except [
+  access.own_restrictions,
+  access.Viewer.restrictions_of,
+]
 
 fn main() {
   system.private_file_modes()  // so that this machine's other users can't read what it saves

@@ -2,7 +2,14 @@
 
 pub data Guest { id: Text, terms: Set<Text> }
 pub data Ingredient { name: Text, terms: List<Text>, is_on_side: Bool }
-pub data Dish { id: Text, ingredients: List<Ingredient>, is_finished: Bool }
+
+pub data Dish {
+  id: Text,
+  name: Text,
+  cook_id: Text,
+  ingredients: List<Ingredient>,
+  is_finished: Bool,
+}
 
 pub fn Guest.avoids(self, ingredient: Ingredient) -> Bool {
   claim result == any term in ingredient.terms { @terms.has(term) }

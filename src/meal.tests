@@ -5,7 +5,7 @@ pub fn dish(list: Str, is_finished: Bool = true) -> Dish {
     Ingredient { name, terms: [Text(name)], is_on_side: word.starts_with("*") }
   })
 
-  Dish { id: list, ingredients, is_finished }
+  Dish { id: list, name: list, cook_id: "cook", ingredients, is_finished }
 }
 
 pub fn guest(avoided: Str, id: Str = "ann") -> Guest {

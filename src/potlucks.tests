@@ -16,9 +16,9 @@ pub fn occasion(title: Title = "Spring supper", date: Str = "2027-03-13") -> Occ
   }
 }
 
-// Returns the id of a new potluck that has two courses.
+// Returns the id of a new potluck that has three courses.
 pub fn planned_by(host: TestClient) -> Text {
-  host.send(Server.potlucks.create(occasion(), ["Main", "Dessert"]))
+  host.send(Server.potlucks.create(occasion(), ["Starter", "Main", "Dessert"]))
 }
 
 test "a newcomer plans a potluck, and a sign-out clears every tab" with test_tabs {

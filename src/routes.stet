@@ -6,6 +6,7 @@ import ./account_mail
 import ./diets
 import ./dishes
 import ./invitations
+import ./menu
 import ./potlucks
 import ./reset
 import ./state { database }
@@ -23,6 +24,7 @@ pub fn add(edit router: backend.Router) {
   diets.add_routes(edit router)
   dishes.add_routes(edit router)
   invitations.add_routes(edit router)
+  menu.add_routes(edit router)
   potlucks.add_routes(edit router)
   reset.add_routes(edit router)
   backend.add_sign_out(edit router, database)

@@ -7,6 +7,7 @@ import ./diet_screen
 import ./home_screen
 import ./hosting_screen
 import ./invitation_screen
+import ./menu_screen
 import ./new_potluck_screen
 import ./plates_screen
 import ./reset_screens

@@ -7,6 +7,7 @@ import ./occasion { DateTile, OccasionFacts }
 
 table Tab | label: Str {
   plates  | "Plates"
+  menu    | "Menu"
   hosting | "Hosting"
 }
 

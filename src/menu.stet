@@ -1,0 +1,75 @@
+// The dishes at a potluck, and who can eat each of them.
+import server/backend { User }
+import ../share/pantry
+import ./access
+import ./meal { Dish, Ingredient }
+import ./reading
+import ./spread { CourseDishes, Spread }
+import ./state { State }
+import ./words
+
+pub data MenuIngredient { name: Text, is_on_side: Bool, is_known: Bool, avoided_by: List<Text> }
+
+pub data MenuDish {
+  key id: Text,
+  name: Text,
+  cook_name: Text,
+  is_mine: Bool,
+  is_finished: Bool,
+  ingredients: List<MenuIngredient>,
+  may_contain: List<Text>,  // Out of the foods that are commonly avoided.
+  eater_count: Int,
+}
+
+pub data MenuCourse {
+  key id: Text,
+  name: Text,
+  dishes: List<MenuDish>,
+  hungry: List<Text>,      // The guests who have a gap here.
+  they_avoid: List<Text>,  // A dish that had none of these would feed them all.
+}
+
+pub data Menu { courses: List<MenuCourse>, answered_count: Int }
+
+export query whole(user: User, db: State, potluck_id: Text) -> Menu {
+  potluck = Spread(db, access.viewer(db, user, potluck_id))
+  courses = potluck.courses.map(course => MenuCourse(potluck, course, user.id))
+  Menu { courses, answered_count: potluck.guests.size }
+}
+
+fn MenuCourse.new(potluck: Spread, course: CourseDishes, user_id: Str) -> MenuCourse {
+  hungry = potluck.guests.filter(guest => meal.has_gap(course.dishes, guest))
+  avoided = hungry.flat_map(guest => potluck.people.get(guest.id)?.avoids else List<Text>())
+  MenuCourse {
+    id: course.id,
+    name: course.name,
+    dishes: course.dishes.map(dish => MenuDish(potluck, dish, user_id)),
+    hungry: hungry.map(guest => potluck.name_of(guest.id)),
+    they_avoid: Map.of(avoided, name => (words.key(name), name)).values(),
+  }
+}
+
+const common_terms = pantry.commonly_avoided.map(name => (name, words.key(name)))
+
+fn MenuDish.new(potluck: Spread, dish: Dish, user_id: Str) -> MenuDish {
+  present = common_terms.filter(((_, term)) => dish.ingredients.any(it => it.terms.has(term)))
+  MenuDish {
+    id: dish.id,
+    name: dish.name,
+    cook_name: potluck.name_of(dish.cook_id),
+    is_mine: dish.cook_id == user_id,
+    is_finished: dish.is_finished,
+    ingredients: dish.ingredients.map(ingredient => MenuIngredient(potluck, ingredient)),
+    may_contain: present.map(((name, _)) => name),
+    eater_count: potluck.guests.count(guest => dish.counts_for(guest)),
+  }
+}
+
+fn MenuIngredient.new(potluck: Spread, ingredient: Ingredient) -> MenuIngredient {
+  MenuIngredient {
+    name: ingredient.name,
+    is_on_side: ingredient.is_on_side,
+    is_known: reading.is_known(ingredient.name),
+    avoided_by: potluck.names_where(guest => guest.avoids(ingredient)),
+  }
+}
