@@ -17,12 +17,13 @@ h1 { font-size: 2.1rem }
 h2 { font-size: 1.45rem }
 h3 { font-size: 1.2rem }
 .brand { color: var(--primary-text); font: 700 1.2rem var(--font-heading) }
+.stack > * { margin-block: 0 }
 .list small { white-space: normal }
 
 .tiles { display: grid; grid-template-columns: repeat(auto-fill, minmax(min(var(--tile-width, 19rem), 100%), 1fr)); gap: 1rem }
 .pair { display: grid; grid-template-columns: repeat(auto-fit, minmax(9rem, 1fr)); gap: 1rem }
-.tight { --gap: .4rem }
-.roomy { --gap: 1.75rem }
+.tight { gap: .4rem }
+.roomy { gap: 1.75rem }
 .grow { flex: 1 1 14rem; min-width: 0 }
 .top { align-items: start }
 .prompt { display: flex; flex-wrap: wrap; align-items: center; gap: .75rem; padding: .8rem 1rem; border: 1px solid var(--warning-mark); border-radius: var(--radius); background: var(--warning-soft) }

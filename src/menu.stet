@@ -2,6 +2,8 @@
 import server/backend { User }
 import ../share/pantry
 import ./access
+import ./changes
+import ./entries { Ingredients, Recipe }
 import ./meal { Dish, Ingredient }
 import ./reading
 import ./spread { CourseDishes, Spread }
@@ -72,4 +74,39 @@ fn MenuIngredient.new(potluck: Spread, ingredient: Ingredient) -> MenuIngredient
     is_known: reading.is_known(ingredient.name),
     avoided_by: potluck.names_where(guest => guest.avoids(ingredient)),
   }
+}
+
+// ## While a cook is typing
+
+pub data Advice { ingredient: MenuIngredient, gaps_closed: Int }
+pub data Preview { eater_count: Int, answered_count: Int, advice: List<Advice> }
+
+// What the dish would do if it were saved, with its list finished, in place of `dish_id`.
+export query preview(
+  user: User,
+  db: State,
+  potluck_id: Text,
+  dish_id: Text?,
+  course_id: Text,
+  ingredients: Ingredients,
+) -> Preview {
+  potluck = Spread(db, access.viewer(db, user, potluck_id))
+  dish = spread.read_dish("", user.id, Recipe {
+    name: "Draft",
+    course_id,
+    ingredients,
+    is_finished: true,
+  })
+
+  var course = potluck.courses.filter(it => it.id == course_id).flat_map(it => it.dishes)
+  course.retain(other => other.id != dish_id)
+  course.insert(0, dish)
+
+  offered = changes.for_course(course, potluck.guests).filter(change => change.dish == 0)
+  var advice =
+    dish.ingredients.map(it => Advice { ingredient: MenuIngredient(potluck, it), gaps_closed: 0 })
+  for change in offered { advice[change.ingredient].gaps_closed = change.fed.size }
+
+  eater_count = potluck.guests.count(guest => dish.counts_for(guest))
+  Preview { eater_count, answered_count: potluck.guests.size, advice }
 }

@@ -2,6 +2,7 @@ import test_tabs { css }
 import server/scenarios
 import ./main { play }
 import ./supper { Supper }
+import ./dishes
 
 with scenarios
 
@@ -25,5 +26,67 @@ test "the menu shows each dish, how many it feeds, and who has nothing" with tes
       "Nothing here for Cy and Ed. A dish without peanuts, meat, nuts, or gluten would fix that.",
       "Nothing here for Bo, Di, and Ed. A dish without dairy, gluten, or nuts would fix that.",
     ]
+  })
+}
+
+test "a cook sees whom a new dish would feed, and it counts once it's finished" with test_tabs {
+  play(() => {
+    Supper { id, bo, .. } = Supper()
+    tab = bo.open_tab("/potlucks/{id}/menu")
+    tab.click("Add a dish to Dessert")
+    tab.type("Dish", "Fool")
+    tab.paste("Ingredients", "rhubarb, cream, pistachios, elderflower")
+    expect tab.is_visible("Once finished, it feeds 2 of 5 guests")
+    expect tab.texts(css(".advice small")) == [
+      "Avoided by Bo and Di",
+      "Leaving it out closes 2 gaps",
+      "Avoided by Ed",
+      "Leaving it out closes 1 gap",
+      "We don't know this one. Check its spelling, or list what's in it.",
+    ]
+
+    tab.click("pistachios on the side")
+    expect tab.is_visible("Once finished, it feeds 3 of 5 guests")
+    tab.click("Add to the menu")
+    expect tab.texts(css(".dish .badge")).last() == "Unfinished"
+
+    tab.click("Edit Fool")
+    tab.click("This list is finished")
+    expect tab.is_visible("It feeds 3 of 5 guests") and tab.is_checked("pistachios on the side")
+    tab.click("Save")
+    expect tab.texts(css(".dish .badge")).last() == "Feeds 3 of 5"
+  })
+}
+
+test "the preview takes the place of the saved dish, which its cook can remove" with test_tabs {
+  play(() => {
+    Supper { id, bo, .. } = Supper()
+    tab = bo.open_tab("/potlucks/{id}/menu")
+    expect not tab.is_visible("Edit Lasagna")
+    tab.click("Edit Curry")
+    tab.type("Ingredients", "ghee")
+    tab.press("enter")
+
+    // Bo and Di can eat the curry that's saved, but would lose it to the ghee.
+    expect tab.texts(css(".advice li:last-child small"))
+      == ["Avoided by Bo and Di", "Leaving it out closes 2 gaps"]
+    tab.click("Remove dish")
+    tab.click("Remove")
+    expect tab.texts(css(".dish h3")) == ["Salad", "Lasagna", "Crumble", "Sorbet"]
+  })
+}
+
+test "an ingredient that doesn't fit stops the form, and isn't dropped" with test_tabs {
+  play(() => {
+    Supper { id, bo, curry_id, .. } = Supper()
+    tab = bo.open_tab("/potlucks/{id}/menu/{curry_id}/edit")
+    (pasted, message) = each(
+      ("salt, {"x".repeat(61)}", "up to 60 characters"),
+      (List.filled_by(37, n => "spice {n}").join(", "), "up to 40 ingredients"),
+    )
+    tab.paste("Ingredients", pasted)
+    tab.click("Save")
+    expect tab.has_text(css("form"), message)
+    expect bo.send(Server.dishes.recipe(id, curry_id)).ingredients.size == 4
   })
 }

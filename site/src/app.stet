@@ -4,6 +4,7 @@ import site
 import ./layout { Layout }
 import ./account_screen
 import ./diet_screen
+import ./dish_screens
 import ./home_screen
 import ./hosting_screen
 import ./invitation_screen

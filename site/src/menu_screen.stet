@@ -11,6 +11,14 @@ view MenuScreen(id: Text) at "/potlucks/{id}/menu" in PotluckLayout {
     <div class="stack course-{position}">
       <div class="row">
         <h2 class="course-name">{course.name}</h2>
+        <a
+          class="button end"
+          href="/potlucks/{id}/menu/{course.id}/new"
+          aria-label="Add a dish to {course.name}"
+        >
+          <Icon name={icons.plus}/>
+          "Add a dish"
+        </a>
       </div>
       if not course.hungry.is_empty() { <GapNote course={course}/> }
       if course.dishes.is_empty() {
@@ -18,7 +26,7 @@ view MenuScreen(id: Text) at "/potlucks/{id}/menu" in PotluckLayout {
       } else {
         <div class="tiles">
           for dish in course.dishes {
-            <DishCard dish={dish} answered_count={@whole.answered_count}/>
+            <DishCard potluck_id={id} dish={dish} answered_count={@whole.answered_count}/>
           }
         </div>
       }
@@ -40,7 +48,7 @@ view GapNote(course: MenuCourse) {
   </div>
 }
 
-view DishCard(dish: MenuDish, answered_count: Int) {
+view DishCard(potluck_id: Str, dish: MenuDish, answered_count: Int) {
   <article class="card stack dish" class.unfinished={not dish.is_finished}>
     <div class="title">
       <div>
@@ -70,6 +78,15 @@ view DishCard(dish: MenuDish, answered_count: Int) {
         <small class="muted">"It counts for nobody until its list is finished."</small>
       } else if not dish.may_contain.is_empty() {
         <small class="muted may-contain">"May contain {locale.list(dish.may_contain)}"</small>
+      }
+      if dish.is_mine {
+        <a
+          class="button small end"
+          href="/potlucks/{potluck_id}/menu/{dish.id}/edit"
+          aria-label="Edit {dish.name}"
+        >
+          "Edit"
+        </a>
       }
     </div>
   </article>

@@ -1,0 +1,113 @@
+// A dish's fields, which show whom it would feed as the cook fills them in.
+import editing { Draft }
+import locale
+import ../../src/entries { Ingredient, Recipe }
+import ../../src/menu { Advice, Preview }
+import ../../src/potlucks { Summary }
+import ./food_picker { FoodPicker }
+import ./layout { Field }
+
+pub view RecipeFields(potluck: Summary, dish_id: Text?, edit recipe: Draft<Recipe>) {
+  var preview: Preview? = none
+  live names = @recipe.ingredients.map(ingredient => copy ingredient.name.text())
+  live entered = (@recipe.course_id.text(), @recipe.ingredients.value())
+
+  // A live query would hold up Save while it loads.
+  task follow_draft {
+    restart on @entered
+
+    (course_id, some(ingredients)) = copy @entered else {
+      @preview = none
+      return
+    }
+
+    @preview = await Server.menu.preview(potluck.id, dish_id, course_id, ingredients)
+  }
+
+  // An ingredient that stays keeps its tick.
+  fn set_names(chosen: List<Text>) {
+    added = chosen.filter(name => not @names.has(name))
+    @recipe.ingredients.retain(ingredient => chosen.has(ingredient.name.text()))
+    for name in added { editing.enter(edit @recipe.ingredients.add().name, name) }
+  }
+
+  <div class="columns top roomy">
+    <div class="stack">
+      <div class="pair">
+        <Field label="Dish" value={edit @recipe.name} required/>
+        <label>
+          "Course"
+          <select value={edit @recipe.course_id}>
+            for course in potluck.courses { <option value={course.id}>{course.name}</option> }
+          </select>
+        </label>
+      </div>
+      <FoodPicker
+        label="Ingredients"
+        hint="Press Enter after each, or paste a list."
+        names={@names}
+        on.change={set_names(value)}
+      />
+      <label class="finished">
+        <input
+          type="checkbox"
+          aria-label="This list is finished"
+          checked={edit @recipe.is_finished}
+        />
+        <span>
+          <b>"This list is finished"</b>
+          <small class="muted">
+            "It has everything, down to the oil and the stock. Until then, the dish counts for nobody."
+          </small>
+        </span>
+      </label>
+    </div>
+    <div class="stack tight">
+      if @names.is_empty() {
+        <p class="empty">"As you list ingredients, you'll see who avoids each one."</p>
+      } else if @preview is some(shown) {
+        <h3 role="status">
+          if @recipe.is_finished.value() == true { "It feeds " } else { "Once finished, it feeds " }
+          "{shown.eater_count} of {shown.answered_count.with_noun("guest", "guests")}"
+        </h3>
+      }
+      <ul class="list advice">
+        for i, name in @names key i {
+          <li>
+            <div>
+              {name}
+              if @preview is some(shown)
+                  and shown.advice.first_where(it => it.ingredient.name == name) is some(advice) {
+                <AdviceLines advice={advice}/>
+              }
+            </div>
+            <label>
+              <input
+                type="checkbox"
+                aria-label="{name} on the side"
+                checked={edit @recipe.ingredients[i].is_on_side}
+              />
+              "On the side"
+            </label>
+          </li>
+        }
+      </ul>
+    </div>
+  </div>
+}
+
+view AdviceLines(advice: Advice) {
+  if not advice.ingredient.avoided_by.is_empty() {
+    <small>"Avoided by {locale.list(advice.ingredient.avoided_by)}"</small>
+  }
+  if advice.gaps_closed > 0 {
+    <small class="closes">
+      "Leaving it out closes {advice.gaps_closed.with_noun("gap", "gaps")}"
+    </small>
+  }
+  if not advice.ingredient.is_known {
+    <small class="unknown">
+      "We don't know this one. Check its spelling, or list what's in it."
+    </small>
+  }
+}
