@@ -38,9 +38,9 @@ h3 { font-size: 1.2rem }
 .course-5 { --food: #9a6a45 }
 .course-6 { --food: #e58b95 }
 .course-7 { --food: #6473b8 }
-.course-name::before { content: ""; display: inline-block; width: .6em; height: .6em; margin-inline-end: .4em; border-radius: 100% 0 0 0; background: var(--food) }
+.course-name::before { content: ""; display: inline-block; width: .6em; height: .6em; margin-inline-end: .4em; border-radius: 50%; background: var(--food) }
 
-.welcome { display: grid; grid-template-columns: repeat(auto-fit, minmax(min(20rem, 100%), 1fr)); place-content: center; align-items: center; gap: 2.5rem; max-width: 62rem; min-height: 100dvh; margin-inline: auto; padding: 2rem 1.25rem }
+.welcome { --plate-size: clamp(7rem, 20vw, 11rem); display: grid; grid-template-columns: repeat(auto-fit, minmax(min(20rem, 100%), 1fr)); place-content: center; align-items: center; gap: 2.5rem; max-width: 62rem; min-height: 100dvh; margin-inline: auto; padding: 2rem 1.25rem }
 .welcome h1 { font-size: clamp(2.3rem, 6vw, 3.3rem); line-height: 1.05 }
 .lead { color: var(--muted-foreground); font-size: 1.15rem }
 

@@ -7,6 +7,7 @@ import ./diets
 import ./dishes
 import ./invitations
 import ./menu
+import ./plates
 import ./potlucks
 import ./reset
 import ./state { database }
@@ -25,6 +26,7 @@ pub fn add(edit router: backend.Router) {
   dishes.add_routes(edit router)
   invitations.add_routes(edit router)
   menu.add_routes(edit router)
+  plates.add_routes(edit router)
   potlucks.add_routes(edit router)
   reset.add_routes(edit router)
   backend.add_sign_out(edit router, database)

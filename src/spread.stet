@@ -53,6 +53,12 @@ pub fn read_dish(id: Str, cook_id: Str, recipe: Recipe) -> Dish {
   Dish { id, name: recipe.name, cook_id, ingredients, is_finished: recipe.is_finished }
 }
 
+pub fn Spread.guest(self, id: Str) -> read Guest? {
+  from self
+
+  @guests.first_where(it => it.id == id)
+}
+
 pub fn Spread.name_of(self, id: Str) -> Text {
   @people.get(id)?.name else panic("every cook is a guest")
 }

@@ -12,6 +12,7 @@ import ./menu_screen
 import ./new_potluck_screen
 import ./plates_screen
 import ./reset_screens
+import ./plate_drawing { PlateDrawing }
 import ./sign_in { SignInForm }
 
 const config = site.Config {}
@@ -33,6 +34,7 @@ view ErrorPage(error: CallError) at else in Layout {
 view Welcome() {
   <main class="welcome">
     <div class="stack">
+      <PlateDrawing filled={[true, true, true, true]}/>
       <h1>"A Plate for Everyone"</h1>
       <p class="lead">
         "Plan a potluck where every guest gets a whole meal. See who has nothing to eat, and which small change would feed them."

@@ -3,6 +3,7 @@ import locale
 import router
 import ../../src/invitations
 import ./layout { Layout }
+import ./plate_drawing { PlateDrawing }
 import ./sign_in { SignInForm }
 
 view InvitationScreen(code: Text) at "/join/{code}" in Layout {
@@ -11,6 +12,7 @@ view InvitationScreen(code: Text) at "/join/{code}" in Layout {
   <title>"You're invited to {@invitation.title}"</title>
   <main class="welcome">
     <div class="stack">
+      <PlateDrawing filled={[true, true, true, true]}/>
       <p class="lead">"{@invitation.host_name} has invited you to"</p>
       <h1>{@invitation.title}</h1>
       <p class="lead">{locale.date(@invitation.date, :full)}</p>

@@ -1,9 +1,35 @@
-// A potluck's first screen.
+// A potluck's first screen, which has everyone's plate.
+import ../../src/plates { Plate }
 import ../../src/potlucks
+import ./diet_screen { DietPrompt }
+import ./plate_drawing { PlateDrawing }
 import ./potluck_layout { PotluckLayout }
+import ./verdict { PlateVerdict, PotluckVerdict }
 
 view PlatesScreen(id: Text) at "/potlucks/{id}" in PotluckLayout {
   live potluck = await Server.potlucks.one(id)
+  live everyone = await Server.plates.all(id)
 
-  <h2>{@potluck.guest_count.with_noun("guest", "guests")}</h2>
+  if @everyone.any(plate => plate.is_mine and plate.avoids is none) {
+    <DietPrompt href="/avoid?potluck={id}"/>
+  }
+  <PotluckVerdict potluck={@potluck} everyone={@everyone}/>
+  <div class="columns top roomy">
+    <div class="stack wide">
+      <h2>"Around the table"</h2>
+      <div class="settings">
+        for plate in @everyone { <PlaceSetting plate={plate}/> }
+      </div>
+    </div>
+  </div>
+}
+
+view PlaceSetting(plate: Plate) {
+  <div class="setting">
+    <PlateDrawing filled={verdict.filled(plate)}/>
+    <b>
+      {plate.name} if plate.is_mine { " (you)" }
+    </b>
+    <PlateVerdict plate={plate}/>
+  </div>
 }

@@ -1,0 +1,46 @@
+// A plate from above, with a bowl for each course, clockwise from the top.
+
+const half_turn = 3.141592653589793
+
+// The radius of the plate's flat middle, in a drawing that's 100 wide.
+const well = 36.0
+
+// `filled` says for each course whether there's something to eat. The words beside a plate always
+// say the same, so screen readers skip it.
+pub view PlateDrawing(filled: List<Bool>) {
+  <svg class="plate" viewBox="-50 -50 100 100" aria-hidden="true">
+    <circle class="rim" r="48"/>
+    <circle class="band" r="44"/>
+    <circle class="well" r="38"/>
+    if filled.is_empty() { <text y="11">"?"</text> }
+    for position, is_full in filled key position {
+      Bowl { x, y, radius } = bowl(position, filled.size)
+      <g class="course-{position}" class.full={is_full} class.gap={not is_full}>
+        <circle class="bowl" cx={x} cy={y} r={radius * 0.9}/>
+        if is_full {
+          <circle class="garnish" cx={x - radius * 0.28} cy={y - radius * 0.22} r={radius * 0.17}/>
+          <circle class="garnish" cx={x + radius * 0.3} cy={y - radius * 0.1} r={radius * 0.1}/>
+          <circle class="garnish" cx={x} cy={y + radius * 0.34} r={radius * 0.13}/>
+        }
+      </g>
+    }
+  </svg>
+}
+
+data Bowl { x: F64, y: F64, radius: F64 }
+
+// The largest bowls that fit in a ring touch their neighbors and the edge of the well.
+fn bowl(position: Int, count: Int) -> Bowl {
+  if count == 1 { return Bowl { x: 0.0, y: 0.0, radius: well * 0.75 } }
+  half_step = half_turn / F64(count)
+  radius = well * half_step.sin() / (1.0 + half_step.sin())
+  angle = 2.0 * half_step * F64(position)
+  Bowl { x: (well - radius) * angle.sin(), y: (radius - well) * angle.cos(), radius }
+}
+
+test "bowls stay in the well, and don't overlap" {
+  count = each(2..9)
+  (first, second) = (bowl(0, count), bowl(1, count))
+  expect second.x.hypot(second.y) + second.radius < well + 0.001
+  expect (second.x - first.x).hypot(second.y - first.y) > 2.0 * first.radius - 0.001
+}

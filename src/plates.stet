@@ -1,0 +1,43 @@
+// What each guest could eat, and where they have nothing.
+import server/backend { User }
+import ./access
+import ./meal { Guest }
+import ./spread { Person, Spread }
+import ./state { State }
+
+// It's a gap if there are no dishes.
+pub data PlateCourse { key id: Text, name: Text, dish_names: List<Text> }
+
+// Until a guest has answered, `avoids` is none and there are no courses.
+pub data Plate {
+  key guest_id: Text,
+  name: Text,
+  is_mine: Bool,
+  avoids: List<Text>?,
+  courses: List<PlateCourse>,
+}
+
+// The user's own plate comes first.
+export query all(user: User, db: State, potluck_id: Text) -> List<Plate> {
+  potluck = Spread(db, access.viewer(db, user, potluck_id))
+  plates = potluck.people.map((id, person) => Plate(potluck, id, person, user.id))
+  plates.sorted_by(plate => not plate.is_mine)
+}
+
+fn Plate.new(potluck: Spread, guest_id: Str, person: Person, user_id: Str) -> Plate {
+  var courses = List<PlateCourse>()
+  if potluck.guest(guest_id) is some(guest) {
+    for course in potluck.courses {
+      dish_names = meal.on_plate(course.dishes, guest).map(dish => dish.name)
+      courses.push(PlateCourse { id: course.id, name: course.name, dish_names })
+    }
+  }
+
+  Plate {
+    guest_id,
+    name: person.name,
+    is_mine: guest_id == user_id,
+    avoids: person.avoids,
+    courses,
+  }
+}

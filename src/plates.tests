@@ -1,0 +1,71 @@
+import test_tabs { css }
+import server/scenarios { becomes_true }
+import ./account { joined }
+import ./diets { avoid }
+import ./dishes { bring }
+import ./invitations { invited }
+import ./main { play }
+import ./potlucks { planned_by }
+import ./supper { Supper }
+
+with scenarios
+
+test "each plate shows its gaps, and the totals add up" with test_tabs {
+  play(() => {
+    Supper { id, cy, .. } = Supper()
+    tab = cy.open_tab("/potlucks/{id}")
+    expect tab.is_visible("1 of 5 guests can put together a whole meal")
+    expect tab.is_visible("7 gaps to close. Waiting to hear from Flo.")
+    expect tab.texts(css(".coverage a")) == ["Starter 2 gaps", "Main 2 gaps", "Dessert 3 gaps"]
+    expect tab.texts(css(".setting b")) == ["Cy (you)", "Ann", "Bo", "Di", "Ed", "Flo"]
+    expect tab.texts(css(".setting small")) == [
+      "No Main",
+      "A whole meal",
+      "No Dessert",
+      "No Starter or Dessert",
+      "Nothing to eat",
+      "Hasn't answered",
+    ]
+
+    // Cy's drawing has a starter and a dessert, and an empty place for the main course.
+    for bowl in ["course-0.full", "course-1.gap", "course-2.full"] {
+      expect tab.count(css(".setting:first-child .{bowl}")) == 1
+    }
+
+    expect tab.count(css(".setting .gap")) == 7 and tab.count(css(".setting .full")) == 8
+  })
+}
+
+test "plates follow what the other guests and cooks do" with test_tabs {
+  play(() => {
+    Supper { id, ann, di, flo, .. } = Supper()
+    tab = ann.open_tab("/potlucks/{id}")
+    flos_tab = flo.open_tab("/potlucks/{id}")
+    flos_tab.click("Say what you avoid")
+    flos_tab.click("gluten")
+    flos_tab.click("Save")
+    expect flos_tab.address() == "/potlucks/{id}"
+    expect becomes_true(5s, () => tab.is_visible("9 gaps to close."))
+
+    _ = bring(di, id, "Dessert", "Melon", "melon")
+    expect becomes_true(5s, () => tab.is_visible("5 gaps to close."))
+    expect tab.is_visible("2 of 6 guests can put together a whole meal")
+  })
+}
+
+test "an empty potluck fills up until there's a plate for everyone" with test_tabs {
+  play(() => {
+    ann = joined("Ann")
+    id = planned_by(ann)
+    tab = ann.open_tab("/potlucks/{id}")
+    expect tab.is_visible("Nobody has said what they avoid yet")
+
+    avoid(ann, [])
+    for course in ["Starter", "Main", "Dessert"] { _ = bring(ann, id, course, "Rice", "rice") }
+    expect becomes_true(5s, () => tab.is_visible("There's a plate for everyone"))
+
+    // That can't be promised while someone hasn't answered.
+    _ = invited("Bo", ann, id)
+    expect becomes_true(5s, () => tab.is_visible("1 of 1 guest can put together a whole meal"))
+  })
+}
