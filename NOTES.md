@@ -42,3 +42,7 @@ Guests:
 - Each person keeps one list of what they avoid, which applies at all their potlucks, including past ones that they haven't left.
 - An invitation's link stops admitting people when the host replaces it, or when the date is over in every time zone.
 - Someone who hasn't said what they avoid has no plate, and is counted neither as fed nor as a gap.
+
+Dishes:
+- A finished list has at least one ingredient, and no list has a name twice.
+- Changes are ranked by the gaps that they close, and then by the plates that they complete. None is offered for an unfinished dish.

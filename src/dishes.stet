@@ -44,6 +44,32 @@ export mutation update(
   dish.recipe
 }
 
+pub type Adjustment = leave_out | serve_on_side
+
+// This goes by the ingredient's name, so it means the same however the rest of the dish has
+// changed.
+export mutation adjust(
+  user: User,
+  edit db: State,
+  potluck_id: Text,
+  dish_id: Text,
+  ingredient: Text,
+  adjustment: Adjustment,
+) {
+  viewer = access.viewer(db, user, potluck_id)
+  var dish = viewer.own_dish(db, dish_id)
+  at = dish.recipe.ingredients.find_where(it => it.name == ingredient)
+    else fail calls.invalid("“{ingredient}” isn't in that dish any more.")
+
+  match adjustment {
+    :leave_out => _ = dish.recipe.ingredients.remove(at)
+    :serve_on_side => dish.recipe.ingredients[at].is_on_side = true
+  }
+
+  check_recipe(viewer, dish.recipe)
+  db.dishes.put((potluck_id, dish_id), dish)
+}
+
 export mutation remove(
   user: User,
   edit db: State,

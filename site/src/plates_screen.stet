@@ -1,14 +1,17 @@
 // A potluck's first screen, which has everyone's plate.
 import ../../src/plates { Plate }
 import ../../src/potlucks
+import ../../src/suggestions
 import ./diet_screen { DietPrompt }
 import ./plate_drawing { PlateDrawing }
 import ./potluck_layout { PotluckLayout }
+import ./suggestion_list { SuggestionList }
 import ./verdict { PlateVerdict, PotluckVerdict }
 
 view PlatesScreen(id: Text) at "/potlucks/{id}" in PotluckLayout {
   live potluck = await Server.potlucks.one(id)
   live everyone = await Server.plates.all(id)
+  live ranked = await Server.suggestions.ranked(id)
 
   if @everyone.any(plate => plate.is_mine and plate.avoids is none) {
     <DietPrompt href="/avoid?potluck={id}"/>
@@ -21,6 +24,7 @@ view PlatesScreen(id: Text) at "/potlucks/{id}" in PotluckLayout {
         for plate in @everyone { <PlaceSetting plate={plate}/> }
       </div>
     </div>
+    if not @ranked.is_empty() { <SuggestionList potluck_id={id} ranked={@ranked}/> }
   </div>
 }
 

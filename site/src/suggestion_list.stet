@@ -1,0 +1,89 @@
+// The small changes that would close gaps, with buttons on those that are the user's to make.
+import locale
+import widgets/dialog
+import widgets/toasts
+import ../../src/dishes { Adjustment }
+import ../../src/suggestions { Suggestion }
+
+const shown_at_first = 3
+
+pub view SuggestionList(potluck_id: Text, ranked: List<Suggestion>) {
+  var shows_all = false
+
+  <div class="stack">
+    <h2>"Small changes that feed the most"</h2>
+    <ol>
+      for rank, suggestion in ranked
+          if @shows_all or rank < shown_at_first or suggestion.is_mine
+          key "{suggestion.dish_id} {suggestion.ingredient}" {
+        <SuggestionRow
+          suggestion={suggestion}
+          on.choose={await make_change(potluck_id, suggestion, value)}
+        />
+      }
+    </ol>
+    if not @shows_all
+        and ranked.find_last_where(it => not it.is_mine) is some(last)
+        and last >= shown_at_first {
+      <button class="ghost" on.click={@shows_all = true}>"Show all {ranked.size}"</button>
+    }
+  </div>
+}
+
+view SuggestionRow(suggestion: Suggestion, on.choose: Adjustment) {
+  Suggestion { dish_name, ingredient, fed, made_whole, is_mine, .. } = suggestion
+  whose: Text = if is_mine { "your" } else { "{suggestion.cook_name}'s" }
+
+  <li class="card suggestion" class.mine={is_mine}>
+    <div class="count">
+      <small>"closes "</small>
+      <b>"{fed.size}"</b>
+      <small>
+        if fed.size == 1 { " gap" } else { " gaps" }
+      </small>
+    </div>
+    <div class="stack tight">
+      <p>"Leave " <b>{ingredient}</b> " out of {whose} {dish_name}"</p>
+      <small class="muted effect">
+        "Feeds {locale.list(fed)}."
+        if not made_whole.is_empty() { " That makes a whole meal for {locale.list(made_whole)}." }
+      </small>
+      if is_mine {
+        <div class="row tight">
+          <button
+            class="small"
+            aria-label="Leave {ingredient} out of {dish_name}"
+            on.click={await on.choose(:leave_out)}
+          >
+            "Leave it out"
+          </button>
+          <button
+            class="small"
+            aria-label="Serve {ingredient} on the side of {dish_name}"
+            on.click={await on.choose(:serve_on_side)}
+          >
+            "Serve on the side"
+          </button>
+        </div>
+      }
+    </div>
+  </li>
+}
+
+// This asks first, since a stray press would tell someone that a dish is safe.
+fn make_change(potluck_id: Text, suggestion: Suggestion, adjustment: Adjustment) {
+  Suggestion { dish_id, dish_name, ingredient, fed, .. } = suggestion
+  question = match adjustment {
+    :leave_out => "Make {dish_name} without {ingredient}?"
+    :serve_on_side => "Serve {dish_name} with {ingredient} on the side?"
+  }
+
+  if await dialog.confirm(
+    question,
+    detail: "{locale.list(fed)} will be relying on it.",
+    accept: "I'll do that",
+  ) {
+    await Server.dishes.adjust(potluck_id, dish_id, ingredient, adjustment)
+    toasts.show("{dish_name} is changed. Thank you!", kind: :success)
+  }
+}
