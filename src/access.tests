@@ -5,6 +5,7 @@ import ./diets { avoid }
 import ./dishes { bring }
 import ./main { play }
 import ./potlucks { planned_by }
+import ./menu
 
 // This finds each export by itself, and fails if a user can see or change what's another's.
 test "each route keeps users apart" with scenarios {
@@ -22,6 +23,9 @@ fn set_up_users(name: Str) -> Customer {
   expect signed_out.post("/_calls/sign_out", "").status() == 204
   avoid(user, ["{name} berries"])
   id = planned_by(user)
-  _ = bring(user, id, "Main", "Stew", "{name} beans, rice")
+  stew = bring(user, id, "Main", "{name} stew", "{name} berries, rice, salt")
+  user.send(Server.dishes.adjust(id, stew, "salt", :serve_on_side))
+  saved = user.send(Server.dishes.recipe(id, stew))
+  _ = user.send(Server.menu.preview(id, stew, saved.course_id, saved.ingredients))
   Customer { people: [user], refused: [(signed_out, "/_calls/account/my_name")] }
 }

@@ -24,7 +24,7 @@ export query all(user: User, db: State, potluck_id: Text) -> List<Plate> {
   plates.sorted_by(plate => not plate.is_mine)
 }
 
-fn Plate.new(potluck: Spread, guest_id: Str, person: Person, user_id: Str) -> Plate {
+pub fn Plate.new(potluck: Spread, guest_id: Str, person: Person, user_id: Str) -> Plate {
   var courses = List<PlateCourse>()
   if potluck.guest(guest_id) is some(guest) {
     for course in potluck.courses {

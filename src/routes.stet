@@ -3,6 +3,7 @@ import server/backend
 import server/http
 import ./account
 import ./account_mail
+import ./choices
 import ./diets
 import ./dishes
 import ./invitations
@@ -23,6 +24,7 @@ pub fn config() -> http.Config {
 // A file's add_routes serves its queries and mutations.
 pub fn add(edit router: backend.Router) {
   account.add_routes(edit router)
+  choices.add_routes(edit router)
   diets.add_routes(edit router)
   dishes.add_routes(edit router)
   invitations.add_routes(edit router)

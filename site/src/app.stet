@@ -1,18 +1,19 @@
 // The page. Each screen is a view with an address, in one of the files that's imported here.
 import calls { CallError }
 import site
-import ./layout { Layout }
 import ./account_screen
+import ./choices_screen
 import ./diet_screen
 import ./dish_screens
 import ./home_screen
 import ./hosting_screen
 import ./invitation_screen
+import ./layout { Layout }
 import ./menu_screen
 import ./new_potluck_screen
+import ./plate_drawing { PlateDrawing }
 import ./plates_screen
 import ./reset_screens
-import ./plate_drawing { PlateDrawing }
 import ./sign_in { SignInForm }
 
 const config = site.Config {}

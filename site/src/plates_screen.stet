@@ -21,19 +21,19 @@ view PlatesScreen(id: Text) at "/potlucks/{id}" in PotluckLayout {
     <div class="stack wide">
       <h2>"Around the table"</h2>
       <div class="settings">
-        for plate in @everyone { <PlaceSetting plate={plate}/> }
+        for plate in @everyone { <PlaceSetting potluck_id={id} plate={plate}/> }
       </div>
     </div>
     if not @ranked.is_empty() { <SuggestionList potluck_id={id} ranked={@ranked}/> }
   </div>
 }
 
-view PlaceSetting(plate: Plate) {
-  <div class="setting">
+view PlaceSetting(potluck_id: Str, plate: Plate) {
+  <a class="setting" href="/potlucks/{potluck_id}/plates/{plate.guest_id}">
     <PlateDrawing filled={verdict.filled(plate)}/>
     <b>
       {plate.name} if plate.is_mine { " (you)" }
     </b>
     <PlateVerdict plate={plate}/>
-  </div>
+  </a>
 }
