@@ -41,6 +41,7 @@ Matching names (share/pantry.stet has the foods):
 Guests:
 - Each person keeps one list of what they avoid, which applies at all their potlucks, including past ones that they haven't left.
 - An invitation's link stops admitting people when the host replaces it, or when the date is over in every time zone.
+- A guest who leaves or is removed takes their dishes with them. Removing one also replaces the link.
 - Someone who hasn't said what they avoid has no plate, and is counted neither as fed nor as a gap.
 
 Dishes:

@@ -6,6 +6,7 @@ import ./account_mail
 import ./choices
 import ./diets
 import ./dishes
+import ./guests
 import ./invitations
 import ./menu
 import ./plates
@@ -27,6 +28,7 @@ pub fn add(edit router: backend.Router) {
   choices.add_routes(edit router)
   diets.add_routes(edit router)
   dishes.add_routes(edit router)
+  guests.add_routes(edit router)
   invitations.add_routes(edit router)
   menu.add_routes(edit router)
   plates.add_routes(edit router)

@@ -5,6 +5,7 @@ import ./account_screen
 import ./choices_screen
 import ./diet_screen
 import ./dish_screens
+import ./guests_screen
 import ./home_screen
 import ./hosting_screen
 import ./invitation_screen

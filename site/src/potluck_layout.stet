@@ -8,6 +8,7 @@ import ./occasion { DateTile, OccasionFacts }
 table Tab | label: Str {
   plates  | "Plates"
   menu    | "Menu"
+  guests  | "Guests"
   hosting | "Hosting"
 }
 

@@ -1,0 +1,71 @@
+import test_tabs { css }
+import server/scenarios { TestClient, becomes_true }
+import ./dishes { bring }
+import ./main { play }
+import ./supper { Supper }
+import ./plates
+import ./invitations
+
+with scenarios
+
+pub fn id_of(guest: TestClient, potluck_id: Str) -> Text {
+  guest.send(Server.plates.all(potluck_id))[0].guest_id
+}
+
+test "the guest list says what each person avoids, and has in each course" with test_tabs {
+  play(() => {
+    Supper { id, ann, .. } = Supper()
+    tab = ann.open_tab("/potlucks/{id}/guests")
+    expect tab.texts(css("tbody tr > :nth-child(1)")) == ["Ann", "Bo", "Cy", "Di", "Ed", "Flo"]
+    expect tab.texts(css("tbody tr > :nth-child(2)")) == [
+      "Eats everything", "dairy", "peanuts, meat", "gluten, dairy", "nuts, gluten",
+      "Hasn't answered",
+    ]
+    expect tab.texts(css("tbody tr > :nth-child(4)"))
+      == ["Lasagna, Curry", "Curry", "Nothing", "Curry", "Nothing", "–"]
+
+    tab.type("Search by name or food", "dairy")
+    expect becomes_true(2s, () => tab.texts(css("tbody tr > :nth-child(1)")) == ["Bo", "Di"])
+  })
+}
+
+test "a guest who leaves takes their dishes, and nobody else's" with test_tabs {
+  play(() => {
+    Supper { id, ann, bo, .. } = Supper()
+    tab = bo.open_tab("/potlucks/{id}/guests")
+    expect not tab.is_visible("Remove Cy")
+    tab.click("Leave this potluck")
+    tab.click("Leave")
+    expect tab.is_visible("No potlucks coming up")
+
+    hosts_tab = ann.open_tab("/potlucks/{id}/menu")
+    expect hosts_tab.texts(css(".dish h3")) == ["Salad", "Lasagna", "Crumble", "Sorbet"]
+  })
+}
+
+test "a guest who is removed loses their open screen, and can't come back" with test_tabs {
+  play(() => {
+    Supper { id, ann, bo, .. } = Supper()
+    (old_code, bos_tab) = (ann.send(Server.invitations.code(id)), bo.open_tab("/potlucks/{id}"))
+    tab = ann.open_tab("/potlucks/{id}/guests")
+    tab.click("Remove Bo")
+    tab.click("Remove")
+
+    expect becomes_true(
+      5s,
+      () => bos_tab.has_text(css("body"), "You aren't on this potluck's guest list"),
+    )
+    expect not bos_tab.has_text(css("body"), "Orchard Lane")
+    expect bring(bo, id, "Main", "Stew", "beef") fails e and e.kind is :not_found
+    expect bo.send(Server.invitations.accept(old_code)) fails e and e.kind is :not_found
+  })
+}
+
+test "only the host can remove a guest, and the host always stays" {
+  play(() => {
+    Supper { id, ann, bo, cy, .. } = Supper()
+    expect bo.send(Server.guests.remove(id, id_of(cy, id))) fails e and e.kind is :forbidden
+    expect ann.send(Server.guests.remove(id, id_of(ann, id))) fails e and e.message == host_stays
+    expect ann.send(Server.guests.leave(id)) fails e and e.message == host_stays
+  })
+}
