@@ -1,11 +1,10 @@
 // Planning a potluck, and finding it again.
 import calls
 import time
-import unicode
 import server/backend { Tx, User }
-import ../share/limits { max_courses }
 import ./access { Viewer }
 import ./account
+import ./courses
 import ./entries { Course, CourseName, Occasion }
 import ./state { Potluck, Seat, State }
 
@@ -48,13 +47,13 @@ export mutation create(
   course_names: List<CourseName>,
 ) -> Text {
   check_date(occasion.date, tx.now)
-  check_course_names(course_names)
-  courses = course_names.map(name => Course { id: tx.new_id(), name })
+  named = course_names.map(name => Course { id: tx.new_id(), name })
+  courses.validate(named)
   id = tx.new_id()
   db.potlucks.insert(id, Potluck {
     host_id: user.id,
     occasion,
-    courses,
+    courses: named,
     invitation_code: tx.new_id(),
   })
 
@@ -68,16 +67,5 @@ pub fn is_over(date: time.Date, now: Moment) -> Bool { date < time.date(now - 12
 fn check_date(date: time.Date, now: Moment) {
   if is_over(date, now) {
     fail calls.invalid("That date has already passed.", field: "date")
-  }
-}
-
-fn check_course_names(names: [CourseName]) {
-  if names.is_empty() { fail calls.invalid("A potluck needs at least one course.") }
-  if names.size > max_courses {
-    fail calls.invalid("A potluck can have up to {max_courses} courses.")
-  }
-
-  if Set.of(names.map(name => unicode.name_key(name))).size < names.size {
-    fail calls.invalid("Two courses can't have the same name.")
   }
 }

@@ -4,6 +4,7 @@ import server/http
 import ./account
 import ./account_mail
 import ./choices
+import ./courses
 import ./diets
 import ./dishes
 import ./guests
@@ -26,6 +27,7 @@ pub fn config() -> http.Config {
 pub fn add(edit router: backend.Router) {
   account.add_routes(edit router)
   choices.add_routes(edit router)
+  courses.add_routes(edit router)
   diets.add_routes(edit router)
   dishes.add_routes(edit router)
   guests.add_routes(edit router)

@@ -4,12 +4,18 @@ import icons { Icon }
 import widgets/dialog
 import widgets/toasts
 import ../../src/invitations
+import ../../src/potlucks
+import ./course_editor { CourseEditor }
 import ./potluck_layout { PotluckLayout }
 
 view HostingScreen(id: Text) at "/potlucks/{id}/hosting" in PotluckLayout {
   live code = await Server.invitations.code(id)
+  live potluck = await Server.potlucks.one(id)
 
   <InvitationCard potluck_id={id} code={@code}/>
+  <div class="columns top">
+    <CourseEditor potluck_id={id} saved={@potluck.courses}/>
+  </div>
 }
 
 view InvitationCard(potluck_id: Text, code: Text) {
