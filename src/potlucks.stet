@@ -1,5 +1,5 @@
 // Planning a potluck, and finding it again.
-import calls
+import calls { Edit, Seen }
 import time
 import server/backend { Tx, User }
 import ./access { Viewer }
@@ -59,6 +59,31 @@ export mutation create(
 
   db.seats.insert((id, user.id), Seat { joined: tx.now })
   id
+}
+
+export mutation update(
+  user: User,
+  edit db: State,
+  edit tx: Tx,
+  potluck_id: Text,
+  change: Edit<Occasion>,
+) -> Occasion {
+  var potluck = access.hosted(db, user, potluck_id)
+  changed = change.over(potluck.occasion)
+  if changed.date != potluck.occasion.date { check_date(changed.date, tx.now) }
+  potluck.occasion = changed
+  db.potlucks.put(potluck_id, potluck)
+  changed
+}
+
+// This is refused once if someone has joined since the host looked.
+export mutation delete(user: User, edit db: State, seen: Seen<Summary>) {
+  id = seen.value.id
+  _ = access.hosted(db, user, id)
+  seen.check_unchanged(Summary(db, access.viewer(db, user, id)))
+  _ = db.seats.remove_range(:under(id))
+  _ = db.dishes.remove_range(:under(id))
+  db.potlucks.remove(id)
 }
 
 // The server doesn't know where a potluck is, so a day is only over once it has ended everywhere.

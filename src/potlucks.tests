@@ -3,6 +3,7 @@ import server/scenarios { TestClient, wait }
 import ./account { join_by_form, joined }
 import ./entries { Title }
 import ./main { play }
+import ./supper { Supper }
 
 with scenarios
 
@@ -71,6 +72,38 @@ test "a potluck has from one to eight courses, with different names" {
     names.push("9")
     expect ann.send(Server.potlucks.create(occasion(), names)) fails e
       and e.message == "A potluck can have up to 8 courses."
+  })
+}
+
+test "a host changes the details, and then deletes the potluck" with test_tabs {
+  play(() => {
+    Supper { id, ann, bo, .. } = Supper()
+    other_id = planned_by(bo)
+    tab = ann.open_tab("/potlucks/{id}/hosting")
+    tab.type("Date", "2027-02-01")
+    tab.click("Save details")
+    expect tab.has_text(css("body"), "That date has already passed.")
+    tab.type("Date", "2027-04-03")
+    tab.type("Place", "The park")
+    tab.click("Save details")
+    expect bo.open_tab("/potlucks/{id}").texts(css(".facts li"))
+      == ["Saturday, April 3, 2027", "6:30 PM", "The park", "Hosted by Ann"]
+
+    tab.click("Delete potluck")
+    tab.click("Delete")
+    expect tab.is_visible("No potlucks coming up")
+    expect bo.send(Server.potlucks.mine()).map(it => it.id) == [other_id]
+  })
+}
+
+test "a guest can't change or delete the potluck, or open the host's screen" with test_tabs {
+  play(() => {
+    Supper { id, bo, .. } = Supper()
+    seen = bo.send(Server.potlucks.one(id))
+    expect bo.send(Server.potlucks.update(id, Edit.of(seen.occasion, occasion("Mine")))) fails e
+      and e.kind is :forbidden
+    expect bo.send(Server.potlucks.delete(Seen.of(seen))) fails e and e.kind is :forbidden
+    expect bo.open_tab("/potlucks/{id}/hosting").is_visible("Only the host can do that.")
   })
 }
 

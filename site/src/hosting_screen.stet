@@ -6,6 +6,7 @@ import widgets/toasts
 import ../../src/invitations
 import ../../src/potlucks
 import ./course_editor { CourseEditor }
+import ./details_editor { DetailsEditor }
 import ./potluck_layout { PotluckLayout }
 
 view HostingScreen(id: Text) at "/potlucks/{id}/hosting" in PotluckLayout {
@@ -15,6 +16,7 @@ view HostingScreen(id: Text) at "/potlucks/{id}/hosting" in PotluckLayout {
   <InvitationCard potluck_id={id} code={@code}/>
   <div class="columns top">
     <CourseEditor potluck_id={id} saved={@potluck.courses}/>
+    <DetailsEditor potluck={@potluck}/>
   </div>
 }
 
