@@ -90,3 +90,18 @@ test "an ingredient that doesn't fit stops the form, and isn't dropped" with tes
     expect bo.send(Server.dishes.recipe(id, curry_id)).ingredients.size == 4
   })
 }
+
+test "a buffet card lists a finished dish's ingredients, and never half a list" with test_tabs {
+  play(() => {
+    Supper { id, bo, .. } = Supper()
+    tab = bo.open_tab("/potlucks/{id}/cards")
+    expect tab.texts(css(".buffet-card h2")) == ["Salad", "Lasagna", "Curry", "Crumble", "Sorbet"]
+    expect tab.texts(css(".buffet-card:first-child p")) == [
+      "tomatoes, cucumber, croutons, sumac",
+      "On the side: feta",
+      "May contain gluten and dairy",
+    ]
+    expect tab.texts(css(".buffet-card:last-child p"))
+      == ["Its ingredient list isn't finished. Please ask Di."]
+  })
+}

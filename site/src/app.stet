@@ -2,6 +2,7 @@
 import calls { CallError }
 import site
 import ./account_screen
+import ./cards_screen
 import ./choices_screen
 import ./diet_screen
 import ./dish_screens

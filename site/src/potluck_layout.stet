@@ -9,6 +9,7 @@ table Tab | label: Str {
   plates  | "Plates"
   menu    | "Menu"
   guests  | "Guests"
+  cards   | "Cards"
   hosting | "Hosting"
 }
 
