@@ -15,9 +15,12 @@ pub data Summary {
   host_name: Text,
   is_host: Bool,
   guest_count: Int,
+  bringing: List<Text>,  // The names of the user's own dishes.
+  has_unfinished_dish: Bool,
 }
 
 fn Summary.new(db: State, viewer: Viewer) -> Summary {
+  own_dishes = viewer.dishes(db).map(((_, dish)) => dish).filter(it => it.cook_id == viewer.user_id)
   Summary {
     id: viewer.potluck_id,
     occasion: viewer.occasion,
@@ -25,6 +28,8 @@ fn Summary.new(db: State, viewer: Viewer) -> Summary {
     host_name: account.name_of(db, viewer.host_id),
     is_host: viewer.is_host(),
     guest_count: viewer.guest_ids(db).size,
+    bringing: own_dishes.map(dish => dish.recipe.name),
+    has_unfinished_dish: own_dishes.any(dish => not dish.recipe.is_finished),
   }
 }
 

@@ -59,6 +59,17 @@ test "potlucks are listed by date, and move to the past when they're over" with 
   })
 }
 
+test "the first screen reminds each cook of their dishes" with test_tabs {
+  play(() => {
+    Supper { ann, di, flo, .. } = Supper()
+    (tab, reminder) = (ann.open_tab("/"), "You have an ingredient list to finish.")
+    expect tab.is_visible("6 guests. From you: Lasagna and Crumble.")
+      and not tab.is_visible(reminder)
+    expect di.open_tab("/").is_visible(reminder)
+    expect flo.open_tab("/").is_visible("6 guests. No dish from you.")
+  })
+}
+
 test "a potluck has from one to eight courses, with different names" {
   play(() => {
     ann = joined("Ann")

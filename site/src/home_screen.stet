@@ -45,6 +45,17 @@ view PotluckCard(potluck: Summary) {
     <div class="stack">
       <h3><a href="/potlucks/{potluck.id}">{potluck.occasion.title}</a></h3>
       <OccasionFacts occasion={potluck.occasion} host_name={potluck.host_name}/>
+      <p>
+        "{potluck.guest_count.with_noun("guest", "guests")}. "
+        if potluck.bringing.is_empty() {
+          "No dish from you."
+        } else {
+          "From you: {locale.list(potluck.bringing)}."
+        }
+      </p>
+      if potluck.has_unfinished_dish {
+        <small class="warning">"You have an ingredient list to finish."</small>
+      }
     </div>
   </article>
 }
