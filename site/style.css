@@ -29,6 +29,9 @@ h3 { font-size: 1.2rem }
 .prompt { display: flex; flex-wrap: wrap; align-items: center; gap: .75rem; padding: .8rem 1rem; border: 1px solid var(--warning-mark); border-radius: var(--radius); background: var(--warning-soft) }
 .single { max-width: 38rem }
 
+.guest-list { --background: var(--card) }
+@media (width >= 40rem) { .guest-list td { padding-block: .55rem } }
+
 /* Each course has a color, which is its food on a plate. */
 .course-0 { --food: #6fa04c }
 .course-1 { --food: #d4613e }

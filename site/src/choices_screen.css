@@ -4,3 +4,4 @@
 .ruled-out { color: var(--muted-foreground) }
 .ruled-out span { text-decoration: line-through }
 .list:not(:has(li)) { display: none }
+.portrait .row { justify-content: center }

@@ -19,7 +19,7 @@ pub view CourseEditor(potluck_id: Text, saved: List<Course>) {
     await Server.courses.move(potluck_id, move.id, move.before)
   }
 
-  <section class="card stack">
+  <div class="card stack">
     <h2>"Courses"</h2>
     <Sortable
       class="courses"
@@ -42,7 +42,7 @@ pub view CourseEditor(potluck_id: Text, saved: List<Course>) {
       <div><input name="name" aria-label="New course" placeholder="New course" required/></div>
       <button>"Add"</button>
     </form>
-  </section>
+  </div>
 }
 
 view CourseRow(potluck_id: Text, course: Course) {

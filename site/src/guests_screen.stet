@@ -46,7 +46,7 @@ view GuestsScreen(id: Text) at "/potlucks/{id}/guests" in PotluckLayout {
   live columns = columns_for(@potluck)
   live table = data_table.table(@rows, row => row.id, @columns, default_sort: "name")
 
-  <div class="stack">
+  <div class="card stack guest-list">
     <div class="row">
       <data_table.Search table={@table} label="Search by name or food"/>
       if not @potluck.is_host {

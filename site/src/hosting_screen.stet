@@ -27,7 +27,7 @@ view InvitationCard(potluck_id: Text, code: Text) {
   // The server draws this screen first, and doesn't know the address that the browser used.
   task find_origin { @origin = window.origin }
 
-  <section class="card stack">
+  <div class="card stack">
     <h2>"Invite your guests"</h2>
     <p class="muted">
       "Anyone with this link can join, and then sees what the other guests avoid."
@@ -40,7 +40,7 @@ view InvitationCard(potluck_id: Text, code: Text) {
       </button>
       <button class="ghost" on.click={await replace_link(potluck_id)}>"Replace link"</button>
     </div>
-  </section>
+  </div>
 }
 
 fn copy_link(link: Text) {

@@ -3,6 +3,6 @@
 .band { fill: none; stroke: light-dark(#b9c8de, #59667a); stroke-width: 1 }
 .well { fill: light-dark(#f8f5ee, #2c2924) }
 text { fill: var(--input); font: 700 32px var(--font-heading); text-anchor: middle }
-.full .bowl { fill: var(--food) }
+.full .bowl { fill: var(--food); stroke: color-mix(in srgb, var(--food) 40%, transparent); stroke-width: 2 }
 .gap .bowl { fill: none; stroke: var(--food); stroke-width: 1.3; stroke-dasharray: 3 2.6; stroke-linecap: round }
-.garnish { fill: rgb(255 255 255 / .42) }
+.garnish { fill: rgb(255 255 255 / .6) }

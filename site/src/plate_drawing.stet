@@ -18,9 +18,11 @@ pub view PlateDrawing(filled: List<Bool>) {
       <g class="course-{position}" class.full={is_full} class.gap={not is_full}>
         <circle class="bowl" cx={x} cy={y} r={radius * 0.9}/>
         if is_full {
-          <circle class="garnish" cx={x - radius * 0.28} cy={y - radius * 0.22} r={radius * 0.17}/>
-          <circle class="garnish" cx={x + radius * 0.3} cy={y - radius * 0.1} r={radius * 0.1}/>
-          <circle class="garnish" cx={x} cy={y + radius * 0.34} r={radius * 0.13}/>
+          <path
+            class="garnish"
+            d="M-1 5C-7 2-6-3-5-4C-1-3 1 1-1 5ZM0 5C0-1 3-4 6-4C7 0 4 4 0 5Z"
+            transform="translate({x} {y}) rotate({position * 50}) scale({radius / 15.0})"
+          />
         }
       </g>
     }

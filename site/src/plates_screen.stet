@@ -1,4 +1,5 @@
 // A potluck's first screen, which has everyone's plate.
+import icons { Icon }
 import ../../src/plates { Plate }
 import ../../src/potlucks
 import ../../src/suggestions
@@ -17,9 +18,14 @@ view PlatesScreen(id: Text) at "/potlucks/{id}" in PotluckLayout {
     <DietPrompt href="/avoid?potluck={id}"/>
   }
   <PotluckVerdict potluck={@potluck} everyone={@everyone}/>
-  <div class="columns top roomy">
+  <div class="columns top roomy overview">
     <div class="stack wide">
-      <h2>"Around the table"</h2>
+      <div class="row">
+        <h2>"Around the table"</h2>
+        <a class="button primary end" href="/potlucks/{id}/menu">
+          <Icon name={icons.cooking_pot}/>"Bring a dish"
+        </a>
+      </div>
       <div class="settings">
         for plate in @everyone { <PlaceSetting potluck_id={id} plate={plate}/> }
       </div>

@@ -25,7 +25,7 @@ pub view SuggestionList(potluck_id: Text, ranked: List<Suggestion>) {
     if not @shows_all
         and ranked.find_last_where(it => not it.is_mine) is some(last)
         and last >= shown_at_first {
-      <button class="ghost" on.click={@shows_all = true}>"Show all {ranked.size}"</button>
+      <button on.click={@shows_all = true}>"Show all {ranked.size}"</button>
     }
   </div>
 }
