@@ -1,12 +1,12 @@
 // What each guest could eat, and where they have nothing.
 import server/backend { User }
 import ./access
-import ./meal { Guest }
+import ./meal { Dish, Guest }
 import ./spread { Person, Spread }
 import ./state { State }
 
 // It's a gap if there are no dishes.
-pub data PlateCourse { key id: Text, name: Text, dish_names: List<Text> }
+pub data PlateCourse { key id: Text, name: Text, dishes: List<Text> }
 
 // Until a guest has answered, `avoids` is none and there are no courses.
 pub data Plate {
@@ -28,8 +28,8 @@ pub fn Plate.new(potluck: Spread, guest_id: Str, person: Person, user_id: Str) -
   var courses = List<PlateCourse>()
   if potluck.guest(guest_id) is some(guest) {
     for course in potluck.courses {
-      dish_names = meal.on_plate(course.dishes, guest).map(dish => dish.name)
-      courses.push(PlateCourse { id: course.id, name: course.name, dish_names })
+      dishes = meal.on_plate(course.dishes, guest).map(dish => label(dish, guest))
+      courses.push(PlateCourse { id: course.id, name: course.name, dishes })
     }
   }
 
@@ -40,4 +40,10 @@ pub fn Plate.new(potluck: Spread, guest_id: Str, person: Person, user_id: Str) -
     avoids: person.avoids,
     courses,
   }
+}
+
+// A dish's name alone would suggest that all of it is safe.
+fn label(dish: Dish, guest: Guest) -> Text {
+  to_skip = dish.ingredients.filter(it => guest.avoids(it)).map(it => it.name)
+  if to_skip.is_empty() { dish.name } else { "{dish.name} (skip {to_skip.join(", ")})" }
 }

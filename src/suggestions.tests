@@ -83,6 +83,6 @@ test "only the cook can make a change, and only while it makes sense" {
 // The names of each gap's guest and course.
 fn gaps(guest: TestClient, potluck_id: Str) -> List<(Text, Text)> {
   guest.send(Server.plates.all(potluck_id)).flat_map(plate => {
-    plate.courses.filter(it => it.dish_names.is_empty()).map(it => (plate.name, it.name))
+    plate.courses.filter(it => it.dishes.is_empty()).map(it => (plate.name, it.name))
   })
 }

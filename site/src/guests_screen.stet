@@ -73,7 +73,7 @@ view GuestsScreen(id: Text) at "/potlucks/{id}/guests" in PotluckLayout {
 }
 
 view CourseCell(plate: Plate, course_id: Str) {
-  match plate.courses.first_where(course => course.id == course_id)?.dish_names {
+  match plate.courses.first_where(course => course.id == course_id)?.dishes {
     none => <span class="muted">"–"</span>
     some([]) => <span class="badge warning">"Nothing"</span>
     some(names) => "{names.join(", ")}"

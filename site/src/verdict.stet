@@ -5,11 +5,11 @@ import ../../src/potlucks { Summary }
 
 // For each course, whether there's something to eat.
 pub fn filled(plate: Plate) -> List<Bool> {
-  plate.courses.map(course => not course.dish_names.is_empty())
+  plate.courses.map(course => not course.dishes.is_empty())
 }
 
 fn gap_names(plate: Plate) -> List<Text> {
-  plate.courses.filter(course => course.dish_names.is_empty()).map(course => course.name)
+  plate.courses.filter(course => course.dishes.is_empty()).map(course => course.name)
 }
 
 pub view PlateVerdict(plate: Plate) {
