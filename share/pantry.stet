@@ -115,6 +115,8 @@ pub const other_names = """
   hazelnuts: filberts.
   soy: soya, soybeans.
   soy sauce: soya sauce, shoyu.
+  seafood: sea food.
+  shellfish: shell fish.
   shrimp: prawns, scampi.
   squid: calamari.
   mollusks: molluscs.
@@ -124,6 +126,7 @@ pub const other_names = """
   mayonnaise: mayo.
   pastry: phyllo, filo, crust.
   cookies: biscuits, ladyfingers, shortbread.
+  crackers: graham.
   lasagna: lasagne.
   stock: broth, bouillon.
   vegetable stock: vegetable broth.

@@ -49,7 +49,7 @@ fn Choice.new(potluck: Spread, dish: Dish, guest: Guest) -> Choice {
     mixed_in: names(dish.ingredients.filter(it => it.spoils_for(guest))),
     to_skip: names(dish.ingredients.filter(it => it.is_on_side and guest.avoids(it))),
     unknown: names(
-      dish.ingredients.filter(it => avoids_anything and not reading.is_known(it.name))
+      dish.ingredients.filter(it => avoids_anything and not reading.knows_ingredient(it.name))
     ),
   }
 }

@@ -47,5 +47,5 @@ fn Explanation.new(name: Str) -> Explanation {
     if terms.any(term => avoided.has(term)) and words.key(food) != key { also_rules_out.push(food) }
   }
 
-  Explanation { name, is_known: reading.is_known(name), also_rules_out }
+  Explanation { name, is_known: reading.knows_restriction(name), also_rules_out }
 }

@@ -33,6 +33,7 @@ test "a name of several words has each food that it mentions, unless it only imi
     "water", "stock",
   ].map(name => words.key(name))
   for name, food in by_name {
+    if name == "shell fish" { continue }  // That's a way to spell shellfish, which aren't fish.
     for word in name.words() {
       if named(word) is some(part) and not imitated.has(part) { expect contents(food).has(part) }
     }

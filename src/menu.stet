@@ -71,7 +71,7 @@ fn MenuIngredient.new(potluck: Spread, ingredient: Ingredient) -> MenuIngredient
   MenuIngredient {
     name: ingredient.name,
     is_on_side: ingredient.is_on_side,
-    is_known: reading.is_known(ingredient.name),
+    is_known: reading.knows_ingredient(ingredient.name),
     avoided_by: potluck.names_where(guest => guest.avoids(ingredient)),
   }
 }

@@ -42,7 +42,7 @@ test "a cook sees whom a new dish would feed, and it counts once it's finished" 
       "Leaving it out closes 2 gaps",
       "Avoided by Ed",
       "Leaving it out closes 1 gap",
-      "We don't know this one. Check its spelling, or list what's in it.",
+      "We can't tell what's in this. Check its spelling, or list what it's made of.",
     ]
 
     tab.click("pistachios on the side")

@@ -15,7 +15,8 @@ const filler = Set.of(
     allergic to intolerant intolerance products raw cooked fresh dried ground chopped sliced grated
     roasted toasted smoked fried boiled canned frozen whole plain unsalted extra virgin large small
     red green yellow white black brown dark sweet sour hot sauce oil paste powder juice zest extract
-    syrup seeds leaves leaf flakes
+    syrup seeds leaves leaf flakes rolled diced bunch pinch cups tbsp tsp tablespoons teaspoons g kg
+    ml oz lb
     """)
     .flat_map(phrase => phrase)
 )
@@ -50,21 +51,59 @@ fn with_spelling(terms: [Text], text: Str) -> List<Text> {
   distinct
 }
 
-// Whether the pantry knows all that this names. If not, people are told to check it themselves.
-pub fn is_known(text: Str) -> Bool {
+// Whether the pantry can say what's in it. If not, people are told to check it themselves. A sauce
+// has more in it than its name says, and a substitute such as vegan cheese may well be cashews.
+pub fn knows_ingredient(text: Str) -> Bool {
+  terms = words.phrases(text).flat_map(phrase => terms_in(phrase))
+  hides_more = terms.any(term => term.key == words.key("sauce") or term.key == words.key("paste"))
+  telling = telling_terms(text)
+  not telling.is_empty()
+    and telling.all(term => term.is_food)
+    and not hides_more
+    and qualifier(terms) is none
+}
+
+pub fn knows_restriction(text: Str) -> Bool {
   terms = telling_terms(text)
   not terms.is_empty()
     and terms.all(term => term.is_food or foods.ruled_out_by(term.key) is not none)
 }
 
-// Leaves out the filler, unless there's nothing else, as for someone who avoids "oil".
+// Leaves out the filler, unless an item has nothing else, as in "pork and seeds".
 fn telling_terms(text: Str) -> List<Term> {
-  terms = words.phrases(text).flat_map(phrase => terms_in(phrase))
-  telling = terms.filter(term => term.is_food or not filler.has(term.key))
-  if telling.is_empty() { terms } else { telling }
+  items(text).flat_map(terms => {
+    telling = terms.filter(term => not filler.has(term.key) and not term.key[0].is_digit())
+    if telling.is_empty() { copy terms } else { telling }
+  })
 }
 
-fn avoided_by(term: Term) -> List<Text> { foods.ruled_out_by(term.key) else [term.key] }
+// The terms of each thing that the text lists.
+fn items(text: Str) -> List<List<Term>> {
+  var found = List<List<Term>>()
+  for phrase in words.phrases(text) {
+    var item = List<Term>()
+    for term in terms_in(phrase) {
+      if term.key is "and" | "or" { found.push(replace(edit item, [])) } else { item.push(term) }
+    }
+
+    found.push(item)
+  }
+
+  found
+}
+
+fn avoided_by(term: Term) -> List<Text> {
+  if foods.ruled_out_by(term.key) is some(ruled_out) { return ruled_out }
+  var avoided = foods_named_by(term)
+  avoided.push(term.key)
+  avoided
+}
+
+// Filler isn't searched, or there would be gin in "virgin" and toast in "toasted".
+fn foods_named_by(term: Term) -> List<Text> {
+  if term.is_food { return [term.key] }
+  if filler.has(term.key) { [] } else { foods.within(term.key) }
+}
 
 // Takes the longest name that fits each time, so that coconut milk isn't milk.
 fn terms_in(phrase: [Text]) -> List<Term> {
@@ -112,6 +151,5 @@ fn qualifier(terms: [Term]) -> (List<Text>, Int)? {
 }
 
 fn contents_of(term: Term) -> List<Text> {
-  if term.is_food { return foods.contents(term.key) }
-  foods.within(term.key).flat_map(food => foods.contents(food))
+  foods_named_by(term).flat_map(food => foods.contents(food))
 }

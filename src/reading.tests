@@ -68,8 +68,27 @@ test "a restriction can be a diet, or be worded as people say it" {
 
 test "what the pantry doesn't know is matched by its words" {
   expect rules_out("Durian", "fresh durians") and not rules_out("durian", "mango")
-  expect not is_known(each("durian", "penuts", "Grandma's sauce", "sauce", "?"))
-  expect is_known(each("toasted sesame oil", "gluten-free pasta", "vegan"))
+  unknown = each("durian", "penuts", "Grandma's sauce", "sauce", "?")
+  expect not knows_ingredient(unknown) and not knows_restriction(unknown)
+  expect knows_restriction(each("toasted sesame oil", "gluten-free", "vegan"))
+}
+
+test "a sauce or a substitute isn't vouched for, since its name doesn't say all that's in it" {
+  expect not knows_ingredient(each("black bean sauce", "vegan cheese", "dairy-free milk"))
+  expect knows_ingredient(
+    each("soy sauce", "toasted sesame oil", "2 cups flour", "salt and pepper")
+  )
+}
+
+test "everyday words aren't taken for foods" {
+  expect not rules_out("alcohol", "extra virgin olive oil")
+  expect not rules_out("gluten", each("toasted almonds", "a bunch of parsley"))
+  expect not rules_out("pork", "graham crackers")
+}
+
+test "no part of a restriction is dropped" {
+  expect rules_out("pork and seeds", "pumpkin seeds")
+  expect rules_out("treenuts", "walnuts") and rules_out("shell fish", "prawns")
 }
 
 test "any name rules out itself" (name: Text) { expect rules_out(name, name) }

@@ -107,7 +107,7 @@ view AdviceLines(advice: Advice) {
   }
   if not advice.ingredient.is_known {
     <small class="unknown">
-      "We don't know this one. Check its spelling, or list what's in it."
+      "We can't tell what's in this. Check its spelling, or list what it's made of."
     </small>
   }
 }
