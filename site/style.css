@@ -55,4 +55,7 @@ h3 { font-size: 1.2rem }
 .sign-in-again::backdrop { background: var(--background) }
 fieldset[name=code] { display: contents }
 
-@media print { .screen-only { display: none !important } }
+@media print {
+  :root { --linen: #fff }
+  .shell > header, .screen-only { display: none !important }
+}

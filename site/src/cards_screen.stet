@@ -30,6 +30,7 @@ view CardsScreen(id: Text) at "/potlucks/{id}/cards" in PotluckLayout {
 view BuffetCard(dish: MenuDish, course_name: Str, position: Int) {
   on_side = dish.ingredients.filter(it => it.is_on_side).map(it => it.name)
   mixed_in = dish.ingredients.filter(it => not it.is_on_side).map(it => it.name)
+  unknown = dish.ingredients.filter(it => not it.is_known).map(it => it.name)
 
   <article class="stack tight buffet-card course-{position}">
     <small class="muted">"{course_name}, by {dish.cook_name}"</small>
@@ -42,6 +43,7 @@ view BuffetCard(dish: MenuDish, course_name: Str, position: Int) {
       if not dish.may_contain.is_empty() {
         <p><b>"May contain {locale.list(dish.may_contain)}"</b></p>
       }
+      if not unknown.is_empty() { <p>"Ask {dish.cook_name} about {locale.list(unknown)}."</p> }
     }
   </article>
 }
