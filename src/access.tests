@@ -1,31 +1,79 @@
+import calls { Edit }
 import server/access_test { Customer }
-import server/scenarios
+import server/scenarios { TestClient, anonymous }
+import server/two_worlds
 import ./account { joined }
 import ./diets { avoid }
 import ./dishes { bring }
+import ./guests { id_of }
+import ./invitations
 import ./main { play }
 import ./potlucks { planned_by }
+import ./choices
 import ./menu
 
-// This finds each export by itself, and fails if a user can see or change what's another's.
-test "each route keeps users apart" with scenarios {
+with scenarios
+
+// This finds each export by itself, and fails if one potluck's guests can see or change another's.
+test "each route keeps potlucks apart" {
   set_time_limit(5m)
-  access_test.run(play, set_up_users, [
+  access_test.run(play, set_up_potluck, [
     :shared("/_calls/account/join"),
     :shared("/_calls/reset/*"),
     :shared_input("/_calls/invitations/*", "invitation_code"),
+
+    // The removed guest tries these on potlucks that they host themselves, and rightly keep.
+    // guests.tests tries them on the one that they were removed from.
+    :outlives_removal("/_calls/plates/all"),
+    :outlives_removal("/_calls/menu/preview"),
+    :outlives_removal("/_calls/choices/of_guest"),
   ])
 }
 
-// This is called for each of two users, on one server.
-fn set_up_users(name: Str) -> Customer {
-  (user, signed_out) = (joined(name), joined("old-{name}"))
+// This plays the scene twice, changing only the secret, and fails if any route then sends an
+// outsider something different.
+test "nobody can tell what I avoid unless we share a potluck now" {
+  set_time_limit(5m)
+  two_worlds.run(play, worlds => {
+    ann = joined("Ann")
+    id = planned_by(ann)
+    (bo, former_guest) = (invitations.invited("Bo", ann, id), invitations.invited("Cy", ann, id))
+    friend_of_host = invitations.invited("Di", ann, planned_by(ann))
+    _ = former_guest.send(Server.choices.of_guest(id, id_of(bo, id)))
+    former_guest.send(Server.guests.leave(id))
+    ann.send(Server.invitations.replace_code(id))
+    _ = worlds.secretly(
+      owner: bo,
+      outsiders: [former_guest, friend_of_host, anonymous()],
+      () => bo.post_call(Server.diets.save(Edit.of([], ["pork"]))),
+    )
+
+    for outsider in [former_guest, friend_of_host] {
+      _ = outsider.post_call(Server.menu.preview(id, none, "", dishes.ingredients("pork")))
+    }
+  })
+}
+
+// This is called for each of two hosts, on one server.
+fn set_up_potluck(name: Str) -> Customer {
+  (host, signed_out) = (joined(name), joined("old-{name}"))
   expect signed_out.post("/_calls/sign_out", "").status() == 204
-  avoid(user, ["{name} berries"])
-  id = planned_by(user)
-  stew = bring(user, id, "Main", "{name} stew", "{name} berries, rice, salt")
-  user.send(Server.dishes.adjust(id, stew, "salt", :serve_on_side))
-  saved = user.send(Server.dishes.recipe(id, stew))
-  _ = user.send(Server.menu.preview(id, stew, saved.course_id, saved.ingredients))
-  Customer { people: [user], refused: [(signed_out, "/_calls/account/my_name")] }
+  id = planned_by(host)
+  (guest, removed) =
+    (invitations.invited("guest-{name}", host, id), invitations.invited("left-{name}", host, id))
+  avoid(host, ["{name} berries"])
+  cook_for(name, host, id)
+  Customer {
+    people: [copy host, guest],
+    refused: [(signed_out, "/_calls/account/my_name")],
+    leavers: [(copy removed, host.new_call(Server.guests.remove(id, id_of(removed, id))))],
+  }
+}
+
+// These calls need arguments that agree with each other, which the test can't make up.
+fn cook_for(name: Str, cook: TestClient, id: Str) {
+  stew = bring(cook, id, "Main", "{name} stew", "{name} berries, rice, salt")
+  cook.send(Server.dishes.adjust(id, stew, "salt", :serve_on_side))
+  saved = cook.send(Server.dishes.recipe(id, stew))
+  _ = cook.send(Server.menu.preview(id, stew, saved.course_id, saved.ingredients))
 }

@@ -5,6 +5,9 @@ import ./main { play }
 import ./supper { Supper }
 import ./plates
 import ./invitations
+import ./choices
+import ./menu
+import ./suggestions
 
 with scenarios
 
@@ -59,6 +62,23 @@ test "a guest who is removed loses their open screen, and can't come back" with 
     expect not bos_tab.has_text(css("body"), "Orchard Lane")
     expect bring(bo, id, "Main", "Stew", "beef") fails e and e.kind is :not_found
     expect bo.send(Server.invitations.accept(old_code)) fails e and e.kind is :not_found
+  })
+}
+
+test "a guest who has been removed can't read anything of the potluck" {
+  play(() => {
+    Supper { id, ann, bo, curry_id, .. } = Supper()
+    ann.send(Server.guests.remove(id, id_of(bo, id)))
+    replies = [
+      bo.post_call(Server.plates.all(id)),
+      bo.post_call(Server.choices.of_guest(id, id_of(ann, id))),
+      bo.post_call(Server.menu.whole(id)),
+      bo.post_call(Server.menu.preview(id, none, "", [])),
+      bo.post_call(Server.suggestions.ranked(id)),
+      bo.post_call(Server.dishes.recipe(id, curry_id)),
+    ]
+
+    expect replies.all(reply => reply.contains("You aren't on this potluck's guest list"))
   })
 }
 
