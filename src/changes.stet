@@ -25,15 +25,26 @@ pub fn for_course(course: [Dish], guests: [Guest]) -> List<Change> {
   var found = List<Change>()
   for position, dish in course {
     for at in 0..dish.ingredients.size {
-      changed = without(dish, at)
-      fed = hungry.filter(guest => changed.counts_for(guest)).map(guest => guest.id)
-      if not fed.is_empty() and loses_nobody(dish, changed, guests) {
+      fed = won_over(dish, at, hungry)
+      if not fed.is_empty() and loses_nobody(dish, without(dish, at), guests) {
         found.push(Change { dish: position, ingredient: at, fed })
       }
     }
   }
 
   found
+}
+
+// Only a guest who avoids the ingredient can gain by its going, so the rest needn't be tried.
+fn won_over(dish: Dish, at: Size, hungry: [Guest]) -> List<Text> {
+  require at < dish.ingredients.size
+  proved require every guest in hungry { not dish.counts_for(guest) }
+  claim result == hungry.filter(guest => without(dish, at).counts_for(guest)).map(guest => guest.id)
+
+  changed = without(dish, at)
+  hungry
+    .filter(guest => guest.avoids(dish.ingredients[at]) and changed.counts_for(guest))
+    .map(guest => guest.id)
 }
 
 fn without(dish: Dish, at: Size) -> Dish {
