@@ -57,8 +57,13 @@ fn find_contents(food: Str) -> List<Text> {
 }
 
 fn reached(by: Links, food: Str) -> List<Text> {
-  var found: List<Text> = [Text(food)]
-  for next in by.get(food) else [] { found.append(reached(by, next)) }
+  var found = List<Text>(), waiting: List<Text> = [Text(food)]
+  while waiting.pop() is some(next) {
+    if found.has(next) { continue }
+    waiting.append(by.get(next) else [])
+    found.push(next)
+  }
+
   found
 }
 

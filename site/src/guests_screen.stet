@@ -73,10 +73,10 @@ view GuestsScreen(id: Text) at "/potlucks/{id}/guests" in PotluckLayout {
 }
 
 view CourseCell(plate: Plate, course_id: Str) {
-  match plate.courses.first_where(course => course.id == course_id)?.dishes {
+  match plate.courses.first_where(course => course.id == course_id) {
     none => <span class="muted">"–"</span>
-    some([]) => <span class="badge warning">"Nothing"</span>
-    some(names) => "{names.join(", ")}"
+    some(course) if course.dishes.is_empty() => <span class="badge warning">"Nothing"</span>
+    some(course) => "{course.dishes.join(", ")}"
   }
 }
 

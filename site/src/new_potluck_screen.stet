@@ -14,6 +14,7 @@ view NewPotluckScreen() at "/new" in Shell {
   <form
     class="card single"
     on.submit={
+      // allow(unchecked-edit): the courses that it starts with are only suggestions.
       id = await Server.potlucks.create(form)
       router.push("/potlucks/{id}/hosting")
     }
