@@ -1,4 +1,5 @@
 import calls { Edit }
+import test_tabs
 import server/access_test { Customer }
 import server/scenarios { TestClient, anonymous }
 import server/two_worlds
@@ -9,6 +10,7 @@ import ./guests { id_of }
 import ./invitations
 import ./main { play }
 import ./potlucks { planned_by }
+import ./supper { Supper }
 import ./choices
 import ./menu
 
@@ -51,6 +53,15 @@ test "nobody can tell what I avoid unless we share a potluck now" {
     for outsider in [former_guest, friend_of_host] {
       _ = outsider.post_call(Server.menu.preview(id, none, "", dishes.ingredients("pork")))
     }
+  })
+}
+
+test "no screen is sent anyone's email address" with test_tabs {
+  play(() => {
+    Supper { id, ann, .. } = Supper()
+    tab = ann.open_tab("/potlucks/{id}")
+    for screen in ["Menu", "Guests", "Cards", "Hosting"] { tab.click(screen) }
+    expect tab.received_text().contains("Flo") and not tab.received_text().contains("@example.com")
   })
 }
 
