@@ -34,3 +34,12 @@ test "another guest's plate can be read, even before they've answered" with test
     expect tab.is_visible("Hasn't answered") and tab.count(css(".course")) == 0
   })
 }
+
+test "someone who eats everything has nothing to skip or ask about" with test_tabs {
+  play(() => {
+    Supper { id, ann, .. } = Supper()
+    tab = ann.open_tab("/potlucks/{id}")
+    tab.click(css(".setting", showing: "Ann"))
+    expect tab.texts(css(".on-plate")) == ["Salad", "Lasagna", "Curry", "Crumble"]
+  })
+}

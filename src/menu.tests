@@ -76,6 +76,18 @@ test "the preview takes the place of the saved dish, which its cook can remove" 
   })
 }
 
+test "removing an ingredient leaves each tick with its own" with test_tabs {
+  play(() => {
+    Supper { id, cy, .. } = Supper()
+    tab = cy.open_tab("/potlucks/{id}/menu")
+    tab.click("Edit Salad")
+    tab.click("Remove: croutons")
+    expect tab.is_checked("feta on the side") and not tab.is_checked("sumac on the side")
+    tab.click("Save")
+    expect tab.is_visible("tomatoes, cucumber, sumac") and tab.is_visible("Feeds 5 of 5")
+  })
+}
+
 test "an ingredient that doesn't fit stops the form, and isn't dropped" with test_tabs {
   play(() => {
     Supper { id, bo, curry_id, .. } = Supper()

@@ -2,6 +2,7 @@ import test_tabs { css, open_tab }
 import server/scenarios { TestClient, wait }
 import ./account { join_by_form, joined }
 import ./entries { Title }
+import ./invitations { invited }
 import ./main { play }
 import ./supper { Supper }
 
@@ -104,6 +105,25 @@ test "a host changes the details, and then deletes the potluck" with test_tabs {
     tab.click("Delete")
     expect tab.is_visible("No potlucks coming up")
     expect bo.send(Server.potlucks.mine()).map(it => it.id) == [other_id]
+  })
+}
+
+test "a potluck isn't deleted from a screen that has missed a new guest" {
+  play(() => {
+    ann = joined("Ann")
+    seen = ann.send(Server.potlucks.one(planned_by(ann)))
+    _ = invited("Bo", ann, seen.id)
+    expect ann.send(Server.potlucks.delete(Seen.of(seen))) fails e and e.code == "changed_elsewhere"
+  })
+}
+
+test "a host can still change the note once the date has passed" {
+  play(() => {
+    ann = joined("Ann")
+    id = planned_by(ann)
+    wait(24h * 14)
+    thanks = Occasion { ..occasion(), note: "Thank you all!" }
+    expect ann.send(Server.potlucks.update(id, Edit.of(occasion(), thanks))) == thanks
   })
 }
 
