@@ -44,6 +44,11 @@ Guests:
 - A guest who leaves or is removed takes their dishes with them. Removing one also replaces the link.
 - Someone who hasn't said what they avoid has no plate, and is counted neither as fed nor as a gap.
 
+Potlucks:
+- One can't be planned for, or moved to, a date that has passed. It can still be edited afterward.
+- One has up to 8 courses with different names, 100 guests and 100 dishes. A list of ingredients or restrictions has up to 40.
+- A course can't be removed while it has dishes.
+
 Dishes:
 - A finished list has at least one ingredient, and no list has a name twice.
 - Changes are ranked by the gaps that they close, and then by the plates that they complete. None is offered for an unfinished dish.
