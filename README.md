@@ -16,7 +16,7 @@ NOTES.md has the rules and the open questions. In the code, start with src/meal.
 
 - A dish counts for a guest exactly when its list is finished, all that they avoid is absent or on the side, and something is left for them. They have a gap exactly when no dish in the course counts.
 - Leaving out an ingredient as suggested closes the gaps of just the guests who are named, and opens none. Every ingredient whose going would close a gap, and take the dish from nobody, is suggested.
-- No mutation lets anyone change another's restrictions or dish, or remove the dish of someone who is still a guest.
+- No mutation lets anyone change another's restrictions, edit another's dish, or remove it while its cook is still a guest.
 - No mutation lets anyone but the host change a potluck or remove another guest, or lets anyone put someone else on a guest list.
 
 The first two are about dishes and guests that have already been read from the store and looked up in the pantry.
