@@ -24,9 +24,11 @@ h3 { font-size: 1.2rem }
 .pair { display: grid; grid-template-columns: repeat(auto-fit, minmax(9rem, 1fr)); gap: 1rem }
 .tight { gap: .4rem }
 .roomy { gap: 1.75rem }
-.grow { flex: 1 1 14rem; min-width: 0 }
+.grow { flex: 1 1 14rem; align-self: center; min-width: 0; max-width: none; margin-block: 0 }
 .top { align-items: start }
 .prompt { display: flex; flex-wrap: wrap; align-items: center; gap: .75rem; padding: .8rem 1rem; border: 1px solid var(--warning-mark); border-radius: var(--radius); background: var(--warning-soft) }
+.prompt .button { background: var(--card) }
+.empty h1 { margin-bottom: .75rem; font-size: 1.6rem }
 .single { max-width: 38rem }
 
 .guest-list { --background: var(--card) }

@@ -92,7 +92,12 @@ view ExplanationRow(explanation: Explanation) {
     <div>
       <b>{explanation.name}</b>
       if not explanation.also_rules_out.is_empty() {
-        <small>"Also rules out {locale.list(explanation.also_rules_out)}."</small>
+        <details>
+          <summary>
+            "Also rules out {explanation.also_rules_out.size.with_noun("food", "foods")}"
+          </summary>
+          <small>{locale.list(explanation.also_rules_out)}</small>
+        </details>
       }
       if not explanation.is_known {
         <small class="warning">
