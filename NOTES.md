@@ -2,24 +2,22 @@
 
 ## Open questions
 
-- **Does a dish count if a guest avoids all of it, and all of it is on the side?** By the letter of the brief, a cheese board with every cheese ticked would feed someone who avoids dairy. We also ask that something is left for them to eat.
-- **Is "could be served on the side" a promise?** We take a tick to mean that it will be, and tell the cook who is relying on it.
-- **Is butter "dairy"?** The brief only speaks of ingredients. Comparing names alone would tell people that food is safe when it isn't, so we also look names up in a pantry of common foods. It's in English, and no dietitian has checked it.
-- **May a host take a dish off the menu?** Only by removing its cook, or by deleting the whole potluck. A host can never edit another's dish.
+None.
 
 ## Rules that always hold
 
 Anyone with an account can host a potluck. Everyone at a potluck is a guest, including its host, and a guest who adds a dish is its cook. Nobody is in charge of the whole site.
 
 Plates:
-- A dish counts for me only when everything that I avoid is absent or on the side.
+- A dish counts for me only when everything that I avoid is absent or on the side, and something is left for me to eat.
+- A tick for "on the side" is a promise, and the cook is told who is relying on it.
 - A dish whose ingredient list is unfinished counts for nobody.
 - I have a gap in a course exactly when none of its dishes counts for me.
 - If I'm told that leaving out an ingredient closes some gaps, it closes exactly those, and takes the dish away from nobody.
 
 Who may do what:
 - Only I can change what I avoid.
-- Only its cook can add or change a dish. Nobody else can remove it while its cook is a guest.
+- Only its cook can add or change a dish. Nobody else, not even the host, can remove it while its cook is a guest, short of deleting the potluck.
 - Only the host can change a potluck, its courses or its invitation link.
 - Nobody can put me on a guest list, and only I or the host can take me off one.
 - The host is always a guest, every cook is a guest, and every dish is in one of its potluck's courses.
@@ -34,7 +32,7 @@ Who may see what:
 
 Matching names (share/pantry.stet has the foods):
 - Case, accents and plurals make no difference, and an entry may name several foods.
-- Avoiding a food rules out its kinds and whatever often has it, so dairy rules out pesto. A vague ingredient may be any of its kinds, so "mixed nuts" has peanuts.
+- Avoiding a food rules out its kinds and whatever often has it, so dairy rules out butter and pesto. A vague ingredient may be any of its kinds, so "mixed nuts" has peanuts.
 - A word that the pantry doesn't know matches the same word, and any food that it begins or ends with. The dish still counts, but its cook and its eaters are told what couldn't be checked. That goes for sauces and substitutes too.
 - "Gluten-free", "vegan" and the like are believed only at the start of an ingredient's name, and only of the next food.
 
