@@ -1,6 +1,6 @@
 import ../share/pantry
 
-fn rules_out(avoided: Str, listed: Str) -> Bool {
+pub fn rules_out(avoided: Str, listed: Str) -> Bool {
   restriction(avoided).any(term => ingredient(listed).has(term))
 }
 
