@@ -47,26 +47,28 @@ pub const kinds = """
 // Eggs are in mayonnaise, and so in everything that mayonnaise is in.
 pub const found_in = """
   gluten: oats.
-  wheat: flour, couscous, seitan, soy sauce, beer, bran.
+  wheat: flour, couscous, seitan, soy sauce, beer, bran, surimi.
   flour: bread, pasta, noodles, pastry, cake, cookies, crackers, tortillas, dough, batter,
-    dumplings, gnocchi, roux, gravy, pretzels, béchamel.
-  bread: breadcrumbs, panko, croutons, pita, naan, baguette, brioche, sourdough, focaccia,
-    ciabatta, buns, rolls, bagels, toast, stuffing, meatballs, sausage.
+    dumplings, gnocchi, roux, gravy, pretzels, béchamel, frangipane, falafel, fried onions.
+  bread: breadcrumbs, panko, croutons, pita, naan, baguette, brioche, sourdough, focaccia, ciabatta,
+    buns, rolls, bagels, toast, stuffing, meatballs, sausage, burgers.
   pasta: spaghetti, macaroni, lasagna, penne, orzo, linguine, fettuccine, tagliatelle, fusilli,
-    rigatoni, ravioli, tortellini, fresh pasta.
+    rigatoni, ravioli, tortellini, fresh pasta, lasagna sheets.
   barley: malt, beer, miso, worcestershire sauce.
   oats: oatmeal, granola, oat milk, oat flour.
-  milk: dairy, chocolate, custard, béchamel, cake, margarine.
+  milk: dairy, chocolate, custard, béchamel, cake, margarine, eggnog, batter, nougat, hot cocoa.
   lactose: dairy.
-  butter: pastry, brioche, cake, cookies, caramel, hollandaise, roux, frosting, lemon curd.
-  buttermilk: ranch.
-  cream: ice cream, ganache.
+  butter: pastry, brioche, cake, cookies, caramel, hollandaise, roux, frosting, lemon curd, buns,
+    rolls, toast, stuffing, frangipane, praline, shrimp scampi.
+  buttermilk: ranch, coleslaw, fried chicken.
+  cream: ice cream, ganache, eggnog, caramel, custard, praline, ranch.
   yogurt: tzatziki, raita, naan.
-  cheese: ravioli, tortellini.
-  parmesan: pesto, caesar dressing.
+  cheese: ravioli, tortellini, lasagna.
+  parmesan: pesto, caesar dressing, meatballs.
   eggs: mayonnaise, meringue, custard, hollandaise, brioche, cake, cookies, batter, ice cream,
     eggnog, lemon curd, meatballs, fresh pasta, tagliatelle, fettuccine, ravioli, tortellini,
-    gnocchi.
+    gnocchi, nougat, marzipan, frangipane, frosting, pastry, buns, rolls, naan, stuffing, burgers,
+    noodles, dumplings, surimi, fried rice.
   mayonnaise: aioli, ranch, caesar dressing, coleslaw, tartar sauce.
   nuts: granola, praline, nougat, nut butter.
   peanuts: peanut butter, satay.
@@ -74,38 +76,100 @@ pub const found_in = """
   cashews: cashew cream, cashew milk, pesto.
   hazelnuts: nutella.
   pine nuts: pesto.
-  soy: tofu, soy sauce, tamari, tempeh, miso, edamame, soy milk, lecithin, chocolate.
-  soy sauce: teriyaki, hoisin, oyster sauce, satay, gochujang.
-  sesame: tahini, halva, za'atar, hoisin.
+  soy: tofu, soy sauce, tamari, tempeh, miso, edamame, soy milk, lecithin, chocolate, margarine,
+    mayonnaise.
+  soy sauce: teriyaki, hoisin, oyster sauce, satay, gochujang, seitan, dumplings, fried rice.
+  sesame: tahini, halva, za'atar, hoisin, bagels, buns, falafel, teriyaki, dumplings, fried rice,
+    chili oil.
   tahini: hummus, baba ghanoush.
-  fish: dashi, caviar, roe, surimi, kimchi.
+  fish: dashi, caviar, roe, surimi, kimchi, satay, fried fish.
   anchovies: worcestershire sauce, caesar dressing, tapenade.
   oysters: oyster sauce.
-  shrimp: curry paste, kimchi.
+  shrimp: curry paste, kimchi, shrimp scampi.
   meat: sausage, meatballs, stock, gravy, gelatin, hot dogs, mince, liver, ribs.
-  pork: bacon, ham, prosciutto, pancetta, guanciale, chorizo, salami, pepperoni, lard.
-  beef: steak, veal, brisket, burgers, suet, pastrami, salami, pepperoni.
+  pork: bacon, ham, prosciutto, pancetta, guanciale, chorizo, salami, pepperoni, lard, dumplings.
+  beef: steak, veal, brisket, burgers, suet, pastrami, salami, pepperoni, lasagna.
   gelatin: marshmallows, jello.
   liqueur: amaretto.
-  garlic: pesto, aioli, hummus, tzatziki, kimchi, curry paste, sriracha, harissa, chorizo, salsa.
-  onions: stock, vegetable stock, salsa, gravy, ketchup, guacamole, curry paste.
+  garlic: pesto, aioli, hummus, tzatziki, kimchi, curry paste, sriracha, harissa, chorizo, salsa,
+    marinara, tapenade, baba ghanoush, caesar dressing, ranch, vinaigrette, croutons, falafel,
+    guacamole, dumplings, fried rice, gochujang, hoisin, teriyaki, satay, hot sauce, chili oil,
+    chili powder, worcestershire sauce, stock, vegetable stock, meatballs, sausage, hot dogs,
+    salami, pepperoni, pastrami, shrimp scampi.
+  onions: stock, vegetable stock, salsa, gravy, ketchup, guacamole, curry paste, marinara, burgers,
+    meatballs, coleslaw, ranch, raita, tartar sauce, vinaigrette, worcestershire sauce, falafel,
+    kimchi, dumplings, fried rice, fried onions.
   celery: stock, vegetable stock, celeriac.
-  mustard: dijon, mayonnaise, curry powder, vinaigrette.
-  tomatoes: ketchup, salsa, passata, marinara.
+  mustard: dijon, mayonnaise, curry powder, vinaigrette, pastrami.
+  tomatoes: ketchup, salsa, passata, marinara, guacamole.
   potatoes: gnocchi, fries.
-  chili: sriracha, harissa, gochujang, hot sauce, curry paste, curry powder, kimchi, salsa,
-    chorizo.
-  cilantro: salsa, guacamole, curry paste, curry powder.
+  chili: sriracha, harissa, gochujang, hot sauce, curry paste, curry powder, kimchi, salsa, chorizo,
+    guacamole, hoisin, satay, pepperoni, chili oil, chili powder.
+  cilantro: salsa, guacamole, curry paste, curry powder, falafel, harissa, raita, pastrami.
   chickpeas: hummus, falafel, chickpea flour.
-  corn: polenta, cornmeal, cornstarch, masa, grits, corn tortillas.
-  rice: rice flour, rice noodles, rice milk.
-  coconut: coconut milk, coconut cream, coconut flour, coconut yogurt.
-  cocoa: chocolate, cocoa butter.
-  chocolate: nutella, ganache.
+  corn: polenta, cornmeal, cornstarch, masa, grits, corn tortillas, tortillas, corn flakes.
+  rice: rice flour, rice noodles, rice milk, fried rice, miso, gochujang, mirin, sake.
+  coconut: coconut milk, coconut cream, coconut flour, coconut yogurt, granola, satay.
+  cocoa: chocolate, cocoa butter, hot cocoa.
+  chocolate: nutella, ganache, peanut butter cups.
   avocado: guacamole.
-  basil: pesto.
+  basil: pesto, marinara.
   eggplant: baba ghanoush.
-  lemon: lemon curd, hummus.
+  lemon: lemon curd, hummus, mayonnaise, hollandaise, baba ghanoush, tzatziki, tapenade,
+    shrimp scampi.
+  batter: fried chicken, fried fish.
+  roux: béchamel, gravy.
+  malt: bagels, pretzels, corn flakes, gochujang.
+  yeast: bread, dough, pretzels, beer.
+  ghee: naan.
+  béchamel: lasagna.
+  peanut butter: peanut butter cups.
+  pistachios: halva.
+  worcestershire sauce: caesar dressing.
+  crab: surimi.
+  chicken: fried chicken.
+  stock: gravy, stuffing.
+  wine: dijon, salami, shrimp scampi.
+  rum: eggnog.
+  mirin: teriyaki.
+  chives: ranch.
+  marinara: lasagna.
+  paprika: hot dogs.
+  bell peppers: harissa.
+  cornstarch: baking powder, custard, marshmallows, oyster sauce.
+  lime: guacamole, salsa.
+  apples: cider.
+  apricots: amaretto.
+  grapes: wine, brandy.
+  olives: tapenade, pesto, marinara, aioli, vinaigrette, hummus, baba ghanoush, tzatziki, harissa,
+    focaccia, ciabatta.
+  capers: tapenade, tartar sauce.
+  cabbage: coleslaw, kimchi.
+  carrots: coleslaw, stock, vegetable stock.
+  cucumber: tzatziki, raita, tartar sauce.
+  radishes: kimchi.
+  peas: fried rice.
+  shiitake: dashi.
+  parsley: falafel.
+  dill: ranch, tzatziki.
+  mint: raita.
+  oregano: marinara, chili powder, za'atar.
+  thyme: za'atar.
+  rosemary: focaccia.
+  sage: stuffing.
+  cumin: curry paste, curry powder, chili powder, harissa, hummus, falafel, raita.
+  turmeric: curry powder.
+  ginger: curry paste, curry powder, kimchi, teriyaki.
+  nutmeg: béchamel, eggnog.
+  vanilla: custard.
+  vinegar: mayonnaise, vinaigrette, dijon, ketchup, hot sauce, sriracha, worcestershire sauce.
+  honey: granola, nougat, halva.
+  sugar: cake, cookies, brioche, frosting, caramel, chocolate, custard, ice cream, meringue,
+    marshmallows, jello, lemon curd, marzipan, frangipane, praline, nougat, halva, granola,
+    corn flakes, eggnog, hot cocoa, liqueur, ketchup, sriracha, hoisin, teriyaki, oyster sauce,
+    worcestershire sauce.
+  lasagna sheets: lasagna.
+  noodles: lasagna sheets.
   """
 
 // These are read as the food that they follow.
@@ -143,6 +207,24 @@ pub const other_names = """
   chili: chilli, chile, chili peppers.
   bell peppers: capsicum, sweet peppers.
   black pepper: peppercorns.
+  lasagna sheets: lasagne sheets, lasagna noodles.
+  chili powder: chilli powder, chile powder.
+  chili oil: chilli oil, chile oil.
+  corn flakes: cornflakes.
+  """
+
+// A guest who enters chili powder may well mean chili, so they avoid that.
+pub const named_after = """
+  chili: chili oil, chili powder.
+  chicken: fried chicken.
+  fish: fried fish.
+  onions: fried onions.
+  rice: fried rice.
+  shrimp: shrimp scampi.
+  corn: corn flakes.
+  cocoa: hot cocoa.
+  peanut butter: peanut butter cups.
+  lasagna sheets: lasagna.
   """
 
 // What a guest avoids if they enter one of these words.

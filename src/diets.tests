@@ -17,9 +17,9 @@ test "a guest ticks and types what they avoid, and sees how that's understood" w
     tab.click("peanuts")
     tab.type("Anything else", "durian")
     tab.press("enter")
-    tab.click("Also rules out 9 foods")
+    tab.click("Also rules out 10 foods")
     expect tab.texts(css(".explanations li small")) == [
-      "granola, groundnuts, legumes, nougat, nut butter, nuts, peanut butter, praline, and satay",
+      "granola, groundnuts, legumes, nougat, nut butter, nuts, peanut butter, peanut butter cups, praline, and satay",
       "We don't know all of this. It will only match an ingredient that has the same word, so check the spelling.",
     ]
     tab.click("Save")

@@ -9,6 +9,7 @@ const kinds = links(pantry.kinds)
 const families = reversed(kinds)
 const parts = reversed(links(pantry.found_in))
 const diets = links(pantry.diets)
+const namesakes = reversed(links(pantry.named_after))
 const usual_names = reversed(links(pantry.other_names))
 
 const by_name = Map.of(pantry.names, name => (words.key(name), usual_name(words.key(name))))
@@ -36,6 +37,9 @@ pub fn contents(food: Str) -> List<Text> { all_contents.get(food) else [] }
 
 // The food, its kinds, their kinds and so on.
 pub fn with_kinds(food: Str) -> List<Text> { reached(kinds, food) }
+
+// The food that this one is named after, or else itself.
+pub fn namesake(food: Str) -> Text { namesakes.get(food)?.first() else food }
 
 // What a word such as "vegan" rules out.
 pub fn ruled_out_by(diet: Str) -> List<Text>? { diets.get(diet) }

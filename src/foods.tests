@@ -8,7 +8,7 @@ expect has("cheese", "feta") and not has("milk", "feta")
 expect has("aioli", "eggs") and has("teriyaki", "gluten")
 
 test "no list has two sentences for a food, since the second would replace the first" {
-  list = each(pantry.kinds, pantry.found_in, pantry.other_names, pantry.diets)
+  list = each(pantry.kinds, pantry.found_in, pantry.other_names, pantry.named_after, pantry.diets)
   expect links(list).size == pantry.entries(list).size
 }
 
@@ -16,6 +16,7 @@ test "the lists call each food by its usual name" {
   for other_name, _ in usual_names {
     expect not kinds.has(other_name) and not families.has(other_name) and not parts.has(other_name)
     expect not parts.any((_, foods) => foods.has(other_name))
+    expect not namesakes.any((food, foods) => food == other_name or foods.has(other_name))
   }
 }
 
@@ -34,6 +35,7 @@ test "a name of several words has each food that it mentions, unless it only imi
   ].map(name => words.key(name))
   for name, food in by_name {
     if name == "shell fish" { continue }  // That's a way to spell shellfish, which aren't fish.
+    if food == words.key("lasagna sheets") { continue }  // Those go into lasagna.
     for word in name.words() {
       if named(word) is some(part) and not imitated.has(part) { expect contents(food).has(part) }
     }

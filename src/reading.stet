@@ -95,7 +95,7 @@ fn items(text: Str) -> List<List<Term>> {
 fn avoided_by(term: Term) -> List<Text> {
   if foods.ruled_out_by(term.key) is some(ruled_out) { return ruled_out }
   var avoided = foods_named_by(term)
-  avoided.push(term.key)
+  avoided.push(foods.namesake(term.key))
   avoided
 }
 

@@ -91,6 +91,11 @@ test "no part of a restriction is dropped" {
   expect rules_out("treenuts", "walnuts") and rules_out("shell fish", "prawns")
 }
 
+test "a guest who names a food by how it's prepared still avoids the food" {
+  expect rules_out("chili powder", "chili flakes") and rules_out("fried fish", "fried cod")
+  expect rules_out("peanut butter cups", "peanut butter")
+}
+
 test "any name rules out itself" (name: Text) { expect rules_out(name, name) }
 
 test "a food is never hidden by the one that's listed beside it" (first: u16, second: u16) {
