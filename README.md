@@ -4,6 +4,8 @@ A potluck menu that checks whether each guest can put together a whole meal, and
 
 A host names the courses and sends round a link. Guests say what they avoid, and cooks list their ingredients. Everyone then sees each plate and its gaps as they change, and there are cards to print for the buffet. A pantry of common foods knows that butter is dairy and that soy sauce has wheat. It only knows English, and nothing of traces or brands, so it doesn't replace telling the cook about a serious allergy.
 
+No list can know every recipe, so only a plain food, such as rice, butter, flour, chicken or olive oil, is treated as checked. A prepared food, such as marinara, rules out what it often has, but may have more. Beyond that it's treated like an ingredient that the app doesn't know: the dish counts, and its cook, its eaters and its card are told to check it.
+
     stet run --watch    # serves it at http://127.0.0.1:8081, and prints the sign-up codes that it would mail
     stet prove
     stet test --scripts

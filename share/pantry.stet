@@ -42,6 +42,7 @@ pub const kinds = """
     mango, pineapple, kiwi, melon, figs, dates, pomegranate.
   citrus: lemon, lime, orange, grapefruit, mandarins.
   berries: strawberries, raspberries, blueberries, blackberries, cranberries.
+  mustard: mustard seeds.
   """
 
 // Eggs are in mayonnaise, and so in everything that mayonnaise is in.
@@ -236,16 +237,50 @@ pub const diets = """
   coeliac: gluten.
   """
 
-// Foods that are only themselves. Listing nutmeg and butternut keeps them from being read as nuts
-// and butter.
-const plain_foods = """
-  salt, sugar, water, vinegar, olives, capers, yeast, honey, maple, vanilla, baking soda,
-  baking powder, cream of tartar, sunflower, canola, vegetable oil, buckwheat, quinoa, millet,
-  chia, flax, carrots, cucumber, lettuce, romaine, arugula, spinach, kale, cabbage, broccoli,
-  cauliflower, asparagus, beets, radishes, fennel, rhubarb, pumpkin, squash, butternut,
-  sweet potatoes, water chestnuts, ginger, parsley, mint, dill, thyme, rosemary, oregano, sage,
-  bay, cumin, turmeric, cinnamon, nutmeg, cardamom, saffron
-  """
+// Only these are taken as checked. Any other food counts as prepared, which means that it's made of
+// several foods by a recipe that varies. Listing nutmeg and butternut also keeps them from being
+// read as nuts and butter.
+pub const plain_foods = split_names("""
+  gluten, wheat, barley, rye, triticale, spelt, durum, semolina, farro, bulgur, freekeh, kamut,
+    einkorn, oats, rice, corn, buckwheat, quinoa, millet, couscous, bran, malt, cornmeal,
+    cornstarch, flour, oat flour, rice flour, almond flour, chickpea flour, coconut flour,
+  dairy, milk, butter, buttermilk, cream, yogurt, ghee, kefir, labneh, whey, casein, lactose,
+    crème fraîche, half and half, cheese, parmesan, cheddar, feta, mozzarella, ricotta, brie,
+    camembert, gouda, gruyère, halloumi, paneer, mascarpone, pecorino, gorgonzola, stilton, burrata,
+    manchego, provolone, cotija, eggs,
+  nuts, peanuts, tree nuts, almonds, walnuts, pecans, cashews, pistachios, hazelnuts, macadamias,
+    pine nuts, brazil nuts, chestnuts, coconut, coconut milk, coconut cream, sesame, tahini,
+    sunflower, canola, chia, flax,
+  seafood, fish, anchovies, salmon, tuna, cod, haddock, halibut, trout, sardines, mackerel, herring,
+    tilapia, bass, snapper, pollock, bonito, caviar, roe, shellfish, crustaceans, shrimp, crab,
+    lobster, crayfish, mollusks, clams, mussels, oysters, scallops, squid, octopus, snails,
+  meat, red meat, beef, steak, veal, brisket, pork, lamb, venison, rabbit, poultry, chicken, turkey,
+    duck, goose, mince, liver, ribs, lard, gelatin,
+  legumes, beans, lentils, chickpeas, peas, soy, edamame, tofu, lupin,
+  alliums, onions, garlic, leeks, chives, shallots, scallions, nightshades, tomatoes, passata,
+    potatoes, eggplant, bell peppers, tomatillos, mushrooms, porcini, shiitake, portobello, cremini,
+    chanterelles, avocado, olives, capers, carrots, celery, celeriac, cucumber, lettuce, romaine,
+    arugula, spinach, kale, cabbage, broccoli, cauliflower, asparagus, beets, radishes, fennel,
+    rhubarb, pumpkin, squash, butternut, zucchini, sweet potatoes, water chestnuts,
+  fruit, citrus, lemon, lime, orange, grapefruit, mandarins, berries, strawberries, raspberries,
+    blueberries, blackberries, cranberries, apples, pears, peaches, plums, apricots, cherries,
+    grapes, bananas, mango, pineapple, kiwi, melon, figs, dates, pomegranate,
+  pepper, black pepper, chili, jalapeños, cayenne, chipotle, habaneros, paprika, mustard seeds,
+    ginger, basil, cilantro, parsley, mint, dill, thyme, rosemary, oregano, sage, bay, cumin,
+    turmeric, cinnamon, nutmeg, cardamom, saffron, vanilla,
+  wine, sherry, marsala, port, champagne, cider, sake, brandy, rum, tequila,
+  salt, sugar, honey, maple, cocoa, cocoa butter, water, vinegar, vegetable oil, yeast, baking soda,
+    cream of tartar
+  """)
+
+// These are plain too, though they're read a word at a time, as "butter chicken" is.
+pub const plain_phrases = split_names("""
+  maple syrup, corn syrup, coconut sugar, coconut water, apple cider, rice wine, rice vinegar,
+  wine vinegar, rice wine vinegar, cider vinegar, apple cider vinegar, sherry vinegar, malt vinegar,
+  rye flour, barley flour, buckwheat flour, corn flour, oat bran, garbanzo beans, soy beans,
+  edamame beans, vanilla beans, romaine lettuce, butternut squash, cream cheese, crab meat,
+  tuna steak, salmon steak
+  """)
 
 pub data Entry { food: Text, others: List<Text> }
 
@@ -262,7 +297,7 @@ fn split_names(text: Str) -> List<Text> { text.split(',').list().map(name => Tex
 pub const names: List<Text> = all_names()
 
 fn all_names() -> List<Text> {
-  var found = split_names(plain_foods)
+  var found = copy plain_foods
   for entry in entries(kinds) + entries(found_in) + entries(other_names) {
     if not found.has(entry.food) { found.push(entry.food) }
     for name in entry.others {

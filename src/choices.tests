@@ -13,7 +13,7 @@ test "a plate says what to take, what to skip, and why the rest is out" with tes
     expect tab.is_visible("Your plate") and tab.is_visible("Change what I avoid")
     expect tab.texts(css(".on-plate b")) == ["Salad", "Curry"]
     expect tab.texts(css(".on-plate small"))
-      == ["Skip the feta on the side.", "Ask Cy about sumac, which we couldn't check."]
+      == ["Skip the feta on the side.", "Ask Cy about croutons and sumac, which we couldn't check."]
     expect tab.texts(css(".ruled-out span")) == ["Lasagna", "Crumble", "Sorbet"]
     expect tab.texts(css(".ruled-out small"))
       == ["Has mozzarella.", "Has butter.", "Its ingredient list isn't finished."]

@@ -15,10 +15,23 @@ const usual_names = reversed(links(pantry.other_names))
 const by_name = Map.of(pantry.names, name => (words.key(name), usual_name(words.key(name))))
 const all_contents = Map.of(by_name.values(), food => (food, find_contents(food)))
 
+const plain = Set.of(
+  pantry.plain_foods.map(name => List.filled(1, words.key(name)))
+    + pantry.plain_phrases.map(name => words.key(name).words().list().map(usual_name))
+)
+
 // The most words in any food's name.
 pub const longest_name = 3
 
 pub fn named(key: Str) -> Text? { by_name.get(key) }
+
+// Whether these foods, named one after another, are a single plain food. Each word of "cheddar
+// cheese" speaks of the same thing, but "chicken parmesan" is a recipe.
+pub fn is_plain(run: List<Text>) -> Bool {
+  [first, second] = run else return plain.has(run)
+  is_one_food = contents(first).has(second) or contents(second).has(first)
+  plain.has(run) or (is_one_food and plain.has([first]) and plain.has([second]))
+}
 
 // The foods that an unknown word begins or ends with, as "cheesecake" and "buttery" do.
 pub fn within(word: Str) -> List<Text> {

@@ -112,7 +112,7 @@ test "a buffet card lists a finished dish's ingredients, and never half a list" 
       "tomatoes, cucumber, croutons, sumac",
       "On the side: feta",
       "May contain gluten and dairy",
-      "Ask Cy about sumac.",
+      "Ask Cy about croutons and sumac.",
     ]
     expect tab.texts(css(".buffet-card:last-child p"))
       == ["Its ingredient list isn't finished. Please ask Di."]

@@ -8,18 +8,26 @@ import ./words
 // A food, whose name may have several words, or else one word.
 data Term { key: Text, is_food: Bool }
 
+// A plain food is still plain with these words beside it.
+const qualities = word_set("""
+  raw cooked fresh dried ground chopped sliced grated roasted toasted smoked boiled canned frozen
+  whole plain unsalted extra virgin large small red green yellow white black brown dark sweet sour
+  hot rolled diced all purpose
+  """)
+const parts_and_amounts = word_set("""
+  oil powder juice zest seeds leaves leaf flakes a an of s bunch pinch cups tbsp tsp tablespoons
+  teaspoons g kg ml oz lb
+  """)
+
 // Someone who avoids "raw red onion" needn't miss the red lentils.
-const filler = Set.of(
-  words.phrases("""
-    a an and or of in with no not any all anything i m am s can t eat avoid please free allergy
-    allergic to intolerant intolerance products raw cooked fresh dried ground chopped sliced grated
-    roasted toasted smoked fried boiled canned frozen whole plain unsalted extra virgin large small
-    red green yellow white black brown dark sweet sour hot sauce oil paste powder juice zest extract
-    syrup seeds leaves leaf flakes rolled diced bunch pinch cups tbsp tsp tablespoons teaspoons g kg
-    ml oz lb
-    """)
-    .flat_map(phrase => phrase)
-)
+const filler = qualities.union(parts_and_amounts).union(word_set("""
+  and or in with no not any anything i m am can t eat avoid please free allergy allergic to
+  intolerant intolerance products fried sauce paste extract syrup
+  """))
+
+const cups = words.key("cups")
+
+fn word_set(list: Str) -> Set<Text> { Set.of(words.phrases(list).flat_map(phrase => phrase)) }
 
 pub fn ingredient(text: Str) -> List<Text> {
   claim result.has(spelling(text))
@@ -51,16 +59,25 @@ fn with_spelling(terms: [Text], text: Str) -> List<Text> {
   distinct
 }
 
-// Whether the pantry can say what's in it. If not, people are told to check it themselves. A sauce
-// has more in it than its name says, and a substitute such as vegan cheese may well be cashews.
+// Whether it only names plain foods. If not, people are told to check it themselves.
 pub fn knows_ingredient(text: Str) -> Bool {
-  terms = words.phrases(text).flat_map(phrase => terms_in(phrase))
-  hides_more = terms.any(term => term.key == words.key("sauce") or term.key == words.key("paste"))
-  telling = telling_terms(text)
-  not telling.is_empty()
-    and telling.all(term => term.is_food)
-    and not hides_more
-    and qualifier(terms) is none
+  listed = items(text).filter(item => not item.is_empty())
+  not listed.is_empty() and listed.all(item => is_plain(item))
+}
+
+// Any word that isn't known to be harmless may hide more. A sauce has more in it than its name
+// says, and a substitute such as dairy-free cheese may well be cashews.
+fn is_plain(item: [Term]) -> Bool {
+  // Straight after a food, cups are sweets and not an amount.
+  for at in 1..item.size {
+    if item[at].key == cups and item[at - 1].is_food { return false }
+  }
+
+  foods.is_plain(item.filter(term => not term.is_harmless()).map(term => term.key))
+}
+
+fn Term.is_harmless(self) -> Bool {
+  qualities.has(@key) or parts_and_amounts.has(@key) or @key[0].is_digit()
 }
 
 pub fn knows_restriction(text: Str) -> Bool {
