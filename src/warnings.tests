@@ -4,6 +4,7 @@ import server/scenarios { TestClient }
 import ./account { joined }
 import ./diets { avoid }
 import ./dishes { bring }
+import ./invitations { invited }
 import ./main { play }
 import ./potlucks { occasion }
 
@@ -44,5 +45,82 @@ test "a prepared food leaves a gap for a guest who avoids what it often has" wit
     )
     (bo, id) = one_dish("Bo", [avoided], "rice, {food}")
     expect bo.open_tab("/potlucks/{id}").texts(css(".setting small")) == ["Nothing to eat"]
+  })
+}
+
+test "a course is to check if its only dish has a prepared or unknown food" with test_tabs {
+  play(() => {
+    (avoided, food) = each(("peanuts", "marinara"), ("gluten", "udon"))
+    (cy, id) = one_dish("Cy", [avoided], "rice, {food}")
+    avoid(invited("Ann", cy, id), [])
+    tab = cy.open_tab("/potlucks/{id}")
+    expect tab.texts(css(".verdict h2, .verdict p")) == [
+      "There's a plate for everyone",
+      "Every guest has something to eat in every course.",
+      "1 guest has a course to check.",
+    ]
+    expect tab.texts(css(".coverage small")) == ["No gaps", "1 to check"]
+    expect tab.texts(css(".setting:first-child small")) == ["A whole meal", "Check Main"]
+    expect tab.texts(css(".setting:last-child small")) == ["A whole meal"]
+
+    tab.click(css(".setting", showing: "Cy"))
+    expect tab.texts(css(".course .badge")) == ["To check"]
+    expect tab.texts(css(".on-plate small")) == ["Ask Cy about {food}, which we couldn't check."]
+
+    tab.visit("/potlucks/{id}/guests")
+    expect tab.texts(css("tbody tr > :nth-child(3)")) == ["Bowl", "To check Bowl"]
+  })
+}
+
+test "the menu and the card name what couldn't be checked" with test_tabs {
+  play(() => {
+    (listed, food) = each(("marinara", "marinara"), ("*udon", "udon"))
+    (cy, id) = one_dish("Cy", ["peanuts"], "rice, {listed}")
+    avoid(invited("Ann", cy, id), [])
+    tab = cy.open_tab("/potlucks/{id}/menu")
+    expect tab.texts(css(".dish .badge")) == ["Feeds 2 of 2"] and tab.count(css(".prompt")) == 0
+    expect tab.texts(css(".dish .doubt")) == ["We couldn't check {food}."]
+
+    tab.visit("/potlucks/{id}/cards")
+    expect tab.is_visible("Ask Cy about {food}.")
+  })
+}
+
+test "one plain dish settles a course, and the other is still to ask about" with test_tabs {
+  play(() => {
+    (cy, id) = one_dish("Cy", ["peanuts"], "rice, marinara")
+    avoid(invited("Ann", cy, id), [])
+    _ = bring(cy, id, "Main", "Pilaf", "rice, carrots")
+    tab = cy.open_tab("/potlucks/{id}")
+    expect not tab.screen().lower_ascii().contains("check")
+
+    tab.click(css(".setting", showing: "Cy"))
+    expect tab.count(css(".course .badge")) == 0
+    expect tab.texts(css(".on-plate b, .on-plate small"))
+      == ["Bowl", "Ask Cy about marinara, which we couldn't check.", "Pilaf"]
+  })
+}
+
+test "a restriction that isn't understood makes even plain food one to check" with test_tabs {
+  play(() => {
+    (avoided, list) = each(("low fodmap", "rice, carrots"), ("halal", "bacon, rice"))
+    (di, id) = one_dish("Di", ["peanuts", avoided], list)
+    tab = di.open_tab("/potlucks/{id}")
+    expect tab.texts(css(".setting small")) == ["A whole meal", "Check Main"]
+
+    tab.click(css(".setting"))
+    expect tab.is_visible("Ask Di whether it suits “{avoided}”, which we don't understand.")
+  })
+}
+
+test "cooks are told whose restrictions a dish couldn't be checked against" with test_tabs {
+  play(() => {
+    (di, id) = one_dish("Di", ["low fodmap"], "rice, carrots")
+    warning = "We couldn't check it for Di, since we don't understand all that they avoid."
+    tab = di.open_tab("/potlucks/{id}/menu")
+    expect tab.is_visible("Feeds 1 of 1") and tab.texts(css(".dish .doubt")) == [warning]
+
+    tab.click("Edit Bowl")
+    expect tab.is_visible("It feeds 1 of 1 guest") and tab.is_visible(warning)
   })
 }
