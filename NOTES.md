@@ -13,6 +13,8 @@ Plates:
 - A tick for "on the side" is a promise, and the cook is told who is relying on it.
 - A dish whose ingredient list is unfinished counts for nobody.
 - I have a gap in a course exactly when none of its dishes counts for me.
+- No screen shows me as fed in a course without a warning, when all that I could eat there is to check.
+- A warning never puts a dish on my plate that has something I avoid mixed in.
 - If I'm told that leaving out an ingredient closes some gaps, it closes exactly those, and takes the dish away from nobody.
 
 Who may do what:
@@ -37,6 +39,11 @@ Matching names (share/pantry.stet has the foods):
 - That goes for prepared foods too, beyond what they often have. Only a plain food is taken as checked. Prepared foods include bread, pasta, cured meat, nut butters, sauces, substitutes, anything fried, and two foods in one name, as in "butter chicken".
 - Avoiding fried chicken, chili powder or the like rules out the food that it's named after.
 - "Gluten-free", "vegan" and the like are believed only at the start of an ingredient's name, and only of the next food.
+
+What's to check:
+- A dish that counts for a guest who avoids anything is to check for them if it has a prepared or unknown ingredient, even one on the side that they'd skip, or if one of their restrictions isn't understood. Their full plate names that ingredient or restriction.
+- A course is to check for a guest when it has dishes that count for them, and all of those are to check. It isn't a gap, and changes no count of gaps, whole meals or eaters, and no suggestion.
+- A plate names its courses to check and draws them with a question mark, and the guest list marks them. The summary says how many guests have one, in all and in each course.
 
 Guests:
 - Each person keeps one list of what they avoid, which applies at all their potlucks, including past ones that they haven't left.

@@ -17,7 +17,8 @@ test "a plate says what to take, what to skip, and why the rest is out" with tes
     expect tab.texts(css(".ruled-out span")) == ["Lasagna", "Crumble", "Sorbet"]
     expect tab.texts(css(".ruled-out small"))
       == ["Has mozzarella.", "Has butter.", "Its ingredient list isn't finished."]
-    expect tab.texts(css(".course:has(.badge) h3")) == ["Dessert"]
+    expect tab.texts(css(".course:has(.badge) h3")) == ["Starter", "Dessert"]
+    expect tab.texts(css(".course .badge")) == ["To check", "Nothing to eat yet"]
   })
 }
 

@@ -1,7 +1,10 @@
 // Which dishes count for a guest. reading.stet turns what people typed into the terms here.
 
-pub data Guest { id: Text, terms: Set<Text> }
-pub data Ingredient { name: Text, terms: List<Text>, is_on_side: Bool }
+// `unclear` has those of their restrictions that aren't understood.
+pub data Guest { id: Text, terms: Set<Text>, unclear: List<Text> }
+
+// `is_known` is false for a prepared food, as well as for one that isn't in the pantry.
+pub data Ingredient { name: Text, terms: List<Text>, is_on_side: Bool, is_known: Bool }
 
 pub data Dish {
   id: Text,
@@ -48,4 +51,40 @@ pub fn has_gap(course: [Dish], guest: Guest) -> Bool {
   claim result == on_plate(course, guest).is_empty()
 
   not course.any(dish => dish.counts_for(guest))
+}
+
+// ## What couldn't be checked
+
+pub fn Guest.should_ask_about(self, ingredient: Ingredient) -> Bool {
+  not ingredient.is_known and not @terms.is_empty()
+}
+
+pub fn Dish.is_to_check_for(self, guest: Guest) -> Bool {
+  // The harm: a warning is never given in place of ruling a dish out.
+  claim if result {
+    every it in @ingredients {
+      every term in it.terms { it.is_on_side or not guest.terms.has(term) }
+    }
+  }
+
+  has_doubt = not guest.unclear.is_empty() or @ingredients.any(it => guest.should_ask_about(it))
+  has_doubt and @counts_for(guest)
+}
+
+pub type Standing = gap | to_check | filled
+
+pub fn standing(course: [Dish], guest: Guest) -> Standing {
+  claim (result is :gap) == has_gap(course, guest)
+
+  // The harm: nobody is shown as fed, with no warning, unless some dish was checked in full against
+  // all that they avoid. Nor is anyone warned who has such a dish.
+  claim (result is :filled) == any dish in course {
+    dish.counts_for(guest)
+      and guest.unclear.is_empty()
+      and (guest.terms.is_empty() or every it in dish.ingredients { it.is_known })
+  }
+
+  dishes = on_plate(course, guest)
+  if dishes.is_empty() { return :gap }
+  if dishes.all(dish => dish.is_to_check_for(guest)) { :to_check } else { :filled }
 }

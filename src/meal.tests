@@ -2,14 +2,14 @@
 pub fn dish(list: Str, is_finished: Bool = true) -> Dish {
   ingredients = list.words().list().map(word => {
     name = word.strip_prefix("*") else word
-    Ingredient { name, terms: [Text(name)], is_on_side: word.starts_with("*") }
+    Ingredient { name, terms: [Text(name)], is_on_side: word.starts_with("*"), is_known: true }
   })
 
   Dish { id: list, name: list, cook_id: "cook", ingredients, is_finished }
 }
 
 pub fn guest(avoided: Str, id: Str = "ann") -> Guest {
-  Guest { id, terms: Set.of(avoided.words().list().map(word => Text(word))) }
+  Guest { id, terms: Set.of(avoided.words().list().map(word => Text(word))), unclear: [] }
 }
 
 test "everything that a guest avoids has to be absent or on the side" {

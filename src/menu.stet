@@ -5,7 +5,6 @@ import ./access
 import ./changes
 import ./entries { Ingredients, Recipe }
 import ./meal { Dish, Ingredient }
-import ./reading
 import ./spread { CourseDishes, Spread }
 import ./state { State }
 import ./words
@@ -71,7 +70,7 @@ fn MenuIngredient.new(potluck: Spread, ingredient: Ingredient) -> MenuIngredient
   MenuIngredient {
     name: ingredient.name,
     is_on_side: ingredient.is_on_side,
-    is_known: reading.knows_ingredient(ingredient.name),
+    is_known: ingredient.is_known,
     avoided_by: potluck.names_where(guest => guest.avoids(ingredient)),
   }
 }

@@ -1,12 +1,11 @@
 // What each guest could eat, and where they have nothing.
 import server/backend { User }
 import ./access
-import ./meal { Dish, Guest }
+import ./meal { Dish, Guest, Standing }
 import ./spread { Person, Spread }
 import ./state { State }
 
-// It's a gap if there are no dishes.
-pub data PlateCourse { key id: Text, name: Text, dishes: List<Text> }
+pub data PlateCourse { key id: Text, name: Text, dishes: List<Text>, standing: Standing }
 
 // Until a guest has answered, `avoids` is none and there are no courses.
 pub data Plate {
@@ -29,7 +28,8 @@ pub fn Plate.new(potluck: Spread, guest_id: Str, person: Person, user_id: Str) -
   if potluck.guest(guest_id) is some(guest) {
     for course in potluck.courses {
       dishes = meal.on_plate(course.dishes, guest).map(dish => label(dish, guest))
-      courses.push(PlateCourse { id: course.id, name: course.name, dishes })
+      standing = meal.standing(course.dishes, guest)
+      courses.push(PlateCourse { id: course.id, name: course.name, dishes, standing })
     }
   }
 

@@ -16,23 +16,28 @@ test "each plate shows its gaps, and the totals add up" with test_tabs {
     tab = cy.open_tab("/potlucks/{id}")
     expect tab.is_visible("1 of 5 guests can put together a whole meal")
     expect tab.is_visible("7 gaps to close. Waiting to hear from Flo.")
-    expect tab.texts(css(".coverage a")) == ["Starter 2 gaps", "Main 2 gaps", "Dessert 3 gaps"]
+    expect tab.is_visible("2 guests have a course to check.")
+    expect tab.texts(css(".coverage a"))
+      == ["Starter 2 gaps 2 to check", "Main 2 gaps", "Dessert 3 gaps"]
     expect tab.texts(css(".setting b")) == ["Cy (you)", "Ann", "Bo", "Di", "Ed", "Flo"]
     expect tab.texts(css(".setting small")) == [
       "No Main",
+      "Check Starter",
       "A whole meal",
       "No Dessert",
+      "Check Starter",
       "No Starter or Dessert",
       "Nothing to eat",
       "Hasn't answered",
     ]
 
-    // Cy's drawing has a starter and a dessert, and an empty place for the main course.
-    for bowl in ["course-0.full", "course-1.gap", "course-2.full"] {
+    // Cy's drawing has a starter to check, a dessert, and an empty place for the main course.
+    for bowl in ["course-0.to-check", "course-1.gap", "course-2.full"] {
       expect tab.count(css(".setting:first-child .{bowl}")) == 1
     }
 
-    expect tab.count(css(".setting .gap")) == 7 and tab.count(css(".setting .full")) == 8
+    expect tab.count(css(".setting .gap")) == 7 and tab.count(css(".setting .full")) == 6
+    expect tab.count(css(".setting .to-check .question-mark")) == 2
   })
 }
 

@@ -40,7 +40,7 @@ pub fn Spread.new(db: State, viewer: Viewer) -> Spread {
 }
 
 fn read_guest(id: Str, avoids: [Text]) -> Guest {
-  Guest { id, terms: Set.of(avoids.flat_map(name => reading.restriction(name))) }
+  Guest { id, terms: Set.of(avoids.flat_map(name => reading.restriction(name))), unclear: avoids.filter(name => not reading.knows_restriction(name)) }
 }
 
 pub fn read_dish(id: Str, cook_id: Str, recipe: Recipe) -> Dish {
@@ -48,6 +48,7 @@ pub fn read_dish(id: Str, cook_id: Str, recipe: Recipe) -> Dish {
     name: it.name,
     terms: reading.ingredient(it.name),
     is_on_side: it.is_on_side,
+    is_known: reading.knows_ingredient(it.name),
   })
 
   Dish { id, name: recipe.name, cook_id, ingredients, is_finished: recipe.is_finished }

@@ -8,7 +8,8 @@
 //   Ed     nuts, gluten    gap            gap       gap
 //   Flo    hasn't answered
 //
-// The sorbet would suit everyone, but its list is unfinished.
+// The sorbet would suit everyone, but its list is unfinished. The salad's croutons and sumac can't
+// be checked, so Bo and Cy have their Starter to check.
 import server/scenarios { TestClient }
 import ./account { joined }
 import ./diets { avoid }

@@ -37,7 +37,7 @@ view ErrorPage(error: CallError) at else in Layout {
 view Welcome() {
   <main class="welcome">
     <div class="stack">
-      <PlateDrawing filled={[true, true, true, true]}/>
+      <PlateDrawing courses={[:filled, :filled, :filled, :filled]}/>
       <h1>"A Plate for Everyone"</h1>
       <p class="lead">
         "Plan a potluck where every guest gets a whole meal. See who has nothing to eat, and which small change would feed them."

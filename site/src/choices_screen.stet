@@ -17,7 +17,7 @@ view ChoicesScreen(
     <Portrait potluck_id={id} plate={@guest.plate}/>
     if not @guest.courses.is_empty() {
       <div class="stack wide">
-        for position, course in @guest.courses { <CourseCard position={position} course={course}/> }
+        for position, course in @guest.courses { <CourseCard position={position} course={course} unclear={@guest.unclear}/> }
       </div>
     }
   </div>
@@ -25,7 +25,7 @@ view ChoicesScreen(
 
 view Portrait(potluck_id: Str, plate: Plate) {
   <div class="stack portrait">
-    <PlateDrawing filled={verdict.filled(plate)}/>
+    <PlateDrawing courses={plate.courses.map(it => it.standing)}/>
     <h2>
       if plate.is_mine { "Your plate" } else { "{plate.name}'s plate" }
     </h2>
@@ -46,30 +46,37 @@ view Portrait(potluck_id: Str, plate: Plate) {
   </div>
 }
 
-view CourseCard(position: Int, course: CourseChoices) {
+view CourseCard(position: Int, course: CourseChoices, unclear: List<Text>) {
   <div class="card stack tight course course-{position}">
     <div class="row">
       <h3 class="course-name">{course.name}</h3>
-      if course.on_plate.is_empty() { <span class="badge warning end">"Nothing to eat yet"</span> }
+      if course.standing is :gap { <span class="badge warning end">"Nothing to eat yet"</span> }
+      if course.standing is :to_check { <span class="badge warning end">"To check"</span> }
     </div>
     <ul class="list">
-      for choice in course.on_plate { <OnPlate choice={choice}/> }
+      for choice in course.on_plate { <OnPlate choice={choice} unclear={unclear}/> }
       for choice in course.ruled_out { <RuledOut choice={choice}/> }
     </ul>
   </div>
 }
 
-view OnPlate(choice: Choice) {
-  <li class="on-plate">
-    <Icon name={icons.circle_check}/>
+view OnPlate(choice: Choice, unclear: List<Text>) {
+  <li class="on-plate" class.to-check={choice.is_to_check}>
+    <Icon name={if choice.is_to_check { icons.circle_question_mark } else { icons.circle_check }}/>
     <div>
       <b>{choice.name}</b>
       if not choice.to_skip.is_empty() {
         <small class="skip">"Skip the {locale.list(choice.to_skip)} on the side."</small>
       }
       if not choice.unknown.is_empty() {
-        <small>
+        <small class="doubt">
           "Ask {choice.cook_name} about {locale.list(choice.unknown)}, which we couldn't check."
+        </small>
+      }
+      if not unclear.is_empty() {
+        quoted = locale.list(unclear.map(name => "“{name}”"))
+        <small class="doubt">
+          "Ask {choice.cook_name} whether it suits {quoted}, which we don't understand."
         </small>
       }
     </div>

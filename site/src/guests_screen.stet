@@ -75,8 +75,11 @@ view GuestsScreen(id: Text) at "/potlucks/{id}/guests" in PotluckLayout {
 view CourseCell(plate: Plate, course_id: Str) {
   match plate.courses.first_where(course => course.id == course_id) {
     none => <span class="muted">"–"</span>
-    some(course) if course.dishes.is_empty() => <span class="badge warning">"Nothing"</span>
-    some(course) => "{course.dishes.join(", ")}"
+    some(course) if course.standing is :gap => <span class="badge warning">"Nothing"</span>
+    some(course) => {
+      if course.standing is :to_check { <div class="doubt">"To check "</div> }
+      "{course.dishes.join(", ")}"
+    }
   }
 }
 

@@ -12,7 +12,7 @@ view InvitationScreen(code: Text) at "/join/{code}" in Layout {
   <title>"You're invited to {@invitation.title}"</title>
   <main class="welcome">
     <div class="stack">
-      <PlateDrawing filled={[true, true, true, true]}/>
+      <PlateDrawing courses={[:filled, :filled, :filled, :filled]}/>
       <p class="lead">"{@invitation.host_name} has invited you to"</p>
       <h1>{@invitation.title}</h1>
       <p class="lead">{locale.date(@invitation.date, :full)}</p>

@@ -4,5 +4,7 @@
 .well { fill: light-dark(#f8f5ee, #2c2924) }
 text { fill: var(--input); font: 700 32px var(--font-heading); text-anchor: middle }
 .full .bowl { fill: var(--food); stroke: color-mix(in srgb, var(--food) 40%, transparent); stroke-width: 2 }
+.to-check .bowl { fill: color-mix(in srgb, var(--food) 30%, transparent); stroke: var(--food); stroke-width: 1.3 }
 .gap .bowl { fill: none; stroke: var(--food); stroke-width: 1.3; stroke-dasharray: 3 2.6; stroke-linecap: round }
 .garnish { fill: rgb(255 255 255 / .6) }
+.question-mark { fill: none; stroke: var(--foreground); stroke-width: 2.2; stroke-linecap: round }

@@ -1,27 +1,33 @@
 // A plate from above, with a bowl for each course, clockwise from the top.
+import ../../src/meal { Standing }
 
 const half_turn = 3.141592653589793
 
 // The radius of the plate's flat middle, in a drawing that's 100 wide.
 const well = 36.0
 
-// `filled` says for each course whether there's something to eat. The words beside a plate always
-// say the same, so screen readers skip it.
-pub view PlateDrawing(filled: List<Bool>) {
+// The words beside a plate always say the same, so screen readers skip it.
+pub view PlateDrawing(courses: List<Standing>) {
   <svg class="plate" viewBox="-50 -50 100 100" aria-hidden="true">
     <circle class="rim" r="48"/>
     <circle class="band" r="44"/>
     <circle class="well" r="38"/>
-    if filled.is_empty() { <text y="11">"?"</text> }
-    for position, is_full in filled key position {
-      Bowl { x, y, radius } = bowl(position, filled.size)
-      <g class="course-{position}" class.full={is_full} class.gap={not is_full}>
+    if courses.is_empty() { <text y="11">"?"</text> }
+    for position, standing in courses key position {
+      Bowl { x, y, radius } = bowl(position, courses.size)
+      <g class="course-{position}" class.full={standing is :filled} class.to-check={standing is :to_check} class.gap={standing is :gap}>
         <circle class="bowl" cx={x} cy={y} r={radius * 0.9}/>
-        if is_full {
+        if standing is :filled {
           <path
             class="garnish"
             d="M-1 5C-7 2-6-3-5-4C-1-3 1 1-1 5ZM0 5C0-1 3-4 6-4C7 0 4 4 0 5Z"
             transform="translate({x} {y}) rotate({position * 50}) scale({radius / 15.0})"
+          />
+        } else if standing is :to_check {
+          <path
+            class="question-mark"
+            d="M-4-3C-4-8.5 4-8.5 4-3.5C4-.5 0-1 0 2.5M0 7V7.1"
+            transform="translate({x} {y}) scale({radius / 15.0})"
           />
         }
       </g>

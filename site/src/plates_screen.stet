@@ -36,7 +36,7 @@ view PlatesScreen(id: Text) at "/potlucks/{id}" in PotluckLayout {
 
 view PlaceSetting(potluck_id: Str, plate: Plate) {
   <a class="setting" href="/potlucks/{potluck_id}/plates/{plate.guest_id}">
-    <PlateDrawing filled={verdict.filled(plate)}/>
+    <PlateDrawing courses={plate.courses.map(it => it.standing)}/>
     <b>
       {plate.name} if plate.is_mine { " (you)" }
     </b>
