@@ -44,6 +44,7 @@ What's to check:
 - A dish that counts for a guest who avoids anything is to check for them if it has a prepared or unknown ingredient, even one on the side that they'd skip, or if one of their restrictions isn't understood. Their full plate names that ingredient or restriction.
 - A course is to check for a guest when it has dishes that count for them, and all of those are to check. It isn't a gap, and changes no count of gaps, whole meals or eaters, and no suggestion.
 - A plate names its courses to check and draws them with a question mark, and the guest list marks them. The summary says how many guests have one, in all and in each course.
+- On the menu and in its cook's form, a dish names the ingredients that couldn't be checked, and those of its eaters who have a restriction that isn't understood.
 
 Guests:
 - Each person keeps one list of what they avoid, which applies at all their potlucks, including past ones that they haven't left.

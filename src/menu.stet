@@ -20,6 +20,7 @@ pub data MenuDish {
   ingredients: List<MenuIngredient>,
   may_contain: List<Text>,  // Out of the foods that are commonly avoided.
   eater_count: Int,
+  unchecked_for: List<Text>,  // Its eaters who have a restriction that isn't understood.
 }
 
 pub data MenuCourse {
@@ -63,7 +64,12 @@ fn MenuDish.new(potluck: Spread, dish: Dish, user_id: Str) -> MenuDish {
     ingredients: dish.ingredients.map(ingredient => MenuIngredient(potluck, ingredient)),
     may_contain: present.map(((name, _)) => name),
     eater_count: potluck.guests.count(guest => dish.counts_for(guest)),
+    unchecked_for: unchecked_for(potluck, dish),
   }
+}
+
+fn unchecked_for(potluck: Spread, dish: Dish) -> List<Text> {
+  potluck.names_where(guest => not guest.unclear.is_empty() and dish.counts_for(guest))
 }
 
 fn MenuIngredient.new(potluck: Spread, ingredient: Ingredient) -> MenuIngredient {
@@ -78,7 +84,13 @@ fn MenuIngredient.new(potluck: Spread, ingredient: Ingredient) -> MenuIngredient
 // ## While a cook is typing
 
 pub data Advice { ingredient: MenuIngredient, gaps_closed: Int }
-pub data Preview { eater_count: Int, answered_count: Int, advice: List<Advice> }
+
+pub data Preview {
+  eater_count: Int,
+  answered_count: Int,
+  unchecked_for: List<Text>,
+  advice: List<Advice>,
+}
 
 // What the dish would do if it were saved, with its list finished, in place of `dish_id`.
 export query preview(
@@ -107,5 +119,10 @@ export query preview(
   for change in offered { advice[change.ingredient].gaps_closed = change.fed.size }
 
   eater_count = potluck.guests.count(guest => dish.counts_for(guest))
-  Preview { eater_count, answered_count: potluck.guests.size, advice }
+  Preview {
+    eater_count,
+    answered_count: potluck.guests.size,
+    unchecked_for: unchecked_for(potluck, dish),
+    advice,
+  }
 }

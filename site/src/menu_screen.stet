@@ -3,6 +3,7 @@ import icons { Icon }
 import locale
 import ../../src/menu { MenuCourse, MenuDish }
 import ./potluck_layout { PotluckLayout }
+import ./unchecked_note { UncheckedNote }
 
 view MenuScreen(id: Text) at "/potlucks/{id}/menu" in PotluckLayout {
   live whole = await Server.menu.whole(id)
@@ -49,6 +50,9 @@ view GapNote(course: MenuCourse) {
 }
 
 view DishCard(potluck_id: Str, dish: MenuDish, answered_count: Int) {
+  unknown = dish.ingredients.filter(it => not it.is_known).map(it => it.name)
+  is_checked = unknown.is_empty() and dish.unchecked_for.is_empty()
+
   <article class="card stack dish" class.unfinished={not dish.is_finished}>
     <div class="title">
       <div>
@@ -60,7 +64,7 @@ view DishCard(potluck_id: Str, dish: MenuDish, answered_count: Int) {
       if not dish.is_finished {
         <span class="badge warning">"Unfinished"</span>
       } else if answered_count > 0 {
-        <span class="badge" class.success={dish.eater_count == answered_count}>
+        <span class="badge" class.success={is_checked and dish.eater_count == answered_count}>
           "Feeds {dish.eater_count} of {answered_count}"
         </span>
       }
@@ -73,6 +77,8 @@ view DishCard(potluck_id: Str, dish: MenuDish, answered_count: Int) {
         if not ingredient.avoided_by.is_empty() { ", for {locale.list(ingredient.avoided_by)}" }
       </p>
     }
+    if not unknown.is_empty() { <small class="doubt">"We couldn't check {locale.list(unknown)}."</small> }
+    <UncheckedNote guests={dish.unchecked_for}/>
     <div class="foot">
       if not dish.is_finished {
         <small class="muted">"It counts for nobody until its list is finished."</small>

@@ -6,6 +6,7 @@ import ../../src/menu { Advice, Preview }
 import ../../src/potlucks { Summary }
 import ./food_picker { FoodPicker }
 import ./layout { Field }
+import ./unchecked_note { UncheckedNote }
 
 pub view RecipeFields(potluck: Summary, dish_id: Text?, edit recipe: Draft<Recipe>) {
   var preview: Preview? = none
@@ -70,6 +71,7 @@ pub view RecipeFields(potluck: Summary, dish_id: Text?, edit recipe: Draft<Recip
           if @recipe.is_finished.value() == true { "It feeds " } else { "Once finished, it feeds " }
           "{shown.eater_count} of {shown.answered_count.with_noun("guest", "guests")}"
         </h3>
+        <UncheckedNote guests={shown.unchecked_for}/>
       }
       <ul class="list advice">
         for i, name in @names key i {
