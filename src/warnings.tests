@@ -124,3 +124,26 @@ test "cooks are told whose restrictions a dish couldn't be checked against" with
     expect tab.is_visible("It feeds 1 of 1 guest") and tab.is_visible(warning)
   })
 }
+
+test "gluten-free flour counts however it's described, unless it's one of two" with test_tabs {
+  play(() => {
+    (flour, shown) = each(
+      ("gluten-free all-purpose flour", "A whole meal; Check Main"),
+      ("gluten-free plain flour", "A whole meal; Check Main"),
+      ("gluten-free or plain flour", "Nothing to eat"),
+    )
+    (ed, id) = one_dish("Ed", ["gluten"], "apples, {flour}")
+    expect ed.open_tab("/potlucks/{id}").texts(css(".setting small")).join("; ") == shown
+  })
+}
+
+test "vegetables that are named after butter and oysters have neither" with test_tabs {
+  play(() => {
+    (list, shown) = each(
+      ("butter beans, butter lettuce, oyster mushrooms", "A whole meal"),
+      ("butter, beans", "Nothing to eat"),
+    )
+    (flo, id) = one_dish("Flo", ["dairy", "shellfish"], list)
+    expect flo.open_tab("/potlucks/{id}").texts(css(".setting small")) == [shown]
+  })
+}
