@@ -135,3 +135,58 @@ test "a food is never hidden by the one that's listed beside it" (first: u16, se
     (pantry.names[Int(first) % pantry.names.size], pantry.names[Int(second) % pantry.names.size])
   expect rules_out(food, each("{food}, {other}", "{other} and {food}", "{other} ({food})"))
 }
+
+const descriptions = [
+  "plain", "all-purpose", "self-raising", "strong white", "organic", "unsalted", "shredded", "dark",
+  "old-fashioned", "wholegrain", "low-fat", "sugar-free", "2 cups",
+]
+
+type Choices = List<u8> where it.size <= 3
+
+fn described(choices: Choices) -> Text {
+  choices.map(choice => descriptions[Int(choice) % descriptions.size]).join(" ")
+}
+
+test "describing a food doesn't change what it's free of" (before: Choices, after: Choices) {
+  (label, avoided) = each(("gluten-free", "gluten"), ("vegan", "dairy"), ("lactose-free", "dairy"))
+  for food in ["flour", "oats", "pasta", "cookies", "butter", "cheese", "chocolate", "pesto"] {
+    name = "{described(before)} {label} {described(after)} {food}"
+    expect rules_out(avoided, name) == rules_out(avoided, "{label} {food}")
+    expect not knows_ingredient(name)
+  }
+}
+
+test "\"free\" and \"vegan\" never reach another food, however it's described" (choices: Choices) {
+  for between in ["or", "and", "with", "in", "plus", "not", ",", "/", "pasta", "udon", "sauce"] {
+    expect rules_out("gluten", "gluten-free {between} {described(choices)} flour")
+    expect rules_out("dairy", "vegan {described(choices)} {between} butter")
+  }
+
+  for denial in ["not", "non", "partly", "plain or"] {
+    expect rules_out("dairy", "{denial} {described(choices)} vegan butter")
+  }
+}
+
+// Each has its name, what it only sounds like, and what it is.
+pub const look_alikes = [
+  ("butter beans", "dairy", "legumes"),
+  ("butter lettuce", "dairy", "lettuce"),
+  ("oyster mushrooms", "shellfish", "mushrooms"),
+  ("chestnut mushrooms", "nuts", "mushrooms"),
+  ("cherry tomatoes", "cherries", "tomatoes"),
+  ("plum tomatoes", "plums", "tomatoes"),
+  ("grape tomatoes", "grapes", "tomatoes"),
+  ("lamb's lettuce", "meat", "lettuce"),
+  ("bread flour", "yeast", "gluten"),
+  ("cake flour", "eggs", "gluten"),
+  ("pastry flour", "dairy", "gluten"),
+]
+
+test "a look-alike is only what it is, unless its words are listed apart" {
+  for (name, sounds_like, really) in look_alikes {
+    expect not rules_out(sounds_like, name) and not rules_out(name, sounds_like)
+    expect rules_out(really, name) and knows_ingredient(name)
+    expect rules_out(sounds_like, name.replace(" ", ", "))
+    expect rules_out(sounds_like, name.replace(" ", " and "))
+  }
+}
