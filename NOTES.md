@@ -38,7 +38,8 @@ Matching names (share/pantry.stet has the foods):
 - A word that the pantry doesn't know matches the same word, and any food that it begins or ends with. The dish still counts, but its cook and its eaters are told what couldn't be checked.
 - That goes for prepared foods too, beyond what they often have. Only a plain food is taken as checked. Prepared foods include bread, pasta, cured meat, nut butters, sauces, substitutes, anything fried, and two foods in one name, as in "butter chicken".
 - Avoiding fried chicken, chili powder or the like rules out the food that it's named after.
-- "Gluten-free", "vegan" and the like are believed only at the start of an ingredient's name, and only of the next food.
+- "Gluten-free", "vegan" and the like are believed only of the first food in an ingredient's name, and only if every other word before that food is known just to describe or measure it. So they reach past "plain", but not past "or", a comma or an unknown word.
+- A food isn't what it only sounds like, so butter beans aren't dairy, and oyster mushrooms aren't shellfish.
 
 What's to check:
 - A dish that counts for a guest who avoids anything is to check for them if it has a prepared or unknown ingredient, even one on the side that they'd skip, or if one of their restrictions isn't understood. Their full plate names that ingredient or restriction.

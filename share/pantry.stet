@@ -37,12 +37,15 @@ pub const kinds = """
   pepper: black pepper, bell peppers, chili.
   chili: jalapeños, cayenne, chipotle, habaneros, paprika.
   legumes: beans, lentils, chickpeas, peas, soy, peanuts, lupin.
-  mushrooms: porcini, shiitake, portobello, cremini, chanterelles.
+  mushrooms: porcini, shiitake, portobello, cremini, chanterelles, oyster mushrooms,
+    chestnut mushrooms.
   fruit: citrus, berries, apples, pears, peaches, plums, apricots, cherries, grapes, bananas,
     mango, pineapple, kiwi, melon, figs, dates, pomegranate.
   citrus: lemon, lime, orange, grapefruit, mandarins.
   berries: strawberries, raspberries, blueberries, blackberries, cranberries.
   mustard: mustard seeds.
+  beans: butter beans.
+  lettuce: butter lettuce, lamb's lettuce.
   """
 
 // Eggs are in mayonnaise, and so in everything that mayonnaise is in.
@@ -212,6 +215,9 @@ pub const other_names = """
   chili powder: chilli powder, chile powder.
   chili oil: chilli oil, chile oil.
   corn flakes: cornflakes.
+  butter beans: butterbeans.
+  tomatoes: cherry tomatoes, plum tomatoes, grape tomatoes.
+  flour: bread flour, cake flour, pastry flour.
   """
 
 // A guest who enters chili powder may well mean chili, so they avoid that.
@@ -256,12 +262,13 @@ pub const plain_foods = split_names("""
     lobster, crayfish, mollusks, clams, mussels, oysters, scallops, squid, octopus, snails,
   meat, red meat, beef, steak, veal, brisket, pork, lamb, venison, rabbit, poultry, chicken, turkey,
     duck, goose, mince, liver, ribs, lard, gelatin,
-  legumes, beans, lentils, chickpeas, peas, soy, edamame, tofu, lupin,
-  alliums, onions, garlic, leeks, chives, shallots, scallions, nightshades, tomatoes, passata,
-    potatoes, eggplant, bell peppers, tomatillos, mushrooms, porcini, shiitake, portobello, cremini,
-    chanterelles, avocado, olives, capers, carrots, celery, celeriac, cucumber, lettuce, romaine,
-    arugula, spinach, kale, cabbage, broccoli, cauliflower, asparagus, beets, radishes, fennel,
-    rhubarb, pumpkin, squash, butternut, zucchini, sweet potatoes, water chestnuts,
+  legumes, beans, butter beans, lentils, chickpeas, peas, soy, edamame, tofu, lupin, alliums,
+    onions, garlic, leeks, chives, shallots, scallions, nightshades, tomatoes, passata, potatoes,
+    eggplant, bell peppers, tomatillos, mushrooms, porcini, shiitake, portobello, cremini,
+    chanterelles, oyster mushrooms, chestnut mushrooms, avocado, olives, capers, carrots, celery,
+    celeriac, cucumber, lettuce, butter lettuce, lamb's lettuce, romaine, arugula, spinach, kale,
+    cabbage, broccoli, cauliflower, asparagus, beets, radishes, fennel, rhubarb, pumpkin, squash,
+    butternut, zucchini, sweet potatoes, water chestnuts,
   fruit, citrus, lemon, lime, orange, grapefruit, mandarins, berries, strawberries, raspberries,
     blueberries, blackberries, cranberries, apples, pears, peaches, plums, apricots, cherries,
     grapes, bananas, mango, pineapple, kiwi, melon, figs, dates, pomegranate,

@@ -28,6 +28,21 @@ test "every name can be found, and is told from the others" {
   }
 }
 
+// Each has its name, what it only sounds like, and what it is.
+pub const look_alikes = [
+  ("butter beans", "dairy", "legumes"),
+  ("butter lettuce", "dairy", "lettuce"),
+  ("oyster mushrooms", "shellfish", "mushrooms"),
+  ("chestnut mushrooms", "nuts", "mushrooms"),
+  ("cherry tomatoes", "cherries", "tomatoes"),
+  ("plum tomatoes", "plums", "tomatoes"),
+  ("grape tomatoes", "grapes", "tomatoes"),
+  ("lamb's lettuce", "meat", "lettuce"),
+  ("bread flour", "yeast", "gluten"),
+  ("cake flour", "eggs", "gluten"),
+  ("pastry flour", "dairy", "gluten"),
+]
+
 test "a name of several words has each food that it mentions, unless it only imitates that" {
   imitated = [
     "milk", "butter", "cream", "yogurt", "flour", "noodles", "tortillas", "potatoes", "chestnuts",
@@ -36,6 +51,7 @@ test "a name of several words has each food that it mentions, unless it only imi
   for name, food in by_name {
     if name == "shell fish" { continue }  // That's a way to spell shellfish, which aren't fish.
     if food == words.key("lasagna sheets") { continue }  // Those go into lasagna.
+    if look_alikes.any(it => words.key(it.0) == name) { continue }
     for word in name.words() {
       if named(word) is some(part) and not imitated.has(part) { expect contents(food).has(part) }
     }

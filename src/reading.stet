@@ -8,19 +8,30 @@ import ./words
 // A food, whose name may have several words, or else one word.
 data Term { key: Text, is_food: Bool }
 
+fn Term.is_number_or_in(self, set: Set<Text>) -> Bool { @key[0].is_digit() or set.has(@key) }
+
 // A plain food is still plain with these words beside it.
 const qualities = word_set("""
   raw cooked fresh dried ground chopped sliced grated roasted toasted smoked boiled canned frozen
   whole plain unsalted extra virgin large small red green yellow white black brown dark sweet sour
   hot rolled diced all purpose
   """)
-const parts_and_amounts = word_set("""
-  oil powder juice zest seeds leaves leaf flakes a an of s bunch pinch cups tbsp tsp tablespoons
-  teaspoons g kg ml oz lb
-  """)
+const amounts = word_set("a an of bunch pinch cups tbsp tsp tablespoons teaspoons g kg ml oz lb")
+
+const harmless =
+  qualities.union(amounts).union(word_set("oil powder juice zest seeds leaves leaf flakes s"))
+
+// These can't name a food, join two of them, or deny anything.
+const descriptive = qualities.union(amounts).union(word_set("""
+  organic certified homemade natural pure self raising rising baking multi multipurpose strong
+  bleached unbleached wholemeal wholegrain multigrain grain fine finely coarse sifted instant quick
+  cooking porridge jumbo old fashioned steel cut salted sweetened unsweetened low reduced full fat
+  sodium light heavy double single whipping whipped soft softened melted shredded crumbled crushed
+  cubed mild sharp mature greek italian thick thin mini baked fried crispy crunchy
+  """))
 
 // Someone who avoids "raw red onion" needn't miss the red lentils.
-const filler = qualities.union(parts_and_amounts).union(word_set("""
+const filler = harmless.union(word_set("""
   and or in with no not any anything i m am can t eat avoid please free allergy allergic to
   intolerant intolerance products fried sauce paste extract syrup
   """))
@@ -34,7 +45,8 @@ pub fn ingredient(text: Str) -> List<Text> {
 
   var terms = List<Text>()
   for at, phrase in words.phrases(text) {
-    terms.append(contents(terms_in(phrase), may_be_qualified: at == 0))
+    named = terms_in(phrase)
+    terms.append(if at == 0 { qualified_contents(named) } else { named.flat_map(contents_of) })
     terms.append(phrase.filter(word => foods.named(word) is none))
   }
 
@@ -73,11 +85,7 @@ fn is_plain(item: [Term]) -> Bool {
     if item[at].key == cups and item[at - 1].is_food { return false }
   }
 
-  foods.is_plain(item.filter(term => not term.is_harmless()).map(term => term.key))
-}
-
-fn Term.is_harmless(self) -> Bool {
-  qualities.has(@key) or parts_and_amounts.has(@key) or @key[0].is_digit()
+  foods.is_plain(item.filter(term => not term.is_number_or_in(harmless)).map(term => term.key))
 }
 
 pub fn knows_restriction(text: Str) -> Bool {
@@ -89,7 +97,7 @@ pub fn knows_restriction(text: Str) -> Bool {
 // Leaves out the filler, unless an item has nothing else, as in "pork and seeds".
 fn telling_terms(text: Str) -> List<Term> {
   items(text).flat_map(terms => {
-    telling = terms.filter(term => not filler.has(term.key) and not term.key[0].is_digit())
+    telling = terms.filter(term => not term.is_number_or_in(filler))
     if telling.is_empty() { copy terms } else { telling }
   })
 }
@@ -145,15 +153,24 @@ fn first_term(phrase: [Text]) -> (Term, Int) {
   (Term { key: phrase[0], is_food: false }, 1)
 }
 
-// "Gluten-free" and "vegan" are only believed at the start of a name, and of the food that comes
-// straight after. That keeps the eggs in "eggs free range", and the cheese in "non-vegan cheese".
-fn contents(terms: [Term], may_be_qualified: Bool) -> List<Text> {
-  if may_be_qualified
-      and qualifier(terms) is some((absent, size))
-      and terms.get(size) is some(food)
-      and food.is_food {
-    left = foods.contents(food.key).filter(part => part == food.key or not absent.has(part))
-    return left + terms[size + 1..].flat_map(contents_of)
+// "Gluten-free" and "vegan" are only believed of a name's first food, and only if the other words
+// before it just describe it. That keeps the eggs in "eggs free range", the cheese in "non-vegan
+// cheese", and the gluten in "gluten-free or plain flour".
+fn qualified_contents(terms: [Term]) -> List<Text> {
+  var found = List<Text>(), absent = List<Text>(), at = 0
+  while terms.get(at) is some(term) {
+    if qualifier(terms[at..]) is some((denied, size)) {
+      absent.append(denied)
+      at += size
+    } else if term.is_food {
+      left = foods.contents(term.key).filter(part => part == term.key or not absent.has(part))
+      return found + left + terms[at + 1..].flat_map(contents_of)
+    } else if term.is_number_or_in(descriptive) {
+      found.append(contents_of(term))  // There's salt in "salted".
+      at += 1
+    } else {
+      break
+    }
   }
 
   terms.flat_map(contents_of)

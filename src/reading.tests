@@ -167,23 +167,8 @@ test "\"free\" and \"vegan\" never reach another food, however it's described" (
   }
 }
 
-// Each has its name, what it only sounds like, and what it is.
-pub const look_alikes = [
-  ("butter beans", "dairy", "legumes"),
-  ("butter lettuce", "dairy", "lettuce"),
-  ("oyster mushrooms", "shellfish", "mushrooms"),
-  ("chestnut mushrooms", "nuts", "mushrooms"),
-  ("cherry tomatoes", "cherries", "tomatoes"),
-  ("plum tomatoes", "plums", "tomatoes"),
-  ("grape tomatoes", "grapes", "tomatoes"),
-  ("lamb's lettuce", "meat", "lettuce"),
-  ("bread flour", "yeast", "gluten"),
-  ("cake flour", "eggs", "gluten"),
-  ("pastry flour", "dairy", "gluten"),
-]
-
 test "a look-alike is only what it is, unless its words are listed apart" {
-  for (name, sounds_like, really) in look_alikes {
+  for (name, sounds_like, really) in foods.look_alikes {
     expect not rules_out(sounds_like, name) and not rules_out(name, sounds_like)
     expect rules_out(really, name) and knows_ingredient(name)
     expect rules_out(sounds_like, name.replace(" ", ", "))
