@@ -67,8 +67,11 @@ pub fn Dish.is_to_check_for(self, guest: Guest) -> Bool {
     }
   }
 
-  has_doubt = not guest.unclear.is_empty() or @ingredients.any(it => guest.should_ask_about(it))
-  has_doubt and @counts_for(guest)
+  @has_doubt_for(guest) and @counts_for(guest)
+}
+
+fn Dish.has_doubt_for(self, guest: Guest) -> Bool {
+  not guest.unclear.is_empty() or @ingredients.any(it => guest.should_ask_about(it))
 }
 
 pub type Standing = gap | to_check | filled
@@ -84,7 +87,6 @@ pub fn standing(course: [Dish], guest: Guest) -> Standing {
       and (guest.terms.is_empty() or every it in dish.ingredients { it.is_known })
   }
 
-  dishes = on_plate(course, guest)
-  if dishes.is_empty() { return :gap }
-  if dishes.all(dish => dish.is_to_check_for(guest)) { :to_check } else { :filled }
+  if course.any(dish => not dish.has_doubt_for(guest) and dish.counts_for(guest)) { return :filled }
+  if has_gap(course, guest) { :gap } else { :to_check }
 }

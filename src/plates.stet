@@ -27,8 +27,9 @@ pub fn Plate.new(potluck: Spread, guest_id: Str, person: Person, user_id: Str) -
   var courses = List<PlateCourse>()
   if potluck.guest(guest_id) is some(guest) {
     for course in potluck.courses {
-      dishes = meal.on_plate(course.dishes, guest).map(dish => label(dish, guest))
-      standing = meal.standing(course.dishes, guest)
+      on_plate = meal.on_plate(course.dishes, guest)
+      dishes = on_plate.map(dish => label(dish, guest))
+      standing = meal.standing(on_plate, guest)
       courses.push(PlateCourse { id: course.id, name: course.name, dishes, standing })
     }
   }
