@@ -102,6 +102,14 @@ def check_full_house():
     preview = timed("menu/preview", course_id=course_id, ingredients=ingredients)
     assert preview["advice"][-1]["gaps_closed"] == GUESTS
 
+    # With the kiwi off their list, the host can eat every dish, and has the most to check.
+    avoids = host.call("diets/mine")
+    host.call("diets/save", change={"was": avoids, "now": avoids[:-1]})
+    choices = timed("choices/of_guest", guest_id=timed("plates/all")[0]["guest_id"])
+    assert choices["unclear"] == avoids[:-1]
+    on_plate = choices["courses"][0]["on_plate"]
+    assert [len(choice["unknown"]) for choice in on_plate] == [LIST_SIZE - 1] * DISHES
+
 
 os.environ["SMTP"] = "log"
 with open("server.log", "w") as output:
