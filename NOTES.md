@@ -2,7 +2,9 @@
 
 ## Open questions
 
-None.
+- **Should a suggestion warn that its dish would be to check?** It still says "Feeds Di", since what's to check changes no suggestion. Di has a gap until the change is made, and a warning from then on.
+- **Where does plain end?** We count cheese, yogurt, tofu, coconut milk and wine as plain, and pasta, bacon and peanut butter as prepared.
+- **Should "vegan" or "gluten-free" reach a second food in a name?** It doesn't, so "gluten-free chocolate cake" is refused for gluten. Otherwise "vegan pesto parmesan" would pass for dairy.
 
 ## Rules that always hold
 

@@ -17,15 +17,17 @@ NOTES.md has the rules and the open questions. In the code, start with src/meal.
 ## What's proved
 
 - A dish counts for a guest exactly when its list is finished, all that they avoid is absent or on the side, and something is left for them. They have a gap exactly when no dish in the course counts.
+- A course without a gap is to check for a guest exactly when no dish that counts was checked in full against all that they avoid. A dish that's to check never has something that they avoid mixed in.
 - Leaving out an ingredient as suggested closes the gaps of just the guests who are named, and opens none. Every ingredient whose going would close a gap, and take the dish from nobody, is suggested.
 - No mutation lets anyone change another's restrictions, edit another's dish, or remove it while its cook is still a guest.
 - No mutation lets anyone but the host change a potluck or remove another guest, or lets anyone put someone else on a guest list.
 
-The first two are about dishes and guests that have already been read from the store and looked up in the pantry.
+The first three are about dishes and guests that have already been read from the store and looked up in the pantry.
 
 ## What's only tested
 
-- That reading and looking up, including which names match.
+- That reading and looking up, including which names match, which foods are plain, and which restrictions are understood. The pantry and the recipes that it's tested against are written by hand, and no dietitian has checked them.
+- That each screen shows what's to check, against a model in src/doubts.tests.
 - The order of the suggestions, whose plates they'd complete, and that their buttons make the change.
 - That strangers and former guests see nothing of a potluck, and that only the host is shown its link. The compiler does check that only two functions can read a saved list of restrictions.
 - Every screen and its figures, against a potluck that was worked out by hand in src/supper.tests.
