@@ -21,7 +21,7 @@ test "a host adds, renames, moves and removes courses, and the dishes follow" wi
     tab.press("space")
     tab.click("Plates")
     expect tab.texts(css(".coverage a"))
-      == ["Starter 2 gaps", "Main 2 gaps", "Cheese 5 gaps", "Pudding 3 gaps"]
+      == ["Starter 2 gaps 2 to check", "Main 2 gaps", "Cheese 5 gaps", "Pudding 3 gaps"]
 
     tab.click("Hosting")
     tab.click("Remove Cheese")
