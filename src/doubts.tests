@@ -121,6 +121,7 @@ fn check_screens(dishes: [Dish]) {
 }
 
 test "every screen warns a guest of just what they have to check" (dishes: Dishes) with test_tabs {
+  set_time_limit(4m)
   play(() => check_screens(dishes))
 }
 

@@ -40,7 +40,11 @@ pub fn Spread.new(db: State, viewer: Viewer) -> Spread {
 }
 
 fn read_guest(id: Str, avoids: [Text]) -> Guest {
-  Guest { id, terms: Set.of(avoids.flat_map(name => reading.restriction(name))), unclear: avoids.filter(name => not reading.knows_restriction(name)) }
+  Guest {
+    id,
+    terms: Set.of(avoids.flat_map(name => reading.restriction(name))),
+    unclear: avoids.filter(name => not reading.knows_restriction(name)),
+  }
 }
 
 pub fn read_dish(id: Str, cook_id: Str, recipe: Recipe) -> Dish {

@@ -17,7 +17,9 @@ view ChoicesScreen(
     <Portrait potluck_id={id} plate={@guest.plate}/>
     if not @guest.courses.is_empty() {
       <div class="stack wide">
-        for position, course in @guest.courses { <CourseCard position={position} course={course} unclear={@guest.unclear}/> }
+        for position, course in @guest.courses {
+          <CourseCard position={position} course={course} unclear={@guest.unclear}/>
+        }
       </div>
     }
   </div>

@@ -77,7 +77,9 @@ view DishCard(potluck_id: Str, dish: MenuDish, answered_count: Int) {
         if not ingredient.avoided_by.is_empty() { ", for {locale.list(ingredient.avoided_by)}" }
       </p>
     }
-    if not unknown.is_empty() { <small class="doubt">"We couldn't check {locale.list(unknown)}."</small> }
+    if not unknown.is_empty() {
+      <small class="doubt">"We couldn't check {locale.list(unknown)}."</small>
+    }
     <UncheckedNote guests={dish.unchecked_for}/>
     <div class="foot">
       if not dish.is_finished {

@@ -15,7 +15,12 @@ pub view PlateDrawing(courses: List<Standing>) {
     if courses.is_empty() { <text y="11">"?"</text> }
     for position, standing in courses key position {
       Bowl { x, y, radius } = bowl(position, courses.size)
-      <g class="course-{position}" class.full={standing is :filled} class.to-check={standing is :to_check} class.gap={standing is :gap}>
+      <g
+        class="course-{position}"
+        class.full={standing is :filled}
+        class.to-check={standing is :to_check}
+        class.gap={standing is :gap}
+      >
         <circle class="bowl" cx={x} cy={y} r={radius * 0.9}/>
         if standing is :filled {
           <path

@@ -49,7 +49,9 @@ pub view PotluckVerdict(potluck: Summary, everyone: List<Plate>) {
         if not @awaited.is_empty() { "Waiting to hear from {locale.list(@awaited)}." }
       </p>
       if @warned_count > 0 {
-        <p class="doubt">"{@warned_count.with_noun("guest has", "guests have")} a course to check."</p>
+        <p class="doubt">
+          "{@warned_count.with_noun("guest has", "guests have")} a course to check."
+        </p>
       }
     </div>
     <div class="coverage">
