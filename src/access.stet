@@ -28,6 +28,13 @@ pub fn viewer(db: State, user: User, potluck_id: Str) -> Viewer {
     result.user_id == user.id and result.potluck_id == potluck_id
   }
 
+  claim if succeeds {
+    db.potlucks.row(potluck_id) is some(saved)
+      and result.host_id == saved.host_id
+      and result.occasion == saved.occasion
+      and result.courses == saved.courses
+  }
+
   if not db.seats.has((potluck_id, user.id)) { fail calls.not_found(not_a_guest) }
   potluck = db.potlucks.get(potluck_id) else fail calls.not_found(not_a_guest)
   Potluck { host_id, occasion, courses, .. } = potluck
@@ -67,6 +74,8 @@ pub fn invited(db: State, code: Str) -> Invited {
 
 // In the order that they joined.
 pub fn Viewer.guest_ids(self, db: State) -> List<Text> {
+  claim every id: Text { result.has(id) == db.seats.has((@potluck_id, id)) }
+
   seats = db.seats.all().under(@potluck_id).to_list()
   seats.sorted_by(((_, seat)) => seat.joined).map(((key, _)) => key.1)
 }
@@ -75,6 +84,13 @@ pub fn Viewer.guest_ids(self, db: State) -> List<Text> {
 
 // With their ids, oldest first.
 pub fn Viewer.dishes(self, db: State) -> List<(Text, Dish)> {
+  claim every (id, dish) in result { db.dishes.row((@potluck_id, id)) == dish }
+  claim every id: Text {
+    if db.dishes.row((@potluck_id, id)) is some(dish) { result.has((id, dish)) }
+  }
+
+  claim result.all_distinct(((id, _)) => id)
+
   db.dishes.all().under(@potluck_id).to_list().map(((key, dish)) => (key.1, dish))
 }
 
@@ -91,14 +107,23 @@ pub fn Viewer.own_dish(self, db: State, dish_id: Str) -> Dish {
 // ## Restrictions
 
 pub fn own_restrictions(db: State, user: User) -> List<Text>? {
+  claim result == saved_restrictions(db, user.id)
+
   stored = try db.diets.get(user.id)
   (try stored.read(private_rows.read_as(user.id))).avoids.map(name => Text(name))
 }
 
 pub fn Viewer.restrictions_of(self, db: State, guest_id: Str) -> List<Text>? {
   claim if result is not none { db.seats.has((@potluck_id, guest_id)) }
+  claim if db.seats.has((@potluck_id, guest_id)) { result == saved_restrictions(db, guest_id) }
 
   if not db.seats.has((@potluck_id, guest_id)) { return none }
   stored = try db.diets.get(guest_id)
   (try stored.read(private_rows.read_as(guest_id))).avoids.map(name => Text(name))
+}
+
+// What someone has saved as their own list, or none if they haven't answered.
+pub spec fn saved_restrictions(db: State, user_id: Str) -> List<Text>? {
+  stored = try db.diets.row(user_id)
+  (try stored.read(private_rows.read_as(user_id))).avoids.map(name => Text(name))
 }

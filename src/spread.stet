@@ -18,14 +18,18 @@ pub data Spread {
 }
 
 pub fn Spread.new(db: State, viewer: Viewer) -> Spread {
+  claim are_saved_people(result.people, db, viewer.potluck_id)
+  claim are_those_who_answered(result.guests, result.people)
+  claim result.courses.size == viewer.courses.size
+  claim every i, course in result.courses {
+    course.id == viewer.courses[i].id
+      and course.name == viewer.courses[i].name
+      and course.has_saved_dishes(db, viewer.potluck_id)
+  }
+
   people = Map.of(viewer.guest_ids(db), id => {
     (id, Person { name: account.name_of(db, id), avoids: viewer.restrictions_of(db, id) })
   })
-
-  var guests = List<Guest>()
-  for id, person in people {
-    if person.avoids is some(names) { guests.push(read_guest(id, names)) }
-  }
 
   saved = viewer.dishes(db)
   courses = viewer.courses.map(course => CourseDishes {
@@ -36,10 +40,29 @@ pub fn Spread.new(db: State, viewer: Viewer) -> Spread {
       .map(((id, dish)) => read_dish(id, dish.cook_id, dish.recipe)),
   })
 
-  Spread { people, guests, courses }
+  Spread { guests: read_guests(people), people, courses }
+}
+
+fn read_guests(people: Map<Text, Person>) -> List<Guest> {
+  claim are_those_who_answered(result, people)
+
+  var guests = List<Guest>()
+  for id, person in people {
+    invariant every guest in guests { not _rest.has(guest.id) }
+    invariant guests.all_distinct(guest => guest.id)
+    invariant every other_id, other in people {
+      _rest.has(other_id) or other.avoids is none or any guest in guests { guest.id == other_id }
+    }
+
+    if person.avoids is some(names) { guests.push(read_guest(id, names)) }
+  }
+
+  guests
 }
 
 fn read_guest(id: Str, avoids: [Text]) -> Guest {
+  claim result.id == id and has_restrictions(result, avoids)
+
   Guest {
     id,
     terms: Set.of(avoids.flat_map(name => reading.restriction(name))),
@@ -48,6 +71,8 @@ fn read_guest(id: Str, avoids: [Text]) -> Guest {
 }
 
 pub fn read_dish(id: Str, cook_id: Str, recipe: Recipe) -> Dish {
+  claim result.id == id and result.cook_id == cook_id and follows_recipe(result, recipe)
+
   ingredients = recipe.ingredients.map(it => Ingredient {
     name: it.name,
     terms: reading.ingredient(it.name),
@@ -75,4 +100,61 @@ pub fn Spread.names_where(self, is_wanted: fn(Guest) -> Bool) -> List<Text> {
   }
 
   names
+}
+
+// ## For the claims
+
+pub spec fn are_saved_people(people: Map<Text, Person>, db: State, potluck_id: Str) -> Bool {
+  every id: Text { people.has(id) == db.seats.has((potluck_id, id)) }
+    and every id, person in people {
+      person.name == (db.names.row(id) else "")
+        and person.avoids == access.saved_restrictions(db, id)
+    }
+}
+
+// Everyone who has answered is there once, with all that they avoid, and nobody else is.
+pub spec fn are_those_who_answered(guests: [Guest], people: Map<Text, Person>) -> Bool {
+  guests.all_distinct(guest => guest.id)
+    and every guest in guests {
+      people.get(guest.id)?.avoids is some(names) and has_restrictions(guest, names)
+    }
+    and every id, person in people {
+      if person.avoids is not none {
+        any guest in guests { guest.id == id }
+      }
+    }
+}
+
+pub spec fn has_restrictions(guest: Guest, names: [Text]) -> Bool {
+  guest.unclear == names.filter(name => not reading.knows_restriction(name)) and every term: Text {
+    guest.terms.has(term) == any name in names { reading.restriction(name).has(term) }
+  }
+}
+
+// Every dish that's saved in this course is there once, and no other is.
+pub spec fn CourseDishes.has_saved_dishes(self, db: State, potluck_id: Str) -> Bool {
+  @dishes.all_distinct(dish => dish.id)
+    and every dish in @dishes {
+      db.dishes.row((potluck_id, dish.id)) is some(saved)
+        and saved.recipe.course_id == @id
+        and saved.cook_id == dish.cook_id
+        and follows_recipe(dish, saved.recipe)
+    }
+    and every id: Text {
+      if db.dishes.row((potluck_id, id)) is some(saved) and saved.recipe.course_id == @id {
+        any dish in @dishes { dish.id == id }
+      }
+    }
+}
+
+pub spec fn follows_recipe(dish: Dish, recipe: Recipe) -> Bool {
+  dish.name == recipe.name
+    and dish.is_finished == recipe.is_finished
+    and dish.ingredients.size == recipe.ingredients.size
+    and every i, listed in recipe.ingredients {
+      dish.ingredients[i].name == listed.name
+        and dish.ingredients[i].is_on_side == listed.is_on_side
+        and dish.ingredients[i].terms == reading.ingredient(listed.name)
+        and dish.ingredients[i].is_known == reading.knows_ingredient(listed.name)
+    }
 }
