@@ -23,7 +23,7 @@ pub check Viewer {
 const not_a_guest = "You aren't on this potluck's guest list, or it has been deleted."
 
 pub fn viewer(db: State, user: User, potluck_id: Str) -> Viewer {
-  claim succeeds == (db.potlucks.has(potluck_id) and db.seats.has((potluck_id, user.id)))
+  claim succeeds == is_guest(db, user.id, potluck_id)
   claim if succeeds {
     result.user_id == user.id and result.potluck_id == potluck_id
   }
@@ -39,6 +39,10 @@ pub fn viewer(db: State, user: User, potluck_id: Str) -> Viewer {
   potluck = db.potlucks.get(potluck_id) else fail calls.not_found(not_a_guest)
   Potluck { host_id, occasion, courses, .. } = potluck
   Viewer { user_id: user.id, potluck_id, host_id, occasion, courses }
+}
+
+pub spec fn is_guest(db: State, user_id: Str, potluck_id: Str) -> Bool {
+  db.potlucks.has(potluck_id) and db.seats.has((potluck_id, user_id))
 }
 
 // One for each potluck that the user is a guest at.

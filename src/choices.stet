@@ -4,6 +4,7 @@ import server/backend { User }
 import ./access
 import ./meal { Dish, Guest, Standing }
 import ./plates { Plate }
+import ./reading
 import ./spread { CourseDishes, Spread }
 import ./state { State }
 
@@ -30,15 +31,37 @@ pub data CourseChoices {
 pub data GuestChoices { plate: Plate, unclear: List<Text>, courses: List<CourseChoices> }
 
 export query of_guest(user: User, db: State, potluck_id: Text, guest_id: Text) -> GuestChoices {
+  claim succeeds
+    == (access.is_guest(db, user.id, potluck_id) and access.is_guest(db, guest_id, potluck_id))
+  claim if succeeds {
+    result.plate.guest_id == guest_id
+      and result.is_true_to(Spread(db, access.viewer(db, user, potluck_id)), user.id)
+  }
+
+  // The harm, in terms of the saved rows alone.
+  claim if succeeds {
+    every course in result.courses {
+      every choice in course.on_plate { choice.is_safe_to_take(db, potluck_id, guest_id) }
+    }
+  }
+
   potluck = Spread(db, access.viewer(db, user, potluck_id))
   person = potluck.people.get(guest_id) else fail calls.not_found("They aren't on the guest list.")
   plate = Plate(potluck, guest_id, person, user.id)
   guest = potluck.guest(guest_id) else return GuestChoices { plate, unclear: [], courses: [] }
   courses = potluck.courses.map(it => CourseChoices(potluck, it, guest))
+  prove every i, course in courses {
+    every choice in course.on_plate { choice.is_safe_to_take(db, potluck_id, guest_id) }
+  } by {
+    offers_only_safe_dishes(course, potluck, potluck.courses[i], guest, db, potluck_id)
+  }
+
   GuestChoices { plate, unclear: guest.unclear, courses }
 }
 
 fn CourseChoices.new(potluck: Spread, course: CourseDishes, guest: Guest) -> CourseChoices {
+  claim result.is_true_to(potluck, course, guest)
+
   others = course.dishes.filter(dish => not dish.counts_for(guest))
   CourseChoices {
     id: course.id,
@@ -50,6 +73,8 @@ fn CourseChoices.new(potluck: Spread, course: CourseDishes, guest: Guest) -> Cou
 }
 
 fn Choice.new(potluck: Spread, dish: Dish, guest: Guest) -> Choice {
+  claim result.is_true_to(potluck, dish, guest)
+
   Choice {
     dish_id: dish.id,
     name: dish.name,
@@ -63,3 +88,88 @@ fn Choice.new(potluck: Spread, dish: Dish, guest: Guest) -> Choice {
 }
 
 fn names(ingredients: [meal.Ingredient]) -> List<Text> { ingredients.map(it => it.name) }
+
+// ## For the claims
+
+// The dish's list is finished. Whatever in it matches one of the guest's restrictions is on the
+// side, and they're told to skip it.
+spec fn Choice.is_safe_to_take(self, db: State, potluck_id: Str, guest_id: Str) -> Bool {
+  dish = db.dishes.row((potluck_id, @dish_id)) else return false
+  restrictions = access.saved_restrictions(db, guest_id) else return false
+  dish.recipe.is_finished and every listed in dish.recipe.ingredients {
+    every restriction in restrictions {
+      every term in reading.restriction(restriction) {
+        if reading.ingredient(listed.name).has(term) {
+          listed.is_on_side and @to_skip.has(listed.name)
+        }
+      }
+    }
+  }
+}
+
+spec fn GuestChoices.is_true_to(self, potluck: Spread, user_id: Str) -> Bool {
+  @plate.is_true_to(potluck, user_id)
+    and @courses.size == @plate.courses.size
+    and every guest in potluck.guests {
+      if guest.id == @plate.guest_id {
+        @unclear == guest.unclear
+          and every i, course in @courses { course.is_true_to(potluck, potluck.courses[i], guest) }
+      }
+    }
+}
+
+spec fn CourseChoices.is_true_to(
+  self,
+  potluck: Spread,
+  course: CourseDishes,
+  guest: Guest,
+) -> Bool {
+  counting = course.dishes.filter(dish => dish.counts_for(guest))
+  others = course.dishes.filter(dish => not dish.counts_for(guest))
+  @id == course.id
+    and @name == course.name
+    and @standing == meal.standing(course.dishes, guest)
+    and @on_plate.size == counting.size
+    and @ruled_out.size == others.size
+    and every i, dish in counting { @on_plate[i].is_true_to(potluck, dish, guest) }
+    and every i, dish in others { @ruled_out[i].is_true_to(potluck, dish, guest) }
+}
+
+spec fn Choice.is_true_to(self, potluck: Spread, dish: Dish, guest: Guest) -> Bool {
+  listed = dish.ingredients
+  @dish_id == dish.id
+    and @name == dish.name
+    and potluck.people.get(dish.cook_id)?.name == @cook_name
+    and @is_finished == dish.is_finished
+    and @mixed_in == listed.filter(it => guest.avoids(it) and not it.is_on_side).map(it => it.name)
+    and @to_skip == listed.filter(it => guest.avoids(it) and it.is_on_side).map(it => it.name)
+    and @unknown
+      == listed.filter(it => not (it.is_known or guest.terms.is_empty())).map(it => it.name)
+    and @is_to_check == (dish.counts_for(guest) and @unknown.size + guest.unclear.size > 0)
+}
+
+proof fn offers_only_safe_dishes(
+  shown: CourseChoices,
+  potluck: Spread,
+  course: CourseDishes,
+  guest: Guest,
+  db: State,
+  potluck_id: Str,
+) {
+  require shown.is_true_to(potluck, course, guest) and course.has_saved_dishes(db, potluck_id)
+  require potluck.people.get(guest.id)?.avoids is some(saved)
+    and access.saved_restrictions(db, guest.id) == saved
+    and spread.has_restrictions(guest, saved)
+  claim every choice in shown.on_plate { choice.is_safe_to_take(db, potluck_id, guest.id) }
+
+  prove every i, dish in course.dishes.filter(it => it.counts_for(guest)) {
+    shown.on_plate[i].is_safe_to_take(db, potluck_id, guest.id)
+  } by {
+    prove dish.counts_for(guest) and shown.on_plate[i].is_true_to(potluck, dish, guest)
+    prove db.dishes.row((potluck_id, dish.id)) is some(saved)
+      and spread.follows_recipe(dish, saved.recipe)
+    prove every it in dish.ingredients {
+      if guest.avoids(it) { it.is_on_side and shown.on_plate[i].to_skip.has(it.name) }
+    }
+  }
+}

@@ -2,7 +2,7 @@
 import server/backend { User }
 import ./access
 import ./meal { Dish, Guest, Standing }
-import ./spread { Person, Spread }
+import ./spread { CourseDishes, Person, Spread }
 import ./state { State }
 
 pub data PlateCourse { key id: Text, name: Text, dishes: List<Text>, standing: Standing }
@@ -18,20 +18,25 @@ pub data Plate {
 
 // The user's own plate comes first.
 export query all(user: User, db: State, potluck_id: Text) -> List<Plate> {
+  claim succeeds == access.is_guest(db, user.id, potluck_id)
+  claim if succeeds {
+    are_everyones(result, Spread(db, access.viewer(db, user, potluck_id)), user.id)
+  }
+
   potluck = Spread(db, access.viewer(db, user, potluck_id))
   plates = potluck.people.map((id, person) => Plate(potluck, id, person, user.id))
+  prove plates.map(plate => plate.guest_id) == potluck.people.keys()
+  prove every plate in plates { plate.is_true_to(potluck, user.id) }
   plates.sorted_by(plate => not plate.is_mine)
 }
 
 pub fn Plate.new(potluck: Spread, guest_id: Str, person: Person, user_id: Str) -> Plate {
+  proved require potluck.people.get(guest_id) == person
+  claim result.guest_id == guest_id and result.is_true_to(potluck, user_id)
+
   var courses = List<PlateCourse>()
   if potluck.guest(guest_id) is some(guest) {
-    for course in potluck.courses {
-      on_plate = meal.on_plate(course.dishes, guest)
-      dishes = on_plate.map(dish => label(dish, guest))
-      standing = meal.standing(on_plate, guest)
-      courses.push(PlateCourse { id: course.id, name: course.name, dishes, standing })
-    }
+    courses = potluck.courses.map(course => PlateCourse(course, guest))
   }
 
   Plate {
@@ -43,8 +48,56 @@ pub fn Plate.new(potluck: Spread, guest_id: Str, person: Person, user_id: Str) -
   }
 }
 
+fn PlateCourse.new(course: CourseDishes, guest: Guest) -> PlateCourse {
+  claim result.is_true_to(course, guest)
+
+  on_plate = meal.on_plate(course.dishes, guest)
+  dishes = on_plate.map(dish => label(dish, guest))
+  PlateCourse { id: course.id, name: course.name, dishes, standing: meal.standing(on_plate, guest) }
+}
+
 // A dish's name alone would suggest that all of it is safe.
 fn label(dish: Dish, guest: Guest) -> Text {
   to_skip = dish.ingredients.filter(it => guest.avoids(it)).map(it => it.name)
   if to_skip.is_empty() { dish.name } else { "{dish.name} (skip {to_skip.join(", ")})" }
+}
+
+// ## For the claims
+
+spec fn are_everyones(plates: [Plate], potluck: Spread, user_id: Str) -> Bool {
+  is_permutation(plates.map(plate => plate.guest_id), potluck.people.keys())
+    and every plate in plates { plate.is_true_to(potluck, user_id) }
+}
+
+pub spec fn Plate.is_true_to(self, potluck: Spread, user_id: Str) -> Bool {
+  opaque
+
+  potluck.people.get(@guest_id) is some(person)
+    and @name == person.name
+    and @is_mine == (@guest_id == user_id)
+    and @avoids == person.avoids
+    and @courses.size == (if person.avoids is none { 0 } else { potluck.courses.size })
+    and every guest in potluck.guests {
+      if guest.id == @guest_id {
+        every i, course in @courses { course.is_true_to(potluck.courses[i], guest) }
+      }
+    }
+}
+
+spec fn PlateCourse.is_true_to(self, course: CourseDishes, guest: Guest) -> Bool {
+  counting = course.dishes.filter(dish => dish.counts_for(guest))
+  @id == course.id
+    and @name == course.name
+    and @standing == meal.standing(course.dishes, guest)
+    and @dishes.size == counting.size
+    and every i, dish in counting { says_what_to_skip(@dishes[i], dish, guest) }
+}
+
+spec fn says_what_to_skip(text: Str, dish: Dish, guest: Guest) -> Bool {
+  avoided = dish.ingredients.filter(it => guest.avoids(it)).map(it => it.name)
+  if avoided.is_empty() {
+    text == dish.name
+  } else {
+    text == "{dish.name} (skip {avoided.join(", ")})"
+  }
 }

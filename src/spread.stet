@@ -11,15 +11,15 @@ import ./state { State }
 pub data Person { name: Text, avoids: List<Text>? }
 pub data CourseDishes { id: Text, name: Text, dishes: List<Dish> }
 
-pub data Spread {
-  people: Map<Text, Person>,  // Everyone, by id.
-  guests: List<Guest>,        // Only those who have said what they avoid.
-  courses: List<CourseDishes>,
+pub type Spread {
+  pub readonly people: Map<Text, Person>,  // Everyone, by id.
+  pub readonly guests: List<Guest>,        // Only those who have said what they avoid.
+  pub readonly courses: List<CourseDishes>,
 }
+  claim are_those_who_answered(@guests, @people)
 
 pub fn Spread.new(db: State, viewer: Viewer) -> Spread {
   claim are_saved_people(result.people, db, viewer.potluck_id)
-  claim are_those_who_answered(result.guests, result.people)
   claim result.courses.size == viewer.courses.size
   claim every i, course in result.courses {
     course.id == viewer.courses[i].id
