@@ -1,4 +1,5 @@
 // The dishes at a potluck, and who can eat each of them.
+import unicode
 import server/backend { User }
 import ../share/pantry
 import ./access
@@ -47,8 +48,14 @@ fn MenuCourse.new(potluck: Spread, course: CourseDishes, user_id: Str) -> MenuCo
     name: course.name,
     dishes: course.dishes.map(dish => MenuDish(potluck, dish, user_id)),
     hungry: hungry.map(guest => potluck.name_of(guest.id)),
-    they_avoid: Map.of(avoided, name => (words.key(name), name)).values(),
+    they_avoid: Map.of(avoided, name => (food_key(name), name)).values(),
   }
+}
+
+// "Eggs" and "egg" are one food, but a name with no words, such as "🥜", only matches its spelling.
+fn food_key(name: Str) -> Text {
+  key = words.key(name)
+  if key.bytes.all(byte => byte == ',') { unicode.name_key(name) } else { key }
 }
 
 const common_terms = pantry.commonly_avoided.map(name => (name, words.key(name)))

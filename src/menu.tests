@@ -1,6 +1,10 @@
 import test_tabs { css }
 import server/scenarios
+import ./account { joined }
+import ./diets { avoid }
+import ./invitations { invited }
 import ./main { play }
+import ./potlucks { planned_by }
 import ./supper { Supper }
 import ./dishes
 
@@ -26,6 +30,16 @@ test "the menu shows each dish, how many it feeds, and who has nothing" with tes
       "Nothing here for Cy and Ed. A dish without peanuts, meat, nuts, or gluten would fix that.",
       "Nothing here for Bo, Di, and Ed. A dish without dairy, gluten, or nuts would fix that.",
     ]
+  })
+}
+
+test "an empty course asks for a dish without each thing that its guests avoid, once" {
+  play(() => {
+    ann = joined("Ann")
+    id = planned_by(ann)
+    avoid(ann, ["🥜", "Eggs"])
+    avoid(invited("Bo", ann, id), ["🦐", "egg", "🥜"])
+    expect ann.send(Server.menu.whole(id)).courses[0].they_avoid == ["🥜", "egg", "🦐"]
   })
 }
 
