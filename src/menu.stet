@@ -5,7 +5,7 @@ import ../share/pantry
 import ./access
 import ./changes
 import ./entries { Ingredients, Recipe }
-import ./meal { Dish, Ingredient }
+import ./meal { Dish, Guest, Ingredient }
 import ./spread { CourseDishes, Spread }
 import ./state { State }
 import ./words
@@ -35,21 +35,47 @@ pub data MenuCourse {
 pub data Menu { courses: List<MenuCourse>, answered_count: Int }
 
 export query whole(user: User, db: State, potluck_id: Text) -> Menu {
+  claim succeeds == access.is_guest(db, user.id, potluck_id)
+  claim if succeeds {
+    result.is_true_to(Spread(db, access.viewer(db, user, potluck_id)), user.id)
+  }
+
   potluck = Spread(db, access.viewer(db, user, potluck_id))
   courses = potluck.courses.map(course => MenuCourse(potluck, course, user.id))
   Menu { courses, answered_count: potluck.guests.size }
 }
 
 fn MenuCourse.new(potluck: Spread, course: CourseDishes, user_id: Str) -> MenuCourse {
+  claim result.is_true_to(potluck, course, user_id)
+
   hungry = potluck.guests.filter(guest => meal.has_gap(course.dishes, guest))
-  avoided = hungry.flat_map(guest => potluck.people.get(guest.id)?.avoids else List<Text>())
   MenuCourse {
     id: course.id,
     name: course.name,
     dishes: course.dishes.map(dish => MenuDish(potluck, dish, user_id)),
     hungry: hungry.map(guest => potluck.name_of(guest.id)),
-    they_avoid: Map.of(avoided, name => (food_key(name), name)).values(),
+    they_avoid: avoided_by_any(potluck, hungry),
   }
+}
+
+fn avoided_by_any(potluck: Spread, guests: [Guest]) -> List<Text> {
+  claim names_all_they_avoid(result, potluck, guests)
+
+  avoided = guests.flat_map(guest => potluck.people.get(guest.id)?.avoids else List<Text>())
+  by_food = Map.of(avoided, name => (food_key(name), name))
+  prove every name in avoided {
+    by_food.get(food_key(name)) is some(other)
+      and food_key(other) == food_key(name)
+      and by_food.values().has(other)
+  }
+
+  prove every guest in guests {
+    if potluck.people.get(guest.id)?.avoids is some(names) {
+      every name in names { avoided.has(name) }
+    }
+  }
+
+  by_food.values()
 }
 
 // "Eggs" and "egg" are one food, but a name with no words, such as "🥜", only matches its spelling.
@@ -58,10 +84,9 @@ fn food_key(name: Str) -> Text {
   if key.bytes.all(byte => byte == ',') { unicode.name_key(name) } else { key }
 }
 
-const common_terms = pantry.commonly_avoided.map(name => (name, words.key(name)))
-
 fn MenuDish.new(potluck: Spread, dish: Dish, user_id: Str) -> MenuDish {
-  present = common_terms.filter(((_, term)) => dish.ingredients.any(it => it.terms.has(term)))
+  claim result.is_true_to(potluck, dish, user_id)
+
   MenuDish {
     id: dish.id,
     name: dish.name,
@@ -69,17 +94,30 @@ fn MenuDish.new(potluck: Spread, dish: Dish, user_id: Str) -> MenuDish {
     is_mine: dish.cook_id == user_id,
     is_finished: dish.is_finished,
     ingredients: dish.ingredients.map(ingredient => MenuIngredient(potluck, ingredient)),
-    may_contain: present.map(((name, _)) => name),
+    may_contain: common_foods_in(dish),
     eater_count: potluck.guests.count(guest => dish.counts_for(guest)),
     unchecked_for: unchecked_for(potluck, dish),
   }
 }
 
+const common_terms = pantry.commonly_avoided.map(name => (name, words.key(name)))
+
+fn common_foods_in(dish: Dish) -> List<Text> {
+  claim names_common_foods(result, dish)
+
+  present = common_terms.filter(((_, term)) => dish.ingredients.any(it => it.terms.has(term)))
+  present.map(((name, _)) => name)
+}
+
 fn unchecked_for(potluck: Spread, dish: Dish) -> List<Text> {
+  claim potluck.are_names_of(result, unclear_eaters(potluck, dish))
+
   potluck.names_where(guest => not guest.unclear.is_empty() and dish.counts_for(guest))
 }
 
 fn MenuIngredient.new(potluck: Spread, ingredient: Ingredient) -> MenuIngredient {
+  claim result.is_true_to(potluck, ingredient)
+
   MenuIngredient {
     name: ingredient.name,
     is_on_side: ingredient.is_on_side,
@@ -132,4 +170,72 @@ export query preview(
     unchecked_for: unchecked_for(potluck, dish),
     advice,
   }
+}
+
+// ## For the claims
+
+spec fn Menu.is_true_to(self, potluck: Spread, user_id: Str) -> Bool {
+  @answered_count == potluck.guests.size
+    and @courses.size == potluck.courses.size
+    and every i, course in potluck.courses { @courses[i].is_true_to(potluck, course, user_id) }
+}
+
+spec fn MenuCourse.is_true_to(self, potluck: Spread, course: CourseDishes, user_id: Str) -> Bool {
+  with_gap = potluck.guests.filter(guest => meal.has_gap(course.dishes, guest))
+  @id == course.id
+    and @name == course.name
+    and potluck.are_names_of(@hungry, with_gap)
+    and names_all_they_avoid(@they_avoid, potluck, with_gap)
+    and @dishes.size == course.dishes.size
+    and every i, dish in course.dishes { @dishes[i].is_true_to(potluck, dish, user_id) }
+}
+
+// It has each of their restrictions, in somebody's spelling, and nothing else.
+spec fn names_all_they_avoid(listed: [Text], potluck: Spread, guests: [Guest]) -> Bool {
+  is_complete = every guest in guests {
+    if potluck.people.get(guest.id)?.avoids is some(names) {
+      every name in names {
+        any other in listed { food_key(other) == food_key(name) }
+      }
+    }
+  }
+
+  is_complete and every name in listed {
+    any guest in guests {
+      potluck.people.get(guest.id)?.avoids is some(names) and names.has(name)
+    }
+  }
+}
+
+spec fn MenuDish.is_true_to(self, potluck: Spread, dish: Dish, user_id: Str) -> Bool {
+  @id == dish.id
+    and @name == dish.name
+    and potluck.people.get(dish.cook_id)?.name == @cook_name
+    and @is_mine == (dish.cook_id == user_id)
+    and @is_finished == dish.is_finished
+    and @eater_count == potluck.guests.count(guest => dish.counts_for(guest))
+    and potluck.are_names_of(@unchecked_for, unclear_eaters(potluck, dish))
+    and @ingredients.size == dish.ingredients.size
+    and every i, ingredient in dish.ingredients { @ingredients[i].is_true_to(potluck, ingredient) }
+    and names_common_foods(@may_contain, dish)
+}
+
+spec fn unclear_eaters(potluck: Spread, dish: Dish) -> [Guest] {
+  potluck.guests.filter(guest => dish.counts_for(guest) and guest.unclear.size > 0)
+}
+
+// Those on the side count too.
+spec fn names_common_foods(listed: [Text], dish: Dish) -> Bool {
+  every food: Text {
+    listed.has(food) == any (name, term) in common_terms {
+      name == food and any it in dish.ingredients { it.terms.has(term) }
+    }
+  }
+}
+
+spec fn MenuIngredient.is_true_to(self, potluck: Spread, ingredient: Ingredient) -> Bool {
+  @name == ingredient.name
+    and @is_on_side == ingredient.is_on_side
+    and @is_known == ingredient.is_known
+    and potluck.are_names_of(@avoided_by, potluck.guests.filter(guest => guest.avoids(ingredient)))
 }

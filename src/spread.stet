@@ -94,6 +94,8 @@ pub fn Spread.name_of(self, id: Str) -> Text {
 }
 
 pub fn Spread.names_where(self, is_wanted: fn(Guest) -> Bool) -> List<Text> {
+  claim @are_names_of(result, @guests.filter(is_wanted))
+
   var names = List<Text>()
   for guest in @guests {
     if is_wanted(guest) { names.push(@name_of(guest.id)) }
@@ -103,6 +105,10 @@ pub fn Spread.names_where(self, is_wanted: fn(Guest) -> Bool) -> List<Text> {
 }
 
 // ## For the claims
+
+pub spec fn Spread.are_names_of(self, names: [Text], guests: [Guest]) -> Bool {
+  names == guests.map(guest => @people.get(guest.id)?.name else "")
+}
 
 pub spec fn are_saved_people(people: Map<Text, Person>, db: State, potluck_id: Str) -> Bool {
   every id: Text { people.has(id) == db.seats.has((potluck_id, id)) }
