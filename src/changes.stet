@@ -47,7 +47,7 @@ fn won_over(dish: Dish, at: Size, hungry: [Guest]) -> List<Text> {
     .map(guest => guest.id)
 }
 
-fn without(dish: Dish, at: Size) -> Dish {
+pub fn without(dish: Dish, at: Size) -> Dish {
   require at < dish.ingredients.size
   claim result.ingredients == dish.ingredients[..at] + dish.ingredients[at + 1..]
   claim result.is_finished == dish.is_finished
@@ -68,7 +68,7 @@ fn loses_nobody(dish: Dish, changed: Dish, guests: [Guest]) -> Bool {
 
 // ## For the claims
 
-spec fn newly_fed(course: [Dish], position: Size, at: Size, guests: [Guest]) -> [Text] {
+pub spec fn newly_fed(course: [Dish], position: Size, at: Size, guests: [Guest]) -> [Text] {
   require position < course.size and at < course[position].ingredients.size
 
   guests
@@ -77,7 +77,7 @@ spec fn newly_fed(course: [Dish], position: Size, at: Size, guests: [Guest]) -> 
     .map(guest => guest.id)
 }
 
-spec fn is_worthwhile(course: [Dish], position: Size, at: Size, guests: [Guest]) -> Bool {
+pub spec fn is_worthwhile(course: [Dish], position: Size, at: Size, guests: [Guest]) -> Bool {
   require position < course.size and at < course[position].ingredients.size
 
   not newly_fed(course, position, at, guests).is_empty()
