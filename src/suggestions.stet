@@ -18,28 +18,63 @@ pub data Suggestion {
 
 // Those that close the most gaps come first, and then those that complete the most plates.
 export query ranked(user: User, db: State, potluck_id: Text) -> List<Suggestion> {
-  potluck = Spread(db, access.viewer(db, user, potluck_id))
-  one_short = guests_with_one_gap(potluck)
-  var found = List<Suggestion>()
-  for course in potluck.courses {
-    for change in changes.for_course(course.dishes, potluck.guests) {
-      dish = course.dishes[change.dish]
-      found.push(Suggestion {
-        dish_id: dish.id,
-        dish_name: dish.name,
-        cook_name: potluck.name_of(dish.cook_id),
-        is_mine: dish.cook_id == user.id,
-        ingredient: dish.ingredients[change.ingredient].name,
-        fed: change.fed.map(id => potluck.name_of(id)),
-        made_whole: change.fed.filter(id => one_short.has(id)).map(id => potluck.name_of(id)),
-      })
+  claim succeeds == access.is_guest(db, user.id, potluck_id)
+  claim if succeeds {
+    are_the_changes(result, Spread(db, access.viewer(db, user, potluck_id)), user.id)
+  }
+
+  claim if succeeds {
+    every i, later in result {
+      every earlier in result[..i] {
+        earlier.fed.size > later.fed.size
+          or (earlier.fed.size == later.fed.size
+            and earlier.made_whole.size >= later.made_whole.size)
+      }
     }
   }
 
+  found = suggest(Spread(db, access.viewer(db, user, potluck_id)), user.id)
   found.sorted_by(it => (-it.fed.size, -it.made_whole.size))
 }
 
+fn suggest(potluck: Spread, user_id: Str) -> List<Suggestion> {
+  claim are_the_changes(result, potluck, user_id)
+
+  one_short = guests_with_one_gap(potluck)
+  var found = List<Suggestion>()
+  for course in potluck.courses {
+    offered = changes.for_course(course.dishes, potluck.guests)
+    found.append(offered.map(change => Suggestion(potluck, course, change, one_short, user_id)))
+  }
+
+  found
+}
+
+fn Suggestion.new(
+  potluck: Spread,
+  course: CourseDishes,
+  change: Change,
+  one_short: Set<Text>,
+  user_id: Str,
+) -> Suggestion {
+  proved require every id: Text { one_short.has(id) == has_one_gap(potluck, id) }
+  claim result.is_true_to(potluck, course, change, user_id)
+
+  dish = course.dishes[change.dish]
+  Suggestion {
+    dish_id: dish.id,
+    dish_name: dish.name,
+    cook_name: potluck.name_of(dish.cook_id),
+    is_mine: dish.cook_id == user_id,
+    ingredient: dish.ingredients[change.ingredient].name,
+    fed: change.fed.map(id => potluck.name_of(id)),
+    made_whole: change.fed.filter(id => one_short.has(id)).map(id => potluck.name_of(id)),
+  }
+}
+
 fn guests_with_one_gap(potluck: Spread) -> Set<Text> {
+  claim every id: Text { result.has(id) == has_one_gap(potluck, id) }
+
   var ids = Set<Text>()
   for guest in potluck.guests {
     if potluck.courses.count(course => meal.has_gap(course.dishes, guest)) == 1 {
@@ -48,4 +83,52 @@ fn guests_with_one_gap(potluck: Spread) -> Set<Text> {
   }
 
   ids
+}
+
+// ## For the claims
+
+// Each is a change that changes.stet offers, and none of those is left out.
+spec fn are_the_changes(shown: [Suggestion], potluck: Spread, user_id: Str) -> Bool {
+  is_complete = every course in potluck.courses {
+    every change in changes.for_course(course.dishes, potluck.guests) {
+      any it in shown { it.is_true_to(potluck, course, change, user_id) }
+    }
+  }
+
+  is_complete and every it in shown {
+    any course in potluck.courses {
+      any change in changes.for_course(course.dishes, potluck.guests) {
+        it.is_true_to(potluck, course, change, user_id)
+      }
+    }
+  }
+}
+
+spec fn Suggestion.is_true_to(
+  self,
+  potluck: Spread,
+  course: CourseDishes,
+  change: Change,
+  user_id: Str,
+) -> Bool {
+  opaque
+
+  course.dishes.get(change.dish) is some(dish)
+    and @dish_id == dish.id
+    and @dish_name == dish.name
+    and potluck.people.get(dish.cook_id)?.name == @cook_name
+    and @is_mine == (dish.cook_id == user_id)
+    and dish.ingredients.get(change.ingredient)?.name == @ingredient
+    and are_names(@fed, potluck, change.fed)
+    and are_names(@made_whole, potluck, change.fed.filter(id => has_one_gap(potluck, id)))
+}
+
+spec fn are_names(names: [Text], potluck: Spread, ids: [Text]) -> Bool {
+  names == ids.map(id => potluck.people.get(id)?.name else "")
+}
+
+spec fn has_one_gap(potluck: Spread, id: Str) -> Bool {
+  any guest in potluck.guests {
+    guest.id == id and potluck.courses.count(course => meal.has_gap(course.dishes, guest)) == 1
+  }
 }
