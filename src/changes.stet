@@ -1,5 +1,5 @@
 // Which gaps would close if a cook left one ingredient out.
-import ./meal { Dish, Guest }
+import ./meal { Dish, Guest, Ingredient }
 
 // `dish` and `ingredient` are positions, and `fed` has the ids of the guests whose gap would close.
 pub data Change { dish: Size, ingredient: Size, fed: List<Text> }
@@ -84,19 +84,40 @@ pub spec fn is_worthwhile(course: [Dish], position: Size, at: Size, guests: [Gue
     and loses_nobody(course[position], without(course[position], at), guests)
 }
 
-// The harm: a cook who makes a change that was offered is never let down. In the course as it is
-// `after` that, the guests who have lost a gap are just those who were named, and nobody has a new
-// one.
-pub proof fn change_keeps_its_word(course: [Dish], guests: [Guest], change: Change, after: [Dish]) {
+// Whether `changed` is the dish with this ingredient either left out or served on the side.
+pub spec fn is_adjusted(changed: Dish, dish: Dish, at: Size) -> Bool {
+  require at < dish.ingredients.size
+
+  (earlier, later) = (dish.ingredients[..at], dish.ingredients[at + 1..])
+  on_side = Ingredient { ..dish.ingredients[at], is_on_side: true }
+  changed.is_finished == dish.is_finished
+    and (changed.ingredients == earlier + later
+      or changed.ingredients == earlier + [on_side] + later)
+}
+
+// Whether `after` has the course's dishes, in any order, with `changed` in place of one.
+pub spec fn is_swapped(after: [Dish], course: [Dish], position: Size, changed: Dish) -> Bool {
+  after.has(changed)
+    and every i, dish in course { i == position or after.has(dish) }
+    and every dish in after {
+      dish == changed or any i, other in course { i != position and other == dish }
+    }
+}
+
+// The harm: a cook who makes a change that was offered is never let down, whether they leave the
+// ingredient out or serve it on the side. In the course as it is `after` that, the guests who have
+// lost a gap are just those who were named, and everyone who could eat the dish still can.
+pub proof fn change_keeps_its_word(
+  course: [Dish],
+  guests: [Guest],
+  change: Change,
+  changed: Dish,
+  after: [Dish],
+) {
   require for_course(course, guests).has(change)
   require change.dish < course.size and change.ingredient < course[change.dish].ingredients.size
-  require after.size == course.size
-  require every i in 0..course.size {
-    identical(
-      after[i],
-      if i == change.dish { without(course[i], change.ingredient) } else { course[i] },
-    )
-  }
+  require is_adjusted(changed, course[change.dish], change.ingredient)
+  require is_swapped(after, course, change.dish, changed)
 
   claim change.fed
     == guests
@@ -107,8 +128,25 @@ pub proof fn change_keeps_its_word(course: [Dish], guests: [Guest], change: Chan
     if meal.has_gap(after, guest) { meal.has_gap(course, guest) }
   }
 
-  changed = without(course[change.dish], change.ingredient)
-  prove every guest in guests.filter(it => meal.has_gap(course, it)) {
-    changed.counts_for(guest) == (not meal.has_gap(after, guest))
+  claim every guest in guests {
+    if course[change.dish].counts_for(guest) { changed.counts_for(guest) }
   }
+
+  dish = course[change.dish]
+  prove every guest in guests {
+    changed.counts_for(guest) == without(dish, change.ingredient).counts_for(guest)
+  } by {
+    either_way_suits(guest, dish, change.ingredient, changed)
+  }
+
+  prove every guest in guests.filter(it => meal.has_gap(course, it)) {
+    without(dish, change.ingredient).counts_for(guest) == (not meal.has_gap(after, guest))
+  }
+}
+
+// The two ways only differ for a guest who would lose the dish if the ingredient were left out.
+proof fn either_way_suits(guest: Guest, dish: Dish, at: Size, changed: Dish) {
+  require at < dish.ingredients.size and is_adjusted(changed, dish, at)
+  require if dish.counts_for(guest) { without(dish, at).counts_for(guest) }
+  claim changed.counts_for(guest) == without(dish, at).counts_for(guest)
 }
