@@ -82,6 +82,8 @@ export mutation remove(
 }
 
 fn check_recipe(viewer: Viewer, entered: Recipe) {
+  claim if succeeds { entered.ingredients.all_distinct(it => it.name) }
+
   if not viewer.courses.any(course => course.id == entered.course_id) {
     fail calls.invalid("That course isn't on the menu any more. Choose another.")
   }

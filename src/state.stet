@@ -113,7 +113,18 @@ pub State is saved_state.Stored {
       and seats.all_changes(before.seats, (key, _, _) => after.is_whole(key.0))
       and dishes.all_changes(before.dishes, (key, _, _) => after.is_whole(key.0))
     checks.guard_rule("a potluck's rows agree with each other", is_whole)
+
+    // A suggestion's buttons find its ingredient by name.
+    listed_once = dishes.all_new_values(before.dishes, dish => dish.recipe, lists_each_name_once)
+    kept_listed_once = checks.keeps_rule("no list of ingredients has a name twice", listed_once)
+    proved require kept_listed_once
   }
+}
+
+pub fn lists_each_name_once(recipe: Recipe) -> Bool {
+  claim result == recipe.ingredients.all_distinct(it => it.name)
+
+  Set.of(recipe.ingredients.map(it => it.name)).size == recipe.ingredients.size
 }
 
 // The host and every cook are guests, each dish is in one of the courses, and nothing is left of a

@@ -1,6 +1,7 @@
 // These tests break each rule in `State.rules` on purpose. The mutations never do, so nothing else
 // would notice if a rule were weakened or removed.
 import time
+import ./entries { Ingredient }
 
 // Returns whether the rules let `user_id` make this edit, starting from a State in which Ann is
 // hosting Bo and Cy, and Bo is bringing a stew.
@@ -73,6 +74,16 @@ test "every cook is a guest, and every dish is in a course" {
 
   soup_only = Potluck { ..hosted_by("ann"), courses: [Course { id: "soup", name: "Soup" }] }
   expect not is_allowed("ann", db => db.potlucks.put("supper", soup_only))
+}
+
+test "no list of ingredients has a name twice" {
+  var dish = cooked_by("bo")
+  second: FoodName = each("rice", "nuts")
+  dish.recipe.ingredients = [
+    Ingredient { name: "nuts", is_on_side: true },
+    Ingredient { name: second },
+  ]
+  expect is_allowed("bo", db => db.dishes.put(("supper", "stew"), dish)) == (second == "rice")
 }
 
 const seat = Seat { joined: Moment.epoch() }
