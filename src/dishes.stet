@@ -4,7 +4,7 @@ import unicode
 import server/backend { Tx, User }
 import ../share/limits { max_dishes }
 import ./access { Viewer }
-import ./entries { Recipe }
+import ./entries { Ingredient, Recipe }
 import ./state { Dish, State }
 
 export query recipe(user: User, db: State, potluck_id: Text, dish_id: Text) -> Recipe {
@@ -56,6 +56,11 @@ export mutation adjust(
   ingredient: Text,
   adjustment: Adjustment,
 ) {
+  claim identical(db, State { ..old db, dishes: db.dishes })
+  claim if succeeds {
+    has_adjusted(db, old db, (potluck_id, dish_id), ingredient, adjustment)
+  }
+
   viewer = access.viewer(db, user, potluck_id)
   var dish = viewer.own_dish(db, dish_id)
   at = dish.recipe.ingredients.find_where(it => it.name == ingredient)
@@ -98,4 +103,37 @@ fn check_recipe(viewer: Viewer, entered: Recipe) {
       fail calls.invalid("“{ingredient.name}” is listed twice.")
     }
   }
+}
+
+// ## For the claims
+
+pub spec fn has_adjusted(
+  after: State,
+  before: State,
+  key: (Text, Text),
+  name: Str,
+  adjustment: Adjustment,
+) -> Bool {
+  after.dishes.differs_only_at(before.dishes, key)
+    and before.dishes.row(key) is some(was)
+    and after.dishes.row(key) is some(now)
+    and any at, listed in was.recipe.ingredients {
+      listed.name == name and is_adjusted(now, was, at, adjustment)
+    }
+}
+
+// Whether the dish has had this done to one ingredient, and is otherwise as it was.
+pub spec fn is_adjusted(now: Dish, was: Dish, at: Size, adjustment: Adjustment) -> Bool {
+  require at < was.recipe.ingredients.size
+
+  listed = was.recipe.ingredients
+  expected = match adjustment {
+    :leave_out => listed[..at] + listed[at + 1..]
+    :serve_on_side =>
+      listed[..at] + [Ingredient { name: listed[at].name, is_on_side: true }] + listed[at + 1..]
+  }
+
+  now.recipe.ingredients == expected
+    and now.cook_id == was.cook_id
+    and now.recipe == Recipe { ..was.recipe, ingredients: now.recipe.ingredients }
 }

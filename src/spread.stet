@@ -106,6 +106,10 @@ pub fn Spread.names_where(self, is_wanted: fn(Guest) -> Bool) -> List<Text> {
 
 // ## For the claims
 
+pub spec fn Spread.names(self, ids: [Text]) -> [Text] {
+  ids.map(id => @people.get(id)?.name else "")
+}
+
 pub spec fn Spread.are_names_of(self, names: [Text], guests: [Guest]) -> Bool {
   names == guests.map(guest => @people.get(guest.id)?.name else "")
 }

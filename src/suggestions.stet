@@ -104,7 +104,7 @@ spec fn are_the_changes(shown: [Suggestion], potluck: Spread, user_id: Str) -> B
   }
 }
 
-spec fn Suggestion.is_true_to(
+pub spec fn Suggestion.is_true_to(
   self,
   potluck: Spread,
   course: CourseDishes,
@@ -119,12 +119,8 @@ spec fn Suggestion.is_true_to(
     and potluck.people.get(dish.cook_id)?.name == @cook_name
     and @is_mine == (dish.cook_id == user_id)
     and dish.ingredients.get(change.ingredient)?.name == @ingredient
-    and are_names(@fed, potluck, change.fed)
-    and are_names(@made_whole, potluck, change.fed.filter(id => has_one_gap(potluck, id)))
-}
-
-spec fn are_names(names: [Text], potluck: Spread, ids: [Text]) -> Bool {
-  names == ids.map(id => potluck.people.get(id)?.name else "")
+    and @fed == potluck.names(change.fed)
+    and @made_whole == potluck.names(change.fed.filter(id => has_one_gap(potluck, id)))
 }
 
 spec fn has_one_gap(potluck: Spread, id: Str) -> Bool {
