@@ -81,7 +81,7 @@ test "only the cook can make a change, and only while it makes sense" {
 }
 
 // The names of each gap's guest and course.
-fn gaps(guest: TestClient, potluck_id: Str) -> List<(Text, Text)> {
+pub fn gaps(guest: TestClient, potluck_id: Str) -> List<(Text, Text)> {
   guest.send(Server.plates.all(potluck_id)).flat_map(plate => {
     plate.courses.filter(it => it.dishes.is_empty()).map(it => (plate.name, it.name))
   })
