@@ -5,7 +5,7 @@ import time
 import server/backend { User }
 import server/private_rows
 import ./entries { Course, Occasion }
-import ./state { Dish, Potluck, State }
+import ./state { Dish, Potluck, Seat, State }
 
 // ## Potlucks
 
@@ -20,7 +20,7 @@ pub check Viewer {
 }
 
 // A stranger gets the same answer whether or not the potluck exists.
-const not_a_guest = "You aren't on this potluck's guest list, or it has been deleted."
+pub const not_a_guest = "You aren't on this potluck's guest list, or it has been deleted."
 
 pub fn viewer(db: State, user: User, potluck_id: Str) -> Viewer {
   claim succeeds == is_guest(db, user.id, potluck_id)
@@ -47,6 +47,16 @@ pub spec fn is_guest(db: State, user_id: Str, potluck_id: Str) -> Bool {
 
 // One for each potluck that the user is a guest at.
 pub fn viewers(db: State, user: User) -> List<Viewer> {
+  claim if succeeds {
+    every it in result { identical(it, viewer(db, user, it.potluck_id)) }
+  }
+
+  claim if succeeds {
+    every id: Text {
+      db.seats.has((id, user.id)) == any it in result { it.potluck_id == id }
+    }
+  }
+
   keys = db.seats.all_with_key(it => it.guest, user.id).keys()
   keys.map(((potluck_id, _)) => viewer(db, user, potluck_id))
 }
@@ -68,6 +78,14 @@ pub fn hosted(db: State, user: User, potluck_id: Str) -> Potluck {
 pub data Invited { potluck_id: Text, host_id: Text, title: Text, date: time.Date }
 
 pub fn invited(db: State, code: Str) -> Invited {
+  claim succeeds == any id: Text { db.potlucks.row(id)?.invitation_code == code }
+  claim if succeeds {
+    db.potlucks.row(result.potluck_id) is some(saved)
+      and saved.invitation_code == code
+      and (result.host_id, result.title, result.date)
+        == (saved.host_id, saved.occasion.title, saved.occasion.date)
+  }
+
   (potluck_id, potluck) = db.potlucks.find(it => it.invitation, code)
     else fail calls.not_found("This invitation doesn't work any more. Ask the host for a new link.")
   Occasion { title, date, .. } = potluck.occasion
@@ -80,8 +98,23 @@ pub fn invited(db: State, code: Str) -> Invited {
 pub fn Viewer.guest_ids(self, db: State) -> List<Text> {
   claim every id: Text { result.has(id) == db.seats.has((@potluck_id, id)) }
 
-  seats = db.seats.all().under(@potluck_id).to_list()
-  seats.sorted_by(((_, seat)) => seat.joined).map(((key, _)) => key.1)
+  by_arrival(@seats(db))
+}
+
+// With their guests' ids.
+pub fn Viewer.seats(self, db: State) -> List<(Text, Seat)> {
+  claim every (id, seat) in result { db.seats.row((@potluck_id, id)) == seat }
+  claim every id: Text {
+    if db.seats.row((@potluck_id, id)) is some(seat) { result.has((id, seat)) }
+  }
+
+  claim result.strictly_sorted((a, b) => a.0 < b.0)
+
+  db.seats.all().under(@potluck_id).to_list().map(((key, seat)) => (key.1, seat))
+}
+
+fn by_arrival(seats: [(Text, Seat)]) -> List<Text> {
+  seats.sorted_by(((_, seat)) => seat.joined).map(((id, _)) => id)
 }
 
 // ## Dishes
@@ -93,7 +126,7 @@ pub fn Viewer.dishes(self, db: State) -> List<(Text, Dish)> {
     if db.dishes.row((@potluck_id, id)) is some(dish) { result.has((id, dish)) }
   }
 
-  claim result.all_distinct(((id, _)) => id)
+  claim result.all_distinct(((id, _)) => id) and result.strictly_sorted((a, b) => a.0 < b.0)
 
   db.dishes.all().under(@potluck_id).to_list().map(((key, dish)) => (key.1, dish))
 }

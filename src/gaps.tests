@@ -8,7 +8,6 @@ import ./dishes { Adjustment, bring }
 import ./invitations { invited }
 import ./main { play }
 import ./menu
-import ./plates
 import ./potlucks { occasion }
 import ./suggestions
 

@@ -17,6 +17,10 @@ pub data Invitation {
 }
 
 export query code(user: User, db: State, potluck_id: Text) -> Text {
+  claim succeeds
+    == (access.is_guest(db, user.id, potluck_id)
+      and db.potlucks.row(potluck_id)?.host_id == user.id)
+
   access.hosted(db, user, potluck_id).invitation_code
 }
 
@@ -28,6 +32,21 @@ export mutation replace_code(user: User, edit db: State, edit tx: Tx, potluck_id
 }
 
 export query open(user: User?, db: State, now: Now, invitation_code: Text) -> Invitation by anyone {
+  // Whoever has the link is shown this much, and whoever hasn't is shown nothing.
+  claim if succeeds {
+    any id: Text {
+      db.potlucks.row(id) is some(saved)
+        and saved.invitation_code == invitation_code
+        and result == Invitation {
+          title: saved.occasion.title,
+          date: saved.occasion.date,
+          host_name: db.names.row(saved.host_id) else "",
+          is_over: potlucks.is_over(saved.occasion.date, now),
+          is_signed_in: user is not none,
+        }
+    }
+  }
+
   invited = access.invited(db, invitation_code)
   Invitation {
     title: invited.title,

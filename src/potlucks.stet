@@ -35,6 +35,16 @@ fn Summary.new(db: State, viewer: Viewer) -> Summary {
 
 // The user's potlucks, earliest first.
 export query mine(user: User, db: State) -> List<Summary> {
+  claim if succeeds {
+    every summary in result { identical(summary, one(user, db, summary.id)) }
+  }
+
+  claim if succeeds {
+    every id: Text {
+      db.seats.has((id, user.id)) == any summary in result { summary.id == id }
+    }
+  }
+
   summaries = access.viewers(db, user).map(viewer => Summary(db, viewer))
   summaries.sorted_by(summary => summary.occasion.date)
 }

@@ -27,10 +27,11 @@ pub fn Spread.new(db: State, viewer: Viewer) -> Spread {
       and course.has_saved_dishes(db, viewer.potluck_id)
   }
 
-  people = Map.of(viewer.guest_ids(db), id => {
+  seated = viewer.guest_ids(db).map(id => {
     (id, Person { name: account.name_of(db, id), avoids: viewer.restrictions_of(db, id) })
   })
 
+  people = Map.of(seated, entry => entry)
   saved = viewer.dishes(db)
   courses = viewer.courses.map(course => CourseDishes {
     id: course.id,
