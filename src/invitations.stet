@@ -59,6 +59,13 @@ export query open(user: User?, db: State, now: Now, invitation_code: Text) -> In
 
 // Returns the potluck's id. Accepting a second time changes nothing.
 export mutation accept(user: User, edit db: State, edit tx: Tx, invitation_code: Text) -> Text {
+  // Nobody gets a seat without the potluck's present code.
+  claim every id: Text {
+    if db.seats.has((id, user.id)) and not (old db).seats.has((id, user.id)) {
+      (old db).potlucks.row(id)?.invitation_code == invitation_code
+    }
+  }
+
   access.Invited { potluck_id, date, .. } = access.invited(db, invitation_code)
   if db.seats.has((potluck_id, user.id)) { return potluck_id }
   if potlucks.is_over(date, tx.now) { fail calls.invalid("This potluck has already happened.") }

@@ -15,6 +15,7 @@ import server/saved_state
 import ./access
 import ./buttons
 import ./privacy
+import ./refusals
 import ./routes
 import ./state { database }
 
