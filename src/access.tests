@@ -6,12 +6,14 @@ import server/two_worlds
 import ./account { joined }
 import ./diets { avoid }
 import ./dishes { bring }
+import ./entries { Occasion, Recipe }
 import ./guests { id_of }
 import ./invitations
 import ./main { play }
-import ./potlucks { planned_by }
+import ./potlucks { occasion, planned_by }
 import ./supper { Supper }
 import ./choices
+import ./courses
 import ./menu
 
 with scenarios
@@ -56,6 +58,42 @@ test "nobody can tell what I avoid unless we share a potluck now" {
   })
 }
 
+// The proofs list today's exports by hand. This test also finds one that's added later.
+test "a former guest can't tell what has happened at the potluck since" {
+  set_time_limit(5m)
+  is_about_dish = each(true, false)
+  two_worlds.run(play, worlds => {
+    ann = joined("Ann")
+    id = planned_by(ann)
+    (bo, former_guest) = (invitations.invited("Bo", ann, id), invitations.invited("Cy", ann, id))
+    avoid(former_guest, ["pork"])
+    ann.send(Server.guests.remove(id, id_of(former_guest, id)))
+    stew = Recipe { name: "Stew", course_id: ann.send(Server.potlucks.one(id)).courses[0].id }
+    moving = Edit.of(occasion(), Occasion { ..occasion(), place: "The park" })
+    _ = worlds.secretly(owner: bo, outsiders: [former_guest, anonymous()], () => {
+      if is_about_dish {
+        ann.post_call(Server.dishes.add(id, stew))
+      } else {
+        ann.post_call(Server.potlucks.update(id, moving))
+      }
+    })
+  })
+}
+
+// two_worlds can't test this, since it has outsiders try each code that the host is shown.
+test "only the host's screens are sent the link" with test_tabs {
+  play(() => {
+    Supper { id, ann, bo, .. } = Supper()
+    code = ann.send(Server.invitations.code(id))
+    expect not bo.open_tab("/").received_text().contains(code)
+    for screen in ["", "/menu", "/guests", "/cards", "/plates/{id_of(ann, id)}", "/hosting"] {
+      expect not bo.open_tab("/potlucks/{id}{screen}").received_text().contains(code)
+    }
+
+    expect ann.open_tab("/potlucks/{id}/hosting").received_text().contains(code)
+  })
+}
+
 test "no screen is sent anyone's email address" with test_tabs {
   play(() => {
     Supper { id, ann, .. } = Supper()
@@ -87,4 +125,8 @@ fn cook_for(name: Str, cook: TestClient, id: Str) {
   cook.send(Server.dishes.adjust(id, stew, "salt", :serve_on_side))
   saved = cook.send(Server.dishes.recipe(id, stew))
   _ = cook.send(Server.menu.preview(id, stew, saved.course_id, saved.ingredients))
+  _ = cook.send(Server.dishes.update(id, stew, Edit.of(saved, Recipe { ..saved, name: "Hotpot" })))
+
+  listed = cook.send(Server.potlucks.one(id)).courses
+  cook.send(Server.courses.move(id, listed[2].id, listed[0].id))
 }
