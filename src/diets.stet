@@ -15,6 +15,11 @@ export query mine(user: User, db: State) -> List<Text>? { access.own_restriction
 
 // An Edit can't wipe out what they've added on another device.
 export mutation save(user: User, edit db: State, change: Edit<List<Text>>) -> List<Text> {
+  claim if succeeds {
+    result == change.over(access.own_restrictions(old db, user) else [])
+      and access.saved_restrictions(db, user.id) == result
+  }
+
   names = change.over(access.own_restrictions(db, user) else [])
   db.diets.put(user.id, Private(user.id, Diet { avoids: checked(names) }))
   names

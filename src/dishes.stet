@@ -19,6 +19,10 @@ export mutation add(
   potluck_id: Text,
   new_recipe: Recipe,
 ) -> Text {
+  claim if succeeds {
+    db.dishes.row((potluck_id, result)) == Dish { cook_id: user.id, recipe: new_recipe }
+  }
+
   check_recipe(access.viewer(db, user, potluck_id), new_recipe)
   if db.dishes.count_under(potluck_id) >= max_dishes {
     fail calls.invalid("This menu is full, with {max_dishes} dishes.")
@@ -36,6 +40,12 @@ export mutation update(
   dish_id: Text,
   change: Edit<Recipe>,
 ) -> Recipe {
+  claim if succeeds {
+    (old db).dishes.get((potluck_id, dish_id)) is some(was)
+      and result == change.over(was.recipe)
+      and db.dishes.row((potluck_id, dish_id))?.recipe == result
+  }
+
   viewer = access.viewer(db, user, potluck_id)
   var dish = viewer.own_dish(db, dish_id)
   dish.recipe = change.over(dish.recipe)

@@ -79,7 +79,9 @@ pub fn outsiders_are_refused(
   claim result
 
   reply = attempt(copy db, copy tx, user, id, mutation)
-  proof_only(identical(reply, Reply.refused(calls.not_found(access.not_a_guest))))
+  refusal = Reply.refused(calls.not_found(access.not_a_guest))
+  prove identical(reply, refusal) by { cases mutation }
+  proof_only(identical(reply, refusal))
 }
 
 // Another invitation code would make no difference to the reply, for anyone but the host.
@@ -100,11 +102,10 @@ pub fn code_stays_hidden(
   db.potlucks.put(id, potluck)
   after = attempt(copy db, copy tx, user, id, mutation)
 
-  // These are the ones that a guest may make.
-  prove if mutation is :leave { identical(before, after) }
-  prove if mutation is :remove_dish(_, _) { identical(before, after) }
-  prove if mutation is :update_dish(_, _) { identical(before, after) }
-  prove if mutation is :add_dish(_) { identical(before, after) }
-  prove if mutation is :adjust_dish(_, _, _) { identical(before, after) }
+  prove if db.seats.has((id, user.id)) {
+    identical(access.viewer(old db, user, id), access.viewer(db, user, id))
+  }
+
+  prove identical(before, after) by { cases mutation }
   proof_only(identical(before, after))
 }
