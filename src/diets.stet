@@ -11,7 +11,11 @@ import ./state { Diet, State }
 import ./words
 
 // This is none until they've answered, which isn't the same as avoiding nothing.
-export query mine(user: User, db: State) -> List<Text>? { access.own_restrictions(db, user) }
+export query mine(user: User, db: State) -> List<Text>? {
+  claim succeeds and result == access.saved_restrictions(db, user.id)
+
+  access.own_restrictions(db, user)
+}
 
 // An Edit can't wipe out what they've added on another device.
 export mutation save(user: User, edit db: State, change: Edit<List<Text>>) -> List<Text> {

@@ -5,6 +5,7 @@ import ./diets { avoid }
 import ./invitations { invited }
 import ./main { play }
 import ./potlucks { planned_by }
+import ./reading
 import ./supper { Supper }
 import ./dishes
 
@@ -131,4 +132,13 @@ test "a buffet card lists a finished dish's ingredients, and never half a list" 
     expect tab.texts(css(".buffet-card:last-child p"))
       == ["Its ingredient list isn't finished. Please ask Di."]
   })
+}
+
+// The menu's claims share `common_terms` with the code, so they'd miss a slip in it.
+test "a card warns of just the common foods that would rule its dish out" {
+  for food in pantry.names {
+    recipe = Recipe { name: "Bowl", course_id: "", ingredients: dishes.ingredients(food) }
+    expect common_foods_in(spread.read_dish("", "", recipe))
+      == pantry.commonly_avoided.filter(avoided => reading.rules_out(avoided, food))
+  }
 }
