@@ -5,6 +5,7 @@
 - **Should a suggestion warn that its dish would be to check?** It still says "Feeds Di", since what's to check changes no suggestion. Di has a gap until the change is made, and a warning from then on.
 - **Where does plain end?** We count cheese, yogurt, tofu, coconut milk and wine as plain, and pasta, bacon and peanut butter as prepared.
 - **Should "vegan" or "gluten-free" reach a second food in a name?** It doesn't, so "gluten-free chocolate cake" is refused for gluten. Otherwise "vegan pesto parmesan" would pass for dairy.
+- **Should leaving a potluck replace its link?** Only removing a guest does. So someone who left can still see the name, date and host by their old link, and can join again.
 
 ## Rules that always hold
 
@@ -17,7 +18,7 @@ Plates:
 - I have a gap in a course exactly when none of its dishes counts for me.
 - No screen shows me as fed in a course without a warning, when all that I could eat there is to check.
 - A warning never puts a dish on my plate that has something I avoid mixed in.
-- If I'm told that leaving out an ingredient closes some gaps, it closes exactly those, and takes the dish away from nobody.
+- If I'm told that leaving out an ingredient closes some gaps, it closes exactly those, and takes the dish away from nobody. Serving a suggested ingredient on the side does the same.
 
 Who may do what:
 - Only I can change what I avoid.
@@ -62,4 +63,5 @@ Potlucks:
 
 Dishes:
 - A finished list has at least one ingredient, and no list has a name twice.
+- A course with gaps asks for a dish without anything that its hungry guests avoid. Spellings of one name, such as "Eggs" and "egg", are listed once.
 - Changes are ranked by the gaps that they close, and then by the plates that they complete. None is offered for an unfinished dish.

@@ -16,22 +16,45 @@ NOTES.md has the rules and the open questions. In the code, start with src/meal.
 
 ## What's proved
 
+Plates and suggestions:
 - A dish counts for a guest exactly when its list is finished, all that they avoid is absent or on the side, and something is left for them. They have a gap exactly when no dish in the course counts.
 - A course without a gap is to check for a guest exactly when no dish that counts was checked in full against all that they avoid. A dish that's to check never has something that they avoid mixed in.
-- Leaving out an ingredient as suggested closes the gaps of just the guests who are named, and opens none. Every ingredient whose going would close a gap, and take the dish from nobody, is suggested.
+- Restrictions and recipes are saved as they were sent. Those rules are then given just the saved guests and each course's saved dishes, with every restriction, ingredient, "unfinished" and "on the side" (src/spread.stet).
+- The plates, the full plate, the menu and the cook's preview are sent what those rules say, including what to skip and how many gaps an ingredient's going would close. A guest is never refused them.
+- A dish on a full plate is saved as finished. Whatever in it matches one of that guest's saved restrictions is on the side, and they're told to skip it.
+- The suggestions are just the ingredients whose going would close a gap and take the dish from nobody. They're ranked by gaps closed, and then by plates completed, which are those of the fed guests who had only that gap.
+- If nothing has changed since a suggestion was sent, saving either "Leave it out" or "Serve on the side" closes the gaps of just the guests who are named, and opens none (src/buttons.stet).
+
+Who may do what:
 - No mutation lets anyone change another's restrictions, edit another's dish, or remove it while its cook is still a guest.
 - No mutation lets anyone but the host change a potluck or remove another guest, or lets anyone put someone else on a guest list.
+- No mutation saves a list of ingredients that has exactly the same name twice.
+- Accepting an invitation only seats someone who has the potluck's present link. Leaving or being removed takes them off the guest list.
 
-The first three are about dishes and guests that have already been read from the store and looked up in the pantry.
+Who may see what (src/privacy.stet and src/refusals.stet):
+- Someone who isn't on a potluck's guest list gets one and the same refusal from every query and mutation that takes its id, whatever is saved. It isn't among their potlucks either.
+- What a query tells a guest about a potluck doesn't depend on any other potluck, or on what anyone outside it avoids.
+- No reply to a query or mutation that takes a potluck's id depends on its link, unless it's to the host.
+- Opening a link shows only the potluck's name, date and host, and whether it's over.
+
+## Where the proofs stop
+
+- **At the pantry.** They take its word for which names match, which foods are plain, and which restrictions are understood.
+- **At the server's reply.** They don't cover how the page draws it, or the totals that the page adds up. They trust sign-in to say who is calling, and the store to keep its rows.
+- **At today's exports,** for who may see what. Those proofs list the queries and mutations by hand. They say nothing of timing, or of ids, which begin with a counter.
+- **At calls that return.** They don't rule out a panic, and they don't show that a valid change is accepted.
 
 ## What's only tested
 
-- That reading and looking up, including which names match, which foods are plain, and which restrictions are understood. The pantry and the recipes that it's tested against are written by hand, and no dietitian has checked them.
+- Looking names up in the pantry, including the foods that a card warns of, and which spellings the menu takes for one food. The pantry and the recipes that it's tested against are written by hand, and no dietitian has checked them.
 - That each screen shows what's to check, against a model in src/doubts.tests.
-- The order of the suggestions, whose plates they'd complete, and that their buttons make the change.
-- That strangers and former guests see nothing of a potluck, and that only the host is shown its link. The compiler does check that only two functions can read a saved list of restrictions.
+- That a suggestion's buttons are accepted, that none is sent twice, and the order of ties, against a model in src/gaps.tests.
+- That an export which the proofs don't list keeps a potluck from outsiders, and that no screen is sent an email address. The compiler does check that only two functions can read a saved list of restrictions.
+- That replacing a link or removing a guest ends the old link, and the rules about dates.
 - Every screen and its figures, against a potluck that was worked out by hand in src/supper.tests.
 - Races, stale screens, lost replies, crashes, and a potluck at the limits in share/limits.stet.
+
+## What's checked as it runs
 
 That the host and every cook are guests, and that every dish has a course, is checked after every change.
 
