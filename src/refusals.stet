@@ -106,6 +106,22 @@ pub fn code_stays_hidden(
     identical(access.viewer(old db, user, id), access.viewer(db, user, id))
   }
 
-  prove identical(before, after) by { cases mutation }
+  // The search is only quick if it takes one mutation at a time.
+  prove if mutation is :update_potluck(_) { identical(before, after) }
+  prove if mutation is :delete_potluck(_) { identical(before, after) }
+  prove if mutation is :replace_code { identical(before, after) }
+  prove if mutation is :add_course(_) { identical(before, after) }
+  prove if mutation is :rename_course(_, _) { identical(before, after) }
+  prove if mutation is :move_course(_, _) { identical(before, after) }
+  prove if mutation is :remove_course(_) { identical(before, after) }
+  prove if mutation is :remove_guest(_) { identical(before, after) }
+  prove if mutation is :leave { identical(before, after) }
+  prove if mutation is :remove_dish(_, _) { identical(before, after) }
+  prove if mutation is :update_dish(_, _) { identical(before, after) }
+  prove if mutation is :add_dish(_) { identical(before, after) } by {
+    cases db.seats.has((id, user.id))
+  }
+
+  prove if mutation is :adjust_dish(_, _, _) { identical(before, after) }
   proof_only(identical(before, after))
 }
