@@ -118,9 +118,8 @@ pub fn code_stays_hidden(
   prove if mutation is :leave { identical(before, after) }
   prove if mutation is :remove_dish(_, _) { identical(before, after) }
   prove if mutation is :update_dish(_, _) { identical(before, after) }
-  prove if mutation is :add_dish(_) { identical(before, after) } by {
-    cases db.seats.has((id, user.id))
-  }
+  prove if mutation is :add_dish(_) { (before is :text(_)) == (after is :text(_)) }
+  prove if mutation is :add_dish(_) { identical(before, after) } by { cases before is :text(_) }
 
   prove if mutation is :adjust_dish(_, _, _) { identical(before, after) }
   proof_only(identical(before, after))
