@@ -147,3 +147,16 @@ test "vegetables that are named after butter and oysters have neither" with test
     expect flo.open_tab("/potlucks/{id}").texts(css(".setting small")) == [shown]
   })
 }
+
+test "a plain food leaves a gap for a guest who avoids what it's made of" with test_tabs {
+  play(() => {
+    (food, avoided) = each(
+      ("cheddar", "casein"),
+      ("triticale", "wheat"),
+      ("ghee", "butter"),
+      ("vegetable oil", "soy"),
+    )
+    (bo, id) = one_dish("Bo", [avoided], "rice, {food}")
+    expect bo.open_tab("/potlucks/{id}").texts(css(".setting small")) == ["Nothing to eat"]
+  })
+}
