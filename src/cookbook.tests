@@ -165,3 +165,101 @@ test "nor is anything that's made by a recipe, whichever food it's named after" 
   names = pantry.names.map(food => "{before}{food}{after}")
   expect names.filter(name => knows_ingredient(name)) == []
 }
+
+// Each plain food, with the other names that a guest might avoid it by. Nobody is told to check
+// one of these, so a link that's missing here goes unnoticed at the table.
+const larder = pantry.entries("""
+  gluten, barley, rye, oats: gluten.
+  wheat, spelt, durum, kamut, einkorn, flour: wheat, gluten.
+  semolina, bulgur, freekeh: durum, wheat, gluten.
+  couscous: semolina, durum, wheat, gluten.
+  farro: spelt, einkorn, wheat, gluten.
+  triticale: wheat, rye, gluten.
+  bran: wheat, oats, gluten.
+  malt: barley, gluten.
+  oat flour: oats, gluten.
+  rice, rice flour: rice.
+  corn, cornmeal, cornstarch: corn.
+  dairy, milk, buttermilk, kefir, whey, casein, lactose: dairy, milk, lactose, casein, whey.
+  butter, ghee: butter, dairy, milk, casein.
+  cream, crème fraîche, half and half: cream, dairy, milk, lactose, casein, whey.
+  yogurt, labneh: yogurt, dairy, milk, lactose, casein, whey.
+  cheese, parmesan, cheddar, feta, mozzarella, ricotta, brie, camembert, gouda, gruyère, halloumi,
+    paneer, pecorino, gorgonzola, stilton, manchego, provolone, cotija:
+    cheese, dairy, milk, lactose, casein, whey.
+  mascarpone: cream, cheese, dairy, milk, casein.
+  burrata: mozzarella, cream, cheese, dairy, milk, casein.
+  nuts, peanuts: peanuts, nuts, legumes.
+  tree nuts, almonds, walnuts, pecans, cashews, pistachios, hazelnuts, macadamias, pine nuts,
+    brazil nuts, chestnuts: tree nuts, nuts.
+  almond flour: almonds, tree nuts, nuts.
+  coconut, coconut milk, coconut cream, coconut flour: coconut.
+  sesame, tahini: sesame.
+  vegetable oil: soy, canola, sunflower, corn.
+  seafood, fish, anchovies, salmon, tuna, cod, haddock, halibut, trout, sardines, mackerel, herring,
+    tilapia, bass, snapper, pollock, bonito: fish, seafood.
+  caviar, roe: roe, fish, seafood.
+  shellfish, crustaceans, shrimp, crab, lobster, crayfish: crustaceans, shellfish, seafood.
+  mollusks, clams, mussels, oysters, scallops, squid, octopus, snails: mollusks, shellfish, seafood.
+  meat, mince, liver, ribs, gelatin: pork, beef, lamb, chicken, red meat, meat.
+  beef, steak, veal, brisket: beef, red meat, meat.
+  pork, lard: pork, red meat, meat.
+  red meat, lamb, venison, rabbit: red meat, meat.
+  poultry, chicken, turkey, duck, goose: poultry, meat.
+  legumes, lentils, peas: legumes.
+  beans, butter beans, lupin: beans, legumes.
+  chickpeas, chickpea flour: chickpeas, beans, legumes.
+  soy, tofu: soy, legumes.
+  edamame: soy, beans, legumes.
+  alliums, garlic, leeks, chives: alliums.
+  onions, shallots, scallions: onions, alliums.
+  nightshades, potatoes, eggplant, tomatillos: nightshades.
+  tomatoes, passata: tomatoes, nightshades.
+  pepper, black pepper: pepper.
+  bell peppers: pepper, nightshades.
+  chili, jalapeños, cayenne, habaneros, paprika: chili, pepper, nightshades.
+  chipotle: jalapeños, chili, pepper, nightshades.
+  mushrooms, porcini, shiitake, portobello, cremini, chanterelles, oyster mushrooms,
+    chestnut mushrooms: mushrooms.
+  celery, celeriac: celery.
+  lettuce, butter lettuce, lamb's lettuce, romaine: lettuce.
+  squash, pumpkin, butternut, zucchini: squash.
+  fruit, apples, pears, peaches, plums, apricots, cherries, grapes, bananas, mango, pineapple, kiwi,
+    melon, figs, dates, pomegranate: fruit.
+  citrus, lemon, lime, grapefruit: citrus, fruit.
+  orange, mandarins: orange, citrus, fruit.
+  berries, strawberries, raspberries, blueberries, blackberries, cranberries: berries, fruit.
+  mustard seeds: mustard.
+  wine, sherry, marsala, port, champagne: wine, grapes, alcohol.
+  brandy: grapes, alcohol.
+  cider: apples, alcohol.
+  sake: rice, alcohol.
+  rum, tequila: alcohol.
+  cocoa, cocoa butter: cocoa.
+  """)
+
+// These are only themselves.
+const loners = """
+  buckwheat, quinoa, millet, eggs, sunflower, canola, chia, flax, avocado, olives, capers, carrots,
+  cucumber, arugula, spinach, kale, cabbage, broccoli, cauliflower, asparagus, beets, radishes,
+  fennel, rhubarb, sweet potatoes, water chestnuts, ginger, basil, cilantro, parsley, mint, dill,
+  thyme, rosemary, oregano, sage, bay, cumin, turmeric, cinnamon, nutmeg, cardamom, saffron,
+  vanilla, salt, sugar, honey, maple, water, vinegar, yeast, baking soda, cream of tartar
+  """
+
+fn listed_in(text: Str) -> List<Text> { text.split(',').list().map(name => Text(name.trim())) }
+
+test "a plain food is ruled out by each name that it goes by" {
+  missed = larder.flat_map(entry => {
+    listed_in(entry.food).flat_map(food => {
+      entry.others.filter(it => not rules_out(it, food)).map(it => "{it} in {food}")
+    })
+  })
+
+  expect missed == []
+}
+
+test "no food is called plain until someone has said what it is" {
+  described = larder.flat_map(entry => listed_in(entry.food)) + listed_in(loners)
+  expect pantry.plain_foods.filter(food => not described.has(food)) == []
+}
