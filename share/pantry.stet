@@ -45,13 +45,18 @@ pub const kinds = """
   berries: strawberries, raspberries, blueberries, blackberries, cranberries.
   mustard: mustard seeds.
   beans: butter beans.
-  lettuce: butter lettuce, lamb's lettuce.
+  lettuce: butter lettuce, lamb's lettuce, romaine.
+  squash: pumpkin, butternut, zucchini.
   """
 
 // Eggs are in mayonnaise, and so in everything that mayonnaise is in.
 pub const found_in = """
   gluten: oats.
-  wheat: flour, couscous, seitan, soy sauce, beer, bran, surimi.
+  wheat: flour, couscous, seitan, soy sauce, beer, bran, surimi, triticale.
+  durum: semolina, bulgur, freekeh.
+  spelt: farro.
+  einkorn: farro.
+  rye: triticale.
   flour: bread, pasta, noodles, pastry, cake, cookies, crackers, tortillas, dough, batter,
     dumplings, gnocchi, roux, gravy, pretzels, béchamel, frangipane, falafel, fried onions.
   bread: breadcrumbs, panko, croutons, pita, naan, baguette, brioche, sourdough, focaccia, ciabatta,
@@ -59,15 +64,19 @@ pub const found_in = """
   pasta: spaghetti, macaroni, lasagna, penne, orzo, linguine, fettuccine, tagliatelle, fusilli,
     rigatoni, ravioli, tortellini, fresh pasta, lasagna sheets.
   barley: malt, beer, miso, worcestershire sauce.
-  oats: oatmeal, granola, oat milk, oat flour.
+  oats: oatmeal, granola, oat milk, oat flour, bran.
   milk: dairy, chocolate, custard, béchamel, cake, margarine, eggnog, batter, nougat, hot cocoa.
   lactose: dairy.
+  casein: dairy.
+  whey: dairy.
   butter: pastry, brioche, cake, cookies, caramel, hollandaise, roux, frosting, lemon curd, buns,
-    rolls, toast, stuffing, frangipane, praline, shrimp scampi.
+    rolls, toast, stuffing, frangipane, praline, shrimp scampi, ghee.
   buttermilk: ranch, coleslaw, fried chicken.
-  cream: ice cream, ganache, eggnog, caramel, custard, praline, ranch.
-  yogurt: tzatziki, raita, naan.
+  cream: ice cream, ganache, eggnog, caramel, custard, praline, ranch, crème fraîche,
+    half and half, mascarpone, burrata.
+  yogurt: tzatziki, raita, naan, labneh.
   cheese: ravioli, tortellini, lasagna.
+  mozzarella: burrata.
   parmesan: pesto, caesar dressing, meatballs.
   eggs: mayonnaise, meringue, custard, hollandaise, brioche, cake, cookies, batter, ice cream,
     eggnog, lemon curd, meatballs, fresh pasta, tagliatelle, fettuccine, ravioli, tortellini,
@@ -81,12 +90,15 @@ pub const found_in = """
   hazelnuts: nutella.
   pine nuts: pesto.
   soy: tofu, soy sauce, tamari, tempeh, miso, edamame, soy milk, lecithin, chocolate, margarine,
-    mayonnaise.
+    mayonnaise, vegetable oil.
+  canola: vegetable oil.
+  sunflower: vegetable oil.
   soy sauce: teriyaki, hoisin, oyster sauce, satay, gochujang, seitan, dumplings, fried rice.
   sesame: tahini, halva, za'atar, hoisin, bagels, buns, falafel, teriyaki, dumplings, fried rice,
     chili oil.
   tahini: hummus, baba ghanoush.
   fish: dashi, caviar, roe, surimi, kimchi, satay, fried fish.
+  roe: caviar.
   anchovies: worcestershire sauce, caesar dressing, tapenade.
   oysters: oyster sauce.
   shrimp: curry paste, kimchi, shrimp scampi.
@@ -109,9 +121,12 @@ pub const found_in = """
   potatoes: gnocchi, fries.
   chili: sriracha, harissa, gochujang, hot sauce, curry paste, curry powder, kimchi, salsa, chorizo,
     guacamole, hoisin, satay, pepperoni, chili oil, chili powder.
+  jalapeños: chipotle.
   cilantro: salsa, guacamole, curry paste, curry powder, falafel, harissa, raita, pastrami.
+  beans: chickpeas, edamame, lupin.
   chickpeas: hummus, falafel, chickpea flour.
-  corn: polenta, cornmeal, cornstarch, masa, grits, corn tortillas, tortillas, corn flakes.
+  corn: polenta, cornmeal, cornstarch, masa, grits, corn tortillas, tortillas, corn flakes,
+    vegetable oil.
   rice: rice flour, rice noodles, rice milk, fried rice, miso, gochujang, mirin, sake.
   coconut: coconut milk, coconut cream, coconut flour, coconut yogurt, granola, satay.
   cocoa: chocolate, cocoa butter, hot cocoa.
@@ -141,6 +156,7 @@ pub const found_in = """
   paprika: hot dogs.
   bell peppers: harissa.
   cornstarch: baking powder, custard, marshmallows, oyster sauce.
+  orange: mandarins.
   lime: guacamole, salsa.
   apples: cider.
   apricots: amaretto.
