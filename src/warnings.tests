@@ -160,3 +160,16 @@ test "a plain food leaves a gap for a guest who avoids what it's made of" with t
     expect bo.open_tab("/potlucks/{id}").texts(css(".setting small")) == ["Nothing to eat"]
   })
 }
+
+test "no food that a guest has named is put on their plate" with test_tabs {
+  play(() => {
+    (avoided, food) = each(
+      ("eggs soy milk", "cheddar"),
+      ("eggs soy milk", "tofu"),
+      ("peanut butter", "peanuts"),
+      ("nuts seeds", "sesame seeds"),
+    )
+    (bo, id) = one_dish("Bo", [avoided], "rice, {food}")
+    expect bo.open_tab("/potlucks/{id}").texts(css(".setting small")) == ["Nothing to eat"]
+  })
+}
