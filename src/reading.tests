@@ -128,6 +128,38 @@ test "a guest who names a food by how it's prepared still avoids the food" {
   expect rules_out("peanut butter cups", "peanut butter")
 }
 
+test "a guest who names something made of a food avoids that food" {
+  missed = pantry.names.filter(name => {
+    (first, rest) = name.cut(' ')
+    is_made_of_it =
+      rest is not none and foods.named(words.key(first)) is not none and rules_out(first, name)
+    is_made_of_it and not rules_out(name, first)
+  })
+
+  expect missed == []
+}
+
+test "a list of foods without commas loses none of them" {
+  (before, after) = each(("kiwi ", ""), ("", " kiwi"), ("no kiwi ", " please"))
+  missed = pantry.names.flat_map(name => {
+    listed = name.words().list().filter(word => foods.named(words.key(word)) is not none)
+    lost = listed.filter(food => not rules_out("{before}{name}{after}", food))
+    lost.map(food => "{food} in {name}")
+  })
+
+  expect missed == []
+}
+
+test "seeds are avoided in their own right, after a food that isn't one" {
+  for food in pantry.commonly_avoided.filter(it => it != "sesame") {
+    expect rules_out("{food} seeds", "chia seeds") and not knows_restriction("{food} seeds")
+  }
+
+  seeds = "{each("sesame", "sunflower", "pumpkin", "mustard", "chia", "flax")} seeds"
+  expect knows_restriction(seeds) and knows_ingredient(seeds)
+  expect not rules_out(seeds, "cumin seeds")
+}
+
 test "any name rules out itself" (name: Text) { expect rules_out(name, name) }
 
 test "a food is never hidden by the one that's listed beside it" (first: u16, second: u16) {
