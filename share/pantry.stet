@@ -218,7 +218,15 @@ pub const other_names = """
   za'atar: zaatar.
   lamb: mutton.
   whiskey: whisky.
-  cilantro: coriander.
+  cilantro: coriander, coriander seeds.
+  sesame: sesame seeds.
+  sunflower: sunflower seeds.
+  pumpkin: pumpkin seeds.
+  chia: chia seeds.
+  flax: flax seeds.
+  fennel: fennel seeds.
+  cumin: cumin seeds.
+  celery: celery seeds.
   eggplant: aubergine.
   zucchini: courgette.
   chickpeas: garbanzos.
@@ -242,10 +250,20 @@ pub const named_after = """
   chicken: fried chicken.
   fish: fried fish.
   onions: fried onions.
-  rice: fried rice.
+  rice: fried rice, rice flour, rice milk, rice noodles.
   shrimp: shrimp scampi.
-  corn: corn flakes.
-  cocoa: hot cocoa.
+  oysters: oyster sauce.
+  corn: corn flakes, corn tortillas.
+  oats: oat flour, oat milk.
+  cocoa: hot cocoa, cocoa butter.
+  coconut: coconut cream, coconut flour, coconut milk, coconut yogurt.
+  lemon: lemon curd.
+  chickpeas: chickpea flour.
+  soy: soy milk, soy sauce.
+  nuts: nut butter.
+  almonds: almond butter, almond flour, almond milk.
+  cashews: cashew cream, cashew milk.
+  peanuts: peanut butter.
   peanut butter: peanut butter cups.
   lasagna sheets: lasagna.
   """

@@ -51,8 +51,8 @@ pub fn contents(food: Str) -> List<Text> { all_contents.get(food) else [] }
 // The food, its kinds, their kinds and so on.
 pub fn with_kinds(food: Str) -> List<Text> { reached(kinds, food) }
 
-// The food that this one is named after, or else itself.
-pub fn namesake(food: Str) -> Text { namesakes.get(food)?.first() else food }
+// The food, the one that it's named after, and so on.
+pub fn with_namesakes(food: Str) -> List<Text> { reached(namesakes, food) }
 
 // What a word such as "vegan" rules out.
 pub fn ruled_out_by(diet: Str) -> List<Text>? { diets.get(diet) }

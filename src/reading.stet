@@ -6,7 +6,7 @@ import ./foods
 import ./words
 
 // A food, whose name may have several words, or else one word.
-data Term { key: Text, is_food: Bool }
+data Term { key: Text, is_food: Bool, written: List<Text> }
 
 fn Term.is_number_or_in(self, set: Set<Text>) -> Bool { @key[0].is_digit() or set.has(@key) }
 
@@ -18,8 +18,9 @@ const qualities = word_set("""
   """)
 const amounts = word_set("a an of bunch pinch cups tbsp tsp tablespoons teaspoons g kg ml oz lb")
 
-const harmless =
-  qualities.union(amounts).union(word_set("oil powder juice zest seeds leaves leaf flakes s"))
+const forms = word_set("oil powder juice zest leaves leaf flakes s")
+
+const harmless = qualities.union(amounts).union(forms).union(word_set("seeds"))
 
 // These can't name a food, join two of them, or deny anything.
 const descriptive = qualities.union(amounts).union(word_set("""
@@ -31,7 +32,7 @@ const descriptive = qualities.union(amounts).union(word_set("""
   """))
 
 // Someone who avoids "raw red onion" needn't miss the red lentils.
-const filler = harmless.union(word_set("""
+const filler = qualities.union(amounts).union(forms).union(word_set("""
   and or in with no not any anything i m am can t eat avoid please free allergy allergic to
   intolerant intolerance products fried sauce paste extract syrup
   """))
@@ -94,12 +95,21 @@ pub fn knows_restriction(text: Str) -> Bool {
     and terms.all(term => term.is_food or foods.ruled_out_by(term.key) is not none)
 }
 
-// Leaves out the filler, unless an item has nothing else, as in "pork and seeds".
+// Leaves out the filler, unless an item has nothing else, as in "pork and oil". An item with
+// several things in it may be a list that has no commas, so "eggs soy milk" has soy and milk too.
 fn telling_terms(text: Str) -> List<Term> {
   items(text).flat_map(terms => {
     telling = terms.filter(term => not term.is_number_or_in(filler))
-    if telling.is_empty() { copy terms } else { telling }
+    match telling.size {
+      0 => copy terms
+      1 => telling
+      else => telling + telling.flat_map(foods_in_name)
+    }
   })
+}
+
+fn foods_in_name(term: Term) -> List<Term> {
+  term.written.map(word => first_term([word])).filter(it => it.is_food)
 }
 
 // The terms of each thing that the text lists.
@@ -119,9 +129,7 @@ fn items(text: Str) -> List<List<Term>> {
 
 fn avoided_by(term: Term) -> List<Text> {
   if foods.ruled_out_by(term.key) is some(ruled_out) { return ruled_out }
-  var avoided = foods_named_by(term)
-  avoided.push(foods.namesake(term.key))
-  avoided
+  foods_named_by(term) + foods.with_namesakes(term.key)
 }
 
 // Filler isn't searched, or there would be gin in "virgin" and toast in "toasted".
@@ -134,23 +142,22 @@ fn foods_named_by(term: Term) -> List<Text> {
 fn terms_in(phrase: [Text]) -> List<Term> {
   var terms = List<Term>(), at = 0
   while at < phrase.size {
-    (term, size) = first_term(phrase[at..])
+    term = first_term(phrase[at..])
+    at += term.written.size
     terms.push(term)
-    at += size
   }
 
   terms
 }
 
-// Also returns how many words the term has.
-fn first_term(phrase: [Text]) -> (Term, Int) {
+fn first_term(phrase: [Text]) -> Term {
   for size in reverse 1..=min(phrase.size, foods.longest_name) {
     if foods.named(phrase[..size].join(" ")) is some(key) {
-      return (Term { key, is_food: true }, size)
+      return Term { key, is_food: true, written: phrase[..size] }
     }
   }
 
-  (Term { key: phrase[0], is_food: false }, 1)
+  Term { key: phrase[0], is_food: false, written: phrase[..1] }
 }
 
 // "Gluten-free" and "vegan" are only believed of a name's first food, and only if the other words
