@@ -173,3 +173,16 @@ test "no food that a guest has named is put on their plate" with test_tabs {
     expect bo.open_tab("/potlucks/{id}").texts(css(".setting small")) == ["Nothing to eat"]
   })
 }
+
+test "an emoji, or a word that begins with a digit, is to check like any other" with test_tabs {
+  play(() => {
+    (avoided, list) = each(
+      ("🥜 and dairy", "rice, peanuts"),
+      ("peanuts", "rice 🥜"),
+      ("fennel", "rice, 5spice chicken"),
+    )
+    (bo, id) = one_dish("Bo", [avoided], list)
+    expect bo.open_tab("/potlucks/{id}").texts(css(".setting small"))
+      == ["A whole meal", "Check Main"]
+  })
+}
