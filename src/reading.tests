@@ -73,6 +73,18 @@ test "what the pantry doesn't know is matched by its words" {
   expect knows_restriction(each("toasted sesame oil", "gluten-free", "vegan"))
 }
 
+test "a known food doesn't vouch for something unknown beside it" {
+  pictures = "🥜🦐🥛🌶☕✳⛔🫘".chars.list().map(picture => "{picture}")
+  for unknown in pictures + ["durian", "花生", "арахис", "5spice", "7up", "1000island"] {
+    for between in [" ", ", ", " and ", " (", "-"] {
+      for name in ["rice{between}{unknown}", "{unknown}{between}rice"] {
+        expect not knows_ingredient(name) and not knows_restriction(name)
+        expect rules_out(unknown, name) and rules_out(name, unknown)
+      }
+    }
+  }
+}
+
 test "a sauce or a substitute isn't vouched for, since its name doesn't say all that's in it" {
   expect not knows_ingredient(
     each("soy sauce", "black bean sauce", "vegan cheese", "dairy-free milk")
@@ -90,6 +102,8 @@ test "a plain food is vouched for, however it's cut or measured" {
       "toasted sesame oil",
       "2 cups flour",
       "rice 2 cups",
+      "200g rice",
+      "2tbsp butter",
       "salt and pepper",
       "prawns",
     )
