@@ -78,7 +78,7 @@ fn avoided_by_any(potluck: Spread, guests: [Guest]) -> List<Text> {
   by_food.values()
 }
 
-// "Eggs" and "egg" are one food, but a name with no words, such as "🥜", only matches its spelling.
+// "Eggs" and "egg" are one food, but a name with no words, such as "?", only matches its spelling.
 fn food_key(name: Str) -> Text {
   key = words.key(name)
   if key.bytes.all(byte => byte == ',') { unicode.name_key(name) } else { key }

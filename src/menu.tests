@@ -38,9 +38,9 @@ test "an empty course asks for a dish without each thing that its guests avoid, 
   play(() => {
     ann = joined("Ann")
     id = planned_by(ann)
-    avoid(ann, ["🥜", "Eggs"])
-    avoid(invited("Bo", ann, id), ["🦐", "egg", "🥜"])
-    expect ann.send(Server.menu.whole(id)).courses[0].they_avoid == ["🥜", "egg", "🦐"]
+    avoid(ann, ["🥜", "Eggs", "?"])
+    avoid(invited("Bo", ann, id), ["🦐", "egg", "🥜", "!"])
+    expect ann.send(Server.menu.whole(id)).courses[0].they_avoid == ["🥜", "egg", "?", "🦐", "!"]
   })
 }
 

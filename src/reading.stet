@@ -8,7 +8,13 @@ import ./words
 // A food, whose name may have several words, or else one word.
 data Term { key: Text, is_food: Bool, written: List<Text> }
 
-fn Term.is_number_or_in(self, set: Set<Text>) -> Bool { @key[0].is_digit() or set.has(@key) }
+fn Term.is_number_or_in(self, set: Set<Text>) -> Bool { is_number(@key) or set.has(@key) }
+
+// "200g" is one, but "5spice" isn't.
+fn is_number(word: Str) -> Bool {
+  (digits, unit) = unicode.split_prefix_where(word, letter => letter.is_digit())
+  not digits.is_empty() and (unit.is_empty() or amounts.has(unit))
+}
 
 // A plain food is still plain with these words beside it.
 const qualities = word_set("""

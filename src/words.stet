@@ -9,12 +9,19 @@ pub fn phrases(text: Str) -> List<List<Text>> {
   for letter in text_search.fold(text).chars {
     if unicode.is_letter(letter) or letter.is_digit() {
       plain.push_char(letter)
+    } else if is_picture(letter) {
+      plain.add(" {letter} ")
     } else {
       plain.push(if letter.is_space() or letter is '-' | '\'' | '’' { ' ' } else { ',' })
     }
   }
 
   plain.split(',').list().map(phrase => phrase.words().list().map(stem))
+}
+
+// An emoji may stand for a food, so each is a word. One that's too new to be known is unassigned.
+fn is_picture(letter: Char) -> Bool {
+  unicode.category(letter) is :other_symbol | :private_use | :unassigned
 }
 
 // The same for "Pine nuts" and "pine-nut".
