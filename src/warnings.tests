@@ -186,3 +186,10 @@ test "an emoji, or a word that begins with a digit, is to check like any other" 
       == ["A whole meal", "Check Main"]
   })
 }
+
+test "peanut butter that's free of sugar still has peanuts" with test_tabs {
+  play(() => {
+    (bo, id) = one_dish("Bo", ["peanuts"], "rice, peanut butter free of sugar")
+    expect bo.open_tab("/potlucks/{id}").texts(css(".setting small")) == ["Nothing to eat"]
+  })
+}
