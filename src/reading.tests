@@ -213,6 +213,14 @@ test "\"free\" and \"vegan\" never reach another food, however it's described" (
   }
 }
 
+test "saying what a food is free of never takes away the food" (choices: Choices, pick: u16) {
+  food = pantry.names[Int(pick) % pantry.names.size]
+  name = "{described(choices)} {food} free {each("of", "from", "of all", "of raw")} salt"
+  for avoided in pantry.commonly_avoided {
+    if rules_out(avoided, food) { expect rules_out(avoided, name) }
+  }
+}
+
 test "a look-alike is only what it is, unless its words are listed apart" {
   for (name, sounds_like, really) in foods.look_alikes {
     expect not rules_out(sounds_like, name) and not rules_out(name, sounds_like)
