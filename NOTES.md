@@ -42,7 +42,7 @@ Matching names (share/pantry.stet has the foods):
 - That goes for prepared foods too, beyond what they often have. Only a plain food is taken as checked. Prepared foods include bread, pasta, cured meat, nut butters, sauces, substitutes, anything fried, and two foods in one name, as in "butter chicken".
 - Avoiding fried chicken, peanut butter, soy sauce or the like rules out the food that it's named after.
 - A restriction that has several things with only spaces between them is also read a word at a time, so "eggs soy milk" rules out eggs, soy and milk.
-- "Gluten-free", "vegan" and the like are believed only of the first food in an ingredient's name, and only if every other word before that food is known just to describe or measure it. So they reach past "plain", but not past "or", a comma or an unknown word.
+- "Gluten-free", "vegan" and the like are believed only of the first food in an ingredient's name, and only if every other word before that food is known just to describe or measure it. So they reach past "plain", but not past "or", a comma or an unknown word. "Free of" takes nothing away.
 - A food isn't what it only sounds like, so butter beans aren't dairy, and oyster mushrooms aren't shellfish.
 
 What's to check:

@@ -192,7 +192,11 @@ fn qualified_contents(terms: [Term]) -> List<Text> {
 // The foods that the first terms say are absent, and how many terms say so.
 fn qualifier(terms: [Term]) -> (List<Text>, Int)? {
   [first, second, ..] = terms else return none
-  if first.is_food and second.key == words.key("free") { return (foods.with_kinds(first.key), 2) }
+  if first.is_food and second.key == words.key("free") {
+    // In "milk free of lactose", the milk is there.
+    return if terms.get(2)?.key == "of" { none } else { (foods.with_kinds(first.key), 2) }
+  }
+
   ruled_out = try foods.ruled_out_by(first.key)
   (ruled_out.flat_map(food => foods.with_kinds(food)), 1)
 }
