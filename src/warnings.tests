@@ -193,3 +193,17 @@ test "peanut butter that's free of sugar still has peanuts" with test_tabs {
     expect bo.open_tab("/potlucks/{id}").texts(css(".setting small")) == ["Nothing to eat"]
   })
 }
+
+test "a food is found inside a longer word by how it's spelled" with test_tabs {
+  play(() => {
+    (avoided, food, shown) = each(
+      ("vegan", "honeycomb", "Nothing to eat"),
+      ("gluten", "barleycorn", "Nothing to eat"),
+      ("pork", "hotdogs", "Nothing to eat"),
+      ("alcohol", "chicken wings", "A whole meal; Check Main"),
+      ("dairy", "olives in brine", "A whole meal; Check Main"),
+    )
+    (bo, id) = one_dish("Bo", [avoided], "rice, {food}")
+    expect bo.open_tab("/potlucks/{id}").texts(css(".setting small")).join("; ") == shown
+  })
+}
