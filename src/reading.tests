@@ -49,6 +49,22 @@ test "a food is found inside a longer word" {
   expect rules_out("eggs", each("eggwash", "eggwhites")) and rules_out("soy", "soymilk")
 }
 
+test "every food is found at either end of a word, with its own words run together" {
+  (before, after) = each(("zz", ""), ("", "zz"))
+  missed = pantry.names.filter(name => {
+    joined = name.replace(" ", "").replace("'", "")
+    not rules_out(name, "{before}{joined}{after}")
+  })
+
+  expect missed == []
+}
+
+test "three letters of a food's name aren't that food" {
+  short_names = pantry.names.filter(name => name.size == 4 and not name.ends_with("s"))
+  mistaken = short_names.filter(name => rules_out(name, "{name.first_bytes(3)}zz"))
+  expect mistaken == ["soya"]  // Soy is a name too.
+}
+
 test "\"free\" and \"vegan\" take away just what they say" {
   expect not rules_out("gluten", "gluten-free pasta") and not rules_out("dairy", "Vegan butter")
   expect not rules_out("dairy", "dairy-free pesto") and rules_out("nuts", "dairy-free pesto")
