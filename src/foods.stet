@@ -13,6 +13,7 @@ const namesakes = reversed(links(pantry.named_after))
 const usual_names = reversed(links(pantry.other_names))
 
 const by_name = Map.of(pantry.names, name => (words.key(name), usual_name(words.key(name))))
+const by_spelling = Map.of(pantry.names.flat_map(name => spellings(name)), entry => entry)
 const all_contents = Map.of(by_name.values(), food => (food, find_contents(food)))
 
 const plain = Set.of(
@@ -33,16 +34,32 @@ pub fn is_plain(run: List<Text>) -> Bool {
   plain.has(run) or (is_one_food and plain.has([first]) and plain.has([second]))
 }
 
-// The foods that an unknown word begins or ends with, as "cheesecake" and "buttery" do.
+// The foods that an unknown word begins or ends with, as "cheesecake" and "hotdogs" do.
 pub fn within(word: Str) -> List<Text> {
   var found = List<Text>()
-  for size in 3..word.size {
+  for size in 3..=word.size {
     for piece in [word.bytes[..size], word.bytes[word.size - size..]] {
-      if piece.utf8() is some(text) and named(text) is some(food) { found.push(food) }
+      text = piece.utf8() else continue
+      if (by_spelling.get(text) else by_spelling.get(words.stem(text))) is some(food) {
+        found.push(food)
+      }
     }
   }
 
   found
+}
+
+// The ways that a name can be part of a longer word, each with its food. A long stem is one, as in
+// "cheesy", but a short one would put wine in "wings".
+fn spellings(name: Str) -> List<(Text, Text)> {
+  joined = words.phrases(name).flat_map(phrase => phrase.map(word => word.spelling)).join("")
+  var found: List<Text> = [joined, "{joined}s"]
+  if not joined.ends_with("ss") and joined.strip_suffix("s") is some(singular) {
+    found.push(singular)
+  }
+
+  if words.stem(joined).size > 3 { found.push(words.stem(joined)) }
+  found.map(spelling => (spelling, usual_name(words.key(name))))
 }
 
 // Everything that someone who eats this food may be eating, including the food itself.

@@ -3,10 +3,10 @@
 // adds a term, since that can only make a dish count for fewer people.
 import unicode
 import ./foods
-import ./words
+import ./words { Word }
 
 // A food, whose name may have several words, or else one word.
-data Term { key: Text, is_food: Bool, written: List<Text> }
+data Term { key: Text, is_food: Bool, written: List<Word> }
 
 fn Term.is_number_or_in(self, set: Set<Text>) -> Bool { is_number(@key) or set.has(@key) }
 
@@ -45,7 +45,9 @@ const filler = qualities.union(amounts).union(forms).union(word_set("""
 
 const cups = words.key("cups")
 
-fn word_set(list: Str) -> Set<Text> { Set.of(words.phrases(list).flat_map(phrase => phrase)) }
+fn word_set(list: Str) -> Set<Text> {
+  Set.of(words.phrases(list).flat_map(phrase => phrase.map(word => word.stem)))
+}
 
 pub fn ingredient(text: Str) -> List<Text> {
   claim result.has(spelling(text))
@@ -54,7 +56,7 @@ pub fn ingredient(text: Str) -> List<Text> {
   for at, phrase in words.phrases(text) {
     named = terms_in(phrase)
     terms.append(if at == 0 { qualified_contents(named) } else { named.flat_map(contents_of) })
-    terms.append(phrase.filter(word => foods.named(word) is none))
+    terms.append(phrase.map(word => word.stem).filter(stem => foods.named(stem) is none))
   }
 
   with_spelling(terms, text)
@@ -141,11 +143,11 @@ fn avoided_by(term: Term) -> List<Text> {
 // Filler isn't searched, or there would be gin in "virgin" and toast in "toasted".
 fn foods_named_by(term: Term) -> List<Text> {
   if term.is_food { return [term.key] }
-  if filler.has(term.key) { [] } else { foods.within(term.key) }
+  if filler.has(term.key) { [] } else { foods.within(term.written[0].spelling) }
 }
 
 // Takes the longest name that fits each time, so that coconut milk isn't milk.
-fn terms_in(phrase: [Text]) -> List<Term> {
+fn terms_in(phrase: [Word]) -> List<Term> {
   var terms = List<Term>(), at = 0
   while at < phrase.size {
     term = first_term(phrase[at..])
@@ -156,14 +158,14 @@ fn terms_in(phrase: [Text]) -> List<Term> {
   terms
 }
 
-fn first_term(phrase: [Text]) -> Term {
+fn first_term(phrase: [Word]) -> Term {
   for size in reverse 1..=min(phrase.size, foods.longest_name) {
-    if foods.named(phrase[..size].join(" ")) is some(key) {
+    if foods.named(words.phrase_key(phrase[..size])) is some(key) {
       return Term { key, is_food: true, written: phrase[..size] }
     }
   }
 
-  Term { key: phrase[0], is_food: false, written: phrase[..1] }
+  Term { key: phrase[0].stem, is_food: false, written: phrase[..1] }
 }
 
 // "Gluten-free" and "vegan" are only believed of a name's first food, and only if the other words

@@ -2,9 +2,12 @@
 import text_search
 import unicode
 
+// `spelling` is in lower case, and has no accents.
+pub data Word { spelling: Text, stem: Text }
+
 // Returns each run of words that has no punctuation in it. Keeping those apart stops "peanuts,
 // butter" from being read as peanut butter.
-pub fn phrases(text: Str) -> List<List<Text>> {
+pub fn phrases(text: Str) -> List<List<Word>> {
   var plain = ""
   for letter in text_search.fold(text).chars {
     if unicode.is_letter(letter) or letter.is_digit() {
@@ -16,7 +19,9 @@ pub fn phrases(text: Str) -> List<List<Text>> {
     }
   }
 
-  plain.split(',').list().map(phrase => phrase.words().list().map(stem))
+  plain.split(',').list().map(phrase => {
+    phrase.words().list().map(word => Word { spelling: word, stem: stem(word) })
+  })
 }
 
 // An emoji may stand for a food, so each is a word. One that's too new to be known is unassigned.
@@ -25,10 +30,12 @@ fn is_picture(letter: Char) -> Bool {
 }
 
 // The same for "Pine nuts" and "pine-nut".
-pub fn key(text: Str) -> Text { phrases(text).map(phrase => phrase.join(" ")).join(",") }
+pub fn key(text: Str) -> Text { phrases(text).map(phrase => phrase_key(phrase)).join(",") }
+
+pub fn phrase_key(phrase: [Word]) -> Text { phrase.map(word => word.stem).join(" ") }
 
 // A word and its plural have the same stem, such as "berri" or "tomato".
-fn stem(word: Str) -> Text {
+pub fn stem(word: Str) -> Text {
   var rest = Text(word)
   if rest.size > 3 and rest.ends_with("s") and not rest.ends_with("ss") {
     rest.truncate(rest.size - 1)
