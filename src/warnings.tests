@@ -207,3 +207,12 @@ test "a food is found inside a longer word by how it's spelled" with test_tabs {
     expect bo.open_tab("/potlucks/{id}").texts(css(".setting small")).join("; ") == shown
   })
 }
+
+test "a prepared food is to check even if its name sounds plain" with test_tabs {
+  play(() => {
+    (avoided, food) = each(("vegetarian", "canned chili"), ("gluten", "chicken powder"))
+    (bo, id) = one_dish("Bo", [avoided], "rice, {food}")
+    expect bo.open_tab("/potlucks/{id}").texts(css(".setting small"))
+      == ["A whole meal", "Check Main"]
+  })
+}
