@@ -166,6 +166,26 @@ test "nor is anything that's made by a recipe, whichever food it's named after" 
   expect names.filter(name => knows_ingredient(name)) == []
 }
 
+test "nor is a product that's sold under a plain food's name, in whichever order it's written" {
+  powders =
+    ["chicken", "beef", "pork", "fish", "mushroom", "coconut milk"].map(it => (it, "powder"))
+  others: List<(Str, Str)> = [
+    ("chili", "canned"),
+    ("chili", "sweet"),
+    ("yogurt", "frozen"),
+    ("bran", "flakes"),
+    ("tofu", "smoked"),
+    ("pork", "smoked"),
+    ("beef", "dried"),
+  ]
+  for (food, word) in powders + others {
+    expect knows_ingredient(food)
+    for name in ["{word} {food}", "{food} {word}", "2 cups {word} plain {food}"] {
+      expect not knows_ingredient(name) and not knows_ingredient("rice and {name}")
+    }
+  }
+}
+
 // Each plain food, with the other names that a guest might avoid it by. Nobody is told to check
 // one of these, so a link that's missing here goes unnoticed at the table.
 const larder = pantry.entries("""
