@@ -323,6 +323,17 @@ pub const plain_phrases = split_names("""
   tuna steak, salmon steak
   """)
 
+// A word that's harmless elsewhere makes a prepared food of these. Chicken powder is stock.
+pub const prepared_when = """
+  powder: meat, chicken, beef, pork, fish, mushrooms, coconut milk.
+  canned: chili, meat.
+  sweet: chili, mince.
+  frozen: yogurt.
+  flakes: bran.
+  smoked: meat, chicken, turkey, duck, beef, brisket, pork, ribs, tofu.
+  dried: meat, beef, pork, venison.
+  """
+
 pub data Entry { food: Text, others: List<Text> }
 
 pub fn entries(list: Str) -> List<Entry> {

@@ -10,6 +10,7 @@ const families = reversed(kinds)
 const parts = reversed(links(pantry.found_in))
 const diets = links(pantry.diets)
 const namesakes = reversed(links(pantry.named_after))
+const prepared_when = links(pantry.prepared_when)
 const usual_names = reversed(links(pantry.other_names))
 
 const by_name = Map.of(pantry.names, name => (words.key(name), usual_name(words.key(name))))
@@ -32,6 +33,11 @@ pub fn is_plain(run: List<Text>) -> Bool {
   [first, second] = run else return plain.has(run)
   is_one_food = contents(first).has(second) or contents(second).has(first)
   plain.has(run) or (is_one_food and plain.has([first]) and plain.has([second]))
+}
+
+// Whether one of these words makes a recipe of one of these foods, as "canned" does of chili.
+pub fn has_recipe_word(keys: [Text]) -> Bool {
+  keys.any(word => prepared_when.get(word) is some(foods) and foods.any(food => keys.has(food)))
 }
 
 // The foods that an unknown word begins or ends with, as "cheesecake" and "hotdogs" do.

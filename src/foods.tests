@@ -8,7 +8,10 @@ expect has("cheese", "feta") and not has("milk", "feta")
 expect has("aioli", "eggs") and has("teriyaki", "gluten")
 
 test "no list has two sentences for a food, since the second would replace the first" {
-  list = each(pantry.kinds, pantry.found_in, pantry.other_names, pantry.named_after, pantry.diets)
+  list = each(
+    pantry.kinds, pantry.found_in, pantry.other_names, pantry.named_after, pantry.diets,
+    pantry.prepared_when,
+  )
   expect links(list).size == pantry.entries(list).size
 }
 

@@ -94,6 +94,7 @@ fn is_plain(item: [Term]) -> Bool {
     if item[at].key == cups and item[at - 1].is_food { return false }
   }
 
+  if foods.has_recipe_word(item.map(term => term.key)) { return false }
   foods.is_plain(item.filter(term => not term.is_number_or_in(harmless)).map(term => term.key))
 }
 
