@@ -51,6 +51,9 @@ What's to check:
 - A plate names its courses to check and draws them with a question mark, and the guest list marks them. The summary says how many guests have one, in all and in each course.
 - On the menu and in its cook's form, a dish names the ingredients that couldn't be checked, and those of its eaters who have a restriction that isn't understood.
 
+Forms:
+- An unsaved dish, list of restrictions or new potluck stays on the device, and comes back marked as unsaved. Canceling, discarding or signing out erases it.
+
 Guests:
 - Each person keeps one list of what they avoid, which applies at all their potlucks, including past ones that they haven't left.
 - An invitation's link stops admitting people when the host replaces it, or when the date is over in every time zone.

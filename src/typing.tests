@@ -1,10 +1,12 @@
 // What people have entered and not yet saved.
 import test_tabs { css }
 import server/scenarios { wait }
+import ./account { joined }
+import ./diets
 import ./dishes
 import ./main { play }
+import ./potlucks
 import ./supper { Supper }
-import ./diets
 
 with scenarios
 
@@ -22,6 +24,23 @@ test "a list of ingredients survives a reload" with test_tabs {
   })
 }
 
+test "a new dish survives a reload, and is forgotten once it's added or canceled" with test_tabs {
+  play(() => {
+    Supper { id, bo, .. } = Supper()
+    tab = bo.open_tab("/potlucks/{id}/menu")
+    tab.click("Add a dish to Dessert")
+    tab.type("Dish", "Fool")
+    tab.paste("Ingredients", "rhubarb, cream")
+    wait(2s)
+    tab.reload()
+    expect tab.value("Dish") == "Fool" and tab.count(css(".advice li")) == 2
+
+    tab.click(each("Add to the menu", "Cancel"))
+    tab.click("Add a dish to Dessert")
+    expect tab.value("Dish") == "" and tab.count(css(".advice li")) == 0
+  })
+}
+
 test "a list of restrictions survives a reload" with test_tabs {
   play(() => {
     bo = Supper().bo
@@ -32,5 +51,36 @@ test "a list of restrictions survives a reload" with test_tabs {
     tab.reload()
     tab.click("Save")
     expect bo.send(Server.diets.mine()) == some(["dairy", "sesame", "kiwi", "mustard"])
+  })
+}
+
+test "a list that has come back can't wipe out an allergy that was saved since" with test_tabs {
+  play(() => {
+    bo = Supper().bo
+    tab = bo.open_tab("/avoid")
+    tab.click("sesame")
+    wait(2s)
+    tab.visit("/")
+    diets.avoid(bo, ["dairy", "peanuts"])
+    tab.visit("/avoid")
+    tab.click("Save")
+    expect tab.address() == "/avoid" and bo.send(Server.diets.mine()) == some(["dairy", "peanuts"])
+  })
+}
+
+test "a new potluck survives a reload, with its courses" with test_tabs {
+  play(() => {
+    ann = joined("Ann")
+    tab = ann.open_tab("/new")
+    tab.type("Name", "Feast")
+    tab.type("Date", "2027-03-13")
+    tab.paste("Courses", "Cheese, Coffee")
+    tab.click("Remove: Side")
+    wait(2s)
+    tab.reload()
+    tab.click("Create potluck")
+    expect ann.send(Server.potlucks.mine()) is [feast]
+      and feast.occasion.title == "Feast"
+      and feast.courses.map(it => it.name) == ["Starter", "Main", "Dessert", "Cheese", "Coffee"]
   })
 }

@@ -18,7 +18,8 @@ import ./plates_screen
 import ./reset_screens
 import ./sign_in { SignInForm }
 
-const config = site.Config {}
+// A draft of what someone avoids is private, and the next person at the device shouldn't find it.
+const config = site.Config { erase_unsent_at_sign_out: true }
 
 // This takes a screen's place if there's no such address, or if a query that the screen awaits is
 // refused.

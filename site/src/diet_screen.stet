@@ -1,4 +1,5 @@
 // Where someone says what they avoid.
+import drafts
 import editing { Draft }
 import icons { Icon }
 import locale
@@ -42,6 +43,7 @@ view DietScreen(potluck: Text? = none) at "/avoid" in Shell {
         </div>
       </fieldset>
       <OtherFoods names={@names} on.change={@draft.set(value)}/>
+      <drafts.Autosave name="what I avoid"/>
       <footer>
         <span class="muted grow">"If you eat everything, save it empty."</span>
         <button class="primary">"Save"</button>

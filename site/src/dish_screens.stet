@@ -1,5 +1,6 @@
 // Where a cook adds a dish, and where they change or remove it.
 import calls
+import drafts
 import editing { Draft }
 import router
 import widgets/dialog
@@ -25,8 +26,17 @@ view NewDishScreen(id: Text, course: Text) at "/potlucks/{id}/menu/{course}/new"
   >
     <h2>"What are you bringing?"</h2>
     <RecipeFields potluck={@potluck} dish_id={none} recipe={edit @draft}/>
+    <drafts.Autosave name="new dish"/>
     <footer>
-      <button type="button" on.click={show_menu(id)}>"Cancel"</button>
+      <button
+        type="button"
+        on.click={
+          form.reset()
+          show_menu(id)
+        }
+      >
+        "Cancel"
+      </button>
       <button class="primary">"Add to the menu"</button>
     </footer>
   </form>
@@ -63,9 +73,19 @@ view EditDishScreen(
   >
     <h2>"Change your dish"</h2>
     <RecipeFields potluck={@potluck} dish_id={dish_id} recipe={edit @draft}/>
+    <drafts.Autosave name="dish"/>
     <footer>
       <button type="button" class="ghost danger" on.click={await remove()}>"Remove dish"</button>
-      <button type="button" class="end" on.click={show_menu(id)}>"Cancel"</button>
+      <button
+        type="button"
+        class="end"
+        on.click={
+          form.reset()
+          show_menu(id)
+        }
+      >
+        "Cancel"
+      </button>
       <button class="primary">"Save"</button>
     </footer>
   </form>
