@@ -4,6 +4,7 @@ import tasks
 import test_tabs { css }
 import server/scenarios { becomes_true, kill, start, wait }
 import ./account { joined }
+import ./diets { avoid }
 import ./dishes { bring, ingredients }
 import ./entries { Recipe }
 import ./guests { id_of }
@@ -87,6 +88,31 @@ test "an ingredient that's added on a phone survives a save from a laptop" with 
     }
 
     expect bo.send(Server.dishes.recipe(id, curry_id)) == Recipe { ..with_ghee, name: "Korma" }
+  })
+}
+
+test "a cook isn't thanked for a change that no longer does what they were told" with test_tabs {
+  play(() => {
+    Supper { id, bo, cy, curry_id, .. } = Supper()
+    tab = bo.open_tab("/potlucks/{id}")
+    tab.click("Leave peanuts out of Curry")
+    expect tab.is_visible("Cy and Ed will be relying on it.")
+    avoid(cy, ["peanuts", "meat", "rice"])
+    wait(2s)
+    tab.click("I'll do that")
+    expect bo.send(Server.dishes.recipe(id, curry_id)).ingredients.size == 4
+    expect tab.screen().contains("That suggestion has changed")
+  })
+}
+
+test "a cook's form follows what the guests avoid" with test_tabs {
+  play(() => {
+    Supper { id, bo, di, curry_id, .. } = Supper()
+    tab = bo.open_tab("/potlucks/{id}/menu/{curry_id}/edit")
+    expect tab.is_visible("It feeds 3 of 5 guests")
+    avoid(di, ["rice"])
+    wait(2s)
+    expect tab.is_visible("It feeds 2 of 5 guests") and tab.is_visible("Avoided by Di")
   })
 }
 
