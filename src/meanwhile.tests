@@ -1,0 +1,70 @@
+// Each kind of thing that can happen while a cook is making up their mind.
+import calls { Edit, Seen }
+import test_tabs { css }
+import server/scenarios { wait }
+import ./diets { avoid }
+import ./dishes { bring, ingredients }
+import ./entries { Recipe }
+import ./invitations { invited }
+import ./main { play }
+import ./suggestions { gaps }
+import ./supper { Supper }
+import ./guests
+
+with scenarios
+
+// The column says whether leaving the peanuts out of Bo's curry still feeds just Cy and Ed.
+table Event       | keeps_promise: Bool {
+  nothing         | true
+  dessert_added   | true
+  new_restriction | false
+  guest_joins     | false
+  guest_leaves    | false
+  main_added      | false
+  curry_changed   | false
+}
+
+fn Supper.happen(self, event: Event) {
+  match event {
+    :nothing => {}
+    :dessert_added => _ = bring(@ann, @id, "Dessert", "Melon", "melon")
+    :new_restriction => avoid(@cy, ["peanuts", "meat", "rice"])
+    :guest_joins => avoid(invited("Gus", @ann, @id), ["peanuts", "beef"])
+    :guest_leaves => @cy.send(Server.guests.leave(@id))
+    :main_added => _ = bring(@ann, @id, "Main", "Pilaf", "rice, carrots")
+    :curry_changed => {
+      saved = @bo.send(Server.dishes.recipe(@id, @curry_id))
+      changed = Recipe { ..saved, ingredients: saved.ingredients + ingredients("lamb") }
+      _ = @bo.send(Server.dishes.update(@id, @curry_id, Edit.of(saved, changed)))
+    }
+  }
+
+  wait(2s)
+}
+
+test "a change is made just when it still closes the gaps that were promised" with test_tabs {
+  event = Event.all[each(0..Event.all.size)]
+  play(() => {
+    supper = Supper()
+    tab = supper.bo.open_tab("/potlucks/{supper.id}")
+    tab.click(each("Leave peanuts out of Curry", "Serve peanuts on the side of Curry"))
+    supper.happen(event)
+    before = gaps(supper.ann, supper.id)
+    tab.click("I'll do that")
+    promised: List<(Text, Text)> = [("Cy", "Main"), ("Ed", "Main")]
+    expect gaps(supper.ann, supper.id)
+      == before.filter(gap => not (event.keeps_promise and promised.has(gap)))
+    expect tab.screen().contains("Thank you") == event.keeps_promise
+  })
+}
+
+test "a form that has been open says what one that's just been opened does" with test_tabs {
+  event = Event.all[each(0..Event.all.size)]
+  play(() => {
+    supper = Supper()
+    (address, figures) = ("/potlucks/{supper.id}/menu/{supper.curry_id}/edit", "h3, .advice li")
+    tab = supper.bo.open_tab(address)
+    supper.happen(event)
+    expect tab.texts(css(figures)) == supper.bo.open_tab(address).texts(css(figures))
+  })
+}
