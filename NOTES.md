@@ -69,3 +69,4 @@ Dishes:
 - A finished list has at least one ingredient, and no list has a name twice.
 - A course with gaps asks for a dish without anything that its hungry guests avoid. Spellings of one name, such as "Eggs" and "egg", are listed once.
 - Changes are ranked by the gaps that they close, and then by the plates that they complete. None is offered for an unfinished dish.
+- When a cook confirms a suggestion, it's only made if it would still feed the same guests. Otherwise they're told to look again.

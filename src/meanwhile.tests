@@ -50,7 +50,14 @@ test "a change is made just when it still closes the gaps that were promised" wi
     tab.click(each("Leave peanuts out of Curry", "Serve peanuts on the side of Curry"))
     supper.happen(event)
     before = gaps(supper.ann, supper.id)
-    tab.click("I'll do that")
+
+    // A pilaf leaves nothing to suggest, and the question goes with its suggestion.
+    if event is :main_added {
+      expect not tab.is_visible("I'll do that")
+    } else {
+      tab.click("I'll do that")
+    }
+
     promised: List<(Text, Text)> = [("Cy", "Main"), ("Ed", "Main")]
     expect gaps(supper.ann, supper.id)
       == before.filter(gap => not (event.keeps_promise and promised.has(gap)))

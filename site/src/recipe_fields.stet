@@ -3,6 +3,7 @@ import editing { Draft }
 import locale
 import ../../src/entries { Ingredient, Recipe }
 import ../../src/menu { Advice, Preview }
+import ../../src/plates
 import ../../src/potlucks { Summary }
 import ./food_picker { FoodPicker }
 import ./layout { Field }
@@ -13,9 +14,12 @@ pub view RecipeFields(potluck: Summary, dish_id: Text?, edit recipe: Draft<Recip
   live names = @recipe.ingredients.map(ingredient => copy ingredient.name.text())
   live entered = (@recipe.course_id.text(), @recipe.ingredients.value())
 
-  // A live query would hold up Save while it loads.
+  // This changes when another guest's list or dish would change the preview.
+  live everyone = Server.plates.all(potluck.id)
+
+  // A live query would hold up Save each time that it loads.
   task follow_draft {
-    restart on @entered
+    restart on @entered, @everyone
 
     (course_id, some(ingredients)) = copy @entered else {
       @preview = none

@@ -1,4 +1,5 @@
 // The small changes that would close gaps, with buttons on those that are the user's to make.
+import calls
 import locale
 import widgets/dialog
 import widgets/toasts
@@ -83,7 +84,18 @@ fn make_change(potluck_id: Text, suggestion: Suggestion, adjustment: Adjustment)
     detail: "{locale.list(fed)} will be relying on it.",
     accept: "I'll do that",
   ) {
+    await check_still_holds(potluck_id, suggestion)
     await Server.dishes.adjust(potluck_id, dish_id, ingredient, adjustment)
     toasts.show("{dish_name} is changed. Thank you!", kind: :success)
+  }
+}
+
+// `dishes.adjust` doesn't check this itself, since working out every plate would hold up all the
+// server's other saves.
+fn check_still_holds(potluck_id: Text, shown: Suggestion) {
+  latest = await Server.suggestions.ranked(potluck_id)
+  promise = (shown.dish_id, shown.ingredient, shown.fed)
+  if not latest.any(it => (it.dish_id, it.ingredient, it.fed) == promise) {
+    fail calls.invalid("That suggestion has changed, so your dish is as it was. Have another look.")
   }
 }
