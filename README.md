@@ -49,7 +49,7 @@ Who may see what (src/privacy.stet and src/refusals.stet):
 - Looking names up in the pantry, including the foods that a card warns of, and which spellings the menu takes for one food. The pantry and the recipes that it's tested against are written by hand, and no dietitian has checked them.
 - That each screen shows what's to check, against a model in src/doubts.tests.
 - That a suggestion's buttons are accepted, that none is sent twice, and the order of ties, against a model in src/gaps.tests.
-- That an export which the proofs don't list keeps a potluck from outsiders, and that no screen is sent an email address. The compiler does check that only two functions can read a saved list of restrictions.
+- That an export which the proofs don't list keeps a potluck from outsiders, and that no screen is sent an email address. The compiler does check that only two functions can read a saved list of restrictions, and that only the host's query can read a link.
 - That replacing a link or removing a guest ends the old link, and the rules about dates.
 - Every screen and its figures, against a potluck that was worked out by hand in src/supper.tests.
 - Races, stale screens, lost replies, crashes, and a potluck at the limits in share/limits.stet.

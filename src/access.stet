@@ -78,10 +78,10 @@ pub fn hosted(db: State, user: User, potluck_id: Str) -> Potluck {
 pub data Invited { potluck_id: Text, host_id: Text, title: Text, date: time.Date }
 
 pub fn invited(db: State, code: Str) -> Invited {
-  claim succeeds == any id: Text { db.potlucks.row(id)?.invitation_code == code }
+  claim succeeds == any id: Text { db.potlucks.row(id)?.code() == code }
   claim if succeeds {
     db.potlucks.row(result.potluck_id) is some(saved)
-      and saved.invitation_code == code
+      and saved.code() == code
       and (result.host_id, result.title, result.date)
         == (saved.host_id, saved.occasion.title, saved.occasion.date)
   }

@@ -62,7 +62,9 @@ fn position(courses: [Course], id: Str) -> Size {
 
 fn save(edit db: State, user: User, potluck_id: Str, courses: [Course]) {
   validate(courses)
-  db.potlucks.put(potluck_id, state.Potluck { ..access.hosted(db, user, potluck_id), courses })
+  var potluck = access.hosted(db, user, potluck_id)
+  potluck.courses = courses
+  db.potlucks.put(potluck_id, potluck)
 }
 
 pub fn validate(courses: [Course]) {

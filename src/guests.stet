@@ -18,7 +18,7 @@ export mutation remove(user: User, edit db: State, edit tx: Tx, potluck_id: Text
   var potluck = access.hosted(db, user, potluck_id)
   if guest_id == potluck.host_id { fail calls.invalid(host_stays) }
   unseat(edit db, potluck_id, guest_id)
-  potluck.invitation_code = tx.new_id()
+  potluck.set_code(tx.new_id())
   db.potlucks.put(potluck_id, potluck)
 }
 

@@ -21,13 +21,13 @@ export query code(user: User, db: State, potluck_id: Text) -> Text {
     == (access.is_guest(db, user.id, potluck_id)
       and db.potlucks.row(potluck_id)?.host_id == user.id)
 
-  access.hosted(db, user, potluck_id).invitation_code
+  access.hosted(db, user, potluck_id).show_code()
 }
 
 // Ends the old link. Those who have already joined stay.
 export mutation replace_code(user: User, edit db: State, edit tx: Tx, potluck_id: Text) {
   var potluck = access.hosted(db, user, potluck_id)
-  potluck.invitation_code = tx.new_id()
+  potluck.set_code(tx.new_id())
   db.potlucks.put(potluck_id, potluck)
 }
 
@@ -36,7 +36,7 @@ export query open(user: User?, db: State, now: Now, invitation_code: Text) -> In
   claim if succeeds {
     any id: Text {
       db.potlucks.row(id) is some(saved)
-        and saved.invitation_code == invitation_code
+        and saved.code() == invitation_code
         and result == Invitation {
           title: saved.occasion.title,
           date: saved.occasion.date,
@@ -62,7 +62,7 @@ export mutation accept(user: User, edit db: State, edit tx: Tx, invitation_code:
   // Nobody gets a seat without the potluck's present code.
   claim every id: Text {
     if db.seats.has((id, user.id)) and not (old db).seats.has((id, user.id)) {
-      (old db).potlucks.row(id)?.invitation_code == invitation_code
+      (old db).potlucks.row(id)?.code() == invitation_code
     }
   }
 

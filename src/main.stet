@@ -14,6 +14,7 @@ import server/private_rows
 import server/saved_state
 import ./access
 import ./buttons
+import ./invitations
 import ./privacy
 import ./refusals
 import ./routes
@@ -24,6 +25,9 @@ claim never uses private_rows.read_as except [
   access.own_restrictions,
   access.Viewer.restrictions_of,
 ]
+
+// Nothing else can read an invitation's code, so no export that's added later can give it away.
+claim never uses state.Potluck.show_code except [invitations.code]
 
 fn main() {
   system.private_file_modes()  // so that this machine's other users can't read what it saves

@@ -65,13 +65,7 @@ export mutation create(
   named = course_names.map(name => Course { id: tx.new_id(), name })
   courses.validate(named)
   id = tx.new_id()
-  db.potlucks.insert(id, Potluck {
-    host_id: user.id,
-    occasion,
-    courses: named,
-    invitation_code: tx.new_id(),
-  })
-
+  db.potlucks.insert(id, Potluck(user.id, occasion, named, tx.new_id()))
   db.seats.insert((id, user.id), Seat { joined: tx.now })
   id
 }

@@ -12,7 +12,7 @@ import ./menu { Menu, Preview }
 import ./plates { Plate }
 import ./potlucks { Summary }
 import ./spread { Spread }
-import ./state { Potluck, State }
+import ./state { State }
 import ./suggestions { Suggestion }
 
 // Every query that takes a potluck's id, with its other arguments. Add a case for each new one.
@@ -95,8 +95,10 @@ pub fn guests_learn_nothing_more(
 spec fn have_same_details(db: State, other: State, id: Text, user_id: Str) -> Bool {
   db.potlucks.row(id) is some(first)
     and other.potlucks.row(id) is some(second)
-    and identical(first, Potluck { ..second, invitation_code: first.invitation_code })
-    and (first.host_id != user_id or first.invitation_code == second.invitation_code)
+    and first.host_id == second.host_id
+    and identical(first.occasion, second.occasion)
+    and identical(first.courses, second.courses)
+    and (first.host_id != user_id or first.code() == second.code())
     and db.names.row(first.host_id) == other.names.row(first.host_id)
 }
 

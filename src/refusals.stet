@@ -98,7 +98,7 @@ pub fn code_stays_hidden(
   var potluck = db.potlucks.get(id) else return proof_only(true)
   if potluck.host_id == user.id { return proof_only(true) }
   before = attempt(copy db, copy tx, user, id, mutation)
-  potluck.invitation_code = other_code
+  potluck.set_code(other_code)
   db.potlucks.put(id, potluck)
   after = attempt(copy db, copy tx, user, id, mutation)
 

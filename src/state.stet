@@ -9,8 +9,27 @@ import ./entries { Course, FoodName, Occasion, Recipe, UserName }
 
 pub data Diet { avoids: List<FoodName> } where avoids.size <= max_restrictions
 
-pub data Potluck { host_id: Text, occasion: Occasion, courses: List<Course>, invitation_code: Text }
-  where 1 <= courses.size <= max_courses
+pub type Potluck {
+  pub host_id: Text,
+  pub occasion: Occasion,
+  pub courses: List<Course>,
+  invitation_code: Text,
+} where 1 <= courses.size <= max_courses
+
+pub Potluck is store.Row
+
+pub fn Potluck.new(host_id: Str, occasion: Occasion, courses: [Course], code: Str) -> Potluck {
+  require 1 <= courses.size <= max_courses
+
+  Potluck { host_id, occasion, courses, invitation_code: code }
+}
+
+// No other module can read the code except by this, and main.stet says who may call it.
+pub fn Potluck.show_code(self) -> Text { @invitation_code }
+
+pub fn Potluck.set_code(edit self, code: Str) { @invitation_code = code }
+
+pub spec fn Potluck.code(self) -> Text { @invitation_code }
 
 pub data PotluckIndexes { invitation: store.Index<Text> }
 
