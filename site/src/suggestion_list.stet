@@ -94,8 +94,9 @@ fn make_change(potluck_id: Text, suggestion: Suggestion, adjustment: Adjustment)
 // server's other saves.
 fn check_still_holds(potluck_id: Text, shown: Suggestion) {
   latest = await Server.suggestions.ranked(potluck_id)
-  promise = (shown.dish_id, shown.ingredient, shown.fed)
-  if not latest.any(it => (it.dish_id, it.ingredient, it.fed) == promise) {
+  current =
+    latest.first_where(it => it.dish_id == shown.dish_id and it.ingredient == shown.ingredient)
+  if current?.fed != shown.fed {
     fail calls.invalid("That suggestion has changed, so your dish is as it was. Have another look.")
   }
 }
