@@ -52,10 +52,15 @@ test "nobody can tell what I avoid unless we share a potluck now" {
       () => bo.post_call(Server.diets.save(Edit.of([], ["pork"]))),
     )
 
-    for outsider in [former_guest, friend_of_host] {
-      _ = outsider.post_call(Server.menu.preview(id, none, "", dishes.ingredients("pork")))
-    }
+    for outsider in [former_guest, friend_of_host, anonymous()] { probe(outsider, id, "") }
   })
+}
+
+// two_worlds can't find arguments for the preview by itself.
+fn probe(outsider: TestClient, potluck_id: Str, course_id: Str) {
+  _ = outsider.post_call(
+    Server.menu.preview(potluck_id, none, course_id, dishes.ingredients("pork"))
+  )
 }
 
 // The proofs list today's exports by hand. This test also finds one that's added later.
@@ -77,6 +82,8 @@ test "a former guest can't tell what has happened at the potluck since" {
         ann.post_call(Server.potlucks.update(id, moving))
       }
     })
+
+    for outsider in [former_guest, anonymous()] { probe(outsider, id, stew.course_id) }
   })
 }
 
