@@ -2,10 +2,15 @@
 
 ## Open questions
 
+The first five each allow a harm, so they should be settled before a release.
+
+- **Should a guest who avoids a product also avoid its source?** They only do if its name says so, as "peanut butter" does. So someone who enters tahini, tofu or chocolate is shown sesame, edamame or cocoa as checked. The alternative is to list a main ingredient for each, or to mark such dishes as to check.
+- **Where does plain end?** We count cheese, yogurt, tofu, coconut milk and wine as plain, and pasta, bacon and peanut butter as prepared. A bare "vinegar" is checked for gluten though it may be malt, and "vegetable oil" for peanuts. Products with plain-sounding names, such as canned chili, are listed by hand, so others will pass as checked. The alternative is to vouch only for a bare name and an amount, with many more warnings.
+- **Is what's left of a dish still a dish?** Any one ingredient will do. So a roast of chicken and salt gets "Leave chicken out", and is then a vegetarian's whole main course. The alternative is for cooks to mark what can't be left out, or not to count seasonings as something to eat.
+- **When should a link end?** Only replacing it or removing a guest ends it for good. So someone who left can join again, read what everyone avoids, and leave before the host can remove them. Moving a past potluck to a new date also revives its link, with the old guests still on the list. The alternative is a new link in both cases, which the host would have to send round again.
+- **Should one account's potlucks be limited?** Anyone can sign up and host any number, each of which can hold about 1 MB of dishes. So one account could fill the server's memory, and then nobody could add anything. The alternative is a limit on the potlucks that one person hosts.
 - **Should a suggestion warn that its dish would be to check?** It still says "Feeds Di", since what's to check changes no suggestion. Di has a gap until the change is made, and a warning from then on.
-- **Where does plain end?** We count cheese, yogurt, tofu, coconut milk and wine as plain, and pasta, bacon and peanut butter as prepared.
 - **Should "vegan" or "gluten-free" reach a second food in a name?** It doesn't, so "gluten-free chocolate cake" is refused for gluten. Otherwise "vegan pesto parmesan" would pass for dairy.
-- **Should leaving a potluck replace its link?** Only removing a guest does. So someone who left can still see the name, date and host by their old link, and can join again.
 
 ## Rules that always hold
 

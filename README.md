@@ -41,26 +41,27 @@ Who may see what (src/privacy.stet and src/refusals.stet):
 
 - **At the pantry.** They take its word for which names match, which foods are plain, and which restrictions are understood.
 - **At the server's reply.** They don't cover how the page draws it, or the totals that the page adds up. They trust sign-in to say who is calling, and the store to keep its rows.
-- **At today's exports,** for who may see what. Those proofs list the queries and mutations by hand. They say nothing of timing, or of ids, which begin with a counter.
+- **At today's exports,** for who may see what. Those proofs list the queries and mutations by hand. Nor does a proof stop a new mutation from seating its own caller without the link. They say nothing of timing, or of ids, which begin with a counter.
 - **At calls that return.** They don't rule out a panic, and they don't show that a valid change is accepted.
 
 ## What's only tested
 
-- Looking names up in the pantry, including the foods that a card warns of, and which spellings the menu takes for one food. The pantry and the recipes that it's tested against are written by hand, and no dietitian has checked them.
+- Looking names up in the pantry, including the foods that a card warns of, and which spellings the menu takes for one food. The pantry, and the recipes and plain foods that it's tested against, are written by hand, and no dietitian has checked them.
 - That each screen shows what's to check, against a model in src/doubts.tests.
 - That a suggestion's buttons are accepted, that none is sent twice, and the order of ties, against a model in src/gaps.tests.
+- That the page asks again whether a suggestion feeds the same guests, just before it makes the change, and that a cook's form follows other people's changes (src/meanwhile.tests). A change in the moment between that question and the save isn't noticed.
 - That an export which the proofs don't list keeps a potluck from outsiders, and that no screen is sent an email address. The compiler does check that only two functions can read a saved list of restrictions, and that only the host's query can read a link.
 - That replacing a link or removing a guest ends the old link, and the rules about dates.
 - Every screen and its figures, against a potluck that was worked out by hand in src/supper.tests.
-- Races, stale screens, lost replies, crashes, and a potluck at the limits in share/limits.stet.
+- Races, stale screens, reloaded forms, lost replies, crashes, and a potluck at the limits in share/limits.stet.
 
 ## What's checked as it runs
 
-That the host and every cook are guests, and that every dish has a course, is checked after every change.
+That the host and every cook are guests, and that every dish has a course, is checked after every change. src/runs.tests tries long runs of changes against that.
 
 ## Stet's parts
 
-The page uses the look, data_table, sortable, combobox, dialog, menus, tabs, toasts, avatar and icons. It leaves out tooltips, since a warning about food has to show on a phone, where nothing hovers. The plates are hand-written SVG, since no part draws one.
+The page uses the look, data_table, sortable, combobox, dialog, menus, tabs, toasts, drafts, avatar and icons. It leaves out tooltips, since a warning about food has to show on a phone, where nothing hovers. The plates are hand-written SVG, since no part draws one.
 
 ## Putting it online
 
