@@ -46,7 +46,7 @@ Matching names (share/pantry.stet has the foods):
 - A word that the pantry doesn't know matches the same word, and any food that it begins or ends with. The dish still counts, but its cook and its eaters are told what couldn't be checked. An emoji is such a word.
 - That goes for prepared foods too, beyond what they often have. Only a plain food is taken as checked. Prepared foods include bread, pasta, cured meat, nut butters, sauces, substitutes, anything fried, a few products such as canned chili and chicken powder, and two foods in one name, as in "butter chicken".
 - Avoiding fried chicken, peanut butter, soy sauce or the like rules out the food that it's named after.
-- A restriction that has several things with only spaces between them is also read a word at a time, so "eggs soy milk" rules out eggs, soy and milk.
+- A restriction that has several things with only spaces between them is also read a word at a time, so "eggs soy milk" rules out eggs, soy and milk. "Soy milk" by itself is the drink, and doesn't rule out milk.
 - "Gluten-free", "vegan" and the like are believed only of the first food in an ingredient's name, and only if every other word before that food is known just to describe or measure it. So they reach past "plain", but not past "or", a comma or an unknown word. "Free of" takes nothing away.
 - A food isn't what it only sounds like, so butter beans aren't dairy, and oyster mushrooms aren't shellfish.
 

@@ -94,9 +94,11 @@ fn make_change(potluck_id: Text, suggestion: Suggestion, adjustment: Adjustment)
 // server's other saves.
 fn check_still_holds(potluck_id: Text, shown: Suggestion) {
   latest = await Server.suggestions.ranked(potluck_id)
-  current =
-    latest.first_where(it => it.dish_id == shown.dish_id and it.ingredient == shown.ingredient)
-  if current?.fed != shown.fed {
+  still_holds = latest.any(it => {
+    it.dish_id == shown.dish_id and it.ingredient == shown.ingredient and it.fed == shown.fed
+  })
+
+  if not still_holds {
     fail calls.invalid("That suggestion has changed, so your dish is as it was. Have another look.")
   }
 }
