@@ -80,7 +80,8 @@ pub spec fn newly_fed(course: [Dish], position: Size, at: Size, guests: [Guest])
 pub spec fn is_worthwhile(course: [Dish], position: Size, at: Size, guests: [Guest]) -> Bool {
   require position < course.size and at < course[position].ingredients.size
 
-  not newly_fed(course, position, at, guests).is_empty()
+  not course[position].ingredients[at].is_essential
+    and not newly_fed(course, position, at, guests).is_empty()
     and loses_nobody(course[position], without(course[position], at), guests)
 }
 

@@ -128,7 +128,7 @@ pub spec fn has_adjusted(
     and before.dishes.row(key) is some(was)
     and after.dishes.row(key) is some(now)
     and any at, listed in was.recipe.ingredients {
-      listed.name == name and is_adjusted(now, was, at, adjustment)
+      listed.name == name and not listed.is_essential and is_adjusted(now, was, at, adjustment)
     }
 }
 
@@ -140,7 +140,7 @@ pub spec fn is_adjusted(now: Dish, was: Dish, at: Size, adjustment: Adjustment) 
   expected = match adjustment {
     :leave_out => listed[..at] + listed[at + 1..]
     :serve_on_side =>
-      listed[..at] + [Ingredient { name: listed[at].name, is_on_side: true }] + listed[at + 1..]
+      listed[..at] + [Ingredient { ..listed[at], is_on_side: true }] + listed[at + 1..]
   }
 
   now.recipe.ingredients == expected

@@ -7,11 +7,13 @@ import ./potlucks { planned_by }
 
 with scenarios
 
-// Reads a list such as "rice, *peanuts", in which a star means "on the side".
+// Reads a list such as "rice, *peanuts", in which a star means "on the side". A "!" at the end of a
+// name means "essential".
 pub fn ingredients(list: Str) -> List<Ingredient> {
   list.split_text(", ").list().map(entry => Ingredient {
-    name: FoodName.of(entry.strip_prefix("*") else entry) else panic("not a food's name"),
+    name: FoodName.of(entry.replace("*", "").replace("!", "")) else panic("not a food's name"),
     is_on_side: entry.starts_with("*"),
+    is_essential: entry.ends_with("!"),
   })
 }
 

@@ -30,7 +30,8 @@ pub type FoodName = Text
   where not unicode.trim(it).is_empty() and it.char_count() <= 60,
     "Enter an ingredient of up to 60 characters."
 
-pub data Ingredient { name: FoodName, is_on_side: Bool = false }
+// `is_essential` is the cook's word that the dish can't do without it.
+pub data Ingredient { name: FoodName, is_on_side: Bool = false, is_essential: Bool = false }
 
 pub type Ingredients = List<Ingredient>
   where it.size <= max_ingredients, "A dish can have up to 40 ingredients."

@@ -19,7 +19,7 @@ type Food = rice | eggs | peanuts | beef  // None of these is in another.
 type Course = main | side
 type Name = ann | bo | cy | di
 
-data Listed { food: Food, is_on_side: Bool }
+data Listed { food: Food, is_on_side: Bool, is_essential: Bool }
 data Dish { course: Course, list: List<Listed>, is_finished: Bool }
 data Model { avoided: List<(Name, Food)>, dishes: List<Dish> }
 
@@ -36,7 +36,8 @@ fn Model.drawn(seed: u32) -> Model {
     var foods = Food.all.map(food => food), list = List<Listed>()
     rng.shuffle(edit foods)
     for food in foods[..1 + rng.below(4)] {
-      list.push(Listed { food, is_on_side: rng.below(5) == 0 })
+      is_on_side = rng.below(5) == 0
+      list.push(Listed { food, is_on_side, is_essential: not is_on_side and rng.below(5) == 0 })
     }
 
     model.dishes.push(Dish {
@@ -60,12 +61,12 @@ fn Model.gaps(self, name: Name) -> List<Course> {
 
 data Effect { dish: Int, food: Food, fed: List<Text>, made_whole: List<Text> }
 
-// Leaves an ingredient out. That counts for nothing if someone loses the dish.
+// Leaves an ingredient out. That counts for nothing if it's essential, or someone loses the dish.
 fn Model.effect(self, dish: Int, at: Int) -> Effect {
   var after = copy self
-  food = after.dishes[dish].list.remove(at).food
+  Listed { food, is_essential, .. } = after.dishes[dish].list.remove(at)
   is_fair = Name.all.all(it => @can_eat(it, after.dishes[dish]) or not @can_eat(it, @dishes[dish]))
-  fed = Name.all.filter(it => is_fair and after.gaps(it).size < @gaps(it).size)
+  fed = Name.all.filter(it => is_fair and not is_essential and after.gaps(it).size < @gaps(it).size)
   made_whole = fed.filter(it => after.gaps(it).is_empty())
   Effect { dish, food, fed: fed.map(it => it.name), made_whole: made_whole.map(it => it.name) }
 }
@@ -84,9 +85,11 @@ fn Model.ranked(self) -> List<Effect> {
 
 // ## The server
 
-fn Dish.text(self) -> Text {
-  @list.map(it => "{if it.is_on_side { "*" } else { "" }}{it.food.name}").join(", ")
+fn Listed.text(self) -> Text {
+  "{if @is_on_side { "*" } else { "" }}{@food.name}{if @is_essential { "!" } else { "" }}"
 }
+
+fn Dish.text(self) -> Text { @list.map(it => it.text()).join(", ") }
 
 data Served { cook: TestClient, id: Text, dish_ids: List<Text> }
 

@@ -160,6 +160,11 @@ export query preview(
     )
   }
 
+  // The harm: no cook is advised to leave out what they've ticked as essential.
+  claim if succeeds {
+    every at, listed in ingredients { not listed.is_essential or result.advice[at].gaps_closed == 0 }
+  }
+
   potluck = Spread(db, access.viewer(db, user, potluck_id))
   dish = spread.read_dish("", user.id, Recipe {
     name: "Draft",
@@ -314,10 +319,12 @@ spec fn is_true_advice(advice: [Advice], potluck: Spread, draft: Dish, slot: Slo
   }
 }
 
-// A change that would take the dish from someone isn't advised, so it counts as 0.
+// A change isn't advised if the ingredient is essential, or if it would take the dish from someone,
+// so those count as 0.
 spec fn gaps_closed_by(potluck: Spread, draft: Dish, slot: Slot, at: Size) -> Int {
   require at < draft.ingredients.size
 
+  if draft.ingredients[at].is_essential { return 0 }
   changed = changes.without(draft, at)
   if any guest in potluck.guests { draft.counts_for(guest) and not changed.counts_for(guest) } {
     return 0

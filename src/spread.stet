@@ -78,6 +78,7 @@ pub fn read_dish(id: Str, cook_id: Str, recipe: Recipe) -> Dish {
     name: it.name,
     terms: reading.ingredient(it.name),
     is_on_side: it.is_on_side,
+    is_essential: it.is_essential,
     is_known: reading.knows_ingredient(it.name),
   })
 
@@ -165,6 +166,7 @@ pub spec fn follows_recipe(dish: Dish, recipe: Recipe) -> Bool {
     and every i, listed in recipe.ingredients {
       dish.ingredients[i].name == listed.name
         and dish.ingredients[i].is_on_side == listed.is_on_side
+        and dish.ingredients[i].is_essential == listed.is_essential
         and dish.ingredients[i].terms == reading.ingredient(listed.name)
         and dish.ingredients[i].is_known == reading.knows_ingredient(listed.name)
     }

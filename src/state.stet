@@ -137,6 +137,10 @@ pub State is saved_state.Stored {
     listed_once = dishes.all_new_values(before.dishes, dish => dish.recipe, lists_each_name_once)
     kept_listed_once = checks.keeps_rule("no list of ingredients has a name twice", listed_once)
     proved require kept_listed_once
+
+    mixed_in = dishes.all_new_values(before.dishes, dish => dish.recipe, mixes_in_essentials)
+    kept_mixed_in = checks.keeps_rule("nothing essential is on the side", mixed_in)
+    proved require kept_mixed_in
   }
 }
 
@@ -144,6 +148,10 @@ pub fn lists_each_name_once(recipe: Recipe) -> Bool {
   claim result == recipe.ingredients.all_distinct(it => it.name)
 
   Set.of(recipe.ingredients.map(it => it.name)).size == recipe.ingredients.size
+}
+
+fn mixes_in_essentials(recipe: Recipe) -> Bool {
+  not recipe.ingredients.any(it => it.is_essential and it.is_on_side)
 }
 
 // The host and every cook are guests, each dish is in one of the courses, and nothing is left of a

@@ -86,6 +86,16 @@ test "no list of ingredients has a name twice" {
   expect is_allowed("bo", db => db.dishes.put(("supper", "stew"), dish)) == (second == "rice")
 }
 
+test "nothing essential is on the side" (is_essential: Bool, is_on_side: Bool) {
+  var dish = cooked_by("bo")
+  dish.recipe.ingredients = [
+    Ingredient { name: "rice" },
+    Ingredient { name: "nuts", is_on_side, is_essential },
+  ]
+  expect is_allowed("bo", db => db.dishes.put(("supper", "stew"), dish))
+    != (is_essential and is_on_side)
+}
+
 const seat = Seat { joined: Moment.epoch() }
 
 fn plan_picnic(edit db: State, host_id: Str) {

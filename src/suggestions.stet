@@ -33,6 +33,11 @@ export query ranked(user: User, db: State, potluck_id: Text) -> List<Suggestion>
     }
   }
 
+  // The harm, in terms of the saved rows alone: nobody is advised to leave out what's essential.
+  claim if succeeds {
+    every it in result { it.names_optional_ingredient(db, potluck_id) }
+  }
+
   found = suggest(Spread(db, access.viewer(db, user, potluck_id)), user.id)
   found.sorted_by(it => (-it.fed.size, -it.made_whole.size))
 }
@@ -121,6 +126,12 @@ pub spec fn Suggestion.is_true_to(
     and dish.ingredients.get(change.ingredient)?.name == @ingredient
     and @fed == potluck.names(change.fed)
     and @made_whole == potluck.names(change.fed.filter(id => has_one_gap(potluck, id)))
+}
+
+// `State.invariants` says that no other ingredient of the dish has that name.
+spec fn Suggestion.names_optional_ingredient(self, db: State, potluck_id: Str) -> Bool {
+  dish = db.dishes.row((potluck_id, @dish_id)) else return false
+  any listed in dish.recipe.ingredients { listed.name == @ingredient and not listed.is_essential }
 }
 
 spec fn has_one_gap(potluck: Spread, id: Str) -> Bool {
