@@ -2,11 +2,10 @@
 
 ## Open questions
 
-The first five each allow a harm, so they should be settled before a release.
+The first four each allow a harm, so they should be settled before a release.
 
 - **Should a guest who avoids a product also avoid its source?** They only do if its name says so, as "peanut butter" does. So someone who enters tahini, tofu or chocolate is shown sesame, edamame or cocoa as checked. The alternative is to list a main ingredient for each, or to mark such dishes as to check.
 - **Where does plain end?** We count cheese, yogurt, tofu, coconut milk and wine as plain, and pasta, bacon and peanut butter as prepared. A bare "vinegar" is checked for gluten though it may be malt, and "vegetable oil" for peanuts. Products with plain-sounding names, such as canned chili, are listed by hand, so others will pass as checked. The alternative is to vouch only for a bare name and an amount, with many more warnings.
-- **Is what's left of a dish still a dish?** Any one ingredient will do. So a roast of chicken and salt gets "Leave chicken out", and is then a vegetarian's whole main course. The alternative is for cooks to mark what can't be left out, or not to count seasonings as something to eat.
 - **When should a link end?** Only replacing it or removing a guest ends it for good. So someone who left can join again, read what everyone avoids, and leave before the host can remove them. Moving a past potluck to a new date also revives its link, with the old guests still on the list. The alternative is a new link in both cases, which the host would have to send round again.
 - **Should one account's potlucks be limited?** Anyone can sign up and host any number, each of which can hold about 1 MB of dishes. So one account could fill the server's memory, and then nobody could add anything. The alternative is a limit on the potlucks that one person hosts.
 - **Should a suggestion warn that its dish would be to check?** It still says "Feeds Di", since what's to check changes no suggestion. Di has a gap until the change is made, and a warning from then on.
@@ -24,6 +23,7 @@ Plates:
 - No screen shows me as fed in a course without a warning, when all that I could eat there is to check.
 - A warning never puts a dish on my plate that has something I avoid mixed in.
 - If I'm told that leaving out an ingredient closes some gaps, it closes exactly those, and takes the dish away from nobody. Serving a suggested ingredient on the side does the same.
+- Nobody is advised to leave out an ingredient that its cook has marked essential.
 
 Who may do what:
 - Only I can change what I avoid.
@@ -72,6 +72,8 @@ Potlucks:
 
 Dishes:
 - A finished list has at least one ingredient, and no list has a name twice.
+- A cook can tick an ingredient as "Essential" in the dish's form, or by "It's essential" on its suggestion, and untick it in the form. The tick changes no plate, and no other suggestion.
+- A suggestion's button that would leave out an essential ingredient, or put it on the side, is refused. So is saving an ingredient as both essential and on the side. Its cook can still take it off the list in the form.
 - A course with gaps asks for a dish without anything that its hungry guests avoid. Spellings of one name, such as "Eggs" and "egg", are listed once.
 - Changes are ranked by the gaps that they close, and then by the plates that they complete. None is offered for an unfinished dish.
 - When a cook confirms a suggestion, it's only made if it would still feed the same guests. Otherwise they're told to look again.

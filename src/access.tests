@@ -130,6 +130,7 @@ fn set_up_potluck(name: Str) -> Customer {
 fn cook_for(name: Str, cook: TestClient, id: Str) {
   stew = bring(cook, id, "Main", "{name} stew", "{name} berries, rice, salt")
   cook.send(Server.dishes.adjust(id, stew, "salt", :serve_on_side))
+  cook.send(Server.dishes.mark_essential(id, stew, "rice"))
   saved = cook.send(Server.dishes.recipe(id, stew))
   _ = cook.send(Server.menu.preview(id, stew, saved.course_id, saved.ingredients))
   _ = cook.send(Server.dishes.update(id, stew, Edit.of(saved, Recipe { ..saved, name: "Hotpot" })))

@@ -4,7 +4,8 @@ import ./meal { Dish, Guest, Ingredient }
 // `dish` and `ingredient` are positions, and `fed` has the ids of the guests whose gap would close.
 pub data Change { dish: Size, ingredient: Size, fed: List<Text> }
 
-// Returns each change to this course that feeds someone, and takes a dish away from nobody.
+// Returns each change to this course that feeds someone, takes a dish away from nobody, and leaves
+// what's essential alone.
 pub fn for_course(course: [Dish], guests: [Guest]) -> List<Change> {
   claim every change in result {
     change.dish < course.size
@@ -25,6 +26,7 @@ pub fn for_course(course: [Dish], guests: [Guest]) -> List<Change> {
   var found = List<Change>()
   for position, dish in course {
     for at in 0..dish.ingredients.size {
+      if dish.ingredients[at].is_essential { continue }
       fed = won_over(dish, at, hungry)
       if not fed.is_empty() and loses_nobody(dish, without(dish, at), guests) {
         found.push(Change { dish: position, ingredient: at, fed })

@@ -73,14 +73,31 @@ export mutation adjust(
 
   viewer = access.viewer(db, user, potluck_id)
   var dish = viewer.own_dish(db, dish_id)
-  at = dish.recipe.ingredients.find_where(it => it.name == ingredient)
-    else fail calls.invalid("“{ingredient}” isn't in that dish any more.")
+  at = position(dish.recipe, ingredient)
+  if dish.recipe.ingredients[at].is_essential {
+    fail calls.invalid("“{ingredient}” is marked as essential, so your dish is as it was.")
+  }
 
   match adjustment {
     :leave_out => _ = dish.recipe.ingredients.remove(at)
     :serve_on_side => dish.recipe.ingredients[at].is_on_side = true
   }
 
+  check_recipe(viewer, dish.recipe)
+  db.dishes.put((potluck_id, dish_id), dish)
+}
+
+export mutation mark_essential(
+  user: User,
+  edit db: State,
+  potluck_id: Text,
+  dish_id: Text,
+  ingredient: Text,
+) {
+  viewer = access.viewer(db, user, potluck_id)
+  var dish = viewer.own_dish(db, dish_id)
+  at = position(dish.recipe, ingredient)
+  dish.recipe.ingredients[at].is_essential = true
   check_recipe(viewer, dish.recipe)
   db.dishes.put((potluck_id, dish_id), dish)
 }
@@ -96,6 +113,11 @@ export mutation remove(
   db.dishes.remove((potluck_id, dish_id))
 }
 
+fn position(listed: Recipe, ingredient: Str) -> Size {
+  listed.ingredients.find_where(it => it.name == ingredient)
+    else fail calls.invalid("“{ingredient}” isn't in that dish any more.")
+}
+
 fn check_recipe(viewer: Viewer, entered: Recipe) {
   claim if succeeds { entered.ingredients.all_distinct(it => it.name) }
 
@@ -105,6 +127,10 @@ fn check_recipe(viewer: Viewer, entered: Recipe) {
 
   if entered.is_finished and entered.ingredients.is_empty() {
     fail calls.invalid("List at least one ingredient before you say that the list is finished.")
+  }
+
+  if entered.ingredients.first_where(it => it.is_essential and it.is_on_side) is some(both) {
+    fail calls.invalid("“{both.name}” can't be both essential and on the side.")
   }
 
   var listed = Set<Text>()

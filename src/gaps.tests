@@ -8,6 +8,7 @@ import ./dishes { Adjustment, bring }
 import ./invitations { invited }
 import ./main { play }
 import ./menu
+import ./plates
 import ./potlucks { occasion }
 import ./suggestions
 
@@ -129,6 +130,19 @@ test "a cook can follow the suggestions until none is left" (seed: u32, first: A
       at = list.find_where(it => it.food == best.food) else panic("it's listed")
       if adjustment is :leave_out { _ = list.remove(at) } else { list[at].is_on_side = true }
       adjustment = if adjustment is :leave_out { :serve_on_side } else { :leave_out }
+    }
+  })
+}
+
+test "marking an ingredient essential ends its suggestion, and changes nothing else" (seed: u32) {
+  set_time_limit(2m)
+  play(() => {
+    Served { cook, id, .. } = Served(Model.drawn(seed))
+    (before, shown) = (cook.send(Server.plates.all(id)), cook.send(Server.suggestions.ranked(id)))
+    for rank, suggestion in shown {
+      cook.send(Server.dishes.mark_essential(id, suggestion.dish_id, suggestion.ingredient))
+      expect cook.send(Server.suggestions.ranked(id)) == shown[rank + 1..]
+      expect cook.send(Server.plates.all(id)) == before
     }
   })
 }

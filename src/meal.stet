@@ -4,7 +4,13 @@
 pub data Guest { id: Text, terms: Set<Text>, unclear: List<Text> }
 
 // `is_known` is false for a prepared food, as well as for one that isn't in the pantry.
-pub data Ingredient { name: Text, terms: List<Text>, is_on_side: Bool, is_essential: Bool, is_known: Bool }
+pub data Ingredient {
+  name: Text,
+  terms: List<Text>,
+  is_on_side: Bool,
+  is_essential: Bool,
+  is_known: Bool,
+}
 
 pub data Dish {
   id: Text,

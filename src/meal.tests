@@ -2,7 +2,13 @@
 pub fn dish(list: Str, is_finished: Bool = true) -> Dish {
   ingredients = list.words().list().map(word => {
     name = word.strip_prefix("*") else word
-    Ingredient { name, terms: [Text(name)], is_on_side: word.starts_with("*"), is_essential: false, is_known: true }
+    Ingredient {
+      name,
+      terms: [Text(name)],
+      is_on_side: word.starts_with("*"),
+      is_essential: false,
+      is_known: true,
+    }
   })
 
   Dish { id: list, name: list, cook_id: "cook", ingredients, is_finished }

@@ -162,7 +162,9 @@ export query preview(
 
   // The harm: no cook is advised to leave out what they've ticked as essential.
   claim if succeeds {
-    every at, listed in ingredients { not listed.is_essential or result.advice[at].gaps_closed == 0 }
+    every at, listed in ingredients {
+      not listed.is_essential or result.advice[at].gaps_closed == 0
+    }
   }
 
   potluck = Spread(db, access.viewer(db, user, potluck_id))

@@ -25,6 +25,7 @@ pub type Mutation =
   | add_dish(Recipe)
   | update_dish(dish_id: Text, change: Edit<Recipe>)
   | adjust_dish(dish_id: Text, ingredient: Text, adjustment: Adjustment)
+  | mark_essential(dish_id: Text, ingredient: Text)
   | remove_dish(dish_id: Text, seen: Seen<Recipe>)
 
 type Reply =
@@ -51,6 +52,7 @@ fn reply_to(edit db: State, edit tx: Tx, user: User, id: Text, mutation: Mutatio
     :update_dish(dish_id, change) =>
       return :recipe(dishes.update(user, edit db, id, dish_id, change))
     :adjust_dish(dish_id, name, how) => dishes.adjust(user, edit db, id, dish_id, name, how)
+    :mark_essential(dish_id, name) => dishes.mark_essential(user, edit db, id, dish_id, name)
     :remove_dish(dish_id, seen) => dishes.remove(user, edit db, id, dish_id, seen)
   }
 
@@ -122,5 +124,6 @@ pub fn code_stays_hidden(
   prove if mutation is :add_dish(_) { identical(before, after) } by { cases before is :text(_) }
 
   prove if mutation is :adjust_dish(_, _, _) { identical(before, after) }
+  prove if mutation is :mark_essential(_, _) { identical(before, after) }
   proof_only(identical(before, after))
 }

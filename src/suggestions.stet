@@ -38,7 +38,20 @@ export query ranked(user: User, db: State, potluck_id: Text) -> List<Suggestion>
     every it in result { it.names_optional_ingredient(db, potluck_id) }
   }
 
-  found = suggest(Spread(db, access.viewer(db, user, potluck_id)), user.id)
+  potluck = Spread(db, access.viewer(db, user, potluck_id))
+  found = suggest(potluck, user.id)
+  prove every it in found {
+    every course in potluck.courses {
+      every change in changes.for_course(course.dishes, potluck.guests) {
+        if it.is_true_to(potluck, course, change, user.id) {
+          it.names_optional_ingredient(db, potluck_id)
+        }
+      }
+    }
+  } by {
+    spares_essentials(it, potluck, course, change, user.id, db, potluck_id)
+  }
+
   found.sorted_by(it => (-it.fed.size, -it.made_whole.size))
 }
 
@@ -138,4 +151,19 @@ spec fn has_one_gap(potluck: Spread, id: Str) -> Bool {
   any guest in potluck.guests {
     guest.id == id and potluck.courses.count(course => meal.has_gap(course.dishes, guest)) == 1
   }
+}
+
+proof fn spares_essentials(
+  shown: Suggestion,
+  potluck: Spread,
+  course: CourseDishes,
+  change: Change,
+  user_id: Str,
+  db: State,
+  potluck_id: Str,
+) {
+  require shown.is_true_to(potluck, course, change, user_id)
+  require course.has_saved_dishes(db, potluck_id)
+  require changes.for_course(course.dishes, potluck.guests).has(change)
+  claim shown.names_optional_ingredient(db, potluck_id)
 }

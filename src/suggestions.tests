@@ -24,7 +24,7 @@ test "changes are ranked by the gaps they close, and a cook can make theirs" wit
     expect tab.texts(css(".suggestion .count b")) == ["2", "2", "1", "1", "1", "1"]
     expect tab.texts(css(".suggestion .effect"))[..2]
       == ["Feeds Cy and Ed. That makes a whole meal for Cy.", "Feeds Di and Ed."]
-    expect tab.count(css(".suggestion button")) == 2
+    expect tab.count(css(".suggestion button")) == 3
 
     (button, left) = each(
       ("Leave peanuts out of Curry", "chickpeas, coconut milk, rice"),

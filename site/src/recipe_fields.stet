@@ -29,7 +29,7 @@ pub view RecipeFields(potluck: Summary, dish_id: Text?, edit recipe: Draft<Recip
     @preview = await Server.menu.preview(potluck.id, dish_id, course_id, ingredients)
   }
 
-  // An ingredient that stays keeps its tick.
+  // An ingredient that stays keeps its ticks.
   fn set_names(chosen: List<Text>) {
     added = chosen.filter(name => not @names.has(name))
     @recipe.ingredients.retain(ingredient => chosen.has(ingredient.name.text()))
@@ -84,7 +84,10 @@ pub view RecipeFields(potluck: Summary, dish_id: Text?, edit recipe: Draft<Recip
               {name}
               if @preview is some(shown)
                   and shown.advice.first_where(it => it.ingredient.name == name) is some(advice) {
-                <AdviceLines advice={advice}/>
+                <AdviceLines
+                  advice={advice}
+                  is_essential={@recipe.ingredients[i].is_essential.value() == true}
+                />
               }
             </div>
             <label>
@@ -95,6 +98,14 @@ pub view RecipeFields(potluck: Summary, dish_id: Text?, edit recipe: Draft<Recip
               />
               "On the side"
             </label>
+            <label>
+              <input
+                type="checkbox"
+                aria-label="{name} is essential"
+                checked={edit @recipe.ingredients[i].is_essential}
+              />
+              "Essential"
+            </label>
           </li>
         }
       </ul>
@@ -102,11 +113,12 @@ pub view RecipeFields(potluck: Summary, dish_id: Text?, edit recipe: Draft<Recip
   </div>
 }
 
-view AdviceLines(advice: Advice) {
+// The advice may be from before the cook ticked "Essential".
+view AdviceLines(advice: Advice, is_essential: Bool) {
   if not advice.ingredient.avoided_by.is_empty() {
     <small>"Avoided by {locale.list(advice.ingredient.avoided_by)}"</small>
   }
-  if advice.gaps_closed > 0 {
+  if advice.gaps_closed > 0 and not is_essential {
     <small class="closes">
       "Leaving it out closes {advice.gaps_closed.with_noun("gap", "gaps")}"
     </small>

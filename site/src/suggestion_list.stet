@@ -20,6 +20,7 @@ pub view SuggestionList(potluck_id: Text, ranked: List<Suggestion>) {
         <SuggestionRow
           suggestion={suggestion}
           on.choose={await make_change(potluck_id, suggestion, value)}
+          on.keep={await mark_essential(potluck_id, suggestion)}
         />
       }
     </ol>
@@ -31,7 +32,7 @@ pub view SuggestionList(potluck_id: Text, ranked: List<Suggestion>) {
   </div>
 }
 
-view SuggestionRow(suggestion: Suggestion, on.choose: Adjustment) {
+view SuggestionRow(suggestion: Suggestion, on.choose: Adjustment, on.keep) {
   Suggestion { dish_name, ingredient, fed, made_whole, is_mine, .. } = suggestion
   whose: Text = if is_mine { "your" } else { "{suggestion.cook_name}'s" }
 
@@ -65,10 +66,23 @@ view SuggestionRow(suggestion: Suggestion, on.choose: Adjustment) {
           >
             "Serve on the side"
           </button>
+          <button
+            class="small"
+            aria-label="{ingredient} is essential to {dish_name}"
+            on.click={await on.keep()}
+          >
+            "It's essential"
+          </button>
         </div>
       }
     </div>
   </li>
+}
+
+fn mark_essential(potluck_id: Text, suggestion: Suggestion) {
+  Suggestion { dish_id, dish_name, ingredient, .. } = suggestion
+  await Server.dishes.mark_essential(potluck_id, dish_id, ingredient)
+  toasts.show("“{ingredient}” is marked as essential. To undo that, edit {dish_name}.")
 }
 
 // This asks first, since a stray press would tell someone that a dish is safe.
