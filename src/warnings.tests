@@ -3,6 +3,7 @@ import test_tabs { css }
 import server/scenarios { TestClient }
 import ./account { joined }
 import ./diets { avoid }
+import ./dinner { Dinner }
 import ./dishes { bring }
 import ./invitations { invited }
 import ./main { play }
@@ -214,5 +215,42 @@ test "a prepared food is to check even if its name sounds plain" with test_tabs 
     (bo, id) = one_dish("Bo", [avoided], "rice, {food}")
     expect bo.open_tab("/potlucks/{id}").texts(css(".setting small"))
       == ["A whole meal", "Check Main"]
+  })
+}
+
+test "a suggestion and both its questions say when the dish would be to check" with test_tabs {
+  play(() => {
+    dinner = Dinner([("Cy", "peanuts")])
+    _ = dinner.cook("Bowl", "rice, marinara, peanuts")
+    tab = dinner.bo.open_tab("/potlucks/{dinner.id}")
+    expect tab.texts(css(".suggestion p, .suggestion .stack small")) == [
+      "Leave peanuts out of your Bowl",
+      "Feeds Cy. That makes a whole meal for Cy.",
+      "The dish would be to check for Cy.",
+    ]
+    expect tab.texts(css(".suggestion .count b")) == ["1"]
+
+    tab.click(each("Leave peanuts out of Bowl", "Serve peanuts on the side of Bowl"))
+    expect tab.is_visible("Cy will be relying on it. The dish would be to check for Cy.")
+  })
+}
+
+test "a doubt goes with a food that's left out, but stays if it's on the side" with test_tabs {
+  play(() => {
+    dinner = Dinner([("Cy", "garlic")])
+    _ = dinner.cook("Bowl", "rice, marinara")
+    tab = dinner.bo.open_tab("/potlucks/{dinner.id}")
+    expect tab.texts(css(".suggestion .stack small"))
+      == ["Feeds Cy. That makes a whole meal for Cy."]
+
+    (button, detail) = each(
+      ("Leave marinara out of Bowl", "Cy will be relying on it."),
+      (
+        "Serve marinara on the side of Bowl",
+        "Cy will be relying on it. The dish would be to check for Cy.",
+      ),
+    )
+    tab.click(button)
+    expect tab.is_visible(detail)
   })
 }
