@@ -1,11 +1,12 @@
 // Draws menus, and compares what each screen shows with a plain model of the rules in NOTES.md.
 import test_tabs { css }
-import server/scenarios
+import server/scenarios { TestClient }
 import ./account { joined }
 import ./diets { avoid }
 import ./dishes { bring }
 import ./invitations { invited }
 import ./main { play }
+import ./plates
 import ./potlucks { occasion }
 
 with scenarios
@@ -62,11 +63,17 @@ fn Guest.bowl(self, dishes: [Dish], course: Course) -> Text {
   }
 }
 
-fn check_screens(dishes: [Dish]) {
+// Returns the host and the potluck's id.
+fn seat_guests() -> (TestClient, Text) {
   ann = joined("Ann")
   id = ann.send(Server.potlucks.create(occasion(), ["main", "side"]))
   avoid(ann, [])
   for guest in guests[1..] { avoid(invited(guest.name, ann, id), guest.avoids) }
+  (ann, id)
+}
+
+fn check_screens(dishes: [Dish]) {
+  (ann, id) = seat_guests()
   for dish in dishes {
     names =
       dish.foods().map(((food, is_on_side)) => "{if is_on_side { "*" } else { "" }}{food.name}")
@@ -130,4 +137,37 @@ test "a food on the side is to check, even for a guest who skips it" with test_t
     Dish { course: :main, base: :rice, extra: :on_side(:pesto) },
     Dish { course: :side, base: :udon, extra: :mixed_in(:butter) },
   ]))
+}
+
+// ## Suggestions
+
+// Returns the names in a text's warning.
+fn warned_in(text: Str) -> List<Text> {
+  (_, some(names)) = text.cut_text("would be to check for") else return []
+  guests.map(guest => guest.name).filter(name => names.contains(name))
+}
+
+// Bo and Di avoid the dairy in these dishes. Whatever is said before a press has to agree with the
+// plates that the guests have after it.
+test "a suggestion warns just those whom its button leaves with a course to check" with test_tabs {
+  set_time_limit(4m)
+  (dairy, rest) = (each("butter", "pesto"), each("rice", "udon", "rice, *udon"))
+  is_left_out = each(true, false)
+  play(() => {
+    (ann, id) = seat_guests()
+    _ = bring(ann, id, "main", "Bowl", "{rest}, {dairy}")
+    tab = ann.open_tab("/potlucks/{id}")
+    [suggestion] = tab.texts(css(".suggestion")) else panic("there's one change to make")
+    tab.click(
+      if is_left_out { "Leave {dairy} out of Bowl" } else { "Serve {dairy} on the side of Bowl" }
+    )
+    question = tab.texts(css("dialog[open]")).join(" ")
+    tab.click("I'll do that")
+
+    fed = ann.send(Server.plates.all(id)).filter(plate => plate.name is "Bo" | "Di")
+    expect fed.all(plate => plate.courses[0].standing is not :gap)
+    to_check = fed.filter(plate => plate.courses[0].standing is :to_check).map(plate => plate.name)
+    expect warned_in(question) == to_check
+    if is_left_out { expect warned_in(suggestion) == to_check }
+  })
 }

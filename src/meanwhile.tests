@@ -13,7 +13,8 @@ import ./guests
 
 with scenarios
 
-// The column says whether leaving the peanuts out of Bo's curry still feeds just Cy and Ed.
+// The column says whether leaving the peanuts out of Bo's curry still feeds just Cy and Ed, with
+// nothing for them to check.
 table Event       | keeps_promise: Bool {
   nothing         | true
   dessert_added   | true
@@ -22,6 +23,8 @@ table Event       | keeps_promise: Bool {
   guest_leaves    | false
   main_added      | false
   curry_changed   | false
+  unclear_added   | false
+  sauce_added     | false
 }
 
 fn Supper.happen(self, event: Event) {
@@ -32,14 +35,18 @@ fn Supper.happen(self, event: Event) {
     :guest_joins => avoid(invited("Gus", @ann, @id), ["peanuts", "beef"])
     :guest_leaves => @cy.send(Server.guests.leave(@id))
     :main_added => _ = bring(@ann, @id, "Main", "Pilaf", "rice, carrots")
-    :curry_changed => {
-      saved = @bo.send(Server.dishes.recipe(@id, @curry_id))
-      changed = Recipe { ..saved, ingredients: saved.ingredients + ingredients("lamb") }
-      _ = @bo.send(Server.dishes.update(@id, @curry_id, Edit.of(saved, changed)))
-    }
+    :curry_changed => @add_to_curry("lamb")
+    :unclear_added => avoid(@cy, ["peanuts", "meat", "halal"])
+    :sauce_added => @add_to_curry("marinara")
   }
 
   wait(2s)
+}
+
+fn Supper.add_to_curry(self, food: Str) {
+  saved = @bo.send(Server.dishes.recipe(@id, @curry_id))
+  changed = Recipe { ..saved, ingredients: saved.ingredients + ingredients(food) }
+  _ = @bo.send(Server.dishes.update(@id, @curry_id, Edit.of(saved, changed)))
 }
 
 test "a change is made just when it still closes the gaps that were promised" with test_tabs {
