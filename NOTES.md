@@ -8,7 +8,6 @@ The first four each allow a harm, so they should be settled before a release.
 - **Where does plain end?** We count cheese, yogurt, tofu, coconut milk and wine as plain, and pasta, bacon and peanut butter as prepared. A bare "vinegar" is checked for gluten though it may be malt, and "vegetable oil" for peanuts. Products with plain-sounding names, such as canned chili, are listed by hand, so others will pass as checked. The alternative is to vouch only for a bare name and an amount, with many more warnings.
 - **When should a link end?** Only replacing it or removing a guest ends it for good. So someone who left can join again, read what everyone avoids, and leave before the host can remove them. Moving a past potluck to a new date also revives its link, with the old guests still on the list. The alternative is a new link in both cases, which the host would have to send round again.
 - **Should one account's potlucks be limited?** Anyone can sign up and host any number, each of which can hold about 1 MB of dishes. So one account could fill the server's memory, and then nobody could add anything. The alternative is a limit on the potlucks that one person hosts.
-- **Should a suggestion warn that its dish would be to check?** It still says "Feeds Di", since what's to check changes no suggestion. Di has a gap until the change is made, and a warning from then on.
 - **Should "vegan" or "gluten-free" reach a second food in a name?** It doesn't, so "gluten-free chocolate cake" is refused for gluten. Otherwise "vegan pesto parmesan" would pass for dairy.
 
 ## Rules that always hold
@@ -21,6 +20,7 @@ Plates:
 - A dish whose ingredient list is unfinished counts for nobody.
 - I have a gap in a course exactly when none of its dishes counts for me.
 - No screen shows me as fed in a course without a warning, when all that I could eat there is to check.
+- A suggestion never says that it feeds me without a warning, when its dish would be to check for me.
 - A warning never puts a dish on my plate that has something I avoid mixed in.
 - If I'm told that leaving out an ingredient closes some gaps, it closes exactly those, and takes the dish away from nobody. Serving a suggested ingredient on the side does the same.
 - Nobody is advised to leave out an ingredient that its cook has marked essential.
@@ -52,7 +52,8 @@ Matching names (share/pantry.stet has the foods):
 
 What's to check:
 - A dish that counts for a guest who avoids anything is to check for them if it has a prepared or unknown ingredient, even one on the side that they'd skip, or if one of their restrictions isn't understood. Their full plate names that ingredient or restriction.
-- A course is to check for a guest when it has dishes that count for them, and all of those are to check. It isn't a gap, and changes no count of gaps, whole meals or eaters, and no suggestion.
+- A course is to check for a guest when it has dishes that count for them, and all of those are to check. It isn't a gap, and changes no count of gaps, whole meals or eaters, and no suggestion's figures or rank.
+- A suggestion names those whom it feeds for whom the dish, without its ingredient, would be to check. The question before "Leave it out" or "Serve on the side" names them for the dish that its own button would make.
 - A plate names its courses to check and draws them with a question mark, and the guest list marks them. The summary says how many guests have one, in all and in each course.
 - On the menu and in its cook's form, a dish names the ingredients that couldn't be checked, and those of its eaters who have a restriction that isn't understood.
 
@@ -76,4 +77,4 @@ Dishes:
 - A suggestion's button that would leave out an essential ingredient, or put it on the side, is refused. So is saving an ingredient as both essential and on the side. Its cook can still take it off the list in the form.
 - A course with gaps asks for a dish without anything that its hungry guests avoid. Spellings of one name, such as "Eggs" and "egg", are listed once.
 - Changes are ranked by the gaps that they close, and then by the plates that they complete. None is offered for an unfinished dish.
-- When a cook confirms a suggestion, it's only made if it would still feed the same guests. Otherwise they're told to look again.
+- When a cook confirms a suggestion, it's only made if it would still feed the same guests, and be to check for the same ones. Otherwise they're told to look again.

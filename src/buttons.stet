@@ -38,7 +38,7 @@ pub fn do_what_was_said(
   prove every i, course in before.courses {
     every change in changes.for_course(course.dishes, before.guests) {
       if suggestion.is_true_to(before, course, change, user.id) {
-        came_true(suggestion, before, course, after.courses[i])
+        came_true(suggestion, adjustment, before, course, after.courses[i])
       }
     }
   } by {
@@ -62,7 +62,9 @@ pub fn do_what_was_said(
 
   proof_only(
     any i,
-    course in before.courses { came_true(suggestion, before, course, after.courses[i]) }
+    course in before.courses {
+      came_true(suggestion, adjustment, before, course, after.courses[i])
+    }
       and every i,
     course in before.courses {
       has_dish(course, dish_id) or has_same_gaps(before, course, after.courses[i])
@@ -70,15 +72,23 @@ pub fn do_what_was_said(
   )
 }
 
-// The gaps that have closed are just those of the guests who were named, and none has opened.
+// The gaps that have closed are just those of the guests who were named, and none has opened. Those
+// of them who now have the course to check are just those whom that button warned of.
 spec fn came_true(
   suggestion: Suggestion,
+  adjustment: Adjustment,
   potluck: Spread,
   before: CourseDishes,
   after: CourseDishes,
 ) -> Bool {
+  warned = match adjustment {
+    :leave_out => suggestion.to_check_if_left_out
+    :serve_on_side => suggestion.to_check_if_on_side
+  }
+
   has_dish(before, suggestion.dish_id)
     and potluck.are_names_of(suggestion.fed, newly_fed(potluck, before, after))
+    and potluck.are_names_of(warned, newly_to_check(potluck, before, after))
     and opens_no_gap(potluck, before, after)
 }
 
@@ -90,6 +100,12 @@ spec fn newly_fed(potluck: Spread, before: CourseDishes, after: CourseDishes) ->
   potluck.guests
     .filter(it => meal.has_gap(before.dishes, it))
     .filter(it => not meal.has_gap(after.dishes, it))
+}
+
+spec fn newly_to_check(potluck: Spread, before: CourseDishes, after: CourseDishes) -> [Guest] {
+  potluck.guests.filter(it => {
+    meal.has_gap(before.dishes, it) and meal.standing(after.dishes, it) is :to_check
+  })
 }
 
 spec fn opens_no_gap(potluck: Spread, before: CourseDishes, after: CourseDishes) -> Bool {
@@ -105,6 +121,15 @@ spec fn has_same_gaps(potluck: Spread, before: CourseDishes, after: CourseDishes
 }
 
 // ## Lemmas
+
+spec fn adjusted(dish: Dish, at: Size, adjustment: Adjustment) -> Dish {
+  require at < dish.ingredients.size
+
+  match adjustment {
+    :leave_out => changes.without(dish, at)
+    :serve_on_side => changes.with_on_side(dish, at)
+  }
+}
 
 proof fn saving_makes_the_change(
   was: State,
@@ -126,13 +151,67 @@ proof fn saving_makes_the_change(
     and saved.recipe.ingredients.all_distinct(it => it.name)
   claim potluck.are_names_of(potluck.names(change.fed), newly_fed(potluck, before, after))
   claim opens_no_gap(potluck, before, after)
+  claim suggestions.doubters(
+    potluck,
+    adjusted(before.dishes[change.dish], change.ingredient, adjustment),
+    change.fed,
+  ) == newly_to_check(potluck, before, after)
 
   dish = before.dishes[change.dish]
   other_dishes_stay(was, now, potluck_id, before, after, dish.id)
   prove has_dish(after, dish.id)
   if after.dishes.first_where(it => it.id == dish.id) is some(changed) {
     changes.change_keeps_its_word(before.dishes, potluck.guests, change, changed, after.dishes)
+    expected = adjusted(dish, change.ingredient, adjustment)
+    prove changed.ingredients == expected.ingredients
+      and changed.is_finished == expected.is_finished
+    doubts_are_foretold(potluck, before, after, change, changed, expected)
   }
+}
+
+// A guest who had a gap has only the changed dish to eat, so its doubts are the course's.
+proof fn doubts_are_foretold(
+  potluck: Spread,
+  before: CourseDishes,
+  after: CourseDishes,
+  change: Change,
+  changed: Dish,
+  expected: Dish,
+) {
+  require changes.is_swapped(after.dishes, before.dishes, change.dish, changed)
+  require changed.ingredients == expected.ingredients
+    and changed.is_finished == expected.is_finished
+  require change.fed == newly_fed(potluck, before, after).map(it => it.id)
+  claim suggestions.doubters(potluck, expected, change.fed)
+    == newly_to_check(potluck, before, after)
+
+  fed = newly_fed(potluck, before, after)
+  prove every guest in potluck.guests { change.fed.has(guest.id) == fed.has(guest) } by {
+    is_known_by_id(guest, fed, potluck.guests)
+  }
+
+  prove every guest in potluck.guests {
+    change.fed.has(guest.id)
+      == (meal.has_gap(before.dishes, guest) and not meal.has_gap(after.dishes, guest))
+  }
+
+  prove every guest in potluck.guests {
+    if meal.has_gap(before.dishes, guest) {
+      (meal.standing(after.dishes, guest) is :to_check) == expected.is_to_check_for(guest)
+    }
+  }
+
+  filter_same(
+    potluck.guests,
+    it => change.fed.has(it.id) and expected.is_to_check_for(it),
+    it => meal.has_gap(before.dishes, it) and meal.standing(after.dishes, it) is :to_check,
+  )
+}
+
+proof fn is_known_by_id(guest: Guest, some_guests: [Guest], guests: [Guest]) {
+  require guests.all_distinct(it => it.id) and guests.has(guest)
+  require every it in some_guests { guests.has(it) }
+  claim some_guests.map(it => it.id).has(guest.id) == some_guests.has(guest)
 }
 
 proof fn other_dishes_stay(

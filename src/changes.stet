@@ -59,6 +59,14 @@ pub fn without(dish: Dish, at: Size) -> Dish {
   changed
 }
 
+pub fn with_on_side(dish: Dish, at: Size) -> Dish {
+  require at < dish.ingredients.size
+
+  var changed = copy dish
+  changed.ingredients[at].is_on_side = true
+  changed
+}
+
 // Leaving the bread out of bread and cheese leaves nothing for a guest who was skipping the cheese.
 fn loses_nobody(dish: Dish, changed: Dish, guests: [Guest]) -> Bool {
   claim result == every guest in guests {

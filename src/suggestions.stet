@@ -2,7 +2,7 @@
 import server/backend { User }
 import ./access
 import ./changes { Change }
-import ./meal
+import ./meal { Dish, Guest }
 import ./spread { CourseDishes, Spread }
 import ./state { State }
 
@@ -14,6 +14,11 @@ pub data Suggestion {
   ingredient: Text,
   fed: List<Text>,         // The guests whose gap in this course would close.
   made_whole: List<Text>,  // Those of them who have no other gap.
+
+  // Those of them for whom the dish would be to check. An ingredient that's on the side still
+  // brings its doubts, so the two changes can differ.
+  to_check_if_left_out: List<Text>,
+  to_check_if_on_side: List<Text>,
 }
 
 // Those that close the most gaps come first, and then those that complete the most plates.
@@ -87,7 +92,19 @@ fn Suggestion.new(
     ingredient: dish.ingredients[change.ingredient].name,
     fed: change.fed.map(id => potluck.name_of(id)),
     made_whole: change.fed.filter(id => one_short.has(id)).map(id => potluck.name_of(id)),
+    to_check_if_left_out: to_check(potluck, changes.without(dish, change.ingredient), change.fed),
+    to_check_if_on_side: to_check(
+      potluck,
+      changes.with_on_side(dish, change.ingredient),
+      change.fed,
+    ),
   }
+}
+
+fn to_check(potluck: Spread, changed: Dish, fed: [Text]) -> List<Text> {
+  claim potluck.are_names_of(result, doubters(potluck, changed, fed))
+
+  potluck.names_where(guest => fed.has(guest.id) and changed.is_to_check_for(guest))
 }
 
 fn guests_with_one_gap(potluck: Spread) -> Set<Text> {
@@ -139,6 +156,18 @@ pub spec fn Suggestion.is_true_to(
     and dish.ingredients.get(change.ingredient)?.name == @ingredient
     and @fed == potluck.names(change.fed)
     and @made_whole == potluck.names(change.fed.filter(id => has_one_gap(potluck, id)))
+    and potluck.are_names_of(
+      @to_check_if_left_out,
+      doubters(potluck, changes.without(dish, change.ingredient), change.fed),
+    )
+    and potluck.are_names_of(
+      @to_check_if_on_side,
+      doubters(potluck, changes.with_on_side(dish, change.ingredient), change.fed),
+    )
+}
+
+pub spec fn doubters(potluck: Spread, changed: Dish, fed: [Text]) -> [Guest] {
+  potluck.guests.filter(guest => fed.has(guest.id) and changed.is_to_check_for(guest))
 }
 
 // `State.invariants` says that no other ingredient of the dish has that name.

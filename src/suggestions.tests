@@ -24,6 +24,10 @@ test "changes are ranked by the gaps they close, and a cook can make theirs" wit
     expect tab.texts(css(".suggestion .count b")) == ["2", "2", "1", "1", "1", "1"]
     expect tab.texts(css(".suggestion .effect"))[..2]
       == ["Feeds Cy and Ed. That makes a whole meal for Cy.", "Feeds Di and Ed."]
+    expect tab.texts(css(".suggestion .doubt")) == [
+      "The dish would be to check for Di and Ed.",  // The salad has sumac.
+      "The dish would be to check for Cy.",         // The lasagna has pasta.
+    ]
     expect tab.count(css(".suggestion button")) == 3
 
     (button, left) = each(

@@ -50,6 +50,7 @@ view SuggestionRow(suggestion: Suggestion, on.choose: Adjustment, on.keep) {
         "Feeds {locale.list(fed)}."
         if not made_whole.is_empty() { " That makes a whole meal for {locale.list(made_whole)}." }
       </small>
+      if warning(suggestion, :leave_out) is some(text) { <small class="doubt">{text}</small> }
       if is_mine {
         <div class="row tight">
           <button
@@ -79,6 +80,15 @@ view SuggestionRow(suggestion: Suggestion, on.choose: Adjustment, on.keep) {
   </li>
 }
 
+fn warning(suggestion: Suggestion, adjustment: Adjustment) -> Text? {
+  guests = match adjustment {
+    :leave_out => suggestion.to_check_if_left_out
+    :serve_on_side => suggestion.to_check_if_on_side
+  }
+
+  if guests.is_empty() { none } else { "The dish would be to check for {locale.list(guests)}." }
+}
+
 fn mark_essential(potluck_id: Text, suggestion: Suggestion) {
   Suggestion { dish_id, dish_name, ingredient, .. } = suggestion
   await Server.dishes.mark_essential(potluck_id, dish_id, ingredient)
@@ -93,12 +103,10 @@ fn make_change(potluck_id: Text, suggestion: Suggestion, adjustment: Adjustment)
     :serve_on_side => "Serve {dish_name} with {ingredient} on the side?"
   }
 
-  if await dialog.confirm(
-    question,
-    detail: "{locale.list(fed)} will be relying on it.",
-    accept: "I'll do that",
-  ) {
-    await check_still_holds(potluck_id, suggestion)
+  var detail: Text = "{locale.list(fed)} will be relying on it."
+  if warning(suggestion, adjustment) is some(text) { detail.add(" {text}") }
+  if await dialog.confirm(question, detail: detail, accept: "I'll do that") {
+    await check_still_holds(potluck_id, suggestion, adjustment)
     await Server.dishes.adjust(potluck_id, dish_id, ingredient, adjustment)
     toasts.show("{dish_name} is changed. Thank you!", kind: :success)
   }
@@ -106,10 +114,13 @@ fn make_change(potluck_id: Text, suggestion: Suggestion, adjustment: Adjustment)
 
 // `dishes.adjust` doesn't check this itself, since working out every plate would hold up all the
 // server's other saves.
-fn check_still_holds(potluck_id: Text, shown: Suggestion) {
+fn check_still_holds(potluck_id: Text, shown: Suggestion, adjustment: Adjustment) {
   latest = await Server.suggestions.ranked(potluck_id)
   still_holds = latest.any(it => {
-    it.dish_id == shown.dish_id and it.ingredient == shown.ingredient and it.fed == shown.fed
+    it.dish_id == shown.dish_id
+      and it.ingredient == shown.ingredient
+      and it.fed == shown.fed
+      and warning(it, adjustment) == warning(shown, adjustment)
   })
 
   if not still_holds {
