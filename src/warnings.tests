@@ -254,3 +254,15 @@ test "a doubt goes with a food that's left out, but stays if it's on the side" w
     expect tab.is_visible(detail)
   })
 }
+
+test "the guest list marks a dish to check, even when another fills the course" with test_tabs {
+  play(() => {
+    dinner = Dinner([("Di", "gluten")])
+    _ = dinner.cook("Pilaf", "rice, carrots")
+    _ = dinner.cook("Noodle bowl", "udon, carrots")
+    tab = dinner.ann.open_tab("/potlucks/{dinner.id}/guests")
+    expect tab.texts(css("tbody tr > :nth-child(1)")) == ["Ann", "Bo", "Di"]
+    expect tab.texts(css("tbody tr > :nth-child(3)"))
+      == ["Pilaf, Noodle bowl", "–", "Pilaf, Noodle bowl (to check)"]
+  })
+}
