@@ -4,6 +4,7 @@ import server/scenarios { TestClient }
 import ./account { joined }
 import ./diets { avoid }
 import ./dishes { bring }
+import ./entries { Title }
 import ./invitations { invited }
 import ./main { play }
 import ./plates
@@ -74,14 +75,14 @@ fn seat_guests() -> (TestClient, Text) {
 
 fn check_screens(dishes: [Dish]) {
   (ann, id) = seat_guests()
-  for dish in dishes {
+  for number, dish in dishes {
     names =
       dish.foods().map(((food, is_on_side)) => "{if is_on_side { "*" } else { "" }}{food.name}")
     _ = bring(
       ann,
       id,
       dish.course.name,
-      "Bowl",
+      Title.of("Bowl {number}") else panic("it's short"),
       names.join(", "),
       is_finished: dish.extra is not :unfinished,
     )
@@ -101,6 +102,11 @@ fn check_screens(dishes: [Dish]) {
       expect first.count(css("{setting} .course-{position}.{bowl}")) == 1
       cell = css("tbody tr:nth-child({row + 1}) > :nth-child({position + 3})")
       expect list.has_text(cell, "To check") == (bowl == "to-check")
+      marked = list.texts(cell)[0].split_text(", ").list().filter(it => it.ends_with("(to check)"))
+      for number, dish in dishes {
+        expect marked.any(it => it.contains("Bowl {number}"))
+          == (dish.course == course and guest.doubts(dish))
+      }
     }
 
     first.click(css(setting))
