@@ -54,7 +54,7 @@ What's to check:
 - A dish that counts for a guest who avoids anything is to check for them if it has a prepared or unknown ingredient, even one on the side that they'd skip, or if one of their restrictions isn't understood. Their full plate names that ingredient or restriction.
 - A course is to check for a guest when it has dishes that count for them, and all of those are to check. It isn't a gap, and changes no count of gaps, whole meals or eaters, and no suggestion's figures or rank.
 - A suggestion names those whom it feeds for whom the dish, without its ingredient, would be to check. The question before "Leave it out" or "Serve on the side" names them for the dish that its own button would make.
-- A plate names its courses to check and draws them with a question mark, and the guest list marks them. The summary says how many guests have one, in all and in each course.
+- A plate names its courses to check and draws them with a question mark, and the guest list marks them. The guest list also marks each dish that's to check for a guest, even when another fills the course. The summary says how many guests have one, in all and in each course.
 - On the menu and in its cook's form, a dish names the ingredients that couldn't be checked, and those of its eaters who have a restriction that isn't understood.
 
 Forms:

@@ -27,7 +27,7 @@ test "the guest list says what each person avoids, and has in each course" with 
     expect tab.texts(css("tbody tr > :nth-child(4)"))
       == ["Lasagna, Curry", "Curry", "Nothing", "Curry", "Nothing", "–"]
     expect tab.texts(css("tbody tr > :nth-child(3)"))[..2]
-      == ["Salad", "To check Salad (skip feta)"]
+      == ["Salad", "To check Salad (skip feta) (to check)"]
 
     tab.type("Search by name or food", "dairy")
     expect becomes_true(2s, () => tab.texts(css("tbody tr > :nth-child(1)")) == ["Bo", "Di"])

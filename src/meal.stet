@@ -76,7 +76,7 @@ pub fn Dish.is_to_check_for(self, guest: Guest) -> Bool {
   @has_doubt_for(guest) and @counts_for(guest)
 }
 
-fn Dish.has_doubt_for(self, guest: Guest) -> Bool {
+pub fn Dish.has_doubt_for(self, guest: Guest) -> Bool {
   not guest.unclear.is_empty() or @ingredients.any(it => guest.should_ask_about(it))
 }
 

@@ -5,7 +5,8 @@ import ./meal { Dish, Guest, Standing }
 import ./spread { CourseDishes, Person, Spread }
 import ./state { State }
 
-pub data PlateCourse { key id: Text, name: Text, dishes: List<Text>, standing: Standing }
+pub data PlateDish { label: Text, is_to_check: Bool }
+pub data PlateCourse { key id: Text, name: Text, dishes: List<PlateDish>, standing: Standing }
 
 // Until a guest has answered, `avoids` is none and there are no courses.
 pub data Plate {
@@ -52,7 +53,11 @@ fn PlateCourse.new(course: CourseDishes, guest: Guest) -> PlateCourse {
   claim result.is_true_to(course, guest)
 
   on_plate = meal.on_plate(course.dishes, guest)
-  dishes = on_plate.map(dish => label(dish, guest))
+  dishes = on_plate.map(dish => PlateDish {
+    label: label(dish, guest),
+    is_to_check: dish.has_doubt_for(guest),
+  })
+
   PlateCourse { id: course.id, name: course.name, dishes, standing: meal.standing(on_plate, guest) }
 }
 
@@ -90,7 +95,10 @@ spec fn PlateCourse.is_true_to(self, course: CourseDishes, guest: Guest) -> Bool
     and @name == course.name
     and @standing == meal.standing(course.dishes, guest)
     and @dishes.size == counting.size
-    and every i, dish in counting { says_what_to_skip(@dishes[i], dish, guest) }
+    and every i, dish in counting {
+      says_what_to_skip(@dishes[i].label, dish, guest)
+        and @dishes[i].is_to_check == dish.is_to_check_for(guest)
+    }
 }
 
 spec fn says_what_to_skip(text: Str, dish: Dish, guest: Guest) -> Bool {

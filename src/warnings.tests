@@ -69,7 +69,7 @@ test "a course is to check if its only dish has a prepared or unknown food" with
     expect tab.texts(css(".on-plate small")) == ["Ask Cy about {food}, which we couldn't check."]
 
     tab.visit("/potlucks/{id}/guests")
-    expect tab.texts(css("tbody tr > :nth-child(3)")) == ["Bowl", "To check Bowl"]
+    expect tab.texts(css("tbody tr > :nth-child(3)")) == ["Bowl", "To check Bowl (to check)"]
   })
 }
 

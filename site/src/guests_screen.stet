@@ -78,7 +78,11 @@ view CourseCell(plate: Plate, course_id: Str) {
     some(course) if course.standing is :gap => <span class="badge warning">"Nothing"</span>
     some(course) => {
       if course.standing is :to_check { <div class="doubt">"To check "</div> }
-      "{course.dishes.join(", ")}"
+      for i, dish in course.dishes key i {
+        if i > 0 { ", " }
+        {dish.label}
+        if dish.is_to_check { <span class="doubt">" (to check)"</span> }
+      }
     }
   }
 }
