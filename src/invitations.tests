@@ -1,6 +1,7 @@
 import test_tabs { css, open_tab }
 import server/scenarios { TestClient, anonymous, wait }
 import ./account { join_by_form, joined }
+import ./dishes { bring }
 import ./main { play }
 import ./potlucks { planned_by }
 
@@ -69,5 +70,41 @@ test "nobody joins a potluck that's over" with test_tabs {
     expect not tab.is_visible("Join the potluck")
     expect bo.send(Server.invitations.accept(old_code)) fails e
       and e.message == "This potluck has already happened."
+  })
+}
+
+test "moving a potluck replaces its link only if it's over, and the host is told" with test_tabs {
+  play(() => {
+    ann = joined("Ann")
+    id = planned_by(ann)
+    first_code = ann.send(Server.invitations.code(id))
+    tab = ann.open_tab("/potlucks/{id}/hosting")
+    tab.type("Date", "2027-03-20")
+    tab.click("Save details")
+    expect tab.is_visible("The details are saved.") and not tab.screen().contains("replaced")
+    bo = joined("Bo")
+    expect bo.send(Server.invitations.accept(first_code)) == id
+    _ = bring(bo, id, "Main", "Stew", "beef")
+
+    tab.close()
+    wait(24h * 21)
+    later_tab = ann.open_tab("/potlucks/{id}/hosting")
+    later_tab.type("Place", "The park")
+    later_tab.click("Save details")
+    expect later_tab.is_visible("The details are saved.")
+    expect ann.send(Server.invitations.code(id)) == first_code
+
+    later_tab.type("Date", "2027-04-17")
+    later_tab.set_network(each(:ok, :lost_reply(1)))
+    later_tab.click("Save details")
+    wait(45s)
+    cy = joined("Cy")
+    expect cy.send(Server.invitations.accept(first_code)) fails e and e.kind is :not_found
+    expect later_tab.screen().contains("The old link had ended, so it has been replaced.")
+
+    new_code = ann.send(Server.invitations.code(id))
+    expect later_tab.value("Invitation link").ends_with("/join/{new_code}")
+    expect cy.send(Server.invitations.accept(new_code)) == id
+    expect bo.send(Server.potlucks.one(id)).bringing == ["Stew"]
   })
 }
