@@ -6,6 +6,7 @@ import server/saved_state
 import server/store
 import ../share/limits { max_courses, max_restrictions }
 import ./entries { Course, FoodName, Occasion, Recipe, UserName }
+import ./potlucks { is_over }
 
 pub data Diet { avoids: List<FoodName> } where avoids.size <= max_restrictions
 
@@ -97,6 +98,17 @@ pub State is saved_state.Stored {
       and potlucks.all_new_values(before.potlucks, it => it.host_id, id => id == tx.user_id)
     kept_only_hosts = tx.keeps_rule("only its host can change a potluck", only_hosts)
     proved require kept_only_hosts
+
+    // This one isn't proved, since a proof doesn't know that a new id differs from the earlier
+    // ones.
+    stays_ended = potlucks.all_changes(before.potlucks, (_, old_potluck, new_potluck) => {
+      (some(was), some(now)) = (old_potluck, new_potluck) else return true
+      now.invitation_code != was.invitation_code
+        or is_over(now.occasion.date, tx.now)
+        or not is_over(was.occasion.date, tx.now)
+    })
+
+    tx.guard_rule("a link that has ended with its date stays ended", stays_ended)
 
     only_own_seat = seats.all_changes(before.seats, (key, _, new_seat) => {
       key.1 == tx.user_id

@@ -5,13 +5,13 @@ import ./entries { Ingredient }
 
 // Returns whether the rules let `user_id` make this edit, starting from a State in which Ann is
 // hosting Bo and Cy, and Bo is bringing a stew.
-fn is_allowed(user_id: Str, make_edit: fn(edit State)) -> Bool {
+fn is_allowed(user_id: Str, make_edit: fn(edit State), now: Moment = Moment.epoch()) -> Bool {
   var before = State {}
   before.potlucks.insert("supper", hosted_by("ann"))
   for id in ["ann", "bo", "cy"] { before.seats.insert(("supper", id), seat) }
   before.diets.insert("bo", diet_of("bo", "eggs"))
   before.dishes.insert(("supper", "stew"), cooked_by("bo"))
-  var after = copy before, tx = saved_state.fake_tx(user_id, Moment.epoch())
+  var after = copy before, tx = saved_state.fake_tx(user_id, now)
   make_edit(edit after)
   saved_state.run_rules(before, after, edit tx)
   tx.broken_rule is none  // It's an Error, whose text() is the rule's message, or else its name.
@@ -36,6 +36,18 @@ test "only its host can change a potluck" {
   expect not is_allowed("bo", db => plan_picnic(edit db, "ann"))
   expect is_allowed("bo", db => plan_picnic(edit db, "bo"))
   expect not is_allowed("bo", db => db.potlucks.remove("supper"))
+}
+
+test "a link that has ended with its date stays ended" {
+  later = Moment.epoch() + 48h
+  var moved = hosted_by("ann"), renamed = hosted_by("ann")
+  moved.occasion.date = time.date(later)
+  renamed.occasion.title = "Feast"
+  expect is_allowed("ann", db => db.potlucks.put("supper", moved))
+  expect not is_allowed("ann", db => db.potlucks.put("supper", moved), now: later)
+  expect is_allowed("ann", db => db.potlucks.put("supper", renamed), now: later)
+  moved.set_code("another")
+  expect is_allowed("ann", db => db.potlucks.put("supper", moved), now: later)
 }
 
 test "guests join by themselves, and only they or the host can undo that" {
