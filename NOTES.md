@@ -2,11 +2,10 @@
 
 ## Open questions
 
-The first four each allow a harm, so they should be settled before a release.
+The first three each allow a harm, so they should be settled before a release.
 
 - **Should a guest who avoids a product also avoid its source?** They only do if its name says so, as "peanut butter" does. So someone who enters tahini, tofu or chocolate is shown sesame, edamame or cocoa as checked. The alternative is to list a main ingredient for each, or to mark such dishes as to check.
 - **Where does plain end?** We count cheese, yogurt, tofu, coconut milk and wine as plain, and pasta, bacon and peanut butter as prepared. A bare "vinegar" is checked for gluten though it may be malt, and "vegetable oil" for peanuts. Products with plain-sounding names, such as canned chili, are listed by hand, so others will pass as checked. The alternative is to vouch only for a bare name and an amount, with many more warnings.
-- **When should a link end?** Only replacing it or removing a guest ends it for good. So someone who left can join again, read what everyone avoids, and leave before the host can remove them. Moving a past potluck to a new date also revives its link, with the old guests still on the list. The alternative is a new link in both cases, which the host would have to send round again.
 - **Should one account's potlucks be limited?** Anyone can sign up and host any number, each of which can hold about 1 MB of dishes. So one account could fill the server's memory, and then nobody could add anything. The alternative is a limit on the potlucks that one person hosts.
 - **Should "vegan" or "gluten-free" reach a second food in a name?** It doesn't, so "gluten-free chocolate cake" is refused for gluten. Otherwise "vegan pesto parmesan" would pass for dairy.
 
@@ -29,6 +28,7 @@ Who may do what:
 - Only I can change what I avoid.
 - Only its cook can add or change a dish. Nobody else, not even the host, can remove it while its cook is a guest, short of deleting the potluck.
 - Only the host can change a potluck, its courses or its invitation link.
+- A link that has ended never admits anyone again.
 - Nobody can put me on a guest list, and only I or the host can take me off one.
 - The host is always a guest, every cook is a guest, and every dish is in one of its potluck's courses.
 
@@ -63,7 +63,8 @@ Forms:
 Guests:
 - Each person keeps one list of what they avoid, which applies at all their potlucks, including past ones that they haven't left.
 - An invitation's link stops admitting people when the host replaces it, or when the date is over in every time zone.
-- A guest who leaves or is removed takes their dishes with them. Removing one also replaces the link.
+- Moving a potluck whose date is over replaces its link, and the host is told. Its guests and dishes stay. Moving one that isn't over keeps its link.
+- A guest who leaves or is removed takes their dishes with them. Removing one also replaces the link, but leaving doesn't.
 - Someone who hasn't said what they avoid has no plate, and is counted neither as fed nor as a gap.
 
 Potlucks:

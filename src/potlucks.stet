@@ -79,7 +79,13 @@ export mutation update(
 ) -> Occasion {
   var potluck = access.hosted(db, user, potluck_id)
   changed = change.over(potluck.occasion)
-  if changed.date != potluck.occasion.date { check_date(changed.date, tx.now) }
+  if changed.date != potluck.occasion.date {
+    check_date(changed.date, tx.now)
+
+    // Its link ended with the old date, and would work again with the new one.
+    if is_over(potluck.occasion.date, tx.now) { potluck.set_code(tx.new_id()) }
+  }
+
   potluck.occasion = changed
   db.potlucks.put(potluck_id, potluck)
   changed

@@ -4,10 +4,11 @@ import editing { Draft }
 import router
 import widgets/dialog
 import widgets/toasts
+import ../../src/invitations
 import ../../src/potlucks { Summary }
 import ./layout { Field }
 
-pub view DetailsEditor(potluck: Summary) {
+pub view DetailsEditor(potluck: Summary, code: Text) {
   var draft = Draft.of(potluck.occasion)
   live decision = calls.deciding_on(potluck)
 
@@ -25,8 +26,10 @@ pub view DetailsEditor(potluck: Summary) {
     edits={edit @draft}
     key={potluck.id}
     on.submit={
+      old_code = copy code
       await Server.potlucks.update(potluck.id, form)
       toasts.show("The details are saved.", kind: :success)
+      await warn_if_replaced(potluck.id, old_code)
     }
   >
     <h2>"Details"</h2>
@@ -42,4 +45,13 @@ pub view DetailsEditor(potluck: Summary) {
       <button class="end">"Save details"</button>
     </footer>
   </form>
+}
+
+// This asks the server, since the device's clock can't be trusted to say whether a date was over.
+fn warn_if_replaced(potluck_id: Text, old_code: Text) {
+  code = await Server.invitations.code(potluck_id)
+  if code != old_code {
+    notice = "The old link had ended, so it has been replaced. Send the new one to anyone who has yet to join."
+    toasts.show(notice, kind: :warning, duration: 0s)
+  }
 }

@@ -16,7 +16,7 @@ view HostingScreen(id: Text) at "/potlucks/{id}/hosting" in PotluckLayout {
   <InvitationCard potluck_id={id} code={@code}/>
   <div class="columns top">
     <CourseEditor potluck_id={id} saved={@potluck.courses}/>
-    <DetailsEditor potluck={@potluck}/>
+    <DetailsEditor potluck={@potluck} code={@code}/>
   </div>
 }
 
