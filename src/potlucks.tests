@@ -1,3 +1,4 @@
+import tasks
 import test_tabs { css, open_tab }
 import server/scenarios { TestClient, wait }
 import ./account { join_by_form, joined }
@@ -84,6 +85,43 @@ test "a potluck has from one to eight courses, with different names" {
     names.push("9")
     expect ann.send(Server.potlucks.create(occasion(), names)) fails e
       and e.message == "A potluck can have up to 8 courses."
+  })
+}
+
+const at_limit = "You can host up to 50 potlucks, including past ones. Delete one to plan another."
+
+test "a host who has 49 potlucks and sends two more at once gets one" {
+  set_time_limit(2m)
+  play(() => {
+    (ann, bo) = (joined("Ann"), joined("Bo"))
+    ids = List.filled_by(49, _ => planned_by(ann))
+    planning = Server.potlucks.create(occasion(), ["Main"])
+    replies = tasks.map_index(2, _ => ann.post_call(planning))
+    expect replies.map(reply => reply.status()).sorted() == [200, 400]
+    expect replies.count(reply => reply.contains(at_limit)) == 1
+
+    _ = ann.send(Server.invitations.accept(bo.send(Server.invitations.code(planned_by(bo)))))
+    expect ann.send(Server.potlucks.mine()).size == 51
+
+    ann.send(Server.potlucks.delete(Seen.of(ann.send(Server.potlucks.one(ids[0])))))
+    _ = planned_by(ann)
+    expect planned_by(ann) fails e and e.message == at_limit
+  })
+}
+
+test "past potlucks count toward the limit, and are there to delete" with test_tabs {
+  set_time_limit(2m)
+  play(() => {
+    ann = joined("Ann")
+    for _ in 0..50 { _ = planned_by(ann) }
+    wait(24h * 14)
+    tab = ann.open_tab("/")
+    expect tab.count(css(".past h3")) == 50
+    tab.click("Host a potluck")
+    tab.type("Name", "Picnic")
+    tab.type("Date", "2027-06-01")
+    tab.click("Create potluck")
+    expect tab.is_visible(at_limit) and tab.value("Name") == "Picnic"
   })
 }
 
