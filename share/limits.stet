@@ -4,3 +4,6 @@ pub const max_guests = 100
 pub const max_restrictions = 40
 pub const max_dishes = 100
 pub const max_ingredients = 40
+
+// For one host, so that one account can't fill the server.
+pub const max_potlucks = 50

@@ -4,7 +4,7 @@ import server/members
 import server/private_rows { Private }
 import server/saved_state
 import server/store
-import ../share/limits { max_courses, max_restrictions }
+import ../share/limits { max_courses, max_potlucks, max_restrictions }
 import ./entries { Course, FoodName, Occasion, Recipe, UserName }
 import ./potlucks { is_over }
 
@@ -32,11 +32,12 @@ pub fn Potluck.set_code(edit self, code: Str) { @invitation_code = code }
 
 pub spec fn Potluck.code(self) -> Text { @invitation_code }
 
-pub data PotluckIndexes { invitation: store.Index<Text> }
+pub data PotluckIndexes { invitation: store.Index<Text>, host: store.Index<Text> }
 
 pub PotluckIndexes is store.Indexes<Text, Potluck> {
   fn add_keys(edit self, _id: Text, potluck: Potluck) {
     @invitation.add_unique(potluck.invitation_code)
+    @host.add(potluck.host_id)
   }
 }
 
@@ -98,6 +99,15 @@ pub State is saved_state.Stored {
       and potlucks.all_new_values(before.potlucks, it => it.host_id, id => id == tx.user_id)
     kept_only_hosts = tx.keeps_rule("only its host can change a potluck", only_hosts)
     proved require kept_only_hosts
+
+    // This isn't an invariant, since a host who already has more keeps them.
+    within_limit = potlucks.all_new_values(
+      before.potlucks,
+      potluck => potluck.host_id,
+      id => potlucks.count_by(it => it.host, id) <= max_potlucks,
+    )
+    kept_within_limit = tx.keeps_rule("nobody gains a potluck beyond the limit", within_limit)
+    proved require kept_within_limit
 
     // This one isn't proved, since a proof doesn't know that a new id differs from the earlier
     // ones.

@@ -4,13 +4,25 @@ import time
 import ./entries { Ingredient }
 
 // Returns whether the rules let `user_id` make this edit, starting from a State in which Ann is
-// hosting Bo and Cy, and Bo is bringing a stew.
-fn is_allowed(user_id: Str, make_edit: fn(edit State), now: Moment = Moment.epoch()) -> Bool {
+// hosting Bo and Cy, and Bo is bringing a stew. She has `others_hosted` more potlucks.
+fn is_allowed(
+  user_id: Str,
+  make_edit: fn(edit State),
+  now: Moment = Moment.epoch(),
+  others_hosted: Int = 0,
+) -> Bool {
   var before = State {}
   before.potlucks.insert("supper", hosted_by("ann"))
   for id in ["ann", "bo", "cy"] { before.seats.insert(("supper", id), seat) }
   before.diets.insert("bo", diet_of("bo", "eggs"))
   before.dishes.insert(("supper", "stew"), cooked_by("bo"))
+  for number in 0..others_hosted {
+    var other = hosted_by("ann")
+    other.set_code("{number}")
+    before.potlucks.insert("{number}", other)
+    before.seats.insert(("{number}", "ann"), seat)
+  }
+
   var after = copy before, tx = saved_state.fake_tx(user_id, now)
   make_edit(edit after)
   saved_state.run_rules(before, after, edit tx)
@@ -36,6 +48,20 @@ test "only its host can change a potluck" {
   expect not is_allowed("bo", db => plan_picnic(edit db, "ann"))
   expect is_allowed("bo", db => plan_picnic(edit db, "bo"))
   expect not is_allowed("bo", db => db.potlucks.remove("supper"))
+}
+
+test "nobody gains a potluck beyond the limit, but whoever has more keeps them" {
+  others = each(48, 49, 60)
+  expect is_allowed("ann", db => plan_picnic(edit db, "ann"), others_hosted: others)
+    == (others == 48)
+  expect is_allowed("bo", db => plan_picnic(edit db, "bo"), others_hosted: others)
+
+  renamed = hosted_by("ann", title: "Feast")
+  expect is_allowed("ann", db => db.potlucks.put("supper", renamed), others_hosted: others)
+  expect is_allowed("ann", db => {
+    db.potlucks.remove("0")
+    db.seats.remove(("0", "ann"))
+  }, others_hosted: others)
 }
 
 test "a link that has ended with its date stays ended" {
