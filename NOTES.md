@@ -2,11 +2,10 @@
 
 ## Open questions
 
-The first three each allow a harm, so they should be settled before a release.
+The first two each allow a harm, so they should be settled before a release.
 
 - **Should a guest who avoids a product also avoid its source?** They only do if its name says so, as "peanut butter" does. So someone who enters tahini, tofu or chocolate is shown sesame, edamame or cocoa as checked. The alternative is to list a main ingredient for each, or to mark such dishes as to check.
 - **Where does plain end?** We count cheese, yogurt, tofu, coconut milk and wine as plain, and pasta, bacon and peanut butter as prepared. A bare "vinegar" is checked for gluten though it may be malt, and "vegetable oil" for peanuts. Products with plain-sounding names, such as canned chili, are listed by hand, so others will pass as checked. The alternative is to vouch only for a bare name and an amount, with many more warnings.
-- **Should one account's potlucks be limited?** Anyone can sign up and host any number, each of which can hold about 1 MB of dishes. So one account could fill the server's memory, and then nobody could add anything. The alternative is a limit on the potlucks that one person hosts.
 - **Should "vegan" or "gluten-free" reach a second food in a name?** It doesn't, so "gluten-free chocolate cake" is refused for gluten. Otherwise "vegan pesto parmesan" would pass for dairy.
 
 ## Rules that always hold
@@ -69,6 +68,7 @@ Guests:
 
 Potlucks:
 - One can't be planned for, or moved to, a date that has passed. It can still be edited afterward.
+- A person may host 50 at a time, including past ones. Anyone who already has more keeps them, and can't plan another until they have fewer than 50. Being a guest isn't limited.
 - One has up to 8 courses with different names, 100 guests and 100 dishes. A list of ingredients or restrictions has up to 40.
 - A course can't be removed while it has dishes.
 

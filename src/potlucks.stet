@@ -2,6 +2,7 @@
 import calls { Edit, Seen }
 import time
 import server/backend { Tx, User }
+import ../share/limits { max_potlucks }
 import ./access { Viewer }
 import ./account
 import ./courses
@@ -61,6 +62,12 @@ export mutation create(
   occasion: Occasion,
   course_names: List<CourseName>,
 ) -> Text {
+  if db.potlucks.count_by(it => it.host, user.id) >= max_potlucks {
+    fail calls.invalid(
+      "You can host up to {max_potlucks} potlucks, including past ones. Delete one to plan another."
+    )
+  }
+
   check_date(occasion.date, tx.now)
   named = course_names.map(name => Course { id: tx.new_id(), name })
   courses.validate(named)
