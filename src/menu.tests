@@ -2,6 +2,8 @@ import test_tabs { css }
 import server/scenarios
 import ./account { joined }
 import ./diets { avoid }
+import ./dinner { Dinner }
+import ./foods
 import ./invitations { invited }
 import ./main { play }
 import ./potlucks { planned_by }
@@ -42,6 +44,33 @@ test "an empty course asks for a dish without each thing that its guests avoid, 
     avoid(invited("Bo", ann, id), ["🦐", "egg", "🥜", "!"])
     expect ann.send(Server.menu.whole(id)).courses[0].they_avoid == ["🥜", "egg", "?", "🦐", "!"]
   })
+}
+
+test "restrictions that begin alike are both asked for" with test_tabs {
+  play(() => {
+    Dinner { id, ann, bo } = Dinner([("Cy", "red wine")])
+    avoid(bo, ["red meat"])
+    expect ann.open_tab("/potlucks/{id}/menu").texts(css(".prompt p"))
+      == ["Nothing here for Ann, Bo, and Cy. A dish without red meat or red wine would fix that."]
+  })
+}
+
+// Otherwise a cook could bring just what was asked for, and still leave someone hungry.
+test "names that the menu takes for one food rule out the same foods" {
+  var ruled_out = Map<Text, List<Text>>()
+  for food in pantry.names {
+    for name in [
+      food,
+      "{food}s",
+      food.upper_ascii(),
+      "red {food}",
+      "{food} and kiwi",
+      "kiwi, {food}",
+    ] {
+      terms = reading.restriction(name).filter(term => foods.named(term) is not none)
+      expect ruled_out.get_or_insert(food_key(name), terms) == terms
+    }
+  }
 }
 
 test "a cook sees whom a new dish would feed, and it counts once it's finished" with test_tabs {
