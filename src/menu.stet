@@ -78,10 +78,12 @@ fn avoided_by_any(potluck: Spread, guests: [Guest]) -> List<Text> {
   by_food.values()
 }
 
+type FoodKey = words(Text) | spelling(Text)
+
 // "Eggs" and "egg" are one food, but a name with no words, such as "?", only matches its spelling.
-fn food_key(name: Str) -> Text {
+fn food_key(name: Str) -> FoodKey {
   key = words.key(name)
-  if key.bytes.all(byte => byte == ',') { unicode.name_key(name) } else { key }
+  if key.bytes.all(byte => byte == ',') { :spelling(unicode.name_key(name)) } else { :words(key) }
 }
 
 fn MenuDish.new(potluck: Spread, dish: Dish, user_id: Str) -> MenuDish {
@@ -270,6 +272,17 @@ spec fn names_all_they_avoid(listed: [Text], potluck: Spread, guests: [Guest]) -
   is_complete and every name in listed {
     any guest in guests {
       potluck.people.get(guest.id)?.avoids is some(names) and names.has(name)
+    }
+  }
+}
+
+// That shares `food_key` with the code. So this says that one name only stands for another if
+// they're spelled alike, or else they have words and every one of those agrees.
+pub proof fn keeps_foods_apart(name: Str, other: Str) {
+  claim if (words.key(name), words.key(other)) returns (key, other_key) {
+    if food_key(name) == food_key(other) {
+      unicode.name_key(name) == unicode.name_key(other)
+        or (key == other_key and any byte in key.bytes { byte != ',' })
     }
   }
 }
