@@ -2,11 +2,7 @@
 
 ## Open questions
 
-The first two each allow a harm, so they should be settled before a release.
-
-- **Should a guest who avoids a product also avoid its source?** They only do if its name says so, as "peanut butter" does. So someone who enters tahini, tofu or chocolate is shown sesame, edamame or cocoa as checked. The alternative is to list a main ingredient for each, or to mark such dishes as to check.
-- **Where does plain end?** We count cheese, yogurt, tofu, coconut milk and wine as plain, and pasta, bacon and peanut butter as prepared. A bare "vinegar" is checked for gluten though it may be malt, and "vegetable oil" for peanuts. Products with plain-sounding names, such as canned chili, are listed by hand, so others will pass as checked. The alternative is to vouch only for a bare name and an amount, with many more warnings.
-- **Should "vegan" or "gluten-free" reach a second food in a name?** It doesn't, so "gluten-free chocolate cake" is refused for gluten. Otherwise "vegan pesto parmesan" would pass for dairy.
+None.
 
 ## Rules that always hold
 

@@ -6,6 +6,12 @@ A host names the courses and sends round a link. Guests say what they avoid, and
 
 No list can know every recipe, so only a plain food, such as rice, butter, flour, chicken or olive oil, is treated as checked. A prepared food, such as marinara, rules out what it often has, but may have more. Beyond that it's treated like an ingredient that the app doesn't know: the dish counts, and its cook, its eaters and its card are told to check it.
 
+It has these limits:
+- Avoiding a product doesn't rule out its source, unless its name says so. "Peanut butter" rules out peanuts, but tahini doesn't rule out sesame, tofu edamame, or chocolate cocoa. So guests are told to name the food itself.
+- Cheese, yogurt, tofu, coconut milk and wine count as plain. So does a bare "vinegar", though it may be malt, and "vegetable oil" passes for peanuts. Products with plain-sounding names, such as canned chili, are listed by hand, so others will pass as checked.
+- "Vegan" and "gluten-free" reach one food in an ingredient's name. So "gluten-free chocolate cake" is still ruled out for gluten.
+- Any one ingredient that's left makes a dish, even salt. The app doesn't guess what a dish can do without, so it may suggest leaving the chicken out of roast chicken until the cook marks that as essential.
+
     stet run --watch    # serves it at http://127.0.0.1:8081, and prints the sign-up codes that it would mail
     stet prove
     stet test --scripts

@@ -33,6 +33,15 @@ test "a guest ticks and types what they avoid, and sees how that's understood" w
   })
 }
 
+test "the form says to name the food itself, since a product doesn't rule out its source"
+    with test_tabs {
+  expect not reading.rules_out("tahini", "sesame") and reading.rules_out("sesame", "tahini")
+  play(() => {
+    tab = joined("Ann").open_tab("/avoid")
+    expect tab.has_text(css("form"), "Name the food itself, since tahini doesn't rule out sesame.")
+  })
+}
+
 test "a restriction is saved even if Enter wasn't pressed after it" with test_tabs {
   play(() => {
     ann = joined("Ann")

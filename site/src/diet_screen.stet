@@ -60,7 +60,7 @@ view OtherFoods(names: List<Text>, on.change: List<Text>) {
 
   <FoodPicker
     label="Anything else"
-    hint="Such as mushrooms, cilantro or vegan. Press Enter after each."
+    hint="Such as mushrooms, cilantro or vegan. Name the food itself, since tahini doesn't rule out sesame. Press Enter after each."
     names={@others}
     on.change={on.change(@ticked + value.filter(name => not @ticked.has(name)))}
   />
