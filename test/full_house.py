@@ -98,7 +98,11 @@ def check_full_house():
 
     assert len(timed("plates/all")) == GUESTS
     assert len(timed("menu/whole")["courses"][0]["hungry"]) == GUESTS
-    assert [len(change["fed"]) for change in timed("suggestions/ranked")] == [GUESTS] * DISHES
+    ranked = timed("suggestions/ranked")
+    for names in ["fed", "to_check_if_left_out", "to_check_if_on_side"]:
+        assert [len(change[names]) for change in ranked] == [GUESTS] * DISHES
+    timed("dishes/mark_essential", dish_id=ranked[0]["dish_id"], ingredient="kiwi")
+    assert timed("suggestions/ranked") == ranked[1:]
     preview = timed("menu/preview", course_id=course_id, ingredients=ingredients)
     assert preview["advice"][-1]["gaps_closed"] == GUESTS
 
