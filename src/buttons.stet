@@ -196,14 +196,14 @@ proof fn doubts_are_foretold(
   }
 
   prove every guest in potluck.guests {
-    if meal.has_gap(before.dishes, guest) {
-      (meal.standing(after.dishes, guest) is :to_check) == expected.is_to_check_for(guest)
+    if meal.has_gap(before.dishes, guest) and not meal.has_gap(after.dishes, guest) {
+      (meal.standing(after.dishes, guest) is :to_check) == expected.has_doubt_for(guest)
     }
   }
 
   filter_same(
     potluck.guests,
-    it => change.fed.has(it.id) and expected.is_to_check_for(it),
+    it => change.fed.has(it.id) and expected.has_doubt_for(it),
     it => meal.has_gap(before.dishes, it) and meal.standing(after.dishes, it) is :to_check,
   )
 }

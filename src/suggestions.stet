@@ -101,10 +101,11 @@ fn Suggestion.new(
   }
 }
 
+// The changed dish counts for everyone who is fed, so any doubt makes it one to check.
 fn to_check(potluck: Spread, changed: Dish, fed: [Text]) -> List<Text> {
   claim potluck.are_names_of(result, doubters(potluck, changed, fed))
 
-  potluck.names_where(guest => fed.has(guest.id) and changed.is_to_check_for(guest))
+  potluck.names_where(guest => fed.has(guest.id) and changed.has_doubt_for(guest))
 }
 
 fn guests_with_one_gap(potluck: Spread) -> Set<Text> {
@@ -167,7 +168,7 @@ pub spec fn Suggestion.is_true_to(
 }
 
 pub spec fn doubters(potluck: Spread, changed: Dish, fed: [Text]) -> [Guest] {
-  potluck.guests.filter(guest => fed.has(guest.id) and changed.is_to_check_for(guest))
+  potluck.guests.filter(guest => fed.has(guest.id) and changed.has_doubt_for(guest))
 }
 
 // `State.invariants` says that no other ingredient of the dish has that name.
