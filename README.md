@@ -25,16 +25,19 @@ NOTES.md has the rules and the open questions. In the code, start with src/meal.
 Plates and suggestions:
 - A dish counts for a guest exactly when its list is finished, all that they avoid is absent or on the side, and something is left for them. They have a gap exactly when no dish in the course counts.
 - A course without a gap is to check for a guest exactly when no dish that counts was checked in full against all that they avoid. A dish that's to check never has something that they avoid mixed in.
-- Restrictions and recipes are saved as they were sent. Those rules are then given just the saved guests and each course's saved dishes, with every restriction, ingredient, "unfinished" and "on the side" (src/spread.stet).
-- The plates, the full plate, the menu and the cook's preview are sent what those rules say, including what to skip and how many gaps an ingredient's going would close. A guest is never refused them.
+- Restrictions and recipes are saved as they were sent. Those rules are then given just the saved guests and each course's saved dishes, with every restriction, ingredient, "unfinished", "essential" and "on the side" (src/spread.stet).
+- The plates, the full plate, the menu and the cook's preview are sent what those rules say, including what to skip, which dishes on a plate are to check, and how many gaps an ingredient's going would close. A guest is never refused them.
 - A dish on a full plate is saved as finished. Whatever in it matches one of that guest's saved restrictions is on the side, and they're told to skip it.
-- The suggestions are just the ingredients whose going would close a gap and take the dish from nobody. They're ranked by gaps closed, and then by plates completed, which are those of the fed guests who had only that gap.
-- If nothing has changed since a suggestion was sent, saving either "Leave it out" or "Serve on the side" closes the gaps of just the guests who are named, and opens none (src/buttons.stet).
+- The suggestions are just the ingredients that aren't essential, and whose going would close a gap and take the dish from nobody. They're ranked by gaps closed, and then by plates completed, which are those of the fed guests who had only that gap.
+- If nothing has changed since a suggestion was sent, saving either "Leave it out" or "Serve on the side" closes the gaps of just the guests who are named, and opens none. Those of them who then have the course to check are just those who were sent in that button's warning (src/buttons.stet).
+- No suggestion is for an ingredient that's saved as essential, and neither of those buttons can change one. The cook's preview never advises leaving out one that's ticked in the form.
+- A course with gaps asks for a dish without each thing that its hungry guests avoid. Two names only become one entry if they're spelled alike, or all their words agree.
 
 Who may do what:
 - No mutation lets anyone change another's restrictions, edit another's dish, or remove it while its cook is still a guest.
 - No mutation lets anyone but the host change a potluck or remove another guest, or lets anyone put someone else on a guest list.
-- No mutation saves a list of ingredients that has exactly the same name twice.
+- No mutation saves a list of ingredients that has exactly the same name twice, or an ingredient that's both essential and on the side.
+- No mutation gives another potluck to someone who hosts 50 or more.
 - Accepting an invitation only seats someone who has the potluck's present link. Leaving or being removed takes them off the guest list.
 
 Who may see what (src/privacy.stet and src/refusals.stet):
@@ -45,25 +48,28 @@ Who may see what (src/privacy.stet and src/refusals.stet):
 
 ## Where the proofs stop
 
-- **At the pantry.** They take its word for which names match, which foods are plain, and which restrictions are understood.
+- **At the pantry.** They take its word for which names match, which foods are plain, and which restrictions are understood. The same goes for how a name is split into words, whatever their case or number.
 - **At the server's reply.** They don't cover how the page draws it, or the totals that the page adds up. They trust sign-in to say who is calling, and the store to keep its rows.
 - **At today's exports,** for who may see what. Those proofs list the queries and mutations by hand. Nor does a proof stop a new mutation from seating its own caller without the link. They say nothing of timing, or of ids, which begin with a counter.
 - **At calls that return.** They don't rule out a panic, and they don't show that a valid change is accepted.
 
 ## What's only tested
 
-- Looking names up in the pantry, including the foods that a card warns of, and which spellings the menu takes for one food. The pantry, and the recipes and plain foods that it's tested against, are written by hand, and no dietitian has checked them.
-- That each screen shows what's to check, against a model in src/doubts.tests.
-- That a suggestion's buttons are accepted, that none is sent twice, and the order of ties, against a model in src/gaps.tests.
-- That the page asks again whether a suggestion feeds the same guests, just before it makes the change, and that a cook's form follows other people's changes (src/meanwhile.tests). A change in the moment between that question and the save isn't noticed.
+- Looking names up in the pantry, including the foods that a card warns of, and that the names which the menu takes for one food rule out the same foods. The pantry, and the recipes and plain foods that it's tested against, are written by hand, and no dietitian has checked them.
+- That each screen shows what's to check, against a model in src/doubts.tests, and that a suggestion and its two questions show the right warning.
+- That a suggestion's buttons are accepted, that none is sent twice, and the order of ties, against a model in src/gaps.tests. Also that "It's essential" saves the tick, and changes no plate and no other suggestion.
+- That the page asks again whether a suggestion feeds and warns the same guests, just before it makes the change, and that a cook's form follows other people's changes (src/meanwhile.tests). A change in the moment between that question and the save isn't noticed.
 - That an export which the proofs don't list keeps a potluck from outsiders, and that no screen is sent an email address. The compiler does check that only two functions can read a saved list of restrictions, and that only the host's query can read a link.
-- That replacing a link or removing a guest ends the old link, and the rules about dates.
+- That replacing a link, removing a guest or moving a past potluck ends the old link for good, and that other changes keep it (src/links.tests). Also that the host is told, and the rules about dates, which trust the server's clock.
+- That a host who has more than 50 potlucks can still change and delete them, and that one who has fewer can plan another.
 - Every screen and its figures, against a potluck that was worked out by hand in src/supper.tests.
 - Races, stale screens, reloaded forms, lost replies, crashes, and a potluck at the limits in share/limits.stet.
 
 ## What's checked as it runs
 
 That the host and every cook are guests, and that every dish has a course, is checked after every change. src/runs.tests tries long runs of changes against that.
+
+So is the rule that a potluck whose date is over can't get a new date and keep its link.
 
 ## Stet's parts
 
