@@ -109,8 +109,7 @@ pub State is saved_state.Stored {
     kept_within_limit = tx.keeps_rule("nobody gains a potluck beyond the limit", within_limit)
     proved require kept_within_limit
 
-    // This one isn't proved, since a proof doesn't know that a new id differs from the earlier
-    // ones.
+    // This one isn't proved, since a proof doesn't know that a new id differs from the last.
     stays_ended = potlucks.all_changes(before.potlucks, (_, old_potluck, new_potluck) => {
       (some(was), some(now)) = (old_potluck, new_potluck) else return true
       now.invitation_code != was.invitation_code
