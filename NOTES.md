@@ -19,16 +19,22 @@ Plates:
 - If I'm told that leaving out an ingredient closes some gaps, it closes exactly those, and takes the dish away from nobody. Serving a suggested ingredient on the side does the same.
 - Nobody is advised to leave out an ingredient that its cook has marked essential.
 
+Contents (a cook may list *entries* for an ingredient, and tick "That's everything"):
+- If I avoid an entry, or what the name says outright, that ingredient is never mixed into a dish on my plate.
+- Without the tick, contents never make a dish count for me, or count as checked.
+- When a dish is on my plate only because of the tick, its cook and I are both told.
+- Saving from an older screen never silently loses an entry.
+
 Who may do what:
 - Only I can change what I avoid.
-- Only its cook can add or change a dish. Nobody else, not even the host, can remove it while its cook is a guest, short of deleting the potluck.
+- Only its cook can add or change a dish, including its ingredients' contents. Nobody else, not even the host, can remove it while its cook is a guest, short of deleting the potluck.
 - Only the host can change a potluck, its courses or its invitation link.
 - A link that has ended never admits anyone again.
 - Nobody can put me on a guest list, and only I or the host can take me off one.
 - The host is always a guest, every cook is a guest, and every dish is in one of its potluck's courses.
 
 Who may see what:
-- Only its guests can see a potluck's place, guests, dishes and plates.
+- Only its guests can see a potluck's place, guests, dishes, contents and plates.
 - Only people who share a potluck with me can see what I avoid.
 - Only the host is shown the invitation link. Whoever has it can see the potluck's name, date and host, and can join.
 - Nobody is shown my email address.
@@ -45,8 +51,19 @@ Matching names (share/pantry.stet has the foods):
 - "Gluten-free", "vegan" and the like are believed only of the first food in an ingredient's name, and only if every other word before that food is known just to describe or measure it. So they reach past "plain", but not past "or", a comma or an unknown word. "Free of" takes nothing away.
 - A food isn't what it only sounds like, so butter beans aren't dairy, and oyster mushrooms aren't shellfish.
 
+Contents:
+- Each entry is read by itself, as an ingredient would be, so "vegan" in the ingredient's name doesn't reach it. Whoever avoids an entry avoids the whole ingredient, which is skipped, left out or served on the side as one thing.
+- Without the tick, entries only add to what the name rules out. With it, they replace the guess at what a prepared food often has.
+- A ticked name keeps what it says outright, if it would rule that out with no contents: its own words and foods, any food that it's named after, and whatever those are kinds of. A plain food in it keeps all that it has, even at either end of a word. So cheesecake and ice cream stay dairy, eggnog eggs, and meatballs any meat.
+- A name doesn't say outright what it only sounds like, or what it's believed to be free of. So the tick can clear "peanut butter cookies" of dairy, and "gluten-free chocolate cake" of gluten.
+- A guest relies on the tick if they'd avoid the ingredient without it, and don't with it. The form and the menu name them, so the cook also hears of one who answers later. If the dish is on their plate, their full plate says that it goes by the cook's list, and shows the list. That makes nothing to check.
+- The menu and the cards give contents in brackets after the ingredient, ending "and maybe more" if unticked.
+- An ingredient has up to 30 entries, with none twice, and a dish up to 60. The tick needs at least one, and the form's advice ignores it until then.
+- Contents belong to that ingredient in that dish, and go when it's removed.
+
 What's to check:
-- A dish that counts for a guest who avoids anything is to check for them if it has a prepared or unknown ingredient, even one on the side that they'd skip, or if one of their restrictions isn't understood. Their full plate names that ingredient or restriction.
+- An ingredient is checked if every entry in it is plain, and either its name is plain or it's ticked as "That's everything". A warning names an entry as "xanthan gum in mayonnaise".
+- A dish that counts for a guest who avoids anything is to check for them if it has an ingredient that isn't checked, even one on the side that they'd skip, or if one of their restrictions isn't understood. Their full plate names that ingredient, entry or restriction.
 - A course is to check for a guest when it has dishes that count for them, and all of those are to check. It isn't a gap, and changes no count of gaps, whole meals or eaters, and no suggestion's figures or rank.
 - A suggestion names those whom it feeds for whom the dish, without its ingredient, would be to check. The question before "Leave it out" or "Serve on the side" names them for the dish that its own button would make.
 - A plate names its courses to check and draws them with a question mark, and the guest list marks them. The guest list also marks each dish that's to check for a guest, even when another fills the course. The summary says how many guests have one, in all and in each course.
