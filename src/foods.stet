@@ -71,6 +71,12 @@ fn spellings(name: Str) -> List<(Text, Text)> {
 // Everything that someone who eats this food may be eating, including the food itself.
 pub fn contents(food: Str) -> List<Text> { all_contents.get(food) else [] }
 
+// What's there for certain if a name says this food. That's all of a plain one, but of a prepared
+// one it's only itself and whatever it's a kind of.
+pub fn certain_contents(food: Str) -> List<Text> {
+  if is_plain([Text(food)]) { contents(food) } else { reached(families, food) }
+}
+
 // The food, its kinds, their kinds and so on.
 pub fn with_kinds(food: Str) -> List<Text> { reached(kinds, food) }
 

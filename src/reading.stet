@@ -52,10 +52,26 @@ fn word_set(list: Str) -> Set<Text> {
 pub fn ingredient(text: Str) -> List<Text> {
   claim result.has(spelling(text))
 
+  name_terms(text, contents_of)
+}
+
+// Those of an ingredient's terms that its name says outright, which no list of contents can deny.
+pub fn outright(text: Str) -> List<Text> {
+  claim result.has(spelling(text))
+
+  name_terms(text, said_by)
+}
+
+// `foods_in` gives the foods that one term of the name stands for.
+fn name_terms(text: Str, foods_in: fn(Term) -> List<Text>) -> List<Text> {
+  claim result.has(spelling(text))
+
   var terms = List<Text>()
   for at, phrase in words.phrases(text) {
     named = terms_in(phrase)
-    terms.append(if at == 0 { qualified_contents(named) } else { named.flat_map(contents_of) })
+    terms.append(
+      if at == 0 { qualified_contents(named, foods_in) } else { named.flat_map(foods_in) }
+    )
     terms.append(phrase.map(word => word.stem).filter(stem => foods.named(stem) is none))
   }
 
@@ -172,24 +188,24 @@ fn first_term(phrase: [Word]) -> Term {
 // "Gluten-free" and "vegan" are only believed of a name's first food, and only if the other words
 // before it just describe it. That keeps the eggs in "eggs free range", the cheese in "non-vegan
 // cheese", and the gluten in "gluten-free or plain flour".
-fn qualified_contents(terms: [Term]) -> List<Text> {
+fn qualified_contents(terms: [Term], foods_in: fn(Term) -> List<Text>) -> List<Text> {
   var found = List<Text>(), absent = List<Text>(), at = 0
   while terms.get(at) is some(term) {
     if qualifier(terms[at..]) is some((denied, size)) {
       absent.append(denied)
       at += size
     } else if term.is_food {
-      left = foods.contents(term.key).filter(part => part == term.key or not absent.has(part))
-      return found + left + terms[at + 1..].flat_map(contents_of)
+      left = foods_in(term).filter(part => part == term.key or not absent.has(part))
+      return found + left + terms[at + 1..].flat_map(foods_in)
     } else if term.is_number_or_in(descriptive) {
-      found.append(contents_of(term))  // There's salt in "salted".
+      found.append(foods_in(term))  // There's salt in "salted".
       at += 1
     } else {
       break
     }
   }
 
-  terms.flat_map(contents_of)
+  terms.flat_map(foods_in)
 }
 
 // The foods that the first terms say are absent, and how many terms say so.
@@ -206,4 +222,16 @@ fn qualifier(terms: [Term]) -> (List<Text>, Int)? {
 
 fn contents_of(term: Term) -> List<Text> {
   foods_named_by(term).flat_map(food => foods.contents(food))
+}
+
+// There's cream in "ice cream" and eggs in "eggnog", but a food that the term only sounds like
+// doesn't count, so there's no butter in "peanut butter".
+fn said_by(term: Term) -> List<Text> {
+  guessed = contents_of(term)
+  named = foods_named_by(term).flat_map(food => foods.with_namesakes(food))
+  spelled = term.written.flat_map(word => foods.within(word.spelling))
+  (named + spelled)
+    .filter(food => guessed.has(food))
+    .flat_map(food => foods.certain_contents(food))
+    .filter(food => guessed.has(food))
 }

@@ -245,3 +245,75 @@ test "a look-alike is only what it is, unless its words are listed apart" {
     expect rules_out(sounds_like, name.replace(" ", " and "))
   }
 }
+
+// ## What a name says outright
+
+fn says(listed: Str, avoided: Str) -> Bool {
+  restriction(avoided).any(term => outright(listed).has(term))
+}
+
+test "a name says its own words and foods, their namesakes, and what those are kinds of" {
+  (name, avoided) = each(
+    ("mayo", "mayonnaise"),
+    ("Grandma's durian sauce", "durian"),
+    ("fresh pasta", "pasta"),
+    ("lasagna noodles", "noodles"),
+    ("cheesecake", "cake"),
+    ("peanut butter", "peanuts"),
+    ("peanut butter cups", "legumes"),
+    ("shoyu", "soy"),
+    ("beer", "alcohol"),
+    ("vermouth", "wine"),
+    ("dressing, with beer", "alcohol"),
+  )
+  expect says(name, avoided)
+}
+
+test "a plain food in a name keeps all that it has, even inside a word" {
+  (name, avoided) = each(
+    ("flour", "gluten"),
+    ("flour tortillas", "gluten"),
+    ("mixed nuts", "peanuts"),
+    ("oat milk", "gluten"),
+    ("ice cream", "dairy"),
+    ("cheesecake", "dairy"),
+    ("eggnog", "eggs"),
+    ("oatmeal", "gluten"),
+    ("meatballs", "vegetarian"),
+    ("lactose-free ice cream", "dairy"),
+  )
+  expect says(name, avoided)
+}
+
+test "a name doesn't say what its food often has, what it sounds like, or what it's free of" {
+  (name, avoided) = each(
+    ("mayonnaise", "soy"),
+    ("mayonnaise", "eggs"),
+    ("soy sauce", "gluten"),
+    ("beer", "gluten"),
+    ("ham", "pork"),
+    ("cheesecake", "eggs"),
+    ("fried chicken", "gluten"),
+    ("peanut butter cups", "dairy"),
+    ("peanut butter cookies", "dairy"),
+    ("wheat-free bread", "gluten"),
+    ("gluten-free chocolate cake", "gluten"),
+  )
+  expect rules_out(avoided, name) and not says(name, avoided)
+}
+
+test "every food says itself, and a plain one says all that it rules out" {
+  expect pantry.names.filter(name => not says(name, name)) == []
+  for name in pantry.plain_foods + pantry.plain_phrases {
+    expect outright(name).sorted() == ingredient(name).sorted()
+  }
+}
+
+test "a name says nothing outright that it doesn't rule out" (other: u16, choices: Choices) {
+  before = each("", "zz", "vegan ", "gluten-free ", "nut-free ", "salt, ")
+  for food in pantry.names {
+    name = "{described(choices)} {before}{food} {pantry.names[Int(other) % pantry.names.size]}"
+    ruled_out = ingredient(name)
+    expect outright(name).all(term => ruled_out.has(term))
+  }
+}
