@@ -1,9 +1,10 @@
 // A potluck that has only a Main. Ann hosts and avoids nothing, and Bo cooks.
+import calls { Edit }
 import server/scenarios { TestClient }
 import ./account { joined }
 import ./diets { avoid }
-import ./dishes { bring }
-import ./entries { Title }
+import ./dishes { bring, ingredients }
+import ./entries { Ingredient, Recipe, Title }
 import ./invitations { invited }
 import ./potlucks { occasion }
 
@@ -21,3 +22,14 @@ pub fn Dinner.new(others: [(Str, Str)]) -> Dinner {
 
 // Returns the dish's id.
 pub fn Dinner.cook(self, name: Title, list: Str) -> Text { bring(@bo, @id, "Main", name, list) }
+
+// Bo saves his dish with these ingredients in place of those that it has.
+pub fn Dinner.change(self, dish_id: Str, list: Str) {
+  saved = @bo.send(Server.dishes.recipe(@id, dish_id))
+  changed = Recipe { ..saved, ingredients: ingredients(list) }
+  _ = @bo.send(Server.dishes.update(@id, dish_id, Edit.of(saved, changed)))
+}
+
+pub fn Dinner.saved(self, dish_id: Str) -> List<Ingredient> {
+  @bo.send(Server.dishes.recipe(@id, dish_id)).ingredients
+}

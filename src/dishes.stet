@@ -2,7 +2,7 @@
 import calls { Edit, Seen }
 import unicode
 import server/backend { Tx, User }
-import ../share/limits { max_dishes }
+import ../share/limits { max_dish_entries, max_dishes }
 import ./access { Viewer }
 import ./entries { Ingredient, Recipe }
 import ./state { Dish, State }
@@ -137,6 +137,25 @@ fn check_recipe(viewer: Viewer, entered: Recipe) {
   for ingredient in entered.ingredients {
     if not listed.add(unicode.name_key(ingredient.name)) {
       fail calls.invalid("“{ingredient.name}” is listed twice.")
+    }
+  }
+
+  for ingredient in entered.ingredients { check_contents(ingredient) }
+  if entered.ingredients.sum(it => it.contents.size) > max_dish_entries {
+    fail calls.invalid("A dish's contents can have up to {max_dish_entries} entries in all.")
+  }
+}
+
+fn check_contents(ingredient: Ingredient) {
+  Ingredient { name, contents, is_complete, .. } = ingredient
+  if is_complete and contents.is_empty() {
+    fail calls.invalid("List what's in “{name}” before you say that's everything.")
+  }
+
+  var listed = Set<Text>()
+  for entry in contents {
+    if not listed.add(unicode.name_key(entry)) {
+      fail calls.invalid("“{entry}” is listed twice in “{name}”.")
     }
   }
 }

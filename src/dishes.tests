@@ -1,6 +1,6 @@
 import server/scenarios { TestClient }
 import ./account { joined }
-import ./entries { FoodName, Ingredient, Title }
+import ./entries { Contents, FoodName, Ingredient, Title }
 import ./invitations { invited }
 import ./main { play }
 import ./potlucks { planned_by }
@@ -8,14 +8,23 @@ import ./potlucks { planned_by }
 with scenarios
 
 // Reads a list such as "rice, *peanuts", in which a star means "on the side". A "!" at the end of a
-// name means "essential".
+// name means "essential". Contents follow as in "aioli [eggs; garlic]", and a "." after them means
+// "That's everything".
 pub fn ingredients(list: Str) -> List<Ingredient> {
-  list.split_text(", ").list().map(entry => Ingredient {
-    name: FoodName.of(entry.replace("*", "").replace("!", "")) else panic("not a food's name"),
-    is_on_side: entry.starts_with("*"),
-    is_essential: entry.ends_with("!"),
+  list.split_text(", ").list().map(text => {
+    (name, bracketed) = text.cut_text(" [")
+    listed = (bracketed else "").cut(']').0.split_text("; ").list().filter(it => not it.is_empty())
+    Ingredient {
+      name: food_name(name.replace("*", "").replace("!", "")),
+      is_on_side: name.starts_with("*"),
+      is_essential: name.ends_with("!"),
+      contents: Contents.of(listed.map(food_name)) else panic("too many entries"),
+      is_complete: text.ends_with("]."),
+    }
   })
 }
+
+fn food_name(text: Str) -> FoodName { FoodName.of(text) else panic("not a food's name") }
 
 // Adds a dish to the course that has this name, and returns its id.
 pub fn bring(

@@ -2,7 +2,7 @@
 // and no secrets. A form shows the message that follows each `where`.
 import time
 import unicode
-import ../share/limits { max_ingredients }
+import ../share/limits { max_entries, max_ingredients }
 
 pub type UserName = Text
   where not it.is_blank() and it.char_count() <= 100, "Enter a name of up to 100 characters."
@@ -30,8 +30,17 @@ pub type FoodName = Text
   where not unicode.trim(it).is_empty() and it.char_count() <= 60,
     "Enter an ingredient of up to 60 characters."
 
-// `is_essential` is the cook's word that the dish can't do without it.
-pub data Ingredient { name: FoodName, is_on_side: Bool = false, is_essential: Bool = false }
+// What the cook says is in an ingredient.
+pub type Contents = List<FoodName>
+  where it.size <= max_entries, "An ingredient's contents can have up to 30 entries."
+
+pub data Ingredient {
+  name: FoodName,
+  is_on_side: Bool = false,
+  is_essential: Bool = false,  // The cook's word that the dish can't do without it.
+  contents: Contents = [],
+  is_complete: Bool = false,  // Their tick for "That's everything".
+}
 
 pub type Ingredients = List<Ingredient>
   where it.size <= max_ingredients, "A dish can have up to 40 ingredients."

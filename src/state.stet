@@ -4,7 +4,7 @@ import server/members
 import server/private_rows { Private }
 import server/saved_state
 import server/store
-import ../share/limits { max_courses, max_potlucks, max_restrictions }
+import ../share/limits { max_courses, max_dish_entries, max_potlucks, max_restrictions }
 import ./entries { Course, FoodName, Occasion, Recipe, UserName }
 import ./potlucks { is_over }
 
@@ -162,6 +162,13 @@ pub State is saved_state.Stored {
     mixed_in = dishes.all_new_values(before.dishes, dish => dish.recipe, mixes_in_essentials)
     kept_mixed_in = checks.keeps_rule("nothing essential is on the side", mixed_in)
     proved require kept_mixed_in
+
+    contents_fit = dishes.all_new_values(before.dishes, dish => dish.recipe, has_valid_contents)
+    kept_contents_fit = checks.keeps_rule(
+      "contents are within the limit, and none is ticked while empty",
+      contents_fit,
+    )
+    proved require kept_contents_fit
   }
 }
 
@@ -173,6 +180,11 @@ pub fn lists_each_name_once(recipe: Recipe) -> Bool {
 
 fn mixes_in_essentials(recipe: Recipe) -> Bool {
   not recipe.ingredients.any(it => it.is_essential and it.is_on_side)
+}
+
+fn has_valid_contents(recipe: Recipe) -> Bool {
+  recipe.ingredients.sum(it => it.contents.size) <= max_dish_entries
+    and not recipe.ingredients.any(it => it.is_complete and it.contents.is_empty())
 }
 
 // The host and every cook are guests, each dish is in one of the courses, and nothing is left of a

@@ -134,6 +134,19 @@ test "nothing essential is on the side" (is_essential: Bool, is_on_side: Bool) {
     != (is_essential and is_on_side)
 }
 
+test "a dish has up to 60 entries, and no tick without any" (is_complete: Bool) {
+  count = each(0, 1, 2)
+  thirty = entries.Contents.of(List.filled(30, "salt")) else panic("30 fit")
+  var dish = cooked_by("bo")
+  dish.recipe.ingredients = [
+    Ingredient { name: "stock", contents: thirty },
+    Ingredient { name: "pesto", contents: thirty[1..] },
+    Ingredient { name: "miso", contents: thirty[..count], is_complete },
+  ]
+  expect is_allowed("bo", db => db.dishes.put(("supper", "stew"), dish))
+    == (count == 1 or (count == 0 and not is_complete))
+}
+
 const seat = Seat { joined: Moment.epoch() }
 
 fn plan_picnic(edit db: State, host_id: Str) {
