@@ -75,6 +75,7 @@ fn CourseChoices.new(potluck: Spread, course: CourseDishes, guest: Guest) -> Cou
 fn Choice.new(potluck: Spread, dish: Dish, guest: Guest) -> Choice {
   claim result.is_true_to(potluck, dish, guest)
 
+  unchecked = dish.ingredients.flat_map(it => it.unchecked)
   Choice {
     dish_id: dish.id,
     name: dish.name,
@@ -83,7 +84,7 @@ fn Choice.new(potluck: Spread, dish: Dish, guest: Guest) -> Choice {
     is_to_check: dish.is_to_check_for(guest),
     mixed_in: names(dish.ingredients.filter(it => it.spoils_for(guest))),
     to_skip: names(dish.ingredients.filter(it => it.is_on_side and guest.avoids(it))),
-    unknown: names(dish.ingredients.filter(it => guest.should_ask_about(it))),
+    unknown: if guest.terms.is_empty() { [] } else { unchecked },
   }
 }
 
@@ -92,14 +93,21 @@ fn names(ingredients: [meal.Ingredient]) -> List<Text> { ingredients.map(it => i
 // ## For the claims
 
 // The dish's list is finished. Whatever in it matches one of the guest's restrictions is on the
-// side, and they're told to skip it.
+// side, and they're told to skip it. An ingredient matches by any entry, and by its name. Of a name
+// that's ticked, only what it says outright counts.
 spec fn Choice.is_safe_to_take(self, db: State, potluck_id: Str, guest_id: Str) -> Bool {
   dish = db.dishes.row((potluck_id, @dish_id)) else return false
   restrictions = access.saved_restrictions(db, guest_id) else return false
   dish.recipe.is_finished and every listed in dish.recipe.ingredients {
     every restriction in restrictions {
       every term in reading.restriction(restriction) {
-        if reading.ingredient(listed.name).has(term) {
+        is_in_name = if spread.goes_by_list(listed) {
+          reading.outright(listed.name).has(term)
+        } else {
+          reading.ingredient(listed.name).has(term)
+        }
+
+        if is_in_name or any entry in listed.contents { reading.ingredient(entry).has(term) } {
           listed.is_on_side and @to_skip.has(listed.name)
         }
       }
@@ -143,8 +151,11 @@ spec fn Choice.is_true_to(self, potluck: Spread, dish: Dish, guest: Guest) -> Bo
     and @is_finished == dish.is_finished
     and @mixed_in == listed.filter(it => guest.avoids(it) and not it.is_on_side).map(it => it.name)
     and @to_skip == listed.filter(it => guest.avoids(it) and it.is_on_side).map(it => it.name)
-    and @unknown
-      == listed.filter(it => not (it.is_known or guest.terms.is_empty())).map(it => it.name)
+    and if guest.terms.is_empty() {
+      @unknown.is_empty()
+    } else {
+      @unknown == listed.flat_map(it => it.unchecked)
+    }
     and @is_to_check == (dish.counts_for(guest) and @unknown.size + guest.unclear.size > 0)
 }
 

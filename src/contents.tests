@@ -1,13 +1,17 @@
-// Saving what a cook says is in an ingredient.
+// What a cook says is in an ingredient: how it's saved, and what it does to plates.
 import calls { Edit, Seen }
 import tasks
+import test_tabs { css }
 import server/scenarios { kill, start }
 import ./dinner { Dinner }
 import ./dishes { ingredients }
 import ./entries { Recipe }
 import ./main { play }
+import ./menu
 
 with scenarios
+
+// ## Saving
 
 fn spices(count: Int) -> Text { List.filled_by(count, n => "spice {n}").join("; ") }
 
@@ -81,5 +85,76 @@ test "of an entry and a tick that race from two screens, one is saved and the ot
 
     expect bo.send(Server.dishes.remove(id, salad, Seen.of(seen))) fails e
       and e.code == "changed_elsewhere"
+  })
+}
+
+// ## Plates
+
+const mayonnaise = "mayonnaise [canola oil; eggs; vinegar; salt]"
+
+// Returns the potluck and the dish's id.
+pub fn potato_salad(dressing: Str) -> (Dinner, Text) {
+  dinner = Dinner([("Cy", "peanuts"), ("Di", "soy"), ("Ed", "eggs"), ("Flo", "mayonnaise")])
+  salad = dinner.cook("Potato salad", "potatoes, {dressing}")
+  (dinner, salad)
+}
+
+test "contents only take the place of the guess while they're ticked" {
+  play(() => {
+    (dinner, salad) = potato_salad("mayonnaise")
+    at_first = "Ann filled, Cy to_check, Di gap, Ed gap, Flo gap"
+    expect dinner.standings() == at_first
+    dinner.change(salad, "potatoes, {mayonnaise}")
+    expect dinner.standings() == at_first
+    dinner.change(salad, "potatoes, {mayonnaise}.")
+    expect dinner.standings() == "Ann filled, Cy filled, Di filled, Ed gap, Flo gap"
+    dinner.change(salad, "potatoes, {mayonnaise}")
+    expect dinner.standings() == at_first
+  })
+}
+
+test "a ticked name keeps what it says outright, and no more" {
+  (listed, avoided, standing) = each(
+    ("peanut butter [sugar; salt].", "peanuts", "gap"),
+    ("beer [water; barley].", "alcohol", "gap"),
+    ("flour [rice].", "gluten", "gap"),
+    ("cheesecake [sugar].", "dairy", "gap"),
+    ("vegan mayonnaise [canola oil; eggs].", "eggs", "gap"),
+    ("soy sauce [water; soybeans; salt].", "gluten", "filled"),
+    ("chicken thighs [chicken].", "peanuts", "filled"),
+    ("ham [turkey; salt].", "pork", "filled"),
+    ("ham [turkey; salt].", "halal", "to_check"),
+    ("dressing [mayonnaise; salt].", "soy", "gap"),
+    ("dressing [peanuts; butter].", "dairy", "gap"),
+    ("butter [cream; annatto]", "peanuts", "to_check"),
+    ("butter [cream; salt]", "peanuts", "filled"),
+  )
+  play(() => {
+    dinner = Dinner([("Cy", avoided)])
+    _ = dinner.cook("Bowl", "rice, {listed}")
+    expect dinner.standings() == "Ann filled, Cy {standing}"
+  })
+}
+
+test "a draft's tick counts for nothing until there's an entry" {
+  play(() => {
+    Dinner { id, bo, .. } = Dinner([("Di", "soy")])
+    preview = bo.send(Server.menu.preview(id, none, "", ingredients("mayonnaise [].")))
+    expect preview == bo.send(Server.menu.preview(id, none, "", ingredients("mayonnaise")))
+  })
+}
+
+test "a suggestion has a warning until its dish's contents are ticked" with test_tabs {
+  play(() => {
+    dinner = Dinner([("Cy", "peanuts")])
+    bowl = dinner.cook("Bowl", "rice, peanuts, marinara [tomatoes; basil].")
+    tab = dinner.bo.open_tab("/potlucks/{dinner.id}")
+    effect: Text = "Feeds Cy. That makes a whole meal for Cy."
+    expect tab.texts(css(".suggestion .stack small")) == [effect]
+
+    dinner.change(bowl, "rice, peanuts, marinara [tomatoes; basil]")
+    tab.reload()
+    expect tab.texts(css(".suggestion .stack small"))
+      == [effect, "The dish would be to check for Cy."]
   })
 }

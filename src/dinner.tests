@@ -6,6 +6,7 @@ import ./diets { avoid }
 import ./dishes { bring, ingredients }
 import ./entries { Ingredient, Recipe, Title }
 import ./invitations { invited }
+import ./plates
 import ./potlucks { occasion }
 
 pub data Dinner { id: Text, ann: TestClient, bo: TestClient }
@@ -32,4 +33,10 @@ pub fn Dinner.change(self, dish_id: Str, list: Str) {
 
 pub fn Dinner.saved(self, dish_id: Str) -> List<Ingredient> {
   @bo.send(Server.dishes.recipe(@id, dish_id)).ingredients
+}
+
+// How each guest who has answered stands, such as "Ann filled, Cy to_check, Di gap".
+pub fn Dinner.standings(self) -> Text {
+  answered = @ann.send(Server.plates.all(@id)).filter(plate => plate.avoids is not none)
+  answered.map(plate => "{plate.name} {plate.courses[0].standing.name}").join(", ")
 }

@@ -3,13 +3,14 @@
 // `unclear` has those of their restrictions that aren't understood.
 pub data Guest { id: Text, terms: Set<Text>, unclear: List<Text> }
 
-// `is_known` is false for a prepared food, as well as for one that isn't in the pantry.
+// `unchecked` has its name and its entries, as a warning gives them, if they couldn't be checked.
+// That goes for a prepared food, as well as for one that isn't in the pantry.
 pub data Ingredient {
   name: Text,
   terms: List<Text>,
   is_on_side: Bool,
   is_essential: Bool,
-  is_known: Bool,
+  unchecked: List<Text>,
 }
 
 pub data Dish {
@@ -62,7 +63,7 @@ pub fn has_gap(course: [Dish], guest: Guest) -> Bool {
 // ## What couldn't be checked
 
 pub fn Guest.should_ask_about(self, ingredient: Ingredient) -> Bool {
-  not ingredient.is_known and not @terms.is_empty()
+  not ingredient.unchecked.is_empty() and not @terms.is_empty()
 }
 
 pub fn Dish.is_to_check_for(self, guest: Guest) -> Bool {
@@ -90,7 +91,7 @@ pub fn standing(course: [Dish], guest: Guest) -> Standing {
   claim (result is :filled) == any dish in course {
     dish.counts_for(guest)
       and guest.unclear.is_empty()
-      and (guest.terms.is_empty() or every it in dish.ingredients { it.is_known })
+      and (guest.terms.is_empty() or every it in dish.ingredients { it.unchecked.is_empty() })
   }
 
   if course.any(dish => not dish.has_doubt_for(guest) and dish.counts_for(guest)) { return :filled }

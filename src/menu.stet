@@ -10,7 +10,12 @@ import ./spread { CourseDishes, Spread }
 import ./state { State }
 import ./words
 
-pub data MenuIngredient { name: Text, is_on_side: Bool, is_known: Bool, avoided_by: List<Text> }
+pub data MenuIngredient {
+  name: Text,
+  is_on_side: Bool,
+  unchecked: List<Text>,
+  avoided_by: List<Text>,
+}
 
 pub data MenuDish {
   key id: Text,
@@ -123,7 +128,7 @@ fn MenuIngredient.new(potluck: Spread, ingredient: Ingredient) -> MenuIngredient
   MenuIngredient {
     name: ingredient.name,
     is_on_side: ingredient.is_on_side,
-    is_known: ingredient.is_known,
+    unchecked: ingredient.unchecked,
     avoided_by: potluck.names_where(guest => guest.avoids(ingredient)),
   }
 }
@@ -316,7 +321,7 @@ spec fn names_common_foods(listed: [Text], dish: Dish) -> Bool {
 spec fn MenuIngredient.is_true_to(self, potluck: Spread, ingredient: Ingredient) -> Bool {
   @name == ingredient.name
     and @is_on_side == ingredient.is_on_side
-    and @is_known == ingredient.is_known
+    and @unchecked == ingredient.unchecked
     and potluck.are_names_of(@avoided_by, potluck.guests.filter(guest => guest.avoids(ingredient)))
 }
 

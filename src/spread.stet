@@ -74,15 +74,31 @@ fn read_guest(id: Str, avoids: [Text]) -> Guest {
 pub fn read_dish(id: Str, cook_id: Str, recipe: Recipe) -> Dish {
   claim result.id == id and result.cook_id == cook_id and follows_recipe(result, recipe)
 
-  ingredients = recipe.ingredients.map(it => Ingredient {
-    name: it.name,
-    terms: reading.ingredient(it.name),
-    is_on_side: it.is_on_side,
-    is_essential: it.is_essential,
-    is_known: reading.knows_ingredient(it.name),
-  })
-
+  ingredients = recipe.ingredients.map(read_ingredient)
   Dish { id, name: recipe.name, cook_id, ingredients, is_finished: recipe.is_finished }
+}
+
+fn read_ingredient(listed: entries.Ingredient) -> Ingredient {
+  claim follows_listing(result, listed)
+
+  (name, contents) = (listed.name, listed.contents)
+
+  // A draft may be ticked before it has any entries.
+  is_complete = listed.is_complete and not contents.is_empty()
+  var terms = if is_complete { reading.outright(name) } else { reading.ingredient(name) }
+  terms.append(contents.flat_map(entry => reading.ingredient(entry)))
+
+  var unchecked =
+    contents.filter(entry => not reading.knows_ingredient(entry)).map(entry => "{entry} in {name}")
+  if not is_complete and not reading.knows_ingredient(name) { unchecked.insert(0, name) }
+
+  Ingredient {
+    name,
+    terms,
+    is_on_side: listed.is_on_side,
+    is_essential: listed.is_essential,
+    unchecked,
+  }
 }
 
 pub fn Spread.guest(self, id: Str) -> read Guest? {
@@ -163,11 +179,31 @@ pub spec fn follows_recipe(dish: Dish, recipe: Recipe) -> Bool {
   dish.name == recipe.name
     and dish.is_finished == recipe.is_finished
     and dish.ingredients.size == recipe.ingredients.size
-    and every i, listed in recipe.ingredients {
-      dish.ingredients[i].name == listed.name
-        and dish.ingredients[i].is_on_side == listed.is_on_side
-        and dish.ingredients[i].is_essential == listed.is_essential
-        and dish.ingredients[i].terms == reading.ingredient(listed.name)
-        and dish.ingredients[i].is_known == reading.knows_ingredient(listed.name)
+    and every i, listed in recipe.ingredients { follows_listing(dish.ingredients[i], listed) }
+}
+
+pub spec fn follows_listing(ingredient: Ingredient, listed: entries.Ingredient) -> Bool {
+  entry_terms = listed.contents.flat_map(entry => reading.ingredient(entry))
+  unchecked_entries = listed.contents
+    .filter(entry => not reading.knows_ingredient(entry))
+    .map(entry => "{entry} in {listed.name}")
+
+  ingredient.name == listed.name
+    and ingredient.is_on_side == listed.is_on_side
+    and ingredient.is_essential == listed.is_essential
+    and if goes_by_list(listed) {
+      ingredient.terms == reading.outright(listed.name) + entry_terms
+        and ingredient.unchecked == unchecked_entries
+    } else {
+      ingredient.terms == reading.ingredient(listed.name) + entry_terms
+        and if reading.knows_ingredient(listed.name) {
+          ingredient.unchecked == unchecked_entries
+        } else {
+          ingredient.unchecked == [Text(listed.name)] + unchecked_entries
+        }
     }
+}
+
+pub spec fn goes_by_list(listed: entries.Ingredient) -> Bool {
+  listed.is_complete and listed.contents.size > 0
 }

@@ -30,7 +30,7 @@ view CardsScreen(id: Text) at "/potlucks/{id}/cards" in PotluckLayout {
 view BuffetCard(dish: MenuDish, course_name: Str, position: Int) {
   on_side = dish.ingredients.filter(it => it.is_on_side).map(it => it.name)
   mixed_in = dish.ingredients.filter(it => not it.is_on_side).map(it => it.name)
-  unknown = dish.ingredients.filter(it => not it.is_known).map(it => it.name)
+  unknown = dish.ingredients.flat_map(it => it.unchecked)
 
   <article class="stack tight buffet-card course-{position}">
     <small class="muted">"{course_name}, by {dish.cook_name}"</small>

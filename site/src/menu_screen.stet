@@ -50,7 +50,7 @@ view GapNote(course: MenuCourse) {
 }
 
 view DishCard(potluck_id: Str, dish: MenuDish, answered_count: Int) {
-  unknown = dish.ingredients.filter(it => not it.is_known).map(it => it.name)
+  unknown = dish.ingredients.flat_map(it => it.unchecked)
   is_checked = unknown.is_empty() and dish.unchecked_for.is_empty()
 
   <article class="card stack dish" class.unfinished={not dish.is_finished}>

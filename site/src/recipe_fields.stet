@@ -123,7 +123,7 @@ view AdviceLines(advice: Advice, is_essential: Bool) {
       "Leaving it out closes {advice.gaps_closed.with_noun("gap", "gaps")}"
     </small>
   }
-  if not advice.ingredient.is_known {
+  if not advice.ingredient.unchecked.is_empty() {
     <small class="unknown">
       "We can't tell what's in this. Check its spelling, or list what it's made of."
     </small>
