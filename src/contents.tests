@@ -1,13 +1,17 @@
 // What a cook says is in an ingredient: how it's saved, and what it does to plates.
 import calls { Edit, Seen }
 import tasks
-import test_tabs { css }
+import test_tabs { BrowserTab, css }
 import server/scenarios { kill, start }
+import ./account { joined }
 import ./dinner { Dinner }
+import ./guests { id_of }
 import ./dishes { ingredients }
 import ./entries { Recipe }
+import ./invitations
 import ./main { play }
 import ./menu
+import ./plates
 
 with scenarios
 
@@ -156,5 +160,91 @@ test "a suggestion has a warning until its dish's contents are ticked" with test
     tab.reload()
     expect tab.texts(css(".suggestion .stack small"))
       == [effect, "The dish would be to check for Cy."]
+  })
+}
+
+// ## Where they show
+
+// Opens a guest's full plate, as the host sees it.
+pub fn open_plate(dinner: Dinner, name: Str) -> BrowserTab {
+  tab = dinner.ann.open_tab("/potlucks/{dinner.id}")
+  tab.click(css(".setting", showing: name))
+  tab
+}
+
+test "a card gives ticked contents, and warns of just what's in them" with test_tabs {
+  play(() => {
+    (Dinner { id, bo, .. }, _) = potato_salad("{mayonnaise}.")
+    listed: Text = "potatoes, mayonnaise (canola oil, eggs, vinegar, salt)"
+    tab = bo.open_tab("/potlucks/{id}/cards")
+    expect tab.texts(css(".buffet-card p")) == [listed, "May contain eggs"]
+
+    tab.visit("/potlucks/{id}/menu")
+    expect tab.texts(css(".dish p, .may-contain, .doubt")) == [listed, "May contain eggs"]
+  })
+}
+
+test "a warning names an entry that couldn't be checked, and its ingredient" with test_tabs {
+  play(() => {
+    (dinner, salad) = potato_salad("mayonnaise [canola oil; eggs; xanthan gum].")
+    expect dinner.standings() == "Ann filled, Cy to_check, Di to_check, Ed gap, Flo gap"
+    for name in ["Cy", "Di"] {
+      expect open_plate(dinner, name).texts(css(".on-plate .doubt"))
+        == ["Ask Bo about xanthan gum in mayonnaise, which we couldn't check."]
+    }
+
+    tab = dinner.bo.open_tab("/potlucks/{dinner.id}/menu")
+    expect tab.texts(css(".dish .doubt")) == ["We couldn't check xanthan gum in mayonnaise."]
+    tab.visit("/potlucks/{dinner.id}/cards")
+    expect tab.is_visible("Ask Bo about xanthan gum in mayonnaise.")
+
+    dinner.change(salad, "potatoes, mayonnaise [canola oil; eggs; xanthan gum]")
+    tab.reload()
+    expect tab.is_visible("Ask Bo about mayonnaise and xanthan gum in mayonnaise.")
+  })
+}
+
+test "an ingredient goes on the side as one thing, with its contents" with test_tabs {
+  play(() => {
+    dinner = Dinner([("Cy", "peanuts"), ("Di", "vegetarian")])
+    bowl = dinner.cook("Bowl", "rice, marinara [tomatoes; anchovies]")
+    expect dinner.standings() == "Ann filled, Cy to_check, Di gap"
+    tab = dinner.bo.open_tab("/potlucks/{dinner.id}/cards")
+    marinara = "marinara (tomatoes, anchovies, and maybe more)"
+    expect tab.texts(css(".buffet-card p"))
+      == ["rice, {marinara}", "May contain fish", "Ask Bo about marinara."]
+
+    tab.visit("/potlucks/{dinner.id}")
+    expect tab.texts(css(".suggestion p, .suggestion .effect"))
+      == ["Leave marinara out of your Bowl", "Feeds Di. That makes a whole meal for Di."]
+    tab.click("Serve marinara on the side of Bowl")
+    tab.click("I'll do that")
+    expect dinner.standings() == "Ann filled, Cy to_check, Di to_check"
+    expect open_plate(dinner, "Di").is_visible("Skip the marinara on the side.")
+    tab.visit("/potlucks/{dinner.id}/menu")
+    expect tab.texts(css(".dish .on-side")) == ["On the side: {marinara}, for Di"]
+    tab.visit("/potlucks/{dinner.id}/cards")
+    expect tab.is_visible("On the side: {marinara}")
+
+    dinner.change(bowl, "rice, *marinara [tomatoes; anchovies].")
+    expect dinner.standings() == "Ann filled, Cy filled, Di filled"
+    expect open_plate(dinner, "Di").texts(css(".on-plate small"))
+      == ["Skip the marinara on the side."]
+    expect open_plate(dinner, "Cy").count(css(".on-plate small")) == 0
+  })
+}
+
+test "someone who isn't a guest is sent no contents" with test_tabs {
+  play(() => {
+    (Dinner { id, ann, bo }, salad) = potato_salad("{mayonnaise}.")
+    code = ann.send(Server.invitations.code(id))
+    stranger = joined("Mal")
+    for screen in ["", "/menu", "/cards", "/menu/{salad}/edit", "/plates/{id_of(bo, id)}"] {
+      expect not stranger.open_tab("/potlucks/{id}{screen}").received_text().contains("canola")
+    }
+
+    invitation = stranger.open_tab("/join/{code}").received_text()
+    expect invitation.contains("Ann") and not invitation.contains("canola")
+    expect ann.open_tab("/potlucks/{id}/menu").received_text().contains("canola")
   })
 }

@@ -10,6 +10,8 @@ pub data Ingredient {
   terms: List<Text>,
   is_on_side: Bool,
   is_essential: Bool,
+  contents: List<Text>,
+  is_complete: Bool,  // Its contents are taken to be everything.
   unchecked: List<Text>,
 }
 

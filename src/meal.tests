@@ -7,6 +7,8 @@ pub fn dish(list: Str, is_finished: Bool = true) -> Dish {
       terms: [Text(name)],
       is_on_side: word.starts_with("*"),
       is_essential: false,
+      contents: [],
+      is_complete: false,
       unchecked: [],
     }
   })

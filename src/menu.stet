@@ -13,6 +13,8 @@ import ./words
 pub data MenuIngredient {
   name: Text,
   is_on_side: Bool,
+  contents: List<Text>,
+  is_complete: Bool,
   unchecked: List<Text>,
   avoided_by: List<Text>,
 }
@@ -128,6 +130,8 @@ fn MenuIngredient.new(potluck: Spread, ingredient: Ingredient) -> MenuIngredient
   MenuIngredient {
     name: ingredient.name,
     is_on_side: ingredient.is_on_side,
+    contents: ingredient.contents,
+    is_complete: ingredient.is_complete,
     unchecked: ingredient.unchecked,
     avoided_by: potluck.names_where(guest => guest.avoids(ingredient)),
   }
@@ -321,6 +325,8 @@ spec fn names_common_foods(listed: [Text], dish: Dish) -> Bool {
 spec fn MenuIngredient.is_true_to(self, potluck: Spread, ingredient: Ingredient) -> Bool {
   @name == ingredient.name
     and @is_on_side == ingredient.is_on_side
+    and @contents == ingredient.contents
+    and @is_complete == ingredient.is_complete
     and @unchecked == ingredient.unchecked
     and potluck.are_names_of(@avoided_by, potluck.guests.filter(guest => guest.avoids(ingredient)))
 }

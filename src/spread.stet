@@ -97,6 +97,8 @@ fn read_ingredient(listed: entries.Ingredient) -> Ingredient {
     terms,
     is_on_side: listed.is_on_side,
     is_essential: listed.is_essential,
+    contents: contents.map(entry => Text(entry)),
+    is_complete,
     unchecked,
   }
 }
@@ -191,6 +193,8 @@ pub spec fn follows_listing(ingredient: Ingredient, listed: entries.Ingredient) 
   ingredient.name == listed.name
     and ingredient.is_on_side == listed.is_on_side
     and ingredient.is_essential == listed.is_essential
+    and ingredient.contents == listed.contents.map(entry => Text(entry))
+    and ingredient.is_complete == goes_by_list(listed)
     and if goes_by_list(listed) {
       ingredient.terms == reading.outright(listed.name) + entry_terms
         and ingredient.unchecked == unchecked_entries

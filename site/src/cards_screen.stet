@@ -3,6 +3,7 @@
 import icons { Icon }
 import locale
 import ../../src/menu { MenuDish }
+import ./ingredient_text { with_contents }
 import ./potluck_layout { PotluckLayout }
 
 view CardsScreen(id: Text) at "/potlucks/{id}/cards" in PotluckLayout {
@@ -28,8 +29,8 @@ view CardsScreen(id: Text) at "/potlucks/{id}/cards" in PotluckLayout {
 }
 
 view BuffetCard(dish: MenuDish, course_name: Str, position: Int) {
-  on_side = dish.ingredients.filter(it => it.is_on_side).map(it => it.name)
-  mixed_in = dish.ingredients.filter(it => not it.is_on_side).map(it => it.name)
+  on_side = dish.ingredients.filter(it => it.is_on_side).map(with_contents)
+  mixed_in = dish.ingredients.filter(it => not it.is_on_side).map(with_contents)
   unknown = dish.ingredients.flat_map(it => it.unchecked)
 
   <article class="stack tight buffet-card course-{position}">

@@ -2,6 +2,7 @@
 import icons { Icon }
 import locale
 import ../../src/menu { MenuCourse, MenuDish }
+import ./ingredient_text { with_contents }
 import ./potluck_layout { PotluckLayout }
 import ./unchecked_note { UncheckedNote }
 
@@ -69,11 +70,11 @@ view DishCard(potluck_id: Str, dish: MenuDish, answered_count: Int) {
         </span>
       }
     </div>
-    <p>{dish.ingredients.filter(it => not it.is_on_side).map(it => it.name).join(", ")}</p>
+    <p>{dish.ingredients.filter(it => not it.is_on_side).map(with_contents).join(", ")}</p>
     for ingredient in dish.ingredients.filter(it => it.is_on_side) key ingredient.name {
       <p class="on-side">
         <b>"On the side: "</b>
-        {ingredient.name}
+        {with_contents(ingredient)}
         if not ingredient.avoided_by.is_empty() { ", for {locale.list(ingredient.avoided_by)}" }
       </p>
     }
