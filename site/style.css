@@ -29,6 +29,7 @@ h3 { font-size: 1.2rem }
 .prompt { display: flex; flex-wrap: wrap; align-items: center; gap: .75rem; padding: .8rem 1rem; border: 1px solid var(--warning-mark); border-radius: var(--radius); background: var(--warning-soft) }
 .prompt .button { background: var(--card) }
 .doubt, .list small.doubt { color: var(--warning); font-weight: 600 }
+.reliance, .list small.reliance { color: var(--primary-text); font-weight: 600 }
 .empty h1 { margin-bottom: .75rem; font-size: 1.6rem }
 .single { max-width: 38rem }
 

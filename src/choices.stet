@@ -8,6 +8,8 @@ import ./reading
 import ./spread { CourseDishes, Spread }
 import ./state { State }
 
+pub data CooksList { key ingredient: Text, contents: List<Text> }
+
 pub data Choice {
   key dish_id: Text,
   name: Text,
@@ -17,6 +19,7 @@ pub data Choice {
   mixed_in: List<Text>,  // What the guest avoids, and can't leave.
   to_skip: List<Text>,   // What they avoid that's on the side.
   unknown: List<Text>,   // What the pantry can't vouch for.
+  relied_on: List<CooksList>,  // What they'd avoid, but for the cook's word that this is all of it.
 }
 
 pub data CourseChoices {
@@ -85,6 +88,10 @@ fn Choice.new(potluck: Spread, dish: Dish, guest: Guest) -> Choice {
     mixed_in: names(dish.ingredients.filter(it => it.spoils_for(guest))),
     to_skip: names(dish.ingredients.filter(it => it.is_on_side and guest.avoids(it))),
     unknown: if guest.terms.is_empty() { [] } else { unchecked },
+    relied_on: dish.ingredients.filter(it => guest.relies_on(it)).map(it => CooksList {
+      ingredient: it.name,
+      contents: it.contents,
+    }),
   }
 }
 
@@ -145,6 +152,7 @@ spec fn CourseChoices.is_true_to(
 
 spec fn Choice.is_true_to(self, potluck: Spread, dish: Dish, guest: Guest) -> Bool {
   listed = dish.ingredients
+  trusted = listed.filter(it => guest.relies_on(it))
   @dish_id == dish.id
     and @name == dish.name
     and potluck.people.get(dish.cook_id)?.name == @cook_name
@@ -156,6 +164,8 @@ spec fn Choice.is_true_to(self, potluck: Spread, dish: Dish, guest: Guest) -> Bo
     } else {
       @unknown == listed.flat_map(it => it.unchecked)
     }
+    and @relied_on.map(it => it.ingredient) == trusted.map(it => it.name)
+    and @relied_on.map(it => it.contents) == trusted.map(it => it.contents)
     and @is_to_check == (dish.counts_for(guest) and @unknown.size + guest.unclear.size > 0)
 }
 

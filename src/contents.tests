@@ -94,7 +94,7 @@ test "of an entry and a tick that race from two screens, one is saved and the ot
 
 // ## Plates
 
-const mayonnaise = "mayonnaise [canola oil; eggs; vinegar; salt]"
+pub const mayonnaise = "mayonnaise [canola oil; eggs; vinegar; salt]"
 
 // Returns the potluck and the dish's id.
 pub fn potato_salad(dressing: Str) -> (Dinner, Text) {

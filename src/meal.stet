@@ -12,6 +12,7 @@ pub data Ingredient {
   is_essential: Bool,
   contents: List<Text>,
   is_complete: Bool,  // Its contents are taken to be everything.
+  guessed: List<Text>,  // If so, the terms that its name would have had otherwise.
   unchecked: List<Text>,
 }
 
@@ -27,6 +28,11 @@ pub fn Guest.avoids(self, ingredient: Ingredient) -> Bool {
   claim result == any term in ingredient.terms { @terms.has(term) }
 
   ingredient.terms.any(term => @terms.has(term))
+}
+
+// Whether they'd avoid it, but for the cook's word that its contents are everything.
+pub fn Guest.relies_on(self, ingredient: Ingredient) -> Bool {
+  ingredient.guessed.any(term => @terms.has(term)) and not @avoids(ingredient)
 }
 
 pub fn Dish.counts_for(self, guest: Guest) -> Bool {

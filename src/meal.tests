@@ -9,6 +9,7 @@ pub fn dish(list: Str, is_finished: Bool = true) -> Dish {
       is_essential: false,
       contents: [],
       is_complete: false,
+      guessed: [],
       unchecked: [],
     }
   })

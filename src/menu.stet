@@ -17,6 +17,7 @@ pub data MenuIngredient {
   is_complete: Bool,
   unchecked: List<Text>,
   avoided_by: List<Text>,
+  relied_on_by: List<Text>,  // The guests who would avoid it if it weren't complete.
 }
 
 pub data MenuDish {
@@ -134,6 +135,7 @@ fn MenuIngredient.new(potluck: Spread, ingredient: Ingredient) -> MenuIngredient
     is_complete: ingredient.is_complete,
     unchecked: ingredient.unchecked,
     avoided_by: potluck.names_where(guest => guest.avoids(ingredient)),
+    relied_on_by: potluck.names_where(guest => guest.relies_on(ingredient)),
   }
 }
 
@@ -329,6 +331,10 @@ spec fn MenuIngredient.is_true_to(self, potluck: Spread, ingredient: Ingredient)
     and @is_complete == ingredient.is_complete
     and @unchecked == ingredient.unchecked
     and potluck.are_names_of(@avoided_by, potluck.guests.filter(guest => guest.avoids(ingredient)))
+    and potluck.are_names_of(
+      @relied_on_by,
+      potluck.guests.filter(guest => guest.relies_on(ingredient)),
+    )
 }
 
 spec fn Preview.is_true_to(self, potluck: Spread, draft: Dish, slot: Slot) -> Bool {

@@ -99,6 +99,7 @@ fn read_ingredient(listed: entries.Ingredient) -> Ingredient {
     is_essential: listed.is_essential,
     contents: contents.map(entry => Text(entry)),
     is_complete,
+    guessed: if is_complete { reading.ingredient(name) } else { [] },
     unchecked,
   }
 }
@@ -197,9 +198,11 @@ pub spec fn follows_listing(ingredient: Ingredient, listed: entries.Ingredient) 
     and ingredient.is_complete == goes_by_list(listed)
     and if goes_by_list(listed) {
       ingredient.terms == reading.outright(listed.name) + entry_terms
+        and ingredient.guessed == reading.ingredient(listed.name)
         and ingredient.unchecked == unchecked_entries
     } else {
       ingredient.terms == reading.ingredient(listed.name) + entry_terms
+        and ingredient.guessed.is_empty()
         and if reading.knows_ingredient(listed.name) {
           ingredient.unchecked == unchecked_entries
         } else {

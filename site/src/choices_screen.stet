@@ -70,6 +70,11 @@ view OnPlate(choice: Choice, unclear: List<Text>) {
       if not choice.to_skip.is_empty() {
         <small class="skip">"Skip the {locale.list(choice.to_skip)} on the side."</small>
       }
+      for list in choice.relied_on {
+        <small>
+          "This goes by {choice.cook_name}'s list for {list.ingredient}: {list.contents.join(", ")}."
+        </small>
+      }
       if not choice.unknown.is_empty() {
         <small class="doubt">
           "Ask {choice.cook_name} about {locale.list(choice.unknown)}, which we couldn't check."

@@ -2,7 +2,7 @@
 import icons { Icon }
 import locale
 import ../../src/menu { MenuCourse, MenuDish }
-import ./ingredient_text { with_contents }
+import ./ingredient_text { reliance, with_contents }
 import ./potluck_layout { PotluckLayout }
 import ./unchecked_note { UncheckedNote }
 
@@ -53,6 +53,7 @@ view GapNote(course: MenuCourse) {
 view DishCard(potluck_id: Str, dish: MenuDish, answered_count: Int) {
   unknown = dish.ingredients.flat_map(it => it.unchecked)
   is_checked = unknown.is_empty() and dish.unchecked_for.is_empty()
+  whose: Text = if dish.is_mine { "your" } else { "{dish.cook_name}'s" }
 
   <article class="card stack dish" class.unfinished={not dish.is_finished}>
     <div class="title">
@@ -77,6 +78,9 @@ view DishCard(potluck_id: Str, dish: MenuDish, answered_count: Int) {
         {with_contents(ingredient)}
         if not ingredient.avoided_by.is_empty() { ", for {locale.list(ingredient.avoided_by)}" }
       </p>
+    }
+    for ingredient in dish.ingredients key ingredient.name {
+      if reliance(ingredient, whose) is some(text) { <small class="reliance">{text}</small> }
     }
     if not unknown.is_empty() {
       <small class="doubt">"We couldn't check {locale.list(unknown)}."</small>

@@ -6,6 +6,7 @@ import ../../src/menu { Advice, Preview }
 import ../../src/plates
 import ../../src/potlucks { Summary }
 import ./food_picker { FoodPicker }
+import ./ingredient_text { reliance }
 import ./layout { Field }
 import ./unchecked_note { UncheckedNote }
 
@@ -118,6 +119,7 @@ view AdviceLines(advice: Advice, is_essential: Bool) {
   if not advice.ingredient.avoided_by.is_empty() {
     <small>"Avoided by {locale.list(advice.ingredient.avoided_by)}"</small>
   }
+  if reliance(advice.ingredient, "your") is some(text) { <small class="reliance">{text}</small> }
   if advice.gaps_closed > 0 and not is_essential {
     <small class="closes">
       "Leaving it out closes {advice.gaps_closed.with_noun("gap", "gaps")}"
