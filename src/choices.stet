@@ -16,9 +16,9 @@ pub data Choice {
   cook_name: Text,
   is_finished: Bool,
   is_to_check: Bool,
-  mixed_in: List<Text>,  // What the guest avoids, and can't leave.
-  to_skip: List<Text>,   // What they avoid that's on the side.
-  unknown: List<Text>,   // What the pantry can't vouch for.
+  mixed_in: List<Text>,        // What the guest avoids, and can't leave.
+  to_skip: List<Text>,         // What they avoid that's on the side.
+  unknown: List<Text>,         // What the pantry can't vouch for.
   relied_on: List<CooksList>,  // What they'd avoid, but for the cook's word that this is all of it.
 }
 
@@ -88,10 +88,9 @@ fn Choice.new(potluck: Spread, dish: Dish, guest: Guest) -> Choice {
     mixed_in: names(dish.ingredients.filter(it => it.spoils_for(guest))),
     to_skip: names(dish.ingredients.filter(it => it.is_on_side and guest.avoids(it))),
     unknown: if guest.terms.is_empty() { [] } else { unchecked },
-    relied_on: dish.ingredients.filter(it => guest.relies_on(it)).map(it => CooksList {
-      ingredient: it.name,
-      contents: it.contents,
-    }),
+    relied_on: dish.ingredients
+      .filter(it => guest.relies_on(it))
+      .map(it => CooksList { ingredient: it.name, contents: it.contents }),
   }
 }
 

@@ -11,7 +11,6 @@ import ./entries { Recipe }
 import ./invitations
 import ./main { play }
 import ./menu
-import ./plates
 
 with scenarios
 

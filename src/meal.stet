@@ -11,7 +11,7 @@ pub data Ingredient {
   is_on_side: Bool,
   is_essential: Bool,
   contents: List<Text>,
-  is_complete: Bool,  // Its contents are taken to be everything.
+  is_complete: Bool,    // Its contents are taken to be everything.
   guessed: List<Text>,  // If so, the terms that its name would have had otherwise.
   unchecked: List<Text>,
 }

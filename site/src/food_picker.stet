@@ -5,14 +5,22 @@ import ../../share/pantry
 
 const most_offered = 6
 
-pub view FoodPicker(label: Str, hint: Str, names: List<Text>, on.change: List<Text>) {
+pub view FoodPicker(
+  label: Str,
+  hint: Str,
+  names: List<Text>,
+  on.change: List<Text>,
+  id: HtmlName = "foods",
+  autofocus: Bool = false,
+) {
   var typed = ""
 
   <div class="stack tight">
-    <label for="foods">{label}</label>
+    <label for={id}>{label}</label>
     <small class="muted">{hint}</small>
     <MultiSelect
-      id="foods"
+      id={id}
+      autofocus={autofocus}
       allows_custom={true}
       chosen={as_options(names)}
       options={as_options(suggestions(@typed.trim()))}

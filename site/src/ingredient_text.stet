@@ -5,7 +5,11 @@ import ../../src/menu { MenuIngredient }
 pub fn with_contents(ingredient: MenuIngredient) -> Text {
   MenuIngredient { name, contents, is_complete, .. } = ingredient
   if contents.is_empty() { return name }
-  "{name} ({contents.join(", ")}{if is_complete { "" } else { ", and maybe more" }})"
+  "{name} {bracketed(contents, is_complete)}"
+}
+
+pub fn bracketed(contents: [Text], is_complete: Bool) -> Text {
+  "({contents.join(", ")}{if is_complete { "" } else { ", and maybe more" }})"
 }
 
 // This is none if nobody relies on its tick. `whose` is "your", or a name such as "Bo's".

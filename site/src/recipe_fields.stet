@@ -1,17 +1,20 @@
 // A dish's fields, which show whom it would feed as the cook fills them in.
 import editing { Draft }
+import icons { Icon }
 import locale
 import ../../src/entries { Ingredient, Recipe }
 import ../../src/menu { Advice, Preview }
 import ../../src/plates
 import ../../src/potlucks { Summary }
+import ./contents_fields { ContentsFields }
 import ./food_picker { FoodPicker }
-import ./ingredient_text { reliance }
+import ./ingredient_text { bracketed, reliance }
 import ./layout { Field }
 import ./unchecked_note { UncheckedNote }
 
 pub view RecipeFields(potluck: Summary, dish_id: Text?, edit recipe: Draft<Recipe>) {
   var preview: Preview? = none
+  var opened: Text? = none  // To keep the form short, one ingredient shows its contents' fields.
   live names = @recipe.ingredients.map(ingredient => copy ingredient.name.text())
   live entered = (@recipe.course_id.text(), @recipe.ingredients.value())
 
@@ -80,38 +83,57 @@ pub view RecipeFields(potluck: Summary, dish_id: Text?, edit recipe: Draft<Recip
       }
       <ul class="list advice">
         for i, name in @names key i {
-          <li>
-            <div>
-              {name}
-              if @preview is some(shown)
-                  and shown.advice.first_where(it => it.ingredient.name == name) is some(advice) {
-                <AdviceLines
-                  advice={advice}
-                  is_essential={@recipe.ingredients[i].is_essential.value() == true}
-                />
-              }
-            </div>
-            <label>
-              <input
-                type="checkbox"
-                aria-label="{name} on the side"
-                checked={edit @recipe.ingredients[i].is_on_side}
-              />
-              "On the side"
-            </label>
-            <label>
-              <input
-                type="checkbox"
-                aria-label="{name} is essential"
-                checked={edit @recipe.ingredients[i].is_essential}
-              />
-              "Essential"
-            </label>
-          </li>
+          <IngredientRow
+            ingredient={edit @recipe.ingredients[i]}
+            advice={@preview?.advice.first_where(it => it.ingredient.name == name)}
+            is_open={@opened == name}
+            on.toggle={@opened = if @opened == name { none } else { some(name) }}
+          />
         }
       </ul>
     </div>
   </div>
+}
+
+view IngredientRow(edit ingredient: Draft<Ingredient>, advice: Advice?, is_open: Bool, on.toggle) {
+  live name = Text(@ingredient.name.text())
+  live contents = @ingredient.contents.map(entry => Text(entry.text()))
+  live is_complete = @ingredient.is_complete.value() == true
+
+  <li>
+    <button
+      type="button"
+      class="plain name"
+      aria-label="Contents of {@name}"
+      aria-expanded={is_open}
+      on.click={on.toggle()}
+    >
+      <Icon name={if is_open { icons.chevron_down } else { icons.chevron_right }}/>
+      <span>{@name}</span>
+    </button>
+    <label>
+      <input type="checkbox" aria-label="{@name} on the side" checked={edit @ingredient.is_on_side}/>
+      "On the side"
+    </label>
+    <label>
+      <input type="checkbox" aria-label="{@name} is essential" checked={edit @ingredient.is_essential}/>
+      "Essential"
+    </label>
+    if is_open { <ContentsFields ingredient={edit @ingredient}/> }
+    <div class="notes">
+      if not @contents.is_empty() and not is_open {
+        <small class="listed">{bracketed(@contents, @is_complete)}</small>
+      }
+      if advice is some(shown) {
+        <AdviceLines advice={shown} is_essential={@ingredient.is_essential.value() == true}/>
+        if not (shown.ingredient.unchecked.is_empty() or @is_complete or is_open) {
+          <button type="button" class="small" aria-label="Say what's in {@name}" on.click={on.toggle()}>
+            "Say what's in it"
+          </button>
+        }
+      }
+    </div>
+  </li>
 }
 
 // The advice may be from before the cook ticked "Essential".
@@ -127,7 +149,11 @@ view AdviceLines(advice: Advice, is_essential: Bool) {
   }
   if not advice.ingredient.unchecked.is_empty() {
     <small class="unknown">
-      "We can't tell what's in this. Check its spelling, or list what it's made of."
+      if advice.ingredient.contents.is_empty() {
+        "We can't tell what's in this. Check its spelling, or list what it's made of."
+      } else {
+        "We couldn't check {locale.list(advice.ingredient.unchecked)}."
+      }
     </small>
   }
 }

@@ -1,0 +1,132 @@
+// Entering an ingredient's contents in the dish's form.
+import test_tabs { css }
+import server/scenarios { wait }
+import ./contents { mayonnaise, potato_salad }
+import ./dinner { Dinner }
+import ./dishes { bring, ingredients }
+import ./main { play }
+
+with scenarios
+
+test "a cook is invited to give contents, and sees who relies on them before saving"
+    with test_tabs {
+  play(() => {
+    (dinner, salad) = potato_salad("mayonnaise")
+    tab = dinner.bo.open_tab("/potlucks/{dinner.id}/menu/{salad}/edit")
+    expect not tab.is_visible("Say what's in potatoes") and not tab.is_visible("That's everything")
+    tab.click("Say what's in mayonnaise")
+    expect tab.is_focused("What's in mayonnaise")
+    tab.paste("What's in mayonnaise", "canola oil, eggs, vinegar")
+    tab.type("What's in mayonnaise", "salt")
+    tab.press("enter")
+    expect tab.is_visible("It feeds 2 of 5 guests")
+      and tab.texts(css(".advice small:not(.muted)")) == [
+        "Avoided by Di, Ed, and Flo",
+        "Leaving it out closes 3 gaps",
+        "We couldn't check mayonnaise.",
+      ]
+
+    tab.click("That's everything")
+    expect tab.is_visible("It feeds 3 of 5 guests")
+      and tab.texts(css(".advice small:not(.muted)")) == [
+        "Avoided by Ed and Flo",
+        "Di relies on your list for mayonnaise.",
+        "Leaving it out closes 2 gaps",
+      ]
+
+    // A plain ingredient can have contents too, and only one ingredient's are open at a time.
+    tab.click("Contents of potatoes")
+    expect tab.texts(css(".listed")) == ["(canola oil, eggs, vinegar, salt)"]
+    expect not tab.is_checked("That's everything")
+    tab.paste("What's in potatoes", "salt, dill")
+    tab.click("Save")
+    expect dinner.saved(salad) == ingredients("potatoes [salt; dill], {mayonnaise}.")
+  })
+}
+
+test "unsaved contents and their tick survive a reload" with test_tabs {
+  is_new = each(true, false)
+  play(() => {
+    dinner = Dinner([])
+    _ = dinner.cook("Salad", "potatoes, aioli [garlic]")
+    tab = dinner.bo.open_tab("/potlucks/{dinner.id}/menu")
+    tab.click(if is_new { "Add a dish to Main" } else { "Edit Salad" })
+    if is_new {
+      tab.type("Dish", "Slaw")
+      tab.paste("Ingredients", "cabbage, aioli")
+    }
+
+    tab.click("Contents of aioli")
+    tab.paste("What's in aioli", "eggs, olive oil")
+    tab.click("That's everything")
+    wait(2s)
+    tab.reload()
+    tab.click(if is_new { "Add to the menu" } else { "Save" })
+    expect tab.is_visible(
+      if is_new {
+        "cabbage, aioli (eggs, olive oil)"
+      } else {
+        "potatoes, aioli (garlic, eggs, olive oil)"
+      }
+    )
+  })
+}
+
+test "contents belong to one ingredient in one dish, and go with it" with test_tabs {
+  play(() => {
+    (dinner, salad) = potato_salad("{mayonnaise}.")
+    Dinner { id, ann, bo } = dinner
+    _ = bring(ann, id, "Main", "Slaw", "cabbage, mayonnaise")
+    expect ann.open_tab("/potlucks/{id}/guests").texts(css("tbody tr > :nth-child(3)"))[2..4]
+      == ["Potato salad, Slaw (to check)", "Potato salad"]
+
+    tab = bo.open_tab("/potlucks/{id}/menu/{salad}/edit")
+    tab.click("Remove: mayonnaise")
+    if each(true, false) {
+      tab.click("Save")
+      tab.click("Edit Potato salad")
+    }
+
+    tab.type("Ingredients", "mayonnaise")
+    tab.press("enter")
+    tab.click("Save")
+    expect dinner.saved(salad) == ingredients("potatoes, mayonnaise")
+    expect dinner.standings() == "Ann filled, Cy to_check, Di gap, Ed gap, Flo gap"
+  })
+}
+
+test "removing an ingredient leaves the others their own contents" with test_tabs {
+  play(() => {
+    dinner = Dinner([])
+    bowl = dinner.cook("Bowl", "salsa [onions]., aioli [eggs], stock [leeks].")
+    tab = dinner.bo.open_tab("/potlucks/{dinner.id}/menu/{bowl}/edit")
+    tab.click("Contents of aioli")
+    tab.click("Remove: salsa")
+    tab.paste("What's in aioli", "garlic, lemon")
+    tab.click("Remove: eggs")
+    tab.click("Save")
+    expect dinner.saved(bowl) == ingredients("aioli [garlic; lemon], stock [leeks].")
+  })
+}
+
+test "contents that don't fit stop the form, and aren't dropped" with test_tabs {
+  (pasted, message) = each(
+    (List.filled_by(31, n => "spice {n}").join(", "), "can have up to 30 entries"),
+    ("salt, {"x".repeat(61)}", "up to 60 characters"),
+    ("Salt, salt", "“salt” is listed twice in “stock”."),
+    ("", "List what's in “stock” before you say that's everything."),
+  )
+  is_closed = each(false, true)
+  play(() => {
+    dinner = Dinner([])
+    soup = dinner.cook("Soup", "stock")
+    tab = dinner.bo.open_tab("/potlucks/{dinner.id}/menu/{soup}/edit")
+    tab.click("Contents of stock")
+    tab.paste("What's in stock", pasted)
+    tab.click("That's everything")
+    if is_closed { tab.click("Contents of stock") }
+    tab.click("Save")
+    expect tab.has_text(css("form"), message)
+    expect dinner.saved(soup) == ingredients("stock")
+  })
+}
