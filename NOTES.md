@@ -71,6 +71,7 @@ What's to check:
 
 Forms:
 - An unsaved dish, list of restrictions or new potluck stays on the device, and comes back marked as unsaved. Canceling, discarding or signing out erases it.
+- Changes to a dish from two screens are put together ingredient by ingredient. If both have changed one ingredient's entries, the cook is asked which to keep. The form always names any saved entry that saving would remove.
 
 Guests:
 - Each person keeps one list of what they avoid, which applies at all their potlucks, including past ones that they haven't left.

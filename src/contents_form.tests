@@ -1,5 +1,5 @@
 // Entering an ingredient's contents in the dish's form.
-import test_tabs { css }
+import test_tabs { BrowserTab, css }
 import server/scenarios { wait }
 import ./contents { mayonnaise, potato_salad }
 import ./dinner { Dinner }
@@ -128,5 +128,80 @@ test "contents that don't fit stop the form, and aren't dropped" with test_tabs 
     tab.click("Save")
     expect tab.has_text(css("form"), message)
     expect dinner.saved(soup) == ingredients("stock")
+  })
+}
+
+// ## Two screens
+
+// Bo has his salad open on a screen that's offline, and adds peanut oil on another. Returns the
+// potluck, the dish's id and the first screen.
+fn left_behind() -> (Dinner, Text, BrowserTab) {
+  dinner = Dinner([("Cy", "peanuts")])
+  salad = dinner.cook("Salad", "potatoes, mayonnaise [canola oil; eggs]")
+  address = "/potlucks/{dinner.id}/menu/{salad}/edit"
+  (older, newer) = (dinner.bo.open_tab(address), dinner.bo.open_tab(address, browser: "phone"))
+  older.click("Contents of mayonnaise")
+  older.set_network(:offline)
+  newer.click("Contents of mayonnaise")
+  newer.type("What's in mayonnaise", "peanut oil")
+  newer.press("enter")
+  newer.click("Save")
+  expect dinner.saved(salad) == ingredients(with_peanut_oil)
+  (dinner, salad, older)
+}
+
+fn save_and_reconnect(tab: BrowserTab) {
+  tab.click("Save")
+  tab.set_network(:ok)
+  wait(10s)
+}
+
+const with_peanut_oil = "potatoes, mayonnaise [canola oil; eggs; peanut oil]"
+
+test "a tick from an older screen keeps the entry that it hadn't heard of" with test_tabs {
+  play(() => {
+    (dinner, salad, tab) = left_behind()
+    tab.click("That's everything")
+    save_and_reconnect(tab)
+    expect dinner.saved(salad) == ingredients(with_peanut_oil)
+    expect dinner.standings() == "Ann filled, Cy gap"
+
+    tab.click("Save")
+    expect dinner.saved(salad) == ingredients("{with_peanut_oil}.")
+    expect dinner.standings() == "Ann filled, Cy gap"
+  })
+}
+
+test "an older screen that would lose an entry names it, and has to be told to" with test_tabs {
+  (removed, warning) = each(
+    ("eggs", "Saving will remove eggs and peanut oil from mayonnaise."),
+    ("mayonnaise", "Saving will remove mayonnaise (canola oil, eggs, peanut oil)."),
+  )
+  play(() => {
+    (dinner, salad, tab) = left_behind()
+    tab.click("Remove: {removed}")
+    save_and_reconnect(tab)
+    tab.click("Save")
+    expect dinner.saved(salad) == ingredients(with_peanut_oil)
+    expect tab.texts(css(".removal")) == [warning] and tab.is_visible("Keep mine")
+
+    tab.click("Use theirs")
+    expect tab.count(css(".removal")) == 0
+    tab.click("Save")
+    expect dinner.saved(salad) == ingredients(with_peanut_oil)
+  })
+}
+
+test "a form that comes back after a reload doesn't lose an entry that was saved since"
+    with test_tabs {
+  play(() => {
+    (dinner, salad, tab) = left_behind()
+    tab.paste("What's in mayonnaise", "salt, sugar")
+    wait(2s)
+    tab.set_network(:ok)
+    tab.reload()
+    expect tab.texts(css(".removal")) == ["Saving will remove peanut oil from mayonnaise."]
+    for _ in 0..2 { tab.click("Save") }
+    expect dinner.saved(salad) == ingredients(with_peanut_oil)
   })
 }

@@ -34,8 +34,9 @@ pub type FoodName = Text
 pub type Contents = List<FoodName>
   where it.size <= max_entries, "An ingredient's contents can have up to 30 entries."
 
+// The key lets a form keep what another screen has done to each ingredient.
 pub data Ingredient {
-  name: FoodName,
+  key name: FoodName,
   is_on_side: Bool = false,
   is_essential: Bool = false,  // The cook's word that the dish can't do without it.
   contents: Contents = [],

@@ -1,6 +1,7 @@
-// What a cook says is in one ingredient.
+// What a cook says is in an ingredient.
 import editing { Draft }
-import ../../src/entries { Ingredient }
+import locale
+import ../../src/entries { Ingredient, Recipe }
 import ./food_picker { FoodPicker }
 
 pub view ContentsFields(edit ingredient: Draft<Ingredient>) {
@@ -28,4 +29,20 @@ pub view ContentsFields(edit ingredient: Draft<Ingredient>) {
       "That's everything"
     </label>
   </div>
+}
+
+// If another screen has changed the same contents, the form asks which to keep, but doesn't show
+// the other's. So this names each saved entry that the form doesn't have.
+pub view RemovedEntries(saved: Recipe, recipe: Draft<Recipe>) {
+  for ingredient in saved.ingredients if not ingredient.contents.is_empty() {
+    Ingredient { name, contents, .. } = ingredient
+    if recipe.ingredients.first_where(it => it.name.text() == name) is some(drafted) {
+      removed = contents.filter(entry => not drafted.contents.any(it => it.text() == entry))
+      if not removed.is_empty() {
+        <p class="doubt removal">"Saving will remove {locale.list(removed)} from {name}."</p>
+      }
+    } else {
+      <p class="doubt removal">"Saving will remove {name} ({contents.join(", ")})."</p>
+    }
+  }
 }

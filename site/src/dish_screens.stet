@@ -7,6 +7,7 @@ import widgets/dialog
 import ../../src/dishes
 import ../../src/entries { Recipe }
 import ../../src/potlucks
+import ./contents_fields { RemovedEntries }
 import ./potluck_layout { PotluckLayout }
 import ./recipe_fields { RecipeFields }
 
@@ -73,6 +74,7 @@ view EditDishScreen(
   >
     <h2>"Change your dish"</h2>
     <RecipeFields potluck={@potluck} dish_id={dish_id} recipe={edit @draft}/>
+    <RemovedEntries saved={@saved} recipe={@draft}/>
     <drafts.Autosave name="dish"/>
     <footer>
       <button type="button" class="ghost danger" on.click={await remove()}>"Remove dish"</button>
