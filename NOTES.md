@@ -59,7 +59,7 @@ Contents:
 - A guest relies on the tick if they'd avoid the ingredient without it, and don't with it. The form and the menu name them, so the cook also hears of one who answers later. If the dish is on their plate, their full plate says that it goes by the cook's list, and shows the list. That makes nothing to check.
 - The menu and the cards give contents in brackets after the ingredient, ending "and maybe more" if unticked.
 - An ingredient has up to 30 entries, with none twice, and a dish up to 60. The tick needs at least one, and the form's advice ignores it until then.
-- Contents belong to that ingredient in that dish, and go when it's removed.
+- Contents belong to that ingredient in that dish, and go when it's removed. Correcting its name in the form keeps its entries, and clears its ticks.
 
 What's to check:
 - An ingredient is checked if every entry in it is plain, and either its name is plain or it's ticked as "That's everything". A warning names an entry as "xanthan gum in mayonnaise".

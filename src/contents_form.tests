@@ -109,6 +109,20 @@ test "removing an ingredient leaves the others their own contents" with test_tab
   })
 }
 
+test "correcting an ingredient's name keeps its entries, but not its tick" with test_tabs {
+  play(() => {
+    dinner = Dinner([])
+    bowl = dinner.cook("Bowl", "rice, dresing [peanut oil; lime].")
+    tab = dinner.bo.open_tab("/potlucks/{dinner.id}/menu/{bowl}/edit")
+    tab.press_in("Ingredients", "backspace")
+    expect tab.value("Ingredients") == "dresing"
+    tab.type("Ingredients", "dressing")
+    tab.press("enter")
+    tab.click("Save")
+    expect dinner.saved(bowl) == ingredients("rice, dressing [peanut oil; lime]")
+  })
+}
+
 test "contents that don't fit stop the form, and aren't dropped" with test_tabs {
   (pasted, message) = each(
     (List.filled_by(31, n => "spice {n}").join(", "), "can have up to 30 entries"),

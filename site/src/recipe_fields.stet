@@ -33,11 +33,19 @@ pub view RecipeFields(potluck: Summary, dish_id: Text?, edit recipe: Draft<Recip
     @preview = await Server.menu.preview(potluck.id, dish_id, course_id, ingredients)
   }
 
-  // An ingredient that stays keeps its ticks.
+  // An ingredient that stays keeps its ticks and its contents. One whose name is corrected may be
+  // another food now, so it only keeps its entries, which can't make it count for anyone.
   fn set_names(chosen: List<Text>) {
     added = chosen.filter(name => not @names.has(name))
+    removed = @recipe.ingredients.filter(ingredient => not chosen.has(ingredient.name.text()))
     @recipe.ingredients.retain(ingredient => chosen.has(ingredient.name.text()))
-    for name in added { editing.enter(edit @recipe.ingredients.add().name, name) }
+    for at, name in added {
+      edit ingredient = @recipe.ingredients.add()
+      editing.enter(edit ingredient.name, name)
+      if at == 0 and removed is [corrected] {
+        for entry in corrected.contents { editing.enter(edit ingredient.contents.add(), entry.text()) }
+      }
+    }
   }
 
   <div class="columns top roomy">
