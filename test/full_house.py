@@ -10,6 +10,7 @@ import urllib.request
 import uuid
 
 GUESTS, DISHES, LIST_SIZE = 100, 100, 40
+ENTRIES, DISH_ENTRIES = 30, 60
 FOODS = ["pesto", "brioche", "kimchi", "sausage", "satay", "hummus", "granola", "ravioli"]
 
 
@@ -34,6 +35,13 @@ class Guest:
         with urllib.request.urlopen(request, timeout=30) as reply:
             self.cookie = reply.headers.get("Set-Cookie", self.cookie).split(";")[0]
             return json.loads(reply.read() or "null")
+
+    def refusal(self, export, **arguments):
+        try:
+            self.call(export, **arguments)
+        except urllib.error.HTTPError as refusal:
+            return refusal.read().decode()
+        raise AssertionError(f"{export} wasn't refused")
 
 
 def mailed_codes():
@@ -63,13 +71,7 @@ def fill_guest_list(host, potluck_id):
         avoids = [f"x{number}x{n}" for n in range(LIST_SIZE - 1)] + ["kiwi"]
         guest.call("diets/save", change={"was": [], "now": avoids})
 
-    latecomer = Guest("latecomer")
-    try:
-        latecomer.call("invitations/accept", invitation_code=code)
-    except urllib.error.HTTPError as refusal:
-        assert b"This potluck is full" in refusal.read()
-    else:
-        raise AssertionError("a guest joined a full potluck")
+    assert "This potluck is full" in Guest("latecomer").refusal("invitations/accept", invitation_code=code)
 
 
 def fill_menu(host, potluck_id):
@@ -113,6 +115,40 @@ def check_full_house():
     assert choices["unclear"] == avoids[:-1]
     on_plate = choices["courses"][0]["on_plate"]
     assert [len(choice["unknown"]) for choice in on_plate] == [LIST_SIZE - 1] * DISHES
+    check_contents(host, potluck_id, timed, [choice["dish_id"] for choice in on_plate])
+
+
+def check_contents(host, potluck_id, timed, dish_ids):
+    """Gives each dish its most entries, and ticks all but the kiwi. The host relies on the pesto's."""
+    bare = host.call("dishes/recipe", potluck_id=potluck_id, dish_id=dish_ids[1])
+    ingredients = [dict(ingredient) for ingredient in bare["ingredients"]]
+    for ingredient in ingredients[:-1]:
+        ingredient.update(contents=["caesar dressing"], is_complete=True)
+    ingredients[-1]["contents"] = [f"dumplings {n}" for n in range(DISH_ENTRIES - LIST_SIZE + 1)]
+    full = {**bare, "ingredients": ingredients}
+    for dish_id in dish_ids:
+        dish = {"potluck_id": potluck_id, "dish_id": dish_id}
+        host.call("dishes/update", change={"was": host.call("dishes/recipe", **dish), "now": full}, **dish)
+
+    # The page's types can't hold a 31st entry, so no scene can send one.
+    too_many = {**bare, "ingredients": [{"name": "stock", "contents": [f"x{n}" for n in range(ENTRIES + 1)]}]}
+    assert "up to 30 entries" in host.refusal("dishes/update", change={"was": full, "now": too_many}, **dish)
+
+    # A page from a release that had no contents leaves them out of both sides of its change.
+    old_page = {**bare, "ingredients": [{"name": ingredient["name"]} for ingredient in ingredients]}
+    change = {"was": old_page, "now": {**old_page, "name": "Hotpot"}}
+    assert "changed_elsewhere" in host.refusal("dishes/update", change=change, **dish)
+    assert host.call("dishes/recipe", **dish) == full
+
+    avoids = host.call("diets/mine")
+    host.call("diets/save", change={"was": avoids, "now": avoids + ["basil"]})
+    assert timed("menu/whole")["courses"][0]["dishes"][-1]["ingredients"][0]["relied_on_by"] == ["host"]
+    assert [len(change["fed"]) for change in timed("suggestions/ranked")] == [GUESTS - 1] * DISHES
+    preview = timed("menu/preview", course_id=full["course_id"], ingredients=ingredients)
+    assert preview["advice"][-1]["gaps_closed"] == GUESTS - 1
+    choices = timed("choices/of_guest", guest_id=timed("plates/all")[0]["guest_id"])
+    shown = [(len(it["relied_on"]), len(it["unknown"])) for it in choices["courses"][0]["on_plate"]]
+    assert shown == [(5, DISH_ENTRIES)] * DISHES
 
 
 os.environ["SMTP"] = "log"
