@@ -2,6 +2,7 @@
 import calls
 import server/backend { User }
 import ./access
+import ./entries
 import ./meal { Dish, Guest, Standing }
 import ./plates { Plate }
 import ./reading
@@ -98,27 +99,34 @@ fn names(ingredients: [meal.Ingredient]) -> List<Text> { ingredients.map(it => i
 
 // ## For the claims
 
-// The dish's list is finished. Whatever in it matches one of the guest's restrictions is on the
-// side, and they're told to skip it. An ingredient matches by any entry, and by its name. Of a name
-// that's ticked, only what it says outright counts.
+// The dish's list is finished, and the guest is told of all that matches their restrictions.
 spec fn Choice.is_safe_to_take(self, db: State, potluck_id: Str, guest_id: Str) -> Bool {
+  opaque
+
   dish = db.dishes.row((potluck_id, @dish_id)) else return false
   restrictions = access.saved_restrictions(db, guest_id) else return false
   dish.recipe.is_finished and every listed in dish.recipe.ingredients {
     every restriction in restrictions {
-      every term in reading.restriction(restriction) {
-        is_in_name = if spread.goes_by_list(listed) {
-          reading.outright(listed.name).has(term)
-        } else {
-          reading.ingredient(listed.name).has(term)
-        }
-
-        if is_in_name or any entry in listed.contents { reading.ingredient(entry).has(term) } {
-          listed.is_on_side and @to_skip.has(listed.name)
-        }
-      }
+      every term in reading.restriction(restriction) { @accounts_for(listed, term) }
     }
   }
+}
+
+// An ingredient that has this term in its name or in an entry is on the side, and they're told to
+// skip it. The one exception is a ticked name that doesn't say so outright, and then they're shown
+// the cook's list.
+spec fn Choice.accounts_for(self, listed: entries.Ingredient, term: Text) -> Bool {
+  opaque
+
+  if listed.is_on_side and @to_skip.has(listed.name) { return true }
+  if any entry in listed.contents { reading.ingredient(entry).has(term) } { return false }
+  if not spread.goes_by_list(listed) { return not reading.ingredient(listed.name).has(term) }
+  is_shown = any list in @relied_on {
+    list.ingredient == listed.name and list.contents == listed.contents.map(entry => Text(entry))
+  }
+
+  not reading.outright(listed.name).has(term)
+    and (is_shown or not reading.ingredient(listed.name).has(term))
 }
 
 spec fn GuestChoices.is_true_to(self, potluck: Spread, user_id: Str) -> Bool {
@@ -150,6 +158,8 @@ spec fn CourseChoices.is_true_to(
 }
 
 spec fn Choice.is_true_to(self, potluck: Spread, dish: Dish, guest: Guest) -> Bool {
+  opaque
+
   listed = dish.ingredients
   trusted = listed.filter(it => guest.relies_on(it))
   @dish_id == dish.id
@@ -158,13 +168,8 @@ spec fn Choice.is_true_to(self, potluck: Spread, dish: Dish, guest: Guest) -> Bo
     and @is_finished == dish.is_finished
     and @mixed_in == listed.filter(it => guest.avoids(it) and not it.is_on_side).map(it => it.name)
     and @to_skip == listed.filter(it => guest.avoids(it) and it.is_on_side).map(it => it.name)
-    and if guest.terms.is_empty() {
-      @unknown.is_empty()
-    } else {
-      @unknown == listed.flat_map(it => it.unchecked)
-    }
-    and @relied_on.map(it => it.ingredient) == trusted.map(it => it.name)
-    and @relied_on.map(it => it.contents) == trusted.map(it => it.contents)
+    and @unknown == (if guest.terms.is_empty() { [] } else { listed.flat_map(it => it.unchecked) })
+    and @relied_on == trusted.map(it => CooksList { ingredient: it.name, contents: it.contents })
     and @is_to_check == (dish.counts_for(guest) and @unknown.size + guest.unclear.size > 0)
 }
 
@@ -188,8 +193,34 @@ proof fn offers_only_safe_dishes(
     prove dish.counts_for(guest) and shown.on_plate[i].is_true_to(potluck, dish, guest)
     prove db.dishes.row((potluck_id, dish.id)) is some(saved)
       and spread.follows_recipe(dish, saved.recipe)
-    prove every it in dish.ingredients {
-      if guest.avoids(it) { it.is_on_side and shown.on_plate[i].to_skip.has(it.name) }
+    if db.dishes.row((potluck_id, dish.id)) is some(saved) {
+      prove every at, listed in saved.recipe.ingredients {
+        every term: Text {
+          if guest.terms.has(term) { shown.on_plate[i].accounts_for(listed, term) }
+        }
+      } by {
+        tells_of_ingredient(shown.on_plate[i], potluck, dish, guest, dish.ingredients[at], listed)
+      }
     }
+  }
+}
+
+proof fn tells_of_ingredient(
+  shown: Choice,
+  potluck: Spread,
+  dish: Dish,
+  guest: Guest,
+  ingredient: meal.Ingredient,
+  listed: entries.Ingredient,
+) {
+  require dish.counts_for(guest) and shown.is_true_to(potluck, dish, guest)
+  require dish.ingredients.has(ingredient) and spread.follows_listing(ingredient, listed)
+  claim every term: Text {
+    if guest.terms.has(term) { shown.accounts_for(listed, term) }
+  }
+
+  prove if guest.avoids(ingredient) { listed.is_on_side and shown.to_skip.has(listed.name) }
+  prove if guest.relies_on(ingredient) {
+    shown.relied_on.has(CooksList { ingredient: ingredient.name, contents: ingredient.contents })
   }
 }

@@ -14,6 +14,7 @@ import server/private_rows
 import server/saved_state
 import ./access
 import ./buttons
+import ./contents
 import ./invitations
 import ./privacy
 import ./refusals

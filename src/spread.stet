@@ -186,6 +186,8 @@ pub spec fn follows_recipe(dish: Dish, recipe: Recipe) -> Bool {
 }
 
 pub spec fn follows_listing(ingredient: Ingredient, listed: entries.Ingredient) -> Bool {
+  opaque
+
   entry_terms = listed.contents.flat_map(entry => reading.ingredient(entry))
   unchecked_entries = listed.contents
     .filter(entry => not reading.knows_ingredient(entry))

@@ -43,7 +43,9 @@ pub view RecipeFields(potluck: Summary, dish_id: Text?, edit recipe: Draft<Recip
       edit ingredient = @recipe.ingredients.add()
       editing.enter(edit ingredient.name, name)
       if at == 0 and removed is [corrected] {
-        for entry in corrected.contents { editing.enter(edit ingredient.contents.add(), entry.text()) }
+        for entry in corrected.contents {
+          editing.enter(edit ingredient.contents.add(), entry.text())
+        }
       }
     }
   }
@@ -120,11 +122,19 @@ view IngredientRow(edit ingredient: Draft<Ingredient>, advice: Advice?, is_open:
       <span>{@name}</span>
     </button>
     <label>
-      <input type="checkbox" aria-label="{@name} on the side" checked={edit @ingredient.is_on_side}/>
+      <input
+        type="checkbox"
+        aria-label="{@name} on the side"
+        checked={edit @ingredient.is_on_side}
+      />
       "On the side"
     </label>
     <label>
-      <input type="checkbox" aria-label="{@name} is essential" checked={edit @ingredient.is_essential}/>
+      <input
+        type="checkbox"
+        aria-label="{@name} is essential"
+        checked={edit @ingredient.is_essential}
+      />
       "Essential"
     </label>
     if is_open { <ContentsFields ingredient={edit @ingredient}/> }
@@ -135,7 +145,12 @@ view IngredientRow(edit ingredient: Draft<Ingredient>, advice: Advice?, is_open:
       if advice is some(shown) {
         <AdviceLines advice={shown} is_essential={@ingredient.is_essential.value() == true}/>
         if not (shown.ingredient.unchecked.is_empty() or @is_complete or is_open) {
-          <button type="button" class="small" aria-label="Say what's in {@name}" on.click={on.toggle()}>
+          <button
+            type="button"
+            class="small"
+            aria-label="Say what's in {@name}"
+            on.click={on.toggle()}
+          >
             "Say what's in it"
           </button>
         }
