@@ -81,14 +81,15 @@ test "contents belong to one ingredient in one dish, and go with it" with test_t
       == ["Potato salad, Slaw (to check)", "Potato salad"]
 
     tab = bo.open_tab("/potlucks/{id}/menu/{salad}/edit")
+    tab.click("Contents of mayonnaise")
     tab.click("Remove: mayonnaise")
     if each(true, false) {
       tab.click("Save")
       tab.click("Edit Potato salad")
     }
 
-    tab.type("Ingredients", "mayonnaise")
-    tab.press("enter")
+    tab.paste("Ingredients", "mayonnaise, mayonnaise")
+    expect not tab.is_visible("That's everything")
     tab.click("Save")
     expect dinner.saved(salad) == ingredients("potatoes, mayonnaise")
     expect dinner.standings() == "Ann filled, Cy to_check, Di gap, Ed gap, Flo gap"
@@ -102,6 +103,7 @@ test "removing an ingredient leaves the others their own contents" with test_tab
     tab = dinner.bo.open_tab("/potlucks/{dinner.id}/menu/{bowl}/edit")
     tab.click("Contents of aioli")
     tab.click("Remove: salsa")
+    expect not tab.is_focused("What's in aioli")
     tab.paste("What's in aioli", "garlic, lemon")
     tab.click("Remove: eggs")
     tab.click("Save")
@@ -141,6 +143,7 @@ test "contents that don't fit stop the form, and aren't dropped" with test_tabs 
     if is_closed { tab.click("Contents of stock") }
     tab.click("Save")
     expect tab.has_text(css("form"), message)
+    if message.contains("30") { expect tab.has_text(css(".advice li"), message) }
     expect dinner.saved(soup) == ingredients("stock")
   })
 }

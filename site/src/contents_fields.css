@@ -1,1 +1,1 @@
-.contents { flex-basis: 100%; padding: .8rem; border-radius: var(--radius); background: var(--linen) }
+.contents { margin-block: .3rem; padding: .8rem; border-radius: var(--radius); background: var(--linen) }

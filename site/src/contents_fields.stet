@@ -14,16 +14,14 @@ pub view ContentsFields(edit ingredient: Draft<Ingredient>) {
   }
 
   <div class="stack tight contents">
-    <div form-part={edit @ingredient.contents}>
-      <FoodPicker
-        id="contents"
-        autofocus
-        label="What's in {@name}"
-        hint="Press Enter after each, or paste the label's list."
-        names={@listed}
-        on.change={set_entries(value)}
-      />
-    </div>
+    <FoodPicker
+      id="contents"
+      autofocus
+      label="What's in {@name}"
+      hint="Press Enter after each, or paste the label's list."
+      names={@listed}
+      on.change={set_entries(value)}
+    />
     <label>
       <input type="checkbox" checked={edit @ingredient.is_complete}/>
       "That's everything"

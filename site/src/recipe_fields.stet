@@ -39,6 +39,7 @@ pub view RecipeFields(potluck: Summary, dish_id: Text?, edit recipe: Draft<Recip
     added = chosen.filter(name => not @names.has(name))
     removed = @recipe.ingredients.filter(ingredient => not chosen.has(ingredient.name.text()))
     @recipe.ingredients.retain(ingredient => chosen.has(ingredient.name.text()))
+    if @opened is some(name) and not chosen.has(name) { @opened = none }
     for at, name in added {
       edit ingredient = @recipe.ingredients.add()
       editing.enter(edit ingredient.name, name)
@@ -92,7 +93,7 @@ pub view RecipeFields(potluck: Summary, dish_id: Text?, edit recipe: Draft<Recip
         <UncheckedNote guests={shown.unchecked_for}/>
       }
       <ul class="list advice">
-        for i, name in @names key i {
+        for i, name in @names key name {
           <IngredientRow
             ingredient={edit @recipe.ingredients[i]}
             advice={@preview?.advice.first_where(it => it.ingredient.name == name)}
@@ -121,24 +122,27 @@ view IngredientRow(edit ingredient: Draft<Ingredient>, advice: Advice?, is_open:
       <Icon name={if is_open { icons.chevron_down } else { icons.chevron_right }}/>
       <span>{@name}</span>
     </button>
-    <label>
-      <input
-        type="checkbox"
-        aria-label="{@name} on the side"
-        checked={edit @ingredient.is_on_side}
-      />
-      "On the side"
-    </label>
-    <label>
-      <input
-        type="checkbox"
-        aria-label="{@name} is essential"
-        checked={edit @ingredient.is_essential}
-      />
-      "Essential"
-    </label>
-    if is_open { <ContentsFields ingredient={edit @ingredient}/> }
-    <div class="notes">
+    <div class="ticks">
+      <label>
+        <input
+          type="checkbox"
+          aria-label="{@name} on the side"
+          checked={edit @ingredient.is_on_side}
+        />
+        "On the side"
+      </label>
+      <label>
+        <input
+          type="checkbox"
+          aria-label="{@name} is essential"
+          checked={edit @ingredient.is_essential}
+        />
+        "Essential"
+      </label>
+    </div>
+    // This is always drawn, so that a message about the contents is beside their ingredient.
+    <div class="notes" form-part={edit @ingredient.contents}>
+      if is_open { <ContentsFields ingredient={edit @ingredient}/> }
       if not @contents.is_empty() and not is_open {
         <small class="listed">{bracketed(@contents, @is_complete)}</small>
       }
