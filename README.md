@@ -6,10 +6,13 @@ A host names the courses and sends round a link. Guests say what they avoid, and
 
 No list can know every recipe, so only a plain food, such as rice, butter, flour, chicken or olive oil, is treated as checked. A prepared food, such as marinara, rules out what it often has, but may have more. Beyond that it's treated like an ingredient that the app doesn't know: the dish counts, and its cook, its eaters and its card are told to check it.
 
+A cook who has the jar can give an ingredient its contents. Those add to what it rules out, and once they're ticked as "That's everything" they replace the guess. A guest who relies on that is told, and so is the cook.
+
 It has these limits:
+- With that tick, a name keeps what it says outright, so peanut butter is still peanuts and flour is still gluten. Beyond that the app takes the cook's word, even for a ham with no pork.
 - Avoiding a product doesn't rule out its source, unless its name says so. "Peanut butter" rules out peanuts, but tahini doesn't rule out sesame, tofu edamame, or chocolate cocoa. So guests are told to name the food itself.
 - Cheese, yogurt, tofu, coconut milk and wine count as plain. So does a bare "vinegar", though it may be malt, and "vegetable oil" passes for peanuts. Products with plain-sounding names, such as canned chili, are listed by hand, so others will pass as checked.
-- "Vegan" and "gluten-free" reach one food in an ingredient's name. So "gluten-free chocolate cake" is still ruled out for gluten.
+- "Vegan" and "gluten-free" reach one food in an ingredient's name. So "gluten-free chocolate cake" is still ruled out for gluten, until its contents are listed and ticked.
 - Any one ingredient that's left makes a dish, even salt. The app doesn't guess what a dish can do without, so it may suggest leaving the chicken out of roast chicken until the cook marks that as essential.
 
     stet run --watch    # serves it at http://127.0.0.1:8081, and prints the sign-up codes that it would mail
@@ -25,18 +28,24 @@ NOTES.md has the rules and the open questions. In the code, start with src/meal.
 Plates and suggestions:
 - A dish counts for a guest exactly when its list is finished, all that they avoid is absent or on the side, and something is left for them. They have a gap exactly when no dish in the course counts.
 - A course without a gap is to check for a guest exactly when no dish that counts was checked in full against all that they avoid. A dish that's to check never has something that they avoid mixed in.
-- Restrictions and recipes are saved as they were sent. Those rules are then given just the saved guests and each course's saved dishes, with every restriction, ingredient, "unfinished", "essential" and "on the side" (src/spread.stet).
+- Restrictions and recipes are saved as they were sent. Those rules are then given just the saved guests and each course's saved dishes, with every restriction, ingredient, entry and tick (src/spread.stet).
 - The plates, the full plate, the menu and the cook's preview are sent what those rules say, including what to skip, which dishes on a plate are to check, and how many gaps an ingredient's going would close. A guest is never refused them.
-- A dish on a full plate is saved as finished. Whatever in it matches one of that guest's saved restrictions is on the side, and they're told to skip it.
+- A dish on a full plate is saved as finished. Whatever in it matches one of that guest's saved restrictions, by its name or by an entry, is on the side, and they're told to skip it. The one exception is a ticked name that doesn't say so outright, and then they're sent the cook's saved list.
 - The suggestions are just the ingredients that aren't essential, and whose going would close a gap and take the dish from nobody. They're ranked by gaps closed, and then by plates completed, which are those of the fed guests who had only that gap.
 - If nothing has changed since a suggestion was sent, saving either "Leave it out" or "Serve on the side" closes the gaps of just the guests who are named, and opens none. Those of them who then have the course to check are just those who were sent in that button's warning (src/buttons.stet).
 - No suggestion is for an ingredient that's saved as essential, and neither of those buttons can change one. The cook's preview never advises leaving out one that's ticked in the form.
 - A course with gaps asks for a dish without each thing that its hungry guests avoid. Two names only become one entry if they're spelled alike, or all their words agree.
 
+Contents (src/spread.stet and src/contents.stet):
+- An ingredient rules out just what its entries and its name do, and once it's ticked, the name only counts for what it says outright. It's checked exactly when every entry is plain, and it's either ticked or has a plain name.
+- Without the tick, contents never make a dish count for anyone, or take away a doubt.
+- The menu and the cook's preview name just the guests who would avoid an ingredient without its tick, and don't with it. Their full plates are sent just those lists. A dish that only counts for someone because of its ticks has such an ingredient.
+- "Serve on the side" keeps every entry and tick, and "Leave it out" keeps those of the other ingredients.
+
 Who may do what:
 - No mutation lets anyone change another's restrictions, edit another's dish, or remove it while its cook is still a guest.
 - No mutation lets anyone but the host change a potluck or remove another guest, or lets anyone put someone else on a guest list.
-- No mutation saves a list of ingredients that has exactly the same name twice, or an ingredient that's both essential and on the side.
+- No mutation saves a list of ingredients that has exactly the same name twice, or an ingredient that's both essential and on the side. Nor does one save more than 60 entries in a dish, or "That's everything" with none.
 - No mutation gives another potluck to someone who hosts 50 or more.
 - Accepting an invitation only seats someone who has the potluck's present link. Leaving or being removed takes them off the guest list.
 
@@ -48,7 +57,7 @@ Who may see what (src/privacy.stet and src/refusals.stet):
 
 ## Where the proofs stop
 
-- **At the pantry.** They take its word for which names match, which foods are plain, and which restrictions are understood. The same goes for how a name is split into words, whatever their case or number.
+- **At the pantry.** They take its word for which names match, what a name says outright, which foods are plain, and which restrictions are understood. The same goes for how a name is split into words, whatever their case or number.
 - **At the server's reply.** They don't cover how the page draws it, or the totals that the page adds up. They trust sign-in to say who is calling, and the store to keep its rows.
 - **At today's exports,** for who may see what. Those proofs list the queries and mutations by hand. Nor does a proof stop a new mutation from seating its own caller without the link. They say nothing of timing, or of ids, which begin with a counter.
 - **At calls that return.** They don't rule out a panic, and they don't show that a valid change is accepted.
@@ -56,6 +65,9 @@ Who may see what (src/privacy.stet and src/refusals.stet):
 ## What's only tested
 
 - Looking names up in the pantry, including the foods that a card warns of, and that the names which the menu takes for one food rule out the same foods. The pantry, and the recipes and plain foods that it's tested against, are written by hand, and no dietitian has checked them.
+- What a name says outright, and that this is never more than it rules out with no contents (src/reading.tests).
+- That the form, the menu, the cards and the full plate show contents and who relies on them, and that an entry can't be listed twice. src/reliance.tests has a model of the rules for contents.
+- That contents last through "It's essential" and a reload, and that an older screen keeps an entry that it hadn't heard of, or else names it and asks (src/contents_form.tests).
 - That each screen shows what's to check, against a model in src/doubts.tests, and that a suggestion and its two questions show the right warning.
 - That a suggestion's buttons are accepted, that none is sent twice, and the order of ties, against a model in src/gaps.tests. Also that "It's essential" saves the tick, and changes no plate and no other suggestion.
 - That the page asks again whether a suggestion feeds and warns the same guests, just before it makes the change, and that a cook's form follows other people's changes (src/meanwhile.tests). A change in the moment between that question and the save isn't noticed.
@@ -69,7 +81,7 @@ Who may see what (src/privacy.stet and src/refusals.stet):
 
 That the host and every cook are guests, and that every dish has a course, is checked after every change. src/runs.tests tries long runs of changes against that.
 
-So is the rule that a potluck whose date is over can't get a new date and keep its link.
+So is the rule that a potluck whose date is over can't get a new date and keep its link. An ingredient's limit of 30 entries is checked as each call is read.
 
 ## Stet's parts
 
