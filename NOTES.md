@@ -2,7 +2,7 @@
 
 ## Open questions
 
-None.
+- Should a cook be offered dishes from a potluck that they aren't a guest at? The ticket for offers says "this potluck or another", but only its guests may see a potluck's dishes. That rule is kept, so for now they aren't.
 
 ## Rules that always hold
 
@@ -24,6 +24,11 @@ Contents (a cook may list *entries* for an ingredient, and tick "That's everythi
 - Without the tick, contents never make a dish count for me, or count as checked.
 - When a dish is on my plate only because of the tick, its cook and I are both told.
 - Saving from an older screen never silently loses an entry.
+
+Starting from a saved dish (a new dish's form makes *offers*):
+- The form gets every ingredient and entry of the dish that I chose.
+- My copy counts for nobody until I say that its list is finished.
+- Changing or removing either dish never changes the other.
 
 Who may do what:
 - Only I can change what I avoid.
@@ -63,6 +68,7 @@ Contents:
 
 What's to check:
 - An ingredient is checked if every entry in it is plain, and either its name is plain or it's ticked as "That's everything". A warning names an entry as "xanthan gum in mayonnaise".
+- If a warning names several things that couldn't be checked, and any is an entry, they're parted with semicolons, as in "xanthan gum in mayonnaise; stock; marinara". That goes for the cook's form too.
 - A dish that counts for a guest who avoids anything is to check for them if it has an ingredient that isn't checked, even one on the side that they'd skip, or if one of their restrictions isn't understood. Their full plate names that ingredient, entry or restriction.
 - A course is to check for a guest when it has dishes that count for them, and all of those are to check. It isn't a gap, and changes no count of gaps, whole meals or eaters, and no suggestion's figures or rank.
 - A suggestion names those whom it feeds for whom the dish, without its ingredient, would be to check. The question before "Leave it out" or "Serve on the side" names them for the dish that its own button would make.
@@ -72,6 +78,14 @@ What's to check:
 Forms:
 - An unsaved dish, list of restrictions or new potluck stays on the device, and comes back marked as unsaved. Canceling, discarding or signing out erases it.
 - Changes to a dish from two screens are put together ingredient by ingredient. If both have changed one ingredient's entries, the cook is asked which to keep. The form always names any saved entry that saving would remove.
+
+Offers:
+- Once a new dish's name has two characters, its form offers the finished dishes whose names have that text. They come from every potluck that the cook is a guest at now, past or to come, whoever cooked them. Case, accents and spaces at either end of the text make no difference.
+- There are five at most: the latest potluck date first, and then by name from A to Z, whatever its case or accents. Each shows the dish, its cook and its potluck's name.
+- Nothing is offered while the form has an ingredient, or when changing a saved dish.
+- Choosing one fills in its name and its ingredients, in order, with their contents and their "On the side" and "Essential" ticks. The course stays. "This list is finished" and every "That's everything" are unticked, even if the cook had already ticked the first.
+- Nothing is saved until "Add to the menu". It's then an ordinary dish, whose cook is whoever added it.
+- An offer is chosen by a click, or by the arrow keys and Enter in the name's field. Tab passes the offers by, and Enter alone sends the form.
 
 Guests:
 - Each person keeps one list of what they avoid, which applies at all their potlucks, including past ones that they haven't left.
