@@ -3,7 +3,7 @@ import calls
 import server/backend { User }
 import ./access
 import ./entries
-import ./meal { Dish, Guest, Standing }
+import ./meal { Dish, Guest, Standing, Unchecked }
 import ./plates { Plate }
 import ./reading
 import ./spread { CourseDishes, Spread }
@@ -19,7 +19,7 @@ pub data Choice {
   is_to_check: Bool,
   mixed_in: List<Text>,        // What the guest avoids, and can't leave.
   to_skip: List<Text>,         // What they avoid that's on the side.
-  unknown: List<Text>,         // What the pantry can't vouch for.
+  unknown: List<Unchecked>,    // What the pantry can't vouch for.
   relied_on: List<CooksList>,  // What they'd avoid, but for the cook's word that this is all of it.
 }
 

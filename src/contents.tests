@@ -199,7 +199,34 @@ test "a warning names an entry that couldn't be checked, and its ingredient" wit
 
     dinner.change(salad, "potatoes, mayonnaise [canola oil; eggs; xanthan gum]")
     tab.reload()
-    expect tab.is_visible("Ask Bo about mayonnaise and xanthan gum in mayonnaise.")
+    expect tab.is_visible("Ask Bo about mayonnaise; xanthan gum in mayonnaise.")
+    tab.visit("/potlucks/{dinner.id}/menu/{salad}/edit")
+    expect tab.is_visible("We couldn't check mayonnaise; xanthan gum in mayonnaise.")
+  })
+}
+
+test "a warning parts its names with semicolons just if one is an entry" with test_tabs {
+  (list, named) = each(
+    (
+      "rice, mayonnaise [eggs; xanthan gum]., stock, marinara",
+      "xanthan gum in mayonnaise; stock; marinara",
+    ),
+    ("rice, stock, marinara", "stock and marinara"),
+    ("stock, rice [sumac]", "stock; sumac in rice"),
+
+    // These have contents, or a name that sounds like an entry, but no entry is named.
+    ("mayonnaise [eggs]., stock [leeks], marinara", "stock and marinara"),
+    ("durian in syrup, stock, marinara", "durian in syrup, stock, and marinara"),
+  )
+  play(() => {
+    dinner = Dinner([("Cy", "peanuts")])
+    _ = dinner.cook("Bowl", list)
+    expect open_plate(dinner, "Cy").texts(css(".on-plate .doubt"))
+      == ["Ask Bo about {named}, which we couldn't check."]
+    tab = dinner.bo.open_tab("/potlucks/{dinner.id}/menu")
+    expect tab.texts(css(".dish .doubt")) == ["We couldn't check {named}."]
+    tab.visit("/potlucks/{dinner.id}/cards")
+    expect tab.is_visible("Ask Bo about {named}.")
   })
 }
 

@@ -3,8 +3,10 @@
 // `unclear` has those of their restrictions that aren't understood.
 pub data Guest { id: Text, terms: Set<Text>, unclear: List<Text> }
 
-// `unchecked` has its name and its entries, as a warning gives them, if they couldn't be checked.
-// That goes for a prepared food, as well as for one that isn't in the pantry.
+// An entry that couldn't be checked, or with no entry, the ingredient's own name. That goes for a
+// prepared food, as well as for one that isn't in the pantry.
+pub data Unchecked { ingredient: Text, entry: Text? = none }
+
 pub data Ingredient {
   name: Text,
   terms: List<Text>,
@@ -13,7 +15,7 @@ pub data Ingredient {
   contents: List<Text>,
   is_complete: Bool,    // Its contents are taken to be everything.
   guessed: List<Text>,  // If so, the terms that its name would have had otherwise.
-  unchecked: List<Text>,
+  unchecked: List<Unchecked>,
 }
 
 pub data Dish {

@@ -5,7 +5,7 @@ import ../share/pantry
 import ./access
 import ./changes
 import ./entries { Ingredients, Recipe }
-import ./meal { Dish, Guest, Ingredient }
+import ./meal { Dish, Guest, Ingredient, Unchecked }
 import ./spread { CourseDishes, Spread }
 import ./state { State }
 import ./words
@@ -15,7 +15,7 @@ pub data MenuIngredient {
   is_on_side: Bool,
   contents: List<Text>,
   is_complete: Bool,
-  unchecked: List<Text>,
+  unchecked: List<Unchecked>,
   avoided_by: List<Text>,
   relied_on_by: List<Text>,  // The guests who would avoid it if it weren't complete.
 }

@@ -3,7 +3,7 @@
 import ./access { Viewer }
 import ./account
 import ./entries { Recipe }
-import ./meal { Dish, Guest, Ingredient }
+import ./meal { Dish, Guest, Ingredient, Unchecked }
 import ./reading
 import ./state { State }
 
@@ -89,8 +89,8 @@ fn read_ingredient(listed: entries.Ingredient) -> Ingredient {
   terms.append(contents.flat_map(entry => reading.ingredient(entry)))
 
   var unchecked =
-    contents.filter(entry => not reading.knows_ingredient(entry)).map(entry => "{entry} in {name}")
-  if not is_complete and not reading.knows_ingredient(name) { unchecked.insert(0, name) }
+    contents.filter(entry => not reading.knows_ingredient(entry)).map(entry => Unchecked { ingredient: name, entry: Text(entry) })
+  if not is_complete and not reading.knows_ingredient(name) { unchecked.insert(0, Unchecked { ingredient: name }) }
 
   Ingredient {
     name,
@@ -191,7 +191,7 @@ pub spec fn follows_listing(ingredient: Ingredient, listed: entries.Ingredient) 
   entry_terms = listed.contents.flat_map(entry => reading.ingredient(entry))
   unchecked_entries = listed.contents
     .filter(entry => not reading.knows_ingredient(entry))
-    .map(entry => "{entry} in {listed.name}")
+    .map(entry => Unchecked { ingredient: listed.name, entry: Text(entry) })
 
   ingredient.name == listed.name
     and ingredient.is_on_side == listed.is_on_side
@@ -208,7 +208,7 @@ pub spec fn follows_listing(ingredient: Ingredient, listed: entries.Ingredient) 
         and if reading.knows_ingredient(listed.name) {
           ingredient.unchecked == unchecked_entries
         } else {
-          ingredient.unchecked == [Text(listed.name)] + unchecked_entries
+          ingredient.unchecked == [Unchecked { ingredient: listed.name }] + unchecked_entries
         }
     }
 }

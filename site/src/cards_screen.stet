@@ -3,7 +3,7 @@
 import icons { Icon }
 import locale
 import ../../src/menu { MenuDish }
-import ./ingredient_text { with_contents }
+import ./ingredient_text { list_unchecked, with_contents }
 import ./potluck_layout { PotluckLayout }
 
 view CardsScreen(id: Text) at "/potlucks/{id}/cards" in PotluckLayout {
@@ -44,7 +44,7 @@ view BuffetCard(dish: MenuDish, course_name: Str, position: Int) {
       if not dish.may_contain.is_empty() {
         <p><b>"May contain {locale.list(dish.may_contain)}"</b></p>
       }
-      if not unknown.is_empty() { <p>"Ask {dish.cook_name} about {locale.list(unknown)}."</p> }
+      if not unknown.is_empty() { <p>"Ask {dish.cook_name} about {list_unchecked(unknown)}."</p> }
     }
   </article>
 }

@@ -3,6 +3,7 @@ import icons { Icon }
 import locale
 import ../../src/choices { Choice, CourseChoices }
 import ../../src/plates { Plate }
+import ./ingredient_text { list_unchecked }
 import ./plate_drawing { PlateDrawing }
 import ./potluck_layout { PotluckLayout }
 import ./verdict { PlateVerdict }
@@ -77,7 +78,7 @@ view OnPlate(choice: Choice, unclear: List<Text>) {
       }
       if not choice.unknown.is_empty() {
         <small class="doubt">
-          "Ask {choice.cook_name} about {locale.list(choice.unknown)}, which we couldn't check."
+          "Ask {choice.cook_name} about {list_unchecked(choice.unknown)}, which we couldn't check."
         </small>
       }
       if not unclear.is_empty() {

@@ -1,5 +1,6 @@
 // How the screens word an ingredient's contents.
 import locale
+import ../../src/meal { Unchecked }
 import ../../src/menu { MenuIngredient }
 
 pub fn with_contents(ingredient: MenuIngredient) -> Text {
@@ -10,6 +11,12 @@ pub fn with_contents(ingredient: MenuIngredient) -> Text {
 
 pub fn bracketed(contents: [Text], is_complete: Bool) -> Text {
   "({contents.join(", ")}{if is_complete { "" } else { ", and maybe more" }})"
+}
+
+// With commas, "xanthan gum in mayonnaise, stock, and marinara" would read as one entry in all three.
+pub fn list_unchecked(unchecked: [Unchecked]) -> Text {
+  names = unchecked.map(it => if it.entry is some(entry) { "{entry} in {it.ingredient}" } else { it.ingredient })
+  if unchecked.any(it => it.entry is not none) { names.join("; ") } else { locale.list(names) }
 }
 
 // This is none if nobody relies on its tick. `whose` is "your", or a name such as "Bo's".

@@ -2,7 +2,7 @@
 import icons { Icon }
 import locale
 import ../../src/menu { MenuCourse, MenuDish }
-import ./ingredient_text { reliance, with_contents }
+import ./ingredient_text { list_unchecked, reliance, with_contents }
 import ./potluck_layout { PotluckLayout }
 import ./unchecked_note { UncheckedNote }
 
@@ -83,7 +83,7 @@ view DishCard(potluck_id: Str, dish: MenuDish, answered_count: Int) {
       if reliance(ingredient, whose) is some(text) { <small class="reliance">{text}</small> }
     }
     if not unknown.is_empty() {
-      <small class="doubt">"We couldn't check {locale.list(unknown)}."</small>
+      <small class="doubt">"We couldn't check {list_unchecked(unknown)}."</small>
     }
     <UncheckedNote guests={dish.unchecked_for}/>
     <div class="foot">

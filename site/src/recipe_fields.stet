@@ -8,7 +8,7 @@ import ../../src/plates
 import ../../src/potlucks { Summary }
 import ./contents_fields { ContentsFields }
 import ./food_picker { FoodPicker }
-import ./ingredient_text { bracketed, reliance }
+import ./ingredient_text { bracketed, list_unchecked, reliance }
 import ./layout { Field }
 import ./unchecked_note { UncheckedNote }
 
@@ -179,7 +179,7 @@ view AdviceLines(advice: Advice, is_essential: Bool) {
       if advice.ingredient.contents.is_empty() {
         "We can't tell what's in this. Check its spelling, or list what it's made of."
       } else {
-        "We couldn't check {locale.list(advice.ingredient.unchecked)}."
+        "We couldn't check {list_unchecked(advice.ingredient.unchecked)}."
       }
     </small>
   }
