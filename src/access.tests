@@ -15,6 +15,7 @@ import ./supper { Supper }
 import ./choices
 import ./courses
 import ./menu
+import ./offers
 
 with scenarios
 
@@ -56,17 +57,18 @@ test "nobody can tell what I avoid unless we share a potluck now" {
   })
 }
 
-// two_worlds can't find arguments for the preview by itself.
+// two_worlds can't find arguments for the preview or the offers by itself.
 fn probe(outsider: TestClient, potluck_id: Str, course_id: Str) {
   _ = outsider.post_call(
     Server.menu.preview(potluck_id, none, course_id, dishes.ingredients("pork"))
   )
+  _ = outsider.post_call(Server.offers.matching("stew"))
 }
 
 // The proofs list today's exports by hand. This test also finds one that's added later.
 test "a former guest can't tell what has happened at the potluck since" {
   set_time_limit(5m)
-  is_about_dish = each(true, false)
+  secret = each("unfinished dish", "finished dish", "place")
   two_worlds.run(play, worlds => {
     ann = joined("Ann")
     id = planned_by(ann)
@@ -74,12 +76,13 @@ test "a former guest can't tell what has happened at the potluck since" {
     avoid(former_guest, ["pork"])
     ann.send(Server.guests.remove(id, id_of(former_guest, id)))
     stew = Recipe { name: "Stew", course_id: ann.send(Server.potlucks.one(id)).courses[0].id }
+    finished = Recipe { ..stew, ingredients: dishes.ingredients("beef"), is_finished: true }
     moving = Edit.of(occasion(), Occasion { ..occasion(), place: "The park" })
     _ = worlds.secretly(owner: bo, outsiders: [former_guest, anonymous()], () => {
-      if is_about_dish {
-        ann.post_call(Server.dishes.add(id, stew))
-      } else {
-        ann.post_call(Server.potlucks.update(id, moving))
+      match secret {
+        "unfinished dish" => ann.post_call(Server.dishes.add(id, stew))
+        "finished dish" => ann.post_call(Server.dishes.add(id, finished))
+        else => ann.post_call(Server.potlucks.update(id, moving))
       }
     })
 
@@ -131,6 +134,7 @@ fn cook_for(name: Str, cook: TestClient, id: Str) {
   stew = bring(cook, id, "Main", "{name} stew", "{name} berries, rice, salt")
   cook.send(Server.dishes.adjust(id, stew, "salt", :serve_on_side))
   cook.send(Server.dishes.mark_essential(id, stew, "rice"))
+  _ = cook.send(Server.offers.matching("stew"))
   saved = cook.send(Server.dishes.recipe(id, stew))
   _ = cook.send(Server.menu.preview(id, stew, saved.course_id, saved.ingredients))
   _ = cook.send(Server.dishes.update(id, stew, Edit.of(saved, Recipe { ..saved, name: "Hotpot" })))

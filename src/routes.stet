@@ -10,6 +10,7 @@ import ./dishes
 import ./guests
 import ./invitations
 import ./menu
+import ./offers
 import ./plates
 import ./potlucks
 import ./reset
@@ -33,6 +34,7 @@ pub fn add(edit router: backend.Router) {
   guests.add_routes(edit router)
   invitations.add_routes(edit router)
   menu.add_routes(edit router)
+  offers.add_routes(edit router)
   plates.add_routes(edit router)
   potlucks.add_routes(edit router)
   reset.add_routes(edit router)
