@@ -23,7 +23,9 @@ pub data Picnic {
 pub fn Picnic.new() -> Picnic {
   ann = joined("Ann")
   supper_id = ann.send(Server.potlucks.create(occasion(), ["Starter", "Main"]))
-  id = ann.send(Server.potlucks.create(occasion("Summer picnic", "2027-06-12"), ["Starter", "Main"]))
+  id = ann.send(Server.potlucks.create(occasion("Summer picnic", "2027-06-12"), [
+    "Starter", "Main",
+  ]))
   (bo, cy, di) = (invited("Bo", ann, id), invited("Cy", ann, id), invited("Di", ann, id))
   code = ann.send(Server.invitations.code(supper_id))
   for guest in [bo, cy, di] { _ = guest.send(Server.invitations.accept(code)) }

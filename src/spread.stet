@@ -88,9 +88,12 @@ fn read_ingredient(listed: entries.Ingredient) -> Ingredient {
   var terms = if is_complete { reading.outright(name) } else { reading.ingredient(name) }
   terms.append(contents.flat_map(entry => reading.ingredient(entry)))
 
-  var unchecked =
-    contents.filter(entry => not reading.knows_ingredient(entry)).map(entry => Unchecked { ingredient: name, entry: Text(entry) })
-  if not is_complete and not reading.knows_ingredient(name) { unchecked.insert(0, Unchecked { ingredient: name }) }
+  var unchecked = contents
+    .filter(entry => not reading.knows_ingredient(entry))
+    .map(entry => Unchecked { ingredient: name, entry: Text(entry) })
+  if not is_complete and not reading.knows_ingredient(name) {
+    unchecked.insert(0, Unchecked { ingredient: name })
+  }
 
   Ingredient {
     name,

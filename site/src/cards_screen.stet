@@ -44,7 +44,9 @@ view BuffetCard(dish: MenuDish, course_name: Str, position: Int) {
       if not dish.may_contain.is_empty() {
         <p><b>"May contain {locale.list(dish.may_contain)}"</b></p>
       }
-      if not unknown.is_empty() { <p>"Ask {dish.cook_name} about {list_unchecked(unknown)}."</p> }
+      if not unknown.is_empty() {
+        <p>"Ask {dish.cook_name} about {list_unchecked(unknown)}."</p>
+      }
     }
   </article>
 }

@@ -13,9 +13,15 @@ pub fn bracketed(contents: [Text], is_complete: Bool) -> Text {
   "({contents.join(", ")}{if is_complete { "" } else { ", and maybe more" }})"
 }
 
-// With commas, "xanthan gum in mayonnaise, stock, and marinara" would read as one entry in all three.
+// With commas, "xanthan gum in mayonnaise, stock, and marinara" would read as one entry in all
+// three.
 pub fn list_unchecked(unchecked: [Unchecked]) -> Text {
-  names = unchecked.map(it => if it.entry is some(entry) { "{entry} in {it.ingredient}" } else { it.ingredient })
+  names = unchecked.map(it => if it.entry is some(entry) {
+    "{entry} in {it.ingredient}"
+  } else {
+    it.ingredient
+  })
+
   if unchecked.any(it => it.entry is not none) { names.join("; ") } else { locale.list(names) }
 }
 
