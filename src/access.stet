@@ -131,12 +131,16 @@ pub fn Viewer.dishes(self, db: State) -> List<(Text, Dish)> {
   db.dishes.all().under(@potluck_id).to_list().map(((key, dish)) => (key.1, dish))
 }
 
+pub fn Viewer.dish(self, db: State, dish_id: Str) -> Dish {
+  db.dishes.get((@potluck_id, dish_id))
+    else fail calls.not_found("That dish has been taken off the menu.")
+}
+
 pub fn Viewer.own_dish(self, db: State, dish_id: Str) -> Dish {
   // The rules would hold if every change were refused, so this says that a cook's never is.
   claim succeeds == (db.dishes.get((@potluck_id, dish_id))?.cook_id == @user_id)
 
-  dish = db.dishes.get((@potluck_id, dish_id))
-    else fail calls.not_found("That dish has been taken off the menu.")
+  dish = @dish(db, dish_id)
   if dish.cook_id != @user_id { fail calls.forbidden("Only its cook can change a dish.") }
   dish
 }

@@ -135,6 +135,7 @@ fn cook_for(name: Str, cook: TestClient, id: Str) {
   cook.send(Server.dishes.adjust(id, stew, "salt", :serve_on_side))
   cook.send(Server.dishes.mark_essential(id, stew, "rice"))
   _ = cook.send(Server.offers.matching("stew"))
+  _ = cook.send(Server.offers.chosen(id, stew))
   saved = cook.send(Server.dishes.recipe(id, stew))
   _ = cook.send(Server.menu.preview(id, stew, saved.course_id, saved.ingredients))
   _ = cook.send(Server.dishes.update(id, stew, Edit.of(saved, Recipe { ..saved, name: "Hotpot" })))

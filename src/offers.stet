@@ -1,25 +1,24 @@
 // The saved dishes that a cook can start a new one from.
+import calls
 import text_search
 import time
 import unicode
 import server/backend { User }
 import ./access { Viewer }
 import ./account
-import ./entries { Ingredient, Ingredients, Title }
+import ./entries { Ingredient, Ingredients, Recipe, Title }
 import ./state { Dish, State }
 
 const fewest_characters = 2
 const most_offers = 5
 
-// `name` and `ingredients` are what the form is to be given.
 pub data Offer {
   key dish_id: Text,
   potluck_id: Text,
   potluck_title: Text,
   date: time.Date,
   cook_name: Text,
-  name: Title,
-  ingredients: Ingredients,
+  name: Text,
 }
 
 // Only its guests may see a potluck's dishes, so this looks at just the user's own potlucks.
@@ -49,8 +48,20 @@ fn Offer.new(db: State, viewer: Viewer, dish_id: Str, dish: Dish) -> Offer {
     date: viewer.occasion.date,
     cook_name: account.name_of(db, dish.cook_id),
     name: dish.recipe.name,
-
-    // This time the jar may be different.
-    ingredients: dish.recipe.ingredients.map(it => Ingredient { ..it, is_complete: false }),
   }
+}
+
+// What the form is given.
+pub data Start { name: Title, ingredients: Ingredients }
+
+// An offer may have been on the screen for a while, so its dish is only read once it's chosen.
+export query chosen(user: User, db: State, potluck_id: Text, dish_id: Text) -> Start {
+  Recipe { name, ingredients, is_finished, .. } =
+    access.viewer(db, user, potluck_id).dish(db, dish_id).recipe
+  if not is_finished {
+    fail calls.invalid("That dish's list isn't finished any more.")
+  }
+
+  // This time the jar may be different.
+  Start { name, ingredients: ingredients.map(it => Ingredient { ..it, is_complete: false }) }
 }

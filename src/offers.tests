@@ -11,15 +11,30 @@ import ./potlucks { occasion, planned_by }
 with scenarios
 
 fn offered(cook: TestClient, typed: Str) -> List<Text> {
-  cook.send(Server.offers.matching(typed)).map(offer => Text(offer.name))
+  cook.send(Server.offers.matching(typed)).map(offer => offer.name)
 }
 
-test "an offer has the dish's whole list, but no tick for “That's everything”" {
+test "an offer leads to its dish's whole list, with no tick for “That's everything”" {
   play(() => {
-    expect Picnic().cy.send(Server.offers.matching("SAL")) is [offer]
-      and (offer.name, offer.cook_name, offer.potluck_title)
-        == ("Potato salad", "Bo", "Spring supper")
-      and offer.ingredients == ingredients(copied_salad)
+    cy = Picnic().cy
+    [offer] = cy.send(Server.offers.matching("SAL")) else panic("there's one dish")
+    expect (offer.name, offer.cook_name, offer.potluck_title)
+      == ("Potato salad", "Bo", "Spring supper")
+    expect cy.send(Server.offers.chosen(offer.potluck_id, offer.dish_id))
+      == Start { name: "Potato salad", ingredients: ingredients(copied_salad) }
+  })
+}
+
+test "a dish can't be chosen if it's unfinished, or by someone who isn't at its potluck" {
+  play(() => {
+    Picnic { id, supper_id, salad_id, ann, bo, .. } = Picnic()
+    corn = bring(bo, supper_id, "Main", "Corn salad", "corn", is_finished: false)
+    expect ann.send(Server.offers.chosen(supper_id, corn)) fails e and e.kind is :invalid
+
+    ed = invited("Ed", ann, id)
+    for potluck_id in [supper_id, id] {
+      expect ed.send(Server.offers.chosen(potluck_id, salad_id)) fails e and e.kind is :not_found
+    }
   })
 }
 

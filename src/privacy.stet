@@ -1,5 +1,5 @@
-// Proves who can see what of a potluck. Nothing calls this code. `potlucks.mine` and
-// `invitations.open` take no potluck's id, and have claims of their own.
+// Proves who can see what of a potluck. Nothing calls this code. `potlucks.mine`,
+// `offers.matching` and `invitations.open` take no potluck's id, and have claims of their own.
 import calls { CallError }
 import error
 import server/backend { User }
@@ -9,6 +9,7 @@ import ./dishes
 import ./entries { Ingredients, Recipe }
 import ./invitations
 import ./menu { Menu, Preview }
+import ./offers { Start }
 import ./plates { Plate }
 import ./potlucks { Summary }
 import ./spread { Spread }
@@ -24,6 +25,7 @@ pub type Query =
   | preview(dish_id: Text?, course_id: Text, ingredients: Ingredients)
   | ranked
   | recipe(dish_id: Text)
+  | chosen(dish_id: Text)
   | code
 
 type Reply =
@@ -34,6 +36,7 @@ type Reply =
   | preview(Preview)
   | ranked(List<Suggestion>)
   | recipe(Recipe)
+  | chosen(Start)
   | code(Text)
   | refused(CallError)
   | failed(error.Error)
@@ -48,6 +51,7 @@ fn reply_to(db: State, user: User, id: Text, query: Query) -> Reply {
       :preview(menu.preview(user, db, id, dish_id, course_id, ingredients))
     :ranked => :ranked(suggestions.ranked(user, db, id))
     :recipe(dish_id) => :recipe(dishes.recipe(user, db, id, dish_id))
+    :chosen(dish_id) => :chosen(offers.chosen(user, db, id, dish_id))
     :code => :code(invitations.code(user, db, id))
   }
 }
