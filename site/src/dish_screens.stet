@@ -6,6 +6,7 @@ import router
 import widgets/dialog
 import ../../src/dishes
 import ../../src/entries { Recipe }
+import ../../src/offers { Offer }
 import ../../src/potlucks
 import ./contents_fields { RemovedEntries }
 import ./potluck_layout { PotluckLayout }
@@ -14,6 +15,21 @@ import ./recipe_fields { RecipeFields }
 view NewDishScreen(id: Text, course: Text) at "/potlucks/{id}/menu/{course}/new" in PotluckLayout {
   live potluck = await Server.potlucks.one(id)
   var draft = Draft<Recipe>.blank().preset((edit new) => new.course_id.set(course))
+
+  action start_from(offer: Offer) {
+    skip if running
+
+    start = await Server.offers.chosen(offer.potluck_id, offer.dish_id)
+
+    // On a slow connection, the cook may have entered an ingredient by now.
+    entered = @draft.ingredients.filter(
+      it => not start.ingredients.any(copied => copied.name == it.name.text())
+    )
+    @draft.name.set(start.name)
+    @draft.ingredients.set(start.ingredients)
+    @draft.ingredients.append(entered)
+    @draft.is_finished.set(false)
+  }
 
   <form
     class="card"
@@ -26,7 +42,13 @@ view NewDishScreen(id: Text, course: Text) at "/potlucks/{id}/menu/{course}/new"
     }
   >
     <h2>"What are you bringing?"</h2>
-    <RecipeFields potluck={@potluck} dish_id={none} recipe={edit @draft}/>
+    <RecipeFields
+      potluck={@potluck}
+      dish_id={none}
+      recipe={edit @draft}
+      may_offer={not start_from.running}
+      on.choose={start_from(value)}
+    />
     <drafts.Autosave name="new dish"/>
     <footer>
       <button
@@ -38,7 +60,7 @@ view NewDishScreen(id: Text, course: Text) at "/potlucks/{id}/menu/{course}/new"
       >
         "Cancel"
       </button>
-      <button class="primary">"Add to the menu"</button>
+      <button class="primary" disabled={start_from.running}>"Add to the menu"</button>
     </footer>
   </form>
 }

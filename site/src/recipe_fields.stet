@@ -4,15 +4,22 @@ import icons { Icon }
 import locale
 import ../../src/entries { Ingredient, Recipe }
 import ../../src/menu { Advice, Preview }
+import ../../src/offers { Offer }
 import ../../src/plates
 import ../../src/potlucks { Summary }
 import ./contents_fields { ContentsFields }
 import ./food_picker { FoodPicker }
 import ./ingredient_text { bracketed, list_unchecked, reliance }
-import ./layout { Field }
+import ./name_row { NameRow }
 import ./unchecked_note { UncheckedNote }
 
-pub view RecipeFields(potluck: Summary, dish_id: Text?, edit recipe: Draft<Recipe>) {
+pub view RecipeFields(
+  potluck: Summary,
+  dish_id: Text?,
+  edit recipe: Draft<Recipe>,
+  may_offer: Bool = false,
+  on.choose: Offer,
+) {
   var preview: Preview? = none
   var opened: Text? = none  // To keep the form short, one ingredient shows its contents' fields.
   live names = @recipe.ingredients.map(ingredient => copy ingredient.name.text())
@@ -53,15 +60,18 @@ pub view RecipeFields(potluck: Summary, dish_id: Text?, edit recipe: Draft<Recip
 
   <div class="columns top roomy">
     <div class="stack">
-      <div class="pair">
-        <Field label="Dish" value={edit @recipe.name} required/>
+      <NameRow
+        name={edit @recipe.name}
+        may_offer={may_offer and @names.is_empty()}
+        on.choose={on.choose(value)}
+      >
         <label>
           "Course"
           <select value={edit @recipe.course_id}>
             for course in potluck.courses { <option value={course.id}>{course.name}</option> }
           </select>
         </label>
-      </div>
+      </NameRow>
       <FoodPicker
         label="Ingredients"
         hint="Press Enter after each, or paste a list."
