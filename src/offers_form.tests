@@ -1,8 +1,8 @@
 // Starting a new dish from one that's offered.
-import calls
+import calls { Edit, Seen }
 import test_tabs { BrowserTab, css }
 import server/scenarios { TestClient, wait }
-import ./dishes { ingredients }
+import ./dishes { bring, ingredients }
 import ./entries { Recipe }
 import ./guests { id_of }
 import ./main { play }
@@ -140,7 +140,7 @@ test "a copy is its own cook's, and neither dish follows the other" with test_ta
       == ingredients(saved_salad)
 
     bo.send(Server.dishes.adjust(supper_id, salad_id, "mayonnaise", :leave_out))
-    ann.send(Server.potlucks.delete(calls.Seen.of(ann.send(Server.potlucks.one(supper_id)))))
+    ann.send(Server.potlucks.delete(Seen.of(ann.send(Server.potlucks.one(supper_id)))))
     expect only_dish(cy, id).1.ingredients == ingredients("{copied_salad}, celery")
   })
 }
@@ -168,5 +168,134 @@ test "nothing is offered while there's an ingredient, or for a saved dish" with 
     expect offers(tab).is_empty()
     tab.type("Dish", "SAL")
     expect offers(tab).is_empty()
+  })
+}
+
+// ## Keys, and a cook who ignores the offers
+
+test "the arrows and Enter choose an offer, and don't send the form" with test_tabs {
+  play(() => {
+    Picnic { id, bo, cy, .. } = Picnic()
+    _ = bring(cy, id, "Starter", "Potato salad", "yams")
+    tab = begin_main(bo, id)
+    tab.type("Dish", "SAL")
+    expect offers(tab) == ["Potato salad by Cy, at Summer picnic", salad_offer]
+    for _ in 0..2 { tab.press("down") }
+    expect tab.texts(css(".offers [aria-selected=true]")) == [salad_offer]
+    tab.press("enter")
+    expect tab.is_focused("Dish")
+    expect_salad_in_form(tab, bo.send(Server.potlucks.one(id)).courses[1].id)
+  })
+}
+
+test "Tab passes the offers by, and Enter alone sends what was typed" with test_tabs {
+  play(() => {
+    Picnic { id, bo, .. } = Picnic()
+    tab = begin_main(bo, id)
+    tab.type("Dish", "Salad")
+    for _ in 0..2 { tab.press("tab") }
+    expect tab.is_focused("Ingredients") and offers(tab) == [salad_offer]
+    tab.press_in("Dish", "enter")
+    (_, added) = only_dish(bo, id)
+    expect added.name == "Salad" and added.ingredients.is_empty()
+  })
+}
+
+test "offers that never come don't hold up the form" with test_tabs {
+  delay = each(0s, 40s)
+  play(() => {
+    Picnic { id, bo, .. } = Picnic()
+    tab = begin_main(bo, id)
+    tab.set_network(:lost_request(1000), only: "offers/matching")
+    tab.type("Dish", "Salad")
+    wait(delay)
+    expect not tab.screen().contains("Dismiss")
+    tab.click("Add to the menu")
+    expect only_dish(bo, id).1.name == "Salad"
+  })
+}
+
+// Leaving the field enters the ingredient, and a button that moved then would miss the click.
+test "the offers don't go between a press and its release" with test_tabs {
+  play(() => {
+    Picnic { id, bo, .. } = Picnic()
+    tab = begin_main(bo, id)
+    tab.type("Dish", "Salad")
+    tab.type("Ingredients", "yams")
+    tab.press("escape")
+    tab.point_at("Add to the menu", 20.0, 15.0)
+    tab.pointer_down()
+    wait(200ms)
+    expect offers(tab) == [salad_offer]
+    tab.pointer_up()
+    expect only_dish(bo, id).1.ingredients == ingredients("yams")
+  })
+}
+
+// ## While the offer is shown
+
+test "the form gets an entry that was saved after its dish was offered" with test_tabs {
+  play(() => {
+    Picnic { id, supper_id, salad_id, bo, cy, .. } = Picnic()
+    tab = begin_main(cy, id)
+    tab.type("Dish", "SAL")
+    saved = bo.send(Server.dishes.recipe(supper_id, salad_id))
+    changed = Recipe { ..saved, ingredients: ingredients("yams, aioli [peanut oil].") }
+    _ = bo.send(Server.dishes.update(supper_id, salad_id, Edit.of(saved, changed)))
+    tab.click(css(".offers li"))
+    tab.click("Add to the menu")
+    expect only_dish(cy, id).1.ingredients == ingredients("yams, aioli [peanut oil]")
+  })
+}
+
+test "an offer that no longer holds is explained and withdrawn, and fills in nothing"
+    with test_tabs {
+  message = each("isn't finished any more", "taken off the menu", "guest list")
+  play(() => {
+    Picnic { id, supper_id, salad_id, ann, bo, cy, .. } = Picnic()
+    tab = begin_main(cy, id)
+    tab.type("Dish", "SAL")
+    saved = bo.send(Server.dishes.recipe(supper_id, salad_id))
+    unfinishing = Edit.of(saved, Recipe { ..saved, is_finished: false })
+    match message {
+      "isn't finished any more" =>
+        _ = bo.send(Server.dishes.update(supper_id, salad_id, unfinishing))
+      "taken off the menu" => bo.send(Server.dishes.remove(supper_id, salad_id, Seen.of(saved)))
+      else => ann.send(Server.guests.remove(supper_id, id_of(cy, supper_id)))
+    }
+
+    tab.click(css(".offers li"))
+    expect tab.screen().contains(message) and offers(tab).is_empty()
+    expect tab.value("Dish") == "SAL" and tab.count(css(".advice li")) == 0
+  })
+}
+
+test "a choice that's slow to come holds the form, and keeps what's entered meanwhile"
+    with test_tabs {
+  play(() => {
+    Picnic { id, bo, .. } = Picnic()
+    tab = begin_main(bo, id)
+    tab.set_network(:lost_request(3), only: "offers/chosen")
+    choose_salad(tab)
+    tab.paste("Ingredients", "celery, peanuts")
+    tab.click("This list is finished")
+    expect tab.is_disabled("Add to the menu")
+    wait(20s)
+    tab.click("Add to the menu")
+    (_, added) = only_dish(bo, id)
+    expect added.ingredients == ingredients("{copied_salad}, celery") and not added.is_finished
+  })
+}
+
+test "a choice that comes after Cancel fills in nothing" with test_tabs {
+  play(() => {
+    Picnic { id, bo, .. } = Picnic()
+    tab = begin_main(bo, id)
+    tab.set_network(:lost_request(3), only: "offers/chosen")
+    choose_salad(tab)
+    tab.click("Cancel")
+    tab.click("Add a dish to Main")
+    wait(20s)
+    expect tab.value("Dish") == "" and tab.count(css(".advice li")) == 0
   })
 }

@@ -54,6 +54,7 @@ view NewDishScreen(id: Text, course: Text) at "/potlucks/{id}/menu/{course}/new"
       <button
         type="button"
         on.click={
+          start_from.stop()
           form.reset()
           show_menu(id)
         }
