@@ -11,6 +11,7 @@ import uuid
 
 GUESTS, DISHES, LIST_SIZE = 100, 100, 40
 ENTRIES, DISH_ENTRIES = 30, 60
+POTLUCKS = 50
 FOODS = ["pesto", "brioche", "kimchi", "sausage", "satay", "hummus", "granola", "ravioli"]
 
 
@@ -149,6 +150,25 @@ def check_contents(host, potluck_id, timed, dish_ids):
     choices = timed("choices/of_guest", guest_id=timed("plates/all")[0]["guest_id"])
     shown = [(len(it["relied_on"]), len(it["unknown"])) for it in choices["courses"][0]["on_plate"]]
     assert shown == [(5, DISH_ENTRIES)] * DISHES
+    check_offers(host, full)
+
+
+def check_offers(host, recipe):
+    """Gives the host their most potlucks, each with a full menu, in which every dish matches."""
+    for number in range(1, POTLUCKS):
+        occasion = {"title": f"Feast {number}", "date": f"{2999 + number}-01-01"}
+        potluck_id = host.call("potlucks/create", occasion=occasion, course_names=["A"])
+        course_id = host.call("potlucks/one", potluck_id=potluck_id)["courses"][0]["id"]
+        for n in reversed(range(DISHES)):
+            dish = {**recipe, "course_id": course_id, "name": f"Stew {n:02} ".ljust(80, "é")}
+            host.call("dishes/add", potluck_id=potluck_id, new_recipe=dish)
+
+    started = time.monotonic()
+    offers = host.call("offers/matching", typed="STEW")
+    print(f"offers/matching took {time.monotonic() - started:.2f} s")
+    assert [(it["potluck_id"], it["name"][:7]) for it in offers] == [(potluck_id, f"Stew 0{n}") for n in range(5)]
+    start = host.call("offers/chosen", potluck_id=potluck_id, dish_id=offers[0]["dish_id"])
+    assert start["ingredients"] == [{**it, "is_complete": False} for it in recipe["ingredients"]]
 
 
 os.environ["SMTP"] = "log"
