@@ -171,6 +171,24 @@ test "nothing is offered while there's an ingredient, or for a saved dish" with 
   })
 }
 
+test "the longest list comes whole, even names that would be split if they were typed"
+    with test_tabs {
+  play(() => {
+    Picnic { id, supper_id, bo, cy, .. } = Picnic()
+    entries = List.filled_by(30, n => "spice,{n}").join("; ")
+    rest = List.filled_by(38, n => "herb;{n}").join(", ")
+    list: Text = "*stock [{entries}], rub! [{entries}], {rest}"
+    _ = bring(bo, supper_id, "Main", "Big salad", list)
+    tab = begin_main(cy, id)
+    tab.type("Dish", "big")
+    tab.click(css(".offers li"))
+    wait(2s)
+    tab.reload()
+    tab.click("Add to the menu")
+    expect only_dish(cy, id).1.ingredients == ingredients(list)
+  })
+}
+
 // ## Keys, and a cook who ignores the offers
 
 test "the arrows and Enter choose an offer, and don't send the form" with test_tabs {
@@ -229,6 +247,24 @@ test "the offers don't go between a press and its release" with test_tabs {
     expect offers(tab) == [salad_offer]
     tab.pointer_up()
     expect only_dish(bo, id).1.ingredients == ingredients("yams")
+  })
+}
+
+// Once the offers go, the ingredients' buttons and "This list is finished" are where they were.
+test "the rest of a double click on an offer changes nothing" with test_tabs {
+  row = each(2, 4)
+  play(() => {
+    Picnic { id, supper_id, bo, .. } = Picnic()
+    for _ in 0..4 {
+      _ = bring(bo, supper_id, "Starter", "Potato salad", saved_salad)
+    }
+
+    tab = begin_main(bo, id)
+    tab.type("Dish", "SAL")
+    offer = css(".offers li:nth-child({row})")
+    tab.point_at(offer, 82.0, 10.0)
+    tab.double_click(offer)
+    expect_salad_in_form(tab, bo.send(Server.potlucks.one(id)).courses[1].id)
   })
 }
 
