@@ -40,6 +40,7 @@ export mutation update(
   dish_id: Text,
   change: Edit<Recipe>,
 ) -> Recipe {
+  claim db.dishes.differs_only_at((old db).dishes, (potluck_id, dish_id))
   claim if succeeds {
     (old db).dishes.get((potluck_id, dish_id)) is some(was)
       and result == change.over(was.recipe)
@@ -94,6 +95,8 @@ export mutation mark_essential(
   dish_id: Text,
   ingredient: Text,
 ) {
+  claim db.dishes.differs_only_at((old db).dishes, (potluck_id, dish_id))
+
   viewer = access.viewer(db, user, potluck_id)
   var dish = viewer.own_dish(db, dish_id)
   at = position(dish.recipe, ingredient)
@@ -109,6 +112,8 @@ export mutation remove(
   dish_id: Text,
   seen: Seen<Recipe>,
 ) {
+  claim db.dishes.differs_only_at((old db).dishes, (potluck_id, dish_id))
+
   seen.check_unchanged(access.viewer(db, user, potluck_id).own_dish(db, dish_id).recipe)
   db.dishes.remove((potluck_id, dish_id))
 }

@@ -100,6 +100,11 @@ export mutation update(
 
 // This is refused once if someone has joined since the host looked.
 export mutation delete(user: User, edit db: State, seen: Seen<Summary>) {
+  claim every other_id: Text, dish_id: Text {
+    other_id == seen.value.id
+      or db.dishes.row((other_id, dish_id)) == (old db).dishes.row((other_id, dish_id))
+  }
+
   id = seen.value.id
   _ = access.hosted(db, user, id)
   seen.check_unchanged(Summary(db, access.viewer(db, user, id)))

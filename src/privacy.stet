@@ -92,6 +92,7 @@ pub fn guests_learn_nothing_more(
   (reply, other_reply) = (ask(db, user, id, query), ask(other, user, id, query))
   prove identical(access.viewer(db, user, id), access.viewer(other, user, id))
   proof same_rows_read_alike(db, other, access.viewer(db, user, id))
+  prove if query is :chosen(_) { identical(reply, other_reply) }
   prove identical(reply, other_reply) by { cases query }
   proof_only(identical(reply, other_reply))
 }
