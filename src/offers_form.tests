@@ -60,8 +60,11 @@ test "choosing an offer fills in the form, which survives a reload and saves not
       expect offers(tab).is_empty()
     }
 
-    tab.type("Dish", "SAL")
-    expect offers(tab) == [salad_offer]
+    for typed in ["salad\u{a0}", "SAL"] {
+      tab.type("Dish", typed)
+      expect offers(tab) == [salad_offer]
+    }
+
     tab.click(css(".offers li"))
     expect_salad_in_form(tab, main_id)
     wait(2s)

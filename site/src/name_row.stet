@@ -1,6 +1,7 @@
 // A dish's name, and under its row the saved dishes that a new one can start from.
 import editing { Draft }
 import text_search
+import unicode
 import widgets/combobox
 import ../../src/entries { Title }
 import ../../src/offers { Offer }
@@ -9,7 +10,7 @@ import ./layout { Field }
 // `children` is drawn beside the name.
 pub view NameRow(edit name: Draft<Title>, may_offer: Bool, on.choose: Offer, children: view()) {
   var found = List<Offer>()
-  live typed = Text(if may_offer { @name.text().trim() } else { "" })
+  live typed = Text(if may_offer { unicode.trim(@name.text()) } else { "" })
 
   // What was found may be for earlier text.
   live offered =
