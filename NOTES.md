@@ -68,7 +68,7 @@ Contents:
 
 What's to check:
 - An ingredient is checked if every entry in it is plain, and either its name is plain or it's ticked as "That's everything". A warning names an entry as "xanthan gum in mayonnaise".
-- If a warning names several things that couldn't be checked, and any is an entry, they're parted with semicolons, as in "xanthan gum in mayonnaise; stock; marinara". That goes for the cook's form too.
+- If a warning names several things that couldn't be checked, and any is an entry, they're parted with semicolons, as in "xanthan gum in mayonnaise; stock; marinara". That goes for the cook's form too, but not for its list of the entries that saving would remove, which are all in one ingredient.
 - A dish that counts for a guest who avoids anything is to check for them if it has an ingredient that isn't checked, even one on the side that they'd skip, or if one of their restrictions isn't understood. Their full plate names that ingredient, entry or restriction.
 - A course is to check for a guest when it has dishes that count for them, and all of those are to check. It isn't a gap, and changes no count of gaps, whole meals or eaters, and no suggestion's figures or rank.
 - A suggestion names those whom it feeds for whom the dish, without its ingredient, would be to check. The question before "Leave it out" or "Serve on the side" names them for the dish that its own button would make.
@@ -84,6 +84,7 @@ Offers:
 - There are five at most: the latest potluck date first, and then by name from A to Z, whatever its case or accents. Each shows the dish, its cook and its potluck's name.
 - Nothing is offered while the form has an ingredient, or when changing a saved dish.
 - Choosing one fills in its name and its ingredients, in order, with their contents and their "On the side" and "Essential" ticks. The course stays. "This list is finished" and every "That's everything" are unticked, even if the cook had already ticked the first.
+- The form gets the dish as it's saved at the moment of choosing. If by then it has gone, is unfinished or is no longer the cook's to see, they're told, and nothing is filled in. "Add to the menu" waits for it, and an ingredient that's entered meanwhile is kept.
 - Nothing is saved until "Add to the menu". It's then an ordinary dish, whose cook is whoever added it.
 - An offer is chosen by a click, or by the arrow keys and Enter in the name's field. Tab passes the offers by, and Enter alone sends the form.
 

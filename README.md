@@ -8,6 +8,8 @@ No list can know every recipe, so only a plain food, such as rice, butter, flour
 
 A cook who has the jar can give an ingredient its contents. Those add to what it rules out, and once they're ticked as "That's everything" they replace the guess. A guest who relies on that is told, and so is the cook.
 
+As a cook types a new dish's name, they're offered finished dishes from their own potlucks to start from. The copy has every ingredient and entry, but its cook has to say again that the list is finished, and that each label is everything.
+
 It has these limits:
 - With that tick, a name keeps what it says outright, so peanut butter is still peanuts and flour is still gluten. Beyond that the app takes the cook's word, even for a ham with no pork.
 - Avoiding a product doesn't rule out its source, unless its name says so. "Peanut butter" rules out peanuts, but tahini doesn't rule out sesame, tofu edamame, or chocolate cocoa. So guests are told to name the food itself.
@@ -42,6 +44,12 @@ Contents (src/spread.stet and src/contents.stet):
 - The menu and the cook's preview name just the guests who would avoid an ingredient without its tick, and don't with it. Their full plates are sent just those lists. A dish that only counts for someone because of its ticks has such an ingredient.
 - "Serve on the side" keeps every entry and tick, and "Leave it out" keeps those of the other ingredients.
 
+Starting from a saved dish (src/offers.stet):
+- Every offer is a finished dish whose name has the typed text, at a potluck that the cook is a guest at, and is sent with its saved name, cook and potluck. Fewer than two characters offer nothing.
+- There are five at most, by latest date and then by name, and such a dish is only left out for five that rank at least as high.
+- A guest who chooses a finished dish is sent its name and all its ingredients as they're saved, in order, with every entry and each "On the side" and "Essential", and no "That's everything". Putting those in the form, and unticking "This list is finished", is only tested.
+- Saving or removing a dish, or pressing a suggestion's button, changes no other dish. Deleting a potluck changes none at another potluck.
+
 Who may do what:
 - No mutation lets anyone change another's restrictions, edit another's dish, or remove it while its cook is still a guest.
 - No mutation lets anyone but the host change a potluck or remove another guest, or lets anyone put someone else on a guest list.
@@ -51,13 +59,13 @@ Who may do what:
 
 Who may see what (src/privacy.stet and src/refusals.stet):
 - Someone who isn't on a potluck's guest list gets one and the same refusal from every query and mutation that takes its id, whatever is saved. It isn't among their potlucks either.
-- What a query tells a guest about a potluck doesn't depend on any other potluck, or on what anyone outside it avoids.
+- What a query that takes a potluck's id tells a guest doesn't depend on any other potluck, or on what anyone outside it avoids.
 - No reply to a query or mutation that takes a potluck's id depends on its link, unless it's to the host.
 - Opening a link shows only the potluck's name, date and host, and whether it's over.
 
 ## Where the proofs stop
 
-- **At the pantry.** They take its word for which names match, what a name says outright, which foods are plain, and which restrictions are understood. The same goes for how a name is split into words, whatever their case or number.
+- **At the pantry.** They take its word for which names match, what a name says outright, which foods are plain, and which restrictions are understood. The same goes for how a name is split into words, whatever their case or number, and for how the offers ignore case and accents.
 - **At the server's reply.** They don't cover how the page draws it, or the totals that the page adds up. They trust sign-in to say who is calling, and the store to keep its rows.
 - **At today's exports,** for who may see what. Those proofs list the queries and mutations by hand. Nor does a proof stop a new mutation from seating its own caller without the link. They say nothing of timing, or of ids, which begin with a counter.
 - **At calls that return.** They don't rule out a panic, and they don't show that a valid change is accepted.
@@ -68,7 +76,8 @@ Who may see what (src/privacy.stet and src/refusals.stet):
 - What a name says outright, and that this is never more than it rules out with no contents (src/reading.tests).
 - That the form, the menu, the cards and the full plate show contents and who relies on them, and that an entry can't be listed twice. src/reliance.tests has a model of the rules for contents.
 - That contents last through "It's essential" and a reload, and that an older screen keeps an entry that it hadn't heard of, or else names it and asks (src/contents_form.tests).
-- That each screen shows what's to check, against a model in src/doubts.tests, and that a suggestion and its two questions show the right warning.
+- That the form only shows offers for a new dish with no ingredient, that a copy lasts through a reload, and what happens when an offer is slow, lost or out of date (src/offers_form.tests). Also that no dish is offered twice.
+- That each screen shows what's to check, against a model in src/doubts.tests, that a warning has semicolons just when it names an entry, and that a suggestion and its two questions show the right warning.
 - That a suggestion's buttons are accepted, that none is sent twice, and the order of ties, against a model in src/gaps.tests. Also that "It's essential" saves the tick, and changes no plate and no other suggestion.
 - That the page asks again whether a suggestion feeds and warns the same guests, just before it makes the change, and that a cook's form follows other people's changes (src/meanwhile.tests). A change in the moment between that question and the save isn't noticed.
 - That an export which the proofs don't list keeps a potluck from outsiders, and that no screen is sent an email address. The compiler does check that only two functions can read a saved list of restrictions, and that only the host's query can read a link.
@@ -85,7 +94,7 @@ So is the rule that a potluck whose date is over can't get a new date and keep i
 
 ## Stet's parts
 
-The page uses the look, data_table, sortable, combobox, dialog, menus, tabs, toasts, drafts, avatar and icons. It leaves out tooltips, since a warning about food has to show on a phone, where nothing hovers. The plates are hand-written SVG, since no part draws one.
+The page uses the look, data_table, sortable, combobox, dialog, menus, tabs, toasts, drafts, avatar and icons. It leaves out tooltips, since a warning about food has to show on a phone, where nothing hovers. The offers use the combobox's keys but not its list, which would either cover the ingredients' field, or choose the first offer at Enter. The plates are hand-written SVG, since no part draws one.
 
 ## Putting it online
 
