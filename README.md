@@ -27,48 +27,51 @@ NOTES.md has the rules and the open questions. In the code, start with src/meal.
 
 ## What's proved
 
+These are proved of the server, and the next section says where they stop. An *entry* is one thing in an ingredient's contents, and *the tick* is "That's everything". A guest's *full plate* is their own screen, which goes through every dish. The *preview* is the advice in a dish's form.
+
 Plates and suggestions:
 - A dish counts for a guest exactly when its list is finished, all that they avoid is absent or on the side, and something is left for them. They have a gap exactly when no dish in the course counts.
-- A course without a gap is to check for a guest exactly when no dish that counts was checked in full against all that they avoid. A dish that's to check never has something that they avoid mixed in.
-- Restrictions and recipes are saved as they were sent. Those rules are then given just the saved guests and each course's saved dishes, with every restriction, ingredient, entry and tick (src/spread.stet).
-- The plates, the full plate, the menu and the cook's preview are sent what those rules say, including what to skip, which dishes on a plate are to check, and how many gaps an ingredient's going would close. A guest is never refused them.
-- A dish on a full plate is saved as finished. Whatever in it matches one of that guest's saved restrictions, by its name or by an entry, is on the side, and they're told to skip it. The one exception is a ticked name that doesn't say so outright, and then they're sent the cook's saved list.
-- The suggestions are just the ingredients that aren't essential, and whose going would close a gap and take the dish from nobody. They're ranked by gaps closed, and then by plates completed, which are those of the fed guests who had only that gap.
-- If nothing has changed since a suggestion was sent, saving either "Leave it out" or "Serve on the side" closes the gaps of just the guests who are named, and opens none. Those of them who then have the course to check are just those who were sent in that button's warning (src/buttons.stet).
-- No suggestion is for an ingredient that's saved as essential, and neither of those buttons can change one. The cook's preview never advises leaving out one that's ticked in the form.
-- A course with gaps asks for a dish without each thing that its hungry guests avoid. Two names only become one entry if they're spelled alike, or all their words agree.
+- A guest is told to check a course exactly when some of its dishes count for them, but none of those could be checked in full. A dish that's to check never has something that they avoid mixed in.
+- Restrictions and recipes are saved as the server receives them. Plates are worked out from just the potluck's saved guests and dishes, with no restriction, ingredient, entry or tick left out (src/spread.stet).
+- The plates, the full plate, the menu and the preview all follow those rules. That includes what to skip, which dishes are to check, and how many gaps would close without an ingredient. A guest is never refused them.
+- A dish that a full plate gives a guest has a finished list. Any ingredient that they avoid, by its name or by an entry, is on the side, and they're told to skip it. The one exception is an ingredient that the tick has cleared for them, and then they're sent the cook's list for it.
+- Leaving an ingredient out is suggested exactly when it isn't essential, and doing so would close a gap and take the dish from nobody. Suggestions are ranked by the gaps that they close, and then by how many guests would gain a whole meal.
+- If nothing has changed since a suggestion was sent, saving either "Leave it out" or "Serve on the side" closes the gaps of just the guests that it names, and opens none. That button's warning names just those of them who then have the course to check (src/buttons.stet).
+- No suggestion is for an ingredient that's saved as essential, and neither of those buttons can change one. The preview never advises leaving out one that's marked essential in the form.
+- A course with gaps asks for a dish without each thing that its hungry guests avoid. Two restrictions are only listed as one if they're spelled alike, or all their words agree.
 
 Contents (src/spread.stet and src/contents.stet):
-- An ingredient rules out just what its entries and its name do, and once it's ticked, the name only counts for what it says outright. It's checked exactly when every entry is plain, and it's either ticked or has a plain name.
-- Without the tick, contents never make a dish count for anyone, or take away a doubt.
-- The menu and the cook's preview name just the guests who would avoid an ingredient without its tick, and don't with it. Their full plates are sent just those lists. A dish that only counts for someone because of its ticks has such an ingredient.
+- An ingredient rules out just what its entries and its name do. With the tick, the name only counts for what it says outright.
+- An ingredient counts as checked exactly when every entry is plain, and it has either the tick or a plain name.
+- Without the tick, contents never make a dish count for anyone, or take away a warning.
+- A guest relies on a tick if they'd avoid the ingredient without it, and don't with it. The menu and the preview name just those guests, and their full plates are sent just those lists. So no tick puts a dish on a plate without that being told.
 - "Serve on the side" keeps every entry and tick, and "Leave it out" keeps those of the other ingredients.
 
 Starting from a saved dish (src/offers.stet):
 - Every offer is a finished dish whose name has the typed text, at a potluck that the cook is a guest at, and is sent with its saved name, cook and potluck. Fewer than two characters offer nothing.
-- There are five at most, by latest date and then by name, and such a dish is only left out for five that rank at least as high.
+- There are five at most, by latest date and then by name. A dish that matches is only left out if all five rank at least as high.
 - A guest who chooses a finished dish is sent its name and all its ingredients as they're saved, in order, with every entry and each "On the side" and "Essential", and no "That's everything". Putting those in the form, and unticking "This list is finished", is only tested.
-- Saving or removing a dish, or pressing a suggestion's button, changes no other dish. Deleting a potluck changes none at another potluck.
+- Changing or removing a saved dish, or pressing a suggestion's button, changes no other dish. Deleting a potluck changes none at another potluck. Adding a dish, such as a copy, changes none of another cook's. That it leaves the cook's own alone is only tested.
 
 Who may do what:
-- No mutation lets anyone change another's restrictions, edit another's dish, or remove it while its cook is still a guest.
-- No mutation lets anyone but the host change a potluck or remove another guest, or lets anyone put someone else on a guest list.
-- No mutation saves a list of ingredients that has exactly the same name twice, or an ingredient that's both essential and on the side. Nor does one save more than 60 entries in a dish, or "That's everything" with none.
-- No mutation gives another potluck to someone who hosts 50 or more.
+- Nobody can change another's restrictions or dish. Nor can they remove another's dish, except that the host can remove its cook or delete the potluck.
+- Only the host can change a potluck or remove another guest. Nobody can put someone else on a guest list.
+- No dish is saved with exactly the same ingredient name twice, or with more than 60 entries. No ingredient is saved as both essential and on the side, or with the tick and no entries.
+- Someone who hosts 50 potlucks or more can't gain another.
 - Accepting an invitation only seats someone who has the potluck's present link. Leaving or being removed takes them off the guest list.
 
 Who may see what (src/privacy.stet and src/refusals.stet):
-- Someone who isn't on a potluck's guest list gets one and the same refusal from every query and mutation that takes its id, whatever is saved. It isn't among their potlucks either.
-- What a query that takes a potluck's id tells a guest doesn't depend on any other potluck, or on what anyone outside it avoids.
-- No reply to a query or mutation that takes a potluck's id depends on its link, unless it's to the host.
+- Someone who isn't on a potluck's guest list gets one and the same refusal from every request that names it, whatever is saved. It isn't among their potlucks either.
+- What a guest is told when they ask about one potluck gives away nothing of any other, or of what anyone outside it avoids.
+- No request that names a potluck gives away anything of its link, except to the host.
 - Opening a link shows only the potluck's name, date and host, and whether it's over.
 
 ## Where the proofs stop
 
 - **At the pantry.** They take its word for which names match, what a name says outright, which foods are plain, and which restrictions are understood. The same goes for how a name is split into words, whatever their case or number, and for how the offers ignore case and accents.
-- **At the server's reply.** They don't cover how the page draws it, or the totals that the page adds up. They trust sign-in to say who is calling, and the store to keep its rows.
+- **At the server.** They don't cover whether a form sends what was typed, what it keeps when two screens disagree, how the page draws a reply, or the totals that it adds up. They trust sign-in to say who is calling, and the store to keep its rows.
 - **At today's exports,** for who may see what. Those proofs list the queries and mutations by hand. Nor does a proof stop a new mutation from seating its own caller without the link. They say nothing of timing, or of ids, which begin with a counter.
-- **At calls that return.** They don't rule out a panic, and they don't show that a valid change is accepted.
+- **At calls that return.** They don't rule out a panic, and they don't show that a valid change is accepted, or that a search for offers is answered.
 
 ## What's only tested
 
