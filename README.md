@@ -27,7 +27,7 @@ NOTES.md has the rules and the open questions. In the code, start with src/meal.
 
 ## What's proved
 
-These are proved of the server, and the next section says where they stop. An *entry* is one thing in an ingredient's contents, and *the tick* is "That's everything". A guest's *full plate* is their own screen, which goes through every dish. The *preview* is the advice in a dish's form.
+These are proved of the server, and the next section says where they stop. An *entry* is one thing in an ingredient's contents, and *the tick* is "That's everything". A guest's *full plate* is the screen that goes through every dish for them. The *preview* is the advice in a dish's form.
 
 Plates and suggestions:
 - A dish counts for a guest exactly when its list is finished, all that they avoid is absent or on the side, and something is left for them. They have a gap exactly when no dish in the course counts.
@@ -44,7 +44,7 @@ Contents (src/spread.stet and src/contents.stet):
 - An ingredient rules out just what its entries and its name do. With the tick, the name only counts for what it says outright.
 - An ingredient counts as checked exactly when every entry is plain, and it has either the tick or a plain name.
 - Without the tick, contents never make a dish count for anyone, or take away a warning.
-- A guest relies on a tick if they'd avoid the ingredient without it, and don't with it. The menu and the preview name just those guests, and their full plates are sent just those lists. So no tick puts a dish on a plate without that being told.
+- A guest relies on a tick if they'd avoid the ingredient without it, and don't with it. The menu and the preview name just those guests, and their full plates are sent just those lists. A dish that only counts for someone because of a tick always names them.
 - "Serve on the side" keeps every entry and tick, and "Leave it out" keeps those of the other ingredients.
 
 Starting from a saved dish (src/offers.stet):
