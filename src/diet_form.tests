@@ -1,6 +1,7 @@
 // The form for what someone avoids, which mustn't lose a food or make one up.
-import test_tabs { role }
+import test_tabs { BrowserTab, css, role }
 import server/scenarios
+import ./account { joined }
 import ./dinner { Dinner }
 import ./diets
 import ./main { play }
@@ -25,4 +26,66 @@ test "an allergy that's typed and then ticked is saved once" {
     expect dinner.bo.send(Server.diets.mine())?.join(", ") == expected
     expect dinner.standings() == "Ann filled, Bo gap"
   })
+}
+
+type Box = sesame | fish
+type Spelling = lower | upper
+type Press = on_box | on_label | by_finger
+type Step = type_box(Box, Spelling) | type_other | enter | press(Box, Press)
+type Steps = List<Step> where it.size <= 5
+
+// What the guest has asked for, and what they've typed and not yet entered.
+data Wishes { names: List<Text>, typed: Text? = none }
+
+fn Wishes.add(edit self, name: Str) {
+  if not @names.has(name) { @names.push(name) }
+}
+
+fn Wishes.enter(edit self) {
+  if @typed.take() is some(name) { @add(name.lower_ascii()) }
+}
+
+fn Wishes.type_in(edit self, tab: BrowserTab, text: Str) {
+  tab.type("Anything else", text)
+  @typed = text
+}
+
+fn check_steps(steps: [Step]) {
+  ann = joined("Ann")
+  tab = ann.open_tab("/avoid")
+  var wishes = Wishes { names: [] }
+  for step in steps {
+    match step {
+      :type_box(food, :lower) => wishes.type_in(tab, food.name)
+      :type_box(food, :upper) => wishes.type_in(tab, food.name.upper_ascii())
+      :type_other => wishes.type_in(tab, "kiwi")
+      :enter => if wishes.typed is not none {
+        tab.press("enter")
+        wishes.enter()
+      }
+      :press(food, how) => {
+        was_empty = not tab.is_checked(box(food.name))
+        match how {
+          :on_box => tab.click(box(food.name))
+          :on_label => tab.click(css(".choices label", text: food.name))
+          :by_finger => tab.tap(box(food.name))
+        }
+
+        expect tab.is_checked(box(food.name)) == was_empty
+        wishes.enter()
+        if was_empty { wishes.add(food.name) } else { wishes.names.retain(it => it != food.name) }
+      }
+    }
+  }
+
+  tab.press_in(role(:button, "Save"), "enter")
+  wishes.enter()
+  expect ann.send(Server.diets.mine())?.sorted() == wishes.names.sorted()
+}
+
+test "a press turns a box from what it showed, and just what was asked for is saved" (
+  steps: Steps,
+) {
+  set_time_limit(4m)
+  play(() => check_steps(steps))
 }
