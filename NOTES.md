@@ -76,6 +76,7 @@ What's to check:
 - On the menu and in its cook's form, a dish names the ingredients that couldn't be checked, and those of its eaters who have a restriction that isn't understood.
 
 Forms:
+- In "What I avoid", clicking an empty box always leaves it ticked, whatever has been typed. Typing a box's name, in any case, ticks that box.
 - An unsaved dish, list of restrictions or new potluck stays on the device, and comes back marked as unsaved. Canceling, discarding or signing out erases it.
 - Changes to a dish from two screens are put together ingredient by ingredient. If both have changed one ingredient's entries, the cook is asked which to keep. The form always names any saved entry that saving would remove.
 

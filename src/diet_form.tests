@@ -3,7 +3,7 @@ import test_tabs { BrowserTab, css, role }
 import server/scenarios
 import ./account { joined }
 import ./dinner { Dinner }
-import ./diets
+import ./diets { avoid }
 import ./main { play }
 
 with scenarios, test_tabs
@@ -25,6 +25,18 @@ test "an allergy that's typed and then ticked is saved once" {
     tab.click("Save")
     expect dinner.bo.send(Server.diets.mine())?.join(", ") == expected
     expect dinner.standings() == "Ann filled, Bo gap"
+  })
+}
+
+test "a box shows and removes a name that was saved in another case" {
+  play(() => {
+    ann = joined("Ann")
+    avoid(ann, ["Sesame", "kiwi"])
+    tab = ann.open_tab("/avoid")
+    expect tab.is_checked(box("sesame"))
+    tab.click(box("sesame"))
+    tab.click("Save")
+    expect ann.send(Server.diets.mine()) == some(["kiwi"])
   })
 }
 

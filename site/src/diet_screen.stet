@@ -5,6 +5,7 @@ import icons { Icon }
 import locale
 import router
 import widgets/toasts
+import ../../share/food_names { are_same, is_listed }
 import ../../share/pantry { commonly_avoided }
 import ../../src/diets { Explanation }
 import ./food_picker { FoodPicker }
@@ -38,7 +39,7 @@ view DietScreen(potluck: Text? = none) at "/avoid" in Shell {
         <legend>"Tick any that you avoid"</legend>
         <div class="choices">
           for name in commonly_avoided {
-            <label><input type="checkbox" value={name} checked={edit @draft}/>{name}</label>
+            <FoodBox name={name} names={@names} on.change={@draft.set(value)}/>
           }
         </div>
       </fieldset>
@@ -53,16 +54,56 @@ view DietScreen(potluck: Text? = none) at "/avoid" in Shell {
   </div>
 }
 
+// `on.change` gets the whole list.
+view FoodBox(name: Str, names: List<Text>, on.change: List<Text>) {
+  // A press first takes the focus from "Anything else". That enters what's typed there, which may
+  // tick this box just before the click.
+  var was_pressed_empty = false
+
+  fn set_ticked(is_ticked: Bool) {
+    var chosen = names.filter(other => not are_same(other, name))
+    if is_ticked or @was_pressed_empty { chosen.push(name) }
+    @was_pressed_empty = false
+    on.change(chosen)
+  }
+
+  <label
+    on.pointerdown={@was_pressed_empty = not is_listed(name, names)}
+    on.keydown={@was_pressed_empty = false}
+  >
+    <input
+      type="checkbox"
+      value={name}
+      checked={is_listed(name, names)}
+      on.change={set_ticked(checked)}
+    />
+    {name}
+  </label>
+}
+
 // Shows the names that have no box to tick. `on.change` gets the whole list.
 view OtherFoods(names: List<Text>, on.change: List<Text>) {
-  live ticked = names.filter(name => commonly_avoided.has(name))
-  live others = names.filter(name => not commonly_avoided.has(name))
+  live ticked = names.filter(name => is_listed(name, commonly_avoided))
+  live others = names.filter(name => not is_listed(name, commonly_avoided))
+
+  // A box's name ticks that box, in whatever case it's typed.
+  fn set_others(typed: List<Text>) {
+    var chosen = copy @ticked
+    for name in typed {
+      match commonly_avoided.first_where(it => are_same(it, name)) {
+        some(boxed) => if not is_listed(boxed, chosen) { chosen.push(boxed) }
+        none => chosen.push(name)
+      }
+    }
+
+    on.change(chosen)
+  }
 
   <FoodPicker
     label="Anything else"
     hint="Such as mushrooms, cilantro or vegan. Name the food itself, since tahini doesn't rule out sesame. Press Enter after each."
     names={@others}
-    on.change={on.change(@ticked + value.filter(name => not @ticked.has(name)))}
+    on.change={set_others(value)}
   />
 }
 
