@@ -1,6 +1,6 @@
 // The form for what someone avoids, which mustn't lose a food or make one up.
 import test_tabs { BrowserTab, css, role }
-import server/scenarios
+import server/scenarios { wait }
 import ./account { joined }
 import ./dinner { Dinner }
 import ./diets { avoid }
@@ -100,4 +100,76 @@ test "a press turns a box from what it showed, and just what was asked for is sa
 ) {
   set_time_limit(4m)
   play(() => check_steps(steps))
+}
+
+// ## Two screens
+
+// She may be shown the joined list and asked again, but nothing in it is marked.
+fn save(tab: BrowserTab) {
+  tab.click("Save")
+  expect tab.count(css("[aria-invalid=true]")) == 0 and not tab.is_visible("Keep mine")
+  wait(1s)
+  if tab.address() == "/avoid" { tab.click("Save") }
+}
+
+test "a draft that comes back keeps the allergy that was saved meanwhile" {
+  play(() => {
+    dinner = Dinner([])
+    _ = dinner.cook("Pilaf", "rice, peanuts")
+    avoid(dinner.bo, ["dairy"])
+    laptop = dinner.bo.open_tab("/avoid")
+    laptop.click(box("sesame"))
+    wait(2s)
+    laptop.visit("/")
+
+    phone = dinner.bo.open_tab("/avoid", browser: "phone")
+    phone.click(box("peanuts"))
+    save(phone)
+
+    laptop.visit("/avoid")
+    save(laptop)
+    expect dinner.bo.send(Server.diets.mine())?.sorted() == some(["dairy", "peanuts", "sesame"])
+    expect dinner.standings() == "Ann filled, Bo gap"
+  })
+}
+
+test "what either of two open screens adds or removes is saved" {
+  has_heard = each(true, false)
+  play(() => {
+    cy = joined("Cy")
+    avoid(cy, ["dairy", "eggs"])
+    (laptop, phone) = (cy.open_tab("/avoid"), cy.open_tab("/avoid", browser: "phone"))
+    if not has_heard { laptop.set_network(:offline) }
+    phone.click(box("eggs"))
+    phone.type("Anything else", "kiwi")
+    save(phone)
+
+    laptop.click(box("dairy"))
+    laptop.click(box("sesame"))
+    laptop.set_network(:ok)
+    save(laptop)
+    expect cy.send(Server.diets.mine())?.sorted() == some(["kiwi", "sesame"])
+  })
+}
+
+test "a joined list that's over the limit is refused, and can then be cut down" {
+  play(() => {
+    cy = joined("Cy")
+    others = List.filled_by(39, n => "food {n}")
+    avoid(cy, others)
+    laptop = cy.open_tab("/avoid")
+    laptop.click(box("sesame"))
+    wait(2s)
+    laptop.visit("/")
+    avoid(cy, others + ["peanuts"])
+
+    laptop.visit("/avoid")
+    save(laptop)
+    expect laptop.has_text(css("form"), "You can list up to 40 ingredients.")
+    expect cy.send(Server.diets.mine()) == others + ["peanuts"]
+
+    laptop.click("Remove: food 0")
+    save(laptop)
+    expect cy.send(Server.diets.mine())?.sorted() == (others[1..] + ["peanuts", "sesame"]).sorted()
+  })
 }
