@@ -1,4 +1,5 @@
 // The form for what someone avoids, which mustn't lose a food or make one up.
+import random
 import test_tabs { BrowserTab, css, role }
 import server/scenarios { wait }
 import ./account { joined }
@@ -171,5 +172,80 @@ test "a joined list that's over the limit is refused, and can then be cut down" 
     laptop.click("Remove: food 0")
     save(laptop)
     expect cy.send(Server.diets.mine())?.sorted() == (others[1..] + ["peanuts", "sesame"]).sorted()
+  })
+}
+
+type Food = dairy | peanuts | kiwi  // Kiwi has no box.
+type Action = turn(Food) | save | come_back
+
+// `wishes` has what she last asked for here, of each food that she has touched since she saved.
+// `contested` has those that the other screen has changed in that time.
+data Screen { tab: BrowserTab, wishes: Map<Food, Bool> = Map(), contested: Set<Food> = Set() }
+
+// Adds the food if the screen doesn't show it, and otherwise removes it.
+fn Screen.turn(edit self, food: Food) {
+  if food is not :kiwi {
+    @wishes[food] = not @tab.is_checked(box(food.name))
+    @tab.click(box(food.name))
+  } else if @tab.is_visible("Remove: kiwi") {
+    @wishes[food] = false
+    @tab.click("Remove: kiwi")
+  } else {
+    @wishes[food] = true
+    @tab.type("Anything else", "kiwi")
+    @tab.press("enter")
+  }
+}
+
+fn check_two_screens(actions: [(Size, Action)]) {
+  cy = joined("Cy")
+  avoid(cy, ["dairy"])
+  var screens = ["laptop", "phone"].map(it => Screen { tab: cy.open_tab("/avoid", browser: it) })
+  for (at, action) in actions + [(0, Action.save), (1, Action.save)] {
+    match action {
+      :turn(food) => screens[at].turn(food)
+      :come_back => screens[at].tab.reload()
+      :save => {
+        before = cy.send(Server.diets.mine()) else []
+        save(screens[at].tab)
+        after = cy.send(Server.diets.mine()) else []
+        expect screens[at].tab.address() == "/"
+        expect after.size == Food.all.count(food => after.has(food.name))
+        for food in Food.all {
+          (had, has) = (before.has(food.name), after.has(food.name))
+          wish = screens[at].wishes.get(food) else had
+          expect has == wish or (has == had and screens[at].contested.has(food))
+          if has != had { screens[1 - at].contested.add(food) }
+        }
+
+        screens[at].tab.visit("/avoid")
+        screens[at] = Screen { tab: screens[at].tab }
+      }
+    }
+
+    wait(2s)
+  }
+}
+
+// Generated lists would seldom have both screens change something before either saves.
+test "a save changes just the foods that were changed on its screen" (seed: u32) {
+  set_time_limit(4m)
+  var rng = random.new(seed), actions = List<(Size, Action)>()
+  for _ in 0..8 {
+    choices = Food.all.map(food => Action.turn(food)) + [Action.save, Action.come_back]
+    actions.push((rng.below(2), choices[rng.below(choices.size)]))
+  }
+
+  play(() => check_two_screens(actions))
+}
+
+test "a box that's ticked and unticked again doesn't undo the other screen's tick" {
+  play(() => {
+    cy = joined("Cy")
+    laptop = cy.open_tab("/avoid")
+    for _ in 0..2 { laptop.click(box("sesame")) }
+    avoid(cy, ["sesame"])
+    save(laptop)
+    expect cy.send(Server.diets.mine()) == some(["sesame"])
   })
 }
