@@ -30,6 +30,9 @@ Starting from a saved dish (a new dish's form makes *offers*):
 - My copy counts for nobody until I say that its list is finished.
 - Changing or removing either dish never changes the other.
 
+Lists of foods:
+- A food only leaves my list of what I avoid when I remove it.
+
 Who may do what:
 - Only I can change what I avoid.
 - Only its cook can add or change a dish, including its ingredients' contents. Nobody else, not even the host, can remove it while its cook is a guest, short of deleting the potluck.
@@ -78,6 +81,7 @@ What's to check:
 Forms:
 - In "What I avoid", clicking an empty box always leaves it ticked, whatever has been typed. Typing a box's name, in any case, ticks that box.
 - An unsaved dish, list of restrictions or new potluck stays on the device, and comes back marked as unsaved. Canceling, discarding or signing out erases it.
+- Changes to "What I avoid" from two screens are put together, with no question. What either added stays, what either removed goes, and a name that both added is listed once. The form shows the joined list as soon as it hears of the other's save. If that's over 40, they're told, and nothing is saved.
 - Changes to a dish from two screens are put together ingredient by ingredient. If both have changed one ingredient's entries, the cook is asked which to keep. The form always names any saved entry that saving would remove.
 
 Offers:

@@ -3,6 +3,7 @@ import test_tabs
 import server/access_test { Customer }
 import server/scenarios { TestClient, anonymous }
 import server/two_worlds
+import ../share/diet_change { DietChange }
 import ./account { joined }
 import ./diets { avoid }
 import ./dishes { bring }
@@ -50,7 +51,7 @@ test "nobody can tell what I avoid unless we share a potluck now" {
     _ = worlds.secretly(
       owner: bo,
       outsiders: [former_guest, friend_of_host, anonymous()],
-      () => bo.post_call(Server.diets.save(Edit.of([], ["pork"]))),
+      () => bo.post_call(Server.diets.save(DietChange { was: [], now: ["pork"] })),
     )
 
     for outsider in [former_guest, friend_of_host, anonymous()] { probe(outsider, id, "") }

@@ -175,6 +175,25 @@ test "a joined list that's over the limit is refused, and can then be cut down" 
   })
 }
 
+test "a draft is marked as unsaved until it's discarded, undone or saved" {
+  ending = each("Discard", box("sesame"), "Save")
+  play(() => {
+    cy = joined("Cy")
+    avoid(cy, ["dairy"])
+    tab = cy.open_tab("/avoid")
+    tab.click(box("sesame"))
+    wait(2s)
+    tab.reload()
+    expect tab.has_text(css("form"), "hasn't been saved") and tab.is_checked(box("sesame"))
+
+    tab.click(ending)
+    wait(2s)
+    tab.visit("/avoid")
+    expect not tab.has_text(css("form"), "hasn't been saved") and tab.is_checked(box("dairy"))
+    expect tab.is_checked(box("sesame")) == (ending == "Save")
+  })
+}
+
 type Food = dairy | peanuts | kiwi  // Kiwi has no box.
 type Action = turn(Food) | save | come_back
 

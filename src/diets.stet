@@ -1,7 +1,8 @@
 // What each person avoids. They keep one list, which applies at every potluck.
-import calls { Edit }
+import calls
 import server/backend { User }
 import server/private_rows { Private }
+import ../share/diet_change { DietChange }
 import ../share/limits { max_restrictions }
 import ../share/pantry
 import ./access
@@ -17,14 +18,20 @@ export query mine(user: User, db: State) -> List<Text>? {
   access.own_restrictions(db, user)
 }
 
-// An Edit can't wipe out what they've added on another device.
-export mutation save(user: User, edit db: State, change: Edit<List<Text>>) -> List<Text> {
+// The change is made to the list as it is now, which another screen may have changed too.
+export mutation save(user: User, edit db: State, change: DietChange) -> List<Text> {
+  spec before = access.saved_restrictions(old db, user.id) else []
   claim if succeeds {
-    result == change.over(access.own_restrictions(old db, user) else [])
-      and access.saved_restrictions(db, user.id) == result
+    change.is_made(before, result) and access.saved_restrictions(db, user.id) == result
   }
 
-  names = change.over(access.own_restrictions(db, user) else [])
+  // The harm: a food only leaves the list if they removed it.
+  claim every name in before {
+    (access.saved_restrictions(db, user.id) else []).has(name)
+      or (change.was.has(name) and not change.now.has(name))
+  }
+
+  names = change.applied_to(access.own_restrictions(db, user) else [])
   db.diets.put(user.id, Private(user.id, Diet { avoids: checked(names) }))
   names
 }

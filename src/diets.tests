@@ -1,3 +1,4 @@
+import tasks
 import test_tabs { css }
 import server/scenarios { TestClient }
 import ./account { joined }
@@ -7,7 +8,7 @@ with scenarios
 
 pub fn avoid(guest: TestClient, names: List<Text>) {
   saved = guest.send(Server.diets.mine()) else []
-  _ = guest.send(Server.diets.save(Edit.of(saved, names)))
+  _ = guest.send(Server.diets.save(DietChange { was: saved, now: names }))
 }
 
 test "a guest ticks and types what they avoid, and sees how that's understood" with test_tabs {
@@ -79,9 +80,32 @@ test "a screen that's out of date can't wipe out an allergy" {
   play(() => {
     ann = joined("Ann")
     avoid(ann, ["peanuts"])
-    expect ann.send(Server.diets.save(Edit.of([], ["eggs"]))) fails e
-      and e.code == "changed_elsewhere"
-    expect ann.send(Server.diets.mine()) == some(["peanuts"])
+    _ = ann.send(Server.diets.save(DietChange { was: [], now: ["eggs"] }))
+    expect ann.send(Server.diets.mine()) == some(["eggs", "peanuts"])
+  })
+}
+
+test "a food that two screens add is listed once, whatever its case" {
+  play(() => {
+    ann = joined("Ann")
+    avoid(ann, ["kiwi"])
+    _ = ann.send(Server.diets.save(DietChange { was: [], now: [each("kiwi", "Kiwi")] }))
+    expect ann.send(Server.diets.mine()) == some(["kiwi"])
+  })
+}
+
+test "three screens that save at once each get their change" {
+  play(() => {
+    ann = joined("Ann")
+    avoid(ann, ["dairy"])
+    lists: List<List<Text>> = [["dairy", "eggs"], ["dairy", "soy"], ["kiwi"]]
+    simulate(only: [], () => {
+      _ = tasks.map_index(3, i => {
+        ann.post_call(Server.diets.save(DietChange { was: ["dairy"], now: lists[i] }))
+      })
+
+      expect ann.send(Server.diets.mine())?.sorted() == some(["eggs", "kiwi", "soy"])
+    })
   })
 }
 

@@ -64,7 +64,7 @@ test "a list that has come back can't wipe out an allergy that was saved since" 
     diets.avoid(bo, ["dairy", "peanuts"])
     tab.visit("/avoid")
     tab.click("Save")
-    expect tab.address() == "/avoid" and bo.send(Server.diets.mine()) == some(["dairy", "peanuts"])
+    expect bo.send(Server.diets.mine()) == some(["dairy", "sesame", "peanuts"])
   })
 }
 

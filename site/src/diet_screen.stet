@@ -5,6 +5,7 @@ import icons { Icon }
 import locale
 import router
 import widgets/toasts
+import ../../share/diet_change { DietChange }
 import ../../share/food_names { are_same, is_listed }
 import ../../share/pantry { commonly_avoided }
 import ../../src/diets { Explanation }
@@ -14,8 +15,17 @@ import ./layout { Shell }
 // `potluck` is the one to go back to afterward.
 view DietScreen(potluck: Text? = none) at "/avoid" in Shell {
   live saved = await Server.diets.mine()
-  var draft = Draft.of(@saved else List<Text>())
-  live names = @draft.value() else []
+
+  // A draft of the list itself would clash with another screen's as a whole, and keep only one.
+  var draft = Draft<DietChange>.blank()
+  live change = @draft.value() else panic("any two lists are a change")
+  live names = @change.applied_to(@saved else [])
+
+  // With nothing changed, the draft is blank, so that it doesn't come back as unsaved.
+  fn set_names(now: List<Text>) {
+    was = @saved else List<Text>()
+    @draft.set(if now == was { DietChange { was: [], now: [] } } else { DietChange { was, now } })
+  }
 
   <title>"What I avoid"</title>
   <hgroup>
@@ -30,7 +40,8 @@ view DietScreen(potluck: Text? = none) at "/avoid" in Shell {
       edits={edit @draft}
       key={1}
       on.submit={
-        await Server.diets.save(form)
+        _ = await Server.diets.save(form)
+        form.reset()
         toasts.show("Your list is saved.", kind: :success)
         if potluck is some(id) { router.push("/potlucks/{id}") } else { router.push("/") }
       }
@@ -39,11 +50,11 @@ view DietScreen(potluck: Text? = none) at "/avoid" in Shell {
         <legend>"Tick any that you avoid"</legend>
         <div class="choices">
           for name in commonly_avoided {
-            <FoodBox name={name} names={@names} on.change={@draft.set(value)}/>
+            <FoodBox name={name} names={@names} on.change={set_names(value)}/>
           }
         </div>
       </fieldset>
-      <OtherFoods names={@names} on.change={@draft.set(value)}/>
+      <OtherFoods names={@names} on.change={set_names(value)}/>
       <drafts.Autosave name="what I avoid"/>
       <footer>
         <span class="muted grow">"If you eat everything, save it empty."</span>
