@@ -13,6 +13,14 @@ pub fn joined(name: Str) -> TestClient {
   as_user(name).with_login(post_join(name, mailed_code(name, since)))
 }
 
+// For someone whose name wouldn't do as an address, or is another's too.
+pub fn joined_as(name: entries.UserName, mailbox: Str) -> TestClient {
+  (since, address) = (checkpoint(), "{mailbox}@example.com")
+  _ = anonymous().post_call(Server.account.join(name, address, "a-password", none))
+  code = mailed_code(mailbox, since)
+  as_user(mailbox).with_login(anonymous().post_call(Server.account.join(name, address, "a-password", code)))
+}
+
 fn post_join(name: Str, code: Text?) -> Reply {
   anonymous().post_call(Server.account.join(name, "{name}@example.com", "a-password", code))
 }

@@ -49,6 +49,13 @@ export query of_guest(user: User, db: State, potluck_id: Text, guest_id: Text) -
     }
   }
 
+  // Nor can they take one dish for another, in any course.
+  claim if succeeds {
+    every course in result.courses {
+      every other in result.courses { course.reads_apart_from(other) }
+    }
+  }
+
   potluck = Spread(db, access.viewer(db, user, potluck_id))
   person = potluck.people.get(guest_id) else fail calls.not_found("They aren't on the guest list.")
   plate = Plate(potluck, guest_id, person, user.id)
@@ -127,6 +134,14 @@ spec fn Choice.accounts_for(self, listed: entries.Ingredient, term: Text) -> Boo
 
   not reading.outright(listed.name).has(term)
     and (is_shown or not reading.ingredient(listed.name).has(term))
+}
+
+spec fn CourseChoices.reads_apart_from(self, other: CourseChoices) -> Bool {
+  every first in @on_plate + @ruled_out {
+    every second in other.on_plate + other.ruled_out {
+      first.dish_id == second.dish_id or first.name != second.name
+    }
+  }
 }
 
 spec fn GuestChoices.is_true_to(self, potluck: Spread, user_id: Str) -> Bool {

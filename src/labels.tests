@@ -1,10 +1,16 @@
 // How the screens tell apart dishes that share a name.
 import calls { Seen }
-import test_tabs { css }
+import test_tabs { BrowserTab, css }
+import text_search
 import server/scenarios { TestClient }
+import ./account { joined, joined_as }
+import ./diets { avoid }
 import ./dinner { Dinner }
 import ./dishes { bring }
+import ./entries { Title }
+import ./invitations { invited }
 import ./main { play }
+import ./potlucks { planned_by }
 import ./plates
 
 with scenarios, test_tabs
@@ -57,4 +63,92 @@ test "one cook's two dishes of one name are marked, in the same way on every scr
     expect dinner.cys_row() == "{safe} (Bo's)"
     expect dinner.cys_plate() == (["{safe} (Bo's)"], ["{unsafe} (Bo's)", "Has peanuts."])
   })
+}
+
+// ## Drawn menus
+
+// `reads_as` is what a guest would take it for. One looks like another dish's label.
+table Name | text: Str            | reads_as: Str {
+  plain    | "Pâté salad"         | "pate salad"
+  shouted  | "PATE SALAD"         | "pate salad"
+  spaced   | "pâté  salad "       | "pate salad"
+  other    | "Stew"               | "stew"
+  mimic    | "Pâté salad (Ann's)" | "pate salad (ann's)"
+}
+
+table Cook | shown: Str | reads_as: Str {
+  ann      | "Ann"      | "ann"
+  zoe      | "Zoe"      | "zoe"
+  namesake | "ZOË"      | "zoe"
+}
+
+table Course | title: Str {
+  starter    | "Starter"
+  main       | "Main"
+}
+
+data Brought { name: Name, cook: Cook, course: Course, has_peanuts: Bool }
+
+fn as_read(text: Str) -> Text { text_search.fold(text).words().list().join(" ") }
+
+fn Brought.shares_name(self, dishes: [Brought]) -> Bool {
+  dishes.count(it => it.name.reads_as == @name.reads_as) > 1
+}
+
+fn Brought.needs_mark(self, dishes: [Brought]) -> Bool {
+  own = dishes.filter(it => it.cook.reads_as == @cook.reads_as)
+  is_mimicked = dishes.any(it => it.name.reads_as == "{@name.reads_as} ({@cook.reads_as}'s)")
+  @shares_name(own) or (@shares_name(dishes) and is_mimicked)
+}
+
+// Returns the cards' screen for Ann, who avoids peanuts.
+fn serve(dishes: [Brought]) -> BrowserTab {
+  ann = joined("Ann")
+  id = planned_by(ann)
+  avoid(ann, ["peanuts"])
+  cooks = [copy ann, invited("Zoe", ann, id), joined_as("ZOË", "namesake")]
+  _ = cooks[2].send(Server.invitations.accept(ann.send(Server.invitations.code(id))))
+  for dish in dishes {
+    name = Title.of(dish.name.text) else panic("it's short")
+    list = if dish.has_peanuts { "rice, peanuts" } else { "rice" }
+    _ = bring(cooks[Int(dish.cook)], id, dish.course.title, name, list)
+  }
+
+  ann.open_tab("/potlucks/{id}/cards")
+}
+
+fn check_screens(dishes: [Brought]) {
+  tab = serve(dishes)
+  cards = tab.texts(css(".buffet-card h2"))
+  tab.click("Menu")
+  expect tab.texts(css(".dish h3")) == cards
+
+  var seen_cards = Set<(Text, Text)>(), seen_labels = Set<Text>(), labels = List<(Brought, Text)>()
+  for at, dish in dishes.sorted_by(it => Int(it.course)) {
+    card = cards[at]
+    expect as_read(card).starts_with(dish.name.reads_as)
+    expect (as_read(card) != dish.name.reads_as) == dish.needs_mark(dishes)
+    label: Text = if dish.shares_name(dishes) { "{card} ({dish.cook.shown}'s)" } else { card }
+    expect seen_cards.add((as_read(card), dish.cook.reads_as)) and seen_labels.add(as_read(label))
+    labels.push((dish, label))
+  }
+
+  safe = labels.filter(it => not it.0.has_peanuts)
+  tab.click("Guests")
+  for course in Course.all {
+    listed = safe.filter(it => it.0.course == course).map(it => it.1).join(", ")
+    cell = tab.texts(css("tbody tr:first-child > :nth-child({Int(course) + 3})"))[0]
+    expect cell.replace(" ,", ",") == if listed.is_empty() { "Nothing" } else { listed }
+  }
+
+  tab.click(css("tbody a", text: "Ann"))
+  expect tab.texts(css(".on-plate b")) == safe.map(it => it.1)
+  expect tab.texts(css(".ruled-out span")) == labels.filter(it => it.0.has_peanuts).map(it => it.1)
+}
+
+type Dishes = List<Brought> where it.size <= 6
+
+test "each dish on a plate matches one card, and no other" (dishes: Dishes) {
+  set_time_limit(4m)
+  play(() => check_screens(dishes))
 }
