@@ -16,6 +16,7 @@ Plates:
 - No screen shows me as fed in a course without a warning, when all that I could eat there is to check.
 - A suggestion never says that it feeds me without a warning, when its dish would be to check for me.
 - A warning never puts a dish on my plate that has something I avoid mixed in.
+- My plate always tells me which dish on the table it means.
 - If I'm told that leaving out an ingredient closes some gaps, it closes exactly those, and takes the dish away from nobody. Serving a suggested ingredient on the side does the same.
 - Nobody is advised to leave out an ingredient that its cook has marked essential.
 
@@ -107,6 +108,9 @@ Potlucks:
 - A course can't be removed while it has dishes.
 
 Dishes:
+- When dishes at a potluck share a name, in any course and whatever its case, accents or spaces, the guest list and the full plate give the cook with each, as in "Potato salad (Ann's)". Unfinished dishes count too.
+- If two are still alike, because one cook brought both or two cooks share a name, each gets a number, as in "Potato salad #482 (Bo's)". So does one whose label would read like another dish's name. The menu, the cards and the suggestions show the number too.
+- A dish keeps its number as others come and go, for as long as it needs one, since its card may be printed. If two would get the same number, the newer takes the next that's free.
 - A finished list has at least one ingredient, and no list has a name twice.
 - A cook can tick an ingredient as "Essential" in the dish's form, or by "It's essential" on its suggestion, and untick it in the form. The tick changes no plate, and no other suggestion.
 - A suggestion's button that would leave out an essential ingredient, or put it on the side, is refused. So is saving an ingredient as both essential and on the side. Its cook can still take it off the list in the form.

@@ -18,7 +18,8 @@ pub fn joined_as(name: entries.UserName, mailbox: Str) -> TestClient {
   (since, address) = (checkpoint(), "{mailbox}@example.com")
   _ = anonymous().post_call(Server.account.join(name, address, "a-password", none))
   code = mailed_code(mailbox, since)
-  as_user(mailbox).with_login(anonymous().post_call(Server.account.join(name, address, "a-password", code)))
+  as_user(mailbox)
+    .with_login(anonymous().post_call(Server.account.join(name, address, "a-password", code)))
 }
 
 fn post_join(name: Str, code: Text?) -> Reply {

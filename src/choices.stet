@@ -67,6 +67,10 @@ export query of_guest(user: User, db: State, potluck_id: Text, guest_id: Text) -
     offers_only_safe_dishes(course, potluck, potluck.courses[i], guest, db, potluck_id)
   }
 
+  prove every i, course in courses { course.uses_labels(potluck) } by {
+    labels_every_dish(course, potluck, potluck.courses[i], guest)
+  }
+
   GuestChoices { plate, unclear: guest.unclear, courses }
 }
 
@@ -89,7 +93,7 @@ fn Choice.new(potluck: Spread, dish: Dish, guest: Guest) -> Choice {
   unchecked = dish.ingredients.flat_map(it => it.unchecked)
   Choice {
     dish_id: dish.id,
-    name: dish.name,
+    name: potluck.label_of(dish).on_plate,
     cook_name: potluck.name_of(dish.cook_id),
     is_finished: dish.is_finished,
     is_to_check: dish.is_to_check_for(guest),
@@ -144,6 +148,10 @@ spec fn CourseChoices.reads_apart_from(self, other: CourseChoices) -> Bool {
   }
 }
 
+spec fn CourseChoices.uses_labels(self, potluck: Spread) -> Bool {
+  every it in @on_plate + @ruled_out { potluck.labels.get(it.dish_id)?.on_plate == it.name }
+}
+
 spec fn GuestChoices.is_true_to(self, potluck: Spread, user_id: Str) -> Bool {
   @plate.is_true_to(potluck, user_id)
     and @courses.size == @plate.courses.size
@@ -178,7 +186,7 @@ spec fn Choice.is_true_to(self, potluck: Spread, dish: Dish, guest: Guest) -> Bo
   listed = dish.ingredients
   trusted = listed.filter(it => guest.relies_on(it))
   @dish_id == dish.id
-    and @name == dish.name
+    and potluck.labels.get(dish.id)?.on_plate == @name
     and potluck.people.get(dish.cook_id)?.name == @cook_name
     and @is_finished == dish.is_finished
     and @mixed_in == listed.filter(it => guest.avoids(it) and not it.is_on_side).map(it => it.name)
@@ -186,6 +194,16 @@ spec fn Choice.is_true_to(self, potluck: Spread, dish: Dish, guest: Guest) -> Bo
     and @unknown == (if guest.terms.is_empty() { [] } else { listed.flat_map(it => it.unchecked) })
     and @relied_on == trusted.map(it => CooksList { ingredient: it.name, contents: it.contents })
     and @is_to_check == (dish.counts_for(guest) and @unknown.size + guest.unclear.size > 0)
+}
+
+proof fn labels_every_dish(
+  shown: CourseChoices,
+  potluck: Spread,
+  course: CourseDishes,
+  guest: Guest,
+) {
+  require shown.is_true_to(potluck, course, guest)
+  claim shown.uses_labels(potluck)
 }
 
 proof fn offers_only_safe_dishes(

@@ -11,7 +11,6 @@ import ./entries { Title }
 import ./invitations { invited }
 import ./main { play }
 import ./potlucks { planned_by }
-import ./plates
 
 with scenarios, test_tabs
 
@@ -63,6 +62,43 @@ test "one cook's two dishes of one name are marked, in the same way on every scr
     expect dinner.cys_row() == "{safe} (Bo's)"
     expect dinner.cys_plate() == (["{safe} (Bo's)"], ["{unsafe} (Bo's)", "Has peanuts."])
   })
+}
+
+test "a mark stays with its dish while others come and go, so a printed card stays true" {
+  play(() => {
+    dinner = Dinner([])
+    ids = ["peanuts", "carrots", "dill"].map(list => dinner.cook("Salad", list))
+    printed = dinner.titles("cards")
+    remove(dinner.bo, dinner.id, ids[0])
+    _ = dinner.cook("Salad", "eggs")
+    cards = dinner.titles("cards")
+    expect cards[..2] == printed[1..] and not printed.has(cards[2])
+  })
+}
+
+test "a suggestion says which of a cook's two dishes to change" {
+  play(() => {
+    dinner = Dinner([("Cy", "peanuts")])
+    ids = ["potatoes, peanuts", "rice, peanuts"].map(list => dinner.cook("Salad", list))
+    second = dinner.titles("menu")[1]
+    tab = dinner.bo.open_tab("/potlucks/{dinner.id}")
+    tab.click("Serve peanuts on the side of {second}")
+    tab.click("I'll do that")
+    expect dinner.saved(ids[1]) == dishes.ingredients("rice, *peanuts")
+    expect dinner.cys_row() == "{second} (Bo's) (skip peanuts)"
+  })
+}
+
+test "dishes whose numbers would clash get others, and the older keeps its own" {
+  dishes = List.filled_by(100, n => Listing { id: "{n * n}", name: "Rice", cook_name: "Bo" })
+  expect Set.of(dishes.map(dish => first_number(dish.id))).size < 100
+  expect Set.of(tell_apart(dishes).values().map(it => it.on_card)).size == 100
+
+  first = "Rice #{first_number("0")}"
+  expect tell_apart(dishes).get("0")?.on_card == first
+  mimic = Listing { id: "mimic", name: first.upper_ascii(), cook_name: "Bo" }
+  expect tell_apart(dishes + [mimic]).values().count(it => as_read(it.on_card) == as_read(first))
+    == 1
 }
 
 // ## Drawn menus

@@ -99,7 +99,7 @@ fn MenuDish.new(potluck: Spread, dish: Dish, user_id: Str) -> MenuDish {
 
   MenuDish {
     id: dish.id,
-    name: dish.name,
+    name: potluck.label_of(dish).on_card,
     cook_name: potluck.name_of(dish.cook_id),
     is_mine: dish.cook_id == user_id,
     is_finished: dish.is_finished,
@@ -300,7 +300,7 @@ pub proof fn keeps_foods_apart(name: Str, other: Str) {
 
 spec fn MenuDish.is_true_to(self, potluck: Spread, dish: Dish, user_id: Str) -> Bool {
   @id == dish.id
-    and @name == dish.name
+    and potluck.labels.get(dish.id)?.on_card == @name
     and potluck.people.get(dish.cook_id)?.name == @cook_name
     and @is_mine == (dish.cook_id == user_id)
     and @is_finished == dish.is_finished

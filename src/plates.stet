@@ -37,7 +37,7 @@ pub fn Plate.new(potluck: Spread, guest_id: Str, person: Person, user_id: Str) -
 
   var courses = List<PlateCourse>()
   if potluck.guest(guest_id) is some(guest) {
-    courses = potluck.courses.map(course => PlateCourse(course, guest))
+    courses = potluck.courses.map(course => PlateCourse(potluck, course, guest))
   }
 
   Plate {
@@ -49,12 +49,12 @@ pub fn Plate.new(potluck: Spread, guest_id: Str, person: Person, user_id: Str) -
   }
 }
 
-fn PlateCourse.new(course: CourseDishes, guest: Guest) -> PlateCourse {
-  claim result.is_true_to(course, guest)
+fn PlateCourse.new(potluck: Spread, course: CourseDishes, guest: Guest) -> PlateCourse {
+  claim result.is_true_to(potluck, course, guest)
 
   on_plate = meal.on_plate(course.dishes, guest)
   dishes = on_plate.map(dish => PlateDish {
-    label: label(dish, guest),
+    label: label(potluck, dish, guest),
     is_to_check: dish.has_doubt_for(guest),
   })
 
@@ -62,9 +62,10 @@ fn PlateCourse.new(course: CourseDishes, guest: Guest) -> PlateCourse {
 }
 
 // A dish's name alone would suggest that all of it is safe.
-fn label(dish: Dish, guest: Guest) -> Text {
+fn label(potluck: Spread, dish: Dish, guest: Guest) -> Text {
+  name = potluck.label_of(dish).on_plate
   to_skip = dish.ingredients.filter(it => guest.avoids(it)).map(it => it.name)
-  if to_skip.is_empty() { dish.name } else { "{dish.name} (skip {to_skip.join(", ")})" }
+  if to_skip.is_empty() { name } else { "{name} (skip {to_skip.join(", ")})" }
 }
 
 // ## For the claims
@@ -84,28 +85,25 @@ pub spec fn Plate.is_true_to(self, potluck: Spread, user_id: Str) -> Bool {
     and @courses.size == (if person.avoids is none { 0 } else { potluck.courses.size })
     and every guest in potluck.guests {
       if guest.id == @guest_id {
-        every i, course in @courses { course.is_true_to(potluck.courses[i], guest) }
+        every i, course in @courses { course.is_true_to(potluck, potluck.courses[i], guest) }
       }
     }
 }
 
-spec fn PlateCourse.is_true_to(self, course: CourseDishes, guest: Guest) -> Bool {
+spec fn PlateCourse.is_true_to(self, potluck: Spread, course: CourseDishes, guest: Guest) -> Bool {
   counting = course.dishes.filter(dish => dish.counts_for(guest))
   @id == course.id
     and @name == course.name
     and @standing == meal.standing(course.dishes, guest)
     and @dishes.size == counting.size
     and every i, dish in counting {
-      says_what_to_skip(@dishes[i].label, dish, guest)
+      potluck.labels.get(dish.id)?.on_plate is some(name)
+        and says_what_to_skip(@dishes[i].label, name, dish, guest)
         and @dishes[i].is_to_check == dish.is_to_check_for(guest)
     }
 }
 
-spec fn says_what_to_skip(text: Str, dish: Dish, guest: Guest) -> Bool {
+spec fn says_what_to_skip(text: Str, name: Str, dish: Dish, guest: Guest) -> Bool {
   avoided = dish.ingredients.filter(it => guest.avoids(it)).map(it => it.name)
-  if avoided.is_empty() {
-    text == dish.name
-  } else {
-    text == "{dish.name} (skip {avoided.join(", ")})"
-  }
+  if avoided.is_empty() { text == name } else { text == "{name} (skip {avoided.join(", ")})" }
 }

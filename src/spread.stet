@@ -3,6 +3,7 @@
 import ./access { Viewer }
 import ./account
 import ./entries { Recipe }
+import ./labels { Label, Listing }
 import ./meal { Dish, Guest, Ingredient, Unchecked }
 import ./reading
 import ./state { State }
@@ -15,11 +16,14 @@ pub type Spread {
   pub readonly people: Map<Text, Person>,  // Everyone, by id.
   pub readonly guests: List<Guest>,        // Only those who have said what they avoid.
   pub readonly courses: List<CourseDishes>,
+  pub readonly labels: Map<Text, Label>,  // By dish id.
 }
   claim are_those_who_answered(@guests, @people)
+  claim labels.read_apart(@labels)
 
 pub fn Spread.new(db: State, viewer: Viewer) -> Spread {
   claim are_saved_people(result.people, db, viewer.potluck_id)
+  claim are_labels_of_saved_dishes(result.labels, db, viewer.potluck_id)
   claim result.courses.size == viewer.courses.size
   claim every i, course in result.courses {
     course.id == viewer.courses[i].id
@@ -41,7 +45,13 @@ pub fn Spread.new(db: State, viewer: Viewer) -> Spread {
       .map(((id, dish)) => read_dish(id, dish.cook_id, dish.recipe)),
   })
 
-  Spread { guests: read_guests(people), people, courses }
+  listings = saved.map(((id, dish)) => Listing {
+    id,
+    name: dish.recipe.name,
+    cook_name: people.get(dish.cook_id)?.name else panic("every cook is a guest"),
+  })
+
+  Spread { guests: read_guests(people), people, courses, labels: labels.tell_apart(listings) }
 }
 
 fn read_guests(people: Map<Text, Person>) -> List<Guest> {
@@ -117,6 +127,10 @@ pub fn Spread.name_of(self, id: Str) -> Text {
   @people.get(id)?.name else panic("every cook is a guest")
 }
 
+pub fn Spread.label_of(self, dish: Dish) -> Label {
+  @labels.get(dish.id) else panic("every dish has a label")
+}
+
 pub fn Spread.names_where(self, is_wanted: fn(Guest) -> Bool) -> List<Text> {
   claim @are_names_of(result, @guests.filter(is_wanted))
 
@@ -144,6 +158,15 @@ pub spec fn are_saved_people(people: Map<Text, Person>, db: State, potluck_id: S
       person.name == (db.names.row(id) else "")
         and person.avoids == access.saved_restrictions(db, id)
     }
+}
+
+spec fn are_labels_of_saved_dishes(by_id: Map<Text, Label>, db: State, potluck_id: Str) -> Bool {
+  every id: Text {
+    if db.dishes.row((potluck_id, id)) is some(saved) {
+      by_id.get(id) is some(label)
+        and label.is_for(saved.recipe.name, db.names.row(saved.cook_id) else "")
+    }
+  }
 }
 
 // Everyone who has answered is there once, with all that they avoid, and nobody else is.

@@ -86,7 +86,7 @@ fn Suggestion.new(
   dish = course.dishes[change.dish]
   Suggestion {
     dish_id: dish.id,
-    dish_name: dish.name,
+    dish_name: potluck.label_of(dish).on_card,
     cook_name: potluck.name_of(dish.cook_id),
     is_mine: dish.cook_id == user_id,
     ingredient: dish.ingredients[change.ingredient].name,
@@ -151,7 +151,7 @@ pub spec fn Suggestion.is_true_to(
 
   course.dishes.get(change.dish) is some(dish)
     and @dish_id == dish.id
-    and @dish_name == dish.name
+    and potluck.labels.get(dish.id)?.on_card == @dish_name
     and potluck.people.get(dish.cook_id)?.name == @cook_name
     and @is_mine == (dish.cook_id == user_id)
     and dish.ingredients.get(change.ingredient)?.name == @ingredient
