@@ -2,6 +2,7 @@ import tasks
 import test_tabs { css }
 import server/scenarios { TestClient }
 import ./account { joined }
+import ./dinner { Dinner }
 import ./main { play }
 
 with scenarios
@@ -40,6 +41,25 @@ test "the form says to name the food itself, since a product doesn't rule out it
   play(() => {
     tab = joined("Ann").open_tab("/avoid")
     expect tab.has_text(css("form"), "Name the food itself, since tahini doesn't rule out sesame.")
+  })
+}
+
+test "a food isn't dropped from a restriction, unless it's part of another's name" {
+  (avoided, dish, standing) = each(
+    ("vegan no oil", "rice, olive oil", "gap"),
+    ("oil-free vegan", "rice, olive oil", "gap"),
+    ("salt oil sugar", "rice, olive oil", "gap"),
+    ("vegan (no oil)", "rice, olive oil", "gap"),
+    ("vegan", "rice, olive oil", "filled"),
+    ("peanut oil", "rice, olive oil", "filled"),
+    ("nut allergy", "rice, olive oil", "filled"),
+    ("soy milk", "rice, milk", "filled"),
+    ("eggs soy milk", "rice, milk", "gap"),
+  )
+  play(() => {
+    dinner = Dinner([("Cy", avoided)])
+    _ = dinner.cook("Rice", dish)
+    expect dinner.standings() == "Ann filled, Cy {standing}"
   })
 }
 
