@@ -317,3 +317,66 @@ test "a name says nothing outright that it doesn't rule out" (other: u16, choice
     expect outright(name).all(term => ruled_out.has(term))
   }
 }
+
+// ## Every word of a restriction
+
+// These name foods, though the pantry doesn't have them by themselves.
+const vague_foods = [
+  "oil", "oils", "powder", "juice", "zest", "leaves", "leaf", "flakes", "sauce", "paste", "extract",
+  "syrup", "seeds", "greens", "sweets", "whites", "grounds", "red 40", "yellow 5",
+]
+
+test "any food in a restriction is ruled out, or else the restriction isn't understood" {
+  (before, after) = each(
+    ("vegan no ", ""),
+    ("", "-free vegan"),
+    ("no ", " vegetarian"),
+    ("gluten ", " sesame"),
+    ("alcohol ", ""),
+    ("", " dairy"),
+    ("peanuts ", " sugar"),
+    ("peanut-free ", "-free"),
+    ("allergic to any raw ", " with kiwi"),
+    ("peanut oil ", ""),
+  )
+  dropped = (pantry.names + vague_foods.map(it => Text(it))).filter(food => {
+    name = "{before}{food}{after}"
+    knows_restriction(name) and not rules_out(name, food)
+  })
+
+  expect dropped == []
+}
+
+// So a word can't be made filler without someone deciding that it isn't a food.
+test "only words that name no food are ever passed over" {
+  no_foods = word_set("""
+    a all allergic allergy am an and any anything avoid boiled bunch can canned chopped cooked cups
+    dark diced dried eat extra free fresh fried frozen g grated hot i in intolerance intolerant kg
+    large lb m ml no not of or oz pinch plain please products purpose raw roasted rolled s sliced
+    small smoked sour t tablespoons tbsp teaspoons to toasted tsp unsalted virgin whole with
+    black brown green ground red sweet white yellow
+    """)
+  passed_over = filler.filter(word => knows_restriction("vegan no {word}"))
+  for word in passed_over { expect no_foods.has(word) }
+}
+
+test "words that together name one food stay that one food" {
+  (name, food, unlike) = each(
+    ("peanut oil", "peanuts", "olive oil"),
+    ("toasted sesame seed oil", "sesame", "olive oil"),
+    ("vegan no olive oil", "olives", "sunflower oil"),
+    ("dairy soybean oil", "soy", "olive oil"),
+    ("citrus juice", "lemon", "apple juice"),
+    ("lemon zest", "lemon", "orange zest"),
+    ("garlic powder", "garlic", "cocoa powder"),
+    ("bay leaves", "bay", "mint leaves"),
+    ("red pepper flakes", "chili", "coconut flakes"),
+    ("fish sauce", "fish", "tomato sauce"),
+    ("tomato paste", "tomatoes", "garlic paste"),
+    ("almond extract", "almonds", "vanilla extract"),
+    ("corn syrup", "corn", "maple syrup"),
+    ("egg whites", "eggs", "white rice"),
+    ("soy milk", "soy", "milk"),
+  )
+  expect knows_restriction(name) and rules_out(name, food) and not rules_out(name, unlike)
+}
