@@ -33,6 +33,7 @@ Starting from a saved dish (a new dish's form makes *offers*):
 
 Lists of foods:
 - A food only leaves my list of what I avoid when I remove it.
+- No word of a restriction that names a food is silently dropped. Either it rules that food out, or the restriction isn't understood. Words that together name one food stay that one food.
 
 Who may do what:
 - Only I can change what I avoid.
@@ -51,12 +52,13 @@ Who may see what:
 ## Other rules
 
 Matching names (share/pantry.stet has the foods):
-- Case, accents and plurals make no difference, and an entry may name several foods.
+- Case, accents and plurals make no difference to which food a word is, and an entry may name several foods.
 - Avoiding a food rules out its kinds and whatever often has it, so dairy rules out butter and pesto. A vague ingredient may be any of its kinds, so "mixed nuts" has peanuts.
 - A word that the pantry doesn't know matches the same word, and any food that it begins or ends with. The dish still counts, but its cook and its eaters are told what couldn't be checked. An emoji is such a word.
 - That goes for prepared foods too, beyond what they often have. Only a plain food is taken as checked. Prepared foods include bread, pasta, cured meat, nut butters, sauces, substitutes, anything fried, a few products such as canned chili and chicken powder, and two foods in one name, as in "butter chicken".
 - Avoiding fried chicken, peanut butter, soy sauce or the like rules out the food that it's named after.
 - A restriction that has several things with only spaces between them is also read a word at a time, so "eggs soy milk" rules out eggs, soy and milk. "Soy milk" by itself is the drink, and doesn't rule out milk.
+- In a restriction, "oil", "juice", "sauce" and the like are only part of a name straight after a food, in the singular, that the pantry says they're made from, as in "peanut oil". Anywhere else, as in "vegan no oil" or "peanuts oil", they rule out any ingredient with that word, and the restriction isn't understood. So do "greens", "sweets" and "red 40".
 - "Gluten-free", "vegan" and the like are believed only of the first food in an ingredient's name, and only if every other word before that food is known just to describe or measure it. So they reach past "plain", but not past "or", a comma or an unknown word. "Free of" takes nothing away.
 - A food isn't what it only sounds like, so butter beans aren't dairy, and oyster mushrooms aren't shellfish.
 

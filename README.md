@@ -13,6 +13,7 @@ As a cook types a new dish's name, they're offered finished dishes from their ow
 It has these limits:
 - With that tick, a name keeps what it says outright, so peanut butter is still peanuts and flour is still gluten. Beyond that the app takes the cook's word, even for a ham with no pork.
 - Avoiding a product doesn't rule out its source, unless its name says so. "Peanut butter" rules out peanuts, but tahini doesn't rule out sesame, tofu edamame, or chocolate cocoa. So guests are told to name the food itself.
+- No word of a restriction that names a food is silently dropped: either it rules that food out, or the restriction counts as not understood. But words that together name one food stay that one food, even if they were meant as a list. So "soy milk" doesn't rule out milk, and "peanut oil" or "sesame oil sugar" doesn't rule out olive oil. A comma keeps two foods apart.
 - Cheese, yogurt, tofu, coconut milk and wine count as plain. So does a bare "vinegar", though it may be malt, and "vegetable oil" passes for peanuts. Products with plain-sounding names, such as canned chili, are listed by hand, so others will pass as checked.
 - "Vegan" and "gluten-free" reach one food in an ingredient's name. So "gluten-free chocolate cake" is still ruled out for gluten, until its contents are listed and ticked.
 - Any one ingredient that's left makes a dish, even salt. The app doesn't guess what a dish can do without, so it may suggest leaving the chicken out of roast chicken until the cook marks that as essential.

@@ -268,6 +268,34 @@ pub const named_after = """
   lasagna sheets: lasagna.
   """
 
+// In a restriction, each of these words is part of one name with these foods and their kinds, as in
+// "peanut oil". Anywhere else it's a food of its own, as in "salt oil sugar". When in doubt, leave a
+// food out, since the guest then gets a warning.
+pub const made_from = """
+  oil: nuts, sesame, olives, sunflower, canola, coconut, corn, soy, beans, avocado, flax, chia,
+    pumpkin, mustard, bran, fish, liver, garlic, citrus, basil, mint, oregano, rosemary.
+  powder: dairy, eggs, nuts, soy, sesame, coconut, coconut milk, meat, seafood, mushrooms, alliums,
+    tomatoes, beets, celery, pepper, mustard, ginger, cilantro, cumin, turmeric, cinnamon, nutmeg,
+    cardamom, vanilla, cocoa, chocolate, malt, custard, stock, gravy.
+  juice: fruit, tomatoes, carrots, beets, celery, cucumber, ginger, clams.
+  zest: citrus.
+  leaves: bay, basil, cilantro, parsley, mint, dill, thyme, rosemary, oregano, sage, lettuce,
+    arugula, spinach, kale, cabbage, celery, mustard, lime, grapes, bananas, gelatin.
+  leaf: bay, basil, cilantro, mint, sage, lettuce, celery, lime, grapes, bananas, gelatin.
+  flakes: pepper, coconut, almonds, oats, bran, wheat, barley, rye, rice, quinoa, fish, crab,
+    potatoes, onions, garlic, parsley, yeast, chocolate, salt.
+  sauce: seafood, meat, nuts, sesame, tahini, beans, tomatoes, pepper, garlic, mushrooms, mustard,
+    mint, apples, cranberries, plums, cheese, cream, butter, yogurt, wine, chocolate, caramel,
+    pasta, hoisin, teriyaki, tamari, satay, sriracha, marinara, pesto, béchamel, hollandaise,
+    tzatziki, ranch, soy sauce.
+  paste: seafood, nuts, sesame, tahini, soy, beans, miso, tomatoes, olives, pepper, garlic, ginger,
+    harissa, gochujang, vanilla, dates.
+  extract: vanilla, beans, nuts, coconut, citrus, mint, rum, yeast, malt, meat.
+  syrup: maple, corn, rice, barley, malt, sugar, fruit, nuts, ginger, vanilla, chocolate, caramel.
+  greens: mustard, beets.
+  whites: eggs.
+  """
+
 // What a guest avoids if they enter one of these words.
 pub const diets = """
   vegetarian: meat, seafood.

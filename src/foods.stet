@@ -11,6 +11,7 @@ const parts = reversed(links(pantry.found_in))
 const diets = links(pantry.diets)
 const namesakes = reversed(links(pantry.named_after))
 const prepared_when = links(pantry.prepared_when)
+const sources = links(pantry.made_from)
 const usual_names = reversed(links(pantry.other_names))
 
 const by_name = Map.of(pantry.names, name => (words.key(name), usual_name(words.key(name))))
@@ -38,6 +39,11 @@ pub fn is_plain(run: List<Text>) -> Bool {
 // Whether one of these words makes a recipe of one of these foods, as "canned" does of chili.
 pub fn has_recipe_word(keys: [Text]) -> Bool {
   keys.any(word => prepared_when.get(word) is some(foods) and foods.any(food => keys.has(food)))
+}
+
+// Whether this food and the word after it name one thing, as "peanut" and "oil" do.
+pub fn is_source(food: Str, word: Str) -> Bool {
+  sources.get(word) is some(listed) and reached(families, food).any(it => listed.has(it))
 }
 
 // The foods that an unknown word begins or ends with, as "cheesecake" and "hotdogs" do.

@@ -10,7 +10,7 @@ expect has("aioli", "eggs") and has("teriyaki", "gluten")
 test "no list has two sentences for a food, since the second would replace the first" {
   list = each(
     pantry.kinds, pantry.found_in, pantry.other_names, pantry.named_after, pantry.diets,
-    pantry.prepared_when,
+    pantry.prepared_when, pantry.made_from,
   )
   expect links(list).size == pantry.entries(list).size
 }
@@ -21,6 +21,10 @@ test "the lists call each food by its usual name" {
     expect not parts.any((_, foods) => foods.has(other_name))
     expect not namesakes.any((food, foods) => food == other_name or foods.has(other_name))
   }
+}
+
+test "whatever a product is made from is in the pantry, by its usual name" {
+  for food in sources.values().flat_map(it => it) { expect named(food) == food }
 }
 
 test "every name can be found, and is told from the others" {

@@ -10,6 +10,12 @@ data Term { key: Text, is_food: Bool, written: List<Word> }
 
 fn Term.is_number_or_in(self, set: Set<Text>) -> Bool { is_number(@key) or set.has(@key) }
 
+// "Bass" and "citrus" aren't.
+fn Term.is_plural(self) -> Bool {
+  spelling = @written[@written.size - 1].spelling
+  spelling.ends_with("s") and not spelling.ends_with("ss") and not spelling.ends_with("us")
+}
+
 // "200g" is one, but "5spice" isn't.
 fn is_number(word: Str) -> Bool {
   (digits, unit) = unicode.split_prefix_where(word, letter => letter.is_digit())
@@ -24,9 +30,10 @@ const qualities = word_set("""
   """)
 const amounts = word_set("a an of bunch pinch cups tbsp tsp tablespoons teaspoons g kg ml oz lb")
 
-const forms = word_set("oil powder juice zest leaves leaf flakes s")
+const forms = word_set("oil powder juice zest leaves leaf flakes")
+const products = forms.union(word_set("sauce paste extract syrup"))
 
-const harmless = qualities.union(amounts).union(forms).union(word_set("seeds"))
+const harmless = qualities.union(amounts).union(forms).union(word_set("seeds s"))
 
 // These can't name a food, join two of them, or deny anything.
 const descriptive = qualities.union(amounts).union(word_set("""
@@ -38,9 +45,9 @@ const descriptive = qualities.union(amounts).union(word_set("""
   """))
 
 // Someone who avoids "raw red onion" needn't miss the red lentils.
-const filler = qualities.union(amounts).union(forms).union(word_set("""
-  and or in with no not any anything i m am can t eat avoid please free allergy allergic to
-  intolerant intolerance products fried sauce paste extract syrup
+const filler = qualities.union(amounts).union(products).union(word_set("""
+  and or in with no not any anything i m am can t s eat avoid please free allergy allergic to
+  intolerant intolerance products fried
   """))
 
 const cups = words.key("cups")
@@ -125,12 +132,27 @@ pub fn knows_restriction(text: Str) -> Bool {
 fn telling_terms(text: Str) -> List<Term> {
   items(text).flat_map(terms => {
     telling = terms.filter(term => not term.is_number_or_in(filler))
-    match telling.size {
-      0 => copy terms
-      1 => telling
-      else => telling + telling.flat_map(foods_in_name)
-    }
+    if telling.is_empty() { return copy terms }
+    things = telling + foods_in_filler(terms)
+    if things.size == 1 { things } else { things + things.flat_map(foods_in_name) }
   })
+}
+
+// Some filler names a food of its own, as in "vegan no oil", "nuts greens" or "dairy red 40".
+// It doesn't in "peanut oil", though it does in "peanuts oil", which is a list.
+fn foods_in_filler(item: [Term]) -> List<Term> {
+  var found = List<Term>()
+  for at, term in item {
+    before = item[..at].last()
+    names_food = products.has(term.key)
+      or (qualities.has(term.key) and term.is_plural())
+      or (is_number(term.key) and before is some(word) and qualities.has(word.key))
+    ends_name =
+      before is some(food) and not food.is_plural() and foods.is_source(food.key, term.key)
+    if names_food and not ends_name { found.push(term) }
+  }
+
+  found
 }
 
 fn foods_in_name(term: Term) -> List<Term> {
