@@ -1,5 +1,6 @@
 // Entering a food that's already in a list.
 import test_tabs { BrowserTab, css }
+import unicode
 import server/scenarios
 import ./dinner { Dinner }
 import ./diets { avoid }
@@ -54,4 +55,71 @@ test "entering a restriction or an entry again changes nothing" {
     tab.click("Save")
     expect dinner.saved(salad) == ingredients("dressing [lemon; salt].")
   })
+}
+
+// ## Every field for foods
+
+table Field   | label: Str {
+  ingredients | "Ingredients"
+  contents    | "What's in sauce"
+  avoided     | "Anything else"
+}
+
+// Each is part of a longer name in the pantry. Only what I avoid has a box for fish.
+type Food = lemon | rice | fish
+type Spelling = lower | upper | padded
+type Ending = enter | comma | leave
+data Typing { food: Food, spelling: Spelling, ending: Ending }
+type Typings = List<Typing> where it.size <= 5
+
+fn Typing.text(self) -> Text {
+  match @spelling {
+    :lower => @food.name
+    :upper => @food.name.upper_ascii()
+    :padded => " {@food.name}\u{a0}"
+  }
+}
+
+// Each list starts with lemon.
+fn check_typing(field: Field, typings: [Typing]) {
+  dinner = Dinner([])
+  avoid(dinner.bo, ["lemon"])
+  dish = dinner.cook("Bowl", "*lemon [salt]., sauce! [lemon].")
+  tab = dinner.bo.open_tab(
+    if field is :avoided { "/avoid" } else { "/potlucks/{dinner.id}/menu/{dish}/edit" }
+  )
+  if field is :contents { tab.click("Contents of sauce") }
+
+  var added = List<Text>()
+  for typing in typings {
+    tab.type(field.label, typing.text())
+    match typing.ending {
+      :enter => tab.press("enter")
+      :comma => tab.press(",")
+      :leave => tab.press("tab")
+    }
+
+    expect tab.value(field.label) == ""
+    if typing.food is not :lemon and not added.has(typing.food.name) {
+      added.push(typing.food.name)
+    }
+  }
+
+  tab.click("Save")
+  saved = dinner.saved(dish)
+  expect saved[0] == ingredients("*lemon [salt].")[0]
+    and saved[1].is_essential
+    and saved[1].is_complete
+  listed: List<Text> = match field {
+    :ingredients => saved.map(it => Text(it.name)).filter(name => name != "sauce")
+    :contents => saved[1].contents.map(entry => Text(entry))
+    :avoided => dinner.bo.send(Server.diets.mine()) else []
+  }
+
+  expect listed.map(name => unicode.name_key(name)).sorted() == (added + ["lemon"]).sorted()
+}
+
+test "a list gains just the foods that are typed, once each" (field: Field, typings: Typings) {
+  set_time_limit(4m)
+  play(() => check_typing(field, typings))
 }
