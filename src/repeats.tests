@@ -57,6 +57,21 @@ test "entering a restriction or an entry again changes nothing" {
   })
 }
 
+test "a name that's corrected back to itself stays as it was, and its case can be corrected" {
+  (typed, expected) =
+    each(("lemon", "rice, *lemon [salt]."), ("Lemon", "rice, Lemon [salt]"), ("Rice", "rice"))
+  play(() => {
+    dinner = Dinner([])
+    bowl = dinner.cook("Bowl", "rice, *lemon [salt].")
+    tab = dinner.bo.open_tab("/potlucks/{dinner.id}/menu/{bowl}/edit")
+    tab.press_in("Ingredients", "backspace")
+    tab.type("Ingredients", "lem")
+    enter(tab, "Ingredients", typed)
+    tab.click("Save")
+    expect dinner.saved(bowl) == ingredients(expected)
+  })
+}
+
 // ## Every field for foods
 
 table Field   | label: Str {

@@ -1,6 +1,7 @@
 // A field for a list of foods, which suggests names from the pantry.
 import text_search
 import widgets/combobox { MultiSelect, Option }
+import ../../share/food_names { is_listed }
 import ../../share/pantry
 
 const most_offered = 6
@@ -23,15 +24,34 @@ pub view FoodPicker(
       autofocus={autofocus}
       allows_custom={true}
       chosen={as_options(names)}
-      options={as_options(suggestions(@typed.trim()))}
+      options={offered(@typed.trim())}
       on.search={@typed = value}
-      on.change={on.change(value.map(option => option.value))}
+      on.change={on.change(without_repeats(value.map(option => option.label), names))}
     />
   </div>
 }
 
 fn as_options(names: [Text]) -> List<Option> {
   names.map(name => Option { value: name, label: name })
+}
+
+// The field leaves out an option whose value is listed already. The first has to stay even then, or
+// Enter would take the second, so it gets a value of its own.
+fn offered(typed: Str) -> List<Option> {
+  var options = as_options(suggestions(typed))
+  if not options.is_empty() { options[0].value = "typed: {typed}" }
+  options
+}
+
+// A name that was listed stays as it was spelled, so that it keeps its contents and its ticks.
+fn without_repeats(chosen: [Text], listed: [Text]) -> List<Text> {
+  kept = chosen.filter(name => listed.has(name))
+  var names = List<Text>()
+  for name in chosen {
+    if not names.has(name) and (kept.has(name) or not is_listed(name, kept)) { names.push(name) }
+  }
+
+  names
 }
 
 // Enter picks the first, so that's just what was typed. Otherwise "egg" would become "eggnog".
