@@ -100,7 +100,10 @@ def check_full_house():
         return result
 
     assert len(timed("plates/all")) == GUESTS
-    assert len(timed("menu/whole")["courses"][0]["hungry"]) == GUESTS
+    course = timed("menu/whole")["courses"][0]
+    assert len(course["hungry"]) == GUESTS
+    titles = [dish["name"] for dish in course["dishes"]]
+    assert len(set(titles)) == DISHES
     ranked = timed("suggestions/ranked")
     for names in ["fed", "to_check_if_left_out", "to_check_if_on_side"]:
         assert [len(change[names]) for change in ranked] == [GUESTS] * DISHES
@@ -109,13 +112,18 @@ def check_full_house():
     preview = timed("menu/preview", course_id=course_id, ingredients=ingredients)
     assert preview["advice"][-1]["gaps_closed"] == GUESTS
 
-    # With the kiwi off their list, the host can eat every dish, and has the most to check.
+    # One more from a screen that hasn't heard of the full list is too many.
     avoids = host.call("diets/mine")
+    assert "up to 40" in host.refusal("diets/save", change={"was": [], "now": ["sesame"]})
+    assert host.call("diets/mine") == avoids
+
+    # With the kiwi off their list, the host can eat every dish, and has the most to check.
     host.call("diets/save", change={"was": avoids, "now": avoids[:-1]})
     choices = timed("choices/of_guest", guest_id=timed("plates/all")[0]["guest_id"])
     assert choices["unclear"] == avoids[:-1]
     on_plate = choices["courses"][0]["on_plate"]
     assert [len(choice["unknown"]) for choice in on_plate] == [LIST_SIZE - 1] * DISHES
+    assert [choice["name"] for choice in on_plate] == [f"{title} (host's)" for title in titles]
     check_contents(host, potluck_id, timed, [choice["dish_id"] for choice in on_plate])
 
 
