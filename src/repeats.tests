@@ -1,7 +1,7 @@
 // Entering a food that's already in a list.
 import test_tabs { BrowserTab, css }
 import unicode
-import server/scenarios
+import server/scenarios { wait }
 import ./dinner { Dinner }
 import ./diets { avoid }
 import ./dishes { ingredients }
@@ -54,6 +54,31 @@ test "entering a restriction or an entry again changes nothing" {
     enter(tab, "What's in dressing", "lemon")
     tab.click("Save")
     expect dinner.saved(salad) == ingredients("dressing [lemon; salt].")
+  })
+}
+
+test "entering a name again doesn't reorder a list, or leave it unsaved" {
+  (field, typed) = each(
+    ("Anything else", "onions"),
+    ("Anything else", "Dairy"),
+    ("Ingredients", "rice"),
+    ("What's in dressing", "lemon"),
+  )
+  play(() => {
+    dinner = Dinner([])
+    avoid(dinner.bo, ["onions", "dairy"])
+    dish = dinner.cook("Salad", "rice, dressing [lemon; salt].")
+    is_dish = field != "Anything else"
+    tab = dinner.bo.open_tab(
+      if is_dish { "/potlucks/{dinner.id}/menu/{dish}/edit" } else { "/avoid" }
+    )
+    if is_dish { tab.click("Contents of dressing") }
+    enter(tab, field, typed)
+    wait(2s)
+    tab.reload()
+    expect not tab.has_text(css("form"), "hasn't been saved")
+    tab.click("Save")
+    expect dinner.bo.send(Server.diets.mine()) == some(["onions", "dairy"])
   })
 }
 

@@ -107,7 +107,7 @@ view OtherFoods(names: List<Text>, on.change: List<Text>) {
       }
     }
 
-    on.change(chosen)
+    if chosen.sorted() != names.sorted() { on.change(chosen) }
   }
 
   <FoodPicker
