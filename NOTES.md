@@ -2,7 +2,7 @@
 
 ## Open questions
 
-- Should a cook be offered dishes from a potluck that they aren't a guest at? The ticket for offers says "this potluck or another", but only its guests may see a potluck's dishes. That rule is kept, so for now they aren't.
+None.
 
 ## Rules that always hold
 
@@ -86,7 +86,7 @@ Forms:
 - In "What I avoid", clicking an empty box always leaves it ticked, whatever has been typed. Typing a box's name, in any case, ticks that box.
 - Entering a name that's already in a list of ingredients, entries or restrictions, in any case, leaves the list as it is, with its contents and ticks. A suggested food is only added by a click, or by the arrow keys and Enter.
 - An unsaved dish, list of restrictions or new potluck stays on the device, and comes back marked as unsaved. Canceling, discarding or signing out erases it.
-- Changes to "What I avoid" from two screens are put together, with no question. What either added stays, what either removed goes, and a name that both added is listed once. The form shows the joined list as soon as it hears of the other's save. If that's over 40, they're told, and nothing is saved.
+- Changes to "What I avoid" from two screens are put together, with no question. What either added stays, what either removed goes, and a name that both added is listed once. If one adds a food and the other removes it, the later save stands. The form shows the joined list as soon as it hears of the other's save. If that's over 40, they're told, and nothing is saved.
 - Changes to a dish from two screens are put together ingredient by ingredient. If both have changed one ingredient's entries, the cook is asked which to keep. The form always names any saved entry that saving would remove.
 
 Offers:

@@ -10,12 +10,15 @@ A cook who has the jar can give an ingredient its contents. Those add to what it
 
 As a cook types a new dish's name, they're offered finished dishes from their own potlucks to start from. The copy has every ingredient and entry, but its cook has to say again that the list is finished, and that each label is everything.
 
+Dishes that share a name are shown on a plate with their cooks. Any that are still alike get a number, which the menu and the cards show too.
+
 It has these limits:
 - With that tick, a name keeps what it says outright, so peanut butter is still peanuts and flour is still gluten. Beyond that the app takes the cook's word, even for a ham with no pork.
 - Avoiding a product doesn't rule out its source, unless its name says so. "Peanut butter" rules out peanuts, but tahini doesn't rule out sesame, tofu edamame, or chocolate cocoa. So guests are told to name the food itself.
 - No word of a restriction that names a food is silently dropped: either it rules that food out, or the restriction counts as not understood. But words that together name one food stay that one food, even if they were meant as a list. So "soy milk" doesn't rule out milk, and "peanut oil" or "sesame oil sugar" doesn't rule out olive oil. A comma keeps two foods apart.
 - Cheese, yogurt, tofu, coconut milk and wine count as plain. So does a bare "vinegar", though it may be malt, and "vegetable oil" passes for peanuts. Products with plain-sounding names, such as canned chili, are listed by hand, so others will pass as checked.
 - "Vegan" and "gluten-free" reach one food in an ingredient's name. So "gluten-free chocolate cake" is still ruled out for gluten, until its contents are listed and ticked.
+- A card that was printed before its dish needed a number doesn't have one, so print the cards once the menu is settled.
 - Any one ingredient that's left makes a dish, even salt. The app doesn't guess what a dish can do without, so it may suggest leaving the chicken out of roast chicken until the cook marks that as essential.
 
     stet run --watch    # serves it at http://127.0.0.1:8081, and prints the sign-up codes that it would mail
@@ -33,13 +36,20 @@ These are proved of the server, and the next section says where they stop. An *e
 Plates and suggestions:
 - A dish counts for a guest exactly when its list is finished, all that they avoid is absent or on the side, and something is left for them. They have a gap exactly when no dish in the course counts.
 - A guest is told to check a course exactly when some of its dishes count for them, but none of those could be checked in full. A dish that's to check never has something that they avoid mixed in.
-- Restrictions and recipes are saved as the server receives them. Plates are worked out from just the potluck's saved guests and dishes, with no restriction, ingredient, entry or tick left out (src/spread.stet).
+- Recipes are saved as the server receives them. Plates are worked out from just the potluck's saved guests and dishes, with no restriction, ingredient, entry or tick left out (src/spread.stet).
 - The plates, the full plate, the menu and the preview all follow those rules. That includes what to skip, which dishes are to check, and how many gaps would close without an ingredient. A guest is never refused them.
 - A dish that a full plate gives a guest has a finished list. Any ingredient that they avoid, by its name or by an entry, is on the side, and they're told to skip it. The one exception is an ingredient that the tick has cleared for them, and then they're sent the cook's list for it.
 - Leaving an ingredient out is suggested exactly when it isn't essential, and doing so would close a gap and take the dish from nobody. Suggestions are ranked by the gaps that they close, and then by how many guests would gain a whole meal.
 - If nothing has changed since a suggestion was sent, saving either "Leave it out" or "Serve on the side" closes the gaps of just the guests that it names, and opens none. That button's warning names just those of them who then have the course to check (src/buttons.stet).
 - No suggestion is for an ingredient that's saved as essential, and neither of those buttons can change one. The preview never advises leaving out one that's marked essential in the form.
 - A course with gaps asks for a dish without each thing that its hungry guests avoid. Two restrictions are only listed as one if they're spelled alike, or all their words agree.
+
+Telling dishes apart (src/labels.stet):
+- No two dishes at a potluck are given exactly the same label for plates. A label is either the dish's saved name, or its card's title followed by its cook. That title is the saved name, perhaps with a number.
+- The guest list and the full plate are sent each dish's label, and the menu, the cards and the suggestions its title. Which names count as alike, and which dishes get a number, is only tested.
+
+What I avoid (share/diet_change.stet):
+- A save removes just the foods that the form says were removed, and adds just those that it says were added, whatever another screen has saved since. An added name may be there in another case. If the saved list is the one that the form began from, the form's is saved as it's sent. That the form reports each tick and typed name is only tested.
 
 Contents (src/spread.stet and src/contents.stet):
 - An ingredient rules out just what its entries and its name do. With the tick, the name only counts for what it says outright.
@@ -70,13 +80,17 @@ Who may see what (src/privacy.stet and src/refusals.stet):
 ## Where the proofs stop
 
 - **At the pantry.** They take its word for which names match, what a name says outright, which foods are plain, and which restrictions are understood. The same goes for how a name is split into words, whatever their case or number, and for how the offers ignore case and accents.
-- **At the server.** They don't cover whether a form sends what was typed, what it keeps when two screens disagree, how the page draws a reply, or the totals that it adds up. They trust sign-in to say who is calling, and the store to keep its rows.
+- **At the server.** They don't cover whether a form sends what was typed, what a dish's form keeps when two screens disagree, how the page draws a reply, or the totals that it adds up. They trust sign-in to say who is calling, and the store to keep its rows.
 - **At today's exports,** for who may see what. Those proofs list the queries and mutations by hand. Nor does a proof stop a new mutation from seating its own caller without the link. They say nothing of timing, or of ids, which begin with a counter.
 - **At calls that return.** They don't rule out a panic, and they don't show that a valid change is accepted, or that a search for offers is answered.
 
 ## What's only tested
 
 - Looking names up in the pantry, including the foods that a card warns of, and that the names which the menu takes for one food rule out the same foods. The pantry, and the recipes and plain foods that it's tested against, are written by hand, and no dietitian has checked them.
+- That no word of a restriction that names a food is silently dropped (src/reading.tests). Which words name a food, and which pairs name one, are listed by hand.
+- That clicking an empty box ticks it whatever has been typed, that a form's changes to what I avoid are joined with another screen's, and that a joined list of over 40 is refused with a message (src/diet_form.tests).
+- That entering a listed name again adds nothing, and keeps its contents and ticks (src/repeats.tests).
+- That each dish on a plate matches one card, whatever the case or accents of its name or its cook's, and that it keeps its number as other dishes come and go (src/labels.tests).
 - What a name says outright, and that this is never more than it rules out with no contents (src/reading.tests).
 - That the form, the menu, the cards and the full plate show contents and who relies on them, and that an entry can't be listed twice. src/reliance.tests has a model of the rules for contents.
 - That contents last through "It's essential" and a reload, and that an older screen keeps an entry that it hadn't heard of, or else names it and asks (src/contents_form.tests).
