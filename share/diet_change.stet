@@ -1,5 +1,6 @@
 // What one screen has done to someone's list of what they avoid. The form shows it applied to the
 // saved list, and the server saves it that way, so neither undoes another screen's change.
+import text_search
 import unicode
 import ./food_names { is_listed }
 
@@ -31,8 +32,8 @@ pub spec fn DietChange.is_made(self, before: [Text], after: [Text]) -> Bool {
 // Another screen may have added "kiwi" where this one adds "Kiwi".
 spec fn has_in_some_case(names: [Text], name: Text) -> Bool {
   names.has(name) or any other in names {
-    if (unicode.name_key(name), unicode.name_key(other)) returns (key, other_key) {
-      key == other_key
+    if text_search.equals_no_case(unicode.trim(name), unicode.trim(other)) returns is_same {
+      is_same
     }
   }
 }
