@@ -269,8 +269,8 @@ pub const named_after = """
   """
 
 // In a restriction, each of these words is part of one name with these foods and their kinds, as in
-// "peanut oil". Anywhere else it's a food of its own, as in "salt oil sugar". When in doubt, leave a
-// food out, since the guest then gets a warning.
+// "peanut oil". Anywhere else it's a food of its own, as in "salt oil sugar". When in doubt, leave
+// a food out, since the guest then gets a warning.
 pub const made_from = """
   oil: nuts, sesame, olives, sunflower, canola, coconut, corn, soy, beans, avocado, flax, chia,
     pumpkin, mustard, bran, fish, liver, garlic, citrus, basil, mint, oregano, rosemary.

@@ -45,6 +45,8 @@ pub fn Spread.new(db: State, viewer: Viewer) -> Spread {
       .map(((id, dish)) => read_dish(id, dish.cook_id, dish.recipe)),
   })
 
+  prove every course in courses { course.has_saved_dishes(db, viewer.potluck_id) }
+
   listings = saved.map(((id, dish)) => Listing {
     id,
     name: dish.recipe.name,
