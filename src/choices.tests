@@ -1,6 +1,9 @@
 import test_tabs { css }
 import server/scenarios
+import ./contents { open_plate }
+import ./dinner { Dinner }
 import ./main { play }
+import ./suggestions
 import ./supper { Supper }
 
 with scenarios
@@ -42,5 +45,17 @@ test "someone who eats everything has nothing to skip or ask about" with test_ta
     tab = ann.open_tab("/potlucks/{id}")
     tab.click(css(".setting", showing: "Ann"))
     expect tab.texts(css(".on-plate")) == ["Salad", "Lasagna", "Curry", "Crumble"]
+  })
+}
+
+test "a dish is struck out if the guest would skip all of it, and no change is suggested"
+    with test_tabs {
+  play(() => {
+    dinner = Dinner([("Cy", "dairy")])
+    _ = dinner.cook("Cheese board", "*brie, *feta")
+    expect dinner.standings() == "Ann filled, Cy gap"
+    expect dinner.bo.send(Server.suggestions.ranked(dinner.id)).is_empty()
+    expect open_plate(dinner, "Cy").texts(css(".ruled-out span, .ruled-out small"))
+      == ["Cheese board", "Nothing is left without the brie and feta."]
   })
 }

@@ -63,6 +63,32 @@ test "a food isn't dropped from a restriction, unless it's part of another's nam
   })
 }
 
+test "an oil whose source the pantry lacks rules out every oil" {
+  (dish, standings) = each(
+    ("rice, olive oil", "Cy gap, Di filled"),
+    ("rice, carrots", "Cy to_check, Di filled"),
+    ("rice, sesame", "Cy to_check, Di gap"),
+  )
+  play(() => {
+    dinner = Dinner([("Cy", "palm oil"), ("Di", "sesame oil")])
+    _ = dinner.cook("Bowl", dish)
+    expect dinner.standings() == "Ann filled, {standings}"
+  })
+}
+
+test "an apostrophe or an amount leaves no doubt, but an unknown word or cups after a food do" {
+  (dish, standings) = each(
+    ("2 cups rice, lamb's lettuce", "Cy filled, Di to_check, Ed filled"),
+    ("rice, milk", "Cy gap, Di gap, Ed filled"),
+    ("rice cups", "Cy to_check, Di to_check, Ed to_check"),
+  )
+  play(() => {
+    dinner = Dinner([("Cy", "I'm vegan"), ("Di", "can't eat cow's milk"), ("Ed", "lamb")])
+    _ = dinner.cook("Bowl", dish)
+    expect dinner.standings() == "Ann filled, {standings}"
+  })
+}
+
 test "a restriction is saved even if Enter wasn't pressed after it" with test_tabs {
   play(() => {
     ann = joined("Ann")

@@ -1,5 +1,7 @@
 import test_tabs { css }
 import server/scenarios { TestClient, becomes_true }
+import ./diets { avoid }
+import ./dinner { Dinner }
 import ./dishes { bring }
 import ./main { play }
 import ./supper { Supper }
@@ -45,6 +47,24 @@ test "a guest who leaves takes their dishes, and nobody else's" with test_tabs {
 
     hosts_tab = ann.open_tab("/potlucks/{id}/menu")
     expect hosts_tab.texts(css(".dish h3")) == ["Salad", "Lasagna", "Crumble", "Sorbet"]
+  })
+}
+
+test "a guest who leaves can join again by the same link, with their list but not their dish"
+    with test_tabs {
+  play(() => {
+    Dinner { id, ann, .. } = Dinner([])
+    (code, cy) = (ann.send(Server.invitations.code(id)), invitations.invited("Cy", ann, id))
+    avoid(cy, ["dairy"])
+    _ = bring(cy, id, "Main", "Pilaf", "rice")
+    cy.send(Server.guests.leave(id))
+    expect cy.send(Server.invitations.accept(code)) == id
+    expect cy.send(Server.diets.mine()) == some(["dairy"])
+
+    tab = cy.open_tab("/potlucks/{id}/menu")
+    expect tab.count(css(".dish")) == 0
+    expect tab.texts(css(".prompt p"))
+      == ["Nothing here for Ann and Cy. A dish without dairy would fix that."]
   })
 }
 

@@ -8,6 +8,7 @@ import ./diets { avoid }
 import ./dinner { Dinner }
 import ./dishes { bring }
 import ./entries { Title }
+import ./guests
 import ./invitations { invited }
 import ./main { play }
 import ./potlucks { planned_by }
@@ -17,6 +18,10 @@ with scenarios, test_tabs
 // What Cy's row in the guest list has for the Main.
 fn Dinner.cys_row(self) -> Text {
   @ann.open_tab("/potlucks/{@id}/guests").texts(css("tbody tr > :nth-child(3)"))[2]
+}
+
+fn Dinner.anns_row(self) -> Text {
+  @ann.open_tab("/potlucks/{@id}/guests").texts(css("tbody tr > :nth-child(3)"))[0]
 }
 
 // The dishes that her full plate gives her, and those that it strikes out, with the reason.
@@ -86,6 +91,51 @@ test "a suggestion says which of a cook's two dishes to change" {
     tab.click("I'll do that")
     expect dinner.saved(ids[1]) == dishes.ingredients("rice, *peanuts")
     expect dinner.cys_row() == "{second} (Bo's) (skip peanuts)"
+  })
+}
+
+test "an unfinished dish shares its name too, until the other's cook leaves" {
+  play(() => {
+    dinner = Dinner([("Cy", "peanuts")])
+    _ = dinner.cook("Stew", "beef, carrots")
+    _ = bring(dinner.ann, dinner.id, "Main", "stew", "lamb", is_finished: false)
+    reason: Text = "Its ingredient list isn't finished."
+    expect dinner.cys_row() == "Stew (Bo's)"
+    expect dinner.cys_plate() == (["Stew (Bo's)"], ["stew (Ann's)", reason])
+
+    dinner.bo.send(Server.guests.leave(dinner.id))
+    expect dinner.cys_plate() == ([], ["stew", reason])
+  })
+}
+
+test "a number is no part of a dish's name, and goes once the names differ" {
+  play(() => {
+    dinner = Dinner([])
+    for list in ["lettuce", "cabbage"] { _ = dinner.cook("Salad", list) }
+    titles = dinner.titles("menu")
+    expect titles.size == 2 and titles.all(title => title.starts_with("Salad #"))
+
+    tab = dinner.bo.open_tab("/potlucks/{dinner.id}/menu")
+    tab.click("Add a dish to Main")
+    tab.type("Dish", "sal")
+    expect tab.texts(css(".offers b")) == ["Salad", "Salad"]
+    tab.click(css(".offers li:first-child"))
+    expect tab.value("Dish") == "Salad"
+    tab.click("Cancel")
+
+    tab.click("Edit {titles[1]}")
+    expect tab.value("Dish") == "Salad" and tab.texts(css(".advice .name")) == ["cabbage"]
+    tab.type("Dish", "Slaw")
+    tab.click("Save")
+    expect dinner.titles("menu") == ["Salad", "Slaw"] and dinner.anns_row() == "Salad, Slaw"
+  })
+}
+
+test "a plural is another dish's name" {
+  play(() => {
+    dinner = Dinner([])
+    for name in [Title("Egg"), Title("Eggs")] { _ = dinner.cook(name, "eggs") }
+    expect dinner.anns_row() == "Egg, Eggs"
   })
 }
 

@@ -97,6 +97,23 @@ test "a name that's corrected back to itself stays as it was, and its case can b
   })
 }
 
+test "an accent or a plural makes another ingredient, but case doesn't" {
+  play(() => {
+    dinner = Dinner([])
+    bowl = dinner.cook("Bowl", "rice")
+    five = ingredients("rice, jalapeño, jalapeno, egg, eggs")
+    tab = dinner.bo.open_tab("/potlucks/{dinner.id}/menu/{bowl}/edit")
+    tab.paste("Ingredients", "jalapeño, jalapeno, egg, eggs,")
+    tab.click("Save")
+    expect dinner.saved(bowl) == five
+
+    tab.click("Edit Bowl")
+    tab.paste("Ingredients", "Salt, salt,")
+    tab.click("Save")
+    expect tab.has_text(css("form"), "“salt” is listed twice.") and dinner.saved(bowl) == five
+  })
+}
+
 // ## Every field for foods
 
 table Field   | label: Str {
