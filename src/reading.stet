@@ -3,12 +3,13 @@
 // adds a term, since that can only make a dish count for fewer people.
 import unicode
 import ./foods
+import ./vocabulary { Role }
 import ./words { Word }
 
 // A food, whose name may have several words, or else one word.
 data Term { key: Text, is_food: Bool, written: List<Word> }
 
-fn Term.is_number_or_in(self, set: Set<Text>) -> Bool { is_number(@key) or set.has(@key) }
+fn Term.role(self) -> Role { vocabulary.role_of(@key) }
 
 // "Bass" and "citrus" aren't.
 fn Term.is_plural(self) -> Bool {
@@ -16,45 +17,7 @@ fn Term.is_plural(self) -> Bool {
   spelling.ends_with("s") and not spelling.ends_with("ss") and not spelling.ends_with("us")
 }
 
-// "200g" is one, but "5spice" isn't.
-fn is_number(word: Str) -> Bool {
-  (digits, unit) = unicode.split_prefix_where(word, letter => letter.is_digit())
-  not digits.is_empty() and (unit.is_empty() or amounts.has(unit))
-}
-
-// A plain food is still plain with these words beside it.
-const qualities = word_set("""
-  raw cooked fresh dried ground chopped sliced grated roasted toasted smoked boiled canned frozen
-  whole plain unsalted extra virgin large small red green yellow white black brown dark sweet sour
-  hot rolled diced all purpose
-  """)
-const amounts = word_set("a an of bunch pinch cups tbsp tsp tablespoons teaspoons g kg ml oz lb")
-
-const forms = word_set("oil powder juice zest leaves leaf flakes")
-const products = forms.union(word_set("sauce paste extract syrup"))
-
-const harmless = qualities.union(amounts).union(forms).union(word_set("seeds s"))
-
-// These can't name a food, join two of them, or deny anything.
-const descriptive = qualities.union(amounts).union(word_set("""
-  organic certified homemade natural pure self raising rising baking multi multipurpose strong
-  bleached unbleached wholemeal wholegrain multigrain grain fine finely coarse sifted instant quick
-  cooking porridge jumbo old fashioned steel cut salted sweetened unsweetened low reduced full fat
-  sodium light heavy double single whipping whipped soft softened melted shredded crumbled crushed
-  cubed mild sharp mature greek italian thick thin mini baked fried crispy crunchy
-  """))
-
-// Someone who avoids "raw red onion" needn't miss the red lentils.
-const filler = qualities.union(amounts).union(products).union(word_set("""
-  and or in with no not any anything i m am can t s eat avoid please free allergy allergic to
-  intolerant intolerance products fried
-  """))
-
 const cups = words.key("cups")
-
-fn word_set(list: Str) -> Set<Text> {
-  Set.of(words.phrases(list).flat_map(phrase => phrase.map(word => word.stem)))
-}
 
 pub fn ingredient(text: Str) -> List<Text> {
   claim result.has(spelling(text))
@@ -88,7 +51,7 @@ fn name_terms(text: Str, foods_in: fn(Term) -> List<Text>) -> List<Text> {
 pub fn restriction(text: Str) -> List<Text> {
   claim result.has(spelling(text))
 
-  with_spelling(telling_terms(text).flat_map(avoided_by), text)
+  with_spelling(avoided_terms(text).flat_map(avoided_by), text)
 }
 
 // However odd a name is, it matches itself. The quotes keep this term from matching a word.
@@ -109,8 +72,8 @@ pub fn knows_ingredient(text: Str) -> Bool {
   not listed.is_empty() and listed.all(item => is_plain(item))
 }
 
-// Any word that isn't known to be harmless may hide more. A sauce has more in it than its name
-// says, and a substitute such as dairy-free cheese may well be cashews.
+// Any word that isn't known to keep a food plain may hide more. A sauce has more in it than its
+// name says, and a substitute such as dairy-free cheese may well be cashews.
 fn is_plain(item: [Term]) -> Bool {
   // Straight after a food, cups are sweets and not an amount.
   for at in 1..item.size {
@@ -118,41 +81,44 @@ fn is_plain(item: [Term]) -> Bool {
   }
 
   if foods.has_recipe_word(item.map(term => term.key)) { return false }
-  foods.is_plain(item.filter(term => not term.is_number_or_in(harmless)).map(term => term.key))
+  foods.is_plain(item.filter(term => not term.role().keeps_plain).map(term => term.key))
 }
 
 pub fn knows_restriction(text: Str) -> Bool {
-  terms = telling_terms(text)
+  terms = avoided_terms(text)
   not terms.is_empty()
     and terms.all(term => term.is_food or foods.ruled_out_by(term.key) is not none)
 }
 
-// Leaves out the filler, unless an item has nothing else, as in "pork and oil". An item with
-// several things in it may be a list that has no commas, so "eggs soy milk" has soy and milk too.
-fn telling_terms(text: Str) -> List<Term> {
-  items(text).flat_map(terms => {
-    telling = terms.filter(term => not term.is_number_or_in(filler))
-    if telling.is_empty() { return copy terms }
-    things = telling + foods_in_filler(terms)
-    if things.size == 1 { things } else { things + things.flat_map(foods_in_name) }
-  })
-}
+fn avoided_terms(text: Str) -> List<Term> { items(text).flat_map(item => avoided_in(item)) }
 
-// Some filler names a food of its own, as in "vegan no oil", "nuts greens" or "dairy red 40".
-// It doesn't in "peanut oil", though it does in "peanuts oil", which is a list.
-fn foods_in_filler(item: [Term]) -> List<Term> {
-  var found = List<Term>()
+fn avoided_in(item: [Term]) -> List<Term> {
+  // With nothing else to go on, as in the second half of "pork and oil", every word counts.
+  if not item.any(term => term.role().is_avoided is :always) { return item }
+
+  var avoided = List<Term>()
   for at, term in item {
-    before = item[..at].last()
-    names_food = products.has(term.key)
-      or (qualities.has(term.key) and term.is_plural())
-      or (is_number(term.key) and before is some(word) and qualities.has(word.key))
-    ends_name =
-      before is some(food) and not food.is_plural() and foods.is_source(food.key, term.key)
-    if names_food and not ends_name { found.push(term) }
+    if is_avoided(term, item[..at].last()) { avoided.push(term) }
   }
 
-  found
+  // Several things may be a list that has no commas, so "eggs soy milk" has soy and milk too.
+  if avoided.size == 1 { avoided } else { avoided + avoided.flat_map(foods_in_name) }
+}
+
+// Someone who avoids "raw red onion" needn't miss the red lentils.
+fn is_avoided(term: Term, before: read Term?) -> Bool {
+  match term.role().is_avoided {
+    :always => true
+    :by_itself => not ends_name(term, before)
+    :in_plural => term.is_plural() and not ends_name(term, before)
+    :after_quality => before?.role() == :quality
+    :not_at_all => false
+  }
+}
+
+// "Peanut oil" and "egg whites" are each one name, but "peanuts oil" is a list.
+fn ends_name(term: Term, before: read Term?) -> Bool {
+  before is some(food) and not food.is_plural() and foods.is_source(food.key, term.key)
 }
 
 fn foods_in_name(term: Term) -> List<Term> {
@@ -179,10 +145,9 @@ fn avoided_by(term: Term) -> List<Text> {
   foods_named_by(term) + foods.with_namesakes(term.key)
 }
 
-// Filler isn't searched, or there would be gin in "virgin" and toast in "toasted".
 fn foods_named_by(term: Term) -> List<Text> {
   if term.is_food { return [term.key] }
-  if filler.has(term.key) { [] } else { foods.within(term.written[0].spelling) }
+  if term.role().may_hide_food { foods.within(term.written[0].spelling) } else { [] }
 }
 
 // Takes the longest name that fits each time, so that coconut milk isn't milk.
@@ -219,7 +184,7 @@ fn qualified_contents(terms: [Term], foods_in: fn(Term) -> List<Text>) -> List<T
     } else if term.is_food {
       left = foods_in(term).filter(part => part == term.key or not absent.has(part))
       return found + left + terms[at + 1..].flat_map(foods_in)
-    } else if term.is_number_or_in(descriptive) {
+    } else if term.role().only_describes {
       found.append(foods_in(term))  // There's salt in "salted".
       at += 1
     } else {

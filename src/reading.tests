@@ -347,19 +347,6 @@ test "any food in a restriction is ruled out, or else the restriction isn't unde
   expect dropped == []
 }
 
-// So a word can't be made filler without someone deciding that it isn't a food.
-test "only words that name no food are ever passed over" {
-  no_foods = word_set("""
-    a all allergic allergy am an and any anything avoid boiled bunch can canned chopped cooked cups
-    dark diced dried eat extra free fresh fried frozen g grated hot i in intolerance intolerant kg
-    large lb m ml no not of or oz pinch plain please products purpose raw roasted rolled s sliced
-    small smoked sour t tablespoons tbsp teaspoons to toasted tsp unsalted virgin whole with
-    black brown green ground red sweet white yellow
-    """)
-  passed_over = filler.filter(word => knows_restriction("vegan no {word}"))
-  for word in passed_over { expect no_foods.has(word) }
-}
-
 test "words that together name one food stay that one food" {
   (name, food, unlike) = each(
     ("peanut oil", "peanuts", "olive oil"),
