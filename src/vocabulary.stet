@@ -2,17 +2,20 @@
 //
 // To add a word, find the row below that has the answers that you want for it, and put it in that
 // role's list. A word has one role, and its plural comes with it. If no row fits, add one.
+//
+// Five words also have a rule of their own. "And" and "or" part a list, "free" and "of" say what a
+// food is without, and "cups" straight after a food are sweets.
 import unicode
 import ./words
 
-// Each column is one question, and nothing else depends on a word's role.
+// Each column is one question that src/reading/ asks.
 // - keeps_plain: is a plain food still plain with this word beside it, as in "chopped onions"?
 // - only_describes: does "gluten-free" or "vegan" reach past it, as in "vegan organic butter"? Say
 //   no of any word that could name a food, join two of them, or deny anything.
 // - may_hide_food: is it taken to have a food that it begins or ends with? There's salt in
 //   "salted", but no gin in "virgin". This goes for both ingredients and restrictions.
-// - is_avoided: in a restriction, is it one of the things that the guest avoids? If so, it rules
-//   out any ingredient that has the same word, and the restriction isn't understood.
+// - is_avoided: in a restriction, is it one of the things that the guest avoids? Unless it's a
+//   food, it then rules out any ingredient with that word, and the restriction isn't understood.
 pub table Role | keeps_plain: Bool | only_describes: Bool | may_hide_food: Bool | is_avoided: When {
   quality      | true              | true                 | false               | :in_plural
   amount       | true              | true                 | false               | :not_at_all
