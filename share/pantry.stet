@@ -362,12 +362,12 @@ pub const prepared_when = """
   dried: meat, beef, pork, venison.
   """
 
-pub data Entry { food: Text, others: List<Text> }
+pub data Sentence { food: Text, others: List<Text> }
 
-pub fn entries(list: Str) -> List<Entry> {
+pub fn sentences(list: Str) -> List<Sentence> {
   list.split('.').list().filter_map(sentence => {
     (food, others) = sentence.cut(':')
-    Entry { food: food.trim(), others: split_names(try others) }
+    Sentence { food: food.trim(), others: split_names(try others) }
   })
 }
 
@@ -378,9 +378,9 @@ pub const names: List<Text> = all_names()
 
 fn all_names() -> List<Text> {
   var found = copy plain_foods
-  for entry in entries(kinds) + entries(found_in) + entries(other_names) {
-    if not found.has(entry.food) { found.push(entry.food) }
-    for name in entry.others {
+  for sentence in sentences(kinds) + sentences(found_in) + sentences(other_names) {
+    if not found.has(sentence.food) { found.push(sentence.food) }
+    for name in sentence.others {
       if not found.has(name) { found.push(name) }
     }
   }

@@ -1,5 +1,6 @@
 // One guest's way through the menu: what they can eat, what to skip, and why the rest is out.
 import calls
+import json { Json }
 import server/backend { User }
 import ./access
 import ./entries
@@ -19,9 +20,12 @@ pub data Choice {
   is_to_check: Bool,
   mixed_in: List<Text>,        // What the guest avoids, and can't leave.
   to_skip: List<Text>,         // What they avoid that's on the side.
-  unknown: List<Unchecked>,    // What the pantry can't vouch for.
+  unchecked: List<Unchecked>,  // What the pantry can't vouch for.
   relied_on: List<CooksList>,  // What they'd avoid, but for the cook's word that this is all of it.
 }
+
+// A page that was opened before a deploy asks for the field by this name.
+pub Choice is Json { unchecked as "unknown" }
 
 pub data CourseChoices {
   key id: Text,
@@ -99,7 +103,7 @@ fn Choice.new(potluck: Spread, dish: Dish, guest: Guest) -> Choice {
     is_to_check: dish.is_to_check_for(guest),
     mixed_in: names(dish.ingredients.filter(it => it.spoils_for(guest))),
     to_skip: names(dish.ingredients.filter(it => it.is_on_side and guest.avoids(it))),
-    unknown: if guest.terms.is_empty() { [] } else { unchecked },
+    unchecked: if guest.terms.is_empty() { [] } else { unchecked },
     relied_on: dish.ingredients
       .filter(it => guest.relies_on(it))
       .map(it => CooksList { ingredient: it.name, contents: it.contents }),
@@ -191,9 +195,10 @@ spec fn Choice.is_true_to(self, potluck: Spread, dish: Dish, guest: Guest) -> Bo
     and @is_finished == dish.is_finished
     and @mixed_in == listed.filter(it => guest.avoids(it) and not it.is_on_side).map(it => it.name)
     and @to_skip == listed.filter(it => guest.avoids(it) and it.is_on_side).map(it => it.name)
-    and @unknown == (if guest.terms.is_empty() { [] } else { listed.flat_map(it => it.unchecked) })
+    and @unchecked
+      == (if guest.terms.is_empty() { [] } else { listed.flat_map(it => it.unchecked) })
     and @relied_on == trusted.map(it => CooksList { ingredient: it.name, contents: it.contents })
-    and @is_to_check == (dish.counts_for(guest) and @unknown.size + guest.unclear.size > 0)
+    and @is_to_check == (dish.counts_for(guest) and @unchecked.size + guest.unclear.size > 0)
 }
 
 proof fn labels_every_dish(

@@ -4,7 +4,7 @@ import ../share/pantry
 import ./reading { knows_ingredient, rules_out }
 
 // Each prepared food, with what it often has.
-const cookbook = pantry.entries("""
+const cookbook = pantry.sentences("""
   aioli: eggs, garlic, olives, lemon.
   almond butter: almonds.
   almond milk: almonds.
@@ -188,7 +188,7 @@ test "nor is a product that's sold under a plain food's name, in whichever order
 
 // Each plain food, with the other names that a guest might avoid it by. Nobody is told to check
 // one of these, so a link that's missing here goes unnoticed at the table.
-const larder = pantry.entries("""
+const larder = pantry.sentences("""
   gluten, barley, rye, oats: gluten.
   wheat, spelt, durum, kamut, einkorn, flour: wheat, gluten.
   semolina, bulgur, freekeh: durum, wheat, gluten.
@@ -270,9 +270,9 @@ const loners = """
 fn listed_in(text: Str) -> List<Text> { text.split(',').list().map(name => Text(name.trim())) }
 
 test "a plain food is ruled out by each name that it goes by" {
-  missed = larder.flat_map(entry => {
-    listed_in(entry.food).flat_map(food => {
-      entry.others.filter(it => not rules_out(it, food)).map(it => "{it} in {food}")
+  missed = larder.flat_map(sentence => {
+    listed_in(sentence.food).flat_map(food => {
+      sentence.others.filter(it => not rules_out(it, food)).map(it => "{it} in {food}")
     })
   })
 
@@ -280,6 +280,6 @@ test "a plain food is ruled out by each name that it goes by" {
 }
 
 test "no food is called plain until someone has said what it is" {
-  described = larder.flat_map(entry => listed_in(entry.food)) + listed_in(loners)
+  described = larder.flat_map(sentence => listed_in(sentence.food)) + listed_in(loners)
   expect pantry.plain_foods.filter(food => not described.has(food)) == []
 }

@@ -15,8 +15,8 @@ const sources = links(pantry.made_from)
 const usual_names = reversed(links(pantry.other_names))
 
 const by_name = Map.of(pantry.names, name => (words.key(name), usual_name(words.key(name))))
-const by_spelling = Map.of(pantry.names.flat_map(name => spellings(name)), entry => entry)
-const all_contents = Map.of(by_name.values(), food => (food, find_contents(food)))
+const by_spelling = Map.of(pantry.names.flat_map(name => spellings(name)), pair => pair)
+const guesses = Map.of(by_name.values(), food => (food, guess(food)))
 
 const plain = Set.of(
   pantry.plain_foods.map(name => List.filled(1, words.key(name)))
@@ -32,7 +32,7 @@ pub fn named(key: Str) -> Text? { by_name.get(key) }
 // cheese" speaks of the same thing, but "chicken parmesan" is a recipe.
 pub fn is_plain(run: List<Text>) -> Bool {
   [first, second] = run else return plain.has(run)
-  is_one_food = contents(first).has(second) or contents(second).has(first)
+  is_one_food = may_have(first).has(second) or may_have(second).has(first)
   plain.has(run) or (is_one_food and plain.has([first]) and plain.has([second]))
 }
 
@@ -75,12 +75,12 @@ fn spellings(name: Str) -> List<(Text, Text)> {
 }
 
 // Everything that someone who eats this food may be eating, including the food itself.
-pub fn contents(food: Str) -> List<Text> { all_contents.get(food) else [] }
+pub fn may_have(food: Str) -> List<Text> { guesses.get(food) else [] }
 
 // What's there for certain if a name says this food. That's all of a plain one, but of a prepared
 // one it's only itself and whatever it's a kind of.
-pub fn certain_contents(food: Str) -> List<Text> {
-  if is_plain([Text(food)]) { contents(food) } else { reached(families, food) }
+pub fn surely_has(food: Str) -> List<Text> {
+  if is_plain([Text(food)]) { may_have(food) } else { reached(families, food) }
 }
 
 // The food, its kinds, their kinds and so on.
@@ -94,7 +94,7 @@ pub fn ruled_out_by(diet: Str) -> List<Text>? { diets.get(diet) }
 
 // A food may be any of its kinds, and belongs to their families, but isn't those families' other
 // kinds. So pesto has parmesan, cheese and dairy, and no feta.
-fn find_contents(food: Str) -> List<Text> {
+fn guess(food: Str) -> List<Text> {
   var found = List<Text>(), visited = Set<Text>(), waiting: List<Text> = [Text(food)]
   while waiting.pop() is some(next) {
     if not visited.add(next) { continue }
@@ -123,8 +123,8 @@ fn usual_name(key: Str) -> Text { usual_names.get(key)?.first() else key }
 
 fn links(list: Str) -> Links {
   Map.of(
-    pantry.entries(list),
-    entry => (words.key(entry.food), entry.others.map(name => words.key(name))),
+    pantry.sentences(list),
+    sentence => (words.key(sentence.food), sentence.others.map(name => words.key(name))),
   )
 }
 

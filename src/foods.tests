@@ -1,6 +1,6 @@
 // These catch a slip in share/pantry.stet, which would otherwise hide an allergen.
 
-fn has(food: Str, part: Str) -> Bool { contents(words.key(food)).has(words.key(part)) }
+fn has(food: Str, part: Str) -> Bool { may_have(words.key(food)).has(words.key(part)) }
 
 expect has("pesto", "parmesan") and has("pesto", "dairy") and has("pesto", "milk")
 expect has("pesto", "nuts") and not has("pesto", "feta") and not has("pesto", "peanuts")
@@ -12,7 +12,7 @@ test "no list has two sentences for a food, since the second would replace the f
     pantry.kinds, pantry.found_in, pantry.other_names, pantry.named_after, pantry.diets,
     pantry.prepared_when, pantry.made_from,
   )
-  expect links(list).size == pantry.entries(list).size
+  expect links(list).size == pantry.sentences(list).size
 }
 
 test "the lists call each food by its usual name" {
@@ -60,7 +60,7 @@ test "a name of several words has each food that it mentions, unless it only imi
     if food == words.key("lasagna sheets") { continue }  // Those go into lasagna.
     if look_alikes.any(it => words.key(it.0) == name) { continue }
     for word in name.words() {
-      if named(word) is some(part) and not imitated.has(part) { expect contents(food).has(part) }
+      if named(word) is some(part) and not imitated.has(part) { expect may_have(food).has(part) }
     }
   }
 }

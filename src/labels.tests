@@ -57,7 +57,7 @@ test "a plate gives the cook of each dish that shares its name" {
   })
 }
 
-test "one cook's two dishes of one name are marked, in the same way on every screen" {
+test "one cook's two dishes of one name are numbered, in the same way on every screen" {
   play(() => {
     dinner = Dinner([("Cy", "peanuts")])
     _ = dinner.cook("Potato salad", "potatoes, peanuts")
@@ -69,7 +69,7 @@ test "one cook's two dishes of one name are marked, in the same way on every scr
   })
 }
 
-test "a mark stays with its dish while others come and go, so a printed card stays true" {
+test "a number stays with its dish while others come and go, so a printed card stays true" {
   play(() => {
     dinner = Dinner([])
     ids = ["peanuts", "carrots", "dill"].map(list => dinner.cook("Salad", list))
@@ -181,7 +181,7 @@ fn Brought.shares_name(self, dishes: [Brought]) -> Bool {
   dishes.count(it => it.name.reads_as == @name.reads_as) > 1
 }
 
-fn Brought.needs_mark(self, dishes: [Brought]) -> Bool {
+fn Brought.needs_number(self, dishes: [Brought]) -> Bool {
   own = dishes.filter(it => it.cook.reads_as == @cook.reads_as)
   is_mimicked = dishes.any(it => it.name.reads_as == "{@name.reads_as} ({@cook.reads_as}'s)")
   @shares_name(own) or (@shares_name(dishes) and is_mimicked)
@@ -213,7 +213,7 @@ fn check_screens(dishes: [Brought]) {
   for at, dish in dishes.sorted_by(it => Int(it.course)) {
     card = cards[at]
     expect as_read(card).starts_with(dish.name.reads_as)
-    expect (as_read(card) != dish.name.reads_as) == dish.needs_mark(dishes)
+    expect (as_read(card) != dish.name.reads_as) == dish.needs_number(dishes)
     label: Text = if dish.shares_name(dishes) { "{card} ({dish.cook.shown}'s)" } else { card }
     expect seen_cards.add((as_read(card), dish.cook.reads_as)) and seen_labels.add(as_read(label))
     labels.push((dish, label))

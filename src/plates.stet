@@ -1,11 +1,17 @@
 // What each guest could eat, and where they have nothing.
+import json { Json }
 import server/backend { User }
 import ./access
 import ./meal { Dish, Guest, Standing }
 import ./spread { CourseDishes, Person, Spread }
 import ./state { State }
 
-pub data PlateDish { label: Text, is_to_check: Bool }
+// `caption` is the dish's label, and what to skip.
+pub data PlateDish { caption: Text, is_to_check: Bool }
+
+// A page that was opened before a deploy asks for the field by this name.
+pub PlateDish is Json { caption as "label" }
+
 pub data PlateCourse { key id: Text, name: Text, dishes: List<PlateDish>, standing: Standing }
 
 // Until a guest has answered, `avoids` is none and there are no courses.
@@ -54,7 +60,7 @@ fn PlateCourse.new(potluck: Spread, course: CourseDishes, guest: Guest) -> Plate
 
   on_plate = meal.on_plate(course.dishes, guest)
   dishes = on_plate.map(dish => PlateDish {
-    label: label(potluck, dish, guest),
+    caption: caption(potluck, dish, guest),
     is_to_check: dish.has_doubt_for(guest),
   })
 
@@ -62,7 +68,7 @@ fn PlateCourse.new(potluck: Spread, course: CourseDishes, guest: Guest) -> Plate
 }
 
 // A dish's name alone would suggest that all of it is safe.
-fn label(potluck: Spread, dish: Dish, guest: Guest) -> Text {
+fn caption(potluck: Spread, dish: Dish, guest: Guest) -> Text {
   name = potluck.label_of(dish).on_plate
   to_skip = dish.ingredients.filter(it => guest.avoids(it)).map(it => it.name)
   if to_skip.is_empty() { name } else { "{name} (skip {to_skip.join(", ")})" }
@@ -98,7 +104,7 @@ spec fn PlateCourse.is_true_to(self, potluck: Spread, course: CourseDishes, gues
     and @dishes.size == counting.size
     and every i, dish in counting {
       potluck.labels.get(dish.id)?.on_plate is some(name)
-        and says_what_to_skip(@dishes[i].label, name, dish, guest)
+        and says_what_to_skip(@dishes[i].caption, name, dish, guest)
         and @dishes[i].is_to_check == dish.is_to_check_for(guest)
     }
 }

@@ -38,7 +38,7 @@ test "a look-alike isn't mistaken for the real thing" {
   expect not rules_out("eggs", "eggplant")
 }
 
-test "several foods in one entry all count" {
+test "several foods in one name all count" {
   expect rules_out("dairy", each("peanuts, butter", "coconut/milk", "oil or butter", "rice & milk"))
   expect rules_out("no pork or durian please", each("bacon", "durian"))
   expect rules_out("shellfish", "XO sauce (scallops)")

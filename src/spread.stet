@@ -35,7 +35,7 @@ pub fn Spread.new(db: State, viewer: Viewer) -> Spread {
     (id, Person { name: account.name_of(db, id), avoids: viewer.restrictions_of(db, id) })
   })
 
-  people = Map.of(seated, entry => entry)
+  people = Map.of(seated, pair => pair)
   saved = viewer.dishes(db)
   courses = viewer.courses.map(course => CourseDishes {
     id: course.id,

@@ -31,7 +31,7 @@ view CardsScreen(id: Text) at "/potlucks/{id}/cards" in PotluckLayout {
 view BuffetCard(dish: MenuDish, course_name: Str, position: Int) {
   on_side = dish.ingredients.filter(it => it.is_on_side).map(with_contents)
   mixed_in = dish.ingredients.filter(it => not it.is_on_side).map(with_contents)
-  unknown = dish.ingredients.flat_map(it => it.unchecked)
+  unchecked = dish.ingredients.flat_map(it => it.unchecked)
 
   <article class="stack tight buffet-card course-{position}">
     <small class="muted">"{course_name}, by {dish.cook_name}"</small>
@@ -44,8 +44,8 @@ view BuffetCard(dish: MenuDish, course_name: Str, position: Int) {
       if not dish.may_contain.is_empty() {
         <p><b>"May contain {locale.list(dish.may_contain)}"</b></p>
       }
-      if not unknown.is_empty() {
-        <p>"Ask {dish.cook_name} about {list_unchecked(unknown)}."</p>
+      if not unchecked.is_empty() {
+        <p>"Ask {dish.cook_name} about {list_unchecked(unchecked)}."</p>
       }
     }
   </article>

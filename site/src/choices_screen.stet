@@ -76,9 +76,9 @@ view OnPlate(choice: Choice, unclear: List<Text>) {
           "This goes by {choice.cook_name}'s list for {list.ingredient}: {list.contents.join(", ")}."
         </small>
       }
-      if not choice.unknown.is_empty() {
+      if not choice.unchecked.is_empty() {
         <small class="doubt">
-          "Ask {choice.cook_name} about {list_unchecked(choice.unknown)}, which we couldn't check."
+          "Ask {choice.cook_name} about {list_unchecked(choice.unchecked)}, which we couldn't check."
         </small>
       }
       if not unclear.is_empty() {

@@ -80,7 +80,7 @@ view CourseCell(plate: Plate, course_id: Str) {
       if course.standing is :to_check { <div class="doubt">"To check "</div> }
       for i, dish in course.dishes key i {
         if i > 0 { ", " }
-        {dish.label}
+        {dish.caption}
         if dish.is_to_check { <span class="doubt">" (to check)"</span> }
       }
     }

@@ -51,8 +51,8 @@ view GapNote(course: MenuCourse) {
 }
 
 view DishCard(potluck_id: Str, dish: MenuDish, answered_count: Int) {
-  unknown = dish.ingredients.flat_map(it => it.unchecked)
-  is_checked = unknown.is_empty() and dish.unchecked_for.is_empty()
+  unchecked = dish.ingredients.flat_map(it => it.unchecked)
+  is_checked = unchecked.is_empty() and dish.unchecked_for.is_empty()
   whose: Text = if dish.is_mine { "your" } else { "{dish.cook_name}'s" }
 
   <article class="card stack dish" class.unfinished={not dish.is_finished}>
@@ -82,8 +82,8 @@ view DishCard(potluck_id: Str, dish: MenuDish, answered_count: Int) {
     for ingredient in dish.ingredients key ingredient.name {
       if reliance(ingredient, whose) is some(text) { <small class="reliance">{text}</small> }
     }
-    if not unknown.is_empty() {
-      <small class="doubt">"We couldn't check {list_unchecked(unknown)}."</small>
+    if not unchecked.is_empty() {
+      <small class="doubt">"We couldn't check {list_unchecked(unchecked)}."</small>
     }
     <UncheckedNote guests={dish.unchecked_for}/>
     <div class="foot">

@@ -11,4 +11,4 @@
 .advice .notes + :global(small) { color: var(--destructive) }
 .advice .notes button { margin-top: .3rem }
 .advice .closes { color: var(--success); font-weight: 600 }
-.advice .unknown { color: var(--warning) }
+.advice .unchecked { color: var(--warning) }

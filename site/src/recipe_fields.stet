@@ -185,7 +185,7 @@ view AdviceLines(advice: Advice, is_essential: Bool) {
     </small>
   }
   if not advice.ingredient.unchecked.is_empty() {
-    <small class="unknown">
+    <small class="unchecked">
       if advice.ingredient.contents.is_empty() {
         "We can't tell what's in this. Check its spelling, or list what it's made of."
       } else {

@@ -5,7 +5,7 @@ part of reading
 pub fn ingredient(text: Str) -> List<Text> {
   claim result.has(spelling(text))
 
-  name_terms(text, contents_of)
+  name_terms(text, guessed_from)
 }
 
 // Those of an ingredient's terms that its name says outright, which no list of contents can deny.
@@ -22,9 +22,7 @@ fn name_terms(text: Str, foods_in: fn(Term) -> List<Text>) -> List<Text> {
   var terms = List<Text>()
   for at, phrase in words.phrases(text) {
     named = terms_in(phrase)
-    terms.append(
-      if at == 0 { qualified_contents(named, foods_in) } else { named.flat_map(foods_in) }
-    )
+    terms.append(if at == 0 { without_denied(named, foods_in) } else { named.flat_map(foods_in) })
     terms.append(phrase.map(word => word.stem).filter(stem => foods.named(stem) is none))
   }
 
@@ -34,7 +32,7 @@ fn name_terms(text: Str, foods_in: fn(Term) -> List<Text>) -> List<Text> {
 // "Gluten-free" and "vegan" are only believed of a name's first food, and only if the other words
 // before it just describe it. That keeps the eggs in "eggs free range", the cheese in "non-vegan
 // cheese", and the gluten in "gluten-free or plain flour".
-fn qualified_contents(terms: [Term], foods_in: fn(Term) -> List<Text>) -> List<Text> {
+fn without_denied(terms: [Term], foods_in: fn(Term) -> List<Text>) -> List<Text> {
   var found = List<Text>(), absent = List<Text>(), at = 0
   while terms.get(at) is some(term) {
     if qualifier(terms[at..]) is some((denied, size)) {
@@ -66,18 +64,18 @@ fn qualifier(terms: [Term]) -> (List<Text>, Int)? {
   (ruled_out.flat_map(food => foods.with_kinds(food)), 1)
 }
 
-fn contents_of(term: Term) -> List<Text> {
-  foods_named_by(term).flat_map(food => foods.contents(food))
+fn guessed_from(term: Term) -> List<Text> {
+  foods_named_by(term).flat_map(food => foods.may_have(food))
 }
 
 // There's cream in "ice cream" and eggs in "eggnog", but a food that the term only sounds like
 // doesn't count, so there's no butter in "peanut butter".
 fn said_by(term: Term) -> List<Text> {
-  guessed = contents_of(term)
+  guessed = guessed_from(term)
   named = foods_named_by(term).flat_map(food => foods.with_namesakes(food))
   spelled = term.written.flat_map(word => foods.within(word.spelling))
   (named + spelled)
     .filter(food => guessed.has(food))
-    .flat_map(food => foods.certain_contents(food))
+    .flat_map(food => foods.surely_has(food))
     .filter(food => guessed.has(food))
 }
