@@ -4,7 +4,7 @@ import calls
 import time
 import server/backend { User }
 import server/private_rows
-import ./entries { Course, Occasion }
+import ./form_types { Course, Occasion }
 import ./state { Dish, Potluck, Seat, State }
 
 // ## Potlucks

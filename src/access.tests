@@ -7,7 +7,7 @@ import ../share/diet_change { DietChange }
 import ./account { joined }
 import ./diets { avoid }
 import ./dishes { bring }
-import ./entries { Occasion, Recipe }
+import ./form_types { Occasion, Recipe }
 import ./guests { id_of }
 import ./invitations
 import ./main { play }

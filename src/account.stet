@@ -2,10 +2,10 @@
 import calls
 import server/backend { Password, Session, User }
 import ./account_mail
-import ./entries
+import ./form_types
 import ./state { database, State }
 
-pub type UserName = entries.UserName
+pub type UserName = form_types.UserName
 
 pub fn name_of(db: State, user_id: Str) -> Text { db.names.get(user_id) else "" }
 

@@ -14,7 +14,7 @@ pub fn joined(name: Str) -> TestClient {
 }
 
 // For someone whose name wouldn't do as an address, or is another's too.
-pub fn joined_as(name: entries.UserName, mailbox: Str) -> TestClient {
+pub fn joined_as(name: form_types.UserName, mailbox: Str) -> TestClient {
   (since, address) = (checkpoint(), "{mailbox}@example.com")
   _ = anonymous().post_call(Server.account.join(name, address, "a-password", none))
   code = mailed_code(mailbox, since)

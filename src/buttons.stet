@@ -4,7 +4,7 @@ import server/backend { User }
 import ./access
 import ./changes { Change }
 import ./dishes { Adjustment }
-import ./entries { Recipe }
+import ./form_types { Recipe }
 import ./meal { Dish, Guest }
 import ./spread { CourseDishes, Spread }
 import ./state { State }

@@ -1,6 +1,7 @@
 // Proves what an ingredient's contents and their tick can do to a guest, by comparing a dish with
 // the same one without them. Nothing calls this code.
-import ./entries { Ingredient, Recipe }
+import ./entries { Ingredient }
+import ./form_types { Recipe }
 import ./meal { Dish, Guest }
 import ./spread { follows_listing, follows_recipe }
 

@@ -7,7 +7,7 @@ import ./account { joined }
 import ./dinner { Dinner }
 import ./guests { id_of }
 import ./dishes { ingredients }
-import ./entries { Recipe }
+import ./form_types { Recipe }
 import ./invitations
 import ./main { play }
 import ./menu

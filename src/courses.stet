@@ -5,7 +5,7 @@ import unicode
 import server/backend { Tx, User }
 import ../share/limits { max_courses }
 import ./access
-import ./entries { Course, CourseName }
+import ./form_types { Course, CourseName }
 import ./state { State }
 
 export mutation add(user: User, edit db: State, edit tx: Tx, potluck_id: Text, name: CourseName) {

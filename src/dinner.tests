@@ -4,7 +4,8 @@ import server/scenarios { TestClient }
 import ./account { joined }
 import ./diets { avoid }
 import ./dishes { bring, ingredients }
-import ./entries { Ingredient, Recipe, Title }
+import ./entries { Ingredient }
+import ./form_types { Recipe, Title }
 import ./invitations { invited }
 import ./plates
 import ./potlucks { occasion }

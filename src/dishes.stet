@@ -4,7 +4,8 @@ import unicode
 import server/backend { Tx, User }
 import ../share/limits { max_dish_entries, max_dishes }
 import ./access { Viewer }
-import ./entries { Ingredient, Recipe }
+import ./entries { Ingredient }
+import ./form_types { Recipe }
 import ./state { Dish, State }
 
 export query recipe(user: User, db: State, potluck_id: Text, dish_id: Text) -> Recipe {

@@ -1,6 +1,7 @@
 import server/scenarios { TestClient }
 import ./account { joined }
-import ./entries { Contents, FoodName, Ingredient, Title }
+import ./entries { Contents, FoodName, Ingredient }
+import ./form_types { Title }
 import ./invitations { invited }
 import ./main { play }
 import ./potlucks { planned_by }

@@ -4,7 +4,7 @@ import server/scenarios { TestClient }
 import ./account { joined }
 import ./diets { avoid }
 import ./dishes { bring }
-import ./entries { Title }
+import ./form_types { Title }
 import ./invitations { invited }
 import ./main { play }
 import ./plates

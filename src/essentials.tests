@@ -5,7 +5,7 @@ import test_tabs { css }
 import server/scenarios { kill, start, wait }
 import ./dinner { Dinner }
 import ./dishes { Adjustment, ingredients }
-import ./entries { Recipe }
+import ./form_types { Recipe }
 import ./main { play }
 import ./suggestions { gaps }
 

@@ -7,7 +7,7 @@ import ./account { joined, joined_as }
 import ./diets { avoid }
 import ./dinner { Dinner }
 import ./dishes { bring }
-import ./entries { Title }
+import ./form_types { Title }
 import ./guests
 import ./invitations { invited }
 import ./main { play }

@@ -4,7 +4,7 @@ import test_tabs { css }
 import server/scenarios { wait }
 import ./diets { avoid }
 import ./dishes { bring, ingredients }
-import ./entries { Recipe }
+import ./form_types { Recipe }
 import ./invitations { invited }
 import ./main { play }
 import ./suggestions { gaps }

@@ -4,7 +4,7 @@ import server/backend { User }
 import ../share/pantry
 import ./access
 import ./changes
-import ./entries { Ingredients, Recipe }
+import ./form_types { Ingredients, Recipe }
 import ./meal { Dish, Guest, Ingredient, Unchecked }
 import ./spread { CourseDishes, Spread }
 import ./state { State }

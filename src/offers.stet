@@ -6,7 +6,8 @@ import unicode
 import server/backend { User }
 import ./access { Viewer }
 import ./account
-import ./entries { Ingredient, Ingredients, Recipe, Title }
+import ./entries { Ingredient }
+import ./form_types { Ingredients, Recipe, Title }
 import ./state { Dish, State }
 
 const fewest_characters = 2

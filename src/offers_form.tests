@@ -3,7 +3,7 @@ import calls { Edit, Seen }
 import test_tabs { BrowserTab, css }
 import server/scenarios { TestClient, wait }
 import ./dishes { bring, ingredients }
-import ./entries { Recipe }
+import ./form_types { Recipe }
 import ./guests { id_of }
 import ./main { play }
 import ./menu

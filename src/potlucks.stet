@@ -6,7 +6,7 @@ import ../share/limits { max_potlucks }
 import ./access { Viewer }
 import ./account
 import ./courses
-import ./entries { Course, CourseName, Occasion }
+import ./form_types { Course, CourseName, Occasion }
 import ./state { Potluck, Seat, State }
 
 pub data Summary {

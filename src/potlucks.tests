@@ -2,7 +2,7 @@ import tasks
 import test_tabs { css, open_tab }
 import server/scenarios { TestClient, wait }
 import ./account { join_by_form, joined }
-import ./entries { Title }
+import ./form_types { Title }
 import ./invitations { invited }
 import ./main { play }
 import ./supper { Supper }

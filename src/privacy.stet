@@ -6,7 +6,7 @@ import server/backend { User }
 import ./access { Viewer }
 import ./choices { GuestChoices }
 import ./dishes
-import ./entries { Ingredients, Recipe }
+import ./form_types { Ingredients, Recipe }
 import ./invitations
 import ./menu { Menu, Preview }
 import ./offers { Start }

@@ -5,7 +5,7 @@ import server/backend { Tx, User }
 import ./access
 import ./courses
 import ./dishes { Adjustment }
-import ./entries { Course, CourseName, Occasion, Recipe }
+import ./form_types { Course, CourseName, Occasion, Recipe }
 import ./guests
 import ./invitations
 import ./potlucks { Summary }

@@ -6,7 +6,7 @@ import server/scenarios { TestClient }
 import ./account { joined }
 import ./courses
 import ./dishes { ingredients }
-import ./entries { Course, Recipe }
+import ./form_types { Course, Recipe }
 import ./guests { id_of }
 import ./invitations { invited }
 import ./main { play }

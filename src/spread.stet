@@ -2,11 +2,12 @@
 // worked out from this is saved, so no plate can be out of date.
 import ./access { Viewer }
 import ./account
-import ./entries { Recipe }
+import ./form_types { Recipe }
 import ./labels { Label, Listing }
 import ./meal { Dish, Guest, Ingredient, Unchecked }
 import ./reading
 import ./state { State }
+import ./entries
 
 // `avoids` is none until they've answered.
 pub data Person { name: Text, avoids: List<Text>? }

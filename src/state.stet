@@ -5,7 +5,8 @@ import server/private_rows { Private }
 import server/saved_state
 import server/store
 import ../share/limits { max_courses, max_dish_entries, max_potlucks, max_restrictions }
-import ./entries { Course, FoodName, Occasion, Recipe, UserName }
+import ./entries { FoodName }
+import ./form_types { Course, Occasion, Recipe, UserName }
 import ./potlucks { is_over }
 
 pub data Diet { avoids: List<FoodName> } where avoids.size <= max_restrictions

@@ -154,7 +154,7 @@ fn plan_picnic(edit db: State, host_id: Str) {
   db.seats.put(("picnic", host_id), seat)
 }
 
-fn hosted_by(host_id: Str, title: entries.Title = "Supper") -> Potluck {
+fn hosted_by(host_id: Str, title: form_types.Title = "Supper") -> Potluck {
   occasion = Occasion { title, date: time.date(Moment.epoch()) }
   Potluck {
     host_id,
@@ -166,6 +166,6 @@ fn hosted_by(host_id: Str, title: entries.Title = "Supper") -> Potluck {
 
 fn diet_of(id: Str, food: FoodName) -> Private<Diet> { Private(id, Diet { avoids: [food] }) }
 
-fn cooked_by(cook_id: Str, name: entries.Title = "Stew") -> Dish {
+fn cooked_by(cook_id: Str, name: form_types.Title = "Stew") -> Dish {
   Dish { cook_id, recipe: Recipe { name, course_id: "main" } }
 }

@@ -6,7 +6,7 @@ import server/scenarios { becomes_true, kill, start, wait }
 import ./account { joined }
 import ./diets { avoid }
 import ./dishes { bring, ingredients }
-import ./entries { Recipe }
+import ./form_types { Recipe }
 import ./guests { id_of }
 import ./invitations { invited }
 import ./main { play }

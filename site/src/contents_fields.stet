@@ -1,7 +1,8 @@
 // What a cook says is in an ingredient.
 import editing { Draft }
 import locale
-import ../../src/entries { Ingredient, Recipe }
+import ../../src/entries { Ingredient }
+import ../../src/form_types { Recipe }
 import ./food_picker { FoodPicker }
 
 pub view ContentsFields(edit ingredient: Draft<Ingredient>) {

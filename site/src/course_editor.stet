@@ -4,7 +4,7 @@ import editing { Draft }
 import icons { Icon }
 import extra/sortable { Sortable }
 import ../../src/courses
-import ../../src/entries { Course }
+import ../../src/form_types { Course }
 
 pub view CourseEditor(potluck_id: Text, saved: List<Course>) {
   var unsaved_order: List<Course>? = none

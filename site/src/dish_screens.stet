@@ -5,7 +5,7 @@ import editing { Draft }
 import router
 import widgets/dialog
 import ../../src/dishes
-import ../../src/entries { Recipe }
+import ../../src/form_types { Recipe }
 import ../../src/offers { Offer }
 import ../../src/potlucks
 import ./contents_fields { RemovedEntries }

@@ -3,7 +3,7 @@ import editing { Draft }
 import text_search
 import unicode
 import widgets/combobox
-import ../../src/entries { Title }
+import ../../src/form_types { Title }
 import ../../src/offers { Offer }
 import ./layout { Field }
 

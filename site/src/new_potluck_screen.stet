@@ -3,7 +3,7 @@ import drafts
 import editing { Draft }
 import router
 import widgets/combobox { MultiSelect, Option }
-import ../../src/entries { CourseName, Occasion }
+import ../../src/form_types { CourseName, Occasion }
 import ../../src/potlucks
 import ./layout { Field, Shell }
 

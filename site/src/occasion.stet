@@ -2,7 +2,7 @@
 import icons { Icon }
 import locale
 import time
-import ../../src/entries { Occasion }
+import ../../src/form_types { Occasion }
 
 // A leaf from a calendar. The date is always written out beside it, so screen readers skip this.
 pub view DateTile(date: time.Date) {

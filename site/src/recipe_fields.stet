@@ -2,7 +2,8 @@
 import editing { Draft }
 import icons { Icon }
 import locale
-import ../../src/entries { Ingredient, Recipe }
+import ../../src/entries { Ingredient }
+import ../../src/form_types { Recipe }
 import ../../src/menu { Advice, Preview }
 import ../../src/offers { Offer }
 import ../../src/plates
