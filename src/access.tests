@@ -4,19 +4,20 @@ import server/access_test { Customer }
 import server/scenarios { TestClient, anonymous }
 import server/two_worlds
 import ../share/diet_change { DietChange }
-import ./account { joined }
-import ./diets { avoid }
-import ./dishes { bring }
-import ./form_types { Occasion, Recipe }
-import ./guests { id_of }
-import ./invitations
-import ./main { play }
-import ./potlucks { occasion, planned_by }
-import ./supper { Supper }
 import ./choices
 import ./courses
+import ./diets
+import ./dishes
+import ./form_types { Occasion, Recipe }
+import ./guests
+import ./helpers/accounts { joined }
+import ./helpers/steps { avoid, bring, id_of, ingredients, occasion, planned_by }
+import ./helpers/supper { Supper }
+import ./invitations
+import ./main { play }
 import ./menu
 import ./offers
+import ./potlucks
 
 with scenarios
 
@@ -43,8 +44,8 @@ test "nobody can tell what I avoid unless we share a potluck now" {
   two_worlds.run(play, worlds => {
     ann = joined("Ann")
     id = planned_by(ann)
-    (bo, former_guest) = (invitations.invited("Bo", ann, id), invitations.invited("Cy", ann, id))
-    friend_of_host = invitations.invited("Di", ann, planned_by(ann))
+    (bo, former_guest) = (steps.invited("Bo", ann, id), steps.invited("Cy", ann, id))
+    friend_of_host = steps.invited("Di", ann, planned_by(ann))
     _ = former_guest.send(Server.choices.of_guest(id, id_of(bo, id)))
     former_guest.send(Server.guests.leave(id))
     ann.send(Server.invitations.replace_code(id))
@@ -60,9 +61,7 @@ test "nobody can tell what I avoid unless we share a potluck now" {
 
 // two_worlds can't find arguments for the preview or the offers by itself.
 fn probe(outsider: TestClient, potluck_id: Str, course_id: Str) {
-  _ = outsider.post_call(
-    Server.menu.preview(potluck_id, none, course_id, dishes.ingredients("pork"))
-  )
+  _ = outsider.post_call(Server.menu.preview(potluck_id, none, course_id, ingredients("pork")))
   _ = outsider.post_call(Server.offers.matching("stew"))
 }
 
@@ -73,11 +72,11 @@ test "a former guest can't tell what has happened at the potluck since" {
   two_worlds.run(play, worlds => {
     ann = joined("Ann")
     id = planned_by(ann)
-    (bo, former_guest) = (invitations.invited("Bo", ann, id), invitations.invited("Cy", ann, id))
+    (bo, former_guest) = (steps.invited("Bo", ann, id), steps.invited("Cy", ann, id))
     avoid(former_guest, ["pork"])
     ann.send(Server.guests.remove(id, id_of(former_guest, id)))
     stew = Recipe { name: "Stew", course_id: ann.send(Server.potlucks.one(id)).courses[0].id }
-    finished = Recipe { ..stew, ingredients: dishes.ingredients("beef"), is_finished: true }
+    finished = Recipe { ..stew, ingredients: ingredients("beef"), is_finished: true }
     moving = Edit.of(occasion(), Occasion { ..occasion(), place: "The park" })
     _ = worlds.secretly(owner: bo, outsiders: [former_guest, anonymous()], () => {
       match secret {
@@ -120,7 +119,7 @@ fn set_up_potluck(name: Str) -> Customer {
   expect signed_out.post("/_calls/sign_out", "").status() == 204
   id = planned_by(host)
   (guest, removed) =
-    (invitations.invited("guest-{name}", host, id), invitations.invited("left-{name}", host, id))
+    (steps.invited("guest-{name}", host, id), steps.invited("left-{name}", host, id))
   avoid(host, ["{name} berries"])
   cook_for(name, host, id)
   Customer {

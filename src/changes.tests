@@ -1,4 +1,4 @@
-import ./meal { dish, guest }
+import ./helpers/toy_meal { dish, guest }
 
 fn described(course: [Dish], guests: [Guest]) -> List<Text> {
   for_course(course, guests).map(change => {

@@ -1,10 +1,9 @@
 import test_tabs { css }
 import server/scenarios
-import ./contents { open_plate }
-import ./dinner { Dinner }
+import ./helpers/dinner { Dinner }
+import ./helpers/supper { Supper }
 import ./main { play }
 import ./suggestions
-import ./supper { Supper }
 
 with scenarios
 
@@ -55,7 +54,7 @@ test "a dish is struck out if the guest would skip all of it, and no change is s
     _ = dinner.cook("Cheese board", "*brie, *feta")
     expect dinner.standings() == "Ann filled, Cy gap"
     expect dinner.bo.send(Server.suggestions.ranked(dinner.id)).is_empty()
-    expect open_plate(dinner, "Cy").texts(css(".ruled-out span, .ruled-out small"))
+    expect dinner.open_plate("Cy").texts(css(".ruled-out span, .ruled-out small"))
       == ["Cheese board", "Nothing is left without the brie and feta."]
   })
 }

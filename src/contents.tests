@@ -3,11 +3,11 @@ import calls { Edit, Seen }
 import tasks
 import test_tabs { BrowserTab, css }
 import server/scenarios { kill, start }
-import ./account { joined }
-import ./dinner { Dinner }
-import ./guests { id_of }
-import ./dishes { ingredients }
+import ./dishes
 import ./form_types { Recipe }
+import ./helpers/accounts { joined }
+import ./helpers/dinner { Dinner, mayonnaise, potato_salad }
+import ./helpers/steps { id_of, ingredients }
 import ./invitations
 import ./main { play }
 import ./menu
@@ -93,15 +93,6 @@ test "of an entry and a tick that race from two screens, one is saved and the ot
 
 // ## Plates
 
-pub const mayonnaise = "mayonnaise [canola oil; eggs; vinegar; salt]"
-
-// Returns the potluck and the dish's id.
-pub fn potato_salad(dressing: Str) -> (Dinner, Text) {
-  dinner = Dinner([("Cy", "peanuts"), ("Di", "soy"), ("Ed", "eggs"), ("Flo", "mayonnaise")])
-  salad = dinner.cook("Potato salad", "potatoes, {dressing}")
-  (dinner, salad)
-}
-
 test "contents only take the place of the guess while they're ticked" {
   play(() => {
     (dinner, salad) = potato_salad("mayonnaise")
@@ -164,13 +155,6 @@ test "a suggestion has a warning until its dish's contents are ticked" with test
 
 // ## Where they show
 
-// Opens a guest's full plate, as the host sees it.
-pub fn open_plate(dinner: Dinner, name: Str) -> BrowserTab {
-  tab = dinner.ann.open_tab("/potlucks/{dinner.id}")
-  tab.click(css(".setting", showing: name))
-  tab
-}
-
 test "a card gives ticked contents, and warns of just what's in them" with test_tabs {
   play(() => {
     (Dinner { id, bo, .. }, _) = potato_salad("{mayonnaise}.")
@@ -188,7 +172,7 @@ test "a warning names an entry that couldn't be checked, and its ingredient" wit
     (dinner, salad) = potato_salad("mayonnaise [canola oil; eggs; xanthan gum].")
     expect dinner.standings() == "Ann filled, Cy to_check, Di to_check, Ed gap, Flo gap"
     for name in ["Cy", "Di"] {
-      expect open_plate(dinner, name).texts(css(".on-plate .doubt"))
+      expect dinner.open_plate(name).texts(css(".on-plate .doubt"))
         == ["Ask Bo about xanthan gum in mayonnaise, which we couldn't check."]
     }
 
@@ -221,7 +205,7 @@ test "a warning parts its names with semicolons just if one is an entry" with te
   play(() => {
     dinner = Dinner([("Cy", "peanuts")])
     _ = dinner.cook("Bowl", list)
-    expect open_plate(dinner, "Cy").texts(css(".on-plate .doubt"))
+    expect dinner.open_plate("Cy").texts(css(".on-plate .doubt"))
       == ["Ask Bo about {named}, which we couldn't check."]
     tab = dinner.bo.open_tab("/potlucks/{dinner.id}/menu")
     expect tab.texts(css(".dish .doubt")) == ["We couldn't check {named}."]
@@ -246,7 +230,7 @@ test "an ingredient goes on the side as one thing, with its contents" with test_
     tab.click("Serve marinara on the side of Bowl")
     tab.click("I'll do that")
     expect dinner.standings() == "Ann filled, Cy to_check, Di to_check"
-    expect open_plate(dinner, "Di").is_visible("Skip the marinara on the side.")
+    expect dinner.open_plate("Di").is_visible("Skip the marinara on the side.")
     tab.visit("/potlucks/{dinner.id}/menu")
     expect tab.texts(css(".dish .on-side")) == ["On the side: {marinara}, for Di"]
     tab.visit("/potlucks/{dinner.id}/cards")
@@ -254,9 +238,9 @@ test "an ingredient goes on the side as one thing, with its contents" with test_
 
     dinner.change(bowl, "rice, *marinara [tomatoes; anchovies].")
     expect dinner.standings() == "Ann filled, Cy filled, Di filled"
-    expect open_plate(dinner, "Di").texts(css(".on-plate small"))
+    expect dinner.open_plate("Di").texts(css(".on-plate small"))
       == ["Skip the marinara on the side."]
-    expect open_plate(dinner, "Cy").count(css(".on-plate small")) == 0
+    expect dinner.open_plate("Cy").count(css(".on-plate small")) == 0
   })
 }
 

@@ -1,9 +1,8 @@
 // Entering an ingredient's contents in the dish's form.
 import test_tabs { BrowserTab, css }
 import server/scenarios { wait }
-import ./contents { mayonnaise, potato_salad }
-import ./dinner { Dinner }
-import ./dishes { bring, ingredients }
+import ./helpers/dinner { Dinner, mayonnaise, potato_salad }
+import ./helpers/steps { bring, ingredients }
 import ./main { play }
 
 with scenarios

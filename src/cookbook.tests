@@ -1,7 +1,8 @@
 // The pantry lists where each ingredient is found, which makes it hard to see what a food lacks.
 // This goes food by food, and is written from recipes, so don't derive it from the pantry.
 import ../share/pantry
-import ./reading { knows_ingredient, rules_out }
+import ./helpers/matching { rules_out }
+import ./reading { knows_ingredient }
 
 // Each prepared food, with what it often has.
 const cookbook = pantry.sentences("""

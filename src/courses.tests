@@ -1,9 +1,10 @@
 import test_tabs { css }
 import server/scenarios
-import ./account { joined }
+import ./helpers/accounts { joined }
+import ./helpers/steps { occasion }
+import ./helpers/supper { Supper }
 import ./main { play }
-import ./potlucks { occasion }
-import ./supper { Supper }
+import ./potlucks
 
 with scenarios
 

@@ -2,9 +2,10 @@
 import random
 import test_tabs { BrowserTab, css, role }
 import server/scenarios { wait }
-import ./account { joined }
-import ./dinner { Dinner }
-import ./diets { avoid }
+import ./diets
+import ./helpers/accounts { joined }
+import ./helpers/dinner { Dinner }
+import ./helpers/steps { avoid }
 import ./main { play }
 
 with scenarios, test_tabs

@@ -1,16 +1,13 @@
 import tasks
 import test_tabs { css }
 import server/scenarios { TestClient }
-import ./account { joined }
-import ./dinner { Dinner }
+import ./helpers/accounts { joined }
+import ./helpers/dinner { Dinner }
+import ./helpers/matching { rules_out }
+import ./helpers/steps { avoid }
 import ./main { play }
 
 with scenarios
-
-pub fn avoid(guest: TestClient, names: List<Text>) {
-  saved = guest.send(Server.diets.mine()) else []
-  _ = guest.send(Server.diets.save(DietChange { was: saved, now: names }))
-}
 
 test "a guest ticks and types what they avoid, and sees how that's understood" with test_tabs {
   play(() => {
@@ -37,7 +34,7 @@ test "a guest ticks and types what they avoid, and sees how that's understood" w
 
 test "the form says to name the food itself, since a product doesn't rule out its source"
     with test_tabs {
-  expect not reading.rules_out("tahini", "sesame") and reading.rules_out("sesame", "tahini")
+  expect not rules_out("tahini", "sesame") and rules_out("sesame", "tahini")
   play(() => {
     tab = joined("Ann").open_tab("/avoid")
     expect tab.has_text(css("form"), "Name the food itself, since tahini doesn't rule out sesame.")

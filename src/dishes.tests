@@ -1,50 +1,10 @@
 import server/scenarios { TestClient }
-import ./account { joined }
-import ./entries { Contents, FoodName, Ingredient }
 import ./form_types { Title }
-import ./invitations { invited }
+import ./helpers/accounts { joined }
+import ./helpers/steps { bring, ingredients, invited, planned_by }
 import ./main { play }
-import ./potlucks { planned_by }
 
 with scenarios
-
-// Reads a list such as "rice, *peanuts", in which a star means "on the side". A "!" at the end of a
-// name means "essential". Contents follow as in "aioli [eggs; garlic]", and a "." after them means
-// "That's everything".
-pub fn ingredients(list: Str) -> List<Ingredient> {
-  list.split_text(", ").list().map(text => {
-    (name, bracketed) = text.cut_text(" [")
-    listed = (bracketed else "").cut(']').0.split_text("; ").list().filter(it => not it.is_empty())
-    Ingredient {
-      name: food_name(name.replace("*", "").replace("!", "")),
-      is_on_side: name.starts_with("*"),
-      is_essential: name.ends_with("!"),
-      contents: Contents.of(listed.map(food_name)) else panic("too many entries"),
-      is_complete: text.ends_with("]."),
-    }
-  })
-}
-
-fn food_name(text: Str) -> FoodName { FoodName.of(text) else panic("not a food's name") }
-
-// Adds a dish to the course that has this name, and returns its id.
-pub fn bring(
-  cook: TestClient,
-  potluck_id: Str,
-  course: Str,
-  name: Title,
-  list: Str,
-  is_finished: Bool = true,
-) -> Text {
-  courses = cook.send(Server.potlucks.one(potluck_id)).courses
-  course_id = courses.first_where(it => it.name == course)?.id else "no such course"
-  cook.send(Server.dishes.add(potluck_id, Recipe {
-    name,
-    course_id,
-    ingredients: ingredients(list),
-    is_finished,
-  }))
-}
 
 test "only its cook can change or remove a dish, and not even the host" {
   play(() => {

@@ -1,14 +1,12 @@
 // Draws menus, and compares what each screen shows with a plain model of the rules in NOTES.md.
 import test_tabs { css }
 import server/scenarios { TestClient }
-import ./account { joined }
-import ./diets { avoid }
-import ./dishes { bring }
 import ./form_types { Title }
-import ./invitations { invited }
+import ./helpers/accounts { joined }
+import ./helpers/steps { avoid, bring, invited, occasion }
 import ./main { play }
 import ./plates
-import ./potlucks { occasion }
+import ./potlucks
 
 with scenarios
 

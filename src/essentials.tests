@@ -3,11 +3,11 @@ import calls { Edit }
 import tasks
 import test_tabs { css }
 import server/scenarios { kill, start, wait }
-import ./dinner { Dinner }
-import ./dishes { Adjustment, ingredients }
+import ./dishes { Adjustment }
 import ./form_types { Recipe }
+import ./helpers/dinner { Dinner }
+import ./helpers/steps { gaps, ingredients }
 import ./main { play }
-import ./suggestions { gaps }
 
 with scenarios
 

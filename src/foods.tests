@@ -1,4 +1,5 @@
 // These catch a slip in share/pantry.stet, which would otherwise hide an allergen.
+import ./helpers/matching { look_alikes }
 
 fn has(food: Str, part: Str) -> Bool { may_have(words.key(food)).has(words.key(part)) }
 
@@ -34,21 +35,6 @@ test "every name can be found, and is told from the others" {
     expect named(words.key(name)) is not none
   }
 }
-
-// Each has its name, what it only sounds like, and what it is.
-pub const look_alikes = [
-  ("butter beans", "dairy", "legumes"),
-  ("butter lettuce", "dairy", "lettuce"),
-  ("oyster mushrooms", "shellfish", "mushrooms"),
-  ("chestnut mushrooms", "nuts", "mushrooms"),
-  ("cherry tomatoes", "cherries", "tomatoes"),
-  ("plum tomatoes", "plums", "tomatoes"),
-  ("grape tomatoes", "grapes", "tomatoes"),
-  ("lamb's lettuce", "meat", "lettuce"),
-  ("bread flour", "yeast", "gluten"),
-  ("cake flour", "eggs", "gluten"),
-  ("pastry flour", "dairy", "gluten"),
-]
 
 test "a name of several words has each food that it mentions, unless it only imitates that" {
   imitated = [

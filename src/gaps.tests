@@ -2,14 +2,13 @@
 // makes each change and counts the gaps again.
 import random
 import server/scenarios { TestClient }
-import ./account { joined }
-import ./diets { avoid }
-import ./dishes { Adjustment, bring }
-import ./invitations { invited }
+import ./dishes { Adjustment }
+import ./helpers/accounts { joined }
+import ./helpers/steps { avoid, bring, gaps, ingredients, invited, occasion }
 import ./main { play }
 import ./menu
 import ./plates
-import ./potlucks { occasion }
+import ./potlucks
 import ./suggestions
 
 with scenarios
@@ -120,11 +119,10 @@ test "a cook can follow the suggestions until none is left" (seed: u32, first: A
         == expected.map(it => (dish_ids[it.dish], Text(it.food.name), it.fed, it.made_whole))
       best = expected.first() else break
 
-      before = suggestions.gaps(cook, id)
+      before = gaps(cook, id)
       cook.send(Server.dishes.adjust(id, dish_ids[best.dish], best.food.name, adjustment))
       course = model.dishes[best.dish].course.name
-      expect suggestions.gaps(cook, id)
-        == before.filter(it => it.1 != course or not best.fed.has(it.0))
+      expect gaps(cook, id) == before.filter(it => it.1 != course or not best.fed.has(it.0))
 
       edit list = model.dishes[best.dish].list
       at = list.find_where(it => it.food == best.food) else panic("it's listed")
@@ -165,8 +163,7 @@ test "the preview counts the gaps that would close once the draft is saved" (
     draft = model.dishes[0]
 
     course_id = cook.send(Server.potlucks.one(id)).courses[Int(course)].id
-    shown =
-      cook.send(Server.menu.preview(id, dish_ids[0], course_id, dishes.ingredients(draft.text())))
+    shown = cook.send(Server.menu.preview(id, dish_ids[0], course_id, ingredients(draft.text())))
     expect shown.eater_count == Name.all.count(name => model.can_eat(name, draft))
     expect shown.advice.map(it => it.gaps_closed)
       == List.filled_by(draft.list.size, at => Int(model.effect(0, at).fed.size))

@@ -1,21 +1,18 @@
 import test_tabs { css }
 import server/scenarios { TestClient, becomes_true }
-import ./diets { avoid }
-import ./dinner { Dinner }
-import ./dishes { bring }
-import ./main { play }
-import ./supper { Supper }
-import ./plates
-import ./invitations
 import ./choices
+import ./diets
+import ./dishes
+import ./helpers/dinner { Dinner }
+import ./helpers/steps { avoid, bring, id_of, invited }
+import ./helpers/supper { Supper }
+import ./invitations
+import ./main { play }
 import ./menu
+import ./plates
 import ./suggestions
 
 with scenarios
-
-pub fn id_of(guest: TestClient, potluck_id: Str) -> Text {
-  guest.send(Server.plates.all(potluck_id))[0].guest_id
-}
 
 test "the guest list says what each person avoids, and has in each course" with test_tabs {
   play(() => {
@@ -54,7 +51,7 @@ test "a guest who leaves can join again by the same link, with their list but no
     with test_tabs {
   play(() => {
     Dinner { id, ann, .. } = Dinner([])
-    (code, cy) = (ann.send(Server.invitations.code(id)), invitations.invited("Cy", ann, id))
+    (code, cy) = (ann.send(Server.invitations.code(id)), invited("Cy", ann, id))
     avoid(cy, ["dairy"])
     _ = bring(cy, id, "Main", "Pilaf", "rice")
     cy.send(Server.guests.leave(id))

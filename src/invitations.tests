@@ -1,18 +1,11 @@
 import test_tabs { css, open_tab }
 import server/scenarios { TestClient, anonymous, wait }
-import ./account { join_by_form, joined }
-import ./dishes { bring }
+import ./helpers/accounts { join_by_form, joined }
+import ./helpers/steps { bring, invited, planned_by }
 import ./main { play }
-import ./potlucks { planned_by }
+import ./potlucks
 
 with scenarios
-
-// Has someone make an account, and accept the host's invitation.
-pub fn invited(name: Str, host: TestClient, potluck_id: Str) -> TestClient {
-  guest = joined(name)
-  _ = guest.send(Server.invitations.accept(host.send(Server.invitations.code(potluck_id))))
-  guest
-}
 
 test "a visitor follows the host's link, makes an account and joins" with test_tabs {
   play(() => {

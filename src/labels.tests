@@ -1,17 +1,14 @@
 // How the screens tell apart dishes that share a name.
-import calls { Seen }
 import test_tabs { BrowserTab, css }
 import text_search
 import server/scenarios { TestClient }
-import ./account { joined, joined_as }
-import ./diets { avoid }
-import ./dinner { Dinner }
-import ./dishes { bring }
 import ./form_types { Title }
 import ./guests
-import ./invitations { invited }
+import ./helpers/accounts { joined, joined_as }
+import ./helpers/dinner { Dinner }
+import ./helpers/steps { avoid, bring, ingredients, invited, planned_by, remove_dish }
+import ./invitations
 import ./main { play }
-import ./potlucks { planned_by }
 
 with scenarios, test_tabs
 
@@ -26,19 +23,12 @@ fn Dinner.anns_row(self) -> Text {
 
 // The dishes that her full plate gives her, and those that it strikes out, with the reason.
 fn Dinner.cys_plate(self) -> (List<Text>, List<Text>) {
-  tab = @ann.open_tab("/potlucks/{@id}")
-  tab.click(css(".setting", showing: "Cy"))
+  tab = @open_plate("Cy")
   (tab.texts(css(".on-plate b")), tab.texts(css(".ruled-out span, .ruled-out small")))
 }
 
 fn Dinner.titles(self, screen: Str) -> List<Text> {
   @ann.open_tab("/potlucks/{@id}/{screen}").texts(css(".dish h3, .buffet-card h2"))
-}
-
-fn remove(cook: TestClient, id: Str, dish_id: Str) {
-  cook.send(
-    Server.dishes.remove(id, dish_id, Seen.of(cook.send(Server.dishes.recipe(id, dish_id))))
-  )
 }
 
 test "a plate gives the cook of each dish that shares its name" {
@@ -52,7 +42,7 @@ test "a plate gives the cook of each dish that shares its name" {
       expect dinner.titles(screen) == ["Potato salad", "potato salad"]
     }
 
-    remove(dinner.bo, dinner.id, bos)
+    remove_dish(dinner.bo, dinner.id, bos)
     expect dinner.cys_row() == "potato salad"
   })
 }
@@ -74,7 +64,7 @@ test "a number stays with its dish while others come and go, so a printed card s
     dinner = Dinner([])
     ids = ["peanuts", "carrots", "dill"].map(list => dinner.cook("Salad", list))
     printed = dinner.titles("cards")
-    remove(dinner.bo, dinner.id, ids[0])
+    remove_dish(dinner.bo, dinner.id, ids[0])
     _ = dinner.cook("Salad", "eggs")
     cards = dinner.titles("cards")
     expect cards[..2] == printed[1..] and not printed.has(cards[2])
@@ -89,7 +79,7 @@ test "a suggestion says which of a cook's two dishes to change" {
     tab = dinner.bo.open_tab("/potlucks/{dinner.id}")
     tab.click("Serve peanuts on the side of {second}")
     tab.click("I'll do that")
-    expect dinner.saved(ids[1]) == dishes.ingredients("rice, *peanuts")
+    expect dinner.saved(ids[1]) == ingredients("rice, *peanuts")
     expect dinner.cys_row() == "{second} (Bo's) (skip peanuts)"
   })
 }

@@ -4,11 +4,12 @@ import calls { Edit }
 import random
 import time
 import server/scenarios { wait }
-import ./account { joined }
-import ./guests { id_of }
+import ./guests
+import ./helpers/accounts { joined }
+import ./helpers/steps { id_of, occasion }
 import ./invitations
 import ./main { play }
-import ./potlucks { occasion }
+import ./potlucks
 
 with scenarios
 

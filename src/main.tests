@@ -1,7 +1,7 @@
 // Scenes run the real main on a simulated network, disk and clock.
 import server/scenarios
-import ./account { joined }  // so that stet eval has it
-import ./supper { Supper }   // so that stet eval has it
+import ./helpers/accounts { joined }  // so that stet eval has it
+import ./helpers/supper { Supper }    // so that stet eval has it
 
 // Starts the server and runs a scene.
 pub fn play(scene: fn()) {

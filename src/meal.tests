@@ -1,25 +1,4 @@
-// Here each word is its own term, and a star means "on the side".
-pub fn dish(list: Str, is_finished: Bool = true) -> Dish {
-  ingredients = list.words().list().map(word => {
-    name = word.strip_prefix("*") else word
-    Ingredient {
-      name,
-      terms: [Text(name)],
-      is_on_side: word.starts_with("*"),
-      is_essential: false,
-      contents: [],
-      is_complete: false,
-      guessed: [],
-      unchecked: [],
-    }
-  })
-
-  Dish { id: list, name: list, cook_id: "cook", ingredients, is_finished }
-}
-
-pub fn guest(avoided: Str, id: Str = "ann") -> Guest {
-  Guest { id, terms: Set.of(avoided.words().list().map(word => Text(word))), unclear: [] }
-}
+import ./helpers/toy_meal { dish, guest }
 
 test "everything that a guest avoids has to be absent or on the side" {
   ann = guest("nuts feta")

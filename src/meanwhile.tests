@@ -1,15 +1,10 @@
 // Each kind of thing that can happen while a cook is making up their mind.
-import calls { Edit, Seen }
 import test_tabs { css }
 import server/scenarios { wait }
-import ./diets { avoid }
-import ./dishes { bring, ingredients }
-import ./form_types { Recipe }
-import ./invitations { invited }
-import ./main { play }
-import ./suggestions { gaps }
-import ./supper { Supper }
 import ./guests
+import ./helpers/steps { avoid, bring, change_dish, gaps, invited }
+import ./helpers/supper { Supper, curry }
+import ./main { play }
 
 with scenarios
 
@@ -35,18 +30,12 @@ fn Supper.happen(self, event: Event) {
     :guest_joins => avoid(invited("Gus", @ann, @id), ["peanuts", "beef"])
     :guest_leaves => @cy.send(Server.guests.leave(@id))
     :main_added => _ = bring(@ann, @id, "Main", "Pilaf", "rice, carrots")
-    :curry_changed => @add_to_curry("lamb")
+    :curry_changed => change_dish(@bo, @id, @curry_id, "{curry}, lamb")
     :unclear_added => avoid(@cy, ["peanuts", "meat", "halal"])
-    :sauce_added => @add_to_curry("marinara")
+    :sauce_added => change_dish(@bo, @id, @curry_id, "{curry}, marinara")
   }
 
   wait(2s)
-}
-
-fn Supper.add_to_curry(self, food: Str) {
-  saved = @bo.send(Server.dishes.recipe(@id, @curry_id))
-  changed = Recipe { ..saved, ingredients: saved.ingredients + ingredients(food) }
-  _ = @bo.send(Server.dishes.update(@id, @curry_id, Edit.of(saved, changed)))
 }
 
 test "a change is made just when it still closes the gaps that were promised" with test_tabs {

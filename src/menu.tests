@@ -1,15 +1,14 @@
 import test_tabs { css }
 import server/scenarios
-import ./account { joined }
-import ./diets { avoid }
-import ./dinner { Dinner }
-import ./foods
-import ./invitations { invited }
-import ./main { play }
-import ./potlucks { planned_by }
-import ./reading
-import ./supper { Supper }
 import ./dishes
+import ./foods
+import ./helpers/accounts { joined }
+import ./helpers/dinner { Dinner }
+import ./helpers/matching { rules_out }
+import ./helpers/steps { avoid, ingredients, invited, planned_by }
+import ./helpers/supper { Supper }
+import ./main { play }
+import ./reading
 
 with scenarios
 
@@ -166,8 +165,8 @@ test "a buffet card lists a finished dish's ingredients, and never half a list" 
 // The menu's claims share `common_terms` with the code, so they'd miss a slip in it.
 test "a card warns of just the common foods that would rule its dish out" {
   for food in pantry.names {
-    recipe = Recipe { name: "Bowl", course_id: "", ingredients: dishes.ingredients(food) }
+    recipe = Recipe { name: "Bowl", course_id: "", ingredients: ingredients(food) }
     expect common_foods_in(spread.read_dish("", "", recipe))
-      == pantry.commonly_avoided.filter(avoided => reading.rules_out(avoided, food))
+      == pantry.commonly_avoided.filter(avoided => rules_out(avoided, food))
   }
 }

@@ -1,12 +1,11 @@
 // Which saved dishes a cook is offered.
 import server/scenarios { TestClient, wait }
-import ./account { joined }
-import ./dishes { bring, ingredients }
-import ./guests { id_of }
-import ./invitations { invited }
+import ./guests
+import ./helpers/accounts { joined }
+import ./helpers/picnic { Picnic, copied_salad }
+import ./helpers/steps { bring, id_of, ingredients, invited, occasion, planned_by }
 import ./main { play }
-import ./picnic { Picnic, copied_salad }
-import ./potlucks { occasion, planned_by }
+import ./potlucks
 
 with scenarios
 

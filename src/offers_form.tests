@@ -2,12 +2,13 @@
 import calls { Edit, Seen }
 import test_tabs { BrowserTab, css }
 import server/scenarios { TestClient, wait }
-import ./dishes { bring, ingredients }
+import ./dishes
 import ./form_types { Recipe }
-import ./guests { id_of }
+import ./guests
+import ./helpers/picnic { Picnic, copied_salad, saved_salad }
+import ./helpers/steps { bring, id_of, ingredients }
 import ./main { play }
 import ./menu
-import ./picnic { Picnic, copied_salad, saved_salad }
 import ./plates
 import ./potlucks
 

@@ -1,12 +1,9 @@
 import test_tabs { css }
 import server/scenarios { becomes_true }
-import ./account { joined }
-import ./diets { avoid }
-import ./dishes { bring }
-import ./invitations { invited }
+import ./helpers/accounts { joined }
+import ./helpers/steps { avoid, bring, invited, planned_by }
+import ./helpers/supper { Supper }
 import ./main { play }
-import ./potlucks { planned_by }
-import ./supper { Supper }
 
 with scenarios
 

@@ -1,28 +1,14 @@
 import tasks
 import test_tabs { css, open_tab }
 import server/scenarios { TestClient, wait }
-import ./account { join_by_form, joined }
 import ./form_types { Title }
-import ./invitations { invited }
+import ./helpers/accounts { join_by_form, joined }
+import ./helpers/steps { invited, occasion, planned_by }
+import ./helpers/supper { Supper }
+import ./invitations
 import ./main { play }
-import ./supper { Supper }
 
 with scenarios
-
-// A scene starts on 2027-03-01, just after 09:00 UTC.
-pub fn occasion(title: Title = "Spring supper", date: Str = "2027-03-13") -> Occasion {
-  Occasion {
-    title,
-    date: time.Date.parse(date) else panic("not a date"),
-    starts: time.TimeOfDay.of(18, 30, 0),
-    place: "12 Orchard Lane",
-  }
-}
-
-// Returns the id of a new potluck that has three courses.
-pub fn planned_by(host: TestClient) -> Text {
-  host.send(Server.potlucks.create(occasion(), ["Starter", "Main", "Dessert"]))
-}
 
 test "a newcomer plans a potluck, and a sign-out clears every tab" with test_tabs {
   play(() => {

@@ -1,9 +1,6 @@
 // Which restrictions match which ingredients. Each part has its own tests too.
 import ../share/pantry
-
-pub fn rules_out(avoided: Str, listed: Str) -> Bool {
-  restriction(avoided).any(term => ingredient(listed).has(term))
-}
+import ./helpers/matching { look_alikes, rules_out }
 
 test "spelling doesn't hide an ingredient" {
   expect rules_out(
@@ -100,7 +97,7 @@ test "a food is never hidden by the one that's listed beside it" (first: u16, se
 }
 
 test "a look-alike is only what it is, unless its words are listed apart" {
-  for (name, sounds_like, really) in foods.look_alikes {
+  for (name, sounds_like, really) in look_alikes {
     expect not rules_out(sounds_like, name) and not rules_out(name, sounds_like)
     expect rules_out(really, name) and knows_ingredient(name)
     expect rules_out(sounds_like, name.replace(" ", ", "))

@@ -3,11 +3,8 @@ import random
 import test_tabs { css }
 import server/scenarios { kill, start, wait }
 import ./choices
-import ./contents { mayonnaise, open_plate, potato_salad }
-import ./diets { avoid }
-import ./dinner { Dinner }
-import ./dishes { ingredients }
-import ./invitations { invited }
+import ./helpers/dinner { Dinner, mayonnaise, potato_salad }
+import ./helpers/steps { avoid, ingredients, invited }
 import ./main { play }
 import ./menu
 import ./plates
@@ -26,7 +23,7 @@ test "a guest who relies on the tick is told, and so is the cook" with test_tabs
       start([])
     }
 
-    (di, cy) = (open_plate(dinner, "Di"), open_plate(dinner, "Cy"))
+    (di, cy) = (dinner.open_plate("Di"), dinner.open_plate("Cy"))
     expect di.is_visible("This goes by Bo's list for mayonnaise: {listed}.")
     expect not cy.screen().contains("goes by")
     expect di.count(css(".to-check.on-plate")) == doubts

@@ -2,9 +2,9 @@
 import test_tabs { BrowserTab, css }
 import unicode
 import server/scenarios { wait }
-import ./dinner { Dinner }
-import ./diets { avoid }
-import ./dishes { ingredients }
+import ./diets
+import ./helpers/dinner { Dinner }
+import ./helpers/steps { avoid, ingredients }
 import ./main { play }
 
 with scenarios, test_tabs

@@ -3,15 +3,16 @@
 import calls { Edit, Seen }
 import random
 import server/scenarios { TestClient }
-import ./account { joined }
 import ./courses
-import ./dishes { ingredients }
+import ./dishes
 import ./form_types { Course, Recipe }
-import ./guests { id_of }
-import ./invitations { invited }
+import ./guests
+import ./helpers/accounts { joined }
+import ./helpers/steps { id_of, ingredients, invited, planned_by, remove_dish }
+import ./invitations
 import ./main { play }
 import ./menu
-import ./potlucks { planned_by }
+import ./potlucks
 
 with scenarios
 

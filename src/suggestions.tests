@@ -1,9 +1,9 @@
 import test_tabs { css }
 import server/scenarios { TestClient }
 import ./dishes
+import ./helpers/steps { gaps, ingredients }
+import ./helpers/supper { Supper }
 import ./main { play }
-import ./plates
-import ./supper { Supper }
 
 with scenarios
 
@@ -38,7 +38,7 @@ test "changes are ranked by the gaps they close, and a cook can make theirs" wit
     tab.click(button)
     tab.click("I'll do that")
     expect tab.is_visible("2 of 5 guests can put together a whole meal")
-    expect bo.send(Server.dishes.recipe(id, curry_id)).ingredients == dishes.ingredients(left)
+    expect bo.send(Server.dishes.recipe(id, curry_id)).ingredients == ingredients(left)
   })
 }
 
@@ -81,12 +81,5 @@ test "only the cook can make a change, and only while it makes sense" {
       and e.message == "“peanuts” isn't in that dish any more."
     expect bo.send(Server.dishes.adjust(id, curry_id, "coconut milk", :leave_out)) fails e
       and e.message.contains("at least one ingredient")
-  })
-}
-
-// The names of each gap's guest and course.
-pub fn gaps(guest: TestClient, potluck_id: Str) -> List<(Text, Text)> {
-  guest.send(Server.plates.all(potluck_id)).flat_map(plate => {
-    plate.courses.filter(it => it.dishes.is_empty()).map(it => (plate.name, it.name))
   })
 }

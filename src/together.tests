@@ -3,18 +3,17 @@ import calls { Edit, Seen }
 import tasks
 import test_tabs { css }
 import server/scenarios { becomes_true, kill, start, wait }
-import ./account { joined }
-import ./diets { avoid }
-import ./dishes { bring, ingredients }
-import ./form_types { Recipe }
-import ./guests { id_of }
-import ./invitations { invited }
-import ./main { play }
-import ./potlucks { planned_by }
-import ./supper { Supper }
 import ./courses
-import ./plates
+import ./dishes
+import ./form_types { Recipe }
+import ./guests
+import ./helpers/accounts { joined }
+import ./helpers/steps { avoid, bring, ingredients, invited, planned_by }
+import ./helpers/supper { Supper }
+import ./main { play }
 import ./menu
+import ./plates
+import ./potlucks
 
 with scenarios
 

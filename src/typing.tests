@@ -1,12 +1,13 @@
 // What people have entered and not yet saved.
 import test_tabs { css }
 import server/scenarios { wait }
-import ./account { joined }
 import ./diets
 import ./dishes
+import ./helpers/accounts { joined }
+import ./helpers/steps { avoid, ingredients }
+import ./helpers/supper { Supper }
 import ./main { play }
 import ./potlucks
-import ./supper { Supper }
 
 with scenarios
 
@@ -20,7 +21,7 @@ test "a list of ingredients survives a reload" with test_tabs {
     tab.reload()
     tab.click("Save")
     expect bo.send(Server.dishes.recipe(id, curry_id)).ingredients
-      == dishes.ingredients("chickpeas, coconut milk, peanuts, rice, *cashews, ghee")
+      == ingredients("chickpeas, coconut milk, peanuts, rice, *cashews, ghee")
   })
 }
 
@@ -61,7 +62,7 @@ test "a list that has come back can't wipe out an allergy that was saved since" 
     tab.click("sesame")
     wait(2s)
     tab.visit("/")
-    diets.avoid(bo, ["dairy", "peanuts"])
+    avoid(bo, ["dairy", "peanuts"])
     tab.visit("/avoid")
     tab.click("Save")
     expect bo.send(Server.diets.mine()) == some(["dairy", "sesame", "peanuts"])

@@ -1,5 +1,6 @@
 import ./foods
-import ./reading { knows_ingredient, knows_restriction, rules_out }
+import ./helpers/matching { rules_out }
+import ./reading { knows_ingredient, knows_restriction }
 
 test "no word has two roles, or is a food" {
   expect roles.size == listed.size

@@ -1,13 +1,11 @@
 // What guests are told about food that may not suit them, at potlucks that have only a Main.
 import test_tabs { css }
 import server/scenarios { TestClient }
-import ./account { joined }
-import ./diets { avoid }
-import ./dinner { Dinner }
-import ./dishes { bring }
-import ./invitations { invited }
+import ./helpers/accounts { joined }
+import ./helpers/dinner { Dinner }
+import ./helpers/steps { avoid, bring, invited, occasion }
 import ./main { play }
-import ./potlucks { occasion }
+import ./potlucks
 
 with scenarios
 

@@ -1,4 +1,5 @@
 import ../../share/pantry
+import ../helpers/matching { rules_out }
 
 // ## What a name says it's free of
 

@@ -1,4 +1,5 @@
 import ../../share/pantry
+import ../helpers/matching { rules_out }
 
 test "a restriction can be a diet, or be worded as people say it" {
   expect rules_out("vegetarian", each("chicken stock", "gelatin", "anchovies"))

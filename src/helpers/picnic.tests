@@ -1,11 +1,10 @@
 // Two potlucks that have the same guests. Ann hosts both, Cy avoids peanuts, and Di soy. The only
 // dish is Bo's Potato salad, at the supper.
 import server/scenarios { TestClient }
-import ./account { joined }
-import ./diets { avoid }
-import ./dishes { bring }
-import ./invitations { invited }
-import ./potlucks { occasion }
+import ../invitations
+import ../potlucks
+import ./accounts { joined }
+import ./steps { avoid, bring, invited, occasion }
 
 pub const saved_salad = "potatoes!, mayonnaise [canola oil; eggs; vinegar; salt]., *peanuts"
 pub const copied_salad = "potatoes!, mayonnaise [canola oil; eggs; vinegar; salt], *peanuts"

@@ -1,4 +1,4 @@
-// The potluck that most scenes start from. Worked out by hand, it has seven gaps:
+// A whole potluck, for reading back each screen's figures. Worked out by hand, it has seven gaps:
 //
 //   Guest  Avoids          Starter        Main      Dessert
 //   Ann    nothing         Salad          both      Crumble
@@ -11,11 +11,10 @@
 // The sorbet would suit everyone, but its list is unfinished. The salad's croutons and sumac can't
 // be checked, so Bo and Cy have their Starter to check.
 import server/scenarios { TestClient }
-import ./account { joined }
-import ./diets { avoid }
-import ./dishes { bring }
-import ./invitations { invited }
-import ./potlucks { planned_by }
+import ./accounts { joined }
+import ./steps { avoid, bring, invited, planned_by }
+
+pub const curry = "chickpeas, coconut milk, peanuts, rice"
 
 pub data Supper {
   id: Text,
@@ -40,7 +39,7 @@ pub fn Supper.new() -> Supper {
 
   _ = bring(cy, id, "Starter", "Salad", "tomatoes, cucumber, croutons, *feta, sumac")
   _ = bring(ann, id, "Main", "Lasagna", "pasta, beef, tomatoes, mozzarella")
-  curry_id = bring(bo, id, "Main", "Curry", "chickpeas, coconut milk, peanuts, rice")
+  curry_id = bring(bo, id, "Main", "Curry", curry)
   _ = bring(ann, id, "Dessert", "Crumble", "apples, flour, butter, sugar")
   _ = bring(di, id, "Dessert", "Sorbet", "mango, sugar", is_finished: false)
   Supper { id, ann, bo, cy, di, flo, curry_id }
