@@ -1,18 +1,83 @@
-// The form for what someone avoids, which mustn't lose a food or make one up.
-import random
+// The form for what someone avoids, which mustn't lose a food or make one up. For two
+// screens, see diet_two_screens.tests.
 import test_tabs { BrowserTab, css, role }
 import server/scenarios { wait }
 import ./diets
 import ./helpers/accounts { joined }
+import ./helpers/controls { box }
 import ./helpers/dinner { Dinner }
+import ./helpers/matching { rules_out }
 import ./helpers/steps { avoid }
+import ./helpers/supper { Supper }
 import ./main { play }
 
 with scenarios, test_tabs
 
-fn box(name: Str) -> Text { role(:checkbox, name) }
+test "a guest ticks and types what they avoid, and sees how that's understood" {
+  play(() => {
+    (ann, bo) = (joined("Ann"), joined("Bo"))
+    tab = ann.open_tab("/avoid")
+    tab.click("peanuts")
+    tab.type("Anything else", "durian")
+    tab.press("enter")
+    tab.click("Also rules out 10 foods")
+    expect tab.texts(css(".explanations li small")) == [
+      "granola, groundnuts, legumes, nougat, nut butter, nuts, peanut butter, peanut butter cups, praline, and satay",
+      "We don't know all of this. It will only match an ingredient that has the same word, so check the spelling.",
+    ]
+    tab.click("Save")
+    expect ann.send(Server.diets.mine()) == some(["peanuts", "durian"])
+    expect bo.send(Server.diets.mine()) is none
+
+    tab.visit("/avoid")
+    tab.click("peanuts")
+    tab.click("Save")
+    expect ann.send(Server.diets.mine()) == some(["durian"])
+  })
+}
+
+test "the form says to name the food itself, since a product doesn't rule out its source" {
+  expect not rules_out("tahini", "sesame") and rules_out("sesame", "tahini")
+  play(() => {
+    tab = joined("Ann").open_tab("/avoid")
+    expect tab.has_text(css("form"), "Name the food itself, since tahini doesn't rule out sesame.")
+  })
+}
+
+test "a guest is asked what they avoid until they answer, even with nothing" {
+  play(() => {
+    ann = joined("Ann")
+    tab = ann.open_tab("/")
+    tab.click("Say what you avoid")
+    tab.click("Save")
+    expect tab.address() == "/" and not tab.is_visible("Say what you avoid")
+    expect ann.send(Server.diets.mine()) == some([])
+  })
+}
 
 // ## Typing and ticking
+
+test "a restriction is saved even if Enter wasn't pressed after it" {
+  play(() => {
+    ann = joined("Ann")
+    tab = ann.open_tab("/avoid")
+    tab.type("Anything else", "kiwi")
+    tab.click("Save")
+    expect ann.send(Server.diets.mine()) == some(["kiwi"])
+  })
+}
+
+test "Enter keeps what was typed, and doesn't swap it for a suggestion" {
+  play(() => {
+    ann = joined("Ann")
+    tab = ann.open_tab("/avoid")
+    tab.type("Anything else", "egg")
+    expect tab.is_visible("eggnog")
+    tab.press("enter")
+    tab.click("Save")
+    expect ann.send(Server.diets.mine()) == some(["egg"])
+  })
+}
 
 test "an allergy that's typed and then ticked is saved once" {
   (typed, expected) = each(("sesame", "sesame"), ("Sesame", "sesame"), ("kiwi", "kiwi, sesame"))
@@ -104,75 +169,18 @@ test "a press turns a box from what it showed, and just what was asked for is sa
   play(() => check_steps(steps))
 }
 
-// ## Two screens
+// ## Drafts
 
-// She may be shown the joined list and asked again, but nothing in it is marked.
-fn save(tab: BrowserTab) {
-  tab.click("Save")
-  expect tab.count(css("[aria-invalid=true]")) == 0 and not tab.is_visible("Keep mine")
-  wait(1s)
-  if tab.address() == "/avoid" { tab.click("Save") }
-}
-
-test "a draft that comes back keeps the allergy that was saved meanwhile" {
+test "a list of restrictions survives a reload" {
   play(() => {
-    dinner = Dinner([])
-    _ = dinner.cook("Pilaf", "rice, peanuts")
-    avoid(dinner.bo, ["dairy"])
-    laptop = dinner.bo.open_tab("/avoid")
-    laptop.click(box("sesame"))
+    bo = Supper().bo
+    tab = bo.open_tab("/avoid")
+    tab.click("sesame")
+    tab.paste("Anything else", "kiwi, mustard")
     wait(2s)
-    laptop.visit("/")
-
-    phone = dinner.bo.open_tab("/avoid", browser: "phone")
-    phone.click(box("peanuts"))
-    save(phone)
-
-    laptop.visit("/avoid")
-    save(laptop)
-    expect dinner.bo.send(Server.diets.mine())?.sorted() == some(["dairy", "peanuts", "sesame"])
-    expect dinner.standings() == "Ann filled, Bo gap"
-  })
-}
-
-test "what either of two open screens adds or removes is saved" {
-  has_heard = each(true, false)
-  play(() => {
-    cy = joined("Cy")
-    avoid(cy, ["dairy", "eggs"])
-    (laptop, phone) = (cy.open_tab("/avoid"), cy.open_tab("/avoid", browser: "phone"))
-    if not has_heard { laptop.set_network(:offline) }
-    phone.click(box("eggs"))
-    phone.type("Anything else", "kiwi")
-    save(phone)
-
-    laptop.click(box("dairy"))
-    laptop.click(box("sesame"))
-    laptop.set_network(:ok)
-    save(laptop)
-    expect cy.send(Server.diets.mine())?.sorted() == some(["kiwi", "sesame"])
-  })
-}
-
-test "a joined list that's over the limit is refused, and can then be cut down" {
-  play(() => {
-    cy = joined("Cy")
-    others = List.filled_by(39, n => "food {n}")
-    avoid(cy, others)
-    laptop = cy.open_tab("/avoid")
-    laptop.click(box("sesame"))
-    wait(2s)
-    laptop.visit("/")
-    avoid(cy, others + ["peanuts"])
-
-    laptop.visit("/avoid")
-    save(laptop)
-    expect laptop.has_text(css("form"), "You can list up to 40 ingredients.")
-    expect cy.send(Server.diets.mine()) == others + ["peanuts"]
-
-    laptop.click("Remove: food 0")
-    save(laptop)
-    expect cy.send(Server.diets.mine())?.sorted() == (others[1..] + ["peanuts", "sesame"]).sorted()
+    tab.reload()
+    tab.click("Save")
+    expect bo.send(Server.diets.mine()) == some(["dairy", "sesame", "kiwi", "mustard"])
   })
 }
 
@@ -192,80 +200,5 @@ test "a draft is marked as unsaved until it's discarded, undone or saved" {
     tab.visit("/avoid")
     expect not tab.has_text(css("form"), "hasn't been saved") and tab.is_checked(box("dairy"))
     expect tab.is_checked(box("sesame")) == (ending == "Save")
-  })
-}
-
-type Food = dairy | peanuts | kiwi  // Kiwi has no box.
-type Action = turn(Food) | save | come_back
-
-// `wishes` has what she last asked for here, of each food that she has touched since she saved.
-// `contested` has those that the other screen has changed in that time.
-data Screen { tab: BrowserTab, wishes: Map<Food, Bool> = Map(), contested: Set<Food> = Set() }
-
-// Adds the food if the screen doesn't show it, and otherwise removes it.
-fn Screen.turn(edit self, food: Food) {
-  if food is not :kiwi {
-    @wishes[food] = not @tab.is_checked(box(food.name))
-    @tab.click(box(food.name))
-  } else if @tab.is_visible("Remove: kiwi") {
-    @wishes[food] = false
-    @tab.click("Remove: kiwi")
-  } else {
-    @wishes[food] = true
-    @tab.type("Anything else", "kiwi")
-    @tab.press("enter")
-  }
-}
-
-fn check_two_screens(actions: [(Size, Action)]) {
-  cy = joined("Cy")
-  avoid(cy, ["dairy"])
-  var screens = ["laptop", "phone"].map(it => Screen { tab: cy.open_tab("/avoid", browser: it) })
-  for (at, action) in actions + [(0, Action.save), (1, Action.save)] {
-    match action {
-      :turn(food) => screens[at].turn(food)
-      :come_back => screens[at].tab.reload()
-      :save => {
-        before = cy.send(Server.diets.mine()) else []
-        save(screens[at].tab)
-        after = cy.send(Server.diets.mine()) else []
-        expect screens[at].tab.address() == "/"
-        expect after.size == Food.all.count(food => after.has(food.name))
-        for food in Food.all {
-          (had, has) = (before.has(food.name), after.has(food.name))
-          wish = screens[at].wishes.get(food) else had
-          expect has == wish or (has == had and screens[at].contested.has(food))
-          if has != had { screens[1 - at].contested.add(food) }
-        }
-
-        screens[at].tab.visit("/avoid")
-        screens[at] = Screen { tab: screens[at].tab }
-      }
-    }
-
-    wait(2s)
-  }
-}
-
-// Generated lists would seldom have both screens change something before either saves.
-test "a save changes just the foods that were changed on its screen" (seed: u32) {
-  set_time_limit(4m)
-  var rng = random.new(seed), actions = List<(Size, Action)>()
-  for _ in 0..8 {
-    choices = Food.all.map(food => Action.turn(food)) + [Action.save, Action.come_back]
-    actions.push((rng.below(2), choices[rng.below(choices.size)]))
-  }
-
-  play(() => check_two_screens(actions))
-}
-
-test "a box that's ticked and unticked again doesn't undo the other screen's tick" {
-  play(() => {
-    cy = joined("Cy")
-    laptop = cy.open_tab("/avoid")
-    for _ in 0..2 { laptop.click(box("sesame")) }
-    avoid(cy, ["sesame"])
-    save(laptop)
-    expect cy.send(Server.diets.mine()) == some(["sesame"])
   })
 }

@@ -1,45 +1,10 @@
-import tasks
-import test_tabs { css }
-import server/scenarios { TestClient }
+import server/scenarios
 import ./helpers/accounts { joined }
 import ./helpers/dinner { Dinner }
-import ./helpers/matching { rules_out }
 import ./helpers/steps { avoid }
 import ./main { play }
 
 with scenarios
-
-test "a guest ticks and types what they avoid, and sees how that's understood" with test_tabs {
-  play(() => {
-    (ann, bo) = (joined("Ann"), joined("Bo"))
-    tab = ann.open_tab("/avoid")
-    tab.click("peanuts")
-    tab.type("Anything else", "durian")
-    tab.press("enter")
-    tab.click("Also rules out 10 foods")
-    expect tab.texts(css(".explanations li small")) == [
-      "granola, groundnuts, legumes, nougat, nut butter, nuts, peanut butter, peanut butter cups, praline, and satay",
-      "We don't know all of this. It will only match an ingredient that has the same word, so check the spelling.",
-    ]
-    tab.click("Save")
-    expect ann.send(Server.diets.mine()) == some(["peanuts", "durian"])
-    expect bo.send(Server.diets.mine()) is none
-
-    tab.visit("/avoid")
-    tab.click("peanuts")
-    tab.click("Save")
-    expect ann.send(Server.diets.mine()) == some(["durian"])
-  })
-}
-
-test "the form says to name the food itself, since a product doesn't rule out its source"
-    with test_tabs {
-  expect not rules_out("tahini", "sesame") and rules_out("sesame", "tahini")
-  play(() => {
-    tab = joined("Ann").open_tab("/avoid")
-    expect tab.has_text(css("form"), "Name the food itself, since tahini doesn't rule out sesame.")
-  })
-}
 
 test "a food isn't dropped from a restriction, unless it's part of another's name" {
   (avoided, dish, standing) = each(
@@ -83,72 +48,6 @@ test "an apostrophe or an amount leaves no doubt, but an unknown word or cups af
     dinner = Dinner([("Cy", "I'm vegan"), ("Di", "can't eat cow's milk"), ("Ed", "lamb")])
     _ = dinner.cook("Bowl", dish)
     expect dinner.standings() == "Ann filled, {standings}"
-  })
-}
-
-test "a restriction is saved even if Enter wasn't pressed after it" with test_tabs {
-  play(() => {
-    ann = joined("Ann")
-    tab = ann.open_tab("/avoid")
-    tab.type("Anything else", "kiwi")
-    tab.click("Save")
-    expect ann.send(Server.diets.mine()) == some(["kiwi"])
-  })
-}
-
-test "Enter keeps what was typed, and doesn't swap it for a suggestion" with test_tabs {
-  play(() => {
-    ann = joined("Ann")
-    tab = ann.open_tab("/avoid")
-    tab.type("Anything else", "egg")
-    expect tab.is_visible("eggnog")
-    tab.press("enter")
-    tab.click("Save")
-    expect ann.send(Server.diets.mine()) == some(["egg"])
-  })
-}
-
-test "a guest is asked what they avoid until they answer, even with nothing" with test_tabs {
-  play(() => {
-    ann = joined("Ann")
-    tab = ann.open_tab("/")
-    tab.click("Say what you avoid")
-    tab.click("Save")
-    expect tab.address() == "/" and not tab.is_visible("Say what you avoid")
-    expect ann.send(Server.diets.mine()) == some([])
-  })
-}
-
-test "a screen that's out of date can't wipe out an allergy" {
-  play(() => {
-    ann = joined("Ann")
-    avoid(ann, ["peanuts"])
-    _ = ann.send(Server.diets.save(DietChange { was: [], now: ["eggs"] }))
-    expect ann.send(Server.diets.mine()) == some(["eggs", "peanuts"])
-  })
-}
-
-test "a food that two screens add is listed once, whatever its case" {
-  play(() => {
-    ann = joined("Ann")
-    avoid(ann, ["kiwi"])
-    _ = ann.send(Server.diets.save(DietChange { was: [], now: [each("kiwi", "Kiwi")] }))
-    expect ann.send(Server.diets.mine()) == some(["kiwi"])
-  })
-}
-
-test "three screens that save at once each get their change" {
-  play(() => {
-    ann = joined("Ann")
-    avoid(ann, ["dairy"])
-    lists: List<List<Text>> = [["dairy", "eggs"], ["dairy", "soy"], ["kiwi"]]
-    simulate(only: [], () => {
-      _ = tasks.map_index(3, i => {
-        ann.post_call(Server.diets.save(DietChange { was: ["dairy"], now: lists[i] }))
-      })
-
-      expect ann.send(Server.diets.mine())?.sorted() == some(["eggs", "kiwi", "soy"])
-    })
   })
 }
 

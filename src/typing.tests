@@ -4,7 +4,7 @@ import server/scenarios { wait }
 import ./diets
 import ./dishes
 import ./helpers/accounts { joined }
-import ./helpers/steps { avoid, ingredients }
+import ./helpers/steps { ingredients }
 import ./helpers/supper { Supper }
 import ./main { play }
 import ./potlucks
@@ -39,33 +39,6 @@ test "a new dish survives a reload, and is forgotten once it's added or canceled
     tab.click(each("Add to the menu", "Cancel"))
     tab.click("Add a dish to Dessert")
     expect tab.value("Dish") == "" and tab.count(css(".advice li")) == 0
-  })
-}
-
-test "a list of restrictions survives a reload" with test_tabs {
-  play(() => {
-    bo = Supper().bo
-    tab = bo.open_tab("/avoid")
-    tab.click("sesame")
-    tab.paste("Anything else", "kiwi, mustard")
-    wait(2s)
-    tab.reload()
-    tab.click("Save")
-    expect bo.send(Server.diets.mine()) == some(["dairy", "sesame", "kiwi", "mustard"])
-  })
-}
-
-test "a list that has come back can't wipe out an allergy that was saved since" with test_tabs {
-  play(() => {
-    bo = Supper().bo
-    tab = bo.open_tab("/avoid")
-    tab.click("sesame")
-    wait(2s)
-    tab.visit("/")
-    avoid(bo, ["dairy", "peanuts"])
-    tab.visit("/avoid")
-    tab.click("Save")
-    expect bo.send(Server.diets.mine()) == some(["dairy", "sesame", "peanuts"])
   })
 }
 
