@@ -44,7 +44,15 @@ pub fn Dinner.open_plate(self, name: Str) -> BrowserTab {
   tab
 }
 
-// ## A dinner for trying contents
+// ## Dinners that have a dish
+
+// Bo avoids these foods, and brings a Bowl.
+pub fn one_bowl(avoids: List<Text>, list: Str) -> Dinner {
+  dinner = Dinner([])
+  avoid(dinner.bo, avoids)
+  _ = dinner.cook("Bowl", list)
+  dinner
+}
 
 pub const mayonnaise = "mayonnaise [canola oil; eggs; vinegar; salt]"
 
