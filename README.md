@@ -89,24 +89,24 @@ Who may see what (src/privacy.stet and src/refusals.stet):
 - Looking names up in the pantry, including the foods that a card warns of, and that the names which the menu takes for one food rule out the same foods. The pantry, and the recipes and plain foods that it's tested against, are written by hand, and no dietitian has checked them.
 - That no word of a restriction that names a food is silently dropped (src/reading.tests). Which words name a food, and which pairs name one, are listed by hand.
 - That clicking an empty box ticks it whatever has been typed, that a form's changes to what I avoid are joined with another screen's, and that a joined list of over 40 is refused with a message (src/diet_form.tests).
-- That entering a listed name again adds nothing, and keeps its contents and ticks (src/repeats.tests).
+- That entering a listed name again adds nothing, and keeps its contents and ticks (src/food_picker.tests).
 - That each dish on a plate matches one card, whatever the case or accents of its name or its cook's, and that it keeps its number as other dishes come and go (src/labels.tests).
 - What a name says outright, and that this is never more than it rules out with no contents (src/reading.tests).
 - That the form, the menu, the cards and the full plate show contents and who relies on them, and that an entry can't be listed twice. src/reliance.tests has a model of the rules for contents.
 - That contents last through "It's essential" and a reload, and that an older screen keeps an entry that it hadn't heard of, or else names it and asks (src/contents_form.tests).
 - That the form only shows offers for a new dish with no ingredient, that a copy lasts through a reload, and what happens when an offer is slow, lost or out of date (src/offers_form.tests). Also that no dish is offered twice.
-- That each screen shows what's to check, against a model in src/doubts.tests, that a warning has semicolons just when it names an entry, and that a suggestion and its two questions show the right warning.
-- That a suggestion's buttons are accepted, that none is sent twice, and the order of ties, against a model in src/gaps.tests. Also that "It's essential" saves the tick, and changes no plate and no other suggestion.
-- That the page asks again whether a suggestion feeds and warns the same guests, just before it makes the change, and that a cook's form follows other people's changes (src/meanwhile.tests). A change in the moment between that question and the save isn't noticed.
+- That each screen shows what's to check, against a model in src/to_check_model.tests, that a warning has semicolons just when it names an entry, and that a suggestion and its two questions show the right warning.
+- That a suggestion's buttons are accepted, that none is sent twice, and the order of ties, against a model in src/suggestions_model.tests. Also that "It's essential" saves the tick, and changes no plate and no other suggestion.
+- That the page asks again whether a suggestion feeds and warns the same guests, just before it makes the change, and that a cook's form follows other people's changes (src/stale_advice.tests). A change in the moment between that question and the save isn't noticed.
 - That an export which the proofs don't list keeps a potluck from outsiders, and that no screen is sent an email address. The compiler does check that only two functions can read a saved list of restrictions, and that only the host's query can read a link.
-- That replacing a link, removing a guest or moving a past potluck ends the old link for good, and that other changes keep it (src/links.tests). Also that the host is told, and the rules about dates, which trust the server's clock.
+- That replacing a link, removing a guest or moving a past potluck ends the old link for good, and that other changes keep it (src/invitations_model.tests). Also that the host is told, and the rules about dates, which trust the server's clock.
 - That a host who has more than 50 potlucks can still change and delete them, and that one who has fewer can plan another.
-- Every screen and its figures, against a potluck that was worked out by hand in src/supper.tests.
+- Every screen and its figures, against a potluck that was worked out by hand in src/helpers/supper.tests.
 - Races, stale screens, reloaded forms, lost replies, crashes, and a potluck at the limits in share/limits.stet.
 
 ## What's checked as it runs
 
-That the host and every cook are guests, and that every dish has a course, is checked after every change. src/runs.tests tries long runs of changes against that.
+That the host and every cook are guests, and that every dish has a course, is checked after every change. src/invariants.tests tries long runs of changes against that.
 
 So is the rule that a potluck whose date is over can't get a new date and keep its link. An ingredient's limit of 30 entries is checked as each call is read.
 

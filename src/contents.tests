@@ -1,7 +1,7 @@
 // What a cook says is in an ingredient: how it's saved, and what it does to plates.
 import calls { Edit, Seen }
 import tasks
-import test_tabs { BrowserTab, css }
+import test_tabs { css }
 import server/scenarios { kill, start }
 import ./dishes
 import ./form_types { Recipe }

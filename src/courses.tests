@@ -1,7 +1,10 @@
+import tasks
 import test_tabs { css }
 import server/scenarios
+import ./dishes
+import ./form_types { Recipe }
 import ./helpers/accounts { joined }
-import ./helpers/steps { occasion }
+import ./helpers/steps { invited, occasion, planned_by }
 import ./helpers/supper { Supper }
 import ./main { play }
 import ./potlucks
@@ -54,5 +57,22 @@ test "the last course stays, and no two share a name" {
       and e.message == "A potluck needs at least one course."
     expect ann.send(Server.courses.add(id, "MAIN")) fails e
       and e.message == "Two courses can't have the same name."
+  })
+}
+
+test "a dish that races the removal of its course is never left without one" {
+  play(() => {
+    ann = joined("Ann")
+    id = planned_by(ann)
+    bo = invited("Bo", ann, id)
+    starter = copy ann.send(Server.potlucks.one(id)).courses[0]
+    simulate(only: [], () => {
+      replies = tasks.map_index(2, i => match i {
+        0 => bo.post_call(Server.dishes.add(id, Recipe { name: "Soup", course_id: starter.id }))
+        else => ann.post_call(Server.courses.remove(id, Seen.of(starter)))
+      })
+
+      expect replies.map(reply => reply.status()).sorted() == [200, 400]
+    })
   })
 }

@@ -1,8 +1,9 @@
-import server/scenarios { TestClient }
-import ./form_types { Title }
+import tasks
+import server/scenarios
 import ./helpers/accounts { joined }
 import ./helpers/steps { bring, ingredients, invited, planned_by }
 import ./main { play }
+import ./potlucks
 
 with scenarios
 
@@ -60,5 +61,19 @@ test "a cook's mistakes are explained" {
     emptying = Edit.of(saved, Recipe { ..saved, ingredients: [] })
     expect ann.send(Server.dishes.update(id, pie, emptying)) fails e
       and e.message.contains("List at least one ingredient")
+  })
+}
+
+test "of three cooks who race for the last place on the menu, one gets it" {
+  set_time_limit(2m)
+  play(() => {
+    ann = joined("Ann")
+    id = planned_by(ann)
+    cooks = ["Bo", "Cy", "Di"].map(name => invited(name, ann, id))
+    for _ in 0..99 { _ = bring(ann, id, "Main", "Rice", "rice") }
+    soup = Recipe { name: "Soup", course_id: ann.send(Server.potlucks.one(id)).courses[0].id }
+    replies = tasks.map_index(3, i => cooks[i].post_call(Server.dishes.add(id, soup)))
+    expect replies.count(reply => reply.status() == 200) == 1
+    expect replies.count(reply => reply.contains("This menu is full")) == 2
   })
 }

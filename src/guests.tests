@@ -1,15 +1,17 @@
 import test_tabs { css }
-import server/scenarios { TestClient, becomes_true }
+import server/scenarios { becomes_true }
 import ./choices
 import ./diets
 import ./dishes
+import ./helpers/accounts { joined }
 import ./helpers/dinner { Dinner }
-import ./helpers/steps { avoid, bring, id_of, invited }
+import ./helpers/steps { avoid, bring, id_of, invited, planned_by }
 import ./helpers/supper { Supper }
 import ./invitations
 import ./main { play }
 import ./menu
 import ./plates
+import ./potlucks
 import ./suggestions
 
 with scenarios
@@ -106,5 +108,17 @@ test "only the host can remove a guest, and the host always stays" {
     expect bo.send(Server.guests.remove(id, id_of(cy, id))) fails e and e.kind is :forbidden
     expect ann.send(Server.guests.remove(id, id_of(ann, id))) fails e and e.message == host_stays
     expect ann.send(Server.guests.leave(id)) fails e and e.message == host_stays
+  })
+}
+
+test "a cook and their dish leave together, even if the server crashes or its disk fails" {
+  play(() => {
+    ann = joined("Ann")
+    id = planned_by(ann)
+    bo = invited("Bo", ann, id)
+    _ = bring(bo, id, "Starter", "Soup", "leeks")
+    _ = simulate(() => bo.post_call(Server.guests.leave(id)))
+    dish_count = ann.send(Server.menu.whole(id)).courses[0].dishes.size
+    expect ann.send(Server.potlucks.one(id)).guest_count == 1 + dish_count
   })
 }

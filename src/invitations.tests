@@ -1,5 +1,5 @@
 import test_tabs { css, open_tab }
-import server/scenarios { TestClient, anonymous, wait }
+import server/scenarios { anonymous, wait }
 import ./helpers/accounts { join_by_form, joined }
 import ./helpers/steps { bring, invited, planned_by }
 import ./main { play }

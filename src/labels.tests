@@ -1,7 +1,7 @@
 // How the screens tell apart dishes that share a name.
 import test_tabs { BrowserTab, css }
 import text_search
-import server/scenarios { TestClient }
+import server/scenarios
 import ./form_types { Title }
 import ./guests
 import ./helpers/accounts { joined, joined_as }

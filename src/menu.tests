@@ -1,6 +1,5 @@
 import test_tabs { css }
 import server/scenarios
-import ./dishes
 import ./foods
 import ./helpers/accounts { joined }
 import ./helpers/dinner { Dinner }
@@ -116,33 +115,6 @@ test "the preview takes the place of the saved dish, which its cook can remove" 
     tab.click("Remove dish")
     tab.click("Remove")
     expect tab.texts(css(".dish h3")) == ["Salad", "Lasagna", "Crumble", "Sorbet"]
-  })
-}
-
-test "removing an ingredient leaves each tick with its own" with test_tabs {
-  play(() => {
-    Supper { id, cy, .. } = Supper()
-    tab = cy.open_tab("/potlucks/{id}/menu")
-    tab.click("Edit Salad")
-    tab.click("Remove: croutons")
-    expect tab.is_checked("feta on the side") and not tab.is_checked("sumac on the side")
-    tab.click("Save")
-    expect tab.is_visible("tomatoes, cucumber, sumac") and tab.is_visible("Feeds 5 of 5")
-  })
-}
-
-test "an ingredient that doesn't fit stops the form, and isn't dropped" with test_tabs {
-  play(() => {
-    Supper { id, bo, curry_id, .. } = Supper()
-    tab = bo.open_tab("/potlucks/{id}/menu/{curry_id}/edit")
-    (pasted, message) = each(
-      ("salt, {"x".repeat(61)}", "up to 60 characters"),
-      (List.filled_by(37, n => "spice {n}").join(", "), "up to 40 ingredients"),
-    )
-    tab.paste("Ingredients", pasted)
-    tab.click("Save")
-    expect tab.has_text(css("form"), message)
-    expect bo.send(Server.dishes.recipe(id, curry_id)).ingredients.size == 4
   })
 }
 

@@ -1,5 +1,5 @@
 import test_tabs { css }
-import server/scenarios { becomes_true }
+import server/scenarios { becomes_true, kill, start }
 import ./helpers/accounts { joined }
 import ./helpers/steps { avoid, bring, invited, planned_by }
 import ./helpers/supper { Supper }
@@ -69,5 +69,15 @@ test "an empty potluck fills up until there's a plate for everyone" with test_ta
     // That can't be promised while someone hasn't answered.
     _ = invited("Bo", ann, id)
     expect becomes_true(5s, () => tab.is_visible("1 of 1 guest can put together a whole meal"))
+  })
+}
+
+test "every plate is the same after a restart" {
+  play(() => {
+    Supper { id, bo, .. } = Supper()
+    before = bo.send(Server.plates.all(id))
+    kill()
+    start([])
+    expect bo.send(Server.plates.all(id)) == before
   })
 }

@@ -1,7 +1,6 @@
 import tasks
 import test_tabs { css, open_tab }
-import server/scenarios { TestClient, wait }
-import ./form_types { Title }
+import server/scenarios { wait }
 import ./helpers/accounts { join_by_form, joined }
 import ./helpers/steps { invited, occasion, planned_by }
 import ./helpers/supper { Supper }
@@ -29,6 +28,23 @@ test "a newcomer plans a potluck, and a sign-out clears every tab" with test_tab
     other_tab.click("Account")
     other_tab.click("Sign out")
     expect tab.is_visible("Sign in") and not tab.is_visible("Spring supper")
+  })
+}
+
+test "a new potluck survives a reload, with its courses" with test_tabs {
+  play(() => {
+    ann = joined("Ann")
+    tab = ann.open_tab("/new")
+    tab.type("Name", "Feast")
+    tab.type("Date", "2027-03-13")
+    tab.paste("Courses", "Cheese, Coffee")
+    tab.click("Remove: Side")
+    wait(2s)
+    tab.reload()
+    tab.click("Create potluck")
+    expect ann.send(Server.potlucks.mine()) is [feast]
+      and feast.occasion.title == "Feast"
+      and feast.courses.map(it => it.name) == ["Starter", "Main", "Dessert", "Cheese", "Coffee"]
   })
 }
 

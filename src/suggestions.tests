@@ -1,5 +1,5 @@
 import test_tabs { css }
-import server/scenarios { TestClient }
+import server/scenarios
 import ./dishes
 import ./helpers/steps { gaps, ingredients }
 import ./helpers/supper { Supper }

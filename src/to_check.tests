@@ -4,7 +4,6 @@ import server/scenarios
 import ./helpers/dinner { Dinner, one_bowl }
 import ./helpers/steps { avoid, bring }
 import ./main { play }
-import ./potlucks
 
 with scenarios
 

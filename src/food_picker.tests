@@ -1,4 +1,4 @@
-// Entering a food that's already in a list.
+// The field for a list of foods, and what it does with a name that's already listed.
 import test_tabs { BrowserTab, css }
 import unicode
 import server/scenarios { wait }

@@ -1,6 +1,8 @@
-// Each kind of thing that can happen while a cook is making up their mind.
+// What happens to a suggestion, or to the advice in a dish's form, if the potluck changes while its
+// cook is making up their mind.
 import test_tabs { css }
 import server/scenarios { wait }
+import ./dishes
 import ./guests
 import ./helpers/steps { avoid, bring, change_dish, gaps, invited }
 import ./helpers/supper { Supper, curry }
@@ -38,6 +40,20 @@ fn Supper.happen(self, event: Event) {
   wait(2s)
 }
 
+test "a cook isn't thanked for a change that no longer does what they were told" with test_tabs {
+  play(() => {
+    Supper { id, bo, cy, curry_id, .. } = Supper()
+    tab = bo.open_tab("/potlucks/{id}")
+    tab.click("Leave peanuts out of Curry")
+    expect tab.is_visible("Cy and Ed will be relying on it.")
+    avoid(cy, ["peanuts", "meat", "rice"])
+    wait(2s)
+    tab.click("I'll do that")
+    expect bo.send(Server.dishes.recipe(id, curry_id)).ingredients.size == 4
+    expect tab.screen().contains("That suggestion has changed")
+  })
+}
+
 test "a change is made just when it still closes the gaps that were promised" with test_tabs {
   event = Event.all[each(0..Event.all.size)]
   play(() => {
@@ -58,6 +74,17 @@ test "a change is made just when it still closes the gaps that were promised" wi
     expect gaps(supper.ann, supper.id)
       == before.filter(gap => not (event.keeps_promise and promised.has(gap)))
     expect tab.screen().contains("Thank you") == event.keeps_promise
+  })
+}
+
+test "a cook's form follows what the guests avoid" with test_tabs {
+  play(() => {
+    Supper { id, bo, di, curry_id, .. } = Supper()
+    tab = bo.open_tab("/potlucks/{id}/menu/{curry_id}/edit")
+    expect tab.is_visible("It feeds 3 of 5 guests")
+    avoid(di, ["rice"])
+    wait(2s)
+    expect tab.is_visible("It feeds 2 of 5 guests") and tab.is_visible("Avoided by Di")
   })
 }
 
