@@ -2,7 +2,7 @@
 // saved list, and the server saves it that way, so neither undoes another screen's change.
 import text_search
 import unicode
-import ./food_names { is_listed }
+import ./same_name { is_listed }
 
 // `was` is the saved list that the screen had, and `now` is what they made of it.
 pub data DietChange { was: List<Text>, now: List<Text> }

@@ -1,9 +1,9 @@
 // What a host does to a potluck's courses. Dishes know a course by its id, so they follow it when
 // it's renamed or moved.
 import calls { Edit, Seen }
-import unicode
 import server/backend { Tx, User }
 import ../share/limits { max_courses }
+import ../share/same_name { first_repeat }
 import ./access
 import ./form_types { Course, CourseName }
 import ./state { State }
@@ -73,7 +73,7 @@ pub fn validate(courses: [Course]) {
     fail calls.invalid("A potluck can have up to {max_courses} courses.")
   }
 
-  if Set.of(courses.map(course => unicode.name_key(course.name))).size < courses.size {
+  if first_repeat(courses.map(course => Text(course.name))) is not none {
     fail calls.invalid("Two courses can't have the same name.")
   }
 }

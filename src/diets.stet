@@ -5,11 +5,11 @@ import server/private_rows { Private }
 import ../share/diet_change { DietChange }
 import ../share/limits { max_restrictions }
 import ../share/pantry
+import ../share/words
 import ./access
 import ./entries { FoodName }
 import ./reading
 import ./state { Diet, State }
-import ./words
 
 // This is none until they've answered, which isn't the same as avoiding nothing.
 export query mine(user: User, db: State) -> List<Text>? {

@@ -1,8 +1,8 @@
 // What cooks do to their dishes.
 import calls { Edit, Seen }
-import unicode
 import server/backend { Tx, User }
 import ../share/limits { max_dish_entries, max_dishes }
+import ../share/same_name { first_repeat }
 import ./access { Viewer }
 import ./entries { Ingredient }
 import ./form_types { Recipe }
@@ -139,11 +139,8 @@ fn check_recipe(viewer: Viewer, entered: Recipe) {
     fail calls.invalid("“{both.name}” can't be both essential and on the side.")
   }
 
-  var listed = Set<Text>()
-  for ingredient in entered.ingredients {
-    if not listed.add(unicode.name_key(ingredient.name)) {
-      fail calls.invalid("“{ingredient.name}” is listed twice.")
-    }
+  if first_repeat(entered.ingredients.map(it => Text(it.name))) is some(name) {
+    fail calls.invalid("“{name}” is listed twice.")
   }
 
   for ingredient in entered.ingredients { check_contents(ingredient) }
@@ -158,11 +155,8 @@ fn check_contents(ingredient: Ingredient) {
     fail calls.invalid("List what's in “{name}” before you say that's everything.")
   }
 
-  var listed = Set<Text>()
-  for entry in contents {
-    if not listed.add(unicode.name_key(entry)) {
-      fail calls.invalid("“{entry}” is listed twice in “{name}”.")
-    }
+  if first_repeat(contents.map(entry => Text(entry))) is some(entry) {
+    fail calls.invalid("“{entry}” is listed twice in “{name}”.")
   }
 }
 

@@ -1,6 +1,6 @@
 // Looks foods up in the pantry. A food is known by the `words.key` of its usual name.
 import ../share/pantry
-import ./words
+import ../share/words
 
 // For each food, the foods that it leads to.
 type Links = Map<Text, List<Text>>

@@ -1,6 +1,5 @@
 // What the screens call each dish, so that a guest can tell which one on the table is meant.
-import text_search
-import unicode
+import ../share/same_name { label_key }
 
 pub data Listing { id: Text, name: Text, cook_name: Text }
 
@@ -18,12 +17,12 @@ pub fn tell_apart(dishes: [Listing]) -> Map<Text, Label> {
   // A plate gives more than the name just when another dish shares it.
   claim every dish in dishes {
     (result.get(dish.id)?.on_plate != dish.name) == any other in dishes {
-      other.id != dish.id and key_of(other.name) == key_of(dish.name)
+      other.id != dish.id and label_key(other.name) == label_key(dish.name)
     }
   }
 
-  names = dishes.map(dish => key_of(dish.name))
-  with_cooks = dishes.map(dish => (key_of(dish.name), key_of(dish.cook_name)))
+  names = dishes.map(dish => label_key(dish.name))
+  with_cooks = dishes.map(dish => (label_key(dish.name), label_key(dish.cook_name)))
   var taken = Set.of(names), labels = Map<Text, Label>()
   for at, dish in dishes {
     invariant every name in names { taken.has(name) }
@@ -35,8 +34,8 @@ pub fn tell_apart(dishes: [Listing]) -> Map<Text, Label> {
       labels.get(dishes[i].id) is some(label)
         and label.is_for(dishes[i].name, dishes[i].cook_name)
         and (label.on_plate != dishes[i].name) == is_repeated(names, i)
-        and taken.has(key_of(label.on_plate))
-        and (label.on_plate == dishes[i].name or not names.has(key_of(label.on_plate)))
+        and taken.has(label_key(label.on_plate))
+        and (label.on_plate == dishes[i].name or not names.has(label_key(label.on_plate)))
     }
 
     invariant read_apart(labels)
@@ -61,18 +60,18 @@ fn is_repeated<T: Equal>(items: [T], at: Size) -> Bool {
 // A cook may have given another dish any name at all, even one that reads like a label.
 fn unused_label(dish: Listing, needs_number: Bool, edit taken: Set<Text>) -> Label {
   claim result.is_for(dish.name, dish.cook_name) and result.on_plate != dish.name
-  claim taken.has(key_of(result.on_plate)) and not (old taken).has(key_of(result.on_plate))
+  claim taken.has(label_key(result.on_plate)) and not (old taken).has(label_key(result.on_plate))
   claim every key in old taken { taken.has(key) }
 
   var label = with_cook(dish.name, dish)
-  if not needs_number and taken.add(key_of(label.on_plate)) { return label }
+  if not needs_number and taken.add(label_key(label.on_plate)) { return label }
 
   var number = first_number(dish.id)
   loop {
     invariant every key in old taken { taken.has(key) }
 
     label = with_cook("{dish.name} #{number}", dish)
-    if taken.add(key_of(label.on_card)) and taken.add(key_of(label.on_plate)) { return label }
+    if taken.add(label_key(label.on_card)) and taken.add(label_key(label.on_plate)) { return label }
     number += 1
   }
 }
@@ -87,11 +86,6 @@ fn first_number(id: Str) -> Int {
   var number = 0
   for byte in id.bytes { number = (number * 31 + Int(byte)) % 900 }
   100 + number
-}
-
-// The same for names that differ only in case, accents or spaces.
-fn key_of(name: Str) -> Text {
-  unicode.words(text_search.fold(unicode.name_key(name))).join(" ")
 }
 
 // ## For the claims

@@ -2,13 +2,14 @@
 import unicode
 import server/backend { User }
 import ../share/pantry
+import ../share/same_name { food_key }
+import ../share/words
 import ./access
 import ./changes
 import ./form_types { Ingredients, Recipe }
 import ./meal { Dish, Guest, Ingredient, Unchecked }
 import ./spread { CourseDishes, Spread }
 import ./state { State }
-import ./words
 
 pub data MenuIngredient {
   name: Text,
@@ -84,14 +85,6 @@ fn avoided_by_any(potluck: Spread, guests: [Guest]) -> List<Text> {
   }
 
   by_food.values()
-}
-
-type FoodKey = words(Text) | spelling(Text)
-
-// "Eggs" and "egg" are one food, but a name with no words, such as "?", only matches its spelling.
-fn food_key(name: Str) -> FoodKey {
-  key = words.key(name)
-  if key.bytes.all(byte => byte == ',') { :spelling(unicode.name_key(name)) } else { :words(key) }
 }
 
 fn MenuDish.new(potluck: Spread, dish: Dish, user_id: Str) -> MenuDish {

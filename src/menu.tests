@@ -55,7 +55,7 @@ test "restrictions that begin alike are both asked for" with test_tabs {
 
 // Otherwise a cook could bring just what was asked for, and still leave someone hungry.
 test "names that the menu takes for one food rule out the same foods" {
-  var ruled_out = Map<FoodKey, List<Text>>()
+  var ruled_out = Map<same_name.FoodKey, List<Text>>()
   for food in pantry.names {
     for name in [
       food,

@@ -5,9 +5,9 @@
 // This file splits text into terms, and each of its parts answers one question about them. A new
 // food goes in share/pantry.stet, and any other word in vocabulary.stet.
 import unicode
+import ../share/words { Word }
 import ./foods
 import ./vocabulary { Role }
-import ./words { Word }
 
 part reading/ingredients, reading/restrictions, reading/plain
 

@@ -6,7 +6,7 @@
 // Five words also have a rule of their own. "And" and "or" part a list, "free" and "of" say what a
 // food is without, and "cups" straight after a food are sweets.
 import unicode
-import ./words
+import ../share/words
 
 // Each column is one question that src/reading/ asks.
 // - keeps_plain: is a plain food still plain with this word beside it, as in "chopped onions"?

@@ -6,7 +6,7 @@ import locale
 import router
 import widgets/toasts
 import ../../share/diet_change { DietChange }
-import ../../share/food_names { are_same, is_listed }
+import ../../share/same_name { are_same, is_listed }
 import ../../share/pantry { commonly_avoided }
 import ../../src/diets { Explanation }
 import ./food_picker { FoodPicker }

@@ -1,7 +1,7 @@
 // A field for a list of foods, which suggests names from the pantry.
 import text_search
 import widgets/combobox { MultiSelect, Option }
-import ../../share/food_names { is_listed }
+import ../../share/same_name { is_listed }
 import ../../share/pantry
 
 const most_offered = 6
