@@ -130,14 +130,6 @@ test "a ticked name keeps what it says outright, and no more" {
   })
 }
 
-test "a draft's tick counts for nothing until there's an entry" {
-  play(() => {
-    Dinner { id, bo, .. } = Dinner([("Di", "soy")])
-    preview = bo.send(Server.menu.preview(id, none, "", ingredients("mayonnaise [].")))
-    expect preview == bo.send(Server.menu.preview(id, none, "", ingredients("mayonnaise")))
-  })
-}
-
 test "a suggestion has a warning until its dish's contents are ticked" with test_tabs {
   play(() => {
     dinner = Dinner([("Cy", "peanuts")])

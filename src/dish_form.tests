@@ -1,4 +1,4 @@
-// The form for a dish. Its advice is in menu.tests, and its other parts are in
+// The form for a dish. Its advice is in menu/preview.tests, and its other parts are in
 // contents_form.tests, offers_form.tests and food_picker.tests.
 import calls { Edit, Seen }
 import test_tabs { css }
