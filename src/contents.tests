@@ -10,7 +10,6 @@ import ./helpers/dinner { Dinner, mayonnaise, potato_salad }
 import ./helpers/steps { id_of, ingredients }
 import ./invitations
 import ./main { play }
-import ./menu
 
 with scenarios
 

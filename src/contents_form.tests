@@ -124,6 +124,26 @@ test "correcting an ingredient's name keeps its entries, but not its tick" with 
   })
 }
 
+test "a name only takes over the entries of one that Backspace took back" with test_tabs {
+  (is_taken_back, expected) =
+    each((true, "rice, carrots [lime], dill"), (false, "rice, carrots, dill"))
+  play(() => {
+    dinner = Dinner([])
+    bowl = dinner.cook("Bowl", "rice, *dressing [lime].")
+    tab = dinner.bo.open_tab("/potlucks/{dinner.id}/menu/{bowl}/edit")
+    if is_taken_back {
+      tab.press_in("Ingredients", "backspace")
+    } else {
+      tab.click("Remove: dressing")
+    }
+
+    tab.type("Ingredients", "carrots")
+    tab.paste("Ingredients", ", dill,")
+    tab.click("Save")
+    expect dinner.saved(bowl) == ingredients(expected)
+  })
+}
+
 test "contents that don't fit stop the form, and aren't dropped" with test_tabs {
   (pasted, message) = each(
     (List.filled_by(31, n => "spice {n}").join(", "), "can have up to 30 entries"),

@@ -41,22 +41,36 @@ pub view RecipeFields(
     @preview = await Server.menu.preview(potluck.id, dish_id, course_id, ingredients)
   }
 
-  // An ingredient that stays keeps its ticks and its contents. One whose name is corrected may be
-  // another food now, so it only keeps its entries, which can't make it count for anyone.
+  // The field gives all its names after each change.
   fn set_names(chosen: List<Text>) {
     added = chosen.filter(name => not @names.has(name))
     removed = @recipe.ingredients.filter(ingredient => not chosen.has(ingredient.name.text()))
-    @recipe.ingredients.retain(ingredient => chosen.has(ingredient.name.text()))
-    if @opened is some(name) and not chosen.has(name) { @opened = none }
-    for at, name in added {
-      edit ingredient = @recipe.ingredients.add()
-      editing.enter(edit ingredient.name, name)
-      if at == 0 and removed is [corrected] {
-        for entry in corrected.contents {
-          editing.enter(edit ingredient.contents.add(), entry.text())
-        }
-      }
+    keep_only(chosen)
+
+    // Backspace takes the last name back into the field, which says nothing until a name is entered
+    // in its place. So if one name goes just as others come, the first of those is taken to correct
+    // it. A name that's removed by its button goes in a change of its own.
+    if removed is [corrected] and added is [correction, ..] {
+      add_corrected(corrected, correction)
+      for name in added[1..] { add(name) }
+    } else {
+      for name in added { add(name) }
     }
+  }
+
+  // Those that stay keep their ticks and their contents.
+  fn keep_only(kept: [Text]) {
+    @recipe.ingredients.retain(ingredient => kept.has(ingredient.name.text()))
+    if @opened is some(name) and not kept.has(name) { @opened = none }
+  }
+
+  fn add(name: Str) { editing.enter(edit @recipe.ingredients.add().name, name) }
+
+  // It may be another food now, so it only keeps its entries, which can't make it count for anyone.
+  fn add_corrected(was: Draft<Ingredient>, name: Str) {
+    edit ingredient = @recipe.ingredients.add()
+    editing.enter(edit ingredient.name, name)
+    for entry in was.contents { editing.enter(edit ingredient.contents.add(), entry.text()) }
   }
 
   <div class="columns top roomy">
