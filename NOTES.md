@@ -2,7 +2,7 @@
 
 ## Rules that always hold
 
-Anyone with an account can host a potluck. Everyone at a potluck is a guest, including its host, and a guest who adds a dish is its cook. Nobody is in charge of the whole site. Which foods a name stands for goes by the pantry, within the limits in README.md.
+Anyone with an account can host a potluck. Everyone at a potluck is a guest, including its host, and a guest who adds a dish is its cook. Nobody is in charge of the whole site. A guest's *full plate* is the screen that goes through every dish for them. Which foods a name stands for goes by the pantry, within the limits in README.md.
 
 Plates:
 - A dish counts for me only when everything that I avoid is absent or on the side, and something is left for me to eat.
@@ -32,7 +32,7 @@ Lists of foods:
 - No word of a restriction that names a food is silently dropped. Either it rules that food out, or the restriction isn't understood. But words that the pantry has as one food's name are that one food, even in the plural.
 
 Two screens:
-- Changes from two screens are put together, and a save never silently loses a restriction or an entry that the other screen saved.
+- Changes from two screens are put together, and a save never silently loses a restriction or an entry that it hadn't heard of.
   - In "What I avoid" there's no question. What either added stays, what either removed goes, and a name that both added is listed once. If one adds a food and the other removes it, the later save stands. The form shows the joined list as soon as it hears of the other's save. If that's over 40, I'm told, and nothing is saved.
   - A dish is joined ingredient by ingredient. If both have changed one ingredient's entries, the cook is asked which to keep. The form always names any saved entry that saving would remove.
 
@@ -56,9 +56,9 @@ Matching names (share/pantry.stet has the foods):
 - Case, accents and plurals make no difference to which food a word is, and an entry may name several foods.
 - Avoiding a food rules out the kinds that the pantry lists for it, and whatever the pantry says often has it, so dairy rules out butter and pesto. A vague ingredient may be any of its kinds, so "mixed nuts" has peanuts.
 - A word that the pantry doesn't know matches the same word, and any food that it begins or ends with. An emoji is such a word.
-- Prepared foods include bread, pasta, cured meat, nut butters, sauces, substitutes, anything fried, a few products such as canned chili and chicken powder, and two foods in one name, as in "butter chicken".
+- Only a plain food, such as rice, butter or olive oil, is taken as checked. A prepared food rules out what it often has, and is to check beyond that. Those include bread, pasta, cured meat, nut butters, sauces, substitutes, anything fried, a few products such as canned chili and chicken powder, and two foods in one name, as in "butter chicken".
 - Avoiding fried chicken, peanut butter, soy sauce or the like rules out the food that it's named after.
-- A restriction that has several things with only spaces between them is also read a word at a time, so "eggs soy milk" rules out eggs, soy and milk. "Soy milk" by itself is the drink, and doesn't rule out milk.
+- A restriction that has several things with only spaces between them is also read a word at a time, so "eggs soy milk" rules out eggs, soy and milk.
 - In a restriction, "oil", "juice", "sauce" and the like are only part of a name straight after a food, in the singular, that the pantry says they're made from, as in "peanut oil". Anywhere else, as in "vegan no oil" or "peanuts oil", they rule out any ingredient with that word, and the restriction isn't understood. So do "greens", "sweets" and "red 40".
 - "Gluten-free", "vegan" and the like are believed only of the first food in an ingredient's name, and only if every other word before that food is known just to describe or measure it. So they reach past "plain", but not past "or", a comma or an unknown word. "Free of" takes nothing away.
 - A look-alike that the pantry lists is only what it is, so butter beans aren't dairy, and oyster mushrooms aren't shellfish. Any other name is read a word at a time, and may be taken for what it sounds like.
@@ -78,7 +78,7 @@ What's to check:
 - A course is to check for a guest when it has dishes that count for them, and all of those are to check. It counts as filled in every figure and ranking.
 - A suggestion names those whom it feeds for whom the dish, without its ingredient, would be to check. The question before "Leave it out" or "Serve on the side" names them for the dish that its own button would make.
 - A plate names its courses to check and draws them with a question mark, and the guest list marks them. The guest list also marks each dish that's to check for a guest, even when another fills the course. The summary says how many guests have one, in all and in each course.
-- On the menu and in its cook's form, a dish names the ingredients that couldn't be checked, and those of its eaters who have a restriction that isn't understood.
+- On the menu and in its cook's form, a dish names the ingredients that couldn't be checked, and those of its eaters who have a restriction that isn't understood. Its card names those ingredients too.
 
 Forms:
 - In "What I avoid", clicking an empty box always leaves it ticked, whatever has been typed. Typing a box's name, in any case, ticks that box.
@@ -103,16 +103,14 @@ Guests:
 Potlucks:
 - One can't be planned for, or moved to, a date that has passed, but a past one can be edited.
 - A person may host 50 at a time, including past ones. Anyone who already has more keeps them, and can't plan another until they have fewer than 50.
-- One has up to 8 courses with different names, 100 guests and 100 dishes. A list of ingredients or restrictions has up to 40.
-- A course can't be removed while it has dishes.
+- No two courses have the same name, and a course can't be removed while it has dishes.
 
 Dishes:
 - When dishes at a potluck share a name, in any course and whatever its case, accents or spaces, the guest list and the full plate give the cook with each, as in "Potato salad (Ann's)". Unfinished dishes count too.
 - If two are still alike, because one cook brought both or two cooks share a name, each gets a number, as in "Potato salad #482 (Bo's)". So does one whose label would read like another dish's name. The menu, the cards and the suggestions show the number too.
 - A dish keeps its number as others come and go, for as long as it needs one, since its card may be printed. If two would get the same number, the newer takes the next that's free.
 - A finished list has at least one ingredient, and no list has a name twice.
-- A cook can tick an ingredient as "Essential" in the dish's form, or by "It's essential" on its suggestion, and untick it in the form. Its only effect on plates and advice is to end the advice to leave that ingredient out.
-- A suggestion's button that would leave out an essential ingredient, or put it on the side, is refused. So is saving an ingredient as both essential and on the side.
+- A cook can tick an ingredient as "Essential" in the dish's form, or by "It's essential" on its suggestion, and untick it in the form. A suggestion's button that would leave it out, or put it on the side, is then refused. So is saving an ingredient as both essential and on the side.
 - A course with gaps asks for a dish without each restriction of its hungry guests, in their own words. Spellings of one name, such as "Eggs" and "egg", are listed once.
 - Changes are ranked by the gaps that they close, and then by the plates that they complete. None is offered for an unfinished dish.
 - When a cook confirms a suggestion, it's only made if it would still feed the same guests, and be to check for the same ones. Otherwise they're told to look again.
