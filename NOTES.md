@@ -19,7 +19,7 @@ Plates:
 Contents (a cook may list *entries* for an ingredient, and tick "That's everything"):
 - If I avoid an entry, or what the name says outright, that ingredient is never mixed into a dish on my plate.
 - Without the tick, contents only add to what the name rules out. They never make a dish count for me, or count as checked.
-- I rely on the tick if I'd avoid the ingredient without it, and don't with it. Its cook's form and the menu then name me, even if I answered later. If the dish is on my plate, my full plate says that it goes by the cook's list, and shows the list.
+- I rely on the tick if I'd avoid the ingredient without it, and don't with it. The cook's form and the menu then name me, even if I answered later. If the dish is on my plate, my full plate says that it goes by the cook's list, and shows the list.
 
 Starting from a saved dish (a new dish's form makes *offers*):
 - The form gets every ingredient and entry of the dish that I chose.
